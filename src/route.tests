@@ -1,0 +1,102 @@
+import ./rules { true_status }
+import ./samples { events_of, rules_of }
+
+// Returns the route for a system that has no record yet.
+fn route_for(rules: Rules, history: Str) -> List<Size>? {
+  events = events_of(history)
+  shortest(rules, events, 0, none, true_status(events))
+}
+
+test "only the steps that the system insists on are sent" {
+  expect route_for(rules_of(">a a>b b>c c>d"), "a b c d") == [0, 1, 2, 3]
+  expect route_for(rules_of(">a a>b b>c c>d a>c"), "a b c d") == [0, 2, 3]
+  expect route_for(rules_of(">a a>b b>c c>d >d"), "a b c d") == [3]
+}
+
+test "a long jump isn't taken if it's a dead end" {
+  expect route_for(rules_of(">a a>b a>c b>d"), "a b c d") == [0, 1, 3]
+}
+
+test "a step that never happened, or happened too early, isn't used" {
+  expect route_for(rules_of(">a a>x x>b"), "a b") is none
+  expect route_for(rules_of(">a a>x x>b"), "x a b") is none
+}
+
+test "an essential event is sent even if that takes a detour" {
+  expect route_for(rules_of(">a a>b b>c a>c"), "a $ b $ c") == [0, 1, 3, 4]
+  expect route_for(rules_of(">a a>b b>c a>c", essential: "b"), "a b c") == [0, 1, 2]
+  expect route_for(rules_of(">a a>c", essential: "b"), "a b c") is none
+}
+
+test "a charge needs a record to go on" {
+  expect route_for(rules_of(">a >b a>b"), "a $ b") == [0, 1, 2]
+  expect route_for(rules_of(">a"), "$ a") is none
+}
+
+test "of two equally short routes, the one with the later events is taken" {
+  expect route_for(rules_of(">a a>b b>b b>c"), "a b b b c") == [0, 3, 4]
+}
+
+test "an empty history needs nothing" { expect route_for(rules_of(""), "") == [] }
+
+// ## A plain version, which tries every subset of the events
+
+type Place = a | b | c
+data Happening { place: Place?, is_essential: Bool }
+type Story = List<Happening> where it.size <= 8
+
+// Replays the chosen events. `allowed` has a change from none for each first status.
+fn is_acceptable(
+  story: [Happening],
+  allowed: [(Place?, Place)],
+  start: Place?,
+  chosen: [Size],
+) -> Bool {
+  var believed = start, truth: Place? = none
+  for at, happening in story {
+    truth = happening.place else truth
+    if not chosen.has(at) {
+      if happening.is_essential { return false }
+    } else if happening.place is some(place) {
+      if not allowed.has((believed, place)) { return false }
+      believed = place
+    } else if believed is none {
+      return false
+    }
+  }
+
+  believed == truth
+}
+
+test "no subset of the events is shorter" (
+  story: Story,
+  allowed: List<(Place?, Place)>,
+  start: Place?,
+) {
+  var fewest: Size? = none
+  for subset in 0..(1 << story.size) {
+    var chosen = List<Size>()
+    for at in 0..story.size {
+      if ((subset >> at) & 1) == 1 { chosen.push(at) }
+    }
+
+    if is_acceptable(story, allowed, start, chosen) {
+      fewest = min(chosen.size, fewest else chosen.size)
+    }
+  }
+
+  changes = allowed.map(((before, next)) => "{before?.name else ""}>{next.name}")
+  events = story.map(happening => Event {
+    id: "e",
+    kind: if happening.is_essential { "charge" } else { "scan" },
+    status: happening.place.map(place => "{place.name}"),
+  })
+
+  status = start.map(place => "{place.name}")
+  route = shortest(rules_of(changes.join(" ")), events, 0, status, true_status(events))
+
+  expect route?.size == fewest
+  if route is some(found) {
+    expect found.is_sorted() and is_acceptable(story, allowed, start, found)
+  }
+}

@@ -1,0 +1,32 @@
+// What one customer's system accepts, and what it can't do without.
+import json { Json }
+import ./history { Event }
+
+// A record's status, which is none while the system has no record of the shipment.
+pub type Status = Text?
+
+pub data Rules {
+  first: Set<Text>,               // the statuses that a new record may start with
+  changes: Map<Text, Set<Text>>,  // the statuses that may follow each one
+  essential: Set<Text>,           // the kinds of event that are never skipped
+}
+
+pub Rules is Json
+
+pub fn Rules.is_essential(self, event: Event) -> Bool { @essential.has(event.kind) }
+
+// An event with no status changes none, so it only needs a record to be added to.
+pub fn Rules.accepts(self, status: Status, event: Event) -> Bool {
+  next = event.status else return status is not none
+  current = status else return @first.has(next)
+  @changes.get(current) is some(allowed) and allowed.has(next)
+}
+
+pub fn status_after(status: Status, event: Event) -> Status {
+  if event.status is some(next) { next } else { status }
+}
+
+// Returns the status that the shipment really has now.
+pub fn true_status(events: [Event]) -> Status {
+  try events.last_where(event => event.status is not none)?.status
+}
