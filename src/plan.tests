@@ -1,0 +1,42 @@
+import ./samples { events_of, rules_of }
+
+fn plan_for(history: Str, status: Str, has: Str) -> Plan {
+  record = Record { status, events: Set.of(has.words().map(id => "{id}")) }
+  choose(rules_of(">a a>b b>a b>c"), events_of(history), record)
+}
+
+test "a system with no record starts from the beginning" {
+  expect choose(rules_of(">a a>b"), events_of("a $ b"), Record {}) == :send([0, 1, 2])
+}
+
+test "only events after the record's latest are sent" {
+  expect plan_for("a $ b $ c", "b", has: "e0 e1 e2") == :send([3, 4])
+  expect plan_for("a b a b c", "a", has: "e2") == :send([3, 4])
+}
+
+test "the order in which a record lists its events doesn't matter" {
+  expect plan_for("a $ b c", "b", has: "e2 e0 e1") == :send([3])
+}
+
+test "a record agrees if it has the true status and every essential event" {
+  expect plan_for("a $ b", "b", has: "e0 e1 e2") == :agrees
+  expect plan_for("a $ b a", "a", has: "e0 e1") == :agrees
+}
+
+test "a record with the true status is still sent its charge" {
+  expect plan_for("a b $", "b", has: "e0 e1") == :send([2])
+}
+
+test "a charge that later events have overtaken can't be sent or skipped" {
+  expect plan_for("a $ b c", "b", has: "e0 e2") == :blocked(:missed_essential("e1"))
+  expect plan_for("a $ b", "b", has: "e0 e2") == :blocked(:missed_essential("e1"))
+}
+
+test "a record that knows more than the history is left alone" {
+  expect plan_for("a b", "a", has: "e0 e7") == :blocked(:unknown_event("e7"))
+}
+
+test "a status that leads nowhere has no route" {
+  expect plan_for("a b", "lost", has: "e0") == :blocked(:no_route)
+  expect plan_for("a b", "a", has: "e0 e1") == :blocked(:no_route)
+}
