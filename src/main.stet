@@ -1,23 +1,49 @@
-// catch-up HISTORIES
+// catch-up CUSTOMERS HISTORIES
 //
 // Repairs customers' shipment records after missed notifications.
 import cli
 import io
-import ./history
+import settings
+import ./customers { Customer }
+import ./history { Shipment }
 
 // Brings customers' shipment records up to date.
 data Options {
+  customers: cli.File,  // where each customer's system is, and what it accepts
   histories: cli.File,  // what really happened to each shipment
 }
 
-Options is cli.Cli { histories as "HISTORIES" }
+Options is cli.Cli { customers as "CUSTOMERS", histories as "HISTORIES" }
+
+// The run didn't begin, so nothing was sent.
+type CannotStart { reason: LogLine }
+
+fn read_customers() -> Map<Text, Customer> {
+  // Only a file that's read inside `settings.load` may name the hosts to call.
+  entries = settings.load(() => {
+    settings.read_json<List<customers.Entry>>(cli.given<Options>().customers.path())
+  })
+
+  customers.from_entries(entries)
+}
+
+// Checks all of the input first, so that a mistake in it can't stop a run halfway.
+fn read_input(options: Options) -> (Map<Text, Customer>, List<Shipment>) {
+  by_name = read_customers() catch e { fail CannotStart { reason: "can't use the customers: {e}" } }
+  shipments = history.parse(io.read(options.histories.path())) catch e {
+    fail CannotStart { reason: "can't use the histories: {e}" }
+  }
+
+  if shipments.first_where(shipment => not by_name.has(shipment.customer)) is some(stray) {
+    fail CannotStart { reason: "shipment {stray.id} is for {stray.customer}, who isn't a customer" }
+  }
+
+  (by_name, shipments)
+}
 
 fn main() -> u8 {
   options = cli.read<Options>("catch-up") catch e { return cli.report(e) }
-  shipments = history.parse(io.read(options.histories.path())) catch e {
-    return io.report(2, "catch-up: can't use the histories: {e}")
-  }
-
+  (_, shipments) = read_input(options) catch e { return io.report(2, "catch-up: {e.reason}") }
   Console.print(shipments.size.with_noun("shipment", "shipments"))
   0
 }
