@@ -1,16 +1,20 @@
-// catch-up CUSTOMERS HISTORIES
+// catch-up [--dry-run] CUSTOMERS HISTORIES
 //
 // Repairs customers' shipment records after missed notifications.
 import cli
+import client
 import io
 import settings
 import ./customers { Customer }
 import ./history { Shipment }
+import ./repair { Outcome }
+import ./report
 
 // Brings customers' shipment records up to date.
 data Options {
   customers: cli.File,  // where each customer's system is, and what it accepts
   histories: cli.File,  // what really happened to each shipment
+  dry_run: Bool,        // read the records and say what would be sent, but send nothing
 }
 
 Options is cli.Cli { customers as "CUSTOMERS", histories as "HISTORIES" }
@@ -43,7 +47,23 @@ fn read_input(options: Options) -> (Map<Text, Customer>, List<Shipment>) {
 
 fn main() -> u8 {
   options = cli.read<Options>("catch-up") catch e { return cli.report(e) }
-  (_, shipments) = read_input(options) catch e { return io.report(2, "catch-up: {e.reason}") }
-  Console.print(shipments.size.with_noun("shipment", "shipments"))
-  0
+  (by_name, shipments) = read_input(options) catch e { return io.report(2, "catch-up: {e.reason}") }
+
+  // The report says why a call failed, so the client needn't log it too.
+  with Http = client.new_pool(quiet: true) {
+    outcomes = shipments.map(shipment => {
+      customer = by_name[shipment.customer]
+      if options.dry_run {
+        Outcome { ending: repair.preview(customer, shipment) }
+      } else {
+        repair.run(customer, shipment)
+      }
+    })
+
+    io.write_stdout(report.text(shipments, outcomes)) catch e {
+      return io.report(3, "catch-up: the report was lost: {e}")
+    }
+
+    report.exit_code(outcomes)
+  }
 }

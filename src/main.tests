@@ -1,7 +1,154 @@
 // These tests run the real main on a simulated machine.
-import server/scenarios { CommandResult, run_command, write_file }
+import server/scenarios {
+  Behavior, CommandResult, Peers, checkpoint, run_command, set_peer, set_peer_behavior, write_file,
+}
+import ./fake_customers { FakeRecord, Systems, write_input }
+import ./samples { rules_of }
 
 with scenarios
+
+// acme insists on every step, and globex lets a shipment be delivered as soon as it's made.
+fn two_systems() -> Systems {
+  var systems = Systems {}
+  systems.rules["acme"] = rules_of(">made made>moving moving>moving moving>out out>delivered")
+  systems.rules["globex"] = rules_of(">made made>moving made>delivered moving>delivered")
+  systems
+}
+
+with Peers = two_systems()
+
+const whole_trip = "made moving $ moving out delivered"
+
+fn with_input(extra: Str = "", story: fn()) {
+  scenarios.run(main, autostart: false, () => {
+    write_input(Peers.rules, Peers.shipments, extra)
+    story()
+  })
+}
+
+fn catch_up(options: Str = "") -> CommandResult {
+  run_command("customers.json histories.json {options}")
+}
+
+// ## Reading the records
+
+test "a dry run reports what each shipment needs, and sends nothing" {
+  Peers.add("S1", "acme", whole_trip, has: [0])
+  Peers.add("S2", "globex", whole_trip)
+  Peers.add("S3", "globex", whole_trip, has: [0, 2, 5])
+  Peers.add("S4", "acme", whole_trip, has: [0, 1, 4])
+  Peers.add("S5", "acme", "made delivered", has: [0])
+  with_input(() => {
+    stdout = """
+      S1 (acme): behind: would send e2, e3, e4, e5
+      S2 (globex): behind: would send e0, e2, e5
+      S3 (globex): agrees
+      S4 (acme): no acceptable path: the record lacks essential event e2, and already has a later one
+      S5 (acme): no acceptable path: the allowed changes don't lead from the record's status to the true one
+      5 shipments; agrees: 1; behind: 2; no acceptable path: 2
+
+      """
+    expect catch_up("--dry-run") == CommandResult { exit_code: 1, stdout }
+    expect Peers.calls.all(call => call.starts_with("read"))
+  })
+}
+
+test "with no shipments there's nothing to do" {
+  with_input(() => {
+    expect catch_up() == CommandResult { stdout: "0 shipments\n" }
+  })
+}
+
+test "a reply that isn't a record isn't taken for an empty one" {
+  Peers.add("S1", "acme", whole_trip, has: [0])
+  with_input(() => {
+    set_peer_behavior(
+      "acme",
+      each(
+        Behavior { body: "<html>" },
+        Behavior { body: `{"status": "made"}` },
+        Behavior { body: `{"events": []}` },
+        Behavior { response: :status(401) },
+        Behavior { response: :status(410) },
+        Behavior { response: :status(500) },
+        Behavior { response: :stall },
+      ),
+    )
+    run = catch_up()
+    expect run.exit_code == 3 and run.stderr == ""
+    expect run.stdout.starts_with("S1 (acme): unfinished: can't read the record: ")
+  })
+}
+
+test "a system can't add a line to the report" {
+  Peers.add("S1", "acme", whole_trip)
+  Peers.records["S1"] = FakeRecord { status: "made", events: ["x\nS2 (acme): agrees"] }
+  with_input(() => { expect catch_up().stdout.lines().size == 2 })
+}
+
+test "a customer's token is sent with its calls, and isn't logged" {
+  Peers.add("S1", "acme", "made", has: [0])
+  with_input(`"token": "placeholder",`, () => {
+    since = checkpoint()
+    expect catch_up().exit_code == 0
+    expect since.outgoing_calls("GET")[0].header("authorization") == "Bearer placeholder"
+    expect not since.was_logged("placeholder")
+  })
+}
+
+// ## Sending
+
+test "each system gets the fewest events that it accepts, and a second run sends nothing" {
+  Peers.add("S1", "acme", whole_trip, has: [0])
+  Peers.add("S2", "globex", whole_trip)
+  with_input(() => {
+    stdout = """
+      S1 (acme): agrees; sent e2, e3, e4, e5
+      S2 (globex): agrees; sent e0, e2, e5
+      2 shipments; agrees: 2
+
+      """
+    expect catch_up() == CommandResult { stdout }
+    expect Peers.calls.filter(call => call.contains("S2"))
+      == ["read S2", "send S2 e0", "send S2 e2", "send S2 e5", "read S2"]
+    expect Peers.records["S2"] == FakeRecord { status: "delivered", events: ["e0", "e2", "e5"] }
+
+    expect catch_up().stdout == "S1 (acme): agrees\nS2 (globex): agrees\n2 shipments; agrees: 2\n"
+    expect Peers.calls.count(call => call.starts_with("send")) == 7
+  })
+}
+
+test "a shipment with no acceptable path is sent nothing, not even its charge" {
+  Peers.add("S1", "acme", "made $ moving delivered", has: [0])
+  with_input(() => {
+    expect catch_up().exit_code == 1
+    expect Peers.calls == ["read S1"]
+  })
+}
+
+test "when a system is stricter than the desk thinks, nothing follows its refusal" {
+  Peers.add("S1", "acme", "made moving out delivered $")
+  with_input(() => {
+    Peers.rules["acme"] = rules_of(">made made>moving")
+    run = catch_up()
+    expect run.exit_code == 3
+    expect run.stdout.lines()[0]
+      == "S1 (acme): unfinished: the system refused e2: HTTP status 409; sent e0, e1"
+    expect Peers.calls.filter(call => call.starts_with("send"))
+      == ["send S1 e0", "send S1 e1", "send S1 e2"]
+  })
+}
+
+test "an event that's accepted but never shown isn't sent again, and the record doesn't agree" {
+  Peers.add("S1", "acme", "made $", has: [0])
+  with_input(() => {
+    set_peer_behavior("acme", Behavior { path: "/shipments/S1/events", response: :status(202) })
+    since = checkpoint()
+    expect catch_up().stdout.lines()[0]
+      == "S1 (acme): unfinished: the system accepted e1, but its record doesn't show it; sent e1"
+    expect since.outgoing_calls("POST").size == 1
+  })
+}
 
 // ## Mistakes in the input
 

@@ -1,0 +1,46 @@
+// The calls to a customer's system.
+import error
+import json { Json }
+import web
+import ./history { Event }
+import ./plan { Record }
+
+// `events` has no default, so that some other reply isn't taken for a record with no charges.
+data RecordBody is Json { status: Text, events: List<Text> }
+
+const read_retry = web.Retry { statuses: [408, 429, 500, 502, 503, 504], first_delay: 1s }
+
+// Says why a call failed, for the report.
+pub fn describe(failure: error.Error) -> Text {
+  is_status = failure.source is :peer and failure.code.to_int() is not none
+  if is_status { "HTTP status {failure.code}" } else { failure.operator_message() }
+}
+
+// Asks what the system believes now. A 404 means that it has never heard of the shipment.
+pub fn read_record(system: web.Client, shipment: Str) -> Record {
+  call = web.Request { headers: [("accept", "application/json"), ("cache-control", "no-cache")] }
+  sent = web.Client { ..system, retry: read_retry }.send("/shipments/{shipment}", call)
+  if sent.status() == 404 { return Record {} }
+
+  body = sent.require_success(call).parse_json<RecordBody>()
+  Record { status: body.status, events: Set.of(body.events) }
+}
+
+// How a delivery ended. Each Text is the reason.
+pub type Delivery =
+  | accepted
+  | refused(Text)
+  | postponed(Text, wait: Duration)  // it had no effect, and may work later
+  | uncertain(Text)                  // it may have had an effect, or may have one yet
+
+// Sends an event once. Only a fresh read of the record can show that it's safe to send it again.
+pub fn deliver(system: web.Client, shipment: Str, event: Event) -> Delivery {
+  body = json.encode(event)
+  call = web.Request { method: "POST", body: :json(body), effect: :once }
+  match web.verdict(call, system.send("/shipments/{shipment}/events", call)) {
+    :done(_) => :accepted
+    :give_up(e, _) if e.had_no_effect() => :refused(describe(e))
+    :retry(e) | :busy(e) if e.had_no_effect() => :postponed(describe(e), e.wait())
+    :give_up(e, _) | :retry(e) | :busy(e) | :outcome_unknown(e) => :uncertain(describe(e))
+  }
+}

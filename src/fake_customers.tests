@@ -1,0 +1,87 @@
+// The customers' systems as they behave on a good day, and a way to run the real main against them.
+// They check the project's rules at every call, and share no logic with the program.
+import json { Json }
+import server/scenarios { FakeResponse, PeerRequest, Peers, peer_address, write_file }
+import ./history { Event, Shipment }
+import ./rules { Rules }
+import ./samples { events_of }
+
+pub data FakeRecord { status: Text, events: List<Text> }
+pub FakeRecord is Json
+
+pub shared data Systems {
+  rules: Map<Text, Rules> = Map(),         // by customer
+  shipments: Map<Text, Shipment> = Map(),  // what really happened
+  records: Map<Text, FakeRecord> = Map(),  // what the systems believe
+  calls: List<Text> = [],                  // such as "read S1" and "send S1 e2"
+}
+
+pub Systems is Peers {
+  fn respond(edit self, request: PeerRequest) -> FakeResponse {
+    [method, "shipments", id, ..] = request.route else panic("no such route")
+    expect @shipments[id].customer == request.peer  // Nobody hears of another's shipments.
+    if method == "GET" { @show(id) } else { @receive(id, request) }
+  }
+}
+
+fn Systems.show(edit self, id: Str) -> FakeResponse {
+  @calls.push("read {id}")
+  record = @records.get(id) else return FakeResponse { status: 404 }
+  FakeResponse { body: json.encode(record) }
+}
+
+fn Systems.receive(edit self, id: Str, request: PeerRequest) -> FakeResponse {
+  expect request.route[0] == "POST" and request.route[3] == "events"
+  event = json.try_decode<Event>(request.body) else panic("the body isn't an event")
+  @calls.push("send {id} {event.id}")
+
+  // The event really happened, nothing from it onward has arrived, and no essential one is skipped.
+  history = @shipments[id].events
+  at = history.find(event) else panic("{event.id} never happened")
+  var record = @records.get(id) else FakeRecord { status: "", events: [] }
+  expect not history[at..].any(later => record.events.has(later.id))
+  essential = @rules[request.peer].essential
+  expect history[..at].all(
+    earlier => record.events.has(earlier.id) or not essential.has(earlier.kind)
+  )
+
+  if not is_allowed(@rules[request.peer], record.status, event) {
+    return FakeResponse { status: 409 }
+  }
+
+  if event.status is some(status) { record.status = status }
+  record.events.push(event.id)
+  @records[id] = record
+  FakeResponse { status: 201 }
+}
+
+// `status` is empty if there's no record.
+fn is_allowed(rules: Rules, status: Str, event: Event) -> Bool {
+  match event.status {
+    none => status != ""
+    some(next) if status == "" => rules.first.has(next)
+    some(next) => rules.changes.has(status) and rules.changes[status].has(next)
+  }
+}
+
+// Adds a shipment whose record has the events at the positions in `has`.
+pub fn Systems.add(edit self, id: Str, customer: Str, history: Str, has: [Size] = []) {
+  events = events_of(history)
+  @shipments[id] = Shipment { id, customer, events }
+  if has.filter_map(at => events[at].status).last() is some(status) {
+    @records[id] = FakeRecord { status, events: has.map(at => "{events[at].id}") }
+  }
+}
+
+// Writes the support desk's two files. `extra` is more members for each customer, each with a comma
+// after it.
+pub fn write_input(rules: Map<Text, Rules>, shipments: Map<Text, Shipment>, extra: Str = "") {
+  entries = rules.map(
+    (
+      name,
+      accepted,
+    ) => "\{{extra}\"name\": \"{name}\", \"url\": \"{peer_address(name)}\", \"rules\": {json.encode(accepted)}\}"
+  )
+  write_file("customers.json", "[{entries.join(", ")}]")
+  write_file("histories.json", json.encode(shipments.values()))
+}

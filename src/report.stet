@@ -1,0 +1,82 @@
+// Tells the support desk how each shipment ended.
+import printf
+import ./history { Shipment }
+import ./plan { Obstacle }
+import ./repair { Ending, Outcome, Trouble }
+
+// A run exits with the highest code of any of its shipments.
+table Group  | label: Str           | exit_code: u8 {
+  agrees     | "agrees"             | 0
+  behind     | "behind"             | 1
+  no_path    | "no acceptable path" | 1
+  unfinished | "unfinished"         | 3
+}
+
+table group_of(ending: Ending) -> Group {
+  :agrees        => :agrees
+  :would_send(_) => :behind
+  :no_path(_)    => :no_path
+  :unfinished(_) => :unfinished
+}
+
+pub fn exit_code(outcomes: [Outcome]) -> u8 {
+  outcomes.map(outcome => group_of(outcome.ending).exit_code).max() else 0
+}
+
+// Returns a line for each shipment, and then the totals. The two lists are in the same order.
+pub fn text(shipments: [Shipment], outcomes: [Outcome]) -> Text {
+  require shipments.size == outcomes.size
+
+  var report = ""
+  for index, shipment in shipments {
+    // A line may quote a customer's system, which mustn't be able to add lines of its own.
+    report.add(printf.replace_control_chars(line(shipment, outcomes[index])))
+    report.add("\n")
+  }
+
+  report + totals(outcomes) + "\n"
+}
+
+fn line(shipment: Shipment, outcome: Outcome) -> Text {
+  heading = "{shipment.id} ({shipment.customer}): {group_of(outcome.ending).label}"
+  summary = match outcome.ending {
+    :agrees => heading
+    :would_send(positions) => "{heading}: would send {event_ids(shipment, positions)}"
+    :no_path(obstacle) => "{heading}: {describe_obstacle(obstacle)}"
+    :unfinished(trouble) => "{heading}: {describe_trouble(shipment, trouble)}"
+  }
+
+  if outcome.delivered.is_empty() { return summary }
+  "{summary}; sent {event_ids(shipment, outcome.delivered)}"
+}
+
+fn event_ids(shipment: Shipment, positions: [Size]) -> Text {
+  positions.map(at => shipment.events[at].id).join(", ")
+}
+
+fn describe_obstacle(obstacle: Obstacle) -> Text {
+  match obstacle {
+    :unknown_event(id) => "the record has event {id}, which isn't in the history"
+    :missed_essential(id) => "the record lacks essential event {id}, and already has a later one"
+    :no_route => "the allowed changes don't lead from the record's status to the true one"
+  }
+}
+
+fn describe_trouble(shipment: Shipment, trouble: Trouble) -> Text {
+  match trouble {
+    :unreadable(reason) => "can't read the record: {reason}"
+    :refused(at, reason) => "the system refused {shipment.events[at].id}: {reason}"
+    :undelivered(at, reason) => "can't deliver {shipment.events[at].id}: {reason}"
+    :not_shown(at) => "the system accepted {shipment.events[at].id}, but its record doesn't show it"
+  }
+}
+
+fn totals(outcomes: [Outcome]) -> Text {
+  var totals = outcomes.size.with_noun("shipment", "shipments")
+  for group in Group.all {
+    count = outcomes.count(outcome => group_of(outcome.ending) == group)
+    if count > 0 { totals.add("; {group.label}: {count}") }
+  }
+
+  totals
+}
