@@ -26,9 +26,10 @@ pub fn read_record(system: web.Client, shipment: Str) -> Record {
   Record { status: body.status, events: Set.of(body.events) }
 }
 
-// How a delivery ended. Each Text is the reason.
-pub type Delivery =
-  | accepted
+pub type Delivery = accepted | failed(Failure)
+
+// Each Text is the reason.
+pub type Failure =
   | refused(Text)
   | postponed(Text, wait: Duration)  // it had no effect, and may work later
   | uncertain(Text)                  // it may have had an effect, or may have one yet
@@ -39,8 +40,8 @@ pub fn deliver(system: web.Client, shipment: Str, event: Event) -> Delivery {
   call = web.Request { method: "POST", body: :json(body), effect: :once }
   match web.verdict(call, system.send("/shipments/{shipment}/events", call)) {
     :done(_) => :accepted
-    :give_up(e, _) if e.had_no_effect() => :refused(describe(e))
-    :retry(e) | :busy(e) if e.had_no_effect() => :postponed(describe(e), e.wait())
-    :give_up(e, _) | :retry(e) | :busy(e) | :outcome_unknown(e) => :uncertain(describe(e))
+    :give_up(e, _) if e.had_no_effect() => :failed(:refused(describe(e)))
+    :retry(e) | :busy(e) if e.had_no_effect() => :failed(:postponed(describe(e), e.wait()))
+    :give_up(e, _) | :retry(e) | :busy(e) | :outcome_unknown(e) => :failed(:uncertain(describe(e)))
   }
 }

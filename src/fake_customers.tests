@@ -9,11 +9,20 @@ import ./samples { events_of }
 pub data FakeRecord { status: Text, events: List<Text> }
 pub FakeRecord is Json
 
+// What goes wrong with one delivery.
+pub type Mishap =
+  | lost_request
+  | lost_reply
+  | error_after_accepting
+  | busy(retry_after_seconds: Int)
+  | overtaken_by(Size)  // the carrier's live notification of this event arrives just before it
+
 pub shared data Systems {
   rules: Map<Text, Rules> = Map(),         // by customer
   shipments: Map<Text, Shipment> = Map(),  // what really happened
   records: Map<Text, FakeRecord> = Map(),  // what the systems believe
   calls: List<Text> = [],                  // such as "read S1" and "send S1 e2"
+  mishaps: List<Mishap?> = [],             // for the next deliveries, in turn
 }
 
 pub Systems is Peers {
@@ -36,7 +45,7 @@ fn Systems.receive(edit self, id: Str, request: PeerRequest) -> FakeResponse {
   @calls.push("send {id} {event.id}")
 
   // The event really happened, nothing from it onward has arrived, and no essential one is skipped.
-  history = @shipments[id].events
+  history = copy @shipments[id].events
   at = history.find(event) else panic("{event.id} never happened")
   var record = @records.get(id) else FakeRecord { status: "", events: [] }
   expect not history[at..].any(later => record.events.has(later.id))
@@ -45,14 +54,34 @@ fn Systems.receive(edit self, id: Str, request: PeerRequest) -> FakeResponse {
     earlier => record.events.has(earlier.id) or not essential.has(earlier.kind)
   )
 
+  mishap = if @mishaps.is_empty() { none } else { @mishaps.remove(0) }
+  if mishap is some(:lost_request) { return FakeResponse { status: 0 } }
+  if mishap is some(:busy(seconds)) {
+    return FakeResponse { status: 429, headers: [("retry-after", "{seconds}")] }
+  }
+
+  if mishap is some(:overtaken_by(live)) {
+    record.apply(history[live])
+    @records[id] = record
+    return FakeResponse { status: 409 }
+  }
+
   if not is_allowed(@rules[request.peer], record.status, event) {
     return FakeResponse { status: 409 }
   }
 
-  if event.status is some(status) { record.status = status }
-  record.events.push(event.id)
+  record.apply(event)
   @records[id] = record
-  FakeResponse { status: 201 }
+  match mishap {
+    some(:lost_reply) => FakeResponse { status: 0 }
+    some(:error_after_accepting) => FakeResponse { status: 500 }
+    else => FakeResponse { status: 201 }
+  }
+}
+
+fn FakeRecord.apply(edit self, event: Event) {
+  if event.status is some(status) { @status = status }
+  @events.push(event.id)
 }
 
 // `status` is empty if there's no record.

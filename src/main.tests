@@ -1,8 +1,9 @@
 // These tests run the real main on a simulated machine.
 import server/scenarios {
-  Behavior, CommandResult, Peers, checkpoint, run_command, set_peer, set_peer_behavior, write_file,
+  Behavior, CommandResult, Peers, checkpoint, run_command, set_peer, set_peer_behavior, wait,
+  write_file,
 }
-import ./fake_customers { FakeRecord, Systems, write_input }
+import ./fake_customers { FakeRecord, Mishap, Systems, write_input }
 import ./samples { rules_of }
 
 with scenarios
@@ -135,7 +136,7 @@ test "when a system is stricter than the desk thinks, nothing follows its refusa
     expect run.stdout.lines()[0]
       == "S1 (acme): unfinished: the system refused e2: HTTP status 409; sent e0, e1"
     expect Peers.calls.filter(call => call.starts_with("send"))
-      == ["send S1 e0", "send S1 e1", "send S1 e2"]
+      == ["send S1 e0", "send S1 e1", "send S1 e2", "send S1 e2"]
   })
 }
 
@@ -147,6 +148,97 @@ test "an event that's accepted but never shown isn't sent again, and the record 
     expect catch_up().stdout.lines()[0]
       == "S1 (acme): unfinished: the system accepted e1, but its record doesn't show it; sent e1"
     expect since.outgoing_calls("POST").size == 1
+  })
+}
+
+// ## Deliveries that go wrong
+
+test "a charge whose reply is lost is found in the record, and isn't sent again" {
+  Peers.add("S1", "acme", "made $ moving", has: [0])
+  Peers.mishaps = [each(Mishap.lost_reply, Mishap.error_after_accepting)]
+  with_input(() => {
+    expect catch_up().stdout.lines()[0] == "S1 (acme): agrees; sent e1, e2"
+    expect Peers.calls == ["read S1", "send S1 e1", "read S1", "send S1 e2", "read S1"]
+  })
+}
+
+test "a charge that never arrived is sent again, once the record shows that" {
+  Peers.add("S1", "acme", "made $ moving", has: [0])
+  Peers.mishaps = [:lost_request]
+  with_input(() => {
+    expect catch_up().stdout.lines()[0] == "S1 (acme): agrees; sent e1, e2"
+    expect Peers.calls
+      == ["read S1", "send S1 e1", "read S1", "send S1 e1", "send S1 e2", "read S1"]
+  })
+}
+
+test "a charge that takes effect well after its error isn't sent again" {
+  Peers.add("S1", "acme", "made $", has: [0])
+  (extra, delay) = each(("", 29s), (`"settle_seconds": 120,`, 119s))
+  with_input(extra, () => {
+    set_peer_behavior("acme", Behavior { path: "/shipments/S1/events", response: :late(delay) })
+    expect catch_up().stdout.lines()[0] == "S1 (acme): agrees; sent e1"
+    expect Peers.calls == ["read S1", "send S1 e1", "read S1"]
+  })
+}
+
+test "an event is tried four times, and the last try is looked for too" {
+  Peers.add("S1", "acme", "made $", has: [0])
+  last = each(Mishap.lost_request, Mishap.lost_reply)
+  Peers.mishaps = [:lost_request, :lost_request, :lost_request, last]
+  with_input(() => {
+    expect catch_up().exit_code == if last is :lost_reply { 0 } else { 3 }
+    expect Peers.calls.count(call => call == "send S1 e1") == 4 and Peers.calls.last() == "read S1"
+  })
+}
+
+test "a shipment that's making progress isn't given up on" {
+  Peers.add("S1", "acme", whole_trip)
+  Peers.mishaps = List.filled(5, some(Mishap.lost_reply))
+  with_input(() => {
+    expect catch_up().stdout.lines()[0] == "S1 (acme): agrees; sent e0, e2, e3, e4, e5"
+  })
+}
+
+test "a busy system gets the time that it asks for" {
+  Peers.add("S1", "acme", "made")
+  Peers.mishaps = [:busy(200)]
+  with_input(() => {
+    began = Clock.now()
+    expect catch_up().exit_code == 0 and Clock.now() - began >= 200s
+  })
+}
+
+test "a system that asks for a day is left for another run" {
+  Peers.add("S1", "acme", "made")
+  Peers.mishaps = [:busy(86_400)]
+  with_input(() => {
+    began = Clock.now()
+    expect catch_up().stdout.lines()[0]
+      == "S1 (acme): unfinished: can't deliver e0: HTTP status 429"
+    expect Clock.now() - began < 1m and Peers.calls == ["read S1", "send S1 e0", "read S1"]
+  })
+}
+
+test "when a live notification gets there first, the rest is planned from there" {
+  Peers.add("S1", "acme", "made moving moving out delivered", has: [0, 1])
+  Peers.mishaps = [:overtaken_by(3)]
+  with_input(() => {
+    expect catch_up().stdout.lines()[0] == "S1 (acme): agrees; sent e4"
+    expect Peers.records["S1"].events == ["e0", "e1", "e3", "e4"]
+  })
+}
+
+test "when replies are lost and calls are late, every charge still arrives once" {
+  Peers.add("S1", "acme", whole_trip, has: [0])
+  Peers.add("S2", "globex", "made $ moving $ delivered")
+  with_input(() => {
+    // A run that's killed can't wait for its deliveries to settle.
+    run = simulate(except: [:crash, :power_loss], () => catch_up())
+    if run.exit_code != 0 { expect catch_up().exit_code == 0 }
+    wait(1m)
+    expect Peers.records["S1"].events == ["e0", "e2", "e3", "e4", "e5"]
+    expect Peers.records["S2"].events == ["e0", "e1", "e3", "e4"]
   })
 }
 

@@ -1,8 +1,9 @@
 // Brings one shipment's record up to date. Events are named by their positions in its history.
-import ./api
+import tasks
+import ./api { Failure }
 import ./customers { Customer }
 import ./history { Shipment }
-import ./plan { Obstacle }
+import ./plan { Obstacle, Record }
 
 // Why a repair stopped before its end.
 pub type Trouble =
@@ -10,6 +11,7 @@ pub type Trouble =
   | refused(at: Size, reason: Text)
   | undelivered(at: Size, reason: Text)
   | not_shown(at: Size)  // the system accepted this event, but its record doesn't have it
+  | interrupted
 
 pub type Ending = agrees | would_send(List<Size>) | no_path(Obstacle) | unfinished(Trouble)
 
@@ -18,10 +20,7 @@ pub data Outcome { ending: Ending, delivered: List<Size> = [] }
 
 // Works out what a repair would begin with, and sends nothing.
 pub fn preview(customer: Customer, shipment: Shipment) -> Ending {
-  record = api.read_record(customer.system, shipment.id) catch e {
-    return :unfinished(:unreadable(api.describe(e)))
-  }
-
+  record = read_record(customer, shipment) catch trouble { return :unfinished(trouble) }
   match plan.choose(customer.rules, shipment.events, record) {
     :agrees => :agrees
     :send(positions) => :would_send(positions)
@@ -35,30 +34,101 @@ pub fn run(customer: Customer, shipment: Shipment) -> Outcome {
   Outcome { ending, delivered }
 }
 
-// Each round reads the record and sends what it lacks. So the last round is the one that confirms.
+// Each round reads the record and sends what it lacks, until a delivery isn't accepted. A repair
+// only gives up after a read, so an uncertain delivery that did arrive is found.
 fn catch_up(customer: Customer, shipment: Shipment, edit delivered: List<Size>) -> Ending {
+  var reached: Size = 0  // The system is known to have the event just before this position.
+  var setback: Setback? = none
   loop {
-    record = api.read_record(customer.system, shipment.id) catch e {
-      return :unfinished(:unreadable(api.describe(e)))
+    record = current_record(customer, shipment, reached) catch trouble {
+      return :unfinished(trouble)
     }
 
-    // A plan from a record that lags behind would send its events again.
-    if delivered.last() is some(at) and plan.progress(shipment.events, record) <= at {
-      return :unfinished(:not_shown(at))
+    progress = plan.progress(shipment.events, record)
+    if setback is some(latest) and progress > reached {
+      has_arrived = record.events.has(shipment.events[latest.at].id)
+      if latest.failure is :uncertain(_) and has_arrived { delivered.push(latest.at) }
+      setback = none
     }
 
+    reached = progress
     positions = match plan.choose(customer.rules, shipment.events, record) {
       :agrees => return :agrees
       :blocked(obstacle) => return :no_path(obstacle)
       :send(chosen) => chosen
     }
 
+    if setback is some(latest) and latest.is_final() { return :unfinished(latest.trouble()) }
     for at in positions {
       match api.deliver(customer.system, shipment.id, shipment.events[at]) {
-        :accepted => delivered.push(at)
-        :refused(reason) => return :unfinished(:refused(at, reason))
-        :postponed(reason, _) | :uncertain(reason) => return :unfinished(:undelivered(at, reason))
+        :accepted => {
+          delivered.push(at)
+          reached = at + 1
+          setback = none
+        }
+        :failed(failure) => {
+          latest = Setback { at, failure, count: (setback?.count else 0) + 1 }
+          pause(latest.wait(customer.settle_time)) catch trouble { return :unfinished(trouble) }
+          setback = latest
+          break
+        }
       }
     }
+  }
+}
+
+// Reads the record, and makes sure that it has got as far as `reached`. A plan from a record that
+// lags behind would send its events again.
+fn current_record(customer: Customer, shipment: Shipment, reached: Size) -> Record {
+  record = read_record(customer, shipment)
+  if plan.progress(shipment.events, record) >= reached { return record }
+
+  pause(customer.settle_time)
+  settled = read_record(customer, shipment)
+  if plan.progress(shipment.events, settled) < reached { fail Trouble.not_shown(reached - 1) }
+  settled
+}
+
+fn read_record(customer: Customer, shipment: Shipment) -> Record {
+  api.read_record(customer.system, shipment.id) catch e { fail Trouble.unreadable(api.describe(e)) }
+}
+
+fn pause(time: Duration) {
+  if tasks.sleep(time) is not :woke { fail Trouble.interrupted }
+}
+
+// ## When to try again
+
+// The latest of `count` failed deliveries, between which the record made no progress.
+type Setback { at: Size, failure: Failure, count: Int }
+
+const max_attempts = 4
+const max_refusals = 2  // The first may only mean that the record changed after it was read.
+const longest_requested_wait = 5m
+
+fn Setback.is_final(self) -> Bool {
+  match @failure {
+    :refused(_) => @count >= max_refusals
+    :postponed(_, requested) => @count >= max_attempts or requested > longest_requested_wait
+    :uncertain(_) => @count >= max_attempts
+  }
+}
+
+// Returns how long to wait before the record is read again.
+fn Setback.wait(self, settle_time: Duration) -> Duration {
+  backoff = 1s * @count
+  match @failure {
+    // An earlier read could miss an event that's still on its way, which would then arrive twice.
+    :uncertain(_) => max(settle_time, backoff)
+    _ if @is_final() => 0s
+    :refused(_) => backoff
+    :postponed(_, requested) => max(requested, backoff)
+  }
+}
+
+fn Setback.trouble(self) -> Trouble {
+  match @failure {
+    :refused(reason) => :refused(@at, reason)
+    :postponed(reason, _) | :uncertain(reason) => :undelivered(@at, reason)
   }
 }

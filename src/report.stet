@@ -68,6 +68,7 @@ fn describe_trouble(shipment: Shipment, trouble: Trouble) -> Text {
     :refused(at, reason) => "the system refused {shipment.events[at].id}: {reason}"
     :undelivered(at, reason) => "can't deliver {shipment.events[at].id}: {reason}"
     :not_shown(at) => "the system accepted {shipment.events[at].id}, but its record doesn't show it"
+    :interrupted => "the run was interrupted"
   }
 }
 
