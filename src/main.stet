@@ -5,9 +5,9 @@ import cli
 import client
 import io
 import settings
+import ./batch
 import ./customers { Customer }
 import ./history { Shipment }
-import ./repair { Outcome }
 import ./report
 
 // Brings customers' shipment records up to date.
@@ -51,15 +51,7 @@ fn main() -> u8 {
 
   // The report says why a call failed, so the client needn't log it too.
   with Http = client.new_pool(quiet: true) {
-    outcomes = shipments.map(shipment => {
-      customer = by_name[shipment.customer]
-      if options.dry_run {
-        Outcome { ending: repair.preview(customer, shipment) }
-      } else {
-        repair.run(customer, shipment)
-      }
-    })
-
+    outcomes = batch.run(by_name, shipments, options.dry_run)
     io.write_stdout(report.text(shipments, outcomes)) catch e {
       return io.report(3, "catch-up: the report was lost: {e}")
     }

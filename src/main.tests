@@ -242,6 +242,57 @@ test "when replies are lost and calls are late, every charge still arrives once"
   })
 }
 
+// ## Several shipments at once
+
+test "a customer's shipments go in parallel, as many at a time as it allows" {
+  for number in 0..12 { Peers.add("S{number}", "acme", "made") }
+  (extra, batches) = each(("", 3), (`"max_parallel": 1,`, 12), (`"max_parallel": 12,`, 1))
+  with_input(extra, () => {
+    set_peer("acme", :slow(1s))
+    began = Clock.now()
+    expect catch_up().exit_code == 0
+
+    // Each shipment takes three calls.
+    expect 3s * batches <= Clock.now() - began < 3s * batches + 1s
+  })
+}
+
+test "a slow customer doesn't hold up another, and the report keeps the file's order" {
+  for number in 0..10 {
+    Peers.add("S{number}", if number == 8 { "globex" } else { "acme" }, "made")
+  }
+
+  with_input(() => {
+    set_peer("acme", :slow(5s))
+    lines = catch_up().stdout.lines()
+    expect Peers.calls[..3] == ["read S8", "send S8 e0", "read S8"]
+    for number in 0..10 {
+      expect lines[number] == "S{number} ({Peers.shipments["S{number}"].customer}): agrees; sent e0"
+    }
+  })
+}
+
+test "many shipments get through two unreliable systems" {
+  for number in 0..12 {
+    Peers.add("S{number}", if number % 2 == 0 { "acme" } else { "globex" }, whole_trip)
+  }
+
+  with_input(() => {
+    for name in ["acme", "globex"] { set_peer(name, :flaky(30)) }
+    first = simulate(only: [], () => catch_up())
+    for line in first.stdout.lines().filter(line => line.contains("): agrees")) {
+      expect Peers.records[line.cut(' ').0].status == "delivered"
+    }
+
+    for name in ["acme", "globex"] { set_peer(name, :ok) }
+    expect catch_up().exit_code == 0
+    wait(1m)
+    expect Peers.records.count(
+      (_, record) => record.status == "delivered" and record.events.has("e2")
+    ) == 12
+  })
+}
+
 // ## Mistakes in the input
 
 const no_rules = `"rules": {"first": [], "changes": {}, "essential": []}`
