@@ -21,7 +21,7 @@ pub data Entry {
 
 pub Entry is Json
 
-// `settle_time` is the longest that an event can take to show in a record, once its call has ended.
+// `settle_time` is the longest that an event can take to show in a record, once it has been sent.
 pub data Customer {
   name: Name,
   system: web.Client,

@@ -1,4 +1,4 @@
-// catch-up [--dry-run] CUSTOMERS HISTORIES
+// catch-up [--dry-run] [--state FOLDER] CUSTOMERS HISTORIES
 //
 // Repairs customers' shipment records after missed notifications.
 import cli
@@ -8,16 +8,21 @@ import settings
 import ./batch
 import ./customers { Customer }
 import ./history { Shipment }
+import ./repair { Outcome }
 import ./report
+import ./turn
 
 // Brings customers' shipment records up to date.
 data Options {
   customers: cli.File,  // where each customer's system is, and what it accepts
   histories: cli.File,  // what really happened to each shipment
   dry_run: Bool,        // read the records and say what would be sent, but send nothing
+  state: cli.File?,     // the folder in which runs take turns, .catch-up by default
 }
 
-Options is cli.Cli { customers as "CUSTOMERS", histories as "HISTORIES" }
+Options is cli.Cli {
+  customers as "CUSTOMERS", histories as "HISTORIES", state as "--state FOLDER"
+}
 
 // The run didn't begin, so nothing was sent.
 type CannotStart { reason: LogLine }
@@ -45,17 +50,41 @@ fn read_input(options: Options) -> (Map<Text, Customer>, List<Shipment>) {
   (by_name, shipments)
 }
 
+// Returns each shipment's outcome.
+fn repair_all(state: Path, by_name: Map<Text, Customer>, shipments: [Shipment]) -> List<Outcome> {
+  settle_time = shipments.map(shipment => by_name[shipment.customer].settle_time).max() else 0s
+  held = turn.begin(state, settle_time) catch e { fail CannotStart { reason: "can't start: {e}" } }
+  outcomes = batch.run(by_name, shipments, is_dry_run: false)
+
+  // Any other ending follows a read that accounts for all that was sent.
+  if not outcomes.any(outcome => outcome.ending is :unfinished(_)) {
+    held.mark_settled() catch e { Log.line("catch-up: the next run will wait needlessly: {e}") }
+  }
+
+  outcomes
+}
+
+// Returns the exit code.
+fn run(options: Options) -> u8 {
+  (by_name, shipments) = read_input(options)
+  outcomes = if options.dry_run {
+    batch.run(by_name, shipments, is_dry_run: true)
+  } else {
+    repair_all(options.state?.path() else ".catch-up", by_name, shipments)
+  }
+
+  io.write_stdout(report.text(shipments, outcomes)) catch e {
+    return io.report(3, "catch-up: the report was lost: {e}")
+  }
+
+  report.exit_code(outcomes)
+}
+
 fn main() -> u8 {
   options = cli.read<Options>("catch-up") catch e { return cli.report(e) }
-  (by_name, shipments) = read_input(options) catch e { return io.report(2, "catch-up: {e.reason}") }
 
   // The report says why a call failed, so the client needn't log it too.
   with Http = client.new_pool(quiet: true) {
-    outcomes = batch.run(by_name, shipments, options.dry_run)
-    io.write_stdout(report.text(shipments, outcomes)) catch e {
-      return io.report(3, "catch-up: the report was lost: {e}")
-    }
-
-    report.exit_code(outcomes)
+    run(options) catch e { io.report(2, "catch-up: {e.reason}") }
   }
 }

@@ -1,7 +1,8 @@
 // These tests run the real main on a simulated machine.
+import tasks
 import server/scenarios {
-  Behavior, CommandResult, Peers, checkpoint, run_command, set_peer, set_peer_behavior, wait,
-  write_file,
+  Behavior, CommandResult, Peers, checkpoint, read_file, run_command, start_command, set_peer,
+  set_peer_behavior, wait, write_file,
 }
 import ./fake_customers { FakeRecord, Mishap, Systems, write_input }
 import ./samples { rules_of }
@@ -229,12 +230,11 @@ test "when a live notification gets there first, the rest is planned from there"
   })
 }
 
-test "when replies are lost and calls are late, every charge still arrives once" {
+test "whatever fails, every charge still arrives once" {
   Peers.add("S1", "acme", whole_trip, has: [0])
   Peers.add("S2", "globex", "made $ moving $ delivered")
   with_input(() => {
-    // A run that's killed can't wait for its deliveries to settle.
-    run = simulate(except: [:crash, :power_loss], () => catch_up())
+    run = simulate(() => catch_up())
     if run.exit_code != 0 { expect catch_up().exit_code == 0 }
     wait(1m)
     expect Peers.records["S1"].events == ["e0", "e2", "e3", "e4", "e5"]
@@ -290,6 +290,61 @@ test "many shipments get through two unreliable systems" {
     expect Peers.records.count(
       (_, record) => record.status == "delivered" and record.events.has("e2")
     ) == 12
+  })
+}
+
+// ## One run after another
+
+test "a run that follows a killed one waits for the charge that's still on its way" {
+  Peers.add("S1", "acme", "made $", has: [0])
+  with_input(() => {
+    set_peer_behavior("acme", Behavior { path: "/shipments/S1/events", response: :slow(9s) })
+    first = start_command("customers.json histories.json")
+    wait(1s)
+    first.signal(:kill)
+    expect first.wait_for_exit(1s) is not none
+
+    expect catch_up() == CommandResult {
+      stdout: "S1 (acme): agrees\n1 shipment; agrees: 1\n",
+      stderr: "catch-up: waiting 30s for the last run's deliveries to settle\n",
+    }
+
+    expect Peers.records["S1"].events == ["e0", "e1"]
+  })
+}
+
+test "only a run that leaves something unfinished makes the next one wait" {
+  Peers.add("S1", "acme", "made")
+  with_input(`"settle_seconds": 45,`, () => {
+    set_peer("acme", :down)
+    expect catch_up("--state desk").exit_code == 3 and read_file("desk/unsettled") == "45\n"
+
+    set_peer("acme", :ok)
+    expect catch_up("--state desk").stderr.contains("waiting 45s")
+    expect catch_up("--state desk").stderr == ""
+  })
+}
+
+test "a damaged mark isn't taken for none" {
+  Peers.add("S1", "acme", "made")
+  with_input(() => {
+    write_file(".catch-up/unsettled", each("", "soon", "-1"))
+    expect catch_up().exit_code == 2 and Peers.calls.is_empty()
+  })
+}
+
+test "two runs at once don't both send a charge" {
+  Peers.add("S1", "acme", "made $", has: [0])
+  with_input(() => {
+    runs = simulate(only: [], () => tasks.map_index(2, _ => catch_up()))
+    refused = CommandResult {
+      exit_code: 2,
+      stderr: "catch-up: can't start: another run is using the state folder\n",
+    }
+
+    expect runs.any(run => run.exit_code == 0)
+      and runs.all(run => run.exit_code == 0 or run == refused)
+    expect Peers.records["S1"].events == ["e0", "e1"]
   })
 }
 

@@ -1,0 +1,46 @@
+// Keeps one run from sending an event that another is sending, or has left on its way.
+//
+// Runs take turns by locking the state folder. Before a run sends anything, it saves a mark there,
+// which says how long its deliveries may take to settle. It removes the mark once it has confirmed
+// them all. So a run that finds a mark, as after a crash, waits that long before it reads a record.
+import io
+import tasks
+
+pub type Refusal = taken | damaged_mark | interrupted
+
+Refusal is Shown {
+  fn text(self) -> LogLine {
+    match self {
+      :taken => "another run is using the state folder"
+      :damaged_mark => "the file `unsettled` in the state folder isn't a number of seconds"
+      :interrupted => "the wait for an earlier run's deliveries was interrupted"
+    }
+  }
+}
+
+// Dropping a Turn releases the lock, and leaves the mark.
+pub type Turn { mark: Path, lock: io.Lock }
+
+pub fn begin(folder: Path, settle_time: Duration) -> Turn {
+  io.make_folders(folder)
+  lock = io.lock("{folder}/", 0s) catch io.Error { reason: :busy, .. } { fail Refusal.taken }
+
+  mark: Path = "{folder}/unsettled"
+  if read_mark(mark) is some(wait) {
+    Log.line("catch-up: waiting {wait} for the last run's deliveries to settle")
+    if tasks.sleep(wait) is not :woke { fail Refusal.interrupted }
+  }
+
+  io.save(mark, "{settle_time.seconds()}\n")
+  Turn { mark, lock }
+}
+
+// Call this only if none of this run's deliveries can still change a record.
+pub fn Turn.mark_settled(self) { io.remove(@mark) }
+
+fn read_mark(mark: Path) -> Duration? {
+  text = io.read_text(mark) catch io.Error { reason: :missing, .. } { return none }
+  seconds = text.trim().to_int() else fail Refusal.damaged_mark
+  if seconds < 0 { fail Refusal.damaged_mark }
+  Duration.from_seconds(seconds)
+}
