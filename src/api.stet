@@ -11,10 +11,13 @@ data RecordBody is Json { status: Text, events: List<Text> }
 const read_retry = web.Retry { statuses: [408, 429, 500, 502, 503, 504], first_delay: 1s }
 
 // Says why a call failed, for the report.
-pub fn describe(failure: error.Error) -> Text {
+fn describe(failure: error.Error) -> Text {
   is_status = failure.source is :peer and failure.code.to_int() is not none
   if is_status { "HTTP status {failure.code}" } else { failure.operator_message() }
 }
+
+// Each Text is the reason. `unavailable` may pass, and has already been tried again.
+pub type ReadFailure = unavailable(Text) | unusable(Text)
 
 // Asks what the system believes now. A 404 means that it has never heard of the shipment.
 pub fn read_record(system: web.Client, shipment: Str) -> Record {
@@ -22,7 +25,16 @@ pub fn read_record(system: web.Client, shipment: Str) -> Record {
   sent = web.Client { ..system, retry: read_retry }.send("/shipments/{shipment}", call)
   if sent.status() == 404 { return Record {} }
 
-  body = sent.require_success(call).parse_json<RecordBody>()
+  response = match web.verdict(call, sent) {
+    :done(whole) => whole
+    :give_up(e, _) => fail ReadFailure.unusable(describe(e))
+    :retry(e) | :busy(e) | :outcome_unknown(e) => fail ReadFailure.unavailable(describe(e))
+  }
+
+  body = response.parse_json<RecordBody>() catch e {
+    fail ReadFailure.unusable(e.operator_message())
+  }
+
   Record { status: body.status, events: Set.of(body.events) }
 }
 

@@ -19,9 +19,11 @@ pub fn run(
 ) -> List<Outcome> {
   by_customer = tasks.map(shares(shipments), max_tasks: max_customers_at_once, share => {
     customer = customers[share.customer]
-    tasks.map(share.indexes, max_tasks: customer.max_parallel, index => {
-      (index, run_one(customer, shipments[index], is_dry_run))
-    })
+    with Health = Streak {} {
+      tasks.map(share.indexes, max_tasks: customer.max_parallel, index => {
+        (index, run_one(customer, shipments[index], is_dry_run))
+      })
+    }
   })
 
   by_customer.flat_map(outcomes => outcomes).sorted_by(pair => pair.0).map(pair => pair.1)
@@ -34,9 +36,29 @@ fn shares(shipments: [Shipment]) -> List<Share> {
 }
 
 fn run_one(customer: Customer, shipment: Shipment, is_dry_run: Bool) -> Outcome {
-  if is_dry_run {
-    return Outcome { ending: repair.preview(customer, shipment) }
+  if Health.is_down() { return Outcome { ending: :unfinished(:not_tried) } }
+
+  outcome = if is_dry_run {
+    Outcome { ending: repair.preview(customer, shipment) }
+  } else {
+    repair.run(customer, shipment)
   }
 
-  repair.run(customer, shipment)
+  Health.note(outcome.ending is :unfinished(:unreadable(:unavailable(_)) | :undelivered(_, _)))
+  outcome
 }
+
+// ## A system that's down
+
+// Every shipment would otherwise go through all of its retries, and the report could take hours.
+const max_failures_in_a_row = 20
+
+shared port Health = Streak { note, is_down }
+
+type Streak { failures: Size = 0 }
+
+fn Streak.note(edit self, was_unavailable: Bool) {
+  @failures = if was_unavailable { @failures + 1 } else { 0 }
+}
+
+fn Streak.is_down(self) -> Bool { @failures >= max_failures_in_a_row }

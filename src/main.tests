@@ -293,6 +293,40 @@ test "many shipments get through two unreliable systems" {
   })
 }
 
+test "a system that's down is given up on, and the others are still repaired" {
+  for number in 0..25 { Peers.add("A{number}", "acme", "made") }
+  Peers.add("G", "globex", "made")
+  with_input(`"max_parallel": 1,`, () => {
+    set_peer_behavior(
+      "acme",
+      each(
+        Behavior { response: :down },
+        Behavior { response: :stall },
+        Behavior { response: :status(503) },
+      ),
+    )
+    lines = catch_up().stdout.lines()
+    expect lines[19].starts_with("A19 (acme): unfinished: can't read the record: ")
+    expect lines[20] == "A20 (acme): unfinished: not tried, since the system seems to be down"
+    expect lines[25..] == ["G (globex): agrees; sent e0", "26 shipments; agrees: 1; unfinished: 25"]
+  })
+}
+
+test "a run of records that the system won't show doesn't stop the rest" {
+  for number in 0..25 {
+    Peers.add("old{number}", "acme", "made")
+    Peers.archived.add("old{number}")
+  }
+
+  Peers.add("S1", "acme", "made")
+  with_input(() => {
+    expect catch_up().stdout.lines()[24..26] == [
+      "old24 (acme): unfinished: can't read the record: HTTP status 410",
+      "S1 (acme): agrees; sent e0",
+    ]
+  })
+}
+
 // ## One run after another
 
 test "a run that follows a killed one waits for the charge that's still on its way" {

@@ -1,16 +1,17 @@
 // Brings one shipment's record up to date. Events are named by their positions in its history.
 import tasks
-import ./api { Failure }
+import ./api { Failure, ReadFailure }
 import ./customers { Customer }
 import ./history { Shipment }
 import ./plan { Obstacle, Record }
 
 // Why a repair stopped before its end.
 pub type Trouble =
-  | unreadable(reason: Text)
+  | unreadable(ReadFailure)
   | refused(at: Size, reason: Text)
   | undelivered(at: Size, reason: Text)
   | not_shown(at: Size)  // the system accepted this event, but its record doesn't have it
+  | not_tried            // the system seems to be down
   | interrupted
 
 pub type Ending = agrees | would_send(List<Size>) | no_path(Obstacle) | unfinished(Trouble)
@@ -90,7 +91,7 @@ fn current_record(customer: Customer, shipment: Shipment, reached: Size) -> Reco
 }
 
 fn read_record(customer: Customer, shipment: Shipment) -> Record {
-  api.read_record(customer.system, shipment.id) catch e { fail Trouble.unreadable(api.describe(e)) }
+  api.read_record(customer.system, shipment.id) catch e { fail Trouble.unreadable(e) }
 }
 
 fn pause(time: Duration) {
