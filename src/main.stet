@@ -5,6 +5,7 @@ import cli
 import client
 import io
 import settings
+import sockets
 import ./batch
 import ./customers { Customer }
 import ./history { Shipment }
@@ -67,16 +68,18 @@ fn repair_all(state: Path, by_name: Map<Text, Customer>, shipments: [Shipment]) 
 // Returns the exit code.
 fn run(options: Options) -> u8 {
   (by_name, shipments) = read_input(options)
-  outcomes = if options.dry_run {
-    batch.run(by_name, shipments, is_dry_run: true)
-  } else {
+
+  // A signal stops the work, and the report still says how far it got.
+  (outcomes, received) = sockets.until_signal([:int, :term, :hup], 5s, () => {
+    if options.dry_run { return batch.run(by_name, shipments, is_dry_run: true) }
     repair_all(options.state?.path() else ".catch-up", by_name, shipments)
-  }
+  })
 
   io.write_stdout(report.text(shipments, outcomes)) catch e {
     return io.report(3, "catch-up: the report was lost: {e}")
   }
 
+  if received is some(signal) { Signals.exit_with_signal(signal) }
   report.exit_code(outcomes)
 }
 

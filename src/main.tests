@@ -347,6 +347,27 @@ test "a run that follows a killed one waits for the charge that's still on its w
   })
 }
 
+test "Ctrl-C stops the sending and still gives a report, and the next run finishes the job" {
+  Peers.add("G", "globex", "made")
+  for id in ["A1", "A2"] { Peers.add(id, "acme", "made $ moving") }
+  with_input(`"max_parallel": 1,`, () => {
+    set_peer("acme", :slow(2s))
+    first = start_command("customers.json histories.json")
+    wait(5s)  // A1's charge is on its way.
+    first.signal(:int)
+    expect first.wait_for_exit(1s) == 130
+    expect first.stdout().lines() == [
+      "G (globex): agrees; sent e0",
+      "A1 (acme): unfinished: the run was interrupted; sent e0",
+      "A2 (acme): unfinished: the run was interrupted",
+      "3 shipments; agrees: 1; unfinished: 2",
+    ]
+
+    expect catch_up().stdout.lines()[1..3]
+      == ["A1 (acme): agrees; sent e2", "A2 (acme): agrees; sent e0, e1, e2"]
+  })
+}
+
 test "only a run that leaves something unfinished makes the next one wait" {
   Peers.add("S1", "acme", "made")
   with_input(`"settle_seconds": 45,`, () => {

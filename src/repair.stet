@@ -91,7 +91,9 @@ fn current_record(customer: Customer, shipment: Shipment, reached: Size) -> Reco
 }
 
 fn read_record(customer: Customer, shipment: Shipment) -> Record {
-  api.read_record(customer.system, shipment.id) catch e { fail Trouble.unreadable(e) }
+  api.read_record(customer.system, shipment.id) catch e {
+    fail if tasks.is_canceled() { Trouble.interrupted } else { Trouble.unreadable(e) }
+  }
 }
 
 fn pause(time: Duration) {
