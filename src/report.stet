@@ -77,7 +77,7 @@ fn totals(outcomes: [Outcome]) -> Text {
   var totals = outcomes.size.with_noun("shipment", "shipments")
   for group in Group.all {
     count = outcomes.count(outcome => group_of(outcome.ending) == group)
-    if count > 0 { totals.add("; {group.label}: {count}") }
+    if count > 0 { totals.add("; {group.label}: {count.with_commas()}") }
   }
 
   totals

@@ -1,0 +1,57 @@
+#!/usr/bin/env python3
+# Runs the built program, $PROGRAM, over real sockets: on README.md's example, and at a large size.
+import json
+import os
+import pathlib
+import subprocess
+import sys
+
+example = pathlib.Path(__file__).resolve().parent.parent / "example"
+sys.dont_write_bytecode = True
+sys.path.insert(0, str(example))
+import systems
+
+port = os.environ["PORT"]
+customers = json.loads((example / "customers.json").read_text().replace("8750", port))
+histories = json.loads((example / "histories.json").read_text())
+trip = histories[0]["events"]
+server = systems.start(int(port), customers)
+
+
+def catch_up(shipments, exit_code, **settings):
+    """Returns the lines of the report."""
+    pathlib.Path("customers.json").write_text(json.dumps([{**c, **settings} for c in customers]))
+    pathlib.Path("histories.json").write_text(json.dumps(shipments))
+    command = [os.environ["PROGRAM"], "customers.json", "histories.json"]
+    run = subprocess.run(command, capture_output=True, text=True, timeout=120)
+    assert (run.returncode, run.stderr) == (exit_code, ""), (run.returncode, run.stderr)
+    return run.stdout.splitlines()
+
+
+# The example.
+report = catch_up(histories, 1)
+assert report == [
+    "S1 (acme): agrees; sent e1, e3, e4, e5, e6",
+    "S2 (globex): agrees; sent e1, e3, e6",
+    "S3 (acme): no acceptable path: "
+    "the allowed changes don't lead from the record's status to the true one",
+    "3 shipments; agrees: 2; no acceptable path: 1",
+], report
+
+# An id that has to be escaped in an address.
+catch_up([{"id": "é 1?a=b#c%41", "customer": "globex", "events": trip}], 0)
+assert server.records["globex", "é 1?a=b#c%41"]["status"] == "delivered"
+
+# A day's shipments, where the connection closes after one charge in 500 has been accepted.
+day = [{"id": f"D{n}", "customer": ["acme", "globex"][n % 2], "events": trip} for n in range(10_000)]
+server.lost_replies = {(f"D{n}", "e3") for n in range(0, len(day), 500)}
+assert catch_up(day, 0, max_parallel=16, settle_seconds=1)[-1] == "10,000 shipments; agrees: 10,000"
+expected = {"acme": ["e1", "e3", "e4", "e5", "e6"], "globex": ["e1", "e3", "e6"]}
+for shipment in day:
+    record = server.records[shipment["customer"], shipment["id"]]
+    assert record == {"status": "delivered", "events": expected[shipment["customer"]]}, shipment["id"]
+
+# One very long history.
+scans = [{"id": f"s{n}", "kind": "scan", "status": "in_transit"} for n in range(200_000)]
+report = catch_up([{"id": "L", "customer": "acme", "events": trip[:3] + scans + trip[4:]}], 0)
+assert report[0] == "L (acme): agrees; sent e1, e3, s199999, e5, e6", report
