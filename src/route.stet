@@ -2,6 +2,8 @@
 //
 // A route is a list of positions in a shipment's history. Always taking the farthest event that's
 // accepted can lead to a dead end, so the search considers every status at every position.
+part route_spec
+
 import ./history { Event }
 import ./rules { Rules, Status, status_after }
 
@@ -19,13 +21,27 @@ pub fn shortest(
   goal: Status,
 ) -> List<Size>? {
   require start <= events.size
+  claim if result is some(found) { is_acceptable(rules, events, start, status, goal, found) }
+  claim every other: [Size] {
+    if is_acceptable(rules, events, start, status, goal, other) {
+      result is some(found) and found.size <= other.size
+    }
+  } by {
+    none_is_shorter(rules, events, start, status, goal, other)
+  }
 
   statuses = possible_statuses(status, events)
   costs = cost_table(rules, events, statuses, goal)
 
+  proof cheapest_is_acceptable(rules, events, start, status, goal)
+
   var route = List<Size>(), current = index_of(statuses, status)
   if costs[start][current] is none { return none }
   for at in start..events.size {
+    invariant current < statuses.size
+    invariant route + cheapest(rules, events, at, statuses[current], goal)
+      == cheapest(rules, events, start, status, goal)
+
     can_skip = not rules.is_essential(events[at]) and costs[at + 1][current] == costs[at][current]
     if not can_skip {
       route.push(at)
@@ -37,6 +53,8 @@ pub fn shortest(
 }
 
 fn possible_statuses(status: Status, events: [Event]) -> List<Status> {
+  claim result.has(status) and lists_all(result, events)
+
   var statuses: List<Status> = [status]
   for event in events {
     if event.status is some(next) { statuses.push_unique(next) }
@@ -51,18 +69,42 @@ fn index_of(statuses: [Status], status: Status) -> Size {
 
 // Returns the costs at each position, and last of all the costs when no events are left.
 fn cost_table(rules: Rules, events: [Event], statuses: [Status], goal: Status) -> List<Costs> {
+  proved require lists_all(statuses, events)
+  claim result.size == events.size + 1
+  claim every at, row in result { are_costs(rules, events, at, statuses, goal, row) }
+
   var costs = List.filled(events.size + 1, Costs())
   costs[events.size] = statuses.map(status => if status == goal { some(Size(0)) } else { none })
   for at in reverse 0..events.size {
-    costs[at] = costs_before(rules, events[at], statuses, costs[at + 1])
+    invariant costs.size == events.size + 1
+    invariant every done in at..costs.size {
+      are_costs(rules, events, done, statuses, goal, costs[done])
+    }
+
+    costs[at] = costs_at(rules, events, at, statuses, proof_only(goal), costs[at + 1])
   }
 
   costs
 }
 
-fn costs_before(rules: Rules, event: Event, statuses: [Status], later: [Size?]) -> Costs {
+// Works out the costs at one position from `later`, the costs at the next.
+fn costs_at(
+  rules: Rules,
+  events: [Event],
+  at: Size,
+  statuses: [Status],
+  goal: ProofOnly<Status>,
+  later: [Size?],
+) -> Costs {
+  proved require at < events.size and lists_all(statuses, events)
+  proved require are_costs(rules, events, at + 1, statuses, goal, later)
+  claim are_costs(rules, events, at, statuses, goal, result)
+
+  event = events[at]
   var costs = Costs()
   for index, status in statuses {
+    invariant are_costs(rules, events, at, statuses[..index], goal, costs)
+
     skipping = if rules.is_essential(event) { none } else { later[index] }
     sending = if rules.accepts(status, event) {
       later[index_of(statuses, status_after(status, event))].map(cost => Size(cost + 1))

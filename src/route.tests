@@ -46,7 +46,7 @@ data Happening { place: Place?, is_essential: Bool }
 type Story = List<Happening> where it.size <= 8
 
 // Replays the chosen events. `allowed` has a change from none for each first status.
-fn is_acceptable(
+fn replays_well(
   story: [Happening],
   allowed: [(Place?, Place)],
   start: Place?,
@@ -80,7 +80,7 @@ test "no subset of the events is shorter" (
       if ((subset >> at) & 1) == 1 { chosen.push(at) }
     }
 
-    if is_acceptable(story, allowed, start, chosen) {
+    if replays_well(story, allowed, start, chosen) {
       fewest = min(chosen.size, fewest else chosen.size)
     }
   }
@@ -97,6 +97,6 @@ test "no subset of the events is shorter" (
 
   expect route?.size == fewest
   if route is some(found) {
-    expect found.is_sorted() and is_acceptable(story, allowed, start, found)
+    expect found.is_sorted() and replays_well(story, allowed, start, found)
   }
 }

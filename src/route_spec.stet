@@ -1,0 +1,149 @@
+// What an acceptable route is, and why the search finds a shortest one.
+part of route
+
+// Walks through the history from `at`. Each event is either the route's next, and the system
+// accepts it, or it's left out, and isn't essential. At the end the record has the status `goal`.
+pub spec fn is_acceptable(
+  rules: Rules,
+  events: [Event],
+  at: Int,
+  status: Status,
+  goal: Status,
+  route: [Size],
+) -> Bool {
+  decreases events.size - at
+
+  if not (0 <= at < events.size) { return route.size == 0 and status == goal }
+  if route.size > 0 and route[0] == at {
+    rules.accepts(status, events[at])
+      and is_acceptable(rules, events, at + 1, status_after(status, events[at]), goal, route[1..])
+  } else {
+    not rules.is_essential(events[at]) and is_acceptable(rules, events, at + 1, status, goal, route)
+  }
+}
+
+// What the table of costs holds.
+spec fn fewest(rules: Rules, events: [Event], at: Int, status: Status, goal: Status) -> Int? {
+  decreases events.size - at
+  claim if result is some(cost) { 0 <= cost and (at < 0 or cost <= max(events.size - at, 0)) }
+
+  if not (0 <= at < events.size) {
+    return if status == goal { 0 } else { none }
+  }
+
+  skipping = if rules.is_essential(events[at]) {
+    none
+  } else {
+    fewest(rules, events, at + 1, status, goal)
+  }
+
+  if not rules.accepts(status, events[at]) { return skipping }
+  rest = fewest(rules, events, at + 1, status_after(status, events[at]), goal) else return skipping
+  if skipping is some(cost) and cost <= rest + 1 { cost } else { rest + 1 }
+}
+
+// The route that's read from that table.
+spec fn cheapest(rules: Rules, events: [Event], at: Int, status: Status, goal: Status) -> [Size] {
+  decreases events.size - at
+
+  if not (0 <= at < events.size) { return [] }
+  is_as_cheap =
+    fewest(rules, events, at + 1, status, goal) == fewest(rules, events, at, status, goal)
+  if is_as_cheap and not rules.is_essential(events[at]) {
+    return cheapest(rules, events, at + 1, status, goal)
+  }
+
+  [Size(at)] + cheapest(rules, events, at + 1, status_after(status, events[at]), goal)
+}
+
+proof fn cheapest_is_acceptable(
+  rules: Rules,
+  events: [Event],
+  at: Int,
+  status: Status,
+  goal: Status,
+) {
+  require 0 <= at <= events.size
+  decreases events.size - at
+  claim if fewest(rules, events, at, status, goal) is some(cost) {
+    route = cheapest(rules, events, at, status, goal)
+    route.size == cost
+      and is_acceptable(rules, events, at, status, goal, route)
+      and (route.size == 0 or route[0] >= at)
+  }
+
+  if at < events.size {
+    cheapest_is_acceptable(rules, events, at + 1, status, goal)
+    cheapest_is_acceptable(rules, events, at + 1, status_after(status, events[at]), goal)
+  }
+}
+
+proof fn none_is_shorter(
+  rules: Rules,
+  events: [Event],
+  at: Int,
+  status: Status,
+  goal: Status,
+  route: [Size],
+) {
+  require 0 <= at <= events.size
+  decreases events.size - at
+  claim if is_acceptable(rules, events, at, status, goal, route) {
+    fewest(rules, events, at, status, goal) is some(cost) and cost <= route.size
+  }
+
+  if at < events.size {
+    if route.size > 0 and route[0] == at {
+      none_is_shorter(rules, events, at + 1, status_after(status, events[at]), goal, route[1..])
+    } else {
+      none_is_shorter(rules, events, at + 1, status, goal, route)
+    }
+  }
+}
+
+// An acceptable route does no harm: it has only real events, each once and in their original order,
+// and it has every essential one.
+pub proof fn keeps_history(
+  rules: Rules,
+  events: [Event],
+  at: Int,
+  status: Status,
+  goal: Status,
+  route: [Size],
+) {
+  require 0 <= at <= events.size, is_acceptable(rules, events, at, status, goal, route)
+  decreases events.size - at
+  claim every position in route { at <= position < events.size }
+  claim every i in 0..route.size {
+    every j in 0..i { route[j] < route[i] }
+  }
+
+  claim every position in at..events.size {
+    if rules.is_essential(events[position]) { route.has(position) }
+  }
+
+  if at < events.size {
+    if route.size > 0 and route[0] == at {
+      keeps_history(rules, events, at + 1, status_after(status, events[at]), goal, route[1..])
+    } else {
+      keeps_history(rules, events, at + 1, status, goal, route)
+    }
+  }
+}
+
+// Whether `costs` is the table's row for the position `at`.
+spec fn are_costs(
+  rules: Rules,
+  events: [Event],
+  at: Int,
+  statuses: [Status],
+  goal: Status,
+  costs: [Size?],
+) -> Bool {
+  costs.size == statuses.size
+    and every i in 0..statuses.size { costs[i] == fewest(rules, events, at, statuses[i], goal) }
+}
+
+spec fn lists_all(statuses: [Status], events: [Event]) -> Bool {
+  every event in events { event.status is none or statuses.has(event.status) }
+}
