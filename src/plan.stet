@@ -15,7 +15,44 @@ pub type Obstacle =
 // `send` holds positions in the history, and is never empty.
 pub type Plan = agrees | send(List<Size>) | blocked(Obstacle)
 
+// Whether the record has every essential event before the position `end`.
+pub spec fn has_essentials(rules: Rules, events: [Event], record: Record, end: Int) -> Bool {
+  every at, event in events {
+    if at < end and rules.essential.has(event.kind) { record.events.has(event.id) }
+  }
+}
+
+pub spec fn is_in_history(events: [Event], id: Str) -> Bool {
+  any event in events { event.id == id }
+}
+
+pub spec fn agrees(rules: Rules, events: [Event], record: Record) -> Bool {
+  record.status == true_status(events) and has_essentials(rules, events, record, events.size)
+}
+
+// Whether sending these events would make the record agree, with none of them out of order.
+pub spec fn is_path(rules: Rules, events: [Event], record: Record, positions: [Size]) -> Bool {
+  start = progress(events, record)
+  has_essentials(rules, events, record, start)
+    and route.is_acceptable(rules, events, start, record.status, true_status(events), positions)
+}
+
 pub fn choose(rules: Rules, events: [Event], record: Record) -> Plan {
+  claim if result is :agrees { agrees(rules, events, record) }
+  claim if result is :send(chosen) { chosen.size > 0 and is_path(rules, events, record, chosen) }
+
+  // No path is shorter, and none is overlooked.
+  claim every other: [Size] {
+    if is_path(rules, events, record, other) {
+      match result {
+        :agrees => true
+        :send(chosen) => chosen.size <= other.size
+        :blocked(obstacle) =>
+          obstacle is :unknown_event(id) and record.events.has(id) and not is_in_history(events, id)
+      }
+    }
+  }
+
   // The record may be newer than the history, and sending anything could then set it back.
   if unknown_event(events, record) is some(id) { return :blocked(:unknown_event(id)) }
 
@@ -28,17 +65,23 @@ pub fn choose(rules: Rules, events: [Event], record: Record) -> Plan {
 
   positions = route.shortest(rules, events, start, record.status, true_status(events))
     else return :blocked(:no_route)
+  proof route.keeps_history(rules, events, start, record.status, true_status(events), positions)
   if positions.is_empty() { :agrees } else { :send(positions) }
 }
 
 // Returns the position after the latest event that the record has. Nothing before that position can
 // be sent in its original order any more.
 pub fn progress(events: [Event], record: Record) -> Size {
+  claim result <= events.size and (result == 0 or record.events.has(events[result - 1].id))
+  claim every at in result..events.size { not record.events.has(events[at].id) }
+
   latest = events.find_last_where(event => record.events.has(event.id)) else return 0
   latest + 1
 }
 
 fn unknown_event(events: [Event], record: Record) -> Text? {
+  claim if result is some(id) { record.events.has(id) and not is_in_history(events, id) }
+
   var known = Set<Text>()
   for event in events { known.add(event.id) }
   for id in record.events {

@@ -102,7 +102,7 @@ proof fn none_is_shorter(
 }
 
 // An acceptable route does no harm: it has only real events, each once and in their original order,
-// and it has every essential one.
+// and it has every essential one. It's only empty if the status is already right.
 pub proof fn keeps_history(
   rules: Rules,
   events: [Event],
@@ -113,6 +113,7 @@ pub proof fn keeps_history(
 ) {
   require 0 <= at <= events.size, is_acceptable(rules, events, at, status, goal, route)
   decreases events.size - at
+  claim if route.size == 0 { status == goal }
   claim every position in route { at <= position < events.size }
   claim every i in 0..route.size {
     every j in 0..i { route[j] < route[i] }

@@ -28,5 +28,12 @@ pub fn status_after(status: Status, event: Event) -> Status {
 
 // Returns the status that the shipment really has now.
 pub fn true_status(events: [Event]) -> Status {
+  claim (result is none) == every event in events { event.status is none }
+  claim every at, event in events {
+    is_last = event.status is not none
+      and every later in at + 1..events.size { events[later].status is none }
+    if is_last { result == event.status }
+  }
+
   try events.last_where(event => event.status is not none)?.status
 }
