@@ -48,6 +48,13 @@ pub type Failure =
 
 // Sends an event once. Only a fresh read of the record can show that it's safe to send it again.
 pub fn deliver(system: web.Client, shipment: Str, event: Event) -> Delivery {
+  claim web.Http.send.calls.size <= 1
+
+  // A failure counts as uncertain unless the answer shows that nothing was done.
+  claim if result is :failed(:refused(_) | :postponed(_, _)) {
+    every web.Http.send(_, _, _) returned answer { web.outcome_of(answer).denies_effect() }
+  }
+
   body = json.encode(event)
   call = web.Request { method: "POST", body: :json(body), effect: :once }
   match web.verdict(call, system.send("/shipments/{shipment}/events", call)) {

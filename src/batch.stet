@@ -1,5 +1,6 @@
 // Repairs many shipments at once. Each has one task, so its own events still go one at a time.
 import tasks
+import ./api
 import ./customers { Customer }
 import ./history { Shipment }
 import ./repair { Outcome }
@@ -17,6 +18,8 @@ pub fn run(
   shipments: [Shipment],
   is_dry_run: Bool,
 ) -> List<Outcome> {
+  claim if is_dry_run { api.deliver never called }
+
   by_customer = tasks.map(shares(shipments), max_tasks: max_customers_at_once, share => {
     customer = customers[share.customer]
     with Health = Streak {} {

@@ -6,12 +6,16 @@ import client
 import io
 import settings
 import sockets
+import ./api
 import ./batch
 import ./customers { Customer }
 import ./history { Shipment }
 import ./repair { Outcome }
 import ./report
 import ./turn
+
+// The claims about what's sent are on `repair.catch_up`, so nothing else may send.
+claim never uses api.deliver except [repair.catch_up]
 
 // Brings customers' shipment records up to date.
 data Options {

@@ -1,9 +1,11 @@
 // Brings one shipment's record up to date. Events are named by their positions in its history.
 import tasks
-import ./api { Failure, ReadFailure }
+import ./api { Delivery, Failure, ReadFailure }
 import ./customers { Customer }
 import ./history { Shipment }
 import ./plan { Obstacle, Record }
+import ./route
+import ./rules { true_status }
 
 // Why a repair stopped before its end.
 pub type Trouble =
@@ -38,9 +40,68 @@ pub fn run(customer: Customer, shipment: Shipment) -> Outcome {
 // Each round reads the record and sends what it lacks, until a delivery isn't accepted. A repair
 // only gives up after a read, so an uncertain delivery that did arrive is found.
 fn catch_up(customer: Customer, shipment: Shipment, edit delivered: List<Size>) -> Ending {
+  // Only this shipment's real events are sent, and only to its customer.
+  claim before api.deliver(system, id, event) {
+    identical(system, customer.system) and id == shipment.id and shipment.events.has(event)
+  }
+
+  claim before api.read_record(system, id) {
+    identical(system, customer.system) and id == shipment.id
+  }
+
+  claim never uses api.deliver except [send]
+
+  // An event is later than all that were accepted, and all that the record had when it was read.
+  claim before send(_, _, at) {
+    every send(_, _, earlier) returned delivery { delivery is not :accepted or earlier < at }
+  }
+
+  claim before send(_, _, at) {
+    last api.read_record returned record and plan.progress(shipment.events, record) <= at
+  }
+
+  // No essential event is skipped.
+  claim before send(_, _, at) {
+    last api.read_record returned record and every earlier in 0..at {
+      if customer.rules.essential.has(shipment.events[earlier].kind) {
+        record.events.has(shipment.events[earlier].id) or send(at: earlier) returned :accepted
+      }
+    }
+  }
+
+  // After a delivery fails, the record is read before the next. If it was uncertain, that read
+  // waits until it has had time to settle.
+  claim before api.deliver(_, _, _) {
+    after api.deliver returned :failed(_) { api.read_record returned _ }
+  }
+
+  claim before api.read_record(_, _) {
+    after api.deliver returned :failed(:uncertain(_)) {
+      any pause(time) returned _ { time >= customer.settle_time }
+    }
+  }
+
+  // A verdict is about the record as it was read after the last delivery.
+  claim if result is :agrees | :no_path(_) {
+    after api.deliver returned _ { api.read_record returned _ }
+  }
+
+  claim if result is :agrees {
+    last api.read_record returned record and plan.agrees(customer.rules, shipment.events, record)
+  }
+
+  claim if result is :no_path(obstacle) {
+    last api.read_record returned record
+      and plan.choose(customer.rules, shipment.events, record) == :blocked(obstacle)
+  }
+
   var reached: Size = 0  // The system is known to have the event just before this position.
   var setback: Setback? = none
   loop {
+    invariant every send(_, _, earlier) returned delivery {
+      delivery is not :accepted or earlier < reached
+    }
+
     record = current_record(customer, shipment, reached) catch trouble {
       return :unfinished(trouble)
     }
@@ -60,8 +121,27 @@ fn catch_up(customer: Customer, shipment: Shipment, edit delivered: List<Size>) 
     }
 
     if setback is some(latest) and latest.is_final() { return :unfinished(latest.trouble()) }
-    for at in positions {
-      match api.deliver(customer.system, shipment.id, shipment.events[at]) {
+    proof route.keeps_history(
+      customer.rules,
+      shipment.events,
+      progress,
+      record.status,
+      true_status(shipment.events),
+      positions,
+    )
+    for index, at in positions {
+      invariant reached == if index == 0 { progress } else { positions[index - 1] + 1 }
+      invariant every send(_, _, earlier) returned delivery {
+        delivery is not :accepted or earlier < reached
+      }
+
+      invariant every earlier in 0..reached {
+        if customer.rules.essential.has(shipment.events[earlier].kind) {
+          record.events.has(shipment.events[earlier].id) or send(at: earlier) returned :accepted
+        }
+      }
+
+      match send(customer, shipment, at) {
         :accepted => {
           delivered.push(at)
           reached = at + 1
@@ -88,6 +168,13 @@ fn current_record(customer: Customer, shipment: Shipment, reached: Size) -> Reco
   settled = read_record(customer, shipment)
   if plan.progress(shipment.events, settled) < reached { fail Trouble.not_shown(reached - 1) }
   settled
+}
+
+fn send(customer: Customer, shipment: Shipment, at: Size) -> Delivery {
+  claim before api.deliver(_, _, event) { identical(event, shipment.events[at]) }
+  claim api.deliver.calls.size == 1 and api.deliver returned result
+
+  api.deliver(customer.system, shipment.id, shipment.events[at])
 }
 
 fn read_record(customer: Customer, shipment: Shipment) -> Record {
