@@ -121,6 +121,7 @@ fn catch_up(customer: Customer, shipment: Shipment, edit delivered: List<Size>) 
     }
 
     if setback is some(latest) and latest.is_final() { return :unfinished(latest.trouble()) }
+
     proof route.keeps_history(
       customer.rules,
       shipment.events,
@@ -129,6 +130,7 @@ fn catch_up(customer: Customer, shipment: Shipment, edit delivered: List<Size>) 
       true_status(shipment.events),
       positions,
     )
+
     for index, at in positions {
       invariant reached == if index == 0 { progress } else { positions[index - 1] + 1 }
       invariant every send(_, _, earlier) returned delivery {

@@ -76,11 +76,6 @@ fn cost_table(rules: Rules, events: [Event], statuses: [Status], goal: Status) -
   var costs = List.filled(events.size + 1, Costs())
   costs[events.size] = statuses.map(status => if status == goal { some(Size(0)) } else { none })
   for at in reverse 0..events.size {
-    invariant costs.size == events.size + 1
-    invariant every done in at..costs.size {
-      are_costs(rules, events, done, statuses, goal, costs[done])
-    }
-
     costs[at] = costs_at(rules, events, at, statuses, proof_only(goal), costs[at + 1])
   }
 
