@@ -22,6 +22,7 @@ pub shared data Systems {
   shipments: Map<Text, Shipment> = Map(),  // what really happened
   records: Map<Text, FakeRecord> = Map(),  // what the systems believe
   calls: List<Text> = [],                  // such as "read S1" and "send S1 e2"
+  stale_replies: List<FakeRecord> = [],    // what the next reads show, in place of the record
   archived: Set<Text> = Set(),             // the shipments whose records are no longer shown
   mishaps: List<Mishap?> = [],             // for the next deliveries, in turn
 }
@@ -37,6 +38,10 @@ pub Systems is Peers {
 fn Systems.show(edit self, id: Str) -> FakeResponse {
   @calls.push("read {id}")
   if @archived.has(id) { return FakeResponse { status: 410 } }
+  if not @stale_replies.is_empty() {
+    return FakeResponse { body: json.encode(@stale_replies.remove(0)) }
+  }
+
   record = @records.get(id) else return FakeResponse { status: 404 }
   FakeResponse { body: json.encode(record) }
 }

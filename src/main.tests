@@ -183,6 +183,17 @@ test "a charge that takes effect well after its error isn't sent again" {
   })
 }
 
+test "a record that's slow to show a charge is read again, and isn't sent it twice" {
+  Peers.add("S1", "acme", "made $", has: [0])
+  Peers.stale_replies = List.filled(2, Peers.records["S1"])
+  with_input(() => {
+    began = Clock.now()
+    expect catch_up().stdout.lines()[0] == "S1 (acme): agrees; sent e1"
+    expect Peers.calls == ["read S1", "send S1 e1", "read S1", "read S1"]
+    expect Clock.now() - began >= 30s
+  })
+}
+
 test "an event is tried four times, and the last try is looked for too" {
   Peers.add("S1", "acme", "made $", has: [0])
   last = each(Mishap.lost_request, Mishap.lost_reply)
