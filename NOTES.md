@@ -23,3 +23,24 @@ SPEC.md is a brief, so these were decided here. The owner may want them otherwis
 5. A system is sent the fewest events that it will accept, and "no acceptable path" is only
    reported when there's none.
 6. A record is only reported to agree when the customer's own system shows that it does.
+
+## Other rules
+- Of two equally short routes, the one with the later events is sent.
+- A shipment with no acceptable path is sent nothing, not even a charge that would be accepted.
+- A record that has an event which isn't in the history is left alone, as having no acceptable path.
+  The history may be out of date.
+- Kinds and statuses are compared exactly, so `"essential": ["Charge"]` doesn't cover a `charge`.
+- A status may follow itself only if `changes` says so.
+- A shipment belongs to one customer, and its id is unique in the file and has no slash.
+- A mistake anywhere in either file, including an unknown field, stops the run before any call.
+- A read is tried up to four times. A shipment is left unfinished after four failed deliveries with
+  no progress between them, or sooner if the second or third is a refusal.
+- A Retry-After on a delivery is obeyed up to five minutes. A longer one leaves the shipment
+  unfinished.
+- If a record doesn't show an event that was accepted, it's read once more after the settle time.
+  The run doesn't send that event again.
+- When 20 of a customer's shipments in a row end with its system unavailable, the rest are reported
+  as not tried.
+- Up to 64 customers are worked on at once.
+- After Ctrl-C, the report still says how far each shipment got. Its "sent" leaves out a delivery
+  that was still uncertain.
