@@ -113,6 +113,7 @@ fn catch_up(customer: Customer, shipment: Shipment, edit delivered: List<Size>) 
       setback = none
     }
 
+    prove reached <= progress  // So no event that was accepted can be planned again.
     reached = progress
     positions = match plan.choose(customer.rules, shipment.events, record) {
       :agrees => return :agrees
@@ -163,6 +164,8 @@ fn catch_up(customer: Customer, shipment: Shipment, edit delivered: List<Size>) 
 // Reads the record, and makes sure that it has got as far as `reached`. A plan from a record that
 // lags behind would send its events again.
 fn current_record(customer: Customer, shipment: Shipment, reached: Size) -> Record {
+  claim if succeeds { plan.progress(shipment.events, result) >= reached }
+
   record = read_record(customer, shipment)
   if plan.progress(shipment.events, record) >= reached { return record }
 
