@@ -17,14 +17,24 @@ pub type Mishap =
   | busy(retry_after_seconds: Int)
   | overtaken_by(Size)  // the carrier's live notification of this event arrives just before it
 
+// How long a record takes to list an event that was accepted, and to take on its status.
+pub data Lag { listing: Duration = 0s, status: Duration = 0s }
+
+pub const for_good = 1000h
+
+// An event that was accepted, and the status that its record had until then.
+pub data Arrival { event: Event, time: MonotonicTime, status_before: Text }
+
 pub shared data Systems {
-  rules: Map<Text, Rules> = Map(),         // by customer
-  shipments: Map<Text, Shipment> = Map(),  // what really happened
-  records: Map<Text, FakeRecord> = Map(),  // what the systems believe
-  calls: List<Text> = [],                  // such as "read S1" and "send S1 e2"
-  stale_replies: List<FakeRecord> = [],    // what the next reads show, in place of the record
-  archived: Set<Text> = Set(),             // the shipments whose records are no longer shown
-  mishaps: List<Mishap?> = [],             // for the next deliveries, in turn
+  rules: Map<Text, Rules> = Map(),             // by customer
+  shipments: Map<Text, Shipment> = Map(),      // what really happened
+  records: Map<Text, FakeRecord> = Map(),      // what the systems believe
+  calls: List<Text> = [],                      // such as "read S1" and "send S1 e2"
+  stale_replies: List<FakeRecord> = [],        // what the next reads show, in place of the record
+  archived: Set<Text> = Set(),                 // the shipments whose records are no longer shown
+  mishaps: List<Mishap?> = [],                 // for the next deliveries, in turn
+  lags: Map<Text, Lag> = Map(),                // by event id
+  arrivals: Map<Text, List<Arrival>> = Map(),  // by shipment
 }
 
 pub Systems is Peers {
@@ -42,8 +52,23 @@ fn Systems.show(edit self, id: Str) -> FakeResponse {
     return FakeResponse { body: json.encode(@stale_replies.remove(0)) }
   }
 
-  record = @records.get(id) else return FakeResponse { status: 404 }
+  record = @visible_record(id) else return FakeResponse { status: 404 }
   FakeResponse { body: json.encode(record) }
+}
+
+// Returns the record without the changes that it's still too early to show.
+fn Systems.visible_record(self, id: Str) -> FakeRecord? {
+  var record = try @records.get(id), is_status_shown = false
+  arrivals = @arrivals.get(id) else return record
+  for arrival in reverse arrivals {
+    lag = @lags.get(arrival.event.id) else Lag {}
+    age = Clock.monotonic() - arrival.time
+    if age < lag.listing { record.events.retain(listed => listed != arrival.event.id) }
+    if arrival.event.status is not none and age >= lag.status { is_status_shown = true }
+    if not is_status_shown { record.status = arrival.status_before }
+  }
+
+  if record.status == "" { none } else { record }
 }
 
 fn Systems.receive(edit self, id: Str, request: PeerRequest) -> FakeResponse {
@@ -77,6 +102,8 @@ fn Systems.receive(edit self, id: Str, request: PeerRequest) -> FakeResponse {
     return FakeResponse { status: 409 }
   }
 
+  arrival = Arrival { event, time: Clock.monotonic(), status_before: record.status }
+  @arrivals.get_or_insert(id, []).push(arrival)
   record.apply(event)
   @records[id] = record
   match mishap {

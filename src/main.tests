@@ -4,7 +4,8 @@ import server/scenarios {
   Behavior, CommandResult, Peers, checkpoint, read_file, run_command, start_command, set_peer,
   set_peer_behavior, wait, write_file,
 }
-import ./fake_customers { FakeRecord, Mishap, Systems, write_input }
+import ./fake_customers { FakeRecord, Lag, Mishap, Systems, for_good, write_input }
+import ./history { Event, Shipment }
 import ./samples { rules_of }
 
 with scenarios
@@ -56,8 +57,9 @@ test "a dry run reports what each shipment needs, and sends nothing" {
 }
 
 test "with no shipments there's nothing to do" {
-  with_input(() => {
-    expect catch_up() == CommandResult { stdout: "0 shipments\n" }
+  (extra, options) = each(("", ""), (short_settle, ""), (`"settle_seconds": 0,`, "--dry-run"))
+  with_input(extra, () => {
+    expect catch_up(options) == CommandResult { stdout: "0 shipments\n" }
   })
 }
 
@@ -253,6 +255,120 @@ test "whatever fails, every charge still arrives once" {
   })
 }
 
+// ## Records that are slow to show what was accepted
+
+const settle_time = 3s
+const short_settle = `"settle_seconds": 3,`
+const all_five = "sent e1, e3, e4, e5, e6"
+
+// Adds a shipment like the example's S1, with no record, and gives acme the example's rules.
+fn add_example(id: Str = "S1") {
+  Peers.rules["acme"] = rules_of(
+    ">created created>in_transit in_transit>in_transit in_transit>out_for_delivery out_for_delivery>delivered"
+  )
+  events: List<Event> = [
+    Event { id: "e1", kind: "label", status: "created" },
+    Event { id: "e2", kind: "scan", status: "in_transit" },
+    Event { id: "e3", kind: "charge" },
+    Event { id: "e4", kind: "scan", status: "in_transit" },
+    Event { id: "e5", kind: "scan", status: "out_for_delivery" },
+    Event { id: "e6", kind: "signature", status: "delivered" },
+  ]
+
+  Peers.shipments[id] = Shipment { id, customer: "acme", events }
+}
+
+// Repairs S1, and checks what its line says, the exit code, and whether it waited the settle time.
+fn expect_repair(says: Str, exit_code: u8, waits: Bool) {
+  with_input(short_settle, () => {
+    began = Clock.now()
+    run = catch_up()
+    expect run.stdout.lines()[0] == "S1 (acme): {says}" and run.exit_code == exit_code
+    expect (Clock.now() - began >= settle_time) == waits
+    expect Clock.now() - began < 2 * settle_time
+  })
+}
+
+test "a charge that shows later than the scans after it isn't reported as missed" {
+  add_example()
+  Peers.lags["e3"] = Lag { listing: 2s }
+  expect_repair("agrees; {all_five}", exit_code: 0, waits: true)
+}
+
+test "a repair that meets a busy system while its charge doesn't show yet is finished" {
+  add_example()
+  Peers.lags["e3"] = Lag { listing: 2s }
+  Peers.mishaps = [none, none, none, :busy(1)]
+  expect_repair("agrees; {all_five}", exit_code: 0, waits: true)
+  expect Peers.records["S1"].events == ["e1", "e3", "e4", "e5", "e6"]
+}
+
+test "a charge that's accepted and never shows leaves the shipment unfinished" {
+  add_example()
+  Peers.lags["e3"] = Lag { listing: for_good }
+  expect_repair(
+    "unfinished: the system accepted e3, but its record doesn't show it; {all_five}",
+    exit_code: 3,
+    waits: true,
+  )
+}
+
+test "of several essential events that never show, the earliest is named, and no more is sent" {
+  add_example()
+  Peers.rules["acme"].essential.add("scan")
+  for id in ["e3", each("e4", "e5")] { Peers.lags[id] = Lag { listing: for_good } }
+  Peers.mishaps = [none, none, none, none, none, :busy(1)]
+  expect_repair(
+    "unfinished: the system accepted e3, but its record doesn't show it; sent e1, e2, e3, e4, e5",
+    exit_code: 3,
+    waits: true,
+  )
+  expect Peers.calls.count(call => call == "send S1 e6") == 1
+}
+
+test "a status that's slow to follow the last event is waited for" {
+  add_example()
+  Peers.lags["e6"] = Lag { status: 2s }
+  expect_repair("agrees; {all_five}", exit_code: 0, waits: true)
+}
+
+test "a status that never follows the last event has no acceptable path, after the settle time" {
+  add_example()
+  Peers.lags["e6"] = Lag { status: for_good }
+  expect_repair(
+    "no acceptable path: the allowed changes don't lead from the record's status to the true one; {all_five}",
+    exit_code: 1,
+    waits: true,
+  )
+}
+
+test "a record that agrees isn't waited for, though it lacks an event that isn't essential" {
+  add_example()
+  Peers.lags[each("e4", "e6")] = Lag { listing: for_good }
+  expect_repair("agrees; {all_five}", exit_code: 0, waits: false)
+}
+
+test "a last event that has no effect on the record isn't sent again" {
+  add_example()
+  Peers.lags["e6"] = Lag { listing: for_good, status: for_good }
+  expect_repair(
+    "unfinished: the system accepted e6, but its record doesn't show it; {all_five}",
+    exit_code: 3,
+    waits: true,
+  )
+}
+
+test "a charge that was missed before the run is reported with no wait" {
+  add_example()
+  Peers.records["S1"] = FakeRecord { status: "in_transit", events: ["e1", "e2", "e4"] }
+  expect_repair(
+    "no acceptable path: the record lacks essential event e3, and already has a later one",
+    exit_code: 1,
+    waits: false,
+  )
+  expect Peers.calls == ["read S1"]
+}
+
 // ## Several shipments at once
 
 test "a customer's shipments go in parallel, as many at a time as it allows" {
@@ -438,6 +554,8 @@ test "a mistake in the customers' file is reported" {
     expect refusal(plain_customer.replace(`"url"`, `"max_parallel": 0, "url"`))
       .contains("max_parallel")
     expect refusal(plain_customer.replace(`"url"`, `"settle": 90, "url"`)).contains("settle")
+    expect refusal(plain_customer.replace(`"url"`, `"settle_seconds": -1, "url"`))
+      .contains("settle_seconds")
   })
 }
 
@@ -454,5 +572,9 @@ test "a mistake in the histories is reported" {
     expect refusal(plain_customer, `[{"id": "S1", "events": []}]`).contains("customer")
     expect refusal(plain_customer, `[{"id": "S1", "customer": "acne", "events": []}]`)
       == "catch-up: shipment S1 is for acne, who isn't a customer\n"
+
+    charge = `{"id": "e2", "kind": "charge"}`
+    twice = `[{"id": "S1", "customer": "acme", "events": [` + "{charge}, {charge}]\}]"
+    expect refusal(plain_customer, twice).contains("two events with the id e2")
   })
 }
