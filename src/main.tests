@@ -369,6 +369,56 @@ test "a charge that was missed before the run is reported with no wait" {
   expect Peers.calls == ["read S1"]
 }
 
+// How many seconds each of the example's events takes to be listed, and to change the status.
+type Seconds = Int where 0 <= it <= 3
+type Delays = [(Seconds, Seconds); 6]
+
+fn set_lags(delays: Delays, unit: Duration) {
+  for index, (listing, status) in delays {
+    Peers.lags["e{index + 1}"] = Lag { listing: unit * listing, status: unit * status }
+  }
+}
+
+// What happens to the first deliveries. There are too few for a repair to give up.
+type Hitch = smooth | busy | lost_request | lost_reply
+type Hitches = [Hitch; 6] where it.count(hitch => hitch != :smooth) <= 3
+
+table mishap_of(hitch: Hitch) -> Mishap? {
+  :smooth       => none
+  :busy         => Mishap.busy(1)
+  :lost_request => Mishap.lost_request
+  :lost_reply   => Mishap.lost_reply
+}
+
+test "a record that shows each event within the settle time ends up agreeing" (
+  delays: Delays,
+  hitches: Hitches,
+) {
+  add_example()
+  set_lags(delays, unit: 1s)
+  Peers.mishaps = hitches.map(hitch => mishap_of(hitch))
+  with_input(short_settle, () => {
+    expect catch_up()
+      == CommandResult { stdout: "S1 (acme): agrees; {all_five}\n1 shipment; agrees: 1\n" }
+    expect Peers.records["S1"].events == ["e1", "e3", "e4", "e5", "e6"]
+  })
+}
+
+test "however slow a record is, an accepted event isn't sent again or called missed" (
+  delays: Delays,
+  is_busy: [Bool; 6],
+) {
+  add_example()
+  set_lags(delays, unit: 2500ms)
+  Peers.mishaps = is_busy.map(busy => mishap_of(if busy { :busy } else { :smooth }))
+  with_input(short_settle, () => {
+    report = catch_up().stdout
+    arrived = Peers.records.get("S1")?.events else []
+    expect Set.of(arrived).size == arrived.size
+    expect not report.contains("lacks essential event")
+  })
+}
+
 // ## Several shipments at once
 
 test "a customer's shipments go in parallel, as many at a time as it allows" {

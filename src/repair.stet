@@ -95,6 +95,26 @@ fn catch_up(customer: Customer, shipment: Shipment, edit delivered: List<Size>) 
       and plan.choose(customer.rules, shipment.events, record) == :blocked(obstacle)
   }
 
+  // "No acceptable path" comes from a read that's at least the settle time after the last event
+  // that was accepted, and that shows every essential one.
+  claim if result is :no_path(_) {
+    after api.deliver returned :accepted {
+      any pause(time) returned _ { time >= customer.settle_time }
+    }
+  }
+
+  claim if result is :no_path(_) {
+    after pause returned _ { api.read_record returned _ }
+  }
+
+  claim if result is :no_path(_) {
+    last api.read_record returned record and every send(_, _, at) returned delivery {
+      if delivery is :accepted and customer.rules.essential.has(shipment.events[at].kind) {
+        record.events.has(shipment.events[at].id)
+      }
+    }
+  }
+
   var reached: Size = 0  // The system is known to have the event just before this position.
   var setback: Setback? = none
   loop {
