@@ -17,11 +17,13 @@ SPEC.md is a brief, so these were decided here. The owner may want them otherwis
 
 ## Rules that always hold
 1. A customer is only sent events that really happened to that shipment.
-2. A shipment's events arrive in their original order, and nobody gets one twice.
+2. A shipment's events arrive in their original order, and nobody gets one twice. An event that was
+   accepted isn't sent again in that run, however slow the record is.
 3. An essential event, such as a charge, is never skipped.
 4. After an uncertain delivery, the record is read again before anything more is sent for it.
 5. A system is sent the fewest events that it will accept, and "no acceptable path" is only
-   reported when there's none.
+   reported when there's none, and never because a record took up to the settle time to show an
+   event that the run sent.
 6. A record is only reported to agree when the customer's own system shows that it does.
 
 ## Other rules
@@ -37,8 +39,13 @@ SPEC.md is a brief, so these were decided here. The owner may want them otherwis
   no progress between them, or sooner if the second or third is a refusal.
 - A Retry-After on a delivery is obeyed up to five minutes. A longer one leaves the shipment
   unfinished.
-- If a record doesn't show an event that was accepted, it's read once more after the settle time.
-  The run doesn't send that event again.
+- Once a system has accepted an event for a shipment, a record that seems to have no acceptable path
+  is read once more after the settle time. So is one that lacks the last accepted event, unless it
+  agrees. The shipment counts toward `max_parallel` while it waits.
+- If that read lacks essential events that were accepted, the shipment is unfinished, and the earliest
+  is named. Otherwise, if it lacks the last accepted event and doesn't agree, that one is named.
+- A record that agrees is reported with no wait, even if it doesn't list a scan that was accepted. So
+  is one that has no acceptable path before anything was accepted.
 - When 20 of a customer's shipments in a row end with its system unavailable, the rest are reported
   as not tried.
 - Up to 64 customers are worked on at once.

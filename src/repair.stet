@@ -3,7 +3,7 @@ import tasks
 import ./api { Delivery, Failure, ReadFailure }
 import ./customers { Customer }
 import ./history { Shipment }
-import ./plan { Obstacle, Record }
+import ./plan { Obstacle, Plan, Record }
 import ./route
 import ./rules { true_status }
 
@@ -119,10 +119,12 @@ fn catch_up(customer: Customer, shipment: Shipment, edit delivered: List<Size>) 
   var setback: Setback? = none
   loop {
     invariant every send(_, _, earlier) returned delivery {
-      delivery is not :accepted or earlier < reached
+      delivery is not :accepted or (earlier < reached and delivered.has(earlier))
     }
 
-    record = current_record(customer, shipment, reached) catch trouble {
+    invariant not delivered.is_empty() or api.deliver never returned :accepted
+
+    (record, next) = assess(customer, shipment, delivered, reached) catch trouble {
       return :unfinished(trouble)
     }
 
@@ -133,14 +135,14 @@ fn catch_up(customer: Customer, shipment: Shipment, edit delivered: List<Size>) 
       setback = none
     }
 
-    prove reached <= progress  // So no event that was accepted can be planned again.
-    reached = progress
-    positions = match plan.choose(customer.rules, shipment.events, record) {
+    positions = match next {
       :agrees => return :agrees
       :blocked(obstacle) => return :no_path(obstacle)
       :send(chosen) => chosen
     }
 
+    prove reached <= progress  // So no event that was accepted can be planned again.
+    reached = progress
     if setback is some(latest) and latest.is_final() { return :unfinished(latest.trouble()) }
 
     proof route.keeps_history(
@@ -155,8 +157,10 @@ fn catch_up(customer: Customer, shipment: Shipment, edit delivered: List<Size>) 
     for index, at in positions {
       invariant reached == if index == 0 { progress } else { positions[index - 1] + 1 }
       invariant every send(_, _, earlier) returned delivery {
-        delivery is not :accepted or earlier < reached
+        delivery is not :accepted or (earlier < reached and delivered.has(earlier))
       }
+
+      invariant not delivered.is_empty() or api.deliver never returned :accepted
 
       invariant every earlier in 0..reached {
         if customer.rules.essential.has(shipment.events[earlier].kind) {
@@ -181,18 +185,40 @@ fn catch_up(customer: Customer, shipment: Shipment, edit delivered: List<Size>) 
   }
 }
 
-// Reads the record, and makes sure that it has got as far as `reached`. A plan from a record that
-// lags behind would send its events again.
-fn current_record(customer: Customer, shipment: Shipment, reached: Size) -> Record {
-  claim if succeeds { plan.progress(shipment.events, result) >= reached }
-
+// Reads the record, and decides what it needs. If that may only be because the record is slow, it's
+// given the settle time and read again.
+fn assess(
+  customer: Customer,
+  shipment: Shipment,
+  delivered: [Size],
+  reached: Size,
+) -> (Record, Plan) {
+  events = shipment.events
   record = read_record(customer, shipment)
-  if plan.progress(shipment.events, record) >= reached { return record }
+  next = plan.choose(customer.rules, events, record)
+  is_up_to_date = match next {
+    :agrees => true
+    :send(_) => plan.progress(events, record) >= reached
+    :blocked(_) => plan.progress(events, record) >= reached and delivered.is_empty()
+  }
+
+  if is_up_to_date { return (record, next) }
 
   pause(customer.settle_time)
   settled = read_record(customer, shipment)
-  if plan.progress(shipment.events, settled) < reached { fail Trouble.not_shown(reached - 1) }
-  settled
+  for at in delivered {
+    if customer.rules.is_essential(events[at]) and not settled.events.has(events[at].id) {
+      fail Trouble.not_shown(at)
+    }
+  }
+
+  // A plan from a record that still lags behind would send its events again.
+  revised = plan.choose(customer.rules, events, settled)
+  if revised is not :agrees and plan.progress(events, settled) < reached {
+    fail Trouble.not_shown(reached - 1)
+  }
+
+  (settled, revised)
 }
 
 fn send(customer: Customer, shipment: Shipment, at: Size) -> Delivery {
