@@ -369,6 +369,32 @@ test "a charge that was missed before the run is reported with no wait" {
   expect Peers.calls == ["read S1"]
 }
 
+test "the rest of a repair isn't planned from a status that's about to change" {
+  Peers.rules["acme"] =
+    rules_of("made>held made>delivered held>cleared cleared>delivered", essential: "charge held")
+  Peers.add("S1", "acme", "made held cleared $ delivered", has: [0])
+  Peers.lags["e1"] = Lag { status: 2s }
+  Peers.mishaps = [none, :busy(1)]
+  expect_repair("agrees; sent e1, e2, e3, e4", exit_code: 0, waits: true)
+}
+
+test "a record doesn't agree by a status that's about to change" {
+  Peers.rules["acme"] = rules_of("moving>held held>moving", essential: "held")
+  Peers.add("S1", "acme", "moving held moving", has: [0])
+  Peers.lags["e1"] = Lag { status: 2s }
+  Peers.mishaps = [none, :busy(1)]
+  expect_repair("agrees; sent e1, e2", exit_code: 0, waits: true)
+}
+
+test "a repair that's held up carries on with no wait if the status is up to date" {
+  add_example()
+  Peers.mishaps = [none, none, none, each(Mishap.busy(1), Mishap.overtaken_by(4))]
+  with_input(short_settle, () => {
+    began = Clock.now()
+    expect catch_up().exit_code == 0 and Clock.now() - began < settle_time
+  })
+}
+
 // How many seconds each of the example's events takes to be listed, and to change the status.
 type Seconds = Int where 0 <= it <= 3
 type Delays = [(Seconds, Seconds); 6]
