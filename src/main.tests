@@ -445,6 +445,47 @@ test "however slow a record is, an accepted event isn't sent again or called mis
   })
 }
 
+// With so few statuses, a history often comes back to one. `held` is essential, as a charge is.
+table Step | word: Str {
+  moving   | "moving"
+  held     | "held"
+  out      | "out"
+  charge   | "$"
+}
+
+test "a slow record ends up with the same events and report as a prompt one" (
+  steps: [Step; 5],
+  forbidden: [(Step, Step); 2],
+  is_listing_slow: Bool,
+) {
+  var changes = ">moving"
+  for before in Step.all {
+    for next in Step.all {
+      if not forbidden.has((before, next)) { changes.add(" {before.word}>{next.word}") }
+    }
+  }
+
+  Peers.rules["acme"] = rules_of(changes, essential: "charge held")
+  Peers.add("S1", "acme", "moving " + steps.map(step => step.word).join(" "))
+  slow = Lag { listing: if is_listing_slow { settle_time } else { 0s }, status: settle_time }
+  with_input(short_settle, () => {
+    for busy_at in 1..6 {
+      expect repair_afresh(slow, busy_at) == repair_afresh(Lag {}, busy_at)
+    }
+  })
+}
+
+// Repairs S1 from no record, with its system busy for one delivery. Every event but the first has
+// this lag. Returns what the command said, and what the system really has.
+fn repair_afresh(lag: Lag, busy_at: Size) -> (CommandResult, FakeRecord?) {
+  Peers.records = Map()
+  Peers.arrivals = Map()
+  Peers.lags = Map.of(Peers.shipments["S1"].events[1..], event => ("{event.id}", lag))
+  Peers.mishaps = List.filled_by(6, at => mishap_of(if at == busy_at { :busy } else { :smooth }))
+  run = catch_up()
+  (run, Peers.records.get("S1"))
+}
+
 // ## Several shipments at once
 
 test "a customer's shipments go in parallel, as many at a time as it allows" {
