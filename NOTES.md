@@ -14,6 +14,9 @@ SPEC.md is a brief, so these were decided here. The owner may want them otherwis
 - **Does a system notice an event that comes twice?** It's taken not to. So after an uncertain
   delivery, the command waits until the event can no longer arrive, and only then reads the record.
   The support desk has to say how long that is, if it's more than 30 seconds.
+- **Does a record agree if its status is about to change?** Say it has the true status only because
+  it hasn't yet taken on that of an event which was just accepted. It's taken not to agree, so it's
+  read again after the settle time, though other records that agree are reported with no wait.
 
 ## Rules that always hold
 1. A customer is only sent events that really happened to that shipment.
@@ -41,7 +44,8 @@ SPEC.md is a brief, so these were decided here. The owner may want them otherwis
   unfinished.
 - Once a system has accepted an event for a shipment, a record that seems to have no acceptable path
   is read once more after the settle time. So is one that lacks the last accepted event, unless it
-  agrees. The shipment counts toward `max_parallel` while it waits.
+  agrees, and one whose status hasn't followed the accepted events. The shipment counts toward
+  `max_parallel` while it waits.
 - If that read lacks essential events that were accepted, the shipment is unfinished, and the earliest
   is named. Otherwise, if it lacks the last accepted event and doesn't agree, that one is named.
 - A record that agrees is reported with no wait, even if it doesn't list a scan that was accepted. So

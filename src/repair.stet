@@ -2,7 +2,7 @@
 import tasks
 import ./api { Delivery, Failure, ReadFailure }
 import ./customers { Customer }
-import ./history { Shipment }
+import ./history { Event, Shipment }
 import ./plan { Obstacle, Plan, Record }
 import ./route
 import ./rules { true_status }
@@ -197,8 +197,9 @@ fn assess(
   record = read_record(customer, shipment)
   next = plan.choose(customer.rules, events, record)
   is_up_to_date = match next {
-    :agrees => true
-    :send(_) => plan.progress(events, record) >= reached
+    :agrees => has_latest_status(events, record, delivered)
+    :send(_) =>
+      plan.progress(events, record) >= reached and has_latest_status(events, record, delivered)
     :blocked(_) => plan.progress(events, record) >= reached and delivered.is_empty()
   }
 
@@ -219,6 +220,15 @@ fn assess(
   }
 
   (settled, revised)
+}
+
+// A record may list an event before it takes on that event's status. So this compares its status
+// with the last one that was delivered, or with a later one that it lists, as from a live
+// notification.
+fn has_latest_status(events: [Event], record: Record, delivered: [Size]) -> Bool {
+  at = delivered.last_where(position => events[position].status is not none) else return true
+  later = events[at + 1..].filter(event => record.events.has(event.id))
+  record.status == (true_status(later) else events[at].status)
 }
 
 fn send(customer: Customer, shipment: Shipment, at: Size) -> Delivery {
