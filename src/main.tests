@@ -624,6 +624,21 @@ test "only a run that leaves something unfinished makes the next one wait" {
   })
 }
 
+test "a run that soon follows another doesn't repeat an event that's slow to show" {
+  Peers.rules["acme"] = rules_of("moving>held held>moving", essential: "held")
+  Peers.add("S1", "acme", "moving held moving", has: [0])
+  for id in ["e1", "e2"] {
+    Peers.lags[id] = Lag { listing: each(0s, 3s), status: each(0s, 1s, 3s) }
+  }
+
+  with_input(short_settle, () => {
+    expect catch_up().stdout.lines()[0] == "S1 (acme): agrees; sent e1, e2"
+    wait(each(0s, 2s))
+    _ = catch_up()
+    expect Peers.calls.filter(call => call.starts_with("send")) == ["send S1 e1", "send S1 e2"]
+  })
+}
+
 test "a damaged mark isn't taken for none" {
   Peers.add("S1", "acme", "made")
   with_input(() => {
