@@ -61,8 +61,7 @@ fn repair_all(state: Path, by_name: Map<Text, Customer>, shipments: [Shipment]) 
   held = turn.begin(state, settle_time) catch e { fail CannotStart { reason: "can't start: {e}" } }
   outcomes = batch.run(by_name, shipments, is_dry_run: false)
 
-  // Any other ending follows a read that accounts for all that was sent.
-  if not outcomes.any(outcome => outcome.ending is :unfinished(_)) {
+  if outcomes.all(outcome => outcome.ending.is_settled()) {
     held.mark_settled() catch e { Log.line("catch-up: the next run will wait needlessly: {e}") }
   }
 

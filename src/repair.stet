@@ -16,7 +16,15 @@ pub type Trouble =
   | not_tried            // the system seems to be down
   | interrupted
 
-pub type Ending = agrees | would_send(List<Size>) | no_path(Obstacle) | unfinished(Trouble)
+pub type Ending =
+  // false if the record has yet to list the last event that was accepted
+  | agrees(is_settled: Bool)
+  | would_send(List<Size>)
+  | no_path(Obstacle)
+  | unfinished(Trouble)
+
+// Whether another run could read the record now, and not be led to repeat what this one sent.
+pub fn Ending.is_settled(self) -> Bool { self is not :unfinished(_) | :agrees(false) }
 
 // `delivered` has the events that are known to have arrived, however the repair ended.
 pub data Outcome { ending: Ending, delivered: List<Size> = [] }
@@ -25,7 +33,7 @@ pub data Outcome { ending: Ending, delivered: List<Size> = [] }
 pub fn preview(customer: Customer, shipment: Shipment) -> Ending {
   record = read_record(customer, shipment) catch trouble { return :unfinished(trouble) }
   match plan.choose(customer.rules, shipment.events, record) {
-    :agrees => :agrees
+    :agrees => :agrees(is_settled: true)
     :send(positions) => :would_send(positions)
     :blocked(obstacle) => :no_path(obstacle)
   }
@@ -82,11 +90,11 @@ fn catch_up(customer: Customer, shipment: Shipment, edit delivered: List<Size>) 
   }
 
   // A verdict is about the record as it was read after the last delivery.
-  claim if result is :agrees | :no_path(_) {
+  claim if result is :agrees(_) | :no_path(_) {
     after api.deliver returned _ { api.read_record returned _ }
   }
 
-  claim if result is :agrees {
+  claim if result is :agrees(_) {
     last api.read_record returned record and plan.agrees(customer.rules, shipment.events, record)
   }
 
@@ -115,6 +123,13 @@ fn catch_up(customer: Customer, shipment: Shipment, edit delivered: List<Size>) 
     }
   }
 
+  // A repair only counts as settled if the record has got past every event that was accepted.
+  claim if result.is_settled() {
+    last api.read_record returned record and every send(_, _, at) returned delivery {
+      delivery is not :accepted or at < plan.progress(shipment.events, record)
+    }
+  }
+
   var reached: Size = 0  // The system is known to have the event just before this position.
   var setback: Setback? = none
   loop {
@@ -136,7 +151,7 @@ fn catch_up(customer: Customer, shipment: Shipment, edit delivered: List<Size>) 
     }
 
     positions = match next {
-      :agrees => return :agrees
+      :agrees => return :agrees(is_settled: progress >= reached)
       :blocked(obstacle) => return :no_path(obstacle)
       :send(chosen) => chosen
     }

@@ -13,7 +13,7 @@ table Group  | label: Str           | exit_code: u8 {
 }
 
 table group_of(ending: Ending) -> Group {
-  :agrees        => :agrees
+  :agrees(_)     => :agrees
   :would_send(_) => :behind
   :no_path(_)    => :no_path
   :unfinished(_) => :unfinished
@@ -40,7 +40,7 @@ pub fn text(shipments: [Shipment], outcomes: [Outcome]) -> Text {
 fn line(shipment: Shipment, outcome: Outcome) -> Text {
   heading = "{shipment.id} ({shipment.customer}): {group_of(outcome.ending).label}"
   summary = match outcome.ending {
-    :agrees => heading
+    :agrees(_) => heading
     :would_send(positions) => "{heading}: would send {event_ids(shipment, positions)}"
     :no_path(obstacle) => "{heading}: {describe_obstacle(obstacle)}"
     :unfinished(trouble) => "{heading}: {describe_trouble(shipment, trouble)}"
