@@ -14,6 +14,11 @@ SPEC.md is a brief, so these were decided here. The owner may want them otherwis
 - **Does a system notice an event that comes twice?** It's taken not to. So after an uncertain
   delivery, the command waits until the event can no longer arrive, and only then reads the record.
   The support desk has to say how long that is, if it's more than 30 seconds.
+- **What if a record is slower than its settle time?** An event that the system answered as accepted
+  is never sent again in that run. But one whose reply was lost looks just like one that never
+  arrived, so it's sent again. And a later run doesn't know what an earlier one sent: it sends an
+  event that still doesn't show, or calls a charge missed if a later event does. Ruling those out
+  would take systems that notice repeats, or a saved list of deliveries and no second tries.
 - **Does a record agree if its status is about to change?** Say it has the true status only because
   it hasn't yet taken on that of an event which was just accepted. It's taken not to agree, so it's
   read again after the settle time, though other records that agree are reported with no wait.
@@ -26,7 +31,7 @@ SPEC.md is a brief, so these were decided here. The owner may want them otherwis
 4. After an uncertain delivery, the record is read again before anything more is sent for it.
 5. A system is sent the fewest events that it will accept, and "no acceptable path" is only
    reported when there's none, and never because a record took up to the settle time to show an
-   event that the run sent.
+   event that the same run sent.
 6. A record is only reported to agree when the customer's own system shows that it does.
 
 ## Other rules

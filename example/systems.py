@@ -32,7 +32,10 @@ class Handler(http.server.BaseHTTPRequestHandler):
 
         record = self.server.records.setdefault((customer, shipment), {"events": []})
         record["status"] = event.get("status") or record["status"]
-        record["events"].append(event["id"])
+        if delay := self.server.listing_delays.get(event["id"]):
+            threading.Timer(delay, record["events"].append, [event["id"]]).start()
+        else:
+            record["events"].append(event["id"])
         if (shipment, event["id"]) in self.server.lost_replies:
             self.close_connection = True
         else:
@@ -58,6 +61,7 @@ def start(port, customers):
     server.rules = {customer["name"]: customer["rules"] for customer in customers}
     server.records = {}
     server.lost_replies = set()
+    server.listing_delays = {}  # seconds, by event id
     threading.Thread(target=server.serve_forever, daemon=True).start()
     return server
 

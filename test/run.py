@@ -55,3 +55,12 @@ for shipment in day:
 scans = [{"id": f"s{n}", "kind": "scan", "status": "in_transit"} for n in range(200_000)]
 report = catch_up([{"id": "L", "customer": "acme", "events": trip[:3] + scans + trip[4:]}], 0)
 assert report[0] == "L (acme): agrees; sent e1, e3, s199999, e5, e6", report
+
+# Charges that take two seconds to be listed, in 200 shipments and in one with a very long history.
+server.listing_delays = {"e3": 2}
+slow = [{"id": f"C{n}", "customer": "acme", "events": trip} for n in range(200)]
+slow.append({"id": "CL", "customer": "acme", "events": trip[:3] + scans + trip[3:]})
+report = catch_up(slow, 0, max_parallel=128, settle_seconds=3)
+assert report[:-1] == [f"{s['id']} (acme): agrees; sent e1, e3, e4, e5, e6" for s in slow], report
+for shipment in slow:
+    assert sorted(server.records["acme", shipment["id"]]["events"]) == expected["acme"], shipment["id"]
