@@ -624,7 +624,7 @@ test "only a run that leaves something unfinished makes the next one wait" {
   })
 }
 
-test "a run that soon follows another doesn't repeat an event that's slow to show" {
+test "a run that soon follows another isn't misled by a record that's still catching up" {
   Peers.rules["acme"] = rules_of("moving>held held>moving", essential: "held")
   Peers.add("S1", "acme", "moving held moving", has: [0])
   for id in ["e1", "e2"] {
@@ -634,7 +634,7 @@ test "a run that soon follows another doesn't repeat an event that's slow to sho
   with_input(short_settle, () => {
     expect catch_up().stdout.lines()[0] == "S1 (acme): agrees; sent e1, e2"
     wait(each(0s, 2s))
-    _ = catch_up()
+    expect catch_up().stdout.lines()[0] == "S1 (acme): agrees"
     expect Peers.calls.filter(call => call.starts_with("send")) == ["send S1 e1", "send S1 e2"]
   })
 }
