@@ -31,7 +31,7 @@ SPEC.md is a brief, so these were decided here. The owner may want them otherwis
 4. After an uncertain delivery, the record is read again before anything more is sent for it.
 5. A system is sent the fewest events that it will accept, and "no acceptable path" is only
    reported when there's none, and never because a record took up to the settle time to show an
-   event that the same run sent.
+   event that this command sent.
 6. A record is only reported to agree when the customer's own system shows that it does.
 
 ## Other rules
@@ -55,6 +55,8 @@ SPEC.md is a brief, so these were decided here. The owner may want them otherwis
   is named. Otherwise, if it lacks the last accepted event and doesn't agree, that one is named.
 - A record that agrees is reported with no wait, even if it doesn't list a scan that was accepted. So
   is one that has no acceptable path before anything was accepted.
+- A record that agrees may still be catching up if it doesn't list the last accepted event, or if the
+  run took it away from its true status and back. The next run then first waits the settle time.
 - When 20 of a customer's shipments in a row end with its system unavailable, the rest are reported
   as not tried.
 - Up to 64 customers are worked on at once.

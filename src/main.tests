@@ -1,8 +1,8 @@
 // These tests run the real main on a simulated machine.
 import tasks
 import server/scenarios {
-  Behavior, CommandResult, Peers, checkpoint, read_file, run_command, start_command, set_peer,
-  set_peer_behavior, wait, write_file,
+  Behavior, CommandResult, Peers, checkpoint, read_file, remove_file, run_command, start_command,
+  set_peer, set_peer_behavior, wait, write_file,
 }
 import ./fake_customers { FakeRecord, Lag, Mishap, Systems, for_good, write_input }
 import ./history { Event, Shipment }
@@ -478,6 +478,7 @@ test "a slow record ends up with the same events and report as a prompt one" (
 // Repairs S1 from no record, with its system busy for one delivery. Every event but the first has
 // this lag. Returns what the command said, and what the system really has.
 fn repair_afresh(lag: Lag, busy_at: Size) -> (CommandResult, FakeRecord?) {
+  remove_file(".catch-up/unsettled")
   Peers.records = Map()
   Peers.arrivals = Map()
   Peers.lags = Map.of(Peers.shipments["S1"].events[1..], event => ("{event.id}", lag))

@@ -17,13 +17,12 @@ pub type Trouble =
   | interrupted
 
 pub type Ending =
-  // false if the record has yet to list the last event that was accepted
-  | agrees(is_settled: Bool)
+  | agrees(is_settled: Bool)  // false if the record may still be catching up
   | would_send(List<Size>)
   | no_path(Obstacle)
   | unfinished(Trouble)
 
-// Whether another run could read the record now, and not be led to repeat what this one sent.
+// Whether another run could read the record now, and not be misled by this one's deliveries.
 pub fn Ending.is_settled(self) -> Bool { self is not :unfinished(_) | :agrees(false) }
 
 // `delivered` has the events that are known to have arrived, however the repair ended.
@@ -151,7 +150,10 @@ fn catch_up(customer: Customer, shipment: Shipment, edit delivered: List<Size>) 
     }
 
     positions = match next {
-      :agrees => return :agrees(is_settled: progress >= reached)
+      :agrees => {
+        is_settled = progress >= reached and not revisits_true_status(shipment.events, delivered)
+        return :agrees(is_settled)
+      }
       :blocked(obstacle) => return :no_path(obstacle)
       :send(chosen) => chosen
     }
@@ -244,6 +246,14 @@ fn has_latest_status(events: [Event], record: Record, delivered: [Size]) -> Bool
   at = delivered.last_where(position => events[position].status is not none) else return true
   later = events[at + 1..].filter(event => record.events.has(event.id))
   record.status == (true_status(later) else events[at].status)
+}
+
+// Whether a delivery took the record away from the true status, which it may have had before. If
+// so, a record that has yet to leave that status looks just like one that's back at it.
+fn revisits_true_status(events: [Event], delivered: [Size]) -> Bool {
+  goal = true_status(events)
+  first = events.find_where(event => event.status == goal) else return false
+  delivered.any(at => at > first and events[at].status is not none and events[at].status != goal)
 }
 
 fn send(customer: Customer, shipment: Shipment, at: Size) -> Delivery {
