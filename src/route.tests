@@ -33,6 +33,20 @@ test "a charge needs a record to go on" {
   expect route_for(rules_of(">a"), "$ a") is none
 }
 
+test "a status only follows itself if the rules say so" {
+  expect route_for(rules_of(">a a>b", essential: "a"), "a a b") is none
+  expect route_for(rules_of(">a a>a a>b", essential: "a"), "a a b") == [0, 1, 2]
+}
+
+test "a status that a record may start with can't follow just any other" {
+  expect route_for(rules_of(">a >b"), "a $ b") is none
+}
+
+test "kinds and statuses are compared exactly" {
+  expect route_for(rules_of(">a", essential: "Charge"), "a $") == [0]
+  expect route_for(rules_of(each(">A a>b", ">a A>b", ">a a>B")), "a b") is none
+}
+
 test "of two equally short routes, the one with the later events is taken" {
   expect route_for(rules_of(">a a>b b>b b>c"), "a b b b c") == [0, 3, 4]
 }

@@ -1,6 +1,17 @@
 // What an acceptable route is, and why the search finds a shortest one.
 part of route
 
+// What a system accepts, in the words of README.md. This and `is_acceptable` read only the fields
+// of `Rules`, and call none of the search's helpers, so that a slip in one of those breaks a proof.
+spec fn is_allowed(rules: Rules, status: Status, event: Event) -> Bool {
+  match (status, event.status) {
+    (none, none) => false
+    (none, some(first)) => rules.first.has(first)
+    (some(_), none) => true
+    (some(current), some(next)) => rules.changes.has(current) and rules.changes[current].has(next)
+  }
+}
+
 // Walks through the history from `at`. Each event is either the route's next, and the system
 // accepts it, or it's left out, and isn't essential. At the end the record has the status `goal`.
 pub spec fn is_acceptable(
@@ -15,10 +26,11 @@ pub spec fn is_acceptable(
 
   if not (0 <= at < events.size) { return route.size == 0 and status == goal }
   if route.size > 0 and route[0] == at {
-    rules.accepts(status, events[at])
-      and is_acceptable(rules, events, at + 1, status_after(status, events[at]), goal, route[1..])
+    is_allowed(rules, status, events[at])
+      and is_acceptable(rules, events, at + 1, events[at].status else status, goal, route[1..])
   } else {
-    not rules.is_essential(events[at]) and is_acceptable(rules, events, at + 1, status, goal, route)
+    not rules.essential.has(events[at].kind)
+      and is_acceptable(rules, events, at + 1, status, goal, route)
   }
 }
 
@@ -120,7 +132,7 @@ pub proof fn keeps_history(
   }
 
   claim every position in at..events.size {
-    if rules.is_essential(events[position]) { route.has(position) }
+    if rules.essential.has(events[position].kind) { route.has(position) }
   }
 
   if at < events.size {
