@@ -56,6 +56,21 @@ test "a dry run reports what each shipment needs, and sends nothing" {
   })
 }
 
+test "a dry run doesn't guess at a record that it can't read, or that's newer than the history" {
+  for id in ["S1", "S2"] { Peers.add(id, "acme", "made $", has: [0]) }
+  Peers.archived.add("S1")
+  Peers.records["S2"].events.push("e9")
+  with_input(() => {
+    stdout = """
+      S1 (acme): unfinished: can't read the record: HTTP status 410
+      S2 (acme): no acceptable path: the record has event e9, which isn't in the history
+      2 shipments; no acceptable path: 1; unfinished: 1
+
+      """
+    expect catch_up("--dry-run") == CommandResult { exit_code: 3, stdout }
+  })
+}
+
 test "with no shipments there's nothing to do" {
   (extra, options) = each(("", ""), (short_settle, ""), (`"settle_seconds": 0,`, "--dry-run"))
   with_input(extra, () => {

@@ -37,9 +37,37 @@ pub spec fn is_path(rules: Rules, events: [Event], record: Record, positions: [S
     and route.is_acceptable(rules, events, start, record.status, true_status(events), positions)
 }
 
+pub spec fn is_shortest_path(
+  rules: Rules,
+  events: [Event],
+  record: Record,
+  positions: [Size],
+) -> Bool {
+  is_path(rules, events, record, positions) and every other: [Size] {
+    if is_path(rules, events, record, other) { positions.size <= other.size }
+  }
+}
+
+// Whether this is a true reason to send the record nothing.
+pub spec fn is_obstacle(rules: Rules, events: [Event], record: Record, obstacle: Obstacle) -> Bool {
+  match obstacle {
+    :unknown_event(id) => record.events.has(id) and not is_in_history(events, id)
+    :missed_essential(id) => not record.events.has(id) and any at in 0..progress(events, record) {
+      events[at].id == id and rules.essential.has(events[at].kind)
+    }
+    :no_route => every positions: [Size] { not is_path(rules, events, record, positions) }
+  }
+}
+
 pub fn choose(rules: Rules, events: [Event], record: Record) -> Plan {
   claim if result is :agrees { agrees(rules, events, record) }
   claim if result is :send(chosen) { chosen.size > 0 and is_path(rules, events, record, chosen) }
+  claim if result is :blocked(obstacle) { is_obstacle(rules, events, record, obstacle) }
+
+  // A record that agrees is sent nothing, and nor is one that knows more than the history.
+  claim if result is :send(_) { not agrees(rules, events, record) }
+  claim (result is :blocked(:unknown_event(_)))
+    == any id in record.events { not is_in_history(events, id) }
 
   // No path is shorter, and none is overlooked.
   claim every other: [Size] {
@@ -66,6 +94,7 @@ pub fn choose(rules: Rules, events: [Event], record: Record) -> Plan {
   positions = route.shortest(rules, events, start, record.status, true_status(events))
     else return :blocked(:no_route)
   proof route.keeps_history(rules, events, start, record.status, true_status(events), positions)
+  proof route.needs_nothing(rules, events, start, record.status)
   if positions.is_empty() { :agrees } else { :send(positions) }
 }
 
@@ -81,6 +110,9 @@ pub fn progress(events: [Event], record: Record) -> Size {
 
 fn unknown_event(events: [Event], record: Record) -> Text? {
   claim if result is some(id) { record.events.has(id) and not is_in_history(events, id) }
+  claim if result is none {
+    every id in record.events { is_in_history(events, id) }
+  }
 
   var known = Set<Text>()
   for event in events { known.add(event.id) }

@@ -30,6 +30,28 @@ pub data Outcome { ending: Ending, delivered: List<Size> = [] }
 
 // Works out what a repair would begin with, and sends nothing.
 pub fn preview(customer: Customer, shipment: Shipment) -> Ending {
+  claim before api.read_record(system, id) {
+    identical(system, customer.system) and id == shipment.id
+  }
+
+  // If the record can be read, the verdict is true of it.
+  claim (result is :unfinished(_)) == (api.read_record failed _)
+  claim if result is not :unfinished(_) {
+    last api.read_record returned record and match result {
+      :would_send(positions) => plan.is_shortest_path(
+        customer.rules, shipment.events, record, positions,
+      ) and not plan.agrees(customer.rules, shipment.events, record)
+      :no_path(obstacle) => plan.is_obstacle(customer.rules, shipment.events, record, obstacle)
+      else => plan.agrees(customer.rules, shipment.events, record)
+    }
+  }
+
+  // It names the very events that a repair would send.
+  claim if result is :would_send(positions) {
+    last api.read_record returned record
+      and plan.choose(customer.rules, shipment.events, record) == :send(positions)
+  }
+
   record = read_record(customer, shipment) catch trouble { return :unfinished(trouble) }
   match plan.choose(customer.rules, shipment.events, record) {
     :agrees => :agrees(is_settled: true)
@@ -100,6 +122,7 @@ fn catch_up(customer: Customer, shipment: Shipment, edit delivered: List<Size>) 
   claim if result is :no_path(obstacle) {
     last api.read_record returned record
       and plan.choose(customer.rules, shipment.events, record) == :blocked(obstacle)
+      and plan.is_obstacle(customer.rules, shipment.events, record, obstacle)
   }
 
   // "No acceptable path" comes from a read that's at least the settle time after the last event

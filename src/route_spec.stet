@@ -144,6 +144,17 @@ pub proof fn keeps_history(
   }
 }
 
+// A record that has the right status, and no essential event to come, can do without any.
+pub proof fn needs_nothing(rules: Rules, events: [Event], at: Int, status: Status) {
+  require 0 <= at <= events.size
+  decreases events.size - at
+  claim if every position in at..events.size { not rules.essential.has(events[position].kind) } {
+    is_acceptable(rules, events, at, status, status, [])
+  }
+
+  if at < events.size { needs_nothing(rules, events, at + 1, status) }
+}
+
 // Whether `costs` is the table's row for the position `at`.
 spec fn are_costs(
   rules: Rules,
