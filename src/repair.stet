@@ -66,6 +66,13 @@ pub fn run(customer: Customer, shipment: Shipment) -> Outcome {
   Outcome { ending, delivered }
 }
 
+// Whether a pause of the settle time has followed each uncertain delivery so far.
+spec fn has_paused_after_uncertain(customer: Customer) -> Bool {
+  after api.deliver returned :failed(:uncertain(_)) {
+    any pause(time) returned _ { time >= customer.settle_time }
+  }
+}
+
 // Each round reads the record and sends what it lacks, until a delivery isn't accepted. A repair
 // only gives up after a read, so an uncertain delivery that did arrive is found.
 fn catch_up(customer: Customer, shipment: Shipment, edit delivered: List<Size>) -> Ending {
@@ -89,6 +96,23 @@ fn catch_up(customer: Customer, shipment: Shipment, edit delivered: List<Size>) 
     last api.read_record returned record and plan.progress(shipment.events, record) <= at
   }
 
+  // Only the plan for the record as it was last read is sent, and each event in its turn.
+  claim before send(_, _, at) {
+    last api.read_record returned record
+      and plan.choose(customer.rules, shipment.events, record) is :send(chosen)
+      and chosen.has(at)
+      and every earlier in chosen { earlier >= at or send(at: earlier) returned :accepted }
+  }
+
+  // A plan is carried out to its end, unless a delivery fails.
+  claim before assess(_, _, _, _) {
+    api.read_record never called
+      or last send returned :failed(_)
+      or (last api.read_record returned record
+        and plan.choose(customer.rules, shipment.events, record) is :send(chosen)
+        and every at in chosen { send(at: at) returned :accepted })
+  }
+
   // No essential event is skipped.
   claim before send(_, _, at) {
     last api.read_record returned record and every earlier in 0..at {
@@ -104,11 +128,7 @@ fn catch_up(customer: Customer, shipment: Shipment, edit delivered: List<Size>) 
     after api.deliver returned :failed(_) { api.read_record returned _ }
   }
 
-  claim before api.read_record(_, _) {
-    after api.deliver returned :failed(:uncertain(_)) {
-      any pause(time) returned _ { time >= customer.settle_time }
-    }
-  }
+  claim before api.read_record(_, _) { has_paused_after_uncertain(customer) }
 
   // A verdict is about the record as it was read after the last delivery.
   claim if result is :agrees(_) | :no_path(_) {
@@ -160,6 +180,7 @@ fn catch_up(customer: Customer, shipment: Shipment, edit delivered: List<Size>) 
     }
 
     invariant not delivered.is_empty() or api.deliver never returned :accepted
+    invariant has_paused_after_uncertain(customer)
 
     (record, next) = assess(customer, shipment, delivered, reached) catch trouble {
       return :unfinished(trouble)
@@ -201,6 +222,8 @@ fn catch_up(customer: Customer, shipment: Shipment, edit delivered: List<Size>) 
       }
 
       invariant not delivered.is_empty() or api.deliver never returned :accepted
+      invariant has_paused_after_uncertain(customer)
+      invariant every done in 0..index { send(at: positions[done]) returned :accepted }
 
       invariant every earlier in 0..reached {
         if customer.rules.essential.has(shipment.events[earlier].kind) {
