@@ -73,6 +73,38 @@ spec fn has_paused_after_uncertain(customer: Customer) -> Bool {
   }
 }
 
+// Whether the last read came after a pause of the settle time, and that after all that was
+// accepted.
+spec fn was_read_after_settling(customer: Customer) -> Bool {
+  has_paused = after api.deliver returned :accepted {
+    any pause(time) returned _ { time >= customer.settle_time }
+  }
+
+  has_paused and after pause returned _ { api.read_record returned _ }
+}
+
+// Whether an event has been sent since the last read.
+spec fn is_partway_through_plan() -> Bool {
+  after api.read_record returned _ { api.deliver called }
+}
+
+spec fn may_have_arrived(at: Size) -> Bool {
+  send(at: at) returned :accepted or send(at: at) returned :failed(:uncertain(_))
+}
+
+// Whether the record has taken on each accepted event's status, or that of a later event which
+// reached it.
+spec fn shows_accepted_status(events: [Event], record: Record) -> Bool {
+  every at, event in events {
+    if event.status is not none and send(at: at) returned :accepted {
+      any later in at..events.size {
+        events[later].status == record.status
+          and (record.events.has(events[later].id) or may_have_arrived(later))
+      }
+    }
+  }
+}
+
 // Each round reads the record and sends what it lacks, until a delivery isn't accepted. A repair
 // only gives up after a read, so an uncertain delivery that did arrive is found.
 fn catch_up(customer: Customer, shipment: Shipment, edit delivered: List<Size>) -> Ending {
@@ -147,15 +179,7 @@ fn catch_up(customer: Customer, shipment: Shipment, edit delivered: List<Size>) 
 
   // "No acceptable path" comes from a read that's at least the settle time after the last event
   // that was accepted, and that shows every essential one.
-  claim if result is :no_path(_) {
-    after api.deliver returned :accepted {
-      any pause(time) returned _ { time >= customer.settle_time }
-    }
-  }
-
-  claim if result is :no_path(_) {
-    after pause returned _ { api.read_record returned _ }
-  }
+  claim if result is :no_path(_) { was_read_after_settling(customer) }
 
   claim if result is :no_path(_) {
     last api.read_record returned record and every send(_, _, at) returned delivery {
@@ -165,12 +189,26 @@ fn catch_up(customer: Customer, shipment: Shipment, edit delivered: List<Size>) 
     }
   }
 
+  // Neither "agrees" nor a new plan rests on a status that lags, unless it has had the settle time.
+  claim if result is :agrees(_) {
+    was_read_after_settling(customer)
+      or last api.read_record returned record and shows_accepted_status(shipment.events, record)
+  }
+
+  claim before send(_, _, _) {
+    is_partway_through_plan()
+      or was_read_after_settling(customer)
+      or last api.read_record returned record and shows_accepted_status(shipment.events, record)
+  }
+
   // A repair only counts as settled if the record has got past every event that was accepted.
   claim if result.is_settled() {
     last api.read_record returned record and every send(_, _, at) returned delivery {
       delivery is not :accepted or at < plan.progress(shipment.events, record)
     }
   }
+
+  proved require delivered.is_empty()
 
   var reached: Size = 0  // The system is known to have the event just before this position.
   var setback: Setback? = none
@@ -181,10 +219,18 @@ fn catch_up(customer: Customer, shipment: Shipment, edit delivered: List<Size>) 
 
     invariant not delivered.is_empty() or api.deliver never returned :accepted
     invariant has_paused_after_uncertain(customer)
+    invariant every at in delivered { at < reached and may_have_arrived(at) }
+    invariant is_in_order(delivered) and reached <= shipment.events.size
+    invariant if setback is some(latest) {
+      reached <= latest.at and (latest.failure is not :uncertain(_) or may_have_arrived(latest.at))
+    }
 
     (record, next) = assess(customer, shipment, delivered, reached) catch trouble {
       return :unfinished(trouble)
     }
+
+    prove was_read_after_settling(customer) or follows_status(shipment.events, record, delivered)
+    prove was_read_after_settling(customer) or shows_accepted_status(shipment.events, record)
 
     progress = plan.progress(shipment.events, record)
     if setback is some(latest) and progress > reached {
@@ -223,6 +269,9 @@ fn catch_up(customer: Customer, shipment: Shipment, edit delivered: List<Size>) 
 
       invariant not delivered.is_empty() or api.deliver never returned :accepted
       invariant has_paused_after_uncertain(customer)
+      invariant every sent in delivered { sent < reached and may_have_arrived(sent) }
+      invariant is_in_order(delivered) and reached <= shipment.events.size
+      invariant index == 0 or is_partway_through_plan()
       invariant every done in 0..index { send(at: positions[done]) returned :accepted }
 
       invariant every earlier in 0..reached {
@@ -256,6 +305,14 @@ fn assess(
   delivered: [Size],
   reached: Size,
 ) -> (Record, Plan) {
+  claim if succeeds and result.1 is :blocked(_) {
+    every at, event in shipment.events {
+      if delivered.has(at) and customer.rules.essential.has(event.kind) {
+        result.0.events.has(event.id)
+      }
+    }
+  }
+
   events = shipment.events
   record = read_record(customer, shipment)
   next = plan.choose(customer.rules, events, record)
@@ -285,10 +342,29 @@ fn assess(
   (settled, revised)
 }
 
+spec fn is_in_order(positions: [Size]) -> Bool {
+  every i in 0..positions.size {
+    every j in 0..i { positions[j] < positions[i] }
+  }
+}
+
+spec fn follows_status(events: [Event], record: Record, delivered: [Size]) -> Bool {
+  every at, event in events {
+    if event.status is not none and delivered.has(at) {
+      any later in at..events.size {
+        events[later].status == record.status
+          and (record.events.has(events[later].id) or delivered.has(later))
+      }
+    }
+  }
+}
+
 // A record may list an event before it takes on that event's status. So this compares its status
 // with the last one that was delivered, or with a later one that it lists, as from a live
 // notification.
 fn has_latest_status(events: [Event], record: Record, delivered: [Size]) -> Bool {
+  claim if result and is_in_order(delivered) { follows_status(events, record, delivered) }
+
   at = delivered.last_where(position => events[position].status is not none) else return true
   later = events[at + 1..].filter(event => record.events.has(event.id))
   record.status == (true_status(later) else events[at].status)
