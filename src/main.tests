@@ -655,6 +655,19 @@ test "a run that soon follows another isn't misled by a record that's still catc
   })
 }
 
+test "the next run waits even if the record had the true status from no event of the history" {
+  Peers.rules["acme"] = rules_of("moving>held held>moving", essential: "held")
+  Peers.add("S1", "acme", "held moving")
+  Peers.records["S1"] = FakeRecord { status: "moving", events: [] }  // as if it was set by hand
+  Peers.lags["e0"] = Lag { status: 1s }
+  Peers.lags["e1"] = Lag { status: 3s }
+  with_input(short_settle, () => {
+    expect catch_up().stdout.lines()[0] == "S1 (acme): agrees; sent e0, e1"
+    wait(2s)
+    expect catch_up().stdout.lines()[0] == "S1 (acme): agrees"
+  })
+}
+
 test "a damaged mark isn't taken for none" {
   Peers.add("S1", "acme", "made")
   with_input(() => {

@@ -5,7 +5,7 @@ import ./customers { Customer }
 import ./history { Event, Shipment }
 import ./plan { Obstacle, Plan, Record }
 import ./route
-import ./rules { true_status }
+import ./rules { Status, true_status }
 
 // Why a repair stopped before its end.
 pub type Trouble =
@@ -212,6 +212,11 @@ fn catch_up(customer: Customer, shipment: Shipment, edit delivered: List<Size>) 
 
   var reached: Size = 0  // The system is known to have the event just before this position.
   var setback: Setback? = none
+
+  // The record may have had the true status when it was sent the events from this position on.
+  goal = true_status(shipment.events)
+  var true_since =
+    shipment.events.find_where(event => event.status == goal) else shipment.events.size
   loop {
     invariant every send(_, _, earlier) returned delivery {
       delivery is not :accepted or (earlier < reached and delivered.has(earlier))
@@ -241,8 +246,9 @@ fn catch_up(customer: Customer, shipment: Shipment, edit delivered: List<Size>) 
 
     positions = match next {
       :agrees => {
-        is_settled = progress >= reached and not revisits_true_status(shipment.events, delivered)
-        return :agrees(is_settled)
+        // A record that has yet to leave the true status looks just like one that's back at it.
+        has_left = delivered.any(at => at >= true_since and leads_away(shipment.events[at], goal))
+        return :agrees(is_settled: progress >= reached and not has_left)
       }
       :blocked(obstacle) => return :no_path(obstacle)
       :send(chosen) => chosen
@@ -250,15 +256,11 @@ fn catch_up(customer: Customer, shipment: Shipment, edit delivered: List<Size>) 
 
     prove reached <= progress  // So no event that was accepted can be planned again.
     reached = progress
+    if record.status == goal { true_since = min(true_since, progress) }
     if setback is some(latest) and latest.is_final() { return :unfinished(latest.trouble()) }
 
     proof route.keeps_history(
-      customer.rules,
-      shipment.events,
-      progress,
-      record.status,
-      true_status(shipment.events),
-      positions,
+      customer.rules, shipment.events, progress, record.status, goal, positions,
     )
 
     for index, at in positions {
@@ -370,12 +372,8 @@ fn has_latest_status(events: [Event], record: Record, delivered: [Size]) -> Bool
   record.status == (true_status(later) else events[at].status)
 }
 
-// Whether a delivery took the record away from the true status, which it may have had before. If
-// so, a record that has yet to leave that status looks just like one that's back at it.
-fn revisits_true_status(events: [Event], delivered: [Size]) -> Bool {
-  goal = true_status(events)
-  first = events.find_where(event => event.status == goal) else return false
-  delivered.any(at => at > first and events[at].status is not none and events[at].status != goal)
+fn leads_away(event: Event, goal: Status) -> Bool {
+  event.status is not none and event.status != goal
 }
 
 fn send(customer: Customer, shipment: Shipment, at: Size) -> Delivery {
