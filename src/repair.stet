@@ -105,6 +105,20 @@ spec fn shows_accepted_status(events: [Event], record: Record) -> Bool {
   }
 }
 
+// Whether an accepted event gave the record another status, once the shipment had had the true one
+// or the record had been found with it.
+spec fn may_have_left_true_status(events: [Event]) -> Bool {
+  goal = true_status(events)
+  any at, event in events {
+    send(at: at) returned :accepted
+      and event.status is not none
+      and event.status != goal
+      and (any earlier in 0..at { events[earlier].status == goal } or any assess returned found {
+        found.0.status == goal and plan.progress(events, found.0) <= at
+      })
+  }
+}
+
 // Each round reads the record and sends what it lacks, until a delivery isn't accepted. A repair
 // only gives up after a read, so an uncertain delivery that did arrive is found.
 fn catch_up(customer: Customer, shipment: Shipment, edit delivered: List<Size>) -> Ending {
@@ -208,6 +222,16 @@ fn catch_up(customer: Customer, shipment: Shipment, edit delivered: List<Size>) 
     }
   }
 
+  // Nor while any delivery may yet change it: each has had the settle time, or shows in a status
+  // that can't be left over from before.
+  claim if result.is_settled() { has_paused_after_uncertain(customer) }
+  claim if result.is_settled() {
+    was_read_after_settling(customer)
+      or (last api.read_record returned record
+        and shows_accepted_status(shipment.events, record)
+        and not may_have_left_true_status(shipment.events))
+  }
+
   proved require delivered.is_empty()
 
   var reached: Size = 0  // The system is known to have the event just before this position.
@@ -226,6 +250,14 @@ fn catch_up(customer: Customer, shipment: Shipment, edit delivered: List<Size>) 
     invariant has_paused_after_uncertain(customer)
     invariant every at in delivered { at < reached and may_have_arrived(at) }
     invariant is_in_order(delivered) and reached <= shipment.events.size
+    invariant every at in 0..true_since {
+      at >= shipment.events.size or shipment.events[at].status != goal
+    }
+
+    invariant every assess returned found {
+      found.0.status != goal or true_since <= plan.progress(shipment.events, found.0)
+    }
+
     invariant if setback is some(latest) {
       reached <= latest.at and (latest.failure is not :uncertain(_) or may_have_arrived(latest.at))
     }
