@@ -68,14 +68,20 @@ fn repair_all(state: Path, by_name: Map<Text, Customer>, shipments: [Shipment]) 
   outcomes
 }
 
+fn preview_all(state: Path, by_name: Map<Text, Customer>, shipments: [Shipment]) -> List<Outcome> {
+  turn.wait_for_last_run(state) catch e { fail CannotStart { reason: "can't start: {e}" } }
+  batch.run(by_name, shipments, is_dry_run: true)
+}
+
 // Returns the exit code.
 fn run(options: Options) -> u8 {
   (by_name, shipments) = read_input(options)
 
   // A signal stops the work, and the report still says how far it got.
   (outcomes, received) = sockets.until_signal([:int, :term, :hup], 5s, () => {
-    if options.dry_run { return batch.run(by_name, shipments, is_dry_run: true) }
-    repair_all(options.state?.path() else ".catch-up", by_name, shipments)
+    state: Path = options.state?.path() else ".catch-up"
+    if options.dry_run { return preview_all(state, by_name, shipments) }
+    repair_all(state, by_name, shipments)
   })
 
   io.write_stdout(report.text(shipments, outcomes)) catch e {

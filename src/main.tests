@@ -668,11 +668,29 @@ test "the next run waits even if the record had the true status from no event of
   })
 }
 
+test "a dry run doesn't call a charge missed while the last run's deliveries are settling" {
+  add_example()
+  Peers.lags["e3"] = Lag { listing: 2s }
+  with_input(short_settle, () => {
+    first = start_command("customers.json histories.json")
+    wait(1s)
+    first.signal(:kill)
+    expect first.wait_for_exit(1s) is not none
+
+    expect catch_up("--dry-run") == CommandResult {
+      stdout: "S1 (acme): agrees\n1 shipment; agrees: 1\n",
+      stderr: "catch-up: waiting 3s for the last run's deliveries to settle\n",
+    }
+
+    expect read_file(".catch-up/unsettled") == "3\n"
+  })
+}
+
 test "a damaged mark isn't taken for none" {
   Peers.add("S1", "acme", "made")
   with_input(() => {
     write_file(".catch-up/unsettled", each("", "soon", "-1"))
-    expect catch_up().exit_code == 2 and Peers.calls.is_empty()
+    expect catch_up(each("", "--dry-run")).exit_code == 2 and Peers.calls.is_empty()
   })
 }
 

@@ -25,18 +25,24 @@ pub fn begin(folder: Path, settle_time: Duration) -> Turn {
   io.make_folders(folder)
   lock = io.lock("{folder}/", 0s) catch io.Error { reason: :busy, .. } { fail Refusal.taken }
 
-  mark: Path = "{folder}/unsettled"
-  if read_mark(mark) is some(wait) {
-    Log.line("catch-up: waiting {wait} for the last run's deliveries to settle")
-    if tasks.sleep(wait) is not :woke { fail Refusal.interrupted }
-  }
-
+  wait_for_last_run(folder)
+  mark = mark_in(folder)
   io.save(mark, "{settle_time.seconds()}\n")
   Turn { mark, lock }
 }
 
+// A dry run calls just this. It takes no turn, so it neither holds up a repair nor changes the
+// mark.
+pub fn wait_for_last_run(folder: Path) {
+  wait = read_mark(mark_in(folder)) else return
+  Log.line("catch-up: waiting {wait} for the last run's deliveries to settle")
+  if tasks.sleep(wait) is not :woke { fail Refusal.interrupted }
+}
+
 // Call this only if none of this run's deliveries can still change a record.
 pub fn Turn.mark_settled(self) { io.remove(@mark) }
+
+fn mark_in(folder: Path) -> Path { "{folder}/unsettled" }
 
 fn read_mark(mark: Path) -> Duration? {
   text = io.read_text(mark) catch io.Error { reason: :missing, .. } { return none }

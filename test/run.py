@@ -18,15 +18,19 @@ trip = histories[0]["events"]
 server = systems.start(int(port), customers)
 
 
-def catch_up(shipments, exit_code, **settings):
+def catch_up(shipments, exit_code, *options, **settings):
     """Returns the lines of the report."""
     pathlib.Path("customers.json").write_text(json.dumps([{**c, **settings} for c in customers]))
     pathlib.Path("histories.json").write_text(json.dumps(shipments))
-    command = [os.environ["PROGRAM"], "customers.json", "histories.json"]
+    command = [os.environ["PROGRAM"], *options, "customers.json", "histories.json"]
     run = subprocess.run(command, capture_output=True, text=True, timeout=120)
     assert (run.returncode, run.stderr) == (exit_code, ""), (run.returncode, run.stderr)
     return run.stdout.splitlines()
 
+
+# A dry run, before there's a state folder.
+assert catch_up(histories, 1, "--dry-run")[0] == "S1 (acme): behind: would send e1, e3, e4, e5, e6"
+assert server.records == {} and not list(pathlib.Path().glob(".catch-up/*"))
 
 # The example.
 report = catch_up(histories, 1)
