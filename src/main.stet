@@ -17,6 +17,11 @@ import ./turn
 // The claims about what's sent are on `repair.catch_up`, so nothing else may send.
 claim never uses api.deliver except [repair.catch_up]
 
+// Nothing else may send without a turn, or touch the mark.
+claim before api.deliver(_, _, _) { turn.begin returned _ }
+claim never uses turn.Turn.mark_settled except [repair_all]
+claim never uses files except [files.read, turn.begin, turn.Turn.mark_settled]
+
 // Brings customers' shipment records up to date.
 data Options {
   customers: cli.File,  // where each customer's system is, and what it accepts
@@ -57,6 +62,24 @@ fn read_input(options: Options) -> (Map<Text, Customer>, List<Shipment>) {
 
 // Returns each shipment's outcome.
 fn repair_all(state: Path, by_name: Map<Text, Customer>, shipments: [Shipment]) -> List<Outcome> {
+  // Nothing is read or sent until this run has its turn, and a mark that covers every customer.
+  claim never uses network except [batch.run]
+  claim before batch.run(_, _, _) {
+    any turn.begin(folder, marked) returned _ {
+      folder == state
+        and every shipment in shipments { by_name[shipment.customer].settle_time <= marked }
+    }
+  }
+
+  // The mark is only removed once the work is over, and if every repair is settled.
+  claim before batch.run(_, _, _) {
+    turn.Turn.mark_settled never called and batch.run never called
+  }
+
+  claim before turn.Turn.mark_settled(_) {
+    last batch.run returned outcomes and every outcome in outcomes { outcome.ending.is_settled() }
+  }
+
   settle_time = shipments.map(shipment => by_name[shipment.customer].settle_time).max() else 0s
   held = turn.begin(state, settle_time) catch e { fail CannotStart { reason: "can't start: {e}" } }
   outcomes = batch.run(by_name, shipments, is_dry_run: false)
@@ -69,12 +92,16 @@ fn repair_all(state: Path, by_name: Map<Text, Customer>, shipments: [Shipment]) 
 }
 
 fn preview_all(state: Path, by_name: Map<Text, Customer>, shipments: [Shipment]) -> List<Outcome> {
+  claim before batch.run(_, _, _) { turn.wait_for_last_run(folder: state) returned _ }
+
   turn.wait_for_last_run(state) catch e { fail CannotStart { reason: "can't start: {e}" } }
   batch.run(by_name, shipments, is_dry_run: true)
 }
 
 // Returns the exit code.
 fn run(options: Options) -> u8 {
+  claim if options.dry_run { api.deliver never called and turn.begin never called }
+
   (by_name, shipments) = read_input(options)
 
   // A signal stops the work, and the report still says how far it got.

@@ -22,8 +22,23 @@ Refusal is Shown {
 pub type Turn { mark: Path, lock: io.Lock }
 
 pub fn begin(folder: Path, settle_time: Duration) -> Turn {
+  // The last run's mark is read under the lock, and isn't replaced until its wait is over.
+  claim before wait_for_last_run(waited_in) {
+    waited_in == folder
+      and any io.lock(path, _, is_shared) returned _ { path == lock_in(folder) and not is_shared }
+  }
+
+  claim before io.save(_, _, _) { wait_for_last_run returned _ }
+
+  // A turn only begins once a mark is on the disk that the next run will read as this settle time.
+  claim if succeeds and settle_time >= 0s {
+    result.mark == mark_in(folder) and any io.save(path, contents, is_durable) returned _ {
+      path == result.mark and is_durable and seconds_in(contents) == settle_time.seconds()
+    }
+  }
+
   io.make_folders(folder)
-  lock = io.lock("{folder}/", 0s) catch io.Error { reason: :busy, .. } { fail Refusal.taken }
+  lock = io.lock(lock_in(folder), 0s) catch io.Error { reason: :busy, .. } { fail Refusal.taken }
 
   wait_for_last_run(folder)
   mark = mark_in(folder)
@@ -34,14 +49,31 @@ pub fn begin(folder: Path, settle_time: Duration) -> Turn {
 // A dry run calls just this. It takes no turn, so it neither holds up a repair nor changes the
 // mark.
 pub fn wait_for_last_run(folder: Path) {
+  claim before io.read_text(path, _) { path == mark_in(folder) }
+
+  // Either there's no mark, or it has slept for as long as the mark says.
+  claim if succeeds {
+    io.read_text failed io.Error { reason: :missing, .. }
+      or (last io.read_text returned text
+        and seconds_in(text) is some(seconds)
+        and any pause(time) returned _ { time == Duration.from_seconds(seconds) })
+  }
+
   wait = read_mark(mark_in(folder)) else return
   Log.line("catch-up: waiting {wait} for the last run's deliveries to settle")
-  if tasks.sleep(wait) is not :woke { fail Refusal.interrupted }
+  pause(wait)
+}
+
+fn pause(time: Duration) {
+  if tasks.sleep(time) is not :woke { fail Refusal.interrupted }
 }
 
 // Call this only if none of this run's deliveries can still change a record.
 pub fn Turn.mark_settled(self) { io.remove(@mark) }
 
+spec fn seconds_in(mark: [u8]) -> Int? { parsed_int(mark.trim()) }
+
+fn lock_in(folder: Path) -> Path { "{folder}/" }
 fn mark_in(folder: Path) -> Path { "{folder}/unsettled" }
 
 fn read_mark(mark: Path) -> Duration? {
