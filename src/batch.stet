@@ -20,25 +20,116 @@ pub fn run(
 ) -> List<Outcome> {
   claim if is_dry_run { api.deliver never called }
 
-  by_customer = tasks.map(shares(shipments), max_tasks: max_customers_at_once, share => {
-    customer = customers[share.customer]
-    with Health = Streak {} {
-      tasks.map(share.indexes, max_tasks: customer.max_parallel, index => {
-        (index, run_one(customer, shipments[index], is_dry_run))
-      })
-    }
+  // Each shipment gets the outcome of its own repair, in its own customer's system.
+  claim result.size == shipments.size
+  claim every index, outcome in result {
+    is_outcome_of(customers, shipments, is_dry_run, index, outcome)
+  }
+
+  // There are no other repairs, so none is made twice.
+  claim if succeeds { run_one.calls.size == shipments.size }
+  claim never uses network except [run_one]
+
+  work = shares(shipments)
+  by_customer = tasks.map(work, max_tasks: max_customers_at_once, share => {
+    run_share(customers, shipments, share, is_dry_run)
   })
 
-  by_customer.flat_map(outcomes => outcomes).sorted_by(pair => pair.0).map(pair => pair.1)
+  prove every j in 0..work.size { covers(by_customer[j], work[j].indexes) }
+  prove every own in by_customer {
+    every pair in own {
+      is_outcome_of(customers, shipments, is_dry_run, pair.0, pair.1)
+    }
+  }
+
+  prove run_one.calls.size == work.sum(share => share.indexes.size)
+  pairs = by_customer.flat_map(outcomes => outcomes)
+  proof leaves_none_out(work, by_customer, shipments.size)
+  prove every pair in pairs {
+    is_outcome_of(customers, shipments, is_dry_run, pair.0, pair.1)
+  }
+
+  in_order(pairs, shipments.size)
+}
+
+// Returns the index and the outcome of each of one customer's shipments.
+fn run_share(
+  customers: Map<Text, Customer>,
+  shipments: [Shipment],
+  share: Share,
+  is_dry_run: Bool,
+) -> List<(Size, Outcome)> {
+  claim covers(result, share.indexes)
+
+  customer = customers[share.customer]
+  with Health = Streak {} {
+    tasks.map(share.indexes, max_tasks: customer.max_parallel, index => {
+      (index, run_one(customer, shipments[index], is_dry_run))
+    })
+  }
+}
+
+// Puts each outcome at its shipment's index.
+fn in_order(pairs: [(Size, Outcome)], count: Size) -> List<Outcome> {
+  proved require every index in 0..count {
+    any pair in pairs { pair.0 == index }
+  }
+
+  claim result.size == count
+  claim every index, outcome in result {
+    any pair in pairs { pair.0 == index and pair.1 == outcome }
+  }
+
+  var outcomes = List.filled(count, Outcome { ending: :unfinished(:not_tried) })
+  for done, (index, outcome) in pairs {
+    invariant outcomes.size == count
+    invariant every i in 0..done {
+      pairs[i].0 < count and any j in 0..done {
+        pairs[j].0 == pairs[i].0 and pairs[j].1 == outcomes[pairs[i].0]
+      }
+    }
+
+    outcomes[index] = outcome
+  }
+
+  outcomes
 }
 
 fn shares(shipments: [Shipment]) -> List<Share> {
+  claim every share in result {
+    every index in share.indexes {
+      index < shipments.size and shipments[index].customer == share.customer
+    }
+  }
+
+  claim every index in 0..shipments.size {
+    any share in result { share.indexes.has(index) }
+  }
+
+  claim result.sum(share => share.indexes.size) == shipments.size
+
   var indexes = Map<Text, List<Size>>()
   for index, shipment in shipments { indexes.get_or_insert(shipment.customer, []).push(index) }
   indexes.map((customer, own) => Share { customer, indexes: own })
 }
 
 fn run_one(customer: Customer, shipment: Shipment, is_dry_run: Bool) -> Outcome {
+  claim before repair.run(its_customer, repaired) {
+    identical(its_customer, customer) and identical(repaired, shipment) and repair.run never called
+  }
+
+  claim before repair.preview(its_customer, previewed) {
+    identical(its_customer, customer) and identical(previewed, shipment)
+  }
+
+  claim if Health.is_down returned true {
+    result.ending is :unfinished(:not_tried) and api.deliver never called
+  } else if is_dry_run {
+    repair.preview returned result.ending and result.delivered.is_empty()
+  } else {
+    repair.run returned result
+  }
+
   if Health.is_down() { return Outcome { ending: :unfinished(:not_tried) } }
 
   outcome = if is_dry_run {
@@ -65,3 +156,49 @@ fn Streak.note(edit self, was_unavailable: Bool) {
 }
 
 fn Streak.is_down(self) -> Bool { @failures >= max_failures_in_a_row }
+
+// ## Terms for the claims
+
+// Whether there's a pair for each index, in the same order.
+spec fn covers(pairs: [(Size, Outcome)], indexes: [Size]) -> Bool {
+  pairs.size == indexes.size and every i in 0..pairs.size { pairs[i].0 == indexes[i] }
+}
+
+proof fn leaves_none_out(work: [Share], by_customer: [List<(Size, Outcome)>], count: Size) {
+  require work.size == by_customer.size,
+    every j in 0..work.size { covers(by_customer[j], work[j].indexes) }
+  require every index in 0..count {
+    any share in work { share.indexes.has(index) }
+  }
+
+  claim every index in 0..count {
+    any pair in by_customer.flat_map(outcomes => outcomes) { pair.0 == index }
+  }
+
+  prove every index in 0..count {
+    any own in by_customer {
+      any pair in own { pair.0 == index }
+    }
+  }
+
+  prove every own in by_customer {
+    every pair in own { by_customer.flat_map(outcomes => outcomes).has(pair) }
+  }
+}
+
+// Whether the shipment at this index was given to its own customer, and that had this outcome.
+spec fn is_outcome_of(
+  customers: Map<Text, Customer>,
+  shipments: [Shipment],
+  is_dry_run: Bool,
+  index: Size,
+  outcome: Outcome,
+) -> Bool {
+  index < shipments.size and any run_one(customer, shipment, was_dry_run) returned own {
+    identical(shipment, shipments[index])
+      and customers.has(shipment.customer)
+      and identical(customer, customers[shipment.customer])
+      and was_dry_run == is_dry_run
+      and own == outcome
+  }
+}

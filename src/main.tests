@@ -532,6 +532,25 @@ test "a slow customer doesn't hold up another, and the report keeps the file's o
   })
 }
 
+test "in any order of tasks, each shipment is repaired once, and its line is its own" (
+  is_acme: [Bool; 6],
+) {
+  // No two shipments need the same events.
+  var stdout = ""
+  for number, own in is_acme {
+    customer = if own { "acme" } else { "globex" }
+    Peers.add("S{number}", customer, "made " + "moving ".repeat(number) + "$", has: [0])
+    ids = if number == 0 { "e1" } else { "e{number}, e{number + 1}" }
+    stdout.add("S{number} ({customer}): agrees; sent {ids}\n")
+  }
+
+  with_input(() => {
+    expect simulate(only: [], () => catch_up())
+      == CommandResult { stdout: stdout + "6 shipments; agrees: 6\n" }
+    expect Peers.calls.count(call => call.starts_with("read")) == 12
+  })
+}
+
 test "many shipments get through two unreliable systems" {
   for number in 0..12 {
     Peers.add("S{number}", if number % 2 == 0 { "acme" } else { "globex" }, whole_trip)

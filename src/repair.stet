@@ -61,6 +61,12 @@ pub fn preview(customer: Customer, shipment: Shipment) -> Ending {
 }
 
 pub fn run(customer: Customer, shipment: Shipment) -> Outcome {
+  claim before catch_up(its_customer, repaired, _) {
+    identical(its_customer, customer) and identical(repaired, shipment) and catch_up never called
+  }
+
+  claim last catch_up(_, _, delivered) returned ending and result == Outcome { ending, delivered }
+
   var delivered = List<Size>()
   ending = catch_up(customer, shipment, edit delivered)
   Outcome { ending, delivered }
