@@ -44,6 +44,18 @@ Mistake is Shown {
 
 // Returns the customers by their names.
 pub fn from_entries(entries: [Entry]) -> Map<Text, Customer> {
+  // Each has the system, the rules and the settle time of its own entry.
+  claim if succeeds {
+    result.size == entries.size and every entry in entries {
+      result.get(entry.name) is some(customer)
+        and identical(customer.rules, entry.rules)
+        and customer.settle_time == Duration.from_seconds(entry.settle_seconds)
+        and any client_for(own) returned client {
+          identical(own, entry) and identical(client, customer.system)
+        }
+    }
+  }
+
   var customers = Map<Text, Customer>()
   for entry in entries {
     if customers.has(entry.name) { fail Mistake.repeated_name(entry.name) }

@@ -36,6 +36,12 @@ Mistake is Shown {
 // Reads a JSON list of shipments. Unknown fields are refused, since a misspelled "status" would
 // otherwise change what's taken to be true.
 pub fn parse(source: [u8]) -> List<Shipment> {
+  // No shipment is listed twice, and none has two events with one id.
+  claim if succeeds {
+    are_distinct(result.map(shipment => shipment.id))
+      and every shipment in result { are_distinct(shipment.events.map(event => event.id)) }
+  }
+
   shipments = json.decode_strict<List<Shipment>>(source)
 
   // Two entries for one shipment would be repaired at once, and each would send its charges.
@@ -53,7 +59,15 @@ pub fn parse(source: [u8]) -> List<Shipment> {
   shipments
 }
 
+spec fn are_distinct(names: [Name]) -> Bool {
+  every i in 0..names.size {
+    every j in 0..i { names[j] != names[i] }
+  }
+}
+
 fn first_repeat(names: [Name]) -> Name? {
+  claim (result is none) == are_distinct(names)
+
   var seen = Set<Text>()
   for name in names {
     if not seen.add(name) { return name }
