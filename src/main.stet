@@ -102,6 +102,30 @@ fn preview_all(state: Path, by_name: Map<Text, Customer>, shipments: [Shipment])
 fn run(options: Options) -> u8 {
   claim if options.dry_run { api.deliver never called and turn.begin never called }
 
+  // The work is done once, on the input as it was read.
+  claim before batch.run(by_name, shipments, is_dry_run) {
+    batch.run never called
+      and is_dry_run == options.dry_run
+      and last customers.from_entries returned listed
+      and identical(by_name, listed)
+      and last history.parse returned parsed
+      and identical(shipments, parsed)
+  }
+
+  // The report and the exit code are about that work.
+  claim before io.write_stdout(printed) {
+    last batch.run(_, shipments, _) returned outcomes
+      and printed == report.text(shipments, outcomes).bytes
+  }
+
+  claim if succeeds and io.write_stdout never failed {
+    io.write_stdout called
+      and last batch.run returned outcomes
+      and result == report.exit_code(outcomes)
+  }
+
+  claim if fails { batch.run never called }
+
   (by_name, shipments) = read_input(options)
 
   // A signal stops the work, and the report still says how far it got.

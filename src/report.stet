@@ -19,7 +19,26 @@ table group_of(ending: Ending) -> Group {
   :unfinished(_) => :unfinished
 }
 
+// The words that README.md gives for each ending.
+spec fn verdict(ending: Ending) -> Str {
+  match ending {
+    :agrees(_) => "agrees"
+    :would_send(_) => "behind"
+    :no_path(_) => "no acceptable path"
+    :unfinished(_) => "unfinished"
+  }
+}
+
 pub fn exit_code(outcomes: [Outcome]) -> u8 {
+  claim result
+    == if any outcome in outcomes { outcome.ending is :unfinished(_) } {
+      3
+    } else if every outcome in outcomes { outcome.ending is :agrees(_) } {
+      0
+    } else {
+      1
+    }
+
   outcomes.map(outcome => group_of(outcome.ending).exit_code).max() else 0
 }
 
@@ -27,17 +46,53 @@ pub fn exit_code(outcomes: [Outcome]) -> u8 {
 pub fn text(shipments: [Shipment], outcomes: [Outcome]) -> Text {
   require shipments.size == outcomes.size
 
-  var report = ""
-  for index, shipment in shipments {
-    // A line may quote a customer's system, which mustn't be able to add lines of its own.
-    report.add(printf.replace_control_chars(line(shipment, outcomes[index])))
-    report.add("\n")
+  // Each shipment has one line, in its place, which is made from its own outcome.
+  claim is_whole_lines(result) and lines_of(result).size == shipments.size + 1
+  claim every index, shipment in shipments {
+    lines_of(result)[index] == safe_line(shipment, outcomes[index]).bytes
   }
 
-  report + totals(outcomes) + "\n"
+  var report = ""
+  for index, shipment in shipments {
+    invariant is_whole_lines(report) and lines_of(report).size == index
+    invariant every done in 0..index {
+      lines_of(report)[done] == safe_line(shipments[done], outcomes[done]).bytes
+    }
+
+    add_line(edit report, safe_line(shipment, outcomes[index]))
+  }
+
+  add_line(edit report, totals(outcomes))
+  report
+}
+
+spec fn is_whole_lines(report: [u8]) -> Bool { report.size == 0 or report[report.size - 1] == '\n' }
+
+spec fn lines_of(report: [u8]) -> [[u8]] {
+  opaque
+
+  if report.size == 0 { [] } else { report[..report.size - 1].parts('\n') }
+}
+
+fn add_line(edit report: Text, next: Str) {
+  proved require is_whole_lines(report) and not next.has('\n')
+  claim is_whole_lines(report) and lines_of(report) == lines_of(old report) + [next.bytes]
+
+  proof parts_join(report.bytes[..max(report.size - 1, 0)], '\n', next)
+  report.add(next)
+  report.add("\n")
+}
+
+// A line may quote a customer's system, which mustn't be able to add lines of its own.
+fn safe_line(shipment: Shipment, outcome: Outcome) -> Text {
+  claim not result.has('\n')
+
+  printf.replace_control_chars(line(shipment, outcome))
 }
 
 fn line(shipment: Shipment, outcome: Outcome) -> Text {
+  claim result.starts_with("{shipment.id} ({shipment.customer}): {verdict(outcome.ending)}")
+
   heading = "{shipment.id} ({shipment.customer}): {group_of(outcome.ending).label}"
   summary = match outcome.ending {
     :agrees(_) => heading
@@ -74,6 +129,8 @@ fn describe_trouble(shipment: Shipment, trouble: Trouble) -> Text {
 }
 
 fn totals(outcomes: [Outcome]) -> Text {
+  claim not result.has('\n')
+
   var totals = outcomes.size.with_noun("shipment", "shipments")
   for group in Group.all {
     count = outcomes.count(outcome => group_of(outcome.ending) == group)
