@@ -21,6 +21,15 @@ pub type ReadFailure = unavailable(Text) | unusable(Text)
 
 // Asks what the system believes now. A 404 means that it has never heard of the shipment.
 pub fn read_record(system: web.Client, shipment: Str) -> Record {
+  claim before web.Client.send(client, _, call) {
+    identical(client.site, system.site) and call.method == "GET"
+  }
+
+  // Only a 404 is taken for no record, since that's sent every charge from the beginning.
+  claim if succeeds and result.status is none {
+    last web.Client.send returned sent and sent.status() == 404
+  }
+
   call = web.Request { headers: [("accept", "application/json"), ("cache-control", "no-cache")] }
   sent = web.Client { ..system, retry: read_retry }.send("/shipments/{shipment}", call)
   if sent.status() == 404 { return Record {} }
@@ -49,6 +58,20 @@ pub type Failure =
 // Sends an event once. Only a fresh read of the record can show that it's safe to send it again.
 pub fn deliver(system: web.Client, shipment: Str, event: Event) -> Delivery {
   claim web.Http.send.calls.size <= 1
+
+  claim before web.Client.send(client, _, call) {
+    identical(client, system)
+      and call.method == "POST"
+      and call.body is :json(body)
+      and body == json.encode(event)
+  }
+
+  // It only counts as accepted if the system said so.
+  claim if result is :accepted {
+    last web.Client.send returned sent
+      and sent.status() is some(status)
+      and (200 <= status <= 299 or sent is :response(response) and response.says_it_was_done())
+  }
 
   // A failure counts as uncertain unless the answer shows that nothing was done.
   claim if result is :failed(:refused(_) | :postponed(_, _)) {

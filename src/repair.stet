@@ -94,19 +94,21 @@ spec fn is_partway_through_plan() -> Bool {
   after api.read_record returned _ { api.deliver called }
 }
 
-spec fn may_have_arrived(at: Size) -> Bool {
-  send(at: at) returned :accepted or send(at: at) returned :failed(:uncertain(_))
+// Whether the event was accepted, or its delivery was uncertain and a record then listed it.
+spec fn has_arrived(events: [Event], at: Size) -> Bool {
+  at < events.size
+    and (send(at: at) returned :accepted
+      or (send(at: at) returned :failed(:uncertain(_))
+        and any api.read_record returned record { record.events.has(events[at].id) }))
 }
 
 // Whether the record has taken on each accepted event's status, or that of a later event which
 // reached it.
 spec fn shows_accepted_status(events: [Event], record: Record) -> Bool {
   every at, event in events {
-    if event.status is not none and send(at: at) returned :accepted {
-      any later in at..events.size {
-        events[later].status == record.status
-          and (record.events.has(events[later].id) or may_have_arrived(later))
-      }
+    event.status is none or not send(at: at) returned :accepted or any later in at..events.size {
+      events[later].status == record.status
+        and (record.events.has(events[later].id) or has_arrived(events, later))
     }
   }
 }
@@ -238,6 +240,25 @@ fn catch_up(customer: Customer, shipment: Shipment, edit delivered: List<Size>) 
         and not may_have_left_true_status(shipment.events))
   }
 
+  // "Sent" has every event that was accepted, and no other unless it was uncertain and then showed.
+  claim every send(_, _, at) returned delivery { delivery is not :accepted or delivered.has(at) }
+  claim is_in_order(delivered) and every at in delivered { has_arrived(shipment.events, at) }
+
+  // A repair is only left unfinished if a call or a pause failed, or a record still lagged after
+  // one.
+  claim if result is :unfinished(trouble) {
+    match trouble {
+      :unreadable(_) => api.read_record failed _
+      :interrupted => api.read_record failed _ or pause failed _
+      :refused(at, _) | :undelivered(at, _) => send(at: at) returned :failed(_)
+      :not_shown(at) => was_read_after_settling(customer)
+        and last api.read_record returned record
+        and at < shipment.events.size
+        and not record.events.has(shipment.events[at].id)
+      :not_tried => false
+    }
+  }
+
   proved require delivered.is_empty()
 
   var reached: Size = 0  // The system is known to have the event just before this position.
@@ -254,7 +275,7 @@ fn catch_up(customer: Customer, shipment: Shipment, edit delivered: List<Size>) 
 
     invariant not delivered.is_empty() or api.deliver never returned :accepted
     invariant has_paused_after_uncertain(customer)
-    invariant every at in delivered { at < reached and may_have_arrived(at) }
+    invariant every at in delivered { at < reached and has_arrived(shipment.events, at) }
     invariant is_in_order(delivered) and reached <= shipment.events.size
     invariant every at in 0..true_since {
       at >= shipment.events.size or shipment.events[at].status != goal
@@ -265,7 +286,10 @@ fn catch_up(customer: Customer, shipment: Shipment, edit delivered: List<Size>) 
     }
 
     invariant if setback is some(latest) {
-      reached <= latest.at and (latest.failure is not :uncertain(_) or may_have_arrived(latest.at))
+      reached <= latest.at
+        and send(at: latest.at) returned :failed(_)
+        and (latest.failure is not :uncertain(_)
+          or send(at: latest.at) returned :failed(:uncertain(_)))
     }
 
     (record, next) = assess(customer, shipment, delivered, reached) catch trouble {
@@ -277,8 +301,8 @@ fn catch_up(customer: Customer, shipment: Shipment, edit delivered: List<Size>) 
 
     progress = plan.progress(shipment.events, record)
     if setback is some(latest) and progress > reached {
-      has_arrived = record.events.has(shipment.events[latest.at].id)
-      if latest.failure is :uncertain(_) and has_arrived { delivered.push(latest.at) }
+      is_listed = record.events.has(shipment.events[latest.at].id)
+      if latest.failure is :uncertain(_) and is_listed { delivered.push(latest.at) }
       setback = none
     }
 
@@ -297,6 +321,7 @@ fn catch_up(customer: Customer, shipment: Shipment, edit delivered: List<Size>) 
     if record.status == goal { true_since = min(true_since, progress) }
     if setback is some(latest) and latest.is_final() { return :unfinished(latest.trouble()) }
 
+    prove plan.is_path(customer.rules, shipment.events, record, positions)
     proof route.keeps_history(
       customer.rules, shipment.events, progress, record.status, goal, positions,
     )
@@ -309,7 +334,7 @@ fn catch_up(customer: Customer, shipment: Shipment, edit delivered: List<Size>) 
 
       invariant not delivered.is_empty() or api.deliver never returned :accepted
       invariant has_paused_after_uncertain(customer)
-      invariant every sent in delivered { sent < reached and may_have_arrived(sent) }
+      invariant every sent in delivered { sent < reached and has_arrived(shipment.events, sent) }
       invariant is_in_order(delivered) and reached <= shipment.events.size
       invariant index == 0 or is_partway_through_plan()
       invariant every done in 0..index { send(at: positions[done]) returned :accepted }
@@ -345,6 +370,10 @@ fn assess(
   delivered: [Size],
   reached: Size,
 ) -> (Record, Plan) {
+  claim if succeeds and result.1 is :send(chosen) {
+    plan.is_path(customer.rules, shipment.events, result.0, chosen)
+  }
+
   claim if succeeds and result.1 is :blocked(_) {
     every at, event in shipment.events {
       if delivered.has(at) and customer.rules.essential.has(event.kind) {
