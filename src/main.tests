@@ -99,6 +99,15 @@ test "a reply that isn't a record isn't taken for an empty one" {
   })
 }
 
+test "a read is tried four times" {
+  Peers.add("S1", "acme", "made")
+  with_input(() => {
+    set_peer("acme", :status(500))
+    since = checkpoint()
+    expect catch_up().exit_code == 3 and since.outgoing_calls("GET").size == 4
+  })
+}
+
 test "a system can't add a line to the report" {
   Peers.add("S1", "acme", whole_trip)
   Peers.records["S1"] = FakeRecord { status: "made", events: ["x\nS2 (acme): agrees"] }
@@ -247,6 +256,13 @@ test "a system that asks for a day is left for another run" {
       == "S1 (acme): unfinished: can't deliver e0: HTTP status 429"
     expect Clock.now() - began < 1m and Peers.calls == ["read S1", "send S1 e0", "read S1"]
   })
+}
+
+test "a wait of five minutes is the longest that's obeyed" {
+  Peers.add("S1", "acme", "made")
+  (seconds, exit_code) = each((300, 0), (301, 3))
+  Peers.mishaps = [:busy(seconds)]
+  with_input(() => { expect catch_up().exit_code == exit_code })
 }
 
 test "when a live notification gets there first, the rest is planned from there" {
@@ -591,6 +607,15 @@ test "a system that's down is given up on, and the others are still repaired" {
   })
 }
 
+test "a system isn't given up on if its failures don't come in a row" {
+  for number in 0..40 { Peers.add("S{number}", "acme", "made") }
+  Peers.mishaps = List.filled_by(39, at => if at == 19 { none } else { some(Mishap.busy(86_400)) })
+  with_input(`"max_parallel": 1,`, () => {
+    expect catch_up().stdout.lines()[39..]
+      == ["S39 (acme): agrees; sent e0", "40 shipments; agrees: 2; unfinished: 38"]
+  })
+}
+
 test "a run of records that the system won't show doesn't stop the rest" {
   for number in 0..25 {
     Peers.add("old{number}", "acme", "made")
@@ -684,6 +709,82 @@ test "the next run waits even if the record had the true status from no event of
     expect catch_up().stdout.lines()[0] == "S1 (acme): agrees; sent e0, e1"
     wait(2s)
     expect catch_up().stdout.lines()[0] == "S1 (acme): agrees"
+  })
+}
+
+// Gives acme rules that allow any change, and S1 a record whose status came from no event.
+fn add_wandering(steps: [Step], status: Step, delays: [(Seconds, Seconds)]) {
+  changes = Step.all.flat_map(before => Step.all.map(next => "{before.word}>{next.word}"))
+  Peers.rules["acme"] = rules_of(changes.join(" "), essential: "charge held out")
+  Peers.add("S1", "acme", steps.map(step => step.word).join(" ") + " moving")
+  Peers.records["S1"] = FakeRecord { status: status.word, events: [] }
+  for at, (listing, change) in delays {
+    Peers.lags["e{at}"] = Lag { listing: 1s * listing, status: 1s * change }
+  }
+}
+
+// The fake checks at each call that nothing arrives twice, or out of order.
+test "whenever a run ends or is killed, the next isn't misled by a slow record" (
+  steps: [Step; 3],
+  status: Step,
+  delays: [(Seconds, Seconds); 4],
+  killed_after: Seconds?,
+  gap: Seconds,
+) {
+  add_wandering(steps, status, delays)
+  with_input(short_settle, () => {
+    set_peer("acme", :slow(400ms))
+    first = start_command("customers.json histories.json")
+    if first.wait_for_exit(killed_after.map(seconds => 1s * seconds) else 1m) is none {
+      first.signal(:kill)
+      expect first.wait_for_exit(1s) is not none
+    }
+
+    wait(500ms * gap)
+    expect catch_up().exit_code == 0
+    expect Peers.records["S1"].status == "moving"
+  })
+}
+
+test "the next run waits as long as the slowest of the last run's customers needs" {
+  Peers.add("S1", "acme", "made")
+  Peers.add("S2", "globex", "made")
+  with_input(short_settle, () => {
+    listed = read_file("customers.json") else panic("it was just written")
+    write_file("customers.json", listed.replace(`3,"name": "globex"`, `90,"name": "globex"`))
+    set_peer("globex", :down)
+    expect catch_up().exit_code == 3
+
+    // This run's own customers would settle sooner.
+    write_input(Peers.rules, Peers.shipments, short_settle)
+    set_peer("globex", :ok)
+    calls_before = Peers.calls.size
+    second = start_command("customers.json histories.json")
+    wait(89s)
+    expect Peers.calls.size == calls_before and second.wait_for_exit(2s) == 0
+  })
+}
+
+test "a run that's stopped while it waits leaves the last run's mark as it was" {
+  Peers.add("S1", "acme", "made")
+  with_input(short_settle, () => {
+    write_file(".catch-up/unsettled", "90\n")
+    waiting = start_command("customers.json histories.json {each("", "--dry-run")}")
+    wait(10s)
+    waiting.signal(each(:int, :kill))
+    expect waiting.wait_for_exit(1s) is not none
+    expect read_file(".catch-up/unsettled") == "90\n" and Peers.calls.is_empty()
+  })
+}
+
+test "a run keeps its turn until its last delivery" {
+  Peers.add("S1", "acme", "made $", has: [0])
+  with_input(() => {
+    set_peer("acme", :slow(2s))
+    first = start_command("customers.json histories.json")
+    wait(each(1s, 3s, 5s))
+    expect catch_up().stderr == "catch-up: can't start: another run is using the state folder\n"
+    expect first.wait_for_exit(1m) == 0
   })
 }
 
