@@ -1,0 +1,75 @@
+// The terms in the claims about a repair. Most are about the calls that it has made so far.
+part of repair
+
+// Whether a pause of the settle time has followed each uncertain delivery so far.
+spec fn has_paused_after_uncertain(customer: Customer) -> Bool {
+  after api.deliver returned :failed(:uncertain(_)) {
+    any pause(time) returned _ { time >= customer.settle_time }
+  }
+}
+
+// Whether the last read came after a pause of the settle time, and that after all that was
+// accepted.
+spec fn was_read_after_settling(customer: Customer) -> Bool {
+  has_paused = after api.deliver returned :accepted {
+    any pause(time) returned _ { time >= customer.settle_time }
+  }
+
+  has_paused and after pause returned _ { api.read_record returned _ }
+}
+
+// Whether an event has been sent since the last read.
+spec fn is_partway_through_plan() -> Bool {
+  after api.read_record returned _ { api.deliver called }
+}
+
+// Whether the event was accepted, or its delivery was uncertain and a record then listed it.
+spec fn has_arrived(events: [Event], at: Size) -> Bool {
+  at < events.size
+    and (send(at: at) returned :accepted
+      or (send(at: at) returned :failed(:uncertain(_))
+        and any api.read_record returned record { record.events.has(events[at].id) }))
+}
+
+// Whether the record has taken on each accepted event's status, or that of a later event which
+// reached it.
+spec fn shows_accepted_status(events: [Event], record: Record) -> Bool {
+  every at, event in events {
+    event.status is none or not send(at: at) returned :accepted or any later in at..events.size {
+      events[later].status == record.status
+        and (record.events.has(events[later].id) or has_arrived(events, later))
+    }
+  }
+}
+
+// Whether an accepted event gave the record another status, once the shipment had had the true one
+// or the record had been found with it.
+spec fn may_have_left_true_status(events: [Event]) -> Bool {
+  goal = true_status(events)
+  any at, event in events {
+    send(at: at) returned :accepted
+      and event.status is not none
+      and event.status != goal
+      and (any earlier in 0..at { events[earlier].status == goal } or any assess returned found {
+        found.0.status == goal and plan.progress(events, found.0) <= at
+      })
+  }
+}
+
+spec fn is_in_order(positions: [Size]) -> Bool {
+  every i in 0..positions.size {
+    every j in 0..i { positions[j] < positions[i] }
+  }
+}
+
+// Like `shows_accepted_status`, but about a list of what was delivered, and not about calls.
+spec fn follows_status(events: [Event], record: Record, delivered: [Size]) -> Bool {
+  every at, event in events {
+    if event.status is not none and delivered.has(at) {
+      any later in at..events.size {
+        events[later].status == record.status
+          and (record.events.has(events[later].id) or delivered.has(later))
+      }
+    }
+  }
+}
