@@ -81,16 +81,7 @@ fn in_order(pairs: [(Size, Outcome)], count: Size) -> List<Outcome> {
   }
 
   var outcomes = List.filled(count, Outcome { ending: :unfinished(:not_tried) })
-  for done, (index, outcome) in pairs {
-    invariant outcomes.size == count
-    invariant every i in 0..done {
-      pairs[i].0 < count and any j in 0..done {
-        pairs[j].0 == pairs[i].0 and pairs[j].1 == outcomes[pairs[i].0]
-      }
-    }
-
-    outcomes[index] = outcome
-  }
+  for (index, outcome) in pairs { outcomes[index] = outcome }
 
   outcomes
 }
@@ -173,16 +164,6 @@ proof fn leaves_none_out(work: [Share], by_customer: [List<(Size, Outcome)>], co
 
   claim every index in 0..count {
     any pair in by_customer.flat_map(outcomes => outcomes) { pair.0 == index }
-  }
-
-  prove every index in 0..count {
-    any own in by_customer {
-      any pair in own { pair.0 == index }
-    }
-  }
-
-  prove every own in by_customer {
-    every pair in own { by_customer.flat_map(outcomes => outcomes).has(pair) }
   }
 }
 

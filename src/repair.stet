@@ -220,7 +220,7 @@ fn catch_up(customer: Customer, shipment: Shipment, edit delivered: List<Size>) 
       delivery is not :accepted or (earlier < reached and delivered.has(earlier))
     }
 
-    invariant not delivered.is_empty() or api.deliver never returned :accepted
+    invariant delivered.size > 0 or api.deliver never returned :accepted
     invariant has_paused_after_uncertain(customer)
     invariant every at in delivered { at < reached and has_arrived(shipment.events, at) }
     invariant is_in_order(delivered) and reached <= shipment.events.size
@@ -279,7 +279,7 @@ fn catch_up(customer: Customer, shipment: Shipment, edit delivered: List<Size>) 
         delivery is not :accepted or (earlier < reached and delivered.has(earlier))
       }
 
-      invariant not delivered.is_empty() or api.deliver never returned :accepted
+      invariant delivered.size > 0 or api.deliver never returned :accepted
       invariant has_paused_after_uncertain(customer)
       invariant every sent in delivered { sent < reached and has_arrived(shipment.events, sent) }
       invariant is_in_order(delivered) and reached <= shipment.events.size

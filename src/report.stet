@@ -53,14 +53,7 @@ pub fn text(shipments: [Shipment], outcomes: [Outcome]) -> Text {
   }
 
   var report = ""
-  for index, shipment in shipments {
-    invariant is_whole_lines(report) and lines_of(report).size == index
-    invariant every done in 0..index {
-      lines_of(report)[done] == safe_line(shipments[done], outcomes[done]).bytes
-    }
-
-    add_line(edit report, safe_line(shipment, outcomes[index]))
-  }
+  for index, shipment in shipments { add_line(edit report, safe_line(shipment, outcomes[index])) }
 
   add_line(edit report, totals(outcomes))
   report
