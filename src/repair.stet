@@ -299,6 +299,8 @@ fn catch_up(customer: Customer, shipment: Shipment, edit delivered: List<Size>) 
           setback = none
         }
         :failed(failure) => {
+          // Without this step, the outer loop's invariant takes a long search.
+          prove delivered.size > 0 or api.deliver never returned :accepted
           latest = Setback { at, failure, count: (setback?.count else 0) + 1 }
           pause(latest.wait(customer.settle_time)) catch trouble { return :unfinished(trouble) }
           setback = latest

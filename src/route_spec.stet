@@ -137,7 +137,7 @@ pub proof fn keeps_history(
 
   if at < events.size {
     if route.size > 0 and route[0] == at {
-      keeps_history(rules, events, at + 1, status_after(status, events[at]), goal, route[1..])
+      keeps_history(rules, events, at + 1, events[at].status else status, goal, route[1..])
     } else {
       keeps_history(rules, events, at + 1, status, goal, route)
     }
