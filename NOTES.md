@@ -37,6 +37,10 @@ SPEC.md is a brief, so these were decided here. The owner may want them otherwis
    reported when there's none, and never because a record took up to the settle time to show an
    event that this command sent.
 6. A record is only reported to agree when the customer's own system shows that it does.
+7. A run repairs each shipment at most once, in its own customer's system, and gives it its own line
+   of the report.
+8. If a run's deliveries may still change a record, the next run, even a dry one, waits before it
+   reads any.
 
 ## Other rules
 - Of two equally short routes, the one with the later events is sent.
@@ -60,7 +64,9 @@ SPEC.md is a brief, so these were decided here. The owner may want them otherwis
 - A record that agrees is reported with no wait, even if it doesn't list a scan that was accepted. So
   is one that has no acceptable path before anything was accepted.
 - A record that agrees may still be catching up if it doesn't list the last accepted event, or if the
-  run took it away from its true status and back. The next run then first waits the settle time.
+  run gave it another status once the shipment or the record had had the true one. The next run then
+  first waits the settle time.
+- If the state folder's mark is damaged or can't be read, a run doesn't start, and nor does a dry run.
 - When 20 of a customer's shipments in a row end with its system unavailable, the rest are reported
   as not tried.
 - Up to 64 customers are worked on at once.

@@ -101,6 +101,7 @@ fn preview_all(state: Path, by_name: Map<Text, Customer>, shipments: [Shipment])
 // Returns the exit code.
 fn run(options: Options) -> u8 {
   claim if options.dry_run { api.deliver never called and turn.begin never called }
+  claim if options.dry_run { turn.Turn.mark_settled never called }
 
   // The work is done once, on the input as it was read.
   claim before batch.run(by_name, shipments, is_dry_run) {
