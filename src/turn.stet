@@ -28,7 +28,8 @@ pub fn begin(folder: Path, settle_time: Duration) -> Turn {
       and any io.lock(path, _, is_shared) returned _ { path == lock_in(folder) and not is_shared }
   }
 
-  claim before io.save(_, _, _) { wait_for_last_run returned _ }
+  claim before io.save(_, _, _) { wait_for_last_run returned _ and io.save never called }
+  claim never uses files except [files.read, io.make_folders, io.lock, io.save]
 
   // A turn only begins once a mark is on the disk that the next run will read as this settle time.
   claim if succeeds and settle_time >= 0s {
