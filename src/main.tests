@@ -265,6 +265,46 @@ test "a wait of five minutes is the longest that's obeyed" {
   with_input(() => { expect catch_up().exit_code == exit_code })
 }
 
+test "a system that limits its calls by the minute isn't taken to be down" {
+  for number in 0..30 { Peers.add("S{number}", "acme", "made") }
+  with_input(() => {
+    set_peer_behavior("acme", Behavior { response: :status(429), headers: [("retry-after", "60")] })
+    run = start_command("customers.json histories.json")
+    wait(59s)
+    set_peer_behavior("acme", Behavior {})
+    expect run.wait_for_exit(1m) == 0
+    expect run.stdout().lines().last() == "30 shipments; agrees: 30"
+  })
+}
+
+test "a read is tried again after a gateway's own kind of error" {
+  Peers.add("S1", "acme", "made")
+  with_input(() => {
+    set_peer("acme", :status(522))
+    since = checkpoint()
+    expect catch_up().exit_code == 3 and since.outgoing_calls("GET").size == 4
+  })
+}
+
+test "a delivery's Retry-After is obeyed after a refusal or an error too" {
+  Peers.add("S1", "acme", "made")
+  with_input(() => {
+    rebuff = Behavior {
+      path: "/shipments/S1/events",
+      response: :status(each(403, 502)),
+      headers: [("retry-after", "120")],
+    }
+
+    set_peer_behavior("acme", rebuff)
+    since = checkpoint()
+    _run = start_command("customers.json histories.json")
+    wait(119s)
+    expect since.outgoing_calls("POST").size == 1
+    wait(2s)
+    expect since.outgoing_calls("POST").size == 2
+  })
+}
+
 test "when a live notification gets there first, the rest is planned from there" {
   Peers.add("S1", "acme", "made moving moving out delivered", has: [0, 1])
   Peers.mishaps = [:overtaken_by(3)]
