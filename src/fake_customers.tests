@@ -17,6 +17,9 @@ pub type Mishap =
   | busy(retry_after_seconds: Int)
   | overtaken_by(Size)  // the carrier's live notification of this event arrives just before it
 
+// An answer that has no effect, and asks for a wait before the next call.
+pub data Rebuff { status: Int, retry_after_seconds: Int }
+
 // How long a record takes to list an event that was accepted, and to take on its status.
 pub data Lag { listing: Duration = 0s, status: Duration = 0s }
 
@@ -35,14 +38,23 @@ pub shared data Systems {
   mishaps: List<Mishap?> = [],                 // for the next deliveries, in turn
   lags: Map<Text, Lag> = Map(),                // by event id
   arrivals: Map<Text, List<Arrival>> = Map(),  // by shipment
+  rebuffs: List<Rebuff?> = [],                 // for the next calls of either kind, in turn
+  closed_until: MonotonicTime? = none,         // when the last rebuff's wait is over
 }
 
 pub Systems is Peers {
   fn respond(edit self, request: PeerRequest) -> FakeResponse {
     [method, "shipments", id, ..] = request.route else panic("no such route")
     expect @shipments[id].customer == request.peer  // Nobody hears of another's shipments.
+    if @closed_until is some(time) { expect Clock.monotonic() >= time }
+    if not @rebuffs.is_empty() and @rebuffs.remove(0) is some(rebuff) { return @turn_away(rebuff) }
     if method == "GET" { @show(id) } else { @receive(id, request) }
   }
+}
+
+fn Systems.turn_away(edit self, rebuff: Rebuff) -> FakeResponse {
+  @closed_until = Clock.monotonic() + 1s * rebuff.retry_after_seconds
+  FakeResponse { status: rebuff.status, headers: [("retry-after", "{rebuff.retry_after_seconds}")] }
 }
 
 fn Systems.show(edit self, id: Str) -> FakeResponse {

@@ -4,7 +4,7 @@ import server/scenarios {
   Behavior, CommandResult, Peers, checkpoint, read_file, remove_file, run_command, start_command,
   set_peer, set_peer_behavior, wait, write_file,
 }
-import ./fake_customers { FakeRecord, Lag, Mishap, Systems, for_good, write_input }
+import ./fake_customers { FakeRecord, Lag, Mishap, Rebuff, Systems, for_good, write_input }
 import ./history { Event, Shipment }
 import ./samples { rules_of }
 
@@ -302,6 +302,32 @@ test "a delivery's Retry-After is obeyed after a refusal or an error too" {
     expect since.outgoing_calls("POST").size == 1
     wait(2s)
     expect since.outgoing_calls("POST").size == 2
+  })
+}
+
+// An answer that only says "not now". There are too few for a repair to give up.
+type Delay = Int where 0 <= it <= 300
+type ServerError = Int where 500 <= it <= 599
+type NotNow = too_many_requests | request_timeout | server_error(ServerError)
+type NotNows = [(NotNow, Delay)?; 8] where it.count(answer => answer is not none) <= 3
+
+table status_of(answer: NotNow) -> Int {
+  :too_many_requests    => 429
+  :request_timeout      => 408
+  :server_error(status) => status
+}
+
+// The fake checks at each call that the wait it asked for is over.
+test "whichever calls are asked to wait, they do, and the repair is finished" (answers: NotNows) {
+  Peers.add("S1", "acme", "made $ moving")
+  Peers.rebuffs = answers.map(answer => answer.map(((kind, seconds)) => {
+    Rebuff { status: status_of(kind), retry_after_seconds: seconds }
+  }))
+
+  with_input(() => {
+    run = start_command("customers.json histories.json")
+    expect run.wait_for_exit(20m) == 0
+    expect Peers.records["S1"].events == ["e0", "e1", "e2"]
   })
 }
 
