@@ -51,10 +51,11 @@ SPEC.md is a brief, so these were decided here. The owner may want them otherwis
 - A status may follow itself only if `changes` says so.
 - A shipment belongs to one customer, and its id is unique in the file and has no slash.
 - A mistake anywhere in either file, including an unknown field, stops the run before any call.
-- A read is tried up to four times. A shipment is left unfinished after four failed deliveries with
-  no progress between them, or sooner if the second or third is a refusal.
-- A Retry-After on a delivery is obeyed up to five minutes. A longer one leaves the shipment
-  unfinished.
+- A read is tried up to four times if there's no answer, or after a 408, a 429 or a 5xx. A shipment is
+  left unfinished after four failed deliveries with no progress between them, or sooner if the second
+  or third is a refusal.
+- Before a read or a delivery is tried again, its Retry-After is obeyed, up to five minutes. If it asks
+  for longer, the call isn't tried again. The wait only holds up that shipment.
 - Once a system has accepted an event for a shipment, a record that seems to have no acceptable path
   is read once more after the settle time. So is one that lacks the last accepted event, unless it
   agrees, and one whose status hasn't followed the accepted events. The shipment counts toward

@@ -1,14 +1,14 @@
 // The calls to a customer's system.
+import backoff { Backoff }
 import error
 import json { Json }
 import web
 import ./history { Event }
+import ./patience
 import ./plan { Record }
 
 // `events` has no default, so that some other reply isn't taken for a record with no charges.
 data RecordBody is Json { status: Text, events: List<Text> }
-
-const read_retry = web.Retry { statuses: [408, 429, 500, 502, 503, 504], first_delay: 1s }
 
 // Says why a call failed, for the report.
 fn describe(failure: error.Error) -> Text {
@@ -16,13 +16,13 @@ fn describe(failure: error.Error) -> Text {
   if is_status { "HTTP status {failure.code}" } else { failure.operator_message() }
 }
 
-// Each Text is the reason. `unavailable` may pass, and has already been tried again.
+// Each Text is the reason. `unavailable` may pass, but has outlasted this run's patience.
 pub type ReadFailure = unavailable(Text) | unusable(Text)
 
 // Asks what the system believes now. A 404 means that it has never heard of the shipment.
 pub fn read_record(system: web.Client, shipment: Str) -> Record {
   claim before web.Client.send(client, _, call) {
-    identical(client.site, system.site) and call.method == "GET"
+    identical(client, system) and call.method == "GET"
   }
 
   // Only a 404 is taken for no record, since that's sent every charge from the beginning.
@@ -31,15 +31,25 @@ pub fn read_record(system: web.Client, shipment: Str) -> Record {
   }
 
   call = web.Request { headers: [("accept", "application/json"), ("cache-control", "no-cache")] }
-  sent = web.Client { ..system, retry: read_retry }.send("/shipments/{shipment}", call)
-  if sent.status() == 404 { return Record {} }
+  var retries = Backoff.new(patience.max_attempts, first_delay: 1s, max_delay: 2s)
+  loop {
+    sent = system.send("/shipments/{shipment}", call)
+    if sent.status() == 404 { return Record {} }
 
-  response = match web.verdict(call, sent) {
-    :done(whole) => whole
-    :give_up(e, _) => fail ReadFailure.unusable(describe(e))
-    :retry(e) | :busy(e) | :outcome_unknown(e) => fail ReadFailure.unavailable(describe(e))
+    match web.verdict(call, sent) {
+      :done(response) => return record_in(response)
+      :give_up(e, _) => fail ReadFailure.unusable(describe(e))
+      :retry(e) | :busy(e) | :outcome_unknown(e) => {
+        requested = patience.requested_wait(sent)
+        if requested > patience.longest_requested_wait or not retries.wait(at_least: requested) {
+          fail ReadFailure.unavailable(describe(e))
+        }
+      }
+    }
   }
+}
 
+fn record_in(response: web.Response) -> Record {
   body = response.parse_json<RecordBody>() catch e {
     fail ReadFailure.unusable(e.operator_message())
   }
@@ -49,11 +59,18 @@ pub fn read_record(system: web.Client, shipment: Str) -> Record {
 
 pub type Delivery = accepted | failed(Failure)
 
-// Each Text is the reason.
 pub type Failure =
-  | refused(Text)
-  | postponed(Text, wait: Duration)  // it had no effect, and may work later
-  | uncertain(Text)                  // it may have had an effect, or may have one yet
+  | refused(Excuse)
+  | postponed(Excuse)  // it had no effect, and may work later
+  | uncertain(Excuse)  // it may have had an effect, or may have one yet
+
+pub data Excuse { reason: Text, requested_wait: Duration }
+
+pub fn Failure.excuse(self) -> read Excuse {
+  match self {
+    :refused(excuse) | :postponed(excuse) | :uncertain(excuse) => excuse
+  }
+}
 
 // Sends an event once. Only a fresh read of the record can show that it's safe to send it again.
 pub fn deliver(system: web.Client, shipment: Str, event: Event) -> Delivery {
@@ -74,16 +91,22 @@ pub fn deliver(system: web.Client, shipment: Str, event: Event) -> Delivery {
   }
 
   // A failure counts as uncertain unless the answer shows that nothing was done.
-  claim if result is :failed(:refused(_) | :postponed(_, _)) {
+  claim if result is :failed(:refused(_) | :postponed(_)) {
     every web.Http.send(_, _, _) returned answer { web.outcome_of(answer).denies_effect() }
   }
 
   body = json.encode(event)
   call = web.Request { method: "POST", body: :json(body), effect: :once }
-  match web.verdict(call, system.send("/shipments/{shipment}/events", call)) {
+  sent = system.send("/shipments/{shipment}/events", call)
+  match web.verdict(call, sent) {
     :done(_) => :accepted
-    :give_up(e, _) if e.had_no_effect() => :failed(:refused(describe(e)))
-    :retry(e) | :busy(e) if e.had_no_effect() => :failed(:postponed(describe(e), e.wait()))
-    :give_up(e, _) | :retry(e) | :busy(e) | :outcome_unknown(e) => :failed(:uncertain(describe(e)))
+    :give_up(e, _) if e.had_no_effect() => :failed(:refused(excuse_for(e, sent)))
+    :retry(e) | :busy(e) if e.had_no_effect() => :failed(:postponed(excuse_for(e, sent)))
+    :give_up(e, _) | :retry(e) | :busy(e) | :outcome_unknown(e) =>
+      :failed(:uncertain(excuse_for(e, sent)))
   }
+}
+
+fn excuse_for(failure: error.Error, sent: web.SendResult) -> Excuse {
+  Excuse { reason: describe(failure), requested_wait: patience.requested_wait(sent) }
 }

@@ -265,6 +265,31 @@ test "a wait of five minutes is the longest that's obeyed" {
   with_input(() => { expect catch_up().exit_code == exit_code })
 }
 
+test "a read or an uncertain delivery that's asked to wait longer isn't tried again" {
+  Peers.add("S1", "acme", "made")
+  with_input(() => {
+    path = each("/shipments/S1", "/shipments/S1/events")
+    headers: List<(Text, Text)> = [("retry-after", "301")]
+    set_peer_behavior("acme", Behavior { path, response: :status(502), headers })
+    began = Clock.now()
+    since = checkpoint()
+    expect catch_up().exit_code == 3 and Clock.now() - began < 1m
+    expect since.outgoing_calls(if path.ends_with("events") { "POST" } else { "GET" }).size == 1
+  })
+}
+
+test "Ctrl-C ends a read's wait" {
+  Peers.add("S1", "acme", "made")
+  Peers.rebuffs = [Rebuff { status: 429, retry_after_seconds: 300 }]
+  with_input(() => {
+    run = start_command("customers.json histories.json")
+    wait(1s)
+    run.signal(:int)
+    expect run.wait_for_exit(1s) == 130
+    expect run.stdout().lines()[0] == "S1 (acme): unfinished: the run was interrupted"
+  })
+}
+
 test "a system that limits its calls by the minute isn't taken to be down" {
   for number in 0..30 { Peers.add("S{number}", "acme", "made") }
   with_input(() => {

@@ -5,6 +5,7 @@ import tasks
 import ./api { Delivery, Failure, ReadFailure }
 import ./customers { Customer }
 import ./history { Event, Shipment }
+import ./patience
 import ./plan { Obstacle, Plan, Record }
 import ./route
 import ./rules { Status, true_status }
@@ -397,33 +398,27 @@ fn pause(time: Duration) {
 // The latest of `count` failed deliveries, between which the record made no progress.
 type Setback { at: Size, failure: Failure, count: Int }
 
-const max_attempts = 4
 const max_refusals = 2  // The first may only mean that the record changed after it was read.
-const longest_requested_wait = 5m
+
+fn Setback.asks_too_much(self) -> Bool {
+  @failure.excuse().requested_wait > patience.longest_requested_wait
+}
 
 fn Setback.is_final(self) -> Bool {
-  match @failure {
-    :refused(_) => @count >= max_refusals
-    :postponed(_, requested) => @count >= max_attempts or requested > longest_requested_wait
-    :uncertain(_) => @count >= max_attempts
-  }
+  max_count = if @failure is :refused(_) { max_refusals } else { patience.max_attempts }
+  @count >= max_count or @asks_too_much()
 }
 
 // Returns how long to wait before the record is read again.
 fn Setback.wait(self, settle_time: Duration) -> Duration {
-  backoff = 1s * @count
-  match @failure {
-    // An earlier read could miss an event that's still on its way, which would then arrive twice.
-    :uncertain(_) => max(settle_time, backoff)
-    _ if @is_final() => 0s
-    :refused(_) => backoff
-    :postponed(_, requested) => max(requested, backoff)
-  }
+  delay = if @asks_too_much() { 0s } else { max(@failure.excuse().requested_wait, 1s * @count) }
+
+  // An earlier read could miss an event that's still on its way, which would then arrive twice.
+  if @failure is :uncertain(_) { return max(settle_time, delay) }
+  if @is_final() { 0s } else { delay }
 }
 
 fn Setback.trouble(self) -> Trouble {
-  match @failure {
-    :refused(reason) => :refused(@at, reason)
-    :postponed(reason, _) | :uncertain(reason) => :undelivered(@at, reason)
-  }
+  reason = @failure.excuse().reason
+  if @failure is :refused(_) { :refused(@at, reason) } else { :undelivered(@at, reason) }
 }
