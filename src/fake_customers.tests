@@ -35,6 +35,7 @@ pub shared data Systems {
   calls: List<Text> = [],                      // such as "read S1" and "send S1 e2"
   stale_replies: List<FakeRecord> = [],        // what the next reads show, in place of the record
   archived: Set<Text> = Set(),                 // the shipments whose records are no longer shown
+  jammed: Set<Text> = Set(),                   // the shipments whose deliveries always get an error
   mishaps: List<Mishap?> = [],                 // for the next deliveries, in turn
   lags: Map<Text, Lag> = Map(),                // by event id
   arrivals: Map<Text, List<Arrival>> = Map(),  // by shipment
@@ -97,6 +98,8 @@ fn Systems.receive(edit self, id: Str, request: PeerRequest) -> FakeResponse {
   expect history[..at].all(
     earlier => record.events.has(earlier.id) or not essential.has(earlier.kind)
   )
+
+  if @jammed.has(id) { return FakeResponse { status: 500 } }
 
   mishap = if @mishaps.is_empty() { none } else { @mishaps.remove(0) }
   if mishap is some(:lost_request) { return FakeResponse { status: 0 } }

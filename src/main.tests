@@ -707,6 +707,18 @@ test "a system isn't given up on if its failures don't come in a row" {
   })
 }
 
+test "bad shipments that only end together don't stop the good ones" {
+  for number in 0..150 {
+    Peers.add("S{number}", "acme", "made")
+    if number % 2 == 0 { Peers.jammed.add("S{number}") }
+  }
+
+  with_input(`"max_parallel": 40,`, () => {
+    set_peer("acme", :slow(1s))
+    expect catch_up().stdout.lines().last() == "150 shipments; agrees: 75; unfinished: 75"
+  })
+}
+
 test "a run of records that the system won't show doesn't stop the rest" {
   for number in 0..25 {
     Peers.add("old{number}", "acme", "made")
