@@ -719,6 +719,33 @@ test "bad shipments that only end together don't stop the good ones" {
   })
 }
 
+// How many bad shipments come before a good one. Twenty would mean that the system is down.
+type BadRun = Int where 0 <= it <= 19
+type Parallel = Int where 1 <= it <= 64
+
+test "however its shipments overlap, a system that's up has all of its good ones repaired" (
+  bad_runs: [BadRun; 4],
+  max_parallel: Parallel,
+) {
+  // The last 25 are good, so that some have yet to start when the bad ones end.
+  var is_bad = List<Bool>()
+  for size in bad_runs { is_bad += List.filled(size, true) + [false] }
+  is_bad.grow_by(25, false)
+  for number, bad in is_bad {
+    Peers.add("S{number}", "acme", "made")
+    if bad { Peers.jammed.add("S{number}") }
+  }
+
+  with_input("\"max_parallel\": {max_parallel}, {short_settle}", () => {
+    set_peer("acme", :slow(100ms))
+    lines = catch_up().stdout.lines()
+    for number, bad in is_bad {
+      says = if bad { "unfinished: can't deliver e0: HTTP status 500" } else { "agrees; sent e0" }
+      expect lines[number] == "S{number} (acme): {says}"
+    }
+  })
+}
+
 test "a run of records that the system won't show doesn't stop the rest" {
   for number in 0..25 {
     Peers.add("old{number}", "acme", "made")
