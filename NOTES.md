@@ -68,8 +68,8 @@ SPEC.md is a brief, so these were decided here. The owner may want them otherwis
   run gave it another status once the shipment or the record had had the true one. The next run then
   first waits the settle time.
 - If the state folder's mark is damaged or can't be read, a run doesn't start, and nor does a dry run.
-- When 20 of a customer's shipments in a row end with its system unavailable, the rest are reported
-  as not tried.
+- When 20 of a customer's shipments in a row, in the file's order, have ended with its system
+  unavailable, those that haven't started are reported as not tried.
 - Up to 64 customers are worked on at once.
 - After Ctrl-C, the report still says how far each shipment got. Its "sent" leaves out a delivery
   that was still uncertain.

@@ -62,9 +62,10 @@ fn run_share(
   claim covers(result, share.indexes)
 
   customer = customers[share.customer]
-  with Health = Streak {} {
-    tasks.map(share.indexes, max_tasks: customer.max_parallel, index => {
-      (index, run_one(customer, shipments[index], is_dry_run))
+  with Health = Failures {} {
+    tasks.map_index(share.indexes.size, max_tasks: customer.max_parallel, place => {
+      index = share.indexes[place]
+      (index, run_one(customer, shipments[index], is_dry_run, place))
     })
   }
 }
@@ -104,7 +105,8 @@ fn shares(shipments: [Shipment]) -> List<Share> {
   indexes.map((customer, own) => Share { customer, indexes: own })
 }
 
-fn run_one(customer: Customer, shipment: Shipment, is_dry_run: Bool) -> Outcome {
+// `place` is the shipment's position among its customer's.
+fn run_one(customer: Customer, shipment: Shipment, is_dry_run: Bool, place: Size) -> Outcome {
   claim before repair.run(its_customer, repaired) {
     identical(its_customer, customer) and identical(repaired, shipment) and repair.run never called
   }
@@ -129,7 +131,10 @@ fn run_one(customer: Customer, shipment: Shipment, is_dry_run: Bool) -> Outcome 
     repair.run(customer, shipment)
   }
 
-  Health.note(outcome.ending is :unfinished(:unreadable(:unavailable(_)) | :undelivered(_, _)))
+  if outcome.ending is :unfinished(:unreadable(:unavailable(_)) | :undelivered(_, _)) {
+    Health.note_unavailable(place)
+  }
+
   outcome
 }
 
@@ -138,15 +143,26 @@ fn run_one(customer: Customer, shipment: Shipment, is_dry_run: Bool) -> Outcome 
 // Every shipment would otherwise go through all of its retries, and the report could take hours.
 const max_failures_in_a_row = 20
 
-shared port Health = Streak { note, is_down }
+shared port Health = Failures { note_unavailable, is_down }
 
-type Streak { failures: Size = 0 }
+// The places of the shipments that found their system unavailable. A row is one in the file, and
+// not in time, since failures take longer than repairs, and so end together however scattered they
+// are.
+type Failures { places: Set<Int> = Set(), has_full_row: Bool = false }
+  claim not @has_full_row or any first in @places {
+    every place in first..first + max_failures_in_a_row { @places.has(place) }
+  }
 
-fn Streak.note(edit self, was_unavailable: Bool) {
-  @failures = if was_unavailable { @failures + 1 } else { 0 }
+fn Failures.note_unavailable(edit self, place: Size) {
+  @places.add(place)
+
+  var first: Int = place, end: Int = place + 1
+  while @places.has(first - 1) { first -= 1 }
+  while @places.has(end) { end += 1 }
+  if end - first >= max_failures_in_a_row { @has_full_row = true }
 }
 
-fn Streak.is_down(self) -> Bool { @failures >= max_failures_in_a_row }
+fn Failures.is_down(self) -> Bool { @has_full_row }
 
 // ## Terms for the claims
 
@@ -175,7 +191,7 @@ spec fn is_outcome_of(
   index: Size,
   outcome: Outcome,
 ) -> Bool {
-  index < shipments.size and any run_one(customer, shipment, was_dry_run) returned own {
+  index < shipments.size and any run_one(customer, shipment, was_dry_run, _) returned own {
     identical(shipment, shipments[index])
       and customers.has(shipment.customer)
       and identical(customer, customers[shipment.customer])

@@ -698,6 +698,24 @@ test "a system that's down is given up on, and the others are still repaired" {
   })
 }
 
+test "a system that's down is given up on, whichever of its shipments fails last" (
+  max_parallel: Parallel,
+) {
+  // Another customer's shipments don't break the row.
+  for number in 0..200 {
+    Peers.add("A{number}", "acme", "made")
+    if number % 10 == 0 { Peers.add("G{number}", "globex", "made") }
+  }
+
+  with_input("\"max_parallel\": {max_parallel},", () => {
+    set_peer("acme", :status(503))
+    lines = catch_up().stdout.lines()
+    expect lines.last() == "220 shipments; agrees: 20; unfinished: 200"
+    expect lines.count(line => line.contains("can't read")) >= 20
+    expect lines[219] == "A199 (acme): unfinished: not tried, since the system seems to be down"
+  })
+}
+
 test "a system isn't given up on if its failures don't come in a row" {
   for number in 0..40 { Peers.add("S{number}", "acme", "made") }
   Peers.mishaps = List.filled_by(39, at => if at == 19 { none } else { some(Mishap.busy(86_400)) })
