@@ -954,6 +954,17 @@ test "a dry run doesn't call a charge missed while the last run's deliveries are
   })
 }
 
+test "a dry run doesn't call a charge missed that a repair is just sending" {
+  for number in 0..3 { add_example("S{number}") }
+  Peers.lags["e3"] = Lag { listing: 2s }
+  with_input(`"max_parallel": 1, ` + short_settle, () => {
+    repair = start_command("customers.json histories.json")
+    wait(500ms)
+    expect not catch_up("--dry-run").stdout.contains("lacks essential event")
+    expect repair.wait_for_exit(1m) == 0
+  })
+}
+
 test "a damaged mark isn't taken for none" {
   Peers.add("S1", "acme", "made")
   with_input(() => {
