@@ -22,6 +22,10 @@ claim before api.deliver(_, _, _) { turn.begin returned _ }
 claim never uses turn.Turn.mark_settled except [repair_all]
 claim never uses files except [files.read, turn.begin, turn.Turn.mark_settled]
 
+// A record that another run is changing could seem to have missed a charge, so none is read without
+// the lock.
+claim before api.read_record(_, _) { io.lock returned _ }
+
 // Brings customers' shipment records up to date.
 data Options {
   customers: cli.File,  // where each customer's system is, and what it accepts

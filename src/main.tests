@@ -965,6 +965,31 @@ test "a dry run doesn't call a charge missed that a repair is just sending" {
   })
 }
 
+const repair_command = "customers.json histories.json"
+const dry_command = "--dry-run customers.json histories.json"
+
+test "whenever two runs overlap, neither is misled by what the other sends" {
+  for number in 0..3 { add_example("S{number}") }
+  Peers.lags[each("e3", "e6")] = Lag { listing: settle_time, status: settle_time }
+  commands = [each(repair_command, dry_command), each(repair_command, dry_command)]
+  with_input(`"max_parallel": 1, ` + short_settle, () => {
+    set_peer("acme", :slow(400ms))
+    first = start_command(commands[0])
+    wait(700ms * each(0..12))
+    second = start_command(commands[1])
+    expect first.wait_for_exit(1m) is not none and second.wait_for_exit(1m) is not none
+
+    // Each gives a true report or none, and only a repair keeps another run out.
+    reports = [first.stdout(), second.stdout()]
+    for report in reports {
+      expect not report.contains("no acceptable path") and not report.contains("unfinished")
+    }
+
+    refusals = reports.count(report => report.is_empty())
+    expect refusals <= if commands.has(repair_command) { 1 } else { 0 }
+  })
+}
+
 test "a damaged mark isn't taken for none" {
   Peers.add("S1", "acme", "made")
   with_input(() => {
