@@ -22,10 +22,8 @@ SPEC.md is a brief, so these were decided here. The owner may want them otherwis
 - **Does a record agree if its status is about to change?** Say it has the true status only because
   it hasn't yet taken on that of an event which was just accepted. It's taken not to agree, so it's
   read again after the settle time, though other records that agree are reported with no wait.
-- **May a dry run overlap a repair?** It may, since it takes no turn, and so never holds one up. It
-  waits for what an earlier run left unsettled. But while a repair is still sending, a dry run can
-  read a record that's catching up, and say that it has no acceptable path. Ruling that out would
-  mean refusing whichever of the two starts second.
+- **May a dry run overlap a repair?** It may not, since it could read a record that's catching up and
+  call a charge missed. Whichever starts second is refused, so a long dry run keeps a repair out.
 
 ## Rules that always hold
 1. A customer is only sent events that really happened to that shipment.

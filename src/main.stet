@@ -20,7 +20,7 @@ claim never uses api.deliver except [repair.catch_up]
 // Nothing else may send without a turn, or touch the mark.
 claim before api.deliver(_, _, _) { turn.begin returned _ }
 claim never uses turn.Turn.mark_settled except [repair_all]
-claim never uses files except [files.read, turn.begin, turn.Turn.mark_settled]
+claim never uses files except [files.read, turn.begin, turn.begin_dry_run, turn.Turn.mark_settled]
 
 // A record that another run is changing could seem to have missed a charge, so none is read without
 // the lock.
@@ -96,9 +96,9 @@ fn repair_all(state: Path, by_name: Map<Text, Customer>, shipments: [Shipment]) 
 }
 
 fn preview_all(state: Path, by_name: Map<Text, Customer>, shipments: [Shipment]) -> List<Outcome> {
-  claim before batch.run(_, _, _) { turn.wait_for_last_run(folder: state) returned _ }
+  claim before batch.run(_, _, _) { turn.begin_dry_run(folder: state) returned _ }
 
-  turn.wait_for_last_run(state) catch e { fail CannotStart { reason: "can't start: {e}" } }
+  _lock = turn.begin_dry_run(state) catch e { fail CannotStart { reason: "can't start: {e}" } }
   batch.run(by_name, shipments, is_dry_run: true)
 }
 

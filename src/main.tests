@@ -990,6 +990,18 @@ test "whenever two runs overlap, neither is misled by what the other sends" {
   })
 }
 
+test "a dry run keeps its turn until its last read, even if there was no state folder" {
+  for id in ["S1", "S2"] { Peers.add(id, "acme", "made") }
+  with_input(`"max_parallel": 1,`, () => {
+    set_peer("acme", :slow(2s))
+    dry_run = start_command(dry_command)
+    wait(each(1s, 3s))
+    expect catch_up().stderr == "catch-up: can't start: another run is using the state folder\n"
+    expect dry_run.wait_for_exit(1m) == 1 and read_file(".catch-up/unsettled") is none
+    expect catch_up().exit_code == 0
+  })
+}
+
 test "a damaged mark isn't taken for none" {
   Peers.add("S1", "acme", "made")
   with_input(() => {

@@ -3,6 +3,7 @@
 // Runs take turns by locking the state folder. Before a run sends anything, it saves a mark there,
 // which says how long its deliveries may take to settle. It removes the mark once it has confirmed
 // them all. So a run that finds a mark, as after a crash, waits that long before it reads a record.
+// Dry runs send nothing, so they may share a turn, and they leave the mark as it is.
 import io
 import tasks
 
@@ -38,18 +39,35 @@ pub fn begin(folder: Path, settle_time: Duration) -> Turn {
     }
   }
 
-  io.make_folders(folder)
-  lock = io.lock(lock_in(folder), 0s) catch io.Error { reason: :busy, .. } { fail Refusal.taken }
-
+  lock = lock_folder(folder, is_shared: false)
   wait_for_last_run(folder)
   mark = mark_in(folder)
   io.save(mark, "{settle_time.seconds()}\n")
   Turn { mark, lock }
 }
 
-// A dry run calls just this. It takes no turn, so it neither holds up a repair nor changes the
-// mark.
-pub fn wait_for_last_run(folder: Path) {
+// No repair can begin until the result is dropped.
+pub fn begin_dry_run(folder: Path) -> io.Lock {
+  claim before wait_for_last_run(waited_in) {
+    waited_in == folder and any io.lock(path, _, _) returned _ { path == lock_in(folder) }
+  }
+
+  claim if succeeds { wait_for_last_run returned _ }
+  claim never uses files except [files.read, io.make_folders, io.lock]
+
+  lock = lock_folder(folder, is_shared: true)
+  wait_for_last_run(folder)
+  lock
+}
+
+fn lock_folder(folder: Path, is_shared: Bool) -> io.Lock {
+  io.make_folders(folder)
+  io.lock(lock_in(folder), 0s, shared: is_shared) catch io.Error { reason: :busy, .. } {
+    fail Refusal.taken
+  }
+}
+
+fn wait_for_last_run(folder: Path) {
   claim before io.read_text(path, _) { path == mark_in(folder) }
 
   // Either there's no mark, or it has slept for as long as the mark says.
