@@ -19,11 +19,26 @@ SPEC.md is a brief, so these were decided here. The owner may want them otherwis
   arrived, so it's sent again. And a later run doesn't know what an earlier one sent: it sends an
   event that still doesn't show, or calls a charge missed if a later event does. Ruling those out
   would take systems that notice repeats, or a saved list of deliveries and no second tries.
+- **Are the carrier's live notifications still going to these shipments?** They're taken not to be,
+  though a repair that's refused because of one plans again. A live charge that the record doesn't
+  show yet is sent a second time, and one that arrives just after a read can be repeated or passed.
+  Both end as "agrees". Ruling that out would take systems that notice repeats.
 - **Does a record agree if its status is about to change?** Say it has the true status only because
   it hasn't yet taken on that of an event which was just accepted. It's taken not to agree, so it's
   read again after the settle time, though other records that agree are reported with no wait.
 - **May a dry run overlap a repair?** It may not, since it could read a record that's catching up and
   call a charge missed. Whichever starts second is refused, so a long dry run keeps a repair out.
+- **Should an essential kind that's in no history be a mistake?** It isn't, since a day may have no
+  charges. So with `"essential": ["Charge"]`, every `charge` is skipped for good, and the records
+  agree. Refusing a kind that differs only by case would catch some such slips.
+- **Should a record that lags a little cost the whole settle time?** It does, and its shipment counts
+  toward `max_parallel` meanwhile. At the defaults, 10,000 records that each lag by a moment take 21
+  hours. Reading early as well would be far quicker, for more calls.
+- **Are 20 bad shipments in a row a system that's down?** They're taken to be, even if its reads work.
+  So no run gets far past them until they're moved or taken out of the file.
+- **Should the report name a delivery that's still uncertain?** It doesn't, if the record then can't be
+  read or the run is interrupted. So a charge that's missing from an unfinished shipment's "sent" may
+  have arrived.
 
 ## Rules that always hold
 1. A customer is only sent events that really happened to that shipment.
@@ -45,7 +60,7 @@ SPEC.md is a brief, so these were decided here. The owner may want them otherwis
 - A shipment with no acceptable path is sent nothing, not even a charge that would be accepted.
 - A record that has an event which isn't in the history is left alone, as having no acceptable path.
   The history may be out of date.
-- Kinds and statuses are compared exactly, so `"essential": ["Charge"]` doesn't cover a `charge`.
+- Kinds and statuses are compared exactly.
 - A status may follow itself only if `changes` says so.
 - A shipment belongs to one customer, and its id is unique in the file and has no slash.
 - A mistake anywhere in either file, including an unknown field, stops the run before any call.
@@ -56,8 +71,7 @@ SPEC.md is a brief, so these were decided here. The owner may want them otherwis
   for longer, the call isn't tried again. The wait only holds up that shipment.
 - Once a system has accepted an event for a shipment, a record that seems to have no acceptable path
   is read once more after the settle time. So is one that lacks the last accepted event, unless it
-  agrees, and one whose status hasn't followed the accepted events. The shipment counts toward
-  `max_parallel` while it waits.
+  agrees, and one whose status hasn't followed the accepted events.
 - If that read lacks essential events that were accepted, the shipment is unfinished, and the earliest
   is named. Otherwise, if it lacks the last accepted event and doesn't agree, that one is named.
 - A record that agrees is reported with no wait, even if it doesn't list a scan that was accepted. So
@@ -69,5 +83,4 @@ SPEC.md is a brief, so these were decided here. The owner may want them otherwis
 - When 20 of a customer's shipments in a row, in the file's order, have ended with its system
   unavailable, those that haven't started are reported as not tried.
 - Up to 64 customers are worked on at once.
-- After Ctrl-C, the report still says how far each shipment got. Its "sent" leaves out a delivery
-  that was still uncertain.
+- After Ctrl-C, the report still says how far each shipment got.
