@@ -1025,6 +1025,60 @@ test "two runs at once don't both send a charge" {
   })
 }
 
+// ## Accepted events that a later run can't see yet
+
+const e3_not_shown = "unfinished: the system accepted e3, but its record doesn't show it"
+
+// Writes the desk's files, with no more than this many events in each history.
+fn write_histories(size: Size) {
+  var shipments = copy Peers.shipments
+  for _, edit shipment in shipments { shipment.events.truncate(size) }
+  write_input(Peers.rules, shipments, short_settle)
+}
+
+// Runs the command, and checks what S1's line says, and the exit code.
+fn expect_run(options: Str = "", says: Str, exit_code: u8) {
+  run = catch_up(options)
+  expect run.stdout.lines()[0] == "S1 (acme): {says}" and run.exit_code == exit_code
+}
+
+fn deliveries() -> List<Text> { Peers.calls.filter(call => call.starts_with("send")) }
+
+test "an accepted charge isn't sent again by a later run, and is forgotten once it shows" {
+  add_example()
+  Peers.lags["e3"] = Lag { listing: for_good }
+  with_input(() => {
+    write_histories(3)
+    expect_run(says: "{e3_not_shown}; sent e1, e2, e3", exit_code: 3)
+
+    write_file("histories.json", "[]")
+    expect catch_up().exit_code == 0
+
+    write_histories(3)
+    for options in ["", "--dry-run"] { expect_run(options, says: e3_not_shown, exit_code: 3) }
+    expect deliveries().size == 3
+
+    Peers.lags = Map()
+    write_histories(6)
+    expect_run(says: "agrees; sent e5, e6", exit_code: 0)
+
+    // The customer loses the whole record.
+    Peers.records = Map()
+    Peers.arrivals = Map()
+    expect_run(says: "agrees; {all_five}", exit_code: 0)
+  })
+}
+
+test "an accepted charge isn't called missed by a later run" {
+  add_example()
+  Peers.lags["e3"] = Lag { listing: for_good }
+  with_input(short_settle, () => {
+    expect_run(says: "{e3_not_shown}; {all_five}", exit_code: 3)
+    expect_run(each("", "--dry-run"), says: e3_not_shown, exit_code: 3)
+    expect deliveries().size == 5
+  })
+}
+
 // ## Mistakes in the input
 
 const no_rules = `"rules": {"first": [], "changes": {}, "essential": []}`
