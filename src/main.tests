@@ -1079,6 +1079,47 @@ test "an accepted charge isn't called missed by a later run" {
   })
 }
 
+// What the desk does next, and how many of the latest events its history leaves out.
+type LeftOut = Int where 0 <= it <= 6
+type Errand = repair | dry_run | ctrl_c(after: Seconds) | system_down | other_shipment
+
+fn carry_out(errand: Errand) -> Text {
+  set_peer("acme", if errand is :system_down { :down } else { :ok }, optional: true)
+  if errand is :other_shipment {
+    write_file("histories.json", `[{"id": "S2", "customer": "acme", "events": []}]`)
+  }
+
+  run = start_command(if errand is :dry_run { dry_command } else { repair_command })
+  if errand is :ctrl_c(after) and run.wait_for_exit(1s * after + 1500ms) is none {
+    run.signal(:int)
+  }
+
+  expect run.wait_for_exit(1m) is not none
+  run.stdout()
+}
+
+// The fake checks at each call that nothing arrives twice, or out of order.
+test "whatever runs follow, an accepted event isn't sent again or called missed" (
+  delays: Delays,
+  errands: [(Errand, LeftOut); 4],
+) {
+  add_example()
+  Peers.add("S2", "acme", "")
+  set_lags(delays, unit: 10s)
+  with_input(() => {
+    for (errand, left_out) in errands {
+      write_histories(6 - left_out)
+      expect not carry_out(errand).contains("lacks essential event")
+    }
+
+    // Once the record has caught up, what's remembered doesn't stand in the way.
+    Peers.lags = Map()
+    write_histories(6)
+    expect carry_out(:repair).starts_with("S1 (acme): agrees")
+    expect Peers.records["S1"].events.count(id => id == "e3") == 1
+  })
+}
+
 // ## Mistakes in the input
 
 const no_rules = `"rules": {"first": [], "changes": {}, "essential": []}`
