@@ -82,7 +82,7 @@ pub fn choose(rules: Rules, events: [Event], record: Record) -> Plan {
   }
 
   // The record may be newer than the history, and sending anything could then set it back.
-  if unknown_event(events, record) is some(id) { return :blocked(:unknown_event(id)) }
+  if unknown_event(events, record.events) is some(id) { return :blocked(:unknown_event(id)) }
 
   start = progress(events, record)
   for event in events[..start] {
@@ -108,15 +108,52 @@ pub fn progress(events: [Event], record: Record) -> Size {
   latest + 1
 }
 
-fn unknown_event(events: [Event], record: Record) -> Text? {
-  claim if result is some(id) { record.events.has(id) and not is_in_history(events, id) }
+// Whether these accepted events are all in the record, apart from ones that it has got past and can
+// do without.
+pub spec fn accounts_for(
+  rules: Rules,
+  events: [Event],
+  record: Record,
+  accepted: Set<Text>,
+) -> Bool {
+  (every id in accepted { record.events.has(id) or is_in_history(events, id) })
+    and every at, event in events {
+      if accepted.has(event.id) and not record.events.has(event.id) {
+        at < progress(events, record) and not rules.essential.has(event.kind)
+      }
+    }
+}
+
+// Returns an accepted event that the record lacks, if a plan for the record might send it again,
+// call it missed or go out of order with it. The earliest essential one comes first.
+pub fn overdue(rules: Rules, events: [Event], record: Record, accepted: Set<Text>) -> Text? {
+  claim if result is some(id) { accepted.has(id) and not record.events.has(id) }
+  claim (result is none) == accounts_for(rules, events, record, accepted)
+
+  lacking = accepted.difference(record.events)
+  if lacking.is_empty() { return none }
+
+  for event in events {
+    if lacking.has(event.id) and rules.is_essential(event) { return event.id }
+  }
+
+  if events[progress(events, record)..].last_where(event => lacking.has(event.id)) is some(latest) {
+    return latest.id
+  }
+
+  // An event that the history doesn't have could be later than any that it has.
+  unknown_event(events, lacking)
+}
+
+fn unknown_event(events: [Event], ids: Set<Text>) -> Text? {
+  claim if result is some(id) { ids.has(id) and not is_in_history(events, id) }
   claim if result is none {
-    every id in record.events { is_in_history(events, id) }
+    every id in ids { is_in_history(events, id) }
   }
 
   var known = Set<Text>()
   for event in events { known.add(event.id) }
-  for id in record.events {
+  for id in ids {
     if not known.has(id) { return id }
   }
 

@@ -40,3 +40,24 @@ test "a status that leads nowhere has no route" {
   expect plan_for("a b", "lost", has: "e0") == :blocked(:no_route)
   expect plan_for("a b", "a", has: "e0 e1") == :blocked(:no_route)
 }
+
+fn overdue_in(history: Str, has: Str, accepted: Str) -> Text? {
+  record = Record { status: "a", events: Set.of(has.words().map(id => "{id}")) }
+  overdue(rules_of(""), events_of(history), record, Set.of(accepted.words().map(id => "{id}")))
+}
+
+test "of the accepted events that a record lacks, the earliest essential one is named" {
+  expect overdue_in("a b $ $ c", has: "e0", accepted: "e4 e3 e2 e1") == "e2"
+  expect overdue_in("a b $ $ c", has: "e0 e2 e4", accepted: "e2 e3") == "e3"
+}
+
+test "if none is essential, the last is named, unless the record has got past it" {
+  expect overdue_in("a b a c", has: "e0", accepted: "e2 e1") == "e2"
+  expect overdue_in("a b a c", has: "e0 e2", accepted: "e2 e1") is none
+  expect overdue_in("a b a c", has: "", accepted: "") is none
+}
+
+test "an accepted event that the history doesn't have is overdue until the record has it" {
+  expect overdue_in("a b", has: "e0 e1", accepted: "e7") == "e7"
+  expect overdue_in("a b", has: "e0 e7", accepted: "e7") is none
+}
