@@ -3,31 +3,9 @@
 ## Open questions
 SPEC.md is a brief, so these were decided here. The owner may want them otherwise.
 
-- **What do the customers' systems look like?** SPEC.md names no protocol. Each is taken to have
-  the two HTTP calls that README.md describes. Its record has to list the events that it has
-  accepted, since a status alone can't show whether a charge arrived.
-- **When does a record agree?** When it has the shipment's true status and every essential event. It
-  needn't have the latest scan, if that scan left the status as it was.
-- **What if a system missed a charge, and has since accepted a later event?** The charge can't be
-  skipped, and can't be sent in its original order. So the shipment has no acceptable path, and a
-  person has to settle it.
-- **Does a system notice an event that comes twice?** It's taken not to. So after an uncertain
-  delivery, the command waits until the event can no longer arrive, and only then reads the record.
-  The support desk has to say how long that is, if it's more than 30 seconds.
-- **What if a record is slower than its settle time?** An event that the system answered as accepted
-  is never sent again in that run. But one whose reply was lost looks just like one that never
-  arrived, so it's sent again. And a later run doesn't know what an earlier one sent: it sends an
-  event that still doesn't show, or calls a charge missed if a later event does. Ruling those out
-  would take systems that notice repeats, or a saved list of deliveries and no second tries.
-- **Are the carrier's live notifications still going to these shipments?** They're taken not to be,
-  though a repair that's refused because of one plans again. A live charge that the record doesn't
-  show yet is sent a second time, and one that arrives just after a read can be repeated or passed.
-  Both end as "agrees". Ruling that out would take systems that notice repeats.
-- **Does a record agree if its status is about to change?** Say it has the true status only because
-  it hasn't yet taken on that of an event which was just accepted. It's taken not to agree, so it's
-  read again after the settle time, though other records that agree are reported with no wait.
-- **May a dry run overlap a repair?** It may not, since it could read a record that's catching up and
-  call a charge missed. Whichever starts second is refused, so a long dry run keeps a repair out.
+- **What if a remembered event is no longer in the shipment's history?** It stays remembered. Nothing
+  can be put in order with it, so unless the record agrees, the shipment is sent nothing and is
+  unfinished, with that event named.
 - **Should an essential kind that's in no history be a mistake?** It isn't, since a day may have no
   charges. So with `"essential": ["Charge"]`, every `charge` is skipped for good, and the records
   agree. Refusing a kind that differs only by case would catch some such slips.
@@ -42,8 +20,9 @@ SPEC.md is a brief, so these were decided here. The owner may want them otherwis
 
 ## Rules that always hold
 1. A customer is only sent events that really happened to that shipment.
-2. A shipment's events arrive in their original order, and nobody gets one twice. An event that was
-   accepted isn't sent again in that run, however slow the record is.
+2. A shipment's events arrive in their original order, and nobody gets one twice. An event that's
+   known to have been accepted, and hasn't yet shown in the record, is never sent again or called
+   missed, by that run or by a later one from the same state folder.
 3. An essential event, such as a charge, is never skipped.
 4. After an uncertain delivery, the record is read again before anything more is sent for it.
 5. A system is sent the fewest events that it will accept, and "no acceptable path" is only
@@ -56,6 +35,14 @@ SPEC.md is a brief, so these were decided here. The owner may want them otherwis
    reads any.
 
 ## Other rules
+- A record agrees when it has the shipment's true status and every essential event. It needn't have
+  the latest scan, if that scan left the status as it was.
+- If a system missed a charge and has since accepted a later event, there's no acceptable path.
+- Systems are taken not to notice an event that comes twice. So after an uncertain delivery, the
+  record is only read once the whole settle time is over.
+- A repair that's refused because a live notification got there first plans again.
+- A record doesn't agree if it has the true status only because it hasn't yet taken on that of an
+  event which was just accepted.
 - Of two equally short routes, the one with the later events is sent.
 - A shipment with no acceptable path is sent nothing, not even a charge that would be accepted.
 - A record that has an event which isn't in the history is left alone, as having no acceptable path.
@@ -79,6 +66,11 @@ SPEC.md is a brief, so these were decided here. The owner may want them otherwis
 - A record that agrees may still be catching up if it doesn't list the last accepted event, or if the
   run gave it another status once the shipment or the record had had the true one. The next run then
   first waits the settle time.
+- A record is judged by the events that earlier runs left unseen, with no wait of its own. So a
+  customer that loses a whole record is only sent it again if none of its events is remembered.
+- A repair forgets the events that its last read listed. A dry run forgets none.
+- If what's unseen can't be saved, the report is still printed, the next run waits, and the exit code
+  is 3, even after Ctrl-C.
 - If the state folder's mark is damaged or can't be read, a run doesn't start, and nor does a dry run.
 - When 20 of a customer's shipments in a row, in the file's order, have ended with its system
   unavailable, those that haven't started are reported as not tried.

@@ -4,6 +4,7 @@ import ./api
 import ./customers { Customer }
 import ./history { Shipment }
 import ./repair { Outcome }
+import ./unseen { Unseen }
 
 // This keeps the open connections within a process's usual limit.
 const max_customers_at_once = 64
@@ -16,6 +17,7 @@ type Share { customer: Text, indexes: List<Size> }
 pub fn run(
   customers: Map<Text, Customer>,
   shipments: [Shipment],
+  earlier: Unseen,
   is_dry_run: Bool,
 ) -> List<Outcome> {
   claim if is_dry_run { api.deliver never called }
@@ -23,7 +25,7 @@ pub fn run(
   // Each shipment gets the outcome of its own repair, in its own customer's system.
   claim result.size == shipments.size
   claim every index, outcome in result {
-    is_outcome_of(customers, shipments, is_dry_run, index, outcome)
+    is_outcome_of(customers, shipments, earlier, is_dry_run, index, outcome)
   }
 
   // There are no other repairs, so none is made twice.
@@ -32,13 +34,13 @@ pub fn run(
 
   work = shares(shipments)
   by_customer = tasks.map(work, max_tasks: max_customers_at_once, share => {
-    run_share(customers, shipments, share, is_dry_run)
+    run_share(customers, shipments, earlier, share, is_dry_run)
   })
 
   prove every j in 0..work.size { covers(by_customer[j], work[j].indexes) }
   prove every own in by_customer {
     every pair in own {
-      is_outcome_of(customers, shipments, is_dry_run, pair.0, pair.1)
+      is_outcome_of(customers, shipments, earlier, is_dry_run, pair.0, pair.1)
     }
   }
 
@@ -46,7 +48,7 @@ pub fn run(
   pairs = by_customer.flat_map(outcomes => outcomes)
   proof leaves_none_out(work, by_customer, shipments.size)
   prove every pair in pairs {
-    is_outcome_of(customers, shipments, is_dry_run, pair.0, pair.1)
+    is_outcome_of(customers, shipments, earlier, is_dry_run, pair.0, pair.1)
   }
 
   in_order(pairs, shipments.size)
@@ -56,6 +58,7 @@ pub fn run(
 fn run_share(
   customers: Map<Text, Customer>,
   shipments: [Shipment],
+  earlier: Unseen,
   share: Share,
   is_dry_run: Bool,
 ) -> List<(Size, Outcome)> {
@@ -65,7 +68,8 @@ fn run_share(
   with Health = Failures {} {
     tasks.map_index(share.indexes.size, max_tasks: customer.max_parallel, place => {
       index = share.indexes[place]
-      (index, run_one(customer, shipments[index], is_dry_run, place))
+      shipment = shipments[index]
+      (index, run_one(customer, shipment, earlier.of(shipment), is_dry_run, place))
     })
   }
 }
@@ -81,7 +85,7 @@ fn in_order(pairs: [(Size, Outcome)], count: Size) -> List<Outcome> {
     any pair in pairs { pair.0 == index and pair.1 == outcome }
   }
 
-  var outcomes = List.filled(count, Outcome { ending: :unfinished(:not_tried) })
+  var outcomes = List.filled(count, Outcome { ending: :unfinished(:not_tried), unseen: Set() })
   for (index, outcome) in pairs { outcomes[index] = outcome }
 
   outcomes
@@ -106,14 +110,28 @@ fn shares(shipments: [Shipment]) -> List<Share> {
 }
 
 // `place` is the shipment's position among its customer's.
-fn run_one(customer: Customer, shipment: Shipment, is_dry_run: Bool, place: Size) -> Outcome {
-  claim before repair.run(its_customer, repaired) {
-    identical(its_customer, customer) and identical(repaired, shipment) and repair.run never called
+fn run_one(
+  customer: Customer,
+  shipment: Shipment,
+  remembered: Set<Text>,
+  is_dry_run: Bool,
+  place: Size,
+) -> Outcome {
+  claim before repair.run(its_customer, repaired, its_remembered) {
+    identical(its_customer, customer)
+      and identical(repaired, shipment)
+      and identical(its_remembered, remembered)
+      and repair.run never called
   }
 
-  claim before repair.preview(its_customer, previewed) {
-    identical(its_customer, customer) and identical(previewed, shipment)
+  claim before repair.preview(its_customer, previewed, its_remembered) {
+    identical(its_customer, customer)
+      and identical(previewed, shipment)
+      and identical(its_remembered, remembered)
   }
+
+  // Only a repair can forget an event.
+  claim repair.run called or result.unseen == remembered
 
   claim if Health.is_down returned true {
     result.ending is :unfinished(:not_tried) and api.deliver never called
@@ -123,12 +141,14 @@ fn run_one(customer: Customer, shipment: Shipment, is_dry_run: Bool, place: Size
     repair.run returned result
   }
 
-  if Health.is_down() { return Outcome { ending: :unfinished(:not_tried) } }
+  if Health.is_down() {
+    return Outcome { ending: :unfinished(:not_tried), unseen: remembered }
+  }
 
   outcome = if is_dry_run {
-    Outcome { ending: repair.preview(customer, shipment) }
+    Outcome { ending: repair.preview(customer, shipment, remembered), unseen: remembered }
   } else {
-    repair.run(customer, shipment)
+    repair.run(customer, shipment, remembered)
   }
 
   if outcome.ending is :unfinished(:unreadable(:unavailable(_)) | :undelivered(_, _)) {
@@ -187,15 +207,18 @@ proof fn leaves_none_out(work: [Share], by_customer: [List<(Size, Outcome)>], co
 spec fn is_outcome_of(
   customers: Map<Text, Customer>,
   shipments: [Shipment],
+  earlier: Unseen,
   is_dry_run: Bool,
   index: Size,
   outcome: Outcome,
 ) -> Bool {
-  index < shipments.size and any run_one(customer, shipment, was_dry_run, _) returned own {
-    identical(shipment, shipments[index])
-      and customers.has(shipment.customer)
-      and identical(customer, customers[shipment.customer])
-      and was_dry_run == is_dry_run
-      and own == outcome
-  }
+  index < shipments.size
+    and any run_one(customer, shipment, remembered, was_dry_run, _) returned own {
+      identical(shipment, shipments[index])
+        and customers.has(shipment.customer)
+        and identical(customer, customers[shipment.customer])
+        and remembered == earlier.of(shipment)
+        and was_dry_run == is_dry_run
+        and own == outcome
+    }
 }

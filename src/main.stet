@@ -13,14 +13,23 @@ import ./history { Shipment }
 import ./repair { Outcome }
 import ./report
 import ./turn
+import ./unseen { Unseen }
 
 // The claims about what's sent are on `repair.catch_up`, so nothing else may send.
 claim never uses api.deliver except [repair.catch_up]
 
-// Nothing else may send without a turn, or touch the mark.
+// Nothing else may send without a turn, or touch the state folder.
 claim before api.deliver(_, _, _) { turn.begin returned _ }
 claim never uses turn.Turn.mark_settled except [repair_all]
-claim never uses files except [files.read, turn.begin, turn.begin_dry_run, turn.Turn.mark_settled]
+claim never uses turn.Turn.remember except [repair_all]
+
+claim never uses files except [
+  files.read,
+  turn.begin,
+  turn.begin_dry_run,
+  turn.Turn.mark_settled,
+  turn.Turn.remember,
+]
 
 // A record that another run is changing could seem to have missed a charge, so none is read without
 // the lock.
@@ -64,11 +73,15 @@ fn read_input(options: Options) -> (Map<Text, Customer>, List<Shipment>) {
   (by_name, shipments)
 }
 
-// Returns each shipment's outcome.
-fn repair_all(state: Path, by_name: Map<Text, Customer>, shipments: [Shipment]) -> List<Outcome> {
+// Returns each shipment's outcome, and false if what's unseen couldn't be saved.
+fn repair_all(
+  state: Path,
+  by_name: Map<Text, Customer>,
+  shipments: [Shipment],
+) -> (List<Outcome>, Bool) {
   // Nothing is read or sent until this run has its turn, and a mark that covers every customer.
   claim never uses network except [batch.run]
-  claim before batch.run(_, _, _) {
+  claim before batch.run(_, _, _, _) {
     any turn.begin(folder, marked) returned _ {
       folder == state
         and every shipment in shipments { by_name[shipment.customer].settle_time <= marked }
@@ -76,7 +89,7 @@ fn repair_all(state: Path, by_name: Map<Text, Customer>, shipments: [Shipment]) 
   }
 
   // The mark is only removed once the work is over, and if every repair is settled.
-  claim before batch.run(_, _, _) {
+  claim before batch.run(_, _, _, _) {
     turn.Turn.mark_settled never called and batch.run never called
   }
 
@@ -84,31 +97,86 @@ fn repair_all(state: Path, by_name: Map<Text, Customer>, shipments: [Shipment]) 
     last batch.run returned outcomes and every outcome in outcomes { outcome.ending.is_settled() }
   }
 
+  // The work starts from what earlier runs left unseen, and what it leaves is saved in its place.
+  claim before batch.run(_, _, given, _) {
+    any turn.begin returned begun { identical(given, begun.1) }
+  }
+
+  claim before turn.Turn.remember(_, saved) {
+    last batch.run(_, _, earlier, _) returned outcomes
+      and identical(saved, unseen_after(earlier, shipments, outcomes))
+  }
+
+  claim if succeeds and result.1 {
+    last batch.run(_, _, earlier, _) returned outcomes
+      and (unseen_after(earlier, shipments, outcomes) == earlier or turn.Turn.remember returned _)
+  }
+
   settle_time = shipments.map(shipment => by_name[shipment.customer].settle_time).max() else 0s
-  held = turn.begin(state, settle_time) catch e { fail CannotStart { reason: "can't start: {e}" } }
-  outcomes = batch.run(by_name, shipments, is_dry_run: false)
+  (held, earlier) = turn.begin(state, settle_time) catch e {
+    fail CannotStart { reason: "can't start: {e}" }
+  }
+
+  outcomes = batch.run(by_name, shipments, earlier, is_dry_run: false)
+
+  unseen = unseen_after(earlier, shipments, outcomes)
+  if unseen != earlier {
+    held.remember(unseen) catch e {
+      Log.line(
+        "catch-up: can't save which accepted events have yet to show, so another run may repeat them: {e}"
+      )
+      return (outcomes, false)
+    }
+  }
 
   if outcomes.all(outcome => outcome.ending.is_settled()) {
     held.mark_settled() catch e { Log.line("catch-up: the next run will wait needlessly: {e}") }
   }
 
-  outcomes
+  (outcomes, true)
+}
+
+fn unseen_after(earlier: Unseen, shipments: [Shipment], outcomes: [Outcome]) -> Unseen {
+  require shipments.size == outcomes.size
+
+  // Each of this run's shipments has what its repair left, and the others are as they were.
+  claim every index, shipment in shipments {
+    result.of(shipment) == outcomes[index].unseen
+      or any later in index + 1..shipments.size { shipments[later].id == shipment.id }
+  }
+
+  claim every other: Shipment {
+    result.of(other) == earlier.of(other) or any shipment in shipments {
+      shipment.id == other.id and shipment.customer == other.customer
+    }
+  }
+
+  var unseen = earlier
+  for index, shipment in shipments { unseen.set(shipment, outcomes[index].unseen) }
+  unseen
 }
 
 fn preview_all(state: Path, by_name: Map<Text, Customer>, shipments: [Shipment]) -> List<Outcome> {
-  claim before batch.run(_, _, _) { turn.begin_dry_run(folder: state) returned _ }
+  claim before batch.run(_, _, given, _) {
+    any turn.begin_dry_run(folder) returned begun { folder == state and identical(given, begun.1) }
+  }
 
-  _lock = turn.begin_dry_run(state) catch e { fail CannotStart { reason: "can't start: {e}" } }
-  batch.run(by_name, shipments, is_dry_run: true)
+  (_lock, earlier) = turn.begin_dry_run(state) catch e {
+    fail CannotStart { reason: "can't start: {e}" }
+  }
+
+  batch.run(by_name, shipments, earlier, is_dry_run: true)
 }
 
 // Returns the exit code.
 fn run(options: Options) -> u8 {
   claim if options.dry_run { api.deliver never called and turn.begin never called }
-  claim if options.dry_run { turn.Turn.mark_settled never called }
+  claim if options.dry_run {
+    turn.Turn.mark_settled never called and turn.Turn.remember never called
+  }
 
   // The work is done once, on the input as it was read.
-  claim before batch.run(by_name, shipments, is_dry_run) {
+  claim before batch.run(by_name, shipments, _, is_dry_run) {
     batch.run never called
       and is_dry_run == options.dry_run
       and last customers.from_entries returned listed
@@ -119,14 +187,14 @@ fn run(options: Options) -> u8 {
 
   // The report and the exit code are about that work.
   claim before io.write_stdout(printed) {
-    last batch.run(_, shipments, _) returned outcomes
+    last batch.run(_, shipments, _, _) returned outcomes
       and printed == report.text(shipments, outcomes).bytes
   }
 
   claim if succeeds and io.write_stdout never failed {
     io.write_stdout called
       and last batch.run returned outcomes
-      and result == report.exit_code(outcomes)
+      and result == if turn.Turn.remember failed _ { 3 } else { report.exit_code(outcomes) }
   }
 
   claim if fails { batch.run never called }
@@ -134,9 +202,9 @@ fn run(options: Options) -> u8 {
   (by_name, shipments) = read_input(options)
 
   // A signal stops the work, and the report still says how far it got.
-  (outcomes, received) = sockets.until_signal([:int, :term, :hup], 5s, () => {
+  ((outcomes, is_remembered), received) = sockets.until_signal([:int, :term, :hup], 5s, () => {
     state: Path = options.state?.path() else ".catch-up"
-    if options.dry_run { return preview_all(state, by_name, shipments) }
+    if options.dry_run { return (preview_all(state, by_name, shipments), true) }
     repair_all(state, by_name, shipments)
   })
 
@@ -144,6 +212,7 @@ fn run(options: Options) -> u8 {
     return io.report(3, "catch-up: the report was lost: {e}")
   }
 
+  if not is_remembered { return 3 }
   if received is some(signal) { Signals.exit_with_signal(signal) }
   report.exit_code(outcomes)
 }

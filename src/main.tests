@@ -1,8 +1,8 @@
 // These tests run the real main on a simulated machine.
 import tasks
 import server/scenarios {
-  Behavior, CommandResult, Peers, checkpoint, read_file, remove_file, run_command, start_command,
-  set_peer, set_peer_behavior, wait, write_file,
+  Behavior, CommandResult, Peers, checkpoint, read_file, remove_file, run_command, set_disk_fault,
+  start_command, set_peer, set_peer_behavior, wait, write_file,
 }
 import ./fake_customers { FakeRecord, Lag, Mishap, Rebuff, Systems, for_good, write_input }
 import ./history { Event, Shipment }
@@ -600,7 +600,7 @@ test "a slow record ends up with the same events and report as a prompt one" (
 // Repairs S1 from no record, with its system busy for one delivery. Every event but the first has
 // this lag. Returns what the command said, and what the system really has.
 fn repair_afresh(lag: Lag, busy_at: Size) -> (CommandResult, FakeRecord?) {
-  remove_file(".catch-up/unsettled")
+  for name in ["unsettled", "unseen.json"] { remove_file(".catch-up/{name}") }
   Peers.records = Map()
   Peers.arrivals = Map()
   Peers.lags = Map.of(Peers.shipments["S1"].events[1..], event => ("{event.id}", lag))
@@ -1076,6 +1076,134 @@ test "an accepted charge isn't called missed by a later run" {
     expect_run(says: "{e3_not_shown}; {all_five}", exit_code: 3)
     expect_run(each("", "--dry-run"), says: e3_not_shown, exit_code: 3)
     expect deliveries().size == 5
+  })
+}
+
+const unseen_file = ".catch-up/unseen.json"
+
+// Runs a story that begins once S1's charge has been accepted, and hasn't shown in time.
+fn with_unseen_charge(story: fn()) {
+  add_example()
+  Peers.lags["e3"] = Lag { listing: for_good }
+  with_input(() => {
+    write_histories(3)
+    expect catch_up().exit_code == 3
+    story()
+  })
+}
+
+test "a dry run that sees the charge changes no file" {
+  with_unseen_charge(() => {
+    saved = read_file(unseen_file)
+    Peers.lags = Map()
+    expect_run("--dry-run", says: "agrees", exit_code: 0)
+    expect saved is not none and read_file(unseen_file) == saved
+  })
+}
+
+test "another shipment, or the same id at another customer, isn't held up by the charge" {
+  with_unseen_charge(() => {
+    (id, customer) = each(("S2", "acme"), ("S1", "globex"))
+    Peers.rules[customer] = rules_of(">made")
+    Peers.shipments = Map()
+    Peers.records = Map()
+    Peers.arrivals = Map()
+    Peers.lags = Map()
+    Peers.add(id, customer, "made $ $ $")
+    write_histories(4)
+    expect catch_up().stdout.lines()[0] == "{id} ({customer}): agrees; sent e0, e1, e2, e3"
+    expect read_file(unseen_file)?.contains("e3") == true
+  })
+}
+
+test "a history that lacks the charge doesn't make a run forget it, or send what may be older" {
+  with_unseen_charge(() => {
+    write_histories(2)
+    expect_run(says: "agrees", exit_code: 0)
+
+    var shipments = copy Peers.shipments
+    _ = shipments["S1"].events.remove(2)
+    write_input(Peers.rules, shipments, short_settle)
+    expect_run(says: e3_not_shown, exit_code: 3)
+  })
+}
+
+test "a run that doesn't get as far as the shipment still remembers its charge" {
+  with_unseen_charge(() => {
+    for number in 0..20 { Peers.add("A{number}", "acme", "made") }
+    var shipments = Peers.shipments.filter((id, _) => id != "S1")
+    shipments["S1"] = Peers.shipments["S1"]
+    write_input(Peers.rules, shipments, `"max_parallel": 1, ` + short_settle)
+    set_peer("acme", :down)
+    run = start_command(repair_command)
+    if each(true, false) {
+      wait(5s)
+      run.signal(each(:int, :kill))
+      expect run.wait_for_exit(1s) is not none
+    } else {
+      expect run.wait_for_exit(10m) == 3 and run.stdout().contains("not tried")
+    }
+
+    set_peer("acme", :ok)
+    write_histories(3)
+    expect_run(says: e3_not_shown, exit_code: 3)
+  })
+}
+
+test "a run that's stopped by Ctrl-C remembers what was accepted" {
+  add_example()
+  Peers.lags["e3"] = Lag { listing: for_good }
+  with_input(() => {
+    write_histories(3)
+    first = start_command(repair_command)
+    wait(1s)
+    first.signal(each(:int, :term))
+    expect first.wait_for_exit(1s) is not none
+    expect_run(says: e3_not_shown, exit_code: 3)
+  })
+}
+
+test "a shipment is forgotten by removing its entry, as README.md says" {
+  with_unseen_charge(() => {
+    saved = read_file(unseen_file) else panic("the charge is remembered")
+    expect saved.words().list().join("") == `{"customers":{"acme":{"S1":["e3"]}}}`
+
+    write_file(unseen_file, `{"customers":{"acme":{}}}`)
+    Peers.records["S1"].events = ["e1", "e2"]
+    Peers.lags = Map()
+    expect_run(says: "agrees; sent e3", exit_code: 0)
+  })
+}
+
+test "if what's remembered is damaged, no run starts" {
+  add_example()
+  damaged = each(
+    "",
+    "\{\}",
+    `{"customers": {"acme": {"S1": ["e3"]`,
+    `{"customers": {"acme": {"S1": "e3"}}}`,
+    `{"customers": {"acme": {"S1": ["e3"], "S1": []}}}`,
+    `{"customers": {}, "acme": {"S1": ["e3"]}}`,
+  )
+  with_input(() => {
+    write_file(unseen_file, damaged)
+    run = catch_up(each("", "--dry-run"))
+    expect run.exit_code == 2 and run.stderr.contains("unseen.json") and Peers.calls.is_empty()
+    expect read_file(unseen_file) == damaged and read_file(".catch-up/unsettled") is none
+  })
+}
+
+test "if what's unseen can't be saved, the run says so, and the next one waits" {
+  add_example()
+  Peers.lags["e4"] = Lag { listing: for_good }
+  with_input(() => {
+    set_peer("acme", :slow(1s))
+    run = start_command(repair_command)
+    wait(2s)
+    set_disk_fault(:full)
+    expect run.wait_for_exit(1m) == 3 and run.stderr().starts_with("catch-up: can't save ")
+    expect run.stdout() == "S1 (acme): agrees; {all_five}\n1 shipment; agrees: 1\n"
+    expect read_file(".catch-up/unsettled") == "30\n"
   })
 }
 

@@ -15,7 +15,7 @@ pub type Trouble =
   | unreadable(ReadFailure)
   | refused(at: Size, reason: Text)
   | undelivered(at: Size, reason: Text)
-  | not_shown(at: Size)  // the system accepted this event, but its record doesn't have it
+  | not_shown(id: Text)  // the system accepted this event, but its record doesn't have it
   | not_tried            // the system seems to be down
   | interrupted
 
@@ -28,17 +28,28 @@ pub type Ending =
 // Whether another run could read the record now, and not be misled by this one's deliveries.
 pub fn Ending.is_settled(self) -> Bool { self is not :unfinished(_) | :agrees(false) }
 
-// `delivered` has the events that are known to have arrived, however the repair ended.
-pub data Outcome { ending: Ending, delivered: List<Size> = [] }
+// `delivered` has this run's events that are known to have arrived, however the repair ended.
+// `unseen` has the ids of those, and of earlier runs' events, that the record has yet to show.
+pub data Outcome { ending: Ending, delivered: List<Size> = [], unseen: Set<Text> }
 
 // Works out what a repair would begin with, and sends nothing.
-pub fn preview(customer: Customer, shipment: Shipment) -> Ending {
+pub fn preview(customer: Customer, shipment: Shipment, remembered: Set<Text>) -> Ending {
   claim before api.read_record(system, id) {
     identical(system, customer.system) and id == shipment.id
   }
 
   // If the record can be read, the verdict is true of it.
-  claim (result is :unfinished(_)) == (api.read_record failed _)
+  claim if result is :unfinished(trouble) {
+    match trouble {
+      :not_shown(id) => last api.read_record returned record
+        and remembered.has(id)
+        and not record.events.has(id)
+        and not plan.agrees(customer.rules, shipment.events, record)
+        and not plan.accounts_for(customer.rules, shipment.events, record, remembered)
+      else => api.read_record failed _
+    }
+  }
+
   claim if result is not :unfinished(_) {
     last api.read_record returned record and match result {
       :would_send(positions) => plan.is_shortest_path(
@@ -55,29 +66,67 @@ pub fn preview(customer: Customer, shipment: Shipment) -> Ending {
       and plan.choose(customer.rules, shipment.events, record) == :send(positions)
   }
 
+  // It doesn't offer to send what an earlier run had accepted, or call that missed.
+  claim if result is :would_send(positions) {
+    every at in positions { not remembered.has(shipment.events[at].id) }
+  }
+
+  claim if result is :no_path(:missed_essential(id)) { not remembered.has(id) }
+
   record = read_record(customer, shipment) catch trouble { return :unfinished(trouble) }
-  match plan.choose(customer.rules, shipment.events, record) {
+  next = plan.choose(customer.rules, shipment.events, record)
+  if next is not :agrees
+      and plan.overdue(customer.rules, shipment.events, record, remembered) is some(id) {
+    return :unfinished(:not_shown(id))
+  }
+
+  match next {
     :agrees => :agrees(is_settled: true)
     :send(positions) => :would_send(positions)
     :blocked(obstacle) => :no_path(obstacle)
   }
 }
 
-pub fn run(customer: Customer, shipment: Shipment) -> Outcome {
-  claim before catch_up(its_customer, repaired, _) {
-    identical(its_customer, customer) and identical(repaired, shipment) and catch_up never called
+// `remembered` has the ids of the events that earlier runs left unseen.
+pub fn run(customer: Customer, shipment: Shipment, remembered: Set<Text>) -> Outcome {
+  claim before catch_up(its_customer, repaired, its_remembered, _, _) {
+    identical(its_customer, customer)
+      and identical(repaired, shipment)
+      and identical(its_remembered, remembered)
+      and catch_up never called
   }
 
-  claim last catch_up(_, _, delivered) returned ending and result == Outcome { ending, delivered }
+  claim last catch_up(_, _, _, delivered, _) returned ending
+    and result.ending == ending
+    and result.delivered == delivered
 
-  var delivered = List<Size>()
-  ending = catch_up(customer, shipment, edit delivered)
-  Outcome { ending, delivered }
+  // No accepted event is forgotten until a record has shown it.
+  claim every id in remembered { result.unseen.has(id) or was_listed(id) }
+  claim every at in result.delivered {
+    result.unseen.has(shipment.events[at].id) or was_listed(shipment.events[at].id)
+  }
+
+  var delivered = List<Size>(), listed = Set<Text>()
+  ending = catch_up(customer, shipment, remembered, edit delivered, edit listed)
+  var unseen = remembered.difference(listed)
+  for at in delivered {
+    id = shipment.events[at].id
+    if not listed.has(id) { unseen.add(id) }
+  }
+
+  Outcome { ending, delivered, unseen }
 }
 
 // Each round reads the record and sends what it lacks, until a delivery isn't accepted. A repair
-// only gives up after a read, so an uncertain delivery that did arrive is found.
-fn catch_up(customer: Customer, shipment: Shipment, edit delivered: List<Size>) -> Ending {
+// only gives up after a read, so an uncertain delivery that did arrive is found. `listed` is left
+// with the events that the record had when it was last read.
+fn catch_up(
+  customer: Customer,
+  shipment: Shipment,
+  remembered: Set<Text>,
+  edit delivered: List<Size>,
+  edit listed: Set<Text>,
+) -> Ending {
   // Only this shipment's real events are sent, and only to its customer.
   claim before api.deliver(system, id, event) {
     identical(system, customer.system) and id == shipment.id and shipment.events.has(event)
@@ -98,6 +147,15 @@ fn catch_up(customer: Customer, shipment: Shipment, edit delivered: List<Size>) 
     last api.read_record returned record and plan.progress(shipment.events, record) <= at
   }
 
+  // What an earlier run had accepted isn't sent again or called missed, and nothing is sent that
+  // happened before it.
+  claim before send(_, _, at) {
+    every later in at..shipment.events.size { not remembered.has(shipment.events[later].id) }
+  }
+
+  claim if result is :no_path(:missed_essential(id)) { not remembered.has(id) }
+  claim every id in listed { was_listed(id) }
+
   // Only the plan for the record as it was last read is sent, and each event in its turn.
   claim before send(_, _, at) {
     last api.read_record returned record
@@ -107,7 +165,7 @@ fn catch_up(customer: Customer, shipment: Shipment, edit delivered: List<Size>) 
   }
 
   // A plan is carried out to its end, unless a delivery fails.
-  claim before assess(_, _, _, _) {
+  claim before assess(_, _, _, _, _) {
     api.read_record never called
       or last send returned :failed(_)
       or (last api.read_record returned record
@@ -198,15 +256,15 @@ fn catch_up(customer: Customer, shipment: Shipment, edit delivered: List<Size>) 
       :unreadable(_) => api.read_record failed _
       :interrupted => api.read_record failed _ or pause failed _
       :refused(at, _) | :undelivered(at, _) => send(at: at) returned :failed(_)
-      :not_shown(at) => was_read_after_settling(customer)
-        and last api.read_record returned record
-        and at < shipment.events.size
-        and not record.events.has(shipment.events[at].id)
+      :not_shown(id) => last api.read_record returned record
+        and not record.events.has(id)
+        and (remembered.has(id)
+          or (was_read_after_settling(customer) and plan.is_in_history(shipment.events, id)))
       :not_tried => false
     }
   }
 
-  proved require delivered.is_empty()
+  proved require delivered.is_empty() and listed.is_empty()
 
   var reached: Size = 0  // The system is known to have the event just before this position.
   var setback: Setback? = none
@@ -240,7 +298,7 @@ fn catch_up(customer: Customer, shipment: Shipment, edit delivered: List<Size>) 
           or send(at: latest.at) returned :failed(:uncertain(_)))
     }
 
-    (record, next) = assess(customer, shipment, delivered, reached) catch trouble {
+    (record, next) = assess(customer, shipment, delivered, reached, edit listed) catch trouble {
       return :unfinished(trouble)
     }
 
@@ -252,6 +310,11 @@ fn catch_up(customer: Customer, shipment: Shipment, edit delivered: List<Size>) 
       is_listed = record.events.has(shipment.events[latest.at].id)
       if latest.failure is :uncertain(_) and is_listed { delivered.push(latest.at) }
       setback = none
+    }
+
+    if next is not :agrees
+        and plan.overdue(customer.rules, shipment.events, record, remembered) is some(id) {
+      return :unfinished(:not_shown(id))
     }
 
     positions = match next {
@@ -319,6 +382,7 @@ fn assess(
   shipment: Shipment,
   delivered: [Size],
   reached: Size,
+  edit listed: Set<Text>,
 ) -> (Record, Plan) {
   claim if succeeds and result.1 is :send(chosen) {
     plan.is_path(customer.rules, shipment.events, result.0, chosen)
@@ -334,6 +398,7 @@ fn assess(
 
   events = shipment.events
   record = read_record(customer, shipment)
+  listed = record.events
   next = plan.choose(customer.rules, events, record)
   is_up_to_date = match next {
     :agrees => has_latest_status(events, record, delivered)
@@ -346,16 +411,17 @@ fn assess(
 
   pause(customer.settle_time)
   settled = read_record(customer, shipment)
+  listed = settled.events
   for at in delivered {
     if customer.rules.is_essential(events[at]) and not settled.events.has(events[at].id) {
-      fail Trouble.not_shown(at)
+      fail Trouble.not_shown(events[at].id)
     }
   }
 
   // A plan from a record that still lags behind would send its events again.
   revised = plan.choose(customer.rules, events, settled)
   if revised is not :agrees and plan.progress(events, settled) < reached {
-    fail Trouble.not_shown(reached - 1)
+    fail Trouble.not_shown(events[reached - 1].id)
   }
 
   (settled, revised)

@@ -23,6 +23,11 @@ spec fn is_partway_through_plan() -> Bool {
   after api.read_record returned _ { api.deliver called }
 }
 
+// Whether any record so far has listed the event.
+spec fn was_listed(id: Str) -> Bool {
+  any api.read_record returned record { record.events.has(id) }
+}
+
 // Whether the event was accepted, or its delivery was uncertain and a record then listed it.
 spec fn has_arrived(events: [Event], at: Size) -> Bool {
   at < events.size

@@ -115,7 +115,7 @@ fn describe_trouble(shipment: Shipment, trouble: Trouble) -> Text {
     :unreadable(:unavailable(reason) | :unusable(reason)) => "can't read the record: {reason}"
     :refused(at, reason) => "the system refused {shipment.events[at].id}: {reason}"
     :undelivered(at, reason) => "can't deliver {shipment.events[at].id}: {reason}"
-    :not_shown(at) => "the system accepted {shipment.events[at].id}, but its record doesn't show it"
+    :not_shown(id) => "the system accepted {id}, but its record doesn't show it"
     :not_tried => "not tried, since the system seems to be down"
     :interrupted => "the run was interrupted"
   }

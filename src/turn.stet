@@ -3,26 +3,31 @@
 // Runs take turns by locking the state folder. Before a run sends anything, it saves a mark there,
 // which says how long its deliveries may take to settle. It removes the mark once it has confirmed
 // them all. So a run that finds a mark, as after a crash, waits that long before it reads a record.
-// Dry runs send nothing, so they may share a turn, and they leave the mark as it is.
+// A record may be slower still, so the folder also keeps the accepted events that have yet to show.
+// Dry runs send nothing, so they may share a turn, and they leave both files as they are.
 import io
+import json
 import tasks
+import ./unseen { Unseen }
 
-pub type Refusal = taken | damaged_mark | interrupted
+pub type Refusal = taken | damaged_mark | damaged_unseen(json.Error) | interrupted
 
 Refusal is Shown {
   fn text(self) -> LogLine {
     match self {
       :taken => "another run is using the state folder"
       :damaged_mark => "the file `unsettled` in the state folder isn't a number of seconds"
+      :damaged_unseen(e) => "the file `unseen.json` in the state folder is damaged: {e}"
       :interrupted => "the wait for an earlier run's deliveries was interrupted"
     }
   }
 }
 
 // Dropping a Turn releases the lock, and leaves the mark.
-pub type Turn { mark: Path, lock: io.Lock }
+pub type Turn { folder: Path, lock: io.Lock }
 
-pub fn begin(folder: Path, settle_time: Duration) -> Turn {
+// Returns the turn, and what earlier runs have left unseen.
+pub fn begin(folder: Path, settle_time: Duration) -> (Turn, Unseen) {
   // The last run's mark is read under the lock, and isn't replaced until its wait is over.
   claim before wait_for_last_run(waited_in) {
     waited_in == folder
@@ -34,20 +39,25 @@ pub fn begin(folder: Path, settle_time: Duration) -> Turn {
 
   // A turn only begins once a mark is on the disk that the next run will read as this settle time.
   claim if succeeds and settle_time >= 0s {
-    result.mark == mark_in(folder) and any io.save(path, contents, is_durable) returned _ {
-      path == result.mark and is_durable and seconds_in(contents) == settle_time.seconds()
+    result.0.folder == folder and any io.save(path, contents, is_durable) returned _ {
+      path == mark_in(folder) and is_durable and seconds_in(contents) == settle_time.seconds()
     }
   }
 
+  claim before read_unseen(read_in) { read_in == folder and io.lock returned _ }
+  claim if succeeds {
+    last read_unseen returned earlier and identical(earlier, result.1)
+  }
+
   lock = lock_folder(folder, is_shared: false)
+  earlier = read_unseen(folder)
   wait_for_last_run(folder)
-  mark = mark_in(folder)
-  io.save(mark, "{settle_time.seconds()}\n")
-  Turn { mark, lock }
+  io.save(mark_in(folder), "{settle_time.seconds()}\n")
+  (Turn { folder, lock }, earlier)
 }
 
-// No repair can begin until the result is dropped.
-pub fn begin_dry_run(folder: Path) -> io.Lock {
+// No repair can begin until the lock is dropped.
+pub fn begin_dry_run(folder: Path) -> (io.Lock, Unseen) {
   claim before wait_for_last_run(waited_in) {
     waited_in == folder and any io.lock(path, _, _) returned _ { path == lock_in(folder) }
   }
@@ -55,9 +65,15 @@ pub fn begin_dry_run(folder: Path) -> io.Lock {
   claim if succeeds { wait_for_last_run returned _ }
   claim never uses files except [files.read, io.make_folders, io.lock]
 
+  claim before read_unseen(read_in) { read_in == folder and io.lock returned _ }
+  claim if succeeds {
+    last read_unseen returned earlier and identical(earlier, result.1)
+  }
+
   lock = lock_folder(folder, is_shared: true)
+  earlier = read_unseen(folder)
   wait_for_last_run(folder)
-  lock
+  (lock, earlier)
 }
 
 fn lock_folder(folder: Path, is_shared: Bool) -> io.Lock {
@@ -88,12 +104,33 @@ fn pause(time: Duration) {
 }
 
 // Call this only if none of this run's deliveries can still change a record.
-pub fn Turn.mark_settled(self) { io.remove(@mark) }
+pub fn Turn.mark_settled(self) { io.remove(mark_in(@folder)) }
+
+// Replaces what earlier runs left unseen, even after Ctrl-C.
+pub fn Turn.remember(self, unseen: Unseen) {
+  as_cleanup(() => io.save(unseen_in(@folder), json.pretty(json.encode(unseen)) + "\n"))
+}
+
+fn read_unseen(folder: Path) -> Unseen {
+  // Only a file that isn't there is taken to mean that nothing is remembered.
+  claim before io.read(path, _) { path == unseen_in(folder) }
+  claim if succeeds {
+    io.read failed io.Error { reason: :missing, .. }
+      or (last json.decode_saved<Unseen> returned saved and identical(saved, result))
+  }
+
+  saved = io.read(unseen_in(folder)) catch io.Error { reason: :missing, .. } {
+    return Unseen { customers: Map() }
+  }
+
+  json.decode_saved<Unseen>(saved) catch e { fail Refusal.damaged_unseen(e) }
+}
 
 spec fn seconds_in(mark: [u8]) -> Int? { parsed_int(mark.trim()) }
 
 fn lock_in(folder: Path) -> Path { "{folder}/" }
 fn mark_in(folder: Path) -> Path { "{folder}/unsettled" }
+fn unseen_in(folder: Path) -> Path { "{folder}/unseen.json" }
 
 fn read_mark(mark: Path) -> Duration? {
   text = io.read_text(mark) catch io.Error { reason: :missing, .. } { return none }
