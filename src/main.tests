@@ -1296,3 +1296,32 @@ test "a mistake in the histories is reported" {
     expect refusal(plain_customer, twice).contains("two events with the id e2")
   })
 }
+
+test "a kind that differs from an essential one only by its capitals stops the run" {
+  add_example()
+  (essential, kind) = each(("Charge", "charge"), ("charge", "CHARGE"))
+  Peers.rules["acme"].essential = Set.of([essential])
+  Peers.shipments["S1"].events[2].kind = kind
+  with_input(() => {
+    stderr = "catch-up: shipment S1 has an event of the kind {kind}, but acme's essential kind is spelled {essential}\n"
+    expect catch_up(each("", "--dry-run")) == CommandResult { exit_code: 2, stderr }
+    expect Peers.calls.is_empty()
+  })
+}
+
+test "a kind is only compared with its own customer's essential kinds, in any shipment" {
+  for id in ["S1", "S2"] { Peers.add(id, "acme", "made customs") }
+  Peers.add("S3", "globex", "made customs")
+  Peers.rules["globex"].essential.add("Customs")
+  with_input(() => {
+    run = catch_up()
+    expect run.exit_code == 2 and run.stderr.contains("globex") and Peers.calls.is_empty()
+  })
+}
+
+test "a spelling that's essential too, that's another customer's, or that no event has, is fine" {
+  add_example()
+  (customer, kind) = each(("acme", "Charge"), ("globex", "Charge"), ("acme", "Customs"))
+  Peers.rules[customer].essential.add(kind)
+  expect_repair("agrees; {all_five}", exit_code: 0, waits: false)
+}
