@@ -185,6 +185,14 @@ fn run(options: Options) -> u8 {
       and identical(shipments, parsed)
   }
 
+  // No event can be skipped just because the two files give its kind different capitals.
+  claim before batch.run(by_name, shipments, _, _) {
+    every shipment in shipments {
+      by_name.get(shipment.customer) is some(customer)
+        and every event in shipment.events { customer.rules.is_unmistakable(event.kind) }
+    }
+  }
+
   // The report and the exit code are about that work.
   claim before io.write_stdout(printed) {
     last batch.run(_, shipments, _, _) returned outcomes

@@ -15,6 +15,11 @@ pub Rules is Json
 
 pub fn Rules.is_essential(self, event: Event) -> Bool { @essential.has(event.kind) }
 
+// Whether the kind is essential either as it's spelled, or with no choice of capitals.
+pub spec fn Rules.is_unmistakable(self, kind: Str) -> Bool {
+  @essential.has(kind) or every other in @essential { not other.equals_no_case_ascii(kind) }
+}
+
 // An event with no status changes none, so it only needs a record to be added to.
 pub fn Rules.accepts(self, status: Status, event: Event) -> Bool {
   next = event.status else return status is not none
