@@ -6,9 +6,6 @@ SPEC.md is a brief, so these were decided here. The owner may want them otherwis
 - **What if a remembered event is no longer in the shipment's history?** It stays remembered. Nothing
   can be put in order with it, so unless the record agrees, the shipment is sent nothing and is
   unfinished, with that event named.
-- **Should an essential kind that's in no history be a mistake?** It isn't, since a day may have no
-  charges. So with `"essential": ["Charge"]`, every `charge` is skipped for good, and the records
-  agree. Refusing a kind that differs only by case would catch some such slips.
 - **Should a record that lags a little cost the whole settle time?** It does, and its shipment counts
   toward `max_parallel` meanwhile. At the defaults, 10,000 records that each lag by a moment take 21
   hours. Reading early as well would be far quicker, for more calls.

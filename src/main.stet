@@ -70,7 +70,21 @@ fn read_input(options: Options) -> (Map<Text, Customer>, List<Shipment>) {
     fail CannotStart { reason: "shipment {stray.id} is for {stray.customer}, who isn't a customer" }
   }
 
+  for shipment in shipments { check_kinds(by_name[shipment.customer], shipment) }
+
   (by_name, shipments)
+}
+
+// An event that's skipped can never be sent in its order, so a likely slip isn't let through.
+fn check_kinds(customer: Customer, shipment: Shipment) {
+  claim succeeds == every event in shipment.events { customer.rules.is_unmistakable(event.kind) }
+
+  for event in shipment.events {
+    essential = customer.rules.essential_look_alike(event.kind) else continue
+    fail CannotStart {
+      reason: "shipment {shipment.id} has an event of the kind {event.kind}, but {customer.name}'s essential kind is spelled {essential}",
+    }
+  }
 }
 
 // Returns each shipment's outcome, and false if what's unseen couldn't be saved.

@@ -72,6 +72,8 @@ test "a dry run doesn't guess at a record that it can't read, or that's newer th
 }
 
 test "with no shipments there's nothing to do" {
+  essential = each("charge", "Charge")
+  Peers.rules["acme"].essential = Set.of([essential])
   (extra, options) = each(("", ""), (short_settle, ""), (`"settle_seconds": 0,`, "--dry-run"))
   with_input(extra, () => {
     expect catch_up(options) == CommandResult { stdout: "0 shipments\n" }

@@ -20,6 +20,16 @@ pub spec fn Rules.is_unmistakable(self, kind: Str) -> Bool {
   @essential.has(kind) or every other in @essential { not other.equals_no_case_ascii(kind) }
 }
 
+// If the kind isn't essential, returns one that is, and differs only in the case of A to Z.
+pub fn Rules.essential_look_alike(self, kind: Str) -> Text? {
+  if @essential.has(kind) { return none }
+  for other in @essential {
+    if other.equals_no_case_ascii(kind) { return other }
+  }
+
+  none
+}
+
 // An event with no status changes none, so it only needs a record to be added to.
 pub fn Rules.accepts(self, status: Status, event: Event) -> Bool {
   next = event.status else return status is not none
