@@ -611,6 +611,61 @@ fn repair_afresh(lag: Lag, busy_at: Size) -> (CommandResult, FakeRecord?) {
   (run, Peers.records.get("S1"))
 }
 
+// ## Deliveries that are still uncertain when a repair ends
+
+// Lets this many reads work, and fails the rest.
+fn fail_reads(after: Size) { Peers.read_errors = List.filled_by(100, at => at >= after) }
+
+test "a charge whose reply is lost is named if the record then can't be read" {
+  add_example()
+  Peers.mishaps = [none, :lost_reply]
+  fail_reads(after: 1)
+  with_input(short_settle, () => {
+    expect_run(
+      says: "unfinished: can't read the record: HTTP status 500; sent e1; may have arrived: e3",
+      exit_code: 3,
+    )
+  })
+}
+
+test "Ctrl-C during the wait after a delivery names it, unless it had no effect" {
+  add_example()
+  (mishap, ending) = each((Mishap.lost_reply, "; may have arrived: e3"), (Mishap.busy(30), ""))
+  Peers.mishaps = [none, mishap]
+  with_input(() => {
+    run = start_command(repair_command)
+    wait(5s)
+    run.signal(:int)
+    expect run.wait_for_exit(1s) == 130
+    expect run.stdout().lines()[0]
+      == "S1 (acme): unfinished: the run was interrupted; sent e1{ending}"
+  })
+}
+
+test "an uncertain event is sent if a record that lags lists it, and may have arrived if not" {
+  add_example()
+  (listing, ending) = each((0s, ", e4"), (for_good, "; may have arrived: e4"))
+  Peers.lags["e3"] = Lag { listing: for_good }
+  Peers.lags["e4"] = Lag { listing }
+  Peers.mishaps = [none, none, :lost_reply]
+  with_input(short_settle, () => {
+    expect_run(says: "{e3_not_shown}; sent e1, e3{ending}", exit_code: 3)
+  })
+}
+
+test "an event that a read has settled isn't named when a later read fails" {
+  add_example()
+  (mishap, sent) = each((Mishap.lost_reply, "e1, e3"), (Mishap.lost_request, "e1"))
+  Peers.mishaps = [none, mishap, :busy(1)]
+  fail_reads(after: 2)
+  with_input(short_settle, () => {
+    expect_run(
+      says: "unfinished: can't read the record: HTTP status 500; sent {sent}",
+      exit_code: 3,
+    )
+  })
+}
+
 // ## Several shipments at once
 
 test "a customer's shipments go in parallel, as many at a time as it allows" {
@@ -812,7 +867,7 @@ test "Ctrl-C stops the sending and still gives a report, and the next run finish
     expect first.wait_for_exit(1s) == 130
     expect first.stdout().lines() == [
       "G (globex): agrees; sent e0",
-      "A1 (acme): unfinished: the run was interrupted; sent e0",
+      "A1 (acme): unfinished: the run was interrupted; sent e0; may have arrived: e1",
       "A2 (acme): unfinished: the run was interrupted",
       "3 shipments; agrees: 1; unfinished: 2",
     ]
