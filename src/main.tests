@@ -666,6 +666,38 @@ test "an event that a read has settled isn't named when a later read fails" {
   })
 }
 
+type Tick = Int where 0 <= it <= 30
+
+test "however a repair ends, its line names every event that arrived" (
+  hitches: [Hitch; 4],
+  delays: Delays,
+  working_reads: Seconds?,
+  stopped_after: Tick?,
+) {
+  add_example()
+  set_lags(delays, unit: 1s)
+  Peers.mishaps = hitches.map(hitch => mishap_of(hitch))
+  if working_reads is some(count) { fail_reads(after: count + 1) }
+  with_input(short_settle, () => {
+    set_peer("acme", :slow(400ms))
+    run = start_command(repair_command)
+    if run.wait_for_exit(stopped_after.map(ticks => 300ms * (ticks + 1)) else 10m) is none {
+      run.signal(:int)
+    }
+
+    expect run.wait_for_exit(1s) is not none
+    wait(1m)
+
+    report = run.stdout().lines()[0]
+    (certain, uncertain) = report.cut_text("; may have arrived: ")
+    sent = (certain.cut_text("; sent ").1 else "").replace(",", "").words().map(id => "{id}")
+    arrived = Peers.records.get("S1")?.events else []
+    expect sent.all(id => arrived.has(id) and uncertain != id)
+    expect arrived.all(id => sent.has(id) or uncertain == id)
+    expect uncertain is none or report.starts_with("S1 (acme): unfinished")
+  })
+}
+
 // ## Several shipments at once
 
 test "a customer's shipments go in parallel, as many at a time as it allows" {
