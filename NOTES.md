@@ -11,9 +11,6 @@ SPEC.md is a brief, so these were decided here. The owner may want them otherwis
   hours. Reading early as well would be far quicker, for more calls.
 - **Are 20 bad shipments in a row a system that's down?** They're taken to be, even if its reads work.
   So no run gets far past them until they're moved or taken out of the file.
-- **Should the report name a delivery that's still uncertain?** It doesn't, if the record then can't be
-  read or the run is interrupted. So a charge that's missing from an unfinished shipment's "sent" may
-  have arrived.
 
 ## Rules that always hold
 1. A customer is only sent events that really happened to that shipment.
@@ -30,6 +27,7 @@ SPEC.md is a brief, so these were decided here. The owner may want them otherwis
    of the report.
 8. If a run's deliveries may still change a record, the next run, even a dry one, waits before it
    reads any.
+9. If this run's delivery may have arrived unseen, the shipment's line names it.
 
 ## Other rules
 - A record agrees when it has the shipment's true status and every essential event. It needn't have
@@ -63,6 +61,8 @@ SPEC.md is a brief, so these were decided here. The owner may want them otherwis
 - A record that agrees may still be catching up if it doesn't list the last accepted event, or if the
   run gave it another status once the shipment or the record had had the true one. The next run then
   first waits the settle time.
+- A record that lists an uncertain event makes it "sent". One that lacks it only settles that it didn't
+  arrive if it has caught up with what was accepted before.
 - A record is judged by the events that earlier runs left unseen, with no wait of its own. So a
   customer that loses a whole record is only sent it again if none of its events is remembered.
 - A repair forgets the events that its last read listed. A dry run forgets none.

@@ -28,9 +28,12 @@ pub type Ending =
 // Whether another run could read the record now, and not be misled by this one's deliveries.
 pub fn Ending.is_settled(self) -> Bool { self is not :unfinished(_) | :agrees(false) }
 
-// `delivered` has this run's events that are known to have arrived, however the repair ended.
-// `unseen` has the ids of those, and of earlier runs' events, that the record has yet to show.
-pub data Outcome { ending: Ending, delivered: List<Size> = [], unseen: Set<Text> }
+pub data Outcome {
+  ending: Ending,
+  delivered: List<Size> = [],  // this run's events that are known to have arrived
+  uncertain: Size? = none,  // one more that may have, if no read has settled that
+  unseen: Set<Text>,  // the ids of any run's accepted events that the record has yet to show
+}
 
 // Works out what a repair would begin with, and sends nothing.
 pub fn preview(customer: Customer, shipment: Shipment, remembered: Set<Text>) -> Ending {
@@ -89,16 +92,17 @@ pub fn preview(customer: Customer, shipment: Shipment, remembered: Set<Text>) ->
 
 // `remembered` has the ids of the events that earlier runs left unseen.
 pub fn run(customer: Customer, shipment: Shipment, remembered: Set<Text>) -> Outcome {
-  claim before catch_up(its_customer, repaired, its_remembered, _, _) {
+  claim before catch_up(its_customer, repaired, its_remembered, _, _, _) {
     identical(its_customer, customer)
       and identical(repaired, shipment)
       and identical(its_remembered, remembered)
       and catch_up never called
   }
 
-  claim last catch_up(_, _, _, delivered, _) returned ending
+  claim last catch_up(_, _, _, delivered, uncertain, _) returned ending
     and result.ending == ending
     and result.delivered == delivered
+    and result.uncertain == uncertain
 
   // No accepted event is forgotten until a record has shown it.
   claim every id in remembered { result.unseen.has(id) or was_listed(id) }
@@ -106,15 +110,15 @@ pub fn run(customer: Customer, shipment: Shipment, remembered: Set<Text>) -> Out
     result.unseen.has(shipment.events[at].id) or was_listed(shipment.events[at].id)
   }
 
-  var delivered = List<Size>(), listed = Set<Text>()
-  ending = catch_up(customer, shipment, remembered, edit delivered, edit listed)
+  var delivered = List<Size>(), uncertain: Size? = none, listed = Set<Text>()
+  ending = catch_up(customer, shipment, remembered, edit delivered, edit uncertain, edit listed)
   var unseen = remembered.difference(listed)
   for at in delivered {
     id = shipment.events[at].id
     if not listed.has(id) { unseen.add(id) }
   }
 
-  Outcome { ending, delivered, unseen }
+  Outcome { ending, delivered, uncertain, unseen }
 }
 
 // Each round reads the record and sends what it lacks, until a delivery isn't accepted. A repair
@@ -125,6 +129,7 @@ fn catch_up(
   shipment: Shipment,
   remembered: Set<Text>,
   edit delivered: List<Size>,
+  edit uncertain: Size?,
   edit listed: Set<Text>,
 ) -> Ending {
   // Only this shipment's real events are sent, and only to its customer.
@@ -249,6 +254,12 @@ fn catch_up(
   claim every send(_, _, at) returned delivery { delivery is not :accepted or delivered.has(at) }
   claim is_in_order(delivered) and every at in delivered { has_arrived(shipment.events, at) }
 
+  // An uncertain delivery is named, unless a later read lacked it. Nothing else "may have arrived".
+  claim names_uncertain(shipment.events, delivered, uncertain)
+  claim if uncertain is some(at) {
+    result is :unfinished(_) and send(at: at) returned :failed(:uncertain(_))
+  }
+
   // A repair is only left unfinished if a call or a pause failed, or a record still lagged after
   // one.
   claim if result is :unfinished(trouble) {
@@ -264,7 +275,7 @@ fn catch_up(
     }
   }
 
-  proved require delivered.is_empty() and listed.is_empty()
+  proved require delivered.is_empty() and uncertain is none and listed.is_empty()
 
   var reached: Size = 0  // The system is known to have the event just before this position.
   var setback: Setback? = none
@@ -299,18 +310,18 @@ fn catch_up(
     }
 
     (record, next) = assess(customer, shipment, delivered, reached, edit listed) catch trouble {
+      confirm(shipment.events, listed, edit uncertain, edit delivered)
       return :unfinished(trouble)
     }
 
     prove was_read_after_settling(customer) or follows_status(shipment.events, record, delivered)
     prove was_read_after_settling(customer) or shows_accepted_status(shipment.events, record)
 
+    confirm(shipment.events, listed, edit uncertain, edit delivered)
+    uncertain = none  // This record isn't lagging, so what it doesn't list didn't arrive.
+
     progress = plan.progress(shipment.events, record)
-    if setback is some(latest) and progress > reached {
-      is_listed = record.events.has(shipment.events[latest.at].id)
-      if latest.failure is :uncertain(_) and is_listed { delivered.push(latest.at) }
-      setback = none
-    }
+    if progress > reached { setback = none }
 
     if next is not :agrees
         and plan.overdue(customer.rules, shipment.events, record, remembered) is some(id) {
@@ -365,6 +376,7 @@ fn catch_up(
         :failed(failure) => {
           // Without this step, the outer loop's invariant takes a long search.
           prove delivered.size > 0 or api.deliver never returned :accepted
+          if failure is :uncertain(_) { uncertain = at }
           latest = Setback { at, failure, count: (setback?.count else 0) + 1 }
           pause(latest.wait(customer.settle_time)) catch trouble { return :unfinished(trouble) }
           setback = latest
@@ -372,6 +384,14 @@ fn catch_up(
         }
       }
     }
+  }
+}
+
+// Counts the uncertain event as delivered, if the record has listed it.
+fn confirm(events: [Event], listed: Set<Text>, edit uncertain: Size?, edit delivered: List<Size>) {
+  if uncertain is some(at) and listed.has(events[at].id) {
+    delivered.push(at)
+    uncertain = none
   }
 }
 

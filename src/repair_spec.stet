@@ -36,6 +36,16 @@ spec fn has_arrived(events: [Event], at: Size) -> Bool {
         and any api.read_record returned record { record.events.has(events[at].id) }))
 }
 
+// Whether each uncertain delivery so far is named, or was missing from a record that was read
+// later.
+spec fn names_uncertain(events: [Event], delivered: [Size], uncertain: Size?) -> Bool {
+  after send(_, _, at) returned :failed(:uncertain(_)) {
+    uncertain == at or delivered.has(at) or any api.read_record returned record {
+      at < events.size and not record.events.has(events[at].id)
+    }
+  }
+}
+
 // Whether the record has taken on each accepted event's status, or that of a later event which
 // reached it.
 spec fn shows_accepted_status(events: [Event], record: Record) -> Bool {

@@ -85,17 +85,24 @@ fn safe_line(shipment: Shipment, outcome: Outcome) -> Text {
 
 fn line(shipment: Shipment, outcome: Outcome) -> Text {
   claim result.starts_with("{shipment.id} ({shipment.customer}): {verdict(outcome.ending)}")
+  claim if outcome.uncertain is some(at) {
+    result.ends_with("; may have arrived: {shipment.events[at].id}")
+  }
 
   heading = "{shipment.id} ({shipment.customer}): {group_of(outcome.ending).label}"
-  summary = match outcome.ending {
+  var summary = match outcome.ending {
     :agrees(_) => heading
     :would_send(positions) => "{heading}: would send {event_ids(shipment, positions)}"
     :no_path(obstacle) => "{heading}: {describe_obstacle(obstacle)}"
     :unfinished(trouble) => "{heading}: {describe_trouble(shipment, trouble)}"
   }
 
-  if outcome.delivered.is_empty() { return summary }
-  "{summary}; sent {event_ids(shipment, outcome.delivered)}"
+  if not outcome.delivered.is_empty() {
+    summary.add("; sent {event_ids(shipment, outcome.delivered)}")
+  }
+
+  if outcome.uncertain is some(at) { summary.add("; may have arrived: {shipment.events[at].id}") }
+  summary
 }
 
 fn event_ids(shipment: Shipment, positions: [Size]) -> Text {
