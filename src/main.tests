@@ -611,6 +611,35 @@ fn repair_afresh(lag: Lag, busy_at: Size) -> (CommandResult, FakeRecord?) {
   (run, Peers.records.get("S1"))
 }
 
+// ## Reading early
+
+const moment = Lag { listing: 50ms, status: 50ms }
+
+test "records that lag by a moment don't cost the whole settle time" {
+  for number in 1..=8 { add_example("S{number}") }
+  for number in 1..=6 { Peers.lags["e{number}"] = moment }
+  with_input(() => {
+    began = Clock.now()
+    lines = catch_up().stdout.lines()
+    for number in 1..=8 {
+      expect lines[number - 1] == "S{number} (acme): agrees; {all_five}"
+    }
+
+    expect Clock.now() - began < 5s
+  })
+}
+
+test "a record is read after a quarter of a second, at doubling gaps, and after the settle time" {
+  add_example()
+  Peers.lags["e3"] = Lag { listing: for_good }
+  with_input(() => {
+    since = checkpoint()
+    expect_run(says: "{e3_not_shown}; {all_five}", exit_code: 3)
+    reads = since.outgoing_calls("GET")[1..].map(call => call.at)
+    expect reads.map(at => (at - reads[0]) / 250) == [0, 1, 3, 7, 15, 31, 63, 120]
+  })
+}
+
 // ## Deliveries that are still uncertain when a repair ends
 
 // Lets this many reads work, and fails the rest.
