@@ -640,6 +640,21 @@ test "a record is read after a quarter of a second, at doubling gaps, and after 
   })
 }
 
+test "a repair takes little more than twice as long as its record lags" (
+  delays: Delays,
+  scale: Seconds,
+) {
+  add_example()
+  unit = 50ms * 4.pow(scale)
+  set_lags(delays, unit)
+  longest = delays.map(((listing, status)) => max(listing, status)).max() else 0
+  with_input(() => {
+    began = Clock.now()
+    expect_run(says: "agrees; {all_five}", exit_code: 0)
+    expect Clock.now() - began < unit * longest * 2 + 500ms
+  })
+}
+
 // ## Deliveries that are still uncertain when a repair ends
 
 // Lets this many reads work, and fails the rest.
