@@ -6,9 +6,9 @@ SPEC.md is a brief, so these were decided here. The owner may want them otherwis
 - **What if a remembered event is no longer in the shipment's history?** It stays remembered. Nothing
   can be put in order with it, so unless the record agrees, the shipment is sent nothing and is
   unfinished, with that event named.
-- **Should a record that lags a little cost the whole settle time?** It does, and its shipment counts
-  toward `max_parallel` meanwhile. At the defaults, 10,000 records that each lag by a moment take 21
-  hours. Reading early as well would be far quicker, for more calls.
+- **Has a record caught up, if the run took it away from the true status and back?** One that has yet
+  to leave looks just the same, and "agrees" could then be false. So an early read only ends that wait
+  if the record has been seen with the other status. If not, it costs the whole settle time.
 - **Are 20 bad shipments in a row a system that's down?** They're taken to be, even if its reads work.
   So no run gets far past them until they're moved or taken out of the file.
 
@@ -28,6 +28,7 @@ SPEC.md is a brief, so these were decided here. The owner may want them otherwis
 8. If a run's deliveries may still change a record, the next run, even a dry one, waits before it
    reads any.
 9. If this run's delivery may have arrived unseen, the shipment's line names it.
+10. Reading early never gets anyone an event twice, or a false "agrees".
 
 ## Other rules
 - A record agrees when it has the shipment's true status and every essential event. It needn't have
@@ -54,6 +55,10 @@ SPEC.md is a brief, so these were decided here. The owner may want them otherwis
 - Once a system has accepted an event for a shipment, a record that seems to have no acceptable path
   is read once more after the settle time. So is one that lacks the last accepted event, unless it
   agrees, and one whose status hasn't followed the accepted events.
+- That wait ends early if a read finds that the record agrees, lists every event that this run had
+  accepted, even a scan, and has taken on their status.
+- An early read is tried once, and dropped if it's unanswered when the settle time ends. Its
+  Retry-After holds up the later early reads, and the last read too if it's no more than five minutes.
 - If that read lacks essential events that were accepted, the shipment is unfinished, and the earliest
   is named. Otherwise, if it lacks the last accepted event and doesn't agree, that one is named.
 - A record that agrees is reported with no wait, even if it doesn't list a scan that was accepted. So

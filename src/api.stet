@@ -30,7 +30,7 @@ pub fn read_record(system: web.Client, shipment: Str) -> Record {
     last web.Client.send returned sent and sent.status() == 404
   }
 
-  call = web.Request { headers: [("accept", "application/json"), ("cache-control", "no-cache")] }
+  call = record_request()
   var retries = Backoff.new(patience.max_attempts, first_delay: 1s, max_delay: 2s)
   loop {
     sent = system.send("/shipments/{shipment}", call)
@@ -47,6 +47,24 @@ pub fn read_record(system: web.Client, shipment: Str) -> Record {
       }
     }
   }
+}
+
+pub type Glance = shows(Record) | nothing(requested_wait: Duration)
+
+// Asks for the record just once, for a caller that can do without an answer.
+pub fn glance(system: web.Client, shipment: Str) -> Glance {
+  claim before web.Client.send(client, _, call) {
+    identical(client, system) and call.method == "GET"
+  }
+
+  call = record_request()
+  sent = system.send("/shipments/{shipment}", call)
+  :done(response) = web.verdict(call, sent) else return :nothing(patience.requested_wait(sent))
+  :shows(record_in(response) catch _ { return :nothing(0s) })
+}
+
+fn record_request() -> web.Request {
+  web.Request { headers: [("accept", "application/json"), ("cache-control", "no-cache")] }
 }
 
 fn record_in(response: web.Response) -> Record {

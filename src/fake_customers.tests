@@ -72,7 +72,7 @@ fn Systems.show(edit self, id: Str) -> FakeResponse {
 }
 
 // Returns the record without the changes that it's still too early to show.
-fn Systems.visible_record(self, id: Str) -> FakeRecord? {
+pub fn Systems.visible_record(self, id: Str) -> FakeRecord? {
   var record = try @records.get(id), is_status_shown = false
   arrivals = @arrivals.get(id) else return record
   for arrival in reverse arrivals {

@@ -34,6 +34,7 @@ claim never uses files except [
 // A record that another run is changing could seem to have missed a charge, so none is read without
 // the lock.
 claim before api.read_record(_, _) { io.lock returned _ }
+claim before api.glance(_, _) { io.lock returned _ }
 
 // Brings customers' shipment records up to date.
 data Options {

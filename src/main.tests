@@ -218,7 +218,7 @@ test "a record that's slow to show a charge is read again, and isn't sent it twi
     began = Clock.now()
     expect catch_up().stdout.lines()[0] == "S1 (acme): agrees; sent e1"
     expect Peers.calls == ["read S1", "send S1 e1", "read S1", "read S1"]
-    expect Clock.now() - began >= 30s
+    expect Clock.now() - began >= 250ms
   })
 }
 
@@ -652,6 +652,97 @@ test "a repair takes little more than twice as long as its record lags" (
     began = Clock.now()
     expect_run(says: "agrees; {all_five}", exit_code: 0)
     expect Clock.now() - began < unit * longest * 2 + 500ms
+  })
+}
+
+// The fake checks at each call that the wait it asked for is over.
+test "an early read that fails decides nothing, and its Retry-After is obeyed" {
+  add_example()
+  (status, seconds, lag, takes) = each(
+    (410, 0, 50ms, 750ms),
+    (404, 0, 50ms, 750ms),
+    (200, 0, 50ms, 750ms),
+    (500, 0, 50ms, 750ms),
+    (429, 10, 50ms, 10250ms),
+    (429, 60, 50ms, 60250ms),
+    (500, 0, 29s, 30s),
+  )
+  Peers.lags["e3"] = Lag { listing: lag }
+  Peers.rebuffs = List.filled(7, none) + [some(Rebuff { status, retry_after_seconds: seconds })]
+  with_input(() => {
+    began = Clock.now()
+    expect_run(says: "agrees; {all_five}", exit_code: 0)
+    expect takes <= Clock.now() - began < takes + 200ms
+  })
+}
+
+test "early reads that hang, or are told to wait for a day, don't hold up the last read" {
+  add_example()
+  Peers.lags["e3"] = Lag { listing: 1s }
+  for_a_day = Behavior { response: :status(429), headers: [("retry-after", "86400")] }
+  with_input(() => {
+    run = start_command(repair_command)
+    wait(200ms)
+    set_peer_behavior("acme", each(Behavior { response: :stall }, for_a_day))
+    wait(29s)
+    set_peer_behavior("acme", Behavior {})
+    expect run.wait_for_exit(700ms) is none and run.wait_for_exit(300ms) == 0
+  })
+}
+
+test "an early read doesn't start a new plan" {
+  add_example()
+  Peers.lags["e3"] = Lag { listing: 1500ms }
+  Peers.mishaps = [none, none, :busy(1)]
+  expect_repair("agrees; {all_five}", exit_code: 0, waits: true)
+}
+
+test "the wait after an uncertain delivery stays whole" {
+  add_example()
+  Peers.mishaps = [none, none, none, none, :lost_reply]
+  expect_repair("agrees; {all_five}", exit_code: 0, waits: true)
+  expect Peers.calls.count(call => call == "read S1") == 2
+}
+
+test "a record that agrees, and lacks an accepted scan, doesn't end the wait" {
+  add_example()
+  scan = each("e4", "e6")
+  Peers.lags["e3"] = moment
+  Peers.lags[scan] = Lag { listing: for_good }
+  expect_repair("agrees; {all_five}", exit_code: 0, waits: true)
+}
+
+test "a status that comes back only ends the wait once the record has been seen to leave it" {
+  Peers.rules["acme"] = rules_of("moving>held held>moving", essential: "held")
+  Peers.add("S1", "acme", "moving held moving", has: [0])
+  (leaves, returns, waits) = each((0s, 50ms, false), (500ms, 1s, false), (50ms, 50ms, true))
+  Peers.lags["e1"] = Lag { listing: 50ms, status: leaves }
+  Peers.lags["e2"] = Lag { status: returns }
+  expect_repair("agrees; sent e1, e2", exit_code: 0, waits)
+}
+
+test "a status that the record never had before doesn't make it wait" {
+  Peers.add("S1", "acme", "made moving out moving out")
+  Peers.lags["e4"] = moment
+  expect_repair("agrees; sent e0, e3, e4", exit_code: 0, waits: false)
+}
+
+test "a record that's said to agree after an early read never has another status" (
+  steps: [Step; 3],
+  status: Step,
+  delays: [(Seconds, Seconds); 4],
+  busy_at: Seconds?,
+) {
+  add_wandering(steps, status, delays)
+  Peers.mishaps = List.filled_by(4, at => mishap_of(if at == busy_at { :busy } else { :smooth }))
+  with_input(() => {
+    expect catch_up().exit_code == 0
+    if Peers.calls.last_items(2) != ["read S1", "read S1"] { return }
+
+    for _ in 0..8 {
+      expect Peers.visible_record("S1") == Peers.records["S1"]
+      wait(500ms)
+    }
   })
 }
 

@@ -1,5 +1,5 @@
 // Brings one shipment's record up to date. Events are named by their positions in its history.
-part repair_spec
+part repair_spec, repair_wait
 
 import tasks
 import ./api { Delivery, Failure, ReadFailure }
@@ -141,6 +141,7 @@ fn catch_up(
     identical(system, customer.system) and id == shipment.id
   }
 
+  claim before api.glance(system, id) { identical(system, customer.system) and id == shipment.id }
   claim never uses api.deliver except [send]
 
   // An event is later than all that were accepted, and all that the record had when it was read.
@@ -170,7 +171,7 @@ fn catch_up(
   }
 
   // A plan is carried out to its end, unless a delivery fails.
-  claim before assess(_, _, _, _, _) {
+  claim before assess(_, _, _, _, _, _) {
     api.read_record never called
       or last send returned :failed(_)
       or (last api.read_record returned record
@@ -194,14 +195,29 @@ fn catch_up(
   }
 
   claim before api.read_record(_, _) { has_paused_after_uncertain(customer) }
+  claim before api.glance(_, _) { has_paused_after_uncertain(customer) }
 
-  // A verdict is about the record as it was read after the last delivery.
+  // An early read only ever ends a repair as "agrees". That record was read after the last
+  // delivery, lists every event that was accepted, and has taken on their status.
+  claim not has_ended_early()
+    or (result is :agrees(_)
+      and after api.deliver returned _ { has_ended_early() }
+      and last wait_for_record returned some(record)
+      and plan.agrees(customer.rules, shipment.events, record)
+      and shows_accepted_status(shipment.events, record)
+      and every send(_, _, at) returned delivery {
+        delivery is not :accepted or record.events.has(shipment.events[at].id)
+      })
+
+  // Any other verdict is about the record as it was read after the last delivery.
   claim if result is :agrees(_) | :no_path(_) {
-    after api.deliver returned _ { api.read_record returned _ }
+    has_ended_early() or after api.deliver returned _ { api.read_record returned _ }
   }
 
   claim if result is :agrees(_) {
-    last api.read_record returned record and plan.agrees(customer.rules, shipment.events, record)
+    has_ended_early()
+      or last api.read_record returned record
+        and plan.agrees(customer.rules, shipment.events, record)
   }
 
   claim if result is :no_path(obstacle) {
@@ -223,7 +239,8 @@ fn catch_up(
 
   // Neither "agrees" nor a new plan rests on a status that lags, unless it has had the settle time.
   claim if result is :agrees(_) {
-    was_read_after_settling(customer)
+    has_ended_early()
+      or was_read_after_settling(customer)
       or last api.read_record returned record and shows_accepted_status(shipment.events, record)
   }
 
@@ -235,9 +252,10 @@ fn catch_up(
 
   // A repair only counts as settled if the record has got past every event that was accepted.
   claim if result.is_settled() {
-    last api.read_record returned record and every send(_, _, at) returned delivery {
-      delivery is not :accepted or at < plan.progress(shipment.events, record)
-    }
+    has_ended_early()
+      or last api.read_record returned record and every send(_, _, at) returned delivery {
+        delivery is not :accepted or at < plan.progress(shipment.events, record)
+      }
   }
 
   // Nor while any delivery may yet change it: each has had the settle time, or shows in a status
@@ -245,8 +263,9 @@ fn catch_up(
   claim if result.is_settled() { has_paused_after_uncertain(customer) }
   claim if result.is_settled() {
     was_read_after_settling(customer)
-      or (last api.read_record returned record
-        and shows_accepted_status(shipment.events, record)
+      or ((has_ended_early()
+          or last api.read_record returned record
+            and shows_accepted_status(shipment.events, record))
         and not may_have_left_true_status(shipment.events))
   }
 
@@ -279,6 +298,7 @@ fn catch_up(
 
   var reached: Size = 0  // The system is known to have the event just before this position.
   var setback: Setback? = none
+  var status_before: Status = none  // the record's, before any event of this run had arrived
 
   goal = true_status(shipment.events)
 
@@ -309,7 +329,14 @@ fn catch_up(
           or send(at: latest.at) returned :failed(:uncertain(_)))
     }
 
-    (record, next) = assess(customer, shipment, delivered, reached, edit listed) catch trouble {
+    (record, next) = assess(
+      customer,
+      shipment,
+      delivered,
+      reached,
+      status_before,
+      edit listed,
+    ) catch trouble {
       confirm(shipment.events, listed, edit uncertain, edit delivered)
       return :unfinished(trouble)
     }
@@ -340,6 +367,7 @@ fn catch_up(
 
     prove reached <= progress  // So no event that was accepted can be planned again.
     reached = progress
+    if delivered.is_empty() { status_before = record.status }
     if record.status == goal { true_since = min(true_since, progress) }
     if setback is some(latest) and latest.is_final() { return :unfinished(latest.trouble()) }
 
@@ -396,12 +424,13 @@ fn confirm(events: [Event], listed: Set<Text>, edit uncertain: Size?, edit deliv
 }
 
 // Reads the record, and decides what it needs. If that may only be because the record is slow, it's
-// given the settle time and read again.
+// given up to the settle time and read again.
 fn assess(
   customer: Customer,
   shipment: Shipment,
   delivered: [Size],
   reached: Size,
+  status_before: Status,
   edit listed: Set<Text>,
 ) -> (Record, Plan) {
   claim if succeeds and result.1 is :send(chosen) {
@@ -429,7 +458,17 @@ fn assess(
 
   if is_up_to_date { return (record, next) }
 
-  pause(customer.settle_time)
+  var statuses: List<Status> = [status_before]
+  for at in delivered {
+    if events[at].status is some(status) { statuses.push(status) }
+  }
+
+  ahead = statuses_from(record.status, statuses)
+  if wait_for_record(customer, shipment, delivered, reached, ahead) is some(early) {
+    listed = early.events
+    return (early, :agrees)
+  }
+
   settled = read_record(customer, shipment)
   listed = settled.events
   for at in delivered {

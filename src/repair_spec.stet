@@ -26,14 +26,22 @@ spec fn is_partway_through_plan() -> Bool {
 // Whether any record so far has listed the event.
 spec fn was_listed(id: Str) -> Bool {
   any api.read_record returned record { record.events.has(id) }
+    or any api.glance returned :shows(record) { record.events.has(id) }
 }
+
+// Whether an early read gave this record.
+spec fn was_glimpsed(record: Record) -> Bool {
+  any api.glance returned :shows(shown) { identical(shown, record) }
+}
+
+// Whether an early read has cut a wait short.
+spec fn has_ended_early() -> Bool { wait_for_record returned some(_) }
 
 // Whether the event was accepted, or its delivery was uncertain and a record then listed it.
 spec fn has_arrived(events: [Event], at: Size) -> Bool {
   at < events.size
     and (send(at: at) returned :accepted
-      or (send(at: at) returned :failed(:uncertain(_))
-        and any api.read_record returned record { record.events.has(events[at].id) }))
+      or (send(at: at) returned :failed(:uncertain(_)) and was_listed(events[at].id)))
 }
 
 // Whether each uncertain delivery so far is named, or was missing from a record that was read

@@ -1,0 +1,102 @@
+// The wait for a record to show what was accepted, which ends early if the record comes to agree.
+part of repair
+
+const first_gap = 250ms
+
+// Waits for the settle time, unless an early read finds that the record agrees and has caught up,
+// and then returns that record. `statuses` has those that it may have or take on, in their order.
+fn wait_for_record(
+  customer: Customer,
+  shipment: Shipment,
+  delivered: [Size],
+  reached: Size,
+  statuses: [Status],
+) -> Record? {
+  claim if succeeds and result is none {
+    any pause(time) returned _ { time >= customer.settle_time }
+  }
+
+  claim if succeeds and result is some(record) {
+    was_glimpsed(record) and has_caught_up(customer, shipment, record, delivered, reached)
+  }
+
+  // The reads go on beside the pause, so a slow one can't make it any longer.
+  (is_over, early) = tasks.race(
+    () => {
+      pause(customer.settle_time) catch _ { return false }
+      true
+    },
+    () => read_early(customer, shipment, delivered, reached, statuses),
+  )
+
+  match early {
+    :caught_up(record) => return record
+    :stopped(quiet_until) => {
+      if not is_over { fail Trouble.interrupted }
+      requested = quiet_until - Clock.monotonic()
+      if requested > 0s { pause(requested) }
+    }
+  }
+
+  none
+}
+
+// `quiet_until` is when the wait that the system last asked for is over.
+type EarlyReads = caught_up(Record) | stopped(quiet_until: MonotonicTime)
+
+// Reads the record at doubling gaps, until it has caught up or this task is canceled.
+fn read_early(
+  customer: Customer,
+  shipment: Shipment,
+  delivered: [Size],
+  reached: Size,
+  statuses: [Status],
+) -> EarlyReads {
+  var gap = first_gap, requested = 0s, quiet_until = Clock.monotonic(), ahead = copy statuses
+  while tasks.sleep(max(gap, requested)) is :woke {
+    gap = gap * 2
+    requested = 0s
+    match api.glance(customer.system, shipment.id) {
+      :shows(record) => {
+        ahead = statuses_from(record.status, ahead)
+        if has_caught_up(customer, shipment, record, delivered, reached)
+            and not may_yet_leave(record.status, ahead) {
+          return :caught_up(record)
+        }
+      }
+      :nothing(requested_wait) => {
+        requested = requested_wait
+        if requested <= patience.longest_requested_wait {
+          quiet_until = Clock.monotonic() + requested
+        }
+      }
+    }
+  }
+
+  :stopped(quiet_until)
+}
+
+fn has_caught_up(
+  customer: Customer,
+  shipment: Shipment,
+  record: Record,
+  delivered: [Size],
+  reached: Size,
+) -> Bool {
+  events = shipment.events
+  delivered.all(at => record.events.has(events[at].id))
+    and plan.progress(events, record) >= reached
+    and has_latest_status(events, record, delivered)
+    and plan.choose(customer.rules, events, record) is :agrees
+}
+
+// Leaves out the statuses that a record must have passed through, if it now has this one.
+fn statuses_from(status: Status, statuses: [Status]) -> List<Status> {
+  statuses[(statuses.find(status) else 0)..]
+}
+
+// A record that has yet to leave its status looks just like one that's back at it.
+fn may_yet_leave(status: Status, statuses: [Status]) -> Bool {
+  first = statuses.find(status) else return false
+  statuses[first..].any(later => later != status)
+}
