@@ -730,18 +730,25 @@ test "a status that the record never had before doesn't make it wait" {
 test "a record that's said to agree after an early read never has another status" (
   steps: [Step; 3],
   status: Step,
-  delays: [(Seconds, Seconds); 4],
+  gaps: [Seconds; 4],
   busy_at: Seconds?,
 ) {
-  add_wandering(steps, status, delays)
+  // The events are soon listed, and then the record takes on their statuses one by one.
+  add_wandering(steps, status, delays: [])
+  var lag = 300ms
+  for at, gap in gaps {
+    lag += 200ms * gap
+    Peers.lags["e{at}"] = Lag { listing: 50ms, status: lag }
+  }
+
   Peers.mishaps = List.filled_by(4, at => mishap_of(if at == busy_at { :busy } else { :smooth }))
   with_input(() => {
     expect catch_up().exit_code == 0
     if Peers.calls.last_items(2) != ["read S1", "read S1"] { return }
 
-    for _ in 0..8 {
+    for _ in 0..30 {
       expect Peers.visible_record("S1") == Peers.records["S1"]
-      wait(500ms)
+      wait(100ms)
     }
   })
 }
