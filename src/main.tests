@@ -74,7 +74,13 @@ test "a dry run doesn't guess at a record that it can't read, or that's newer th
 test "with no shipments there's nothing to do" {
   essential = each("charge", "Charge")
   Peers.rules["acme"].essential = Set.of([essential])
-  (extra, options) = each(("", ""), (short_settle, ""), (`"settle_seconds": 0,`, "--dry-run"))
+  (extra, options) = each(
+    ("", ""),
+    (short_settle, ""),
+    (`"settle_seconds": 0,`, "--dry-run"),
+    ("", "--try-all"),
+    ("", "--dry-run --try-all"),
+  )
   with_input(extra, () => {
     expect catch_up(options) == CommandResult { stdout: "0 shipments\n" }
   })
@@ -992,6 +998,22 @@ test "however its shipments overlap, a system that's up has all of its good ones
       says = if bad { "unfinished: can't deliver e0: HTTP status 500" } else { "agrees; sent e0" }
       expect lines[number] == "S{number} (acme): {says}"
     }
+  })
+}
+
+test "with --try-all, a row of bad shipments doesn't stop the good ones" {
+  for number in 1..=100 {
+    add_example("S{number}")
+    if number <= 24 { Peers.jammed.add("S{number}") }
+  }
+
+  with_input(`"settle_seconds": 1,`, () => {
+    expect catch_up().stdout.lines().last() == "100 shipments; unfinished: 100"
+
+    run = catch_up("--try-all")
+    expect run.exit_code == 3
+    expect run.stdout.lines()[0] == "S1 (acme): unfinished: can't deliver e1: HTTP status 500"
+    expect run.stdout.lines().last() == "100 shipments; agrees: 76; unfinished: 24"
   })
 }
 
