@@ -36,6 +36,7 @@ pub shared data Systems {
   stale_replies: List<FakeRecord> = [],        // what the next reads show, in place of the record
   read_errors: List<Bool> = [],                // whether each of the next reads gets a 500
   archived: Set<Text> = Set(),                 // the shipments whose records are no longer shown
+  unreadable: Set<Text> = Set(),               // the shipments whose reads always get an error
   jammed: Set<Text> = Set(),                   // the shipments whose deliveries always get an error
   mishaps: List<Mishap?> = [],                 // for the next deliveries, in turn
   lags: Map<Text, Lag> = Map(),                // by event id
@@ -62,6 +63,7 @@ fn Systems.turn_away(edit self, rebuff: Rebuff) -> FakeResponse {
 fn Systems.show(edit self, id: Str) -> FakeResponse {
   @calls.push("read {id}")
   if not @read_errors.is_empty() and @read_errors.remove(0) { return FakeResponse { status: 500 } }
+  if @unreadable.has(id) { return FakeResponse { status: 500 } }
   if @archived.has(id) { return FakeResponse { status: 410 } }
   if not @stale_replies.is_empty() {
     return FakeResponse { body: json.encode(@stale_replies.remove(0)) }

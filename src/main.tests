@@ -1017,6 +1017,33 @@ test "with --try-all, a row of bad shipments doesn't stop the good ones" {
   })
 }
 
+type BadRow = Int where 0 <= it <= 45
+
+test "with --try-all, every shipment is tried, whatever came before it" (
+  good_before: BadRun,
+  bad: BadRow,
+  max_parallel: Parallel,
+  is_dry_run: Bool,
+) {
+  size = good_before + bad + 25
+  for number in 0..size { Peers.add("S{number}", "acme", "made") }
+  with_input("\"max_parallel\": {max_parallel}, {short_settle}", () => {
+    for number in good_before..good_before + bad { Peers.unreadable.add("S{number}") }
+    lines = catch_up(if is_dry_run { "--try-all --dry-run" } else { "--try-all" }).stdout.lines()
+    for number in 0..size {
+      says = if good_before <= number < good_before + bad {
+        "unfinished: can't read the record: HTTP status 500"
+      } else if is_dry_run {
+        "behind: would send e0"
+      } else {
+        "agrees; sent e0"
+      }
+
+      expect lines.get(number) == "S{number} (acme): {says}"
+    }
+  })
+}
+
 test "a run of records that the system won't show doesn't stop the rest" {
   for number in 0..25 {
     Peers.add("old{number}", "acme", "made")
