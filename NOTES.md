@@ -9,8 +9,6 @@ SPEC.md is a brief, so these were decided here. The owner may want them otherwis
 - **Has a record caught up, if the run took it away from the true status and back?** One that has yet
   to leave looks just the same, and "agrees" could then be false. So an early read only ends that wait
   if the record has been seen with the other status. If not, it costs the whole settle time.
-- **Are 20 bad shipments in a row a system that's down?** They're taken to be, even if its reads work.
-  So no run gets far past them until they're moved or taken out of the file.
 
 ## Rules that always hold
 1. A customer is only sent events that really happened to that shipment.
@@ -75,6 +73,6 @@ SPEC.md is a brief, so these were decided here. The owner may want them otherwis
   is 3, even after Ctrl-C.
 - If the state folder's mark is damaged or can't be read, a run doesn't start, and nor does a dry run.
 - When 20 of a customer's shipments in a row, in the file's order, have ended with its system
-  unavailable, those that haven't started are reported as not tried.
+  unavailable, those that haven't started are reported as not tried, unless `--try-all` is given.
 - Up to 64 customers are worked on at once.
 - After Ctrl-C, the report still says how far each shipment got.

@@ -9,6 +9,9 @@ import ./unseen { Unseen }
 // This keeps the open connections within a process's usual limit.
 const max_customers_at_once = 64
 
+// With `tries_all`, no system is taken to be down.
+pub data Mode { is_dry_run: Bool, tries_all: Bool }
+
 // The positions in the list of shipments that belong to one customer.
 type Share { customer: Text, indexes: List<Size> }
 
@@ -18,14 +21,18 @@ pub fn run(
   customers: Map<Text, Customer>,
   shipments: [Shipment],
   earlier: Unseen,
-  is_dry_run: Bool,
+  mode: Mode,
 ) -> List<Outcome> {
-  claim if is_dry_run { api.deliver never called }
+  claim if mode.is_dry_run { api.deliver never called }
 
   // Each shipment gets the outcome of its own repair, in its own customer's system.
   claim result.size == shipments.size
   claim every index, outcome in result {
-    is_outcome_of(customers, shipments, earlier, is_dry_run, index, outcome)
+    is_outcome_of(customers, shipments, earlier, mode, index, outcome)
+  }
+
+  claim if mode.tries_all {
+    every outcome in result { outcome.ending is not :unfinished(:not_tried) }
   }
 
   // There are no other repairs, so none is made twice.
@@ -34,13 +41,13 @@ pub fn run(
 
   work = shares(shipments)
   by_customer = tasks.map(work, max_tasks: max_customers_at_once, share => {
-    run_share(customers, shipments, earlier, share, is_dry_run)
+    run_share(customers, shipments, earlier, share, mode)
   })
 
   prove every j in 0..work.size { covers(by_customer[j], work[j].indexes) }
   prove every own in by_customer {
     every pair in own {
-      is_outcome_of(customers, shipments, earlier, is_dry_run, pair.0, pair.1)
+      is_outcome_of(customers, shipments, earlier, mode, pair.0, pair.1)
     }
   }
 
@@ -48,7 +55,7 @@ pub fn run(
   pairs = by_customer.flat_map(outcomes => outcomes)
   proof leaves_none_out(work, by_customer, shipments.size)
   prove every pair in pairs {
-    is_outcome_of(customers, shipments, earlier, is_dry_run, pair.0, pair.1)
+    is_outcome_of(customers, shipments, earlier, mode, pair.0, pair.1)
   }
 
   in_order(pairs, shipments.size)
@@ -60,7 +67,7 @@ fn run_share(
   shipments: [Shipment],
   earlier: Unseen,
   share: Share,
-  is_dry_run: Bool,
+  mode: Mode,
 ) -> List<(Size, Outcome)> {
   claim covers(result, share.indexes)
 
@@ -69,7 +76,7 @@ fn run_share(
     tasks.map_index(share.indexes.size, max_tasks: customer.max_parallel, place => {
       index = share.indexes[place]
       shipment = shipments[index]
-      (index, run_one(customer, shipment, earlier.of(shipment), is_dry_run, place))
+      (index, run_one(customer, shipment, earlier.of(shipment), mode, place))
     })
   }
 }
@@ -114,7 +121,7 @@ fn run_one(
   customer: Customer,
   shipment: Shipment,
   remembered: Set<Text>,
-  is_dry_run: Bool,
+  mode: Mode,
   place: Size,
 ) -> Outcome {
   claim before repair.run(its_customer, repaired, its_remembered) {
@@ -130,28 +137,31 @@ fn run_one(
       and identical(its_remembered, remembered)
   }
 
+  claim if mode.tries_all { result.ending is not :unfinished(:not_tried) }
+
   // Only a repair can forget an event.
   claim repair.run called or result.unseen == remembered
 
   claim if Health.is_down returned true {
     result.ending is :unfinished(:not_tried) and api.deliver never called
-  } else if is_dry_run {
+  } else if mode.is_dry_run {
     repair.preview returned result.ending and result.delivered.is_empty()
   } else {
     repair.run returned result
   }
 
-  if Health.is_down() {
+  if not mode.tries_all and Health.is_down() {
     return Outcome { ending: :unfinished(:not_tried), unseen: remembered }
   }
 
-  outcome = if is_dry_run {
+  outcome = if mode.is_dry_run {
     Outcome { ending: repair.preview(customer, shipment, remembered), unseen: remembered }
   } else {
     repair.run(customer, shipment, remembered)
   }
 
-  if outcome.ending is :unfinished(:unreadable(:unavailable(_)) | :undelivered(_, _)) {
+  if not mode.tries_all
+      and outcome.ending is :unfinished(:unreadable(:unavailable(_)) | :undelivered(_, _)) {
     Health.note_unavailable(place)
   }
 
@@ -208,17 +218,16 @@ spec fn is_outcome_of(
   customers: Map<Text, Customer>,
   shipments: [Shipment],
   earlier: Unseen,
-  is_dry_run: Bool,
+  mode: Mode,
   index: Size,
   outcome: Outcome,
 ) -> Bool {
-  index < shipments.size
-    and any run_one(customer, shipment, remembered, was_dry_run, _) returned own {
-      identical(shipment, shipments[index])
-        and customers.has(shipment.customer)
-        and identical(customer, customers[shipment.customer])
-        and remembered == earlier.of(shipment)
-        and was_dry_run == is_dry_run
-        and own == outcome
-    }
+  index < shipments.size and any run_one(customer, shipment, remembered, its_mode, _) returned own {
+    identical(shipment, shipments[index])
+      and customers.has(shipment.customer)
+      and identical(customer, customers[shipment.customer])
+      and remembered == earlier.of(shipment)
+      and its_mode == mode
+      and own == outcome
+  }
 }

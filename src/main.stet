@@ -1,4 +1,4 @@
-// catch-up [--dry-run] [--state FOLDER] CUSTOMERS HISTORIES
+// catch-up [--dry-run] [--try-all] [--state FOLDER] CUSTOMERS HISTORIES
 //
 // Repairs customers' shipment records after missed notifications.
 import cli
@@ -41,6 +41,7 @@ data Options {
   customers: cli.File,  // where each customer's system is, and what it accepts
   histories: cli.File,  // what really happened to each shipment
   dry_run: Bool,        // read the records and say what would be sent, but send nothing
+  try_all: Bool,        // try every shipment, and never take a system to be down
   state: cli.File?,     // the folder in which runs take turns, .catch-up by default
 }
 
@@ -93,6 +94,7 @@ fn repair_all(
   state: Path,
   by_name: Map<Text, Customer>,
   shipments: [Shipment],
+  tries_all: Bool,
 ) -> (List<Outcome>, Bool) {
   // Nothing is read or sent until this run has its turn, and a mark that covers every customer.
   claim never uses network except [batch.run]
@@ -132,7 +134,7 @@ fn repair_all(
     fail CannotStart { reason: "can't start: {e}" }
   }
 
-  outcomes = batch.run(by_name, shipments, earlier, is_dry_run: false)
+  outcomes = batch.run(by_name, shipments, earlier, batch.Mode { is_dry_run: false, tries_all })
 
   unseen = unseen_after(earlier, shipments, outcomes)
   if unseen != earlier {
@@ -171,7 +173,12 @@ fn unseen_after(earlier: Unseen, shipments: [Shipment], outcomes: [Outcome]) -> 
   unseen
 }
 
-fn preview_all(state: Path, by_name: Map<Text, Customer>, shipments: [Shipment]) -> List<Outcome> {
+fn preview_all(
+  state: Path,
+  by_name: Map<Text, Customer>,
+  shipments: [Shipment],
+  tries_all: Bool,
+) -> List<Outcome> {
   claim before batch.run(_, _, given, _) {
     any turn.begin_dry_run(folder) returned begun { folder == state and identical(given, begun.1) }
   }
@@ -180,7 +187,7 @@ fn preview_all(state: Path, by_name: Map<Text, Customer>, shipments: [Shipment])
     fail CannotStart { reason: "can't start: {e}" }
   }
 
-  batch.run(by_name, shipments, earlier, is_dry_run: true)
+  batch.run(by_name, shipments, earlier, batch.Mode { is_dry_run: true, tries_all })
 }
 
 // Returns the exit code.
@@ -191,9 +198,9 @@ fn run(options: Options) -> u8 {
   }
 
   // The work is done once, on the input as it was read.
-  claim before batch.run(by_name, shipments, _, is_dry_run) {
+  claim before batch.run(by_name, shipments, _, mode) {
     batch.run never called
-      and is_dry_run == options.dry_run
+      and mode == batch.Mode { is_dry_run: options.dry_run, tries_all: options.try_all }
       and last customers.from_entries returned listed
       and identical(by_name, listed)
       and last history.parse returned parsed
@@ -227,8 +234,11 @@ fn run(options: Options) -> u8 {
   // A signal stops the work, and the report still says how far it got.
   ((outcomes, is_remembered), received) = sockets.until_signal([:int, :term, :hup], 5s, () => {
     state: Path = options.state?.path() else ".catch-up"
-    if options.dry_run { return (preview_all(state, by_name, shipments), true) }
-    repair_all(state, by_name, shipments)
+    if options.dry_run {
+      return (preview_all(state, by_name, shipments, options.try_all), true)
+    }
+
+    repair_all(state, by_name, shipments, options.try_all)
   })
 
   io.write_stdout(report.text(shipments, outcomes)) catch e {
