@@ -5,6 +5,7 @@ import os
 import pathlib
 import subprocess
 import sys
+import time
 
 example = pathlib.Path(__file__).resolve().parent.parent / "example"
 sys.dont_write_bytecode = True
@@ -18,13 +19,13 @@ trip = histories[0]["events"]
 server = systems.start(int(port), customers)
 
 
-def catch_up(shipments, exit_code, *options, **settings):
+def catch_up(shipments, exit_code, *options, stderr="", **settings):
     """Returns the lines of the report."""
     pathlib.Path("customers.json").write_text(json.dumps([{**c, **settings} for c in customers]))
     pathlib.Path("histories.json").write_text(json.dumps(shipments))
     command = [os.environ["PROGRAM"], *options, "customers.json", "histories.json"]
     run = subprocess.run(command, capture_output=True, text=True, timeout=120)
-    assert (run.returncode, run.stderr) == (exit_code, ""), (run.returncode, run.stderr)
+    assert (run.returncode, run.stderr) == (exit_code, stderr), (run.returncode, run.stderr)
     return run.stdout.splitlines()
 
 
@@ -68,3 +69,20 @@ report = catch_up(slow, 0, max_parallel=128, settle_seconds=3)
 assert report[:-1] == [f"{s['id']} (acme): agrees; sent e1, e3, e4, e5, e6" for s in slow], report
 for shipment in slow:
     assert sorted(server.records["acme", shipment["id"]]["events"]) == expected["acme"], shipment["id"]
+
+# Charges that are listed a moment late, with the default settle time of 30 seconds.
+server.listing_delays = {"e3": 0.05}
+brisk = [{"id": f"B{n}", "customer": "acme", "events": trip} for n in range(1_000)]
+began = time.monotonic()
+assert catch_up(brisk, 0, max_parallel=64)[-1] == "1,000 shipments; agrees: 1,000"
+assert time.monotonic() - began < 30
+
+# Charges that are accepted and don't show, which a second run neither sends nor calls missed.
+server.listing_delays = {"e3": 3600}
+stuck = [{"id": f"U{n}", "customer": "acme", "events": trip[:3 + n % 4]} for n in range(200)]
+stuck.append({"id": "UL", "customer": "acme", "events": trip[:3] + scans + trip[3:]})
+catch_up(stuck, 3, max_parallel=64, settle_seconds=0)
+waited = "catch-up: waiting 0s for the last run's deliveries to settle\n"
+not_shown = "unfinished: the system accepted e3, but its record doesn't show it"
+report = catch_up(stuck, 3, stderr=waited)
+assert report[:-1] == [f"{s['id']} (acme): {not_shown}" for s in stuck], report
