@@ -24,6 +24,7 @@ pub fn run(
   mode: Mode,
 ) -> List<Outcome> {
   claim if mode.is_dry_run { api.deliver never called }
+  claim before api.deliver(_, _, _) { not mode.is_dry_run }
 
   // Each shipment gets the outcome of its own repair, in its own customer's system.
   claim result.size == shipments.size
@@ -53,9 +54,18 @@ pub fn run(
 
   prove run_one.calls.size == work.sum(share => share.indexes.size)
   pairs = by_customer.flat_map(outcomes => outcomes)
-  proof leaves_none_out(work, by_customer, shipments.size)
+  prove every index in 0..shipments.size {
+    any pair in pairs { pair.0 == index }
+  } by {
+    leaves_none_out(work, by_customer, shipments.size)
+  }
+
   prove every pair in pairs {
     is_outcome_of(customers, shipments, earlier, mode, pair.0, pair.1)
+  }
+
+  prove if mode.tries_all {
+    every pair in pairs { pair.1.ending is not :unfinished(:not_tried) }
   }
 
   in_order(pairs, shipments.size)
@@ -70,6 +80,9 @@ fn run_share(
   mode: Mode,
 ) -> List<(Size, Outcome)> {
   claim covers(result, share.indexes)
+  claim if mode.tries_all {
+    every pair in result { pair.1.ending is not :unfinished(:not_tried) }
+  }
 
   customer = customers[share.customer]
   with Health = Failures {} {

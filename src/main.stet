@@ -114,6 +114,8 @@ fn repair_all(
     last batch.run returned outcomes and every outcome in outcomes { outcome.ending.is_settled() }
   }
 
+  claim before turn.Turn.mark_settled(_) { turn.Turn.remember never failed }
+
   // The work starts from what earlier runs left unseen, and what it leaves is saved in its place.
   claim before batch.run(_, _, given, _) {
     any turn.begin returned begun { identical(given, begun.1) }
@@ -179,6 +181,7 @@ fn preview_all(
   shipments: [Shipment],
   tries_all: Bool,
 ) -> List<Outcome> {
+  claim api.deliver never called
   claim before batch.run(_, _, given, _) {
     any turn.begin_dry_run(folder) returned begun { folder == state and identical(given, begun.1) }
   }

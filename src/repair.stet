@@ -41,13 +41,15 @@ pub fn preview(customer: Customer, shipment: Shipment, remembered: Set<Text>) ->
     identical(system, customer.system) and id == shipment.id
   }
 
+  claim result is not :unfinished(:not_tried)
+
   // If the record can be read, the verdict is true of it.
   claim if result is :unfinished(trouble) {
     match trouble {
       :not_shown(id) => last api.read_record returned record
         and remembered.has(id)
         and not record.events.has(id)
-        and not plan.agrees(customer.rules, shipment.events, record)
+        and plan.choose(customer.rules, shipment.events, record) is not :agrees
         and not plan.accounts_for(customer.rules, shipment.events, record, remembered)
       else => api.read_record failed _
     }
@@ -99,6 +101,7 @@ pub fn run(customer: Customer, shipment: Shipment, remembered: Set<Text>) -> Out
       and catch_up never called
   }
 
+  claim result.ending is not :unfinished(:not_tried)
   claim last catch_up(_, _, _, delivered, uncertain, _) returned ending
     and result.ending == ending
     and result.delivered == delivered
@@ -195,7 +198,8 @@ fn catch_up(
   }
 
   claim before api.read_record(_, _) { has_paused_after_uncertain(customer) }
-  claim before api.glance(_, _) { has_paused_after_uncertain(customer) }
+  claim before wait_for_record(_, _, _, _, _) { has_paused_after_uncertain(customer) }
+  claim never uses api.glance except [wait_for_record]
 
   // An early read only ever ends a repair as "agrees". That record was read after the last
   // delivery, lists every event that was accepted, and has taken on their status.
@@ -271,7 +275,8 @@ fn catch_up(
 
   // "Sent" has every event that was accepted, and no other unless it was uncertain and then showed.
   claim every send(_, _, at) returned delivery { delivery is not :accepted or delivered.has(at) }
-  claim is_in_order(delivered) and every at in delivered { has_arrived(shipment.events, at) }
+  claim every at in delivered { has_arrived(shipment.events, at) }
+  claim is_in_order(delivered) and every at in delivered { at < shipment.events.size }
 
   // An uncertain delivery is named, unless a later read lacked it. Nothing else "may have arrived".
   claim names_uncertain(shipment.events, delivered, uncertain)
@@ -294,6 +299,8 @@ fn catch_up(
     }
   }
 
+  claim result is not :unfinished(:not_tried)
+
   proved require delivered.is_empty() and uncertain is none and listed.is_empty()
 
   var reached: Size = 0  // The system is known to have the event just before this position.
@@ -312,7 +319,8 @@ fn catch_up(
 
     invariant delivered.size > 0 or api.deliver never returned :accepted
     invariant has_paused_after_uncertain(customer)
-    invariant every at in delivered { at < reached and has_arrived(shipment.events, at) }
+    invariant every at in delivered { at < reached }
+    invariant every at in delivered { has_arrived(shipment.events, at) }
     invariant is_in_order(delivered) and reached <= shipment.events.size
     invariant every at in 0..true_since {
       at >= shipment.events.size or shipment.events[at].status != goal
@@ -322,12 +330,13 @@ fn catch_up(
       found.0.status != goal or true_since <= plan.progress(shipment.events, found.0)
     }
 
-    invariant if setback is some(latest) {
-      reached <= latest.at
-        and send(at: latest.at) returned :failed(_)
-        and (latest.failure is not :uncertain(_)
-          or send(at: latest.at) returned :failed(:uncertain(_)))
-    }
+    invariant if setback is some(latest) { send(at: latest.at) returned :failed(_) }
+    invariant if uncertain is some(at) { reached <= at < shipment.events.size }
+    invariant if uncertain is some(at) { send(at: at) returned :failed(:uncertain(_)) }
+
+    invariant names_uncertain(shipment.events, delivered, uncertain)
+    invariant every id in listed { was_listed(id) }
+    invariant not has_ended_early()
 
     (record, next) = assess(
       customer,
@@ -343,9 +352,16 @@ fn catch_up(
 
     prove was_read_after_settling(customer) or follows_status(shipment.events, record, delivered)
     prove was_read_after_settling(customer) or shows_accepted_status(shipment.events, record)
+    prove not has_ended_early() or follows_status(shipment.events, record, delivered)
+    prove not has_ended_early() or shows_accepted_status(shipment.events, record)
+    prove not has_ended_early()
+      or every at in delivered { record.events.has(shipment.events[at].id) }
 
     confirm(shipment.events, listed, edit uncertain, edit delivered)
     uncertain = none  // This record isn't lagging, so what it doesn't list didn't arrive.
+    prove names_uncertain(shipment.events, delivered, uncertain)
+    prove is_in_order(delivered)
+    prove every at in delivered { has_arrived(shipment.events, at) }
 
     progress = plan.progress(shipment.events, record)
     if progress > reached { setback = none }
@@ -365,6 +381,8 @@ fn catch_up(
       :send(chosen) => chosen
     }
 
+    prove not has_ended_early()
+    prove last api.read_record returned latest and identical(latest, record)
     prove reached <= progress  // So no event that was accepted can be planned again.
     reached = progress
     if delivered.is_empty() { status_before = record.status }
@@ -384,9 +402,15 @@ fn catch_up(
 
       invariant delivered.size > 0 or api.deliver never returned :accepted
       invariant has_paused_after_uncertain(customer)
-      invariant every sent in delivered { sent < reached and has_arrived(shipment.events, sent) }
+      invariant every sent in delivered { sent < reached }
+      invariant every sent in delivered { has_arrived(shipment.events, sent) }
       invariant is_in_order(delivered) and reached <= shipment.events.size
+      invariant uncertain is none
+      invariant names_uncertain(shipment.events, delivered, uncertain)
       invariant index == 0 or is_partway_through_plan()
+      invariant index > 0
+        or was_read_after_settling(customer)
+        or shows_accepted_status(shipment.events, record)
       invariant every done in 0..index { send(at: positions[done]) returned :accepted }
 
       invariant every earlier in 0..reached {
@@ -433,6 +457,15 @@ fn assess(
   status_before: Status,
   edit listed: Set<Text>,
 ) -> (Record, Plan) {
+  claim every id in listed { (old listed).has(id) or was_listed(id) }
+  claim if succeeds { identical(listed, result.0.events) }
+  claim never fails Trouble.not_tried
+  claim if fails Trouble.not_shown(id) { plan.is_in_history(shipment.events, id) }
+  claim if succeeds and is_in_order(delivered) {
+    follows_status(shipment.events, result.0, delivered)
+      or (not has_ended_early() and has_waited(customer))
+  }
+
   claim if succeeds and result.1 is :send(chosen) {
     plan.is_path(customer.rules, shipment.events, result.0, chosen)
   }
@@ -509,12 +542,16 @@ fn send(customer: Customer, shipment: Shipment, at: Size) -> Delivery {
 }
 
 fn read_record(customer: Customer, shipment: Shipment) -> Record {
+  claim succeeds or fails Trouble.interrupted or fails Trouble.unreadable(_)
+
   api.read_record(customer.system, shipment.id) catch e {
     fail if tasks.is_canceled() { Trouble.interrupted } else { Trouble.unreadable(e) }
   }
 }
 
 fn pause(time: Duration) {
+  claim succeeds or fails Trouble.interrupted
+
   if tasks.sleep(time) is not :woke { fail Trouble.interrupted }
 }
 

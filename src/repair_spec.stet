@@ -18,6 +18,12 @@ spec fn was_read_after_settling(customer: Customer) -> Bool {
   has_paused and after pause returned _ { api.read_record returned _ }
 }
 
+// Whether there has been a pause of the settle time, and a read since every pause.
+spec fn has_waited(customer: Customer) -> Bool {
+  any pause(time) returned _ { time >= customer.settle_time }
+    and after pause returned _ { api.read_record returned _ }
+}
+
 // Whether an event has been sent since the last read.
 spec fn is_partway_through_plan() -> Bool {
   after api.read_record returned _ { api.deliver called }
@@ -44,13 +50,13 @@ spec fn has_arrived(events: [Event], at: Size) -> Bool {
       or (send(at: at) returned :failed(:uncertain(_)) and was_listed(events[at].id)))
 }
 
-// Whether each uncertain delivery so far is named, or was missing from a record that was read
-// later.
+// Whether each uncertain delivery so far is named, or was missing from a later record that had
+// caught up.
 spec fn names_uncertain(events: [Event], delivered: [Size], uncertain: Size?) -> Bool {
   after send(_, _, at) returned :failed(:uncertain(_)) {
-    uncertain == at or delivered.has(at) or any api.read_record returned record {
-      at < events.size and not record.events.has(events[at].id)
-    }
+    uncertain == at
+      or delivered.has(at)
+      or any assess returned found { at < events.size and not found.0.events.has(events[at].id) }
   }
 }
 

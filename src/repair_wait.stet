@@ -12,6 +12,7 @@ fn wait_for_record(
   reached: Size,
   statuses: [Status],
 ) -> Record? {
+  claim succeeds or fails Trouble.interrupted
   claim if succeeds and result is none {
     any pause(time) returned _ { time >= customer.settle_time }
   }

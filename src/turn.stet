@@ -108,6 +108,10 @@ pub fn Turn.mark_settled(self) { io.remove(mark_in(@folder)) }
 
 // Replaces what earlier runs left unseen, even after Ctrl-C.
 pub fn Turn.remember(self, unseen: Unseen) {
+  claim if succeeds {
+    any io.save(path, _, is_durable) returned _ { path == unseen_in(@folder) and is_durable }
+  }
+
   as_cleanup(() => io.save(unseen_in(@folder), json.pretty(json.encode(unseen)) + "\n"))
 }
 
