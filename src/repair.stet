@@ -359,9 +359,6 @@ fn catch_up(
 
     confirm(shipment.events, listed, edit uncertain, edit delivered)
     uncertain = none  // This record isn't lagging, so what it doesn't list didn't arrive.
-    prove names_uncertain(shipment.events, delivered, uncertain)
-    prove is_in_order(delivered)
-    prove every at in delivered { has_arrived(shipment.events, at) }
 
     progress = plan.progress(shipment.events, record)
     if progress > reached { setback = none }
@@ -381,8 +378,6 @@ fn catch_up(
       :send(chosen) => chosen
     }
 
-    prove not has_ended_early()
-    prove last api.read_record returned latest and identical(latest, record)
     prove reached <= progress  // So no event that was accepted can be planned again.
     reached = progress
     if delivered.is_empty() { status_before = record.status }

@@ -13,6 +13,7 @@ fn wait_for_record(
   statuses: [Status],
 ) -> Record? {
   claim succeeds or fails Trouble.interrupted
+  claim api.deliver never called
   claim if succeeds and result is none {
     any pause(time) returned _ { time >= customer.settle_time }
   }
