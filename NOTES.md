@@ -53,19 +53,19 @@ SPEC.md is a brief, so these were decided here. The owner may want them otherwis
 - Once a system has accepted an event for a shipment, a record that seems to have no acceptable path
   is read once more after the settle time. So is one that lacks the last accepted event, unless it
   agrees, and one whose status hasn't followed the accepted events.
-- That wait ends early if a read finds that the record agrees, lists every event that this run had
-  accepted, even a scan, and has taken on their status.
-- An early read is tried once, and dropped if it's unanswered when the settle time ends. Its
-  Retry-After holds up the later early reads, and the last read too if it's no more than five minutes.
 - If that read lacks essential events that were accepted, the shipment is unfinished, and the earliest
   is named. Otherwise, if it lacks the last accepted event and doesn't agree, that one is named.
+- The wait for that read ends early if a read finds that the record agrees, lists every event that this
+  run had accepted, even a scan, and has taken on their status.
+- An early read is tried once, and dropped if it's unanswered when the settle time ends. Its
+  Retry-After holds up the later early reads, and the last read too if it's no more than five minutes.
 - A record that agrees is reported with no wait, even if it doesn't list a scan that was accepted. So
   is one that has no acceptable path before anything was accepted.
 - A record that agrees may still be catching up if it doesn't list the last accepted event, or if the
   run gave it another status once the shipment or the record had had the true one. The next run then
   first waits the settle time.
 - A record that lists an uncertain event makes it "sent". One that lacks it only settles that it didn't
-  arrive if it has caught up with what was accepted before.
+  arrive if it agrees, or shows what was accepted before.
 - A record is judged by the events that earlier runs left unseen, with no wait of its own. So a
   customer that loses a whole record is only sent it again if none of its events is remembered.
 - A repair forgets the events that its last read listed. A dry run forgets none.

@@ -358,7 +358,7 @@ fn catch_up(
       or every at in delivered { record.events.has(shipment.events[at].id) }
 
     confirm(shipment.events, listed, edit uncertain, edit delivered)
-    uncertain = none  // This record isn't lagging, so what it doesn't list didn't arrive.
+    uncertain = none  // The record has had its time, so what it doesn't list didn't arrive.
 
     progress = plan.progress(shipment.events, record)
     if progress > reached { setback = none }

@@ -50,8 +50,8 @@ spec fn has_arrived(events: [Event], at: Size) -> Bool {
       or (send(at: at) returned :failed(:uncertain(_)) and was_listed(events[at].id)))
 }
 
-// Whether each uncertain delivery so far is named, or was missing from a later record that had
-// caught up.
+// Whether each uncertain delivery so far is named, or was missing from a later record that was
+// fit to be judged.
 spec fn names_uncertain(events: [Event], delivered: [Size], uncertain: Size?) -> Bool {
   after send(_, _, at) returned :failed(:uncertain(_)) {
     uncertain == at
