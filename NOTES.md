@@ -3,19 +3,16 @@
 ## Open questions
 SPEC.md is a brief, so these were decided here. The owner may want them otherwise.
 
-- **What if a remembered event is no longer in the shipment's history?** It stays remembered. Nothing
-  can be put in order with it, so unless the record agrees, the shipment is sent nothing and is
-  unfinished, with that event named.
-- **Has a record caught up, if the run took it away from the true status and back?** One that has yet
-  to leave looks just the same, and "agrees" could then be false. So an early read only ends that wait
-  if the record has been seen with the other status. If not, it costs the whole settle time.
+- **Is an essential event missed, if a run's earlier read listed it and its last read doesn't?** The
+  line goes by the last read, and says that the record lacks it. But the system is known to have
+  accepted it, so that run leaves it out of the missed list. If it really was lost, the next run lists it.
 
 ## Rules that always hold
 1. A customer is only sent events that really happened to that shipment.
 2. A shipment's events arrive in their original order, and nobody gets one twice. An event that's
    known to have been accepted, and hasn't yet shown in the record, is never sent again or called
    missed, by that run or by a later one from the same state folder.
-3. An essential event, such as a charge, is never skipped.
+3. An essential event, such as a charge, is never skipped, unless the desk has settled it by hand.
 4. After an uncertain delivery, the record is read again before anything more is sent for it.
 5. A system is sent the fewest events that it will accept, and "no acceptable path" is only
    reported when there's none, and never because a record took up to the settle time to show an
@@ -27,11 +24,16 @@ SPEC.md is a brief, so these were decided here. The owner may want them otherwis
    reads any.
 9. If this run's delivery may have arrived unseen, the shipment's line names it.
 10. Reading early never gets anyone an event twice, or a false "agrees".
+11. An event that was settled by hand is never sent, or listed as missed, by that run or a later one
+    from the same state folder.
+12. The missed list never has an event that the record has, or that the system is known to have
+    accepted.
 
 ## Other rules
-- A record agrees when it has the shipment's true status and every essential event. It needn't have
-  the latest scan, if that scan left the status as it was.
-- If a system missed a charge and has since accepted a later event, there's no acceptable path.
+- A record agrees when it has the shipment's true status and every essential event that wasn't settled
+  by hand. It needn't have the latest scan, if that scan left the status as it was.
+- If a system missed a charge and has since accepted a later event, there's no acceptable path until
+  the charge is settled by hand.
 - Systems are taken not to notice an event that comes twice. So after an uncertain delivery, the
   record is only read once the whole settle time is over.
 - A repair that's refused because a live notification got there first plans again.
@@ -44,7 +46,7 @@ SPEC.md is a brief, so these were decided here. The owner may want them otherwis
 - Kinds and statuses are compared exactly.
 - A status may follow itself only if `changes` says so.
 - A shipment belongs to one customer, and its id is unique in the file and has no slash.
-- A mistake anywhere in either file, including an unknown field, stops the run before any call.
+- A mistake anywhere in an input file, including an unknown field, stops the run before any call.
 - A read is tried up to four times if there's no answer, or after a 408, a 429 or a 5xx. A shipment is
   left unfinished after four failed deliveries with no progress between them, or sooner if the second
   or third is a refusal.
@@ -57,6 +59,8 @@ SPEC.md is a brief, so these were decided here. The owner may want them otherwis
   is named. Otherwise, if it lacks the last accepted event and doesn't agree, that one is named.
 - The wait for that read ends early if a read finds that the record agrees, lists every event that this
   run had accepted, even a scan, and has taken on their status.
+- If the run took a record away from the true status and back, an early read only ends the wait once
+  the record has been seen with the other status. If not, it costs the whole settle time.
 - An early read is tried once, and dropped if it's unanswered when the settle time ends. Its
   Retry-After holds up the later early reads, and the last read too if it's no more than five minutes.
 - A record that agrees is reported with no wait, even if it doesn't list a scan that was accepted. So
@@ -68,6 +72,8 @@ SPEC.md is a brief, so these were decided here. The owner may want them otherwis
   arrive if it agrees, or shows what was accepted before.
 - A record is judged by the events that earlier runs left unseen, with no wait of its own. So a
   customer that loses a whole record is only sent it again if none of its events is remembered.
+- A remembered event that's no longer in the history stays remembered. Unless the record agrees, the
+  shipment is sent nothing and is unfinished, with that event named.
 - A repair forgets the events that its last read listed. A dry run forgets none.
 - If what's unseen can't be saved, the report is still printed, the next run waits, and the exit code
   is 3, even after Ctrl-C.
@@ -76,3 +82,13 @@ SPEC.md is a brief, so these were decided here. The owner may want them otherwis
   unavailable, those that haven't started are reported as not tried, unless `--try-all` is given.
 - Up to 64 customers are worked on at once.
 - After Ctrl-C, the report still says how far each shipment got.
+- A run that doesn't start writes no missed list, even if that's because of Ctrl-C during its wait.
+- The missed list never replaces a file, even one that appears during the run. If it can't be written,
+  the exit code is 3, even after Ctrl-C.
+- The file for `--by-hand` may repeat a shipment or an event. A shipment with no events there is ignored.
+- A repair keeps what it's given by hand before it waits for the last run's deliveries. So that's kept
+  even if the run then doesn't start.
+- An event that's kept as settled by hand stays so if its kind is no longer essential, or the history no
+  longer has it. It's only named, as "by hand" or "doubled", while the history has it.
+- A doubled event is in the record like any other, so nothing that comes before it is sent.
+- An early read that doesn't end the wait has no bearing on "doubled", or on the missed list.
