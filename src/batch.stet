@@ -158,7 +158,7 @@ fn run_one(
   claim if Health.is_down returned true {
     result.ending is :unfinished(:not_tried) and api.deliver never called
   } else if mode.is_dry_run {
-    repair.preview returned result.ending and result.delivered.is_empty()
+    repair.preview returned result and result.delivered.is_empty()
   } else {
     repair.run returned result
   }
@@ -168,7 +168,7 @@ fn run_one(
   }
 
   outcome = if mode.is_dry_run {
-    Outcome { ending: repair.preview(customer, shipment, remembered), unseen: remembered }
+    repair.preview(customer, shipment, remembered)
   } else {
     repair.run(customer, shipment, remembered)
   }

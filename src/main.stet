@@ -1,9 +1,10 @@
-// catch-up [--dry-run] [--try-all] [--state FOLDER] CUSTOMERS HISTORIES
+// catch-up [--dry-run] [--try-all] [--state FOLDER] [--missed FILE] CUSTOMERS HISTORIES
 //
 // Repairs customers' shipment records after missed notifications.
 import cli
 import client
 import io
+import json
 import settings
 import sockets
 import ./api
@@ -29,6 +30,7 @@ claim never uses files except [
   turn.begin_dry_run,
   turn.Turn.mark_settled,
   turn.Turn.remember,
+  save_missed,
 ]
 
 // A record that another run is changing could seem to have missed a charge, so none is read without
@@ -43,10 +45,14 @@ data Options {
   dry_run: Bool,        // read the records and say what would be sent, but send nothing
   try_all: Bool,        // try every shipment, and never take a system to be down
   state: cli.File?,     // the folder in which runs take turns, .catch-up by default
+  missed: cli.File?,    // a new file, for the events that have to be settled by hand
 }
 
 Options is cli.Cli {
-  customers as "CUSTOMERS", histories as "HISTORIES", state as "--state FOLDER"
+  customers as "CUSTOMERS",
+  histories as "HISTORIES",
+  state as "--state FOLDER",
+  missed as "--missed FILE"
 }
 
 // The run didn't begin, so nothing was sent.
@@ -193,6 +199,25 @@ fn preview_all(
   batch.run(by_name, shipments, earlier, batch.Mode { is_dry_run: true, tries_all })
 }
 
+// An earlier list may be the desk's only note of what it has billed.
+fn check_is_free(path: Path) {
+  // If there's no telling, the save still replaces nothing, and says what's wrong.
+  is_taken = io.exists(path) catch _ { return }
+  if is_taken {
+    fail CannotStart { reason: "can't start: {io.error(path, :exists)}" }
+  }
+}
+
+// Writes the list even after Ctrl-C. Returns false if it couldn't.
+fn save_missed(path: Path, missed: List<Shipment>) -> Bool {
+  as_cleanup(() => io.save_new(path, json.pretty(json.encode(missed)) + "\n")) catch e {
+    Log.line("catch-up: can't write the missed events: {e}")
+    return false
+  }
+
+  true
+}
+
 // Returns the exit code.
 fn run(options: Options) -> u8 {
   claim if options.dry_run { api.deliver never called and turn.begin never called }
@@ -227,28 +252,38 @@ fn run(options: Options) -> u8 {
   claim if succeeds and io.write_stdout never failed {
     io.write_stdout called
       and last batch.run returned outcomes
-      and result == if turn.Turn.remember failed _ { 3 } else { report.exit_code(outcomes) }
+      and result
+        == if turn.Turn.remember failed _ or io.save_new failed _ {
+          3
+        } else {
+          report.exit_code(outcomes)
+        }
   }
 
   claim if fails { batch.run never called }
 
   (by_name, shipments) = read_input(options)
+  if options.missed is some(file) { check_is_free(file.path()) }
 
   // A signal stops the work, and the report still says how far it got.
-  ((outcomes, is_remembered), received) = sockets.until_signal([:int, :term, :hup], 5s, () => {
+  ((outcomes, is_saved), received) = sockets.until_signal([:int, :term, :hup], 5s, () => {
     state: Path = options.state?.path() else ".catch-up"
-    if options.dry_run {
-      return (preview_all(state, by_name, shipments, options.try_all), true)
+    (ended, is_remembered) = if options.dry_run {
+      (preview_all(state, by_name, shipments, options.try_all), true)
+    } else {
+      repair_all(state, by_name, shipments, options.try_all)
     }
 
-    repair_all(state, by_name, shipments, options.try_all)
+    file = options.missed else return (ended, is_remembered)
+    is_written = save_missed(file.path(), report.missed_list(shipments, ended))
+    (ended, is_remembered and is_written)
   })
 
   io.write_stdout(report.text(shipments, outcomes)) catch e {
     return io.report(3, "catch-up: the report was lost: {e}")
   }
 
-  if not is_remembered { return 3 }
+  if not is_saved { return 3 }
   if received is some(signal) { Signals.exit_with_signal(signal) }
   report.exit_code(outcomes)
 }

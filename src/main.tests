@@ -1,4 +1,5 @@
 // These tests run the real main on a simulated machine.
+import json
 import tasks
 import server/scenarios {
   Behavior, CommandResult, Peers, checkpoint, read_file, remove_file, run_command, set_disk_fault,
@@ -1525,6 +1526,163 @@ test "whatever runs follow, an accepted event isn't sent again or called missed"
     write_histories(6)
     expect carry_out(:repair).starts_with("S1 (acme): agrees")
     expect Peers.records["S1"].events.count(id => id == "e3") == 1
+  })
+}
+
+// ## The list of missed events
+
+const c1 = `{"id":"c1","kind":"charge","details":{"cents":500}}`
+const c2 = `{"id":"c2","kind":"charge","details":{"cents":250}}`
+const c3 = `{"id":"c3","kind":"charge","details":{"cents":90}}`
+
+const lacks_c1 =
+  "no acceptable path: the record lacks essential event c1, and already has a later one"
+
+const no_route =
+  "no acceptable path: the allowed changes don't lead from the record's status to the true one"
+
+// Adds S4, which has three charges. Its record is in transit, unless it has no events.
+fn add_charged(has: Str = "e1 e2 e3") {
+  add_example("S4")
+  events: List<Event> = [
+    Event { id: "e1", kind: "label", status: "created" },
+    json.decode<Event>(c1),
+    Event { id: "e2", kind: "scan", status: "in_transit" },
+    json.decode<Event>(c2),
+    Event { id: "e3", kind: "scan", status: "in_transit" },
+    json.decode<Event>(c3),
+    Event { id: "e4", kind: "scan", status: "out_for_delivery" },
+    Event { id: "e5", kind: "signature", status: "delivered" },
+  ]
+
+  Peers.shipments["S4"].events = events
+  if not has.is_empty() {
+    Peers.records["S4"] = FakeRecord { status: "in_transit", events: has.words().map(id => "{id}") }
+  }
+}
+
+// Returns a file in the form of the histories, with one of acme's shipments.
+fn list_of(id: Str, events: Str) -> Text {
+  "[\{\"id\":\"{id}\",\"customer\":\"acme\",\"events\":[{events}]\}]"
+}
+
+// Returns what the file has, without its spacing.
+fn compact(path: Str) -> Text? { read_file(path).map(text => text.words().list().join("")) }
+
+// Runs the command with a new file for the missed list. Checks that, the first line and the exit
+// code.
+fn expect_round(options: Str = "", line: Str, exit_code: u8, missed: Str = "[]") {
+  remove_file("missed.json")
+  run = catch_up("--missed missed.json {options}")
+  expect run.stdout.lines()[0] == line and run.exit_code == exit_code
+  expect compact("missed.json") == missed
+}
+
+test "every overtaken charge is listed whole, by a dry run or a repair" {
+  add_charged()
+  with_input(() => {
+    for options in ["--dry-run", ""] {
+      expect_round(
+        options,
+        "S4 (acme): {lacks_c1}",
+        exit_code: 1,
+        missed: list_of("S4", "{c1},{c2}"),
+      )
+    }
+
+    expect deliveries().is_empty()
+  })
+}
+
+test "the list keeps the order of the histories, and only has shipments that missed something" {
+  Peers.add("S9", "acme", "made $ delivered $", has: [0, 1])
+  Peers.add("S8", "acme", "made $")
+  Peers.add("S7", "acme", "made delivered")
+  Peers.add("S6", "globex", "made $ moving $", has: [0, 2])
+  with_input(() => {
+    expect catch_up("--missed missed.json {each("", "--dry-run")}").exit_code == 1
+    expect compact("missed.json")
+      == `[{"id":"S9","customer":"acme","events":[{"id":"e3","kind":"charge"}]},`
+        + `{"id":"S6","customer":"globex","events":[{"id":"e1","kind":"charge"}]}]`
+  })
+}
+
+test "a missed event's details keep their numbers and their text" {
+  Peers.add("S1", "acme", "made $ moving", has: [0, 2])
+  details = `{ "sum" : 12.50, "ref": [ 12345678901234567890, { } ], "note": "a, \"b\": {c}\\" }`
+  raw = json.decode<json.RawJson>(details)
+  Peers.shipments["S1"].events[1].details = raw
+  with_input(() => {
+    expect catch_up("--missed missed.json").exit_code == 1
+    listed = history.parse(read_file("missed.json") else panic("it was just written"))
+    kept = listed[0].events[0].details else panic("the details were lost")
+    expect kept.text().words().list().join("") == details.words().list().join("")
+    expect kept.text().contains(`"a, \"b\": {c}\\"`)
+  })
+}
+
+test "neither an accepted charge nor one of a record that knows too much is listed" {
+  add_example()
+  Peers.lags["e3"] = Lag { listing: for_good }
+  add_charged(has: "e1 e2 e3 zz")
+  with_input(short_settle, () => {
+    expect_round(line: "S1 (acme): {e3_not_shown}; {all_five}", exit_code: 3)
+    for options in ["", "--dry-run"] {
+      expect_round(options, "S1 (acme): {e3_not_shown}", exit_code: 3)
+    }
+
+    expect catch_up().stdout.lines()[1]
+      == "S4 (acme): no acceptable path: the record has event zz, which isn't in the history"
+  })
+}
+
+test "the list is written after Ctrl-C too" {
+  add_charged()
+  add_example()
+  with_input(() => {
+    set_peer_behavior("acme", Behavior { path: "/shipments/S1", response: :stall })
+    run = start_command("{each(repair_command, dry_command)} --missed missed.json")
+    wait(1s)
+    expect read_file("missed.json") is none
+    run.signal(:int)
+    expect run.wait_for_exit(1s) == 130 and compact("missed.json") == list_of("S4", "{c1},{c2}")
+  })
+}
+
+test "no run starts if the list's file exists, even as an input" {
+  with_input(() => {
+    expect catch_up("--dry-run --missed missed.json") == CommandResult { stdout: "0 shipments\n" }
+    expect compact("missed.json") == "[]"
+
+    if each(true, false) { add_charged() }
+    write_input(Peers.rules, Peers.shipments)
+    path = each("missed.json", "histories.json")
+    contents = read_file(path)
+    run = catch_up("--missed {path}")
+    expect run.exit_code == 2 and run.stdout == "" and run.stderr.contains(path)
+    expect read_file(path) == contents and Peers.calls.is_empty()
+  })
+}
+
+test "if the list can't be written, the run says so, and still gives its report" {
+  add_charged()
+  with_input(() => {
+    run = catch_up("--missed nowhere/missed.json {each("", "--dry-run")}")
+    expect run.exit_code == 3 and run.stderr.contains("nowhere/missed.json")
+    expect run.stdout == "S4 (acme): {lacks_c1}\n1 shipment; no acceptable path: 1\n"
+  })
+}
+
+test "a file that appears during the run isn't replaced by the list" {
+  add_charged()
+  with_input(() => {
+    set_peer("acme", :slow(2s))
+    run = start_command("{repair_command} --missed missed.json")
+    wait(1s)
+    write_file("missed.json", "billed")
+    if each(true, false) { run.signal(:int) }
+    expect run.wait_for_exit(1m) == 3 and run.stdout().lines().size == 2
+    expect run.stderr().contains("missed.json") and read_file("missed.json") == "billed"
   })
 }
 

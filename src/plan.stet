@@ -98,6 +98,22 @@ pub fn choose(rules: Rules, events: [Event], record: Record) -> Plan {
   if positions.is_empty() { :agrees } else { :send(positions) }
 }
 
+// Returns the positions of the essential events that this obstacle keeps from the record.
+pub fn missed(rules: Rules, events: [Event], record: Record, obstacle: Obstacle) -> List<Size> {
+  end = match obstacle {
+    :unknown_event(_) => 0  // The history may be out of date.
+    :missed_essential(_) => progress(events, record)
+    :no_route => events.size
+  }
+
+  var positions = List<Size>()
+  for at, event in events[..end] {
+    if rules.is_essential(event) and not record.events.has(event.id) { positions.push(at) }
+  }
+
+  positions
+}
+
 // Returns the position after the latest event that the record has. Nothing before that position can
 // be sent in its original order any more.
 pub fn progress(events: [Event], record: Record) -> Size {

@@ -41,6 +41,24 @@ test "a status that leads nowhere has no route" {
   expect plan_for("a b", "a", has: "e0 e1") == :blocked(:no_route)
 }
 
+fn missed_in(history: Str, status: Str, has: Str) -> List<Size> {
+  :blocked(obstacle) = plan_for(history, status, has) else panic("the record has a path")
+  record = Record { status, events: Set.of(has.words().map(id => "{id}")) }
+  missed(rules_of(""), events_of(history), record, obstacle)
+}
+
+test "every charge that was overtaken is missed, but not one that can still be sent" {
+  expect missed_in("a $ $ $ b $ c", "b", has: "e0 e2 e4") == [1, 3]
+}
+
+test "with no route, every charge that the record lacks is missed" {
+  expect missed_in("a $ $ c $", "a", has: "e0 e1") == [2, 4]
+}
+
+test "nothing is missed by a record that knows more than the history" {
+  expect missed_in("a $ b", "b", has: "e0 e2 e7") == []
+}
+
 fn overdue_in(history: Str, has: Str, accepted: Str) -> Text? {
   record = Record { status: "a", events: Set.of(has.words().map(id => "{id}")) }
   overdue(rules_of(""), events_of(history), record, Set.of(accepted.words().map(id => "{id}")))

@@ -33,18 +33,20 @@ pub data Outcome {
   delivered: List<Size> = [],  // this run's events that are known to have arrived
   uncertain: Size? = none,  // one more that may have, if no read has settled that
   unseen: Set<Text>,  // the ids of any run's accepted events that the record has yet to show
+  missed: List<Size> = [],  // the essential events that are left for the desk to settle
 }
 
 // Works out what a repair would begin with, and sends nothing.
-pub fn preview(customer: Customer, shipment: Shipment, remembered: Set<Text>) -> Ending {
+pub fn preview(customer: Customer, shipment: Shipment, remembered: Set<Text>) -> Outcome {
   claim before api.read_record(system, id) {
     identical(system, customer.system) and id == shipment.id
   }
 
-  claim result is not :unfinished(:not_tried)
+  claim result.ending is not :unfinished(:not_tried)
+  claim result.delivered.is_empty() and result.unseen == remembered
 
   // If the record can be read, the verdict is true of it.
-  claim if result is :unfinished(trouble) {
+  claim if result.ending is :unfinished(trouble) {
     match trouble {
       :not_shown(id) => last api.read_record returned record
         and remembered.has(id)
@@ -55,8 +57,8 @@ pub fn preview(customer: Customer, shipment: Shipment, remembered: Set<Text>) ->
     }
   }
 
-  claim if result is not :unfinished(_) {
-    last api.read_record returned record and match result {
+  claim if result.ending is not :unfinished(_) {
+    last api.read_record returned record and match result.ending {
       :would_send(positions) => plan.is_shortest_path(
         customer.rules, shipment.events, record, positions,
       ) and not plan.agrees(customer.rules, shipment.events, record)
@@ -66,29 +68,38 @@ pub fn preview(customer: Customer, shipment: Shipment, remembered: Set<Text>) ->
   }
 
   // It names the very events that a repair would send.
-  claim if result is :would_send(positions) {
+  claim if result.ending is :would_send(positions) {
     last api.read_record returned record
       and plan.choose(customer.rules, shipment.events, record) == :send(positions)
   }
 
   // It doesn't offer to send what an earlier run had accepted, or call that missed.
-  claim if result is :would_send(positions) {
+  claim if result.ending is :would_send(positions) {
     every at in positions { not remembered.has(shipment.events[at].id) }
   }
 
-  claim if result is :no_path(:missed_essential(id)) { not remembered.has(id) }
+  claim if result.ending is :no_path(:missed_essential(id)) { not remembered.has(id) }
 
-  record = read_record(customer, shipment) catch trouble { return :unfinished(trouble) }
-  next = plan.choose(customer.rules, shipment.events, record)
-  if next is not :agrees
-      and plan.overdue(customer.rules, shipment.events, record, remembered) is some(id) {
-    return :unfinished(:not_shown(id))
+  record = read_record(customer, shipment) catch trouble {
+    return Outcome { ending: :unfinished(trouble), unseen: remembered }
   }
 
-  match next {
-    :agrees => :agrees(is_settled: true)
-    :send(positions) => :would_send(positions)
-    :blocked(obstacle) => :no_path(obstacle)
+  next = plan.choose(customer.rules, shipment.events, record)
+  ending: Ending = if next is not :agrees
+      and plan.overdue(customer.rules, shipment.events, record, remembered) is some(id) {
+    :unfinished(:not_shown(id))
+  } else {
+    match next {
+      :agrees => :agrees(is_settled: true)
+      :send(positions) => :would_send(positions)
+      :blocked(obstacle) => :no_path(obstacle)
+    }
+  }
+
+  Outcome {
+    ending,
+    unseen: remembered,
+    missed: missed_by(customer, shipment, record.events, ending),
   }
 }
 
@@ -121,7 +132,24 @@ pub fn run(customer: Customer, shipment: Shipment, remembered: Set<Text>) -> Out
     if not listed.has(id) { unseen.add(id) }
   }
 
-  Outcome { ending, delivered, uncertain, unseen }
+  Outcome {
+    ending,
+    delivered,
+    uncertain,
+    unseen,
+    missed: missed_by(customer, shipment, listed, ending),
+  }
+}
+
+// `listed` has the events of the record that the ending is about.
+fn missed_by(
+  customer: Customer,
+  shipment: Shipment,
+  listed: Set<Text>,
+  ending: Ending,
+) -> List<Size> {
+  :no_path(obstacle) = ending else return []
+  plan.missed(customer.rules, shipment.events, Record { events: listed }, obstacle)
 }
 
 // Each round reads the record and sends what it lacks, until a delivery isn't accepted. A repair

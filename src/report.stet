@@ -59,6 +59,21 @@ pub fn text(shipments: [Shipment], outcomes: [Outcome]) -> Text {
   report
 }
 
+// Returns what the desk has to settle by hand, in the form of the histories.
+pub fn missed_list(shipments: [Shipment], outcomes: [Outcome]) -> List<Shipment> {
+  require shipments.size == outcomes.size
+
+  var missed = List<Shipment>()
+  for index, shipment in shipments {
+    events = outcomes[index].missed.map(at => shipment.events[at])
+    if not events.is_empty() {
+      missed.push(Shipment { id: shipment.id, customer: shipment.customer, events })
+    }
+  }
+
+  missed
+}
+
 spec fn is_whole_lines(report: [u8]) -> Bool { report.size == 0 or report[report.size - 1] == '\n' }
 
 spec fn lines_of(report: [u8]) -> [[u8]] {
