@@ -1636,6 +1636,17 @@ test "neither an accepted charge nor one of a record that knows too much is list
   })
 }
 
+test "a charge that the run has seen in the record isn't listed if its last read lacks it" {
+  Peers.add("S1", "acme", "made $ moving", has: [0, 1])
+  without_charge = FakeRecord { status: "moving", events: ["e0", "e2"] }
+  Peers.stale_replies = [Peers.records["S1"]] + List.filled(20, without_charge)
+  with_input(short_settle, () => {
+    line = "S1 (acme): no acceptable path: the record lacks essential event e1, and already has a later one"
+    expect_round(line: "{line}; sent e2", exit_code: 1)
+    expect_round(line: line, exit_code: 1, missed: list_of("S1", `{"id":"e1","kind":"charge"}`))
+  })
+}
+
 test "the list is written after Ctrl-C too" {
   add_charged()
   add_example()

@@ -36,6 +36,14 @@ pub data Outcome {
   missed: List<Size> = [],  // the essential events that are left for the desk to settle
 }
 
+// The ids of the events that a record had when it was last read, and at any read before that.
+type Listed { latest: Set<Text> = Set(), earlier: Set<Text> = Set() }
+
+fn Listed.note(edit self, record: Record) {
+  @earlier.add_all(@latest)
+  @latest = record.events
+}
+
 // Works out what a repair would begin with, and sends nothing.
 pub fn preview(customer: Customer, shipment: Shipment, remembered: Set<Text>) -> Outcome {
   claim before api.read_record(system, id) {
@@ -99,7 +107,7 @@ pub fn preview(customer: Customer, shipment: Shipment, remembered: Set<Text>) ->
   Outcome {
     ending,
     unseen: remembered,
-    missed: missed_by(customer, shipment, record.events, ending),
+    missed: missed_by(customer, shipment, Listed { latest: record.events }, ending),
   }
 }
 
@@ -124,12 +132,12 @@ pub fn run(customer: Customer, shipment: Shipment, remembered: Set<Text>) -> Out
     result.unseen.has(shipment.events[at].id) or was_listed(shipment.events[at].id)
   }
 
-  var delivered = List<Size>(), uncertain: Size? = none, listed = Set<Text>()
+  var delivered = List<Size>(), uncertain: Size? = none, listed = Listed {}
   ending = catch_up(customer, shipment, remembered, edit delivered, edit uncertain, edit listed)
-  var unseen = remembered.difference(listed)
+  var unseen = remembered.difference(listed.latest)
   for at in delivered {
     id = shipment.events[at].id
-    if not listed.has(id) { unseen.add(id) }
+    if not listed.latest.has(id) { unseen.add(id) }
   }
 
   Outcome {
@@ -141,27 +149,22 @@ pub fn run(customer: Customer, shipment: Shipment, remembered: Set<Text>) -> Out
   }
 }
 
-// `listed` has the events of the record that the ending is about.
-fn missed_by(
-  customer: Customer,
-  shipment: Shipment,
-  listed: Set<Text>,
-  ending: Ending,
-) -> List<Size> {
+// The system has accepted whatever any read listed, so the desk mustn't settle that as well.
+fn missed_by(customer: Customer, shipment: Shipment, listed: Listed, ending: Ending) -> List<Size> {
   :no_path(obstacle) = ending else return []
-  plan.missed(customer.rules, shipment.events, Record { events: listed }, obstacle)
+  plan.missed(customer.rules, shipment.events, Record { events: listed.latest }, obstacle)
+    .filter(at => not listed.earlier.has(shipment.events[at].id))
 }
 
 // Each round reads the record and sends what it lacks, until a delivery isn't accepted. A repair
-// only gives up after a read, so an uncertain delivery that did arrive is found. `listed` is left
-// with the events that the record had when it was last read.
+// only gives up after a read, so an uncertain delivery that did arrive is found.
 fn catch_up(
   customer: Customer,
   shipment: Shipment,
   remembered: Set<Text>,
   edit delivered: List<Size>,
   edit uncertain: Size?,
-  edit listed: Set<Text>,
+  edit listed: Listed,
 ) -> Ending {
   // Only this shipment's real events are sent, and only to its customer.
   claim before api.deliver(system, id, event) {
@@ -191,7 +194,7 @@ fn catch_up(
   }
 
   claim if result is :no_path(:missed_essential(id)) { not remembered.has(id) }
-  claim every id in listed { was_listed(id) }
+  claim every id in listed.latest { was_listed(id) }
 
   // Only the plan for the record as it was last read is sent, and each event in its turn.
   claim before send(_, _, at) {
@@ -329,7 +332,7 @@ fn catch_up(
 
   claim result is not :unfinished(:not_tried)
 
-  proved require delivered.is_empty() and uncertain is none and listed.is_empty()
+  proved require delivered.is_empty() and uncertain is none and listed.latest.is_empty()
 
   var reached: Size = 0  // The system is known to have the event just before this position.
   var setback: Setback? = none
@@ -363,7 +366,7 @@ fn catch_up(
     invariant if uncertain is some(at) { send(at: at) returned :failed(:uncertain(_)) }
 
     invariant names_uncertain(shipment.events, delivered, uncertain)
-    invariant every id in listed { was_listed(id) }
+    invariant every id in listed.latest { was_listed(id) }
     invariant not has_ended_early()
 
     (record, next) = assess(
@@ -374,7 +377,7 @@ fn catch_up(
       status_before,
       edit listed,
     ) catch trouble {
-      confirm(shipment.events, listed, edit uncertain, edit delivered)
+      confirm(shipment.events, listed.latest, edit uncertain, edit delivered)
       return :unfinished(trouble)
     }
 
@@ -385,7 +388,7 @@ fn catch_up(
     prove not has_ended_early()
       or every at in delivered { record.events.has(shipment.events[at].id) }
 
-    confirm(shipment.events, listed, edit uncertain, edit delivered)
+    confirm(shipment.events, listed.latest, edit uncertain, edit delivered)
     uncertain = none  // The record has had its time, so what it doesn't list didn't arrive.
 
     progress = plan.progress(shipment.events, record)
@@ -478,10 +481,10 @@ fn assess(
   delivered: [Size],
   reached: Size,
   status_before: Status,
-  edit listed: Set<Text>,
+  edit listed: Listed,
 ) -> (Record, Plan) {
-  claim every id in listed { (old listed).has(id) or was_listed(id) }
-  claim if succeeds { identical(listed, result.0.events) }
+  claim every id in listed.latest { (old listed.latest).has(id) or was_listed(id) }
+  claim if succeeds { identical(listed.latest, result.0.events) }
   claim never fails Trouble.not_tried
   claim if fails Trouble.not_shown(id) { plan.is_in_history(shipment.events, id) }
   claim if succeeds and is_in_order(delivered) {
@@ -503,7 +506,7 @@ fn assess(
 
   events = shipment.events
   record = read_record(customer, shipment)
-  listed = record.events
+  listed.note(record)
   next = plan.choose(customer.rules, events, record)
   is_up_to_date = match next {
     :agrees => has_latest_status(events, record, delivered)
@@ -521,12 +524,12 @@ fn assess(
 
   ahead = statuses_from(record.status, statuses)
   if wait_for_record(customer, shipment, delivered, reached, ahead) is some(early) {
-    listed = early.events
+    listed.note(early)
     return (early, :agrees)
   }
 
   settled = read_record(customer, shipment)
-  listed = settled.events
+  listed.note(settled)
   for at in delivered {
     if customer.rules.is_essential(events[at]) and not settled.events.has(events[at].id) {
       fail Trouble.not_shown(events[at].id)
