@@ -34,7 +34,15 @@ pub spec fn agrees(rules: Rules, events: [Event], record: Record) -> Bool {
 pub spec fn is_path(rules: Rules, events: [Event], record: Record, positions: [Size]) -> Bool {
   start = progress(events, record)
   has_essentials(rules, events, record, start)
-    and route.is_acceptable(rules, events, start, record.status, true_status(events), positions)
+    and route.is_acceptable(
+      rules,
+      Set(),
+      events,
+      start,
+      record.status,
+      true_status(events),
+      positions,
+    )
 }
 
 pub spec fn is_shortest_path(
@@ -91,10 +99,18 @@ pub fn choose(rules: Rules, events: [Event], record: Record) -> Plan {
     }
   }
 
-  positions = route.shortest(rules, events, start, record.status, true_status(events))
+  positions = route.shortest(rules, Set(), events, start, record.status, true_status(events))
     else return :blocked(:no_route)
-  proof route.keeps_history(rules, events, start, record.status, true_status(events), positions)
-  proof route.needs_nothing(rules, events, start, record.status)
+  proof route.keeps_history(
+    rules,
+    Set(),
+    events,
+    start,
+    record.status,
+    true_status(events),
+    positions,
+  )
+  proof route.needs_nothing(rules, Set(), events, start, record.status)
   if positions.is_empty() { :agrees } else { :send(positions) }
 }
 

@@ -417,7 +417,13 @@ fn catch_up(
 
     prove plan.is_path(customer.rules, shipment.events, record, positions)
     proof route.keeps_history(
-      customer.rules, shipment.events, progress, record.status, goal, positions,
+      customer.rules,
+      Set(),
+      shipment.events,
+      progress,
+      record.status,
+      goal,
+      positions,
     )
 
     for index, at in positions {

@@ -12,37 +12,43 @@ import ./rules { Rules, Status, status_after }
 type Costs = List<Size?>
 
 // Returns a shortest route through `events[start..]`, or none if the system would accept none. If
-// there's a tie, it leaves out the earlier event, so that the customer gets the fresher news.
+// there's a tie, it leaves out the earlier event, so that the customer gets the fresher news. No
+// route has an event whose id is in `by_hand`.
 pub fn shortest(
   rules: Rules,
+  by_hand: Set<Text>,
   events: [Event],
   start: Size,
   status: Status,
   goal: Status,
 ) -> List<Size>? {
   require start <= events.size
-  claim if result is some(found) { is_acceptable(rules, events, start, status, goal, found) }
+  claim if result is some(found) {
+    is_acceptable(rules, by_hand, events, start, status, goal, found)
+  }
+
   claim every other: [Size] {
-    if is_acceptable(rules, events, start, status, goal, other) {
+    if is_acceptable(rules, by_hand, events, start, status, goal, other) {
       result is some(found) and found.size <= other.size
     }
   } by {
-    none_is_shorter(rules, events, start, status, goal, other)
+    none_is_shorter(rules, by_hand, events, start, status, goal, other)
   }
 
   statuses = possible_statuses(status, events)
-  costs = cost_table(rules, events, statuses, goal)
+  costs = cost_table(rules, by_hand, events, statuses, goal)
 
-  proof cheapest_is_acceptable(rules, events, start, status, goal)
+  proof cheapest_is_acceptable(rules, by_hand, events, start, status, goal)
 
   var route = List<Size>(), current = index_of(statuses, status)
   if costs[start][current] is none { return none }
   for at in start..events.size {
     invariant current < statuses.size
-    invariant route + cheapest(rules, events, at, statuses[current], goal)
-      == cheapest(rules, events, start, status, goal)
+    invariant route + cheapest(rules, by_hand, events, at, statuses[current], goal)
+      == cheapest(rules, by_hand, events, start, status, goal)
 
-    can_skip = not rules.is_essential(events[at]) and costs[at + 1][current] == costs[at][current]
+    can_skip =
+      not rules.is_required(by_hand, events[at]) and costs[at + 1][current] == costs[at][current]
     if not can_skip {
       route.push(at)
       current = index_of(statuses, status_after(statuses[current], events[at]))
@@ -68,15 +74,21 @@ fn index_of(statuses: [Status], status: Status) -> Size {
 }
 
 // Returns the costs at each position, and last of all the costs when no events are left.
-fn cost_table(rules: Rules, events: [Event], statuses: [Status], goal: Status) -> List<Costs> {
+fn cost_table(
+  rules: Rules,
+  by_hand: Set<Text>,
+  events: [Event],
+  statuses: [Status],
+  goal: Status,
+) -> List<Costs> {
   proved require lists_all(statuses, events)
   claim result.size == events.size + 1
-  claim every at, row in result { are_costs(rules, events, at, statuses, goal, row) }
+  claim every at, row in result { are_costs(rules, by_hand, events, at, statuses, goal, row) }
 
   var costs = List.filled(events.size + 1, Costs())
   costs[events.size] = statuses.map(status => if status == goal { some(Size(0)) } else { none })
   for at in reverse 0..events.size {
-    costs[at] = costs_at(rules, events, at, statuses, proof_only(goal), costs[at + 1])
+    costs[at] = costs_at(rules, by_hand, events, at, statuses, proof_only(goal), costs[at + 1])
   }
 
   costs
@@ -85,6 +97,7 @@ fn cost_table(rules: Rules, events: [Event], statuses: [Status], goal: Status) -
 // Works out the costs at one position from `later`, the costs at the next.
 fn costs_at(
   rules: Rules,
+  by_hand: Set<Text>,
   events: [Event],
   at: Size,
   statuses: [Status],
@@ -92,16 +105,18 @@ fn costs_at(
   later: [Size?],
 ) -> Costs {
   proved require at < events.size and lists_all(statuses, events)
-  proved require are_costs(rules, events, at + 1, statuses, goal, later)
-  claim are_costs(rules, events, at, statuses, goal, result)
+  proved require are_costs(rules, by_hand, events, at + 1, statuses, goal, later)
+  claim are_costs(rules, by_hand, events, at, statuses, goal, result)
 
   event = events[at]
+  is_required = rules.is_required(by_hand, event)
+  is_by_hand = by_hand.has(event.id)
   var costs = Costs()
   for index, status in statuses {
-    invariant are_costs(rules, events, at, statuses[..index], goal, costs)
+    invariant are_costs(rules, by_hand, events, at, statuses[..index], goal, costs)
 
-    skipping = if rules.is_essential(event) { none } else { later[index] }
-    sending = if rules.accepts(status, event) {
+    skipping = if is_required { none } else { later[index] }
+    sending = if not is_by_hand and rules.accepts(status, event) {
       later[index_of(statuses, status_after(status, event))].map(cost => Size(cost + 1))
     } else {
       none

@@ -1,10 +1,10 @@
 import ./rules { true_status }
-import ./samples { events_of, rules_of }
+import ./samples { events_of, ids_of, rules_of }
 
 // Returns the route for a system that has no record yet.
-fn route_for(rules: Rules, history: Str) -> List<Size>? {
+fn route_for(rules: Rules, history: Str, by_hand: Str = "") -> List<Size>? {
   events = events_of(history)
-  shortest(rules, events, 0, none, true_status(events))
+  shortest(rules, ids_of(by_hand), events, 0, none, true_status(events))
 }
 
 test "only the steps that the system insists on are sent" {
@@ -26,6 +26,17 @@ test "an essential event is sent even if that takes a detour" {
   expect route_for(rules_of(">a a>b b>c a>c"), "a $ b $ c") == [0, 1, 3, 4]
   expect route_for(rules_of(">a a>b b>c a>c", essential: "b"), "a b c") == [0, 1, 2]
   expect route_for(rules_of(">a a>c", essential: "b"), "a b c") is none
+}
+
+test "an event that was settled by hand is left out, and so is its detour" {
+  expect route_for(rules_of(">a a>b b>c a>c"), "a $ b $ c", by_hand: "e1") == [0, 3, 4]
+  expect route_for(rules_of(">a a>b b>c a>c", essential: "b"), "a b c", by_hand: "e1") == [0, 2]
+  expect route_for(rules_of(">a"), "$ a", by_hand: "e0") == [1]
+}
+
+test "an event that was settled by hand is no step, even if there's no other" {
+  expect route_for(rules_of(">a a>b b>c"), "a b b c", by_hand: "e2") == [0, 1, 3]
+  expect route_for(rules_of(">a a>b b>c"), "a b c", by_hand: each("e0", "e1", "e2")) is none
 }
 
 test "a charge needs a record to go on" {
@@ -56,7 +67,7 @@ test "an empty history needs nothing" { expect route_for(rules_of(""), "") == []
 // ## A plain version, which tries every subset of the events
 
 type Place = a | b | c
-data Happening { place: Place?, is_essential: Bool }
+data Happening { place: Place?, is_essential: Bool, is_by_hand: Bool }
 type Story = List<Happening> where it.size <= 8
 
 // Replays the chosen events. `allowed` has a change from none for each first status.
@@ -70,7 +81,9 @@ fn replays_well(
   for at, happening in story {
     truth = happening.place else truth
     if not chosen.has(at) {
-      if happening.is_essential { return false }
+      if happening.is_essential and not happening.is_by_hand { return false }
+    } else if happening.is_by_hand {
+      return false
     } else if happening.place is some(place) {
       if not allowed.has((believed, place)) { return false }
       believed = place
@@ -83,10 +96,15 @@ fn replays_well(
 }
 
 test "no subset of the events is shorter" (
-  story: Story,
+  drawn: Story,
   allowed: List<(Place?, Place)>,
   start: Place?,
 ) {
+  var story: List<Happening> = drawn
+  if each(true, false) {
+    for edit happening in story { happening.is_by_hand = false }
+  }
+
   var fewest: Size? = none
   for subset in 0..(1 << story.size) {
     var chosen = List<Size>()
@@ -101,13 +119,14 @@ test "no subset of the events is shorter" (
 
   changes = allowed.map(((before, next)) => "{before?.name else ""}>{next.name}")
   events = story.map(happening => Event {
-    id: "e",
+    id: if happening.is_by_hand { "settled" } else { "e" },
     kind: if happening.is_essential { "charge" } else { "scan" },
     status: happening.place.map(place => "{place.name}"),
   })
 
   status = start.map(place => "{place.name}")
-  route = shortest(rules_of(changes.join(" ")), events, 0, status, true_status(events))
+  route =
+    shortest(rules_of(changes.join(" ")), ids_of("settled"), events, 0, status, true_status(events))
 
   expect route?.size == fewest
   if route is some(found) {

@@ -15,6 +15,12 @@ pub Rules is Json
 
 pub fn Rules.is_essential(self, event: Event) -> Bool { @essential.has(event.kind) }
 
+// Whether a record can't agree without the event. `by_hand` has the ids of the shipment's events
+// that the desk has settled with the customer directly.
+pub fn Rules.is_required(self, by_hand: Set<Text>, event: Event) -> Bool {
+  @is_essential(event) and not by_hand.has(event.id)
+}
+
 // Whether the kind is essential either as it's spelled, or with no choice of capitals.
 pub spec fn Rules.is_unmistakable(self, kind: Str) -> Bool {
   @essential.has(kind) or every other in @essential { not other.equals_no_case_ascii(kind) }

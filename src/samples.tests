@@ -19,6 +19,8 @@ pub fn events_of(words: Str) -> List<Event> {
   events
 }
 
+pub fn ids_of(words: Str) -> Set<Text> { Set.of(words.words().map(id => "{id}")) }
+
 // Each word is an allowed change such as "a>b", or a first status such as ">a".
 pub fn rules_of(words: Str, essential: Str = "charge") -> Rules {
   var rules = Rules { first: Set(), changes: Map(), essential: Set() }
