@@ -137,14 +137,14 @@ fn run_one(
   mode: Mode,
   place: Size,
 ) -> Outcome {
-  claim before repair.run(its_customer, repaired, its_remembered) {
+  claim before repair.run(its_customer, repaired, _, its_remembered) {
     identical(its_customer, customer)
       and identical(repaired, shipment)
       and identical(its_remembered, remembered)
       and repair.run never called
   }
 
-  claim before repair.preview(its_customer, previewed, its_remembered) {
+  claim before repair.preview(its_customer, previewed, _, its_remembered) {
     identical(its_customer, customer)
       and identical(previewed, shipment)
       and identical(its_remembered, remembered)
@@ -168,9 +168,9 @@ fn run_one(
   }
 
   outcome = if mode.is_dry_run {
-    repair.preview(customer, shipment, remembered)
+    repair.preview(customer, shipment, Set(), remembered)
   } else {
-    repair.run(customer, shipment, remembered)
+    repair.run(customer, shipment, Set(), remembered)
   }
 
   if not mode.tries_all

@@ -1,4 +1,5 @@
 // Compares what a customer's system believes with what really happened, and decides what to send.
+// `by_hand` has the ids of the events that the desk has settled with the customer directly.
 import ./history { Event }
 import ./route
 import ./rules { Rules, Status, true_status }
@@ -15,10 +16,19 @@ pub type Obstacle =
 // `send` holds positions in the history, and is never empty.
 pub type Plan = agrees | send(List<Size>) | blocked(Obstacle)
 
-// Whether the record has every essential event before the position `end`.
-pub spec fn has_essentials(rules: Rules, events: [Event], record: Record, end: Int) -> Bool {
+// Whether the record has every essential event before the position `end`, apart from those that
+// were settled by hand.
+pub spec fn has_essentials(
+  rules: Rules,
+  by_hand: Set<Text>,
+  events: [Event],
+  record: Record,
+  end: Int,
+) -> Bool {
   every at, event in events {
-    if at < end and rules.essential.has(event.kind) { record.events.has(event.id) }
+    if at < end and rules.essential.has(event.kind) {
+      record.events.has(event.id) or by_hand.has(event.id)
+    }
   }
 }
 
@@ -26,17 +36,24 @@ pub spec fn is_in_history(events: [Event], id: Str) -> Bool {
   any event in events { event.id == id }
 }
 
-pub spec fn agrees(rules: Rules, events: [Event], record: Record) -> Bool {
-  record.status == true_status(events) and has_essentials(rules, events, record, events.size)
+pub spec fn agrees(rules: Rules, by_hand: Set<Text>, events: [Event], record: Record) -> Bool {
+  record.status == true_status(events)
+    and has_essentials(rules, by_hand, events, record, events.size)
 }
 
 // Whether sending these events would make the record agree, with none of them out of order.
-pub spec fn is_path(rules: Rules, events: [Event], record: Record, positions: [Size]) -> Bool {
+pub spec fn is_path(
+  rules: Rules,
+  by_hand: Set<Text>,
+  events: [Event],
+  record: Record,
+  positions: [Size],
+) -> Bool {
   start = progress(events, record)
-  has_essentials(rules, events, record, start)
+  has_essentials(rules, by_hand, events, record, start)
     and route.is_acceptable(
       rules,
-      Set(),
+      by_hand,
       events,
       start,
       record.status,
@@ -47,39 +64,49 @@ pub spec fn is_path(rules: Rules, events: [Event], record: Record, positions: [S
 
 pub spec fn is_shortest_path(
   rules: Rules,
+  by_hand: Set<Text>,
   events: [Event],
   record: Record,
   positions: [Size],
 ) -> Bool {
-  is_path(rules, events, record, positions) and every other: [Size] {
-    if is_path(rules, events, record, other) { positions.size <= other.size }
+  is_path(rules, by_hand, events, record, positions) and every other: [Size] {
+    if is_path(rules, by_hand, events, record, other) { positions.size <= other.size }
   }
 }
 
 // Whether this is a true reason to send the record nothing.
-pub spec fn is_obstacle(rules: Rules, events: [Event], record: Record, obstacle: Obstacle) -> Bool {
+pub spec fn is_obstacle(
+  rules: Rules,
+  by_hand: Set<Text>,
+  events: [Event],
+  record: Record,
+  obstacle: Obstacle,
+) -> Bool {
   match obstacle {
     :unknown_event(id) => record.events.has(id) and not is_in_history(events, id)
     :missed_essential(id) => not record.events.has(id) and any at in 0..progress(events, record) {
-      events[at].id == id and rules.essential.has(events[at].kind)
+      events[at].id == id and rules.essential.has(events[at].kind) and not by_hand.has(id)
     }
-    :no_route => every positions: [Size] { not is_path(rules, events, record, positions) }
+    :no_route => every positions: [Size] { not is_path(rules, by_hand, events, record, positions) }
   }
 }
 
-pub fn choose(rules: Rules, events: [Event], record: Record) -> Plan {
-  claim if result is :agrees { agrees(rules, events, record) }
-  claim if result is :send(chosen) { chosen.size > 0 and is_path(rules, events, record, chosen) }
-  claim if result is :blocked(obstacle) { is_obstacle(rules, events, record, obstacle) }
+pub fn choose(rules: Rules, by_hand: Set<Text>, events: [Event], record: Record) -> Plan {
+  claim if result is :agrees { agrees(rules, by_hand, events, record) }
+  claim if result is :send(chosen) {
+    chosen.size > 0 and is_path(rules, by_hand, events, record, chosen)
+  }
+
+  claim if result is :blocked(obstacle) { is_obstacle(rules, by_hand, events, record, obstacle) }
 
   // A record that agrees is sent nothing, and nor is one that knows more than the history.
-  claim if result is :send(_) { not agrees(rules, events, record) }
+  claim if result is :send(_) { not agrees(rules, by_hand, events, record) }
   claim (result is :blocked(:unknown_event(_)))
     == any id in record.events { not is_in_history(events, id) }
 
   // No path is shorter, and none is overlooked.
   claim every other: [Size] {
-    if is_path(rules, events, record, other) {
+    if is_path(rules, by_hand, events, record, other) {
       match result {
         :agrees => true
         :send(chosen) => chosen.size <= other.size
@@ -94,28 +121,34 @@ pub fn choose(rules: Rules, events: [Event], record: Record) -> Plan {
 
   start = progress(events, record)
   for event in events[..start] {
-    if rules.is_essential(event) and not record.events.has(event.id) {
+    if rules.is_required(by_hand, event) and not record.events.has(event.id) {
       return :blocked(:missed_essential(event.id))
     }
   }
 
-  positions = route.shortest(rules, Set(), events, start, record.status, true_status(events))
+  positions = route.shortest(rules, by_hand, events, start, record.status, true_status(events))
     else return :blocked(:no_route)
   proof route.keeps_history(
     rules,
-    Set(),
+    by_hand,
     events,
     start,
     record.status,
     true_status(events),
     positions,
   )
-  proof route.needs_nothing(rules, Set(), events, start, record.status)
+  proof route.needs_nothing(rules, by_hand, events, start, record.status)
   if positions.is_empty() { :agrees } else { :send(positions) }
 }
 
 // Returns the positions of the essential events that this obstacle keeps from the record.
-pub fn missed(rules: Rules, events: [Event], record: Record, obstacle: Obstacle) -> List<Size> {
+pub fn missed(
+  rules: Rules,
+  by_hand: Set<Text>,
+  events: [Event],
+  record: Record,
+  obstacle: Obstacle,
+) -> List<Size> {
   end = match obstacle {
     :unknown_event(_) => 0  // The history may be out of date.
     :missed_essential(_) => progress(events, record)
@@ -124,7 +157,7 @@ pub fn missed(rules: Rules, events: [Event], record: Record, obstacle: Obstacle)
 
   var positions = List<Size>()
   for at, event in events[..end] {
-    if rules.is_essential(event) and not record.events.has(event.id) { positions.push(at) }
+    if rules.is_required(by_hand, event) and not record.events.has(event.id) { positions.push(at) }
   }
 
   positions

@@ -1,12 +1,12 @@
-import ./samples { events_of, rules_of }
+import ./samples { events_of, ids_of, rules_of }
 
-fn plan_for(history: Str, status: Str, has: Str) -> Plan {
-  record = Record { status, events: Set.of(has.words().map(id => "{id}")) }
-  choose(rules_of(">a a>b b>a b>c"), events_of(history), record)
+fn plan_for(history: Str, status: Str, has: Str, by_hand: Str = "") -> Plan {
+  record = Record { status, events: ids_of(has) }
+  choose(rules_of(">a a>b b>a b>c"), ids_of(by_hand), events_of(history), record)
 }
 
 test "a system with no record starts from the beginning" {
-  expect choose(rules_of(">a a>b"), events_of("a $ b"), Record {}) == :send([0, 1, 2])
+  expect choose(rules_of(">a a>b"), Set(), events_of("a $ b"), Record {}) == :send([0, 1, 2])
 }
 
 test "only events after the record's latest are sent" {
@@ -41,10 +41,25 @@ test "a status that leads nowhere has no route" {
   expect plan_for("a b", "a", has: "e0 e1") == :blocked(:no_route)
 }
 
-fn missed_in(history: Str, status: Str, has: Str) -> List<Size> {
-  :blocked(obstacle) = plan_for(history, status, has) else panic("the record has a path")
-  record = Record { status, events: Set.of(has.words().map(id => "{id}")) }
-  missed(rules_of(""), events_of(history), record, obstacle)
+test "a record needn't have a charge that was settled by hand, but needs every other" {
+  expect plan_for("a $ b", "b", has: "e0 e2", by_hand: "e1") == :agrees
+  expect plan_for("a b $", "b", has: "e0 e1", by_hand: "e2") == :agrees
+  expect plan_for("a $ $ b", "b", has: "e0 e3", by_hand: "e1") == :blocked(:missed_essential("e2"))
+}
+
+test "an event that was settled by hand doesn't move the record on, unless the record has it" {
+  expect plan_for("a $ b $ c", "a", has: "e0", by_hand: "e3") == :send([1, 2, 4])
+  expect plan_for("a b $ c", "a", has: "e0 e2", by_hand: "e2") == :blocked(:no_route)
+}
+
+test "an event that was settled by hand still gives the true status" {
+  expect plan_for("a b c", "b", has: "e0 e1", by_hand: "e2") == :blocked(:no_route)
+}
+
+fn missed_in(history: Str, status: Str, has: Str, by_hand: Str = "") -> List<Size> {
+  :blocked(obstacle) = plan_for(history, status, has, by_hand) else panic("the record has a path")
+  record = Record { status, events: ids_of(has) }
+  missed(rules_of(""), ids_of(by_hand), events_of(history), record, obstacle)
 }
 
 test "every charge that was overtaken is missed, but not one that can still be sent" {
@@ -55,13 +70,18 @@ test "with no route, every charge that the record lacks is missed" {
   expect missed_in("a $ $ c $", "a", has: "e0 e1") == [2, 4]
 }
 
+test "what was settled by hand isn't missed" {
+  expect missed_in("a $ $ b", "b", has: "e0 e3", by_hand: "e1") == [2]
+  expect missed_in("a $ c $", "a", has: "e0", by_hand: "e3") == [1]
+}
+
 test "nothing is missed by a record that knows more than the history" {
   expect missed_in("a $ b", "b", has: "e0 e2 e7") == []
 }
 
 fn overdue_in(history: Str, has: Str, accepted: Str) -> Text? {
-  record = Record { status: "a", events: Set.of(has.words().map(id => "{id}")) }
-  overdue(rules_of(""), events_of(history), record, Set.of(accepted.words().map(id => "{id}")))
+  record = Record { status: "a", events: ids_of(has) }
+  overdue(rules_of(""), events_of(history), record, ids_of(accepted))
 }
 
 test "of the accepted events that a record lacks, the earliest essential one is named" {

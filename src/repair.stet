@@ -45,7 +45,12 @@ fn Listed.note(edit self, record: Record) {
 }
 
 // Works out what a repair would begin with, and sends nothing.
-pub fn preview(customer: Customer, shipment: Shipment, remembered: Set<Text>) -> Outcome {
+pub fn preview(
+  customer: Customer,
+  shipment: Shipment,
+  by_hand: Set<Text>,
+  remembered: Set<Text>,
+) -> Outcome {
   claim before api.read_record(system, id) {
     identical(system, customer.system) and id == shipment.id
   }
@@ -59,7 +64,7 @@ pub fn preview(customer: Customer, shipment: Shipment, remembered: Set<Text>) ->
       :not_shown(id) => last api.read_record returned record
         and remembered.has(id)
         and not record.events.has(id)
-        and plan.choose(customer.rules, shipment.events, record) is not :agrees
+        and plan.choose(customer.rules, by_hand, shipment.events, record) is not :agrees
         and not plan.accounts_for(customer.rules, shipment.events, record, remembered)
       else => api.read_record failed _
     }
@@ -68,17 +73,18 @@ pub fn preview(customer: Customer, shipment: Shipment, remembered: Set<Text>) ->
   claim if result.ending is not :unfinished(_) {
     last api.read_record returned record and match result.ending {
       :would_send(positions) => plan.is_shortest_path(
-        customer.rules, shipment.events, record, positions,
-      ) and not plan.agrees(customer.rules, shipment.events, record)
-      :no_path(obstacle) => plan.is_obstacle(customer.rules, shipment.events, record, obstacle)
-      else => plan.agrees(customer.rules, shipment.events, record)
+        customer.rules, by_hand, shipment.events, record, positions,
+      ) and not plan.agrees(customer.rules, by_hand, shipment.events, record)
+      :no_path(obstacle) =>
+        plan.is_obstacle(customer.rules, by_hand, shipment.events, record, obstacle)
+      else => plan.agrees(customer.rules, by_hand, shipment.events, record)
     }
   }
 
   // It names the very events that a repair would send.
   claim if result.ending is :would_send(positions) {
     last api.read_record returned record
-      and plan.choose(customer.rules, shipment.events, record) == :send(positions)
+      and plan.choose(customer.rules, by_hand, shipment.events, record) == :send(positions)
   }
 
   // It doesn't offer to send what an earlier run had accepted, or call that missed.
@@ -88,11 +94,16 @@ pub fn preview(customer: Customer, shipment: Shipment, remembered: Set<Text>) ->
 
   claim if result.ending is :no_path(:missed_essential(id)) { not remembered.has(id) }
 
+  // Nor does it offer to send what was settled by hand.
+  claim if result.ending is :would_send(positions) {
+    every at in positions { not by_hand.has(shipment.events[at].id) }
+  }
+
   record = read_record(customer, shipment) catch trouble {
     return Outcome { ending: :unfinished(trouble), unseen: remembered }
   }
 
-  next = plan.choose(customer.rules, shipment.events, record)
+  next = plan.choose(customer.rules, by_hand, shipment.events, record)
   ending: Ending = if next is not :agrees
       and plan.overdue(customer.rules, shipment.events, record, remembered) is some(id) {
     :unfinished(:not_shown(id))
@@ -107,21 +118,28 @@ pub fn preview(customer: Customer, shipment: Shipment, remembered: Set<Text>) ->
   Outcome {
     ending,
     unseen: remembered,
-    missed: missed_by(customer, shipment, Listed { latest: record.events }, ending),
+    missed: missed_by(customer, shipment, by_hand, Listed { latest: record.events }, ending),
   }
 }
 
-// `remembered` has the ids of the events that earlier runs left unseen.
-pub fn run(customer: Customer, shipment: Shipment, remembered: Set<Text>) -> Outcome {
-  claim before catch_up(its_customer, repaired, its_remembered, _, _, _) {
+// `by_hand` has the ids of the events that the desk has settled, and `remembered` of those that
+// earlier runs left unseen.
+pub fn run(
+  customer: Customer,
+  shipment: Shipment,
+  by_hand: Set<Text>,
+  remembered: Set<Text>,
+) -> Outcome {
+  claim before catch_up(its_customer, repaired, its_by_hand, its_remembered, _, _, _) {
     identical(its_customer, customer)
       and identical(repaired, shipment)
+      and identical(its_by_hand, by_hand)
       and identical(its_remembered, remembered)
       and catch_up never called
   }
 
   claim result.ending is not :unfinished(:not_tried)
-  claim last catch_up(_, _, _, delivered, uncertain, _) returned ending
+  claim last catch_up(_, _, _, _, delivered, uncertain, _) returned ending
     and result.ending == ending
     and result.delivered == delivered
     and result.uncertain == uncertain
@@ -133,7 +151,8 @@ pub fn run(customer: Customer, shipment: Shipment, remembered: Set<Text>) -> Out
   }
 
   var delivered = List<Size>(), uncertain: Size? = none, listed = Listed {}
-  ending = catch_up(customer, shipment, remembered, edit delivered, edit uncertain, edit listed)
+  ending =
+    catch_up(customer, shipment, by_hand, remembered, edit delivered, edit uncertain, edit listed)
   var unseen = remembered.difference(listed.latest)
   for at in delivered {
     id = shipment.events[at].id
@@ -145,14 +164,20 @@ pub fn run(customer: Customer, shipment: Shipment, remembered: Set<Text>) -> Out
     delivered,
     uncertain,
     unseen,
-    missed: missed_by(customer, shipment, listed, ending),
+    missed: missed_by(customer, shipment, by_hand, listed, ending),
   }
 }
 
 // The system has accepted whatever any read listed, so the desk mustn't settle that as well.
-fn missed_by(customer: Customer, shipment: Shipment, listed: Listed, ending: Ending) -> List<Size> {
+fn missed_by(
+  customer: Customer,
+  shipment: Shipment,
+  by_hand: Set<Text>,
+  listed: Listed,
+  ending: Ending,
+) -> List<Size> {
   :no_path(obstacle) = ending else return []
-  plan.missed(customer.rules, shipment.events, Record { events: listed.latest }, obstacle)
+  plan.missed(customer.rules, by_hand, shipment.events, Record { events: listed.latest }, obstacle)
     .filter(at => not listed.earlier.has(shipment.events[at].id))
 }
 
@@ -161,6 +186,7 @@ fn missed_by(customer: Customer, shipment: Shipment, listed: Listed, ending: End
 fn catch_up(
   customer: Customer,
   shipment: Shipment,
+  by_hand: Set<Text>,
   remembered: Set<Text>,
   edit delivered: List<Size>,
   edit uncertain: Size?,
@@ -199,25 +225,28 @@ fn catch_up(
   // Only the plan for the record as it was last read is sent, and each event in its turn.
   claim before send(_, _, at) {
     last api.read_record returned record
-      and plan.choose(customer.rules, shipment.events, record) is :send(chosen)
+      and plan.choose(customer.rules, by_hand, shipment.events, record) is :send(chosen)
       and chosen.has(at)
       and every earlier in chosen { earlier >= at or send(at: earlier) returned :accepted }
   }
 
   // A plan is carried out to its end, unless a delivery fails.
-  claim before assess(_, _, _, _, _, _) {
+  claim before assess(_, _, _, _, _, _, _) {
     api.read_record never called
       or last send returned :failed(_)
       or (last api.read_record returned record
-        and plan.choose(customer.rules, shipment.events, record) is :send(chosen)
+        and plan.choose(customer.rules, by_hand, shipment.events, record) is :send(chosen)
         and every at in chosen { send(at: at) returned :accepted })
   }
 
-  // No essential event is skipped.
+  // An event that was settled by hand is never sent, and no other essential event is skipped.
+  claim before api.deliver(_, _, event) { not by_hand.has(event.id) }
   claim before send(_, _, at) {
     last api.read_record returned record and every earlier in 0..at {
       if customer.rules.essential.has(shipment.events[earlier].kind) {
-        record.events.has(shipment.events[earlier].id) or send(at: earlier) returned :accepted
+        record.events.has(shipment.events[earlier].id)
+          or by_hand.has(shipment.events[earlier].id)
+          or send(at: earlier) returned :accepted
       }
     }
   }
@@ -229,7 +258,7 @@ fn catch_up(
   }
 
   claim before api.read_record(_, _) { has_paused_after_uncertain(customer) }
-  claim before wait_for_record(_, _, _, _, _) { has_paused_after_uncertain(customer) }
+  claim before wait_for_record(_, _, _, _, _, _) { has_paused_after_uncertain(customer) }
   claim never uses api.glance except [wait_for_record]
 
   // An early read only ever ends a repair as "agrees". That record was read after the last
@@ -238,7 +267,7 @@ fn catch_up(
     or (result is :agrees(_)
       and after api.deliver returned _ { has_ended_early() }
       and last wait_for_record returned some(record)
-      and plan.agrees(customer.rules, shipment.events, record)
+      and plan.agrees(customer.rules, by_hand, shipment.events, record)
       and shows_accepted_status(shipment.events, record)
       and every send(_, _, at) returned delivery {
         delivery is not :accepted or record.events.has(shipment.events[at].id)
@@ -252,13 +281,13 @@ fn catch_up(
   claim if result is :agrees(_) {
     has_ended_early()
       or last api.read_record returned record
-        and plan.agrees(customer.rules, shipment.events, record)
+        and plan.agrees(customer.rules, by_hand, shipment.events, record)
   }
 
   claim if result is :no_path(obstacle) {
     last api.read_record returned record
-      and plan.choose(customer.rules, shipment.events, record) == :blocked(obstacle)
-      and plan.is_obstacle(customer.rules, shipment.events, record, obstacle)
+      and plan.choose(customer.rules, by_hand, shipment.events, record) == :blocked(obstacle)
+      and plan.is_obstacle(customer.rules, by_hand, shipment.events, record, obstacle)
   }
 
   // "No acceptable path" comes from a read that's at least the settle time after the last event
@@ -372,6 +401,7 @@ fn catch_up(
     (record, next) = assess(
       customer,
       shipment,
+      by_hand,
       delivered,
       reached,
       status_before,
@@ -415,15 +445,9 @@ fn catch_up(
     if record.status == goal { true_since = min(true_since, progress) }
     if setback is some(latest) and latest.is_final() { return :unfinished(latest.trouble()) }
 
-    prove plan.is_path(customer.rules, shipment.events, record, positions)
+    prove plan.is_path(customer.rules, by_hand, shipment.events, record, positions)
     proof route.keeps_history(
-      customer.rules,
-      Set(),
-      shipment.events,
-      progress,
-      record.status,
-      goal,
-      positions,
+      customer.rules, by_hand, shipment.events, progress, record.status, goal, positions,
     )
 
     for index, at in positions {
@@ -447,7 +471,9 @@ fn catch_up(
 
       invariant every earlier in 0..reached {
         if customer.rules.essential.has(shipment.events[earlier].kind) {
-          record.events.has(shipment.events[earlier].id) or send(at: earlier) returned :accepted
+          record.events.has(shipment.events[earlier].id)
+            or by_hand.has(shipment.events[earlier].id)
+            or send(at: earlier) returned :accepted
         }
       }
 
@@ -484,6 +510,7 @@ fn confirm(events: [Event], listed: Set<Text>, edit uncertain: Size?, edit deliv
 fn assess(
   customer: Customer,
   shipment: Shipment,
+  by_hand: Set<Text>,
   delivered: [Size],
   reached: Size,
   status_before: Status,
@@ -499,7 +526,7 @@ fn assess(
   }
 
   claim if succeeds and result.1 is :send(chosen) {
-    plan.is_path(customer.rules, shipment.events, result.0, chosen)
+    plan.is_path(customer.rules, by_hand, shipment.events, result.0, chosen)
   }
 
   claim if succeeds and result.1 is :blocked(_) {
@@ -513,7 +540,7 @@ fn assess(
   events = shipment.events
   record = read_record(customer, shipment)
   listed.note(record)
-  next = plan.choose(customer.rules, events, record)
+  next = plan.choose(customer.rules, by_hand, events, record)
   is_up_to_date = match next {
     :agrees => has_latest_status(events, record, delivered)
     :send(_) =>
@@ -529,7 +556,7 @@ fn assess(
   }
 
   ahead = statuses_from(record.status, statuses)
-  if wait_for_record(customer, shipment, delivered, reached, ahead) is some(early) {
+  if wait_for_record(customer, shipment, by_hand, delivered, reached, ahead) is some(early) {
     listed.note(early)
     return (early, :agrees)
   }
@@ -543,7 +570,7 @@ fn assess(
   }
 
   // A plan from a record that still lags behind would send its events again.
-  revised = plan.choose(customer.rules, events, settled)
+  revised = plan.choose(customer.rules, by_hand, events, settled)
   if revised is not :agrees and plan.progress(events, settled) < reached {
     fail Trouble.not_shown(events[reached - 1].id)
   }

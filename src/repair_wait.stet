@@ -8,6 +8,7 @@ const first_gap = 250ms
 fn wait_for_record(
   customer: Customer,
   shipment: Shipment,
+  by_hand: Set<Text>,
   delivered: [Size],
   reached: Size,
   statuses: [Status],
@@ -19,7 +20,7 @@ fn wait_for_record(
   }
 
   claim if succeeds and result is some(record) {
-    was_glimpsed(record) and has_caught_up(customer, shipment, record, delivered, reached)
+    was_glimpsed(record) and has_caught_up(customer, shipment, by_hand, record, delivered, reached)
   }
 
   // The reads go on beside the pause, so a slow one can't make it any longer.
@@ -28,7 +29,7 @@ fn wait_for_record(
       pause(customer.settle_time) catch _ { return false }
       true
     },
-    () => read_early(customer, shipment, delivered, reached, statuses),
+    () => read_early(customer, shipment, by_hand, delivered, reached, statuses),
   )
 
   match early {
@@ -50,6 +51,7 @@ type EarlyReads = caught_up(Record) | stopped(quiet_until: MonotonicTime)
 fn read_early(
   customer: Customer,
   shipment: Shipment,
+  by_hand: Set<Text>,
   delivered: [Size],
   reached: Size,
   statuses: [Status],
@@ -61,7 +63,7 @@ fn read_early(
     match api.glance(customer.system, shipment.id) {
       :shows(record) => {
         ahead = statuses_from(record.status, ahead)
-        if has_caught_up(customer, shipment, record, delivered, reached)
+        if has_caught_up(customer, shipment, by_hand, record, delivered, reached)
             and not may_yet_leave(record.status, ahead) {
           return :caught_up(record)
         }
@@ -81,6 +83,7 @@ fn read_early(
 fn has_caught_up(
   customer: Customer,
   shipment: Shipment,
+  by_hand: Set<Text>,
   record: Record,
   delivered: [Size],
   reached: Size,
@@ -89,7 +92,7 @@ fn has_caught_up(
   delivered.all(at => record.events.has(events[at].id))
     and plan.progress(events, record) >= reached
     and has_latest_status(events, record, delivered)
-    and plan.choose(customer.rules, events, record) is :agrees
+    and plan.choose(customer.rules, by_hand, events, record) is :agrees
 }
 
 // Leaves out the statuses that a record must have passed through, if it now has this one.
