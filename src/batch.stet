@@ -1,6 +1,7 @@
 // Repairs many shipments at once. Each has one task, so its own events still go one at a time.
 import tasks
 import ./api
+import ./by_hand { ByHand }
 import ./customers { Customer }
 import ./history { Shipment }
 import ./repair { Outcome }
@@ -20,6 +21,7 @@ type Share { customer: Text, indexes: List<Size> }
 pub fn run(
   customers: Map<Text, Customer>,
   shipments: [Shipment],
+  by_hand: ByHand,
   earlier: Unseen,
   mode: Mode,
 ) -> List<Outcome> {
@@ -29,7 +31,7 @@ pub fn run(
   // Each shipment gets the outcome of its own repair, in its own customer's system.
   claim result.size == shipments.size
   claim every index, outcome in result {
-    is_outcome_of(customers, shipments, earlier, mode, index, outcome)
+    is_outcome_of(customers, shipments, by_hand, earlier, mode, index, outcome)
   }
 
   claim if mode.tries_all {
@@ -42,13 +44,13 @@ pub fn run(
 
   work = shares(shipments)
   by_customer = tasks.map(work, max_tasks: max_customers_at_once, share => {
-    run_share(customers, shipments, earlier, share, mode)
+    run_share(customers, shipments, by_hand, earlier, share, mode)
   })
 
   prove every j in 0..work.size { covers(by_customer[j], work[j].indexes) }
   prove every own in by_customer {
     every pair in own {
-      is_outcome_of(customers, shipments, earlier, mode, pair.0, pair.1)
+      is_outcome_of(customers, shipments, by_hand, earlier, mode, pair.0, pair.1)
     }
   }
 
@@ -61,7 +63,7 @@ pub fn run(
   }
 
   prove every pair in pairs {
-    is_outcome_of(customers, shipments, earlier, mode, pair.0, pair.1)
+    is_outcome_of(customers, shipments, by_hand, earlier, mode, pair.0, pair.1)
   }
 
   prove if mode.tries_all {
@@ -75,6 +77,7 @@ pub fn run(
 fn run_share(
   customers: Map<Text, Customer>,
   shipments: [Shipment],
+  by_hand: ByHand,
   earlier: Unseen,
   share: Share,
   mode: Mode,
@@ -89,7 +92,7 @@ fn run_share(
     tasks.map_index(share.indexes.size, max_tasks: customer.max_parallel, place => {
       index = share.indexes[place]
       shipment = shipments[index]
-      (index, run_one(customer, shipment, earlier.of(shipment), mode, place))
+      (index, run_one(customer, shipment, by_hand.of(shipment), earlier.of(shipment), mode, place))
     })
   }
 }
@@ -105,7 +108,8 @@ fn in_order(pairs: [(Size, Outcome)], count: Size) -> List<Outcome> {
     any pair in pairs { pair.0 == index and pair.1 == outcome }
   }
 
-  var outcomes = List.filled(count, Outcome { ending: :unfinished(:not_tried), unseen: Set() })
+  var outcomes =
+    List.filled(count, Outcome { ending: :unfinished(:not_tried), unseen: Set(), by_hand: [] })
   for (index, outcome) in pairs { outcomes[index] = outcome }
 
   outcomes
@@ -133,20 +137,23 @@ fn shares(shipments: [Shipment]) -> List<Share> {
 fn run_one(
   customer: Customer,
   shipment: Shipment,
+  by_hand: Set<Text>,
   remembered: Set<Text>,
   mode: Mode,
   place: Size,
 ) -> Outcome {
-  claim before repair.run(its_customer, repaired, _, its_remembered) {
+  claim before repair.run(its_customer, repaired, its_by_hand, its_remembered) {
     identical(its_customer, customer)
       and identical(repaired, shipment)
+      and identical(its_by_hand, by_hand)
       and identical(its_remembered, remembered)
       and repair.run never called
   }
 
-  claim before repair.preview(its_customer, previewed, _, its_remembered) {
+  claim before repair.preview(its_customer, previewed, its_by_hand, its_remembered) {
     identical(its_customer, customer)
       and identical(previewed, shipment)
+      and identical(its_by_hand, by_hand)
       and identical(its_remembered, remembered)
   }
 
@@ -164,13 +171,17 @@ fn run_one(
   }
 
   if not mode.tries_all and Health.is_down() {
-    return Outcome { ending: :unfinished(:not_tried), unseen: remembered }
+    return Outcome {
+      ending: :unfinished(:not_tried),
+      unseen: remembered,
+      by_hand: shipment.positions_of(by_hand),
+    }
   }
 
   outcome = if mode.is_dry_run {
-    repair.preview(customer, shipment, Set(), remembered)
+    repair.preview(customer, shipment, by_hand, remembered)
   } else {
-    repair.run(customer, shipment, Set(), remembered)
+    repair.run(customer, shipment, by_hand, remembered)
   }
 
   if not mode.tries_all
@@ -230,17 +241,20 @@ proof fn leaves_none_out(work: [Share], by_customer: [List<(Size, Outcome)>], co
 spec fn is_outcome_of(
   customers: Map<Text, Customer>,
   shipments: [Shipment],
+  by_hand: ByHand,
   earlier: Unseen,
   mode: Mode,
   index: Size,
   outcome: Outcome,
 ) -> Bool {
-  index < shipments.size and any run_one(customer, shipment, remembered, its_mode, _) returned own {
-    identical(shipment, shipments[index])
-      and customers.has(shipment.customer)
-      and identical(customer, customers[shipment.customer])
-      and remembered == earlier.of(shipment)
-      and its_mode == mode
-      and own == outcome
-  }
+  index < shipments.size
+    and any run_one(customer, shipment, its_by_hand, remembered, its_mode, _) returned own {
+      identical(shipment, shipments[index])
+        and customers.has(shipment.customer)
+        and identical(customer, customers[shipment.customer])
+        and its_by_hand == by_hand.of(shipment)
+        and remembered == earlier.of(shipment)
+        and its_mode == mode
+        and own == outcome
+    }
 }

@@ -31,6 +31,7 @@ pub data Arrival { event: Event, time: MonotonicTime, status_before: Text }
 pub shared data Systems {
   rules: Map<Text, Rules> = Map(),             // by customer
   shipments: Map<Text, Shipment> = Map(),      // what really happened
+  by_hand: Set<(Text, Text)> = Set(),          // the shipments and events that the desk has settled
   records: Map<Text, FakeRecord> = Map(),      // what the systems believe
   calls: List<Text> = [],                      // such as "read S1" and "send S1 e2"
   stale_replies: List<FakeRecord> = [],        // what the next reads show, in place of the record
@@ -93,14 +94,18 @@ fn Systems.receive(edit self, id: Str, request: PeerRequest) -> FakeResponse {
   event = json.try_decode<Event>(request.body) else panic("the body isn't an event")
   @calls.push("send {id} {event.id}")
 
-  // The event really happened, nothing from it onward has arrived, and no essential one is skipped.
+  // The event really happened, nothing from it onward has arrived, and no essential one is skipped
+  // unless it was settled by hand. One that was never arrives.
+  expect not @by_hand.has((id, event.id))
   history = copy @shipments[id].events
   at = history.find(event) else panic("{event.id} never happened")
   var record = @records.get(id) else FakeRecord { status: "", events: [] }
   expect not history[at..].any(later => record.events.has(later.id))
   essential = @rules[request.peer].essential
   expect history[..at].all(
-    earlier => record.events.has(earlier.id) or not essential.has(earlier.kind)
+    earlier => record.events.has(earlier.id)
+      or not essential.has(earlier.kind)
+      or @by_hand.has((id, earlier.id))
   )
 
   if @jammed.has(id) { return FakeResponse { status: 500 } }

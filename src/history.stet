@@ -18,6 +18,16 @@ pub Event is Json
 pub data Shipment { id: Name, customer: Name, events: List<Event> }
 pub Shipment is Json
 
+// Returns where the events with these ids are in the history, in its order.
+pub fn Shipment.positions_of(self, ids: Set<Text>) -> List<Size> {
+  var positions = List<Size>()
+  for at, event in @events {
+    if ids.has(event.id) { positions.push(at) }
+  }
+
+  positions
+}
+
 pub type Mistake =
   | repeated_shipment(Text)
   | repeated_event(shipment: Text, event: Text)

@@ -1,4 +1,5 @@
-// catch-up [--dry-run] [--try-all] [--state FOLDER] [--missed FILE] CUSTOMERS HISTORIES
+// catch-up [--dry-run] [--try-all] [--state FOLDER] [--missed FILE] [--by-hand FILE]
+//   CUSTOMERS HISTORIES
 //
 // Repairs customers' shipment records after missed notifications.
 import cli
@@ -9,6 +10,7 @@ import settings
 import sockets
 import ./api
 import ./batch
+import ./by_hand
 import ./customers { Customer }
 import ./history { Shipment }
 import ./repair { Outcome }
@@ -46,13 +48,15 @@ data Options {
   try_all: Bool,        // try every shipment, and never take a system to be down
   state: cli.File?,     // the folder in which runs take turns, .catch-up by default
   missed: cli.File?,    // a new file, for the events that have to be settled by hand
+  by_hand: cli.File?,   // the events that have been settled by hand, and are never to be sent
 }
 
 Options is cli.Cli {
   customers as "CUSTOMERS",
   histories as "HISTORIES",
   state as "--state FOLDER",
-  missed as "--missed FILE"
+  missed as "--missed FILE",
+  by_hand as "--by-hand FILE"
 }
 
 // The run didn't begin, so nothing was sent.
@@ -95,24 +99,37 @@ fn check_kinds(customer: Customer, shipment: Shipment) {
   }
 }
 
+// Returns the events that this run is told were settled by hand.
+fn read_given(
+  options: Options,
+  by_name: Map<Text, Customer>,
+  shipments: [Shipment],
+) -> List<Shipment> {
+  file = options.by_hand else return []
+  by_hand.parse(io.read(file.path()), by_name, shipments) catch e {
+    fail CannotStart { reason: "can't use what's settled by hand: {e}" }
+  }
+}
+
 // Returns each shipment's outcome, and false if what's unseen couldn't be saved.
 fn repair_all(
   state: Path,
   by_name: Map<Text, Customer>,
   shipments: [Shipment],
+  given: [Shipment],
   tries_all: Bool,
 ) -> (List<Outcome>, Bool) {
   // Nothing is read or sent until this run has its turn, and a mark that covers every customer.
   claim never uses network except [batch.run]
-  claim before batch.run(_, _, _, _) {
-    any turn.begin(folder, marked) returned _ {
+  claim before batch.run(_, _, _, _, _) {
+    any turn.begin(folder, marked, _) returned _ {
       folder == state
         and every shipment in shipments { by_name[shipment.customer].settle_time <= marked }
     }
   }
 
   // The mark is only removed once the work is over, and if every repair is settled.
-  claim before batch.run(_, _, _, _) {
+  claim before batch.run(_, _, _, _, _) {
     turn.Turn.mark_settled never called and batch.run never called
   }
 
@@ -123,26 +140,27 @@ fn repair_all(
   claim before turn.Turn.mark_settled(_) { turn.Turn.remember never failed }
 
   // The work starts from what earlier runs left unseen, and what it leaves is saved in its place.
-  claim before batch.run(_, _, given, _) {
-    any turn.begin returned begun { identical(given, begun.1) }
+  claim before batch.run(_, _, _, earlier, _) {
+    any turn.begin returned begun { identical(earlier, begun.1) }
   }
 
   claim before turn.Turn.remember(_, saved) {
-    last batch.run(_, _, earlier, _) returned outcomes
+    last batch.run(_, _, _, earlier, _) returned outcomes
       and identical(saved, unseen_after(earlier, shipments, outcomes))
   }
 
   claim if succeeds and result.1 {
-    last batch.run(_, _, earlier, _) returned outcomes
+    last batch.run(_, _, _, earlier, _) returned outcomes
       and (unseen_after(earlier, shipments, outcomes) == earlier or turn.Turn.remember returned _)
   }
 
   settle_time = shipments.map(shipment => by_name[shipment.customer].settle_time).max() else 0s
-  (held, earlier) = turn.begin(state, settle_time) catch e {
+  (held, earlier, settled) = turn.begin(state, settle_time, given) catch e {
     fail CannotStart { reason: "can't start: {e}" }
   }
 
-  outcomes = batch.run(by_name, shipments, earlier, batch.Mode { is_dry_run: false, tries_all })
+  outcomes =
+    batch.run(by_name, shipments, settled, earlier, batch.Mode { is_dry_run: false, tries_all })
 
   unseen = unseen_after(earlier, shipments, outcomes)
   if unseen != earlier {
@@ -185,18 +203,21 @@ fn preview_all(
   state: Path,
   by_name: Map<Text, Customer>,
   shipments: [Shipment],
+  given: [Shipment],
   tries_all: Bool,
 ) -> List<Outcome> {
   claim api.deliver never called
-  claim before batch.run(_, _, given, _) {
-    any turn.begin_dry_run(folder) returned begun { folder == state and identical(given, begun.1) }
+  claim before batch.run(_, _, _, earlier, _) {
+    any turn.begin_dry_run(folder, _) returned begun {
+      folder == state and identical(earlier, begun.1)
+    }
   }
 
-  (_lock, earlier) = turn.begin_dry_run(state) catch e {
+  (_lock, earlier, settled) = turn.begin_dry_run(state, given) catch e {
     fail CannotStart { reason: "can't start: {e}" }
   }
 
-  batch.run(by_name, shipments, earlier, batch.Mode { is_dry_run: true, tries_all })
+  batch.run(by_name, shipments, settled, earlier, batch.Mode { is_dry_run: true, tries_all })
 }
 
 // An earlier list may be the desk's only note of what it has billed.
@@ -226,7 +247,7 @@ fn run(options: Options) -> u8 {
   }
 
   // The work is done once, on the input as it was read.
-  claim before batch.run(by_name, shipments, _, mode) {
+  claim before batch.run(by_name, shipments, _, _, mode) {
     batch.run never called
       and mode == batch.Mode { is_dry_run: options.dry_run, tries_all: options.try_all }
       and last customers.from_entries returned listed
@@ -236,7 +257,7 @@ fn run(options: Options) -> u8 {
   }
 
   // No event can be skipped just because the two files give its kind different capitals.
-  claim before batch.run(by_name, shipments, _, _) {
+  claim before batch.run(by_name, shipments, _, _, _) {
     every shipment in shipments {
       by_name.get(shipment.customer) is some(customer)
         and every event in shipment.events { customer.rules.is_unmistakable(event.kind) }
@@ -245,7 +266,7 @@ fn run(options: Options) -> u8 {
 
   // The report and the exit code are about that work.
   claim before io.write_stdout(printed) {
-    last batch.run(_, shipments, _, _) returned outcomes
+    last batch.run(_, shipments, _, _, _) returned outcomes
       and printed == report.text(shipments, outcomes).bytes
   }
 
@@ -263,15 +284,16 @@ fn run(options: Options) -> u8 {
   claim if fails { batch.run never called }
 
   (by_name, shipments) = read_input(options)
+  given = read_given(options, by_name, shipments)
   if options.missed is some(file) { check_is_free(file.path()) }
 
   // A signal stops the work, and the report still says how far it got.
   ((outcomes, is_saved), received) = sockets.until_signal([:int, :term, :hup], 5s, () => {
     state: Path = options.state?.path() else ".catch-up"
     (ended, is_remembered) = if options.dry_run {
-      (preview_all(state, by_name, shipments, options.try_all), true)
+      (preview_all(state, by_name, shipments, given, options.try_all), true)
     } else {
-      repair_all(state, by_name, shipments, options.try_all)
+      repair_all(state, by_name, shipments, given, options.try_all)
     }
 
     file = options.missed else return (ended, is_remembered)

@@ -1697,6 +1697,138 @@ test "a file that appears during the run isn't replaced by the list" {
   })
 }
 
+// ## Events that were settled by hand
+
+// Settles these events of one of acme's shipments, and returns the option that says so.
+fn settle(id: Str, events: Str) -> Text {
+  for event in events.words() { Peers.by_hand.add((id, event)) }
+  give(id, events)
+}
+
+// Only the ids are compared, so these events have the wrong kind, and no details.
+fn give(id: Str, events: Str) -> Text {
+  entries = events.words().map(event => "\{\"id\":\"{event}\",\"kind\":\"any\"\}")
+  write_file("hand.json", list_of(id, entries.join(",")))
+  "--by-hand hand.json"
+}
+
+test "a shipment is finished by handing back its missed list" {
+  add_charged()
+  with_input(() => {
+    expect catch_up("--missed list.json").exit_code == 1
+    _ = settle("S4", "c1 c2")
+    expect_round(
+      "--by-hand list.json",
+      "S4 (acme): agrees; sent c3, e4, e5; by hand: c1, c2",
+      exit_code: 0,
+    )
+  })
+}
+
+test "what comes before an event that was settled by hand is still sent" {
+  add_charged(has: "")
+  with_input(() => {
+    expect_round(
+      settle("S4", "c3"),
+      "S4 (acme): agrees; sent e1, c1, c2, e3, e4, e5; by hand: c3",
+      exit_code: 0,
+    )
+  })
+}
+
+test "if the true status was settled by hand, there's no acceptable path" {
+  add_example()
+  Peers.rules["acme"].essential.add("signature")
+  with_input(() => {
+    missed = list_of("S1", `{"id":"e3","kind":"charge"}`)
+    expect_round(
+      settle("S1", "e6"),
+      "S1 (acme): {no_route}; by hand: e6",
+      exit_code: 1,
+      missed: missed,
+    )
+    expect deliveries().is_empty()
+  })
+}
+
+test "an unfinished line names them too, once each, in the history's order" {
+  add_charged()
+  Peers.mishaps = [none, :lost_reply]
+  fail_reads(after: 1)
+  with_input(short_settle, () => {
+    options = settle("S4", "c2 c1 c2")
+    unread = "S4 (acme): unfinished: can't read the record: HTTP status 500"
+    expect_round(options, "{unread}; sent c3; by hand: c1, c2; may have arrived: e4", exit_code: 3)
+    expect_round("--dry-run {options}", "{unread}; by hand: c1, c2", exit_code: 3)
+  })
+}
+
+test "a shipment that isn't tried names them, and no other shipment does" {
+  for number in 0..=20 { Peers.add("S{number}", "acme", "made $") }
+  with_input(`"max_parallel": 1,`, () => {
+    set_peer("acme", :down)
+    lines = catch_up(settle("S20", "e1")).stdout.lines()
+    expect lines.filter(line => line.contains("by hand"))
+      == ["S20 (acme): unfinished: not tried, since the system seems to be down; by hand: e1"]
+  })
+}
+
+test "with nothing settled by hand, the report is as without the option" {
+  with_input(() => {
+    write_file("hand.json", each("[]", list_of("S9", "")))
+    expect catch_up("--dry-run --missed missed.json --by-hand hand.json")
+      == CommandResult { stdout: "0 shipments\n" }
+    expect compact("missed.json") == "[]"
+  })
+}
+
+test "only an essential event of that customer's shipment can be settled by hand" {
+  Peers.add("S1", "acme", "made moving $ out")
+  Peers.add("S2", "acme", "made $")
+  charge = `{"id":"e2","kind":"charge","details":{"cents":1250}}`
+  good = list_of("S1", charge)
+  (given, reason) = each(
+    (
+      good.trim_suffix("]") + "," + list_of("S9", charge).trim_prefix("["),
+      "the histories have no shipment S9 for acme",
+    ),
+    (good.replace("acme", "globex"), "the histories have no shipment S1 for globex"),
+    (good.replace("e2", "e9"), "shipment S1 has no essential event e9"),
+    (good.replace("e2", "e3"), "shipment S1 has no essential event e3"),
+    (good.replace("e2", "e1"), "shipment S1 has no essential event e1"),
+    (good.replace("details", "detials"), "detials"),
+  )
+  with_input(() => {
+    write_file("hand.json", given)
+    expect_no_start("--by-hand hand.json {each("", "--dry-run")}", reason)
+  })
+}
+
+// Checks that the run is refused for this reason, makes no call, and changes no file.
+fn expect_no_start(options: Str, reason: Str) {
+  files = [unseen_file, ".catch-up/unsettled", "new.json"]
+  contents = files.map(path => read_file(path))
+  calls = Peers.calls.size
+  run = catch_up("--missed new.json {options}")
+  expect run.exit_code == 2 and run.stdout == "" and run.stderr.contains(reason)
+  expect files.map(path => read_file(path)) == contents and Peers.calls.size == calls
+}
+
+test "a file of settled events that's missing isn't taken for an empty one" {
+  add_charged()
+  with_input(() => expect_no_start("--by-hand hand.json", "hand.json"))
+}
+
+test "a charge that was accepted and has yet to show can't be settled by hand" {
+  with_unseen_charge(() => {
+    if each(true, false) { remove_file(".catch-up/unsettled") }
+    expect_no_start(
+      "{give("S1", "e3")} {each("", "--dry-run")}",
+      "event e3 of shipment S1 can't be settled by hand",
+    )
+  })
+}
+
 // ## Mistakes in the input
 
 const no_rules = `"rules": {"first": [], "changes": {}, "essential": []}`

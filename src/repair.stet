@@ -34,6 +34,7 @@ pub data Outcome {
   uncertain: Size? = none,  // one more that may have, if no read has settled that
   unseen: Set<Text>,  // the ids of any run's accepted events that the record has yet to show
   missed: List<Size> = [],  // the essential events that are left for the desk to settle
+  by_hand: List<Size>,  // those that it has settled
 }
 
 // The ids of the events that a record had when it was last read, and at any read before that.
@@ -100,7 +101,11 @@ pub fn preview(
   }
 
   record = read_record(customer, shipment) catch trouble {
-    return Outcome { ending: :unfinished(trouble), unseen: remembered }
+    return Outcome {
+      ending: :unfinished(trouble),
+      unseen: remembered,
+      by_hand: shipment.positions_of(by_hand),
+    }
   }
 
   next = plan.choose(customer.rules, by_hand, shipment.events, record)
@@ -119,6 +124,7 @@ pub fn preview(
     ending,
     unseen: remembered,
     missed: missed_by(customer, shipment, by_hand, Listed { latest: record.events }, ending),
+    by_hand: shipment.positions_of(by_hand),
   }
 }
 
@@ -165,6 +171,7 @@ pub fn run(
     uncertain,
     unseen,
     missed: missed_by(customer, shipment, by_hand, listed, ending),
+    by_hand: shipment.positions_of(by_hand),
   }
 }
 

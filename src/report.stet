@@ -116,6 +116,10 @@ fn line(shipment: Shipment, outcome: Outcome) -> Text {
     summary.add("; sent {event_ids(shipment, outcome.delivered)}")
   }
 
+  if not outcome.by_hand.is_empty() {
+    summary.add("; by hand: {event_ids(shipment, outcome.by_hand)}")
+  }
+
   if outcome.uncertain is some(at) { summary.add("; may have arrived: {shipment.events[at].id}") }
   summary
 }

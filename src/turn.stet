@@ -8,6 +8,8 @@
 import io
 import json
 import tasks
+import ./by_hand { ByHand }
+import ./history { Shipment }
 import ./unseen { Unseen }
 
 pub type Refusal = taken | damaged_mark | damaged_unseen(json.Error) | interrupted
@@ -26,8 +28,9 @@ Refusal is Shown {
 // Dropping a Turn releases the lock, and leaves the mark.
 pub type Turn { folder: Path, lock: io.Lock }
 
-// Returns the turn, and what earlier runs have left unseen.
-pub fn begin(folder: Path, settle_time: Duration) -> (Turn, Unseen) {
+// `given` has the events that this run is told were settled by hand. Returns the turn, what earlier
+// runs have left unseen, and all that's settled by hand.
+pub fn begin(folder: Path, settle_time: Duration, given: [Shipment]) -> (Turn, Unseen, ByHand) {
   // The last run's mark is read under the lock, and isn't replaced until its wait is over.
   claim before wait_for_last_run(waited_in) {
     waited_in == folder
@@ -51,13 +54,16 @@ pub fn begin(folder: Path, settle_time: Duration) -> (Turn, Unseen) {
 
   lock = lock_folder(folder, is_shared: false)
   earlier = read_unseen(folder)
+  by_hand.check_none_unseen(given, earlier)
+  var settled = ByHand { customers: Map() }
+  settled.add_all(given)
   wait_for_last_run(folder)
   io.save(mark_in(folder), "{settle_time.seconds()}\n")
-  (Turn { folder, lock }, earlier)
+  (Turn { folder, lock }, earlier, settled)
 }
 
 // No repair can begin until the lock is dropped.
-pub fn begin_dry_run(folder: Path) -> (io.Lock, Unseen) {
+pub fn begin_dry_run(folder: Path, given: [Shipment]) -> (io.Lock, Unseen, ByHand) {
   claim before wait_for_last_run(waited_in) {
     waited_in == folder and any io.lock(path, _, _) returned _ { path == lock_in(folder) }
   }
@@ -72,8 +78,11 @@ pub fn begin_dry_run(folder: Path) -> (io.Lock, Unseen) {
 
   lock = lock_folder(folder, is_shared: true)
   earlier = read_unseen(folder)
+  by_hand.check_none_unseen(given, earlier)
+  var settled = ByHand { customers: Map() }
+  settled.add_all(given)
   wait_for_last_run(folder)
-  (lock, earlier)
+  (lock, earlier, settled)
 }
 
 fn lock_folder(folder: Path, is_shared: Bool) -> io.Lock {
