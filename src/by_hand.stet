@@ -1,21 +1,27 @@
 // The essential events that the desk has settled with customers directly, and that are never sent.
-import json
+import json { Json }
 import ./customers { Customer }
 import ./history { Shipment }
 import ./unseen { Unseen }
 
-// The events' ids, by customer and then by shipment.
+// The events' ids, by customer and then by shipment. People edit this as it's saved, to take one
+// back.
 pub data ByHand { customers: Map<Text, Map<Text, Set<Text>>> }
+
+pub ByHand is Json { is_saved = true }
 
 pub fn ByHand.of(self, shipment: Shipment) -> Set<Text> {
   by_shipment = @customers.get(shipment.customer) else return Set()
   by_shipment.get(shipment.id) else Set()
 }
 
-pub fn ByHand.add_all(edit self, given: [Shipment]) {
+pub fn ByHand.plus(self, given: [Shipment]) -> ByHand {
+  var settled = self
   for entry in given {
-    for event in entry.events { @add(entry, event.id) }
+    for event in entry.events { settled.add(entry, event.id) }
   }
+
+  settled
 }
 
 fn ByHand.add(edit self, shipment: Shipment, id: Str) {

@@ -1806,7 +1806,7 @@ test "only an essential event of that customer's shipment can be settled by hand
 
 // Checks that the run is refused for this reason, makes no call, and changes no file.
 fn expect_no_start(options: Str, reason: Str) {
-  files = [unseen_file, ".catch-up/unsettled", "new.json"]
+  files = [by_hand_file, unseen_file, ".catch-up/unsettled", "new.json"]
   contents = files.map(path => read_file(path))
   calls = Peers.calls.size
   run = catch_up("--missed new.json {options}")
@@ -1826,6 +1826,152 @@ test "a charge that was accepted and has yet to show can't be settled by hand" {
       "{give("S1", "e3")} {each("", "--dry-run")}",
       "event e3 of shipment S1 can't be settled by hand",
     )
+  })
+}
+
+// ## Keeping what was settled by hand
+
+const by_hand_file = ".catch-up/settled-by-hand.json"
+
+test "the desk settles a list bit by bit, and every later run goes by it" {
+  add_charged()
+  with_input(() => {
+    lacks_c2 = "S4 (acme): {lacks_c1.replace("c1", "c2")}; by hand: c1"
+    expect_round(settle("S4", "c1"), lacks_c2, exit_code: 1, missed: list_of("S4", c2))
+
+    // A dry run saves none of what it's given.
+    expect_round(
+      "--dry-run {give("S4", "c2")}",
+      "S4 (acme): behind: would send c3, e4, e5; by hand: c1, c2",
+      exit_code: 1,
+    )
+    expect_round("", lacks_c2, exit_code: 1, missed: list_of("S4", c2))
+
+    expect_round(
+      settle("S4", "c2"),
+      "S4 (acme): agrees; sent c3, e4, e5; by hand: c1, c2",
+      exit_code: 0,
+    )
+    expect_round(settle("S4", "c2"), "S4 (acme): agrees; by hand: c1, c2", exit_code: 0)
+
+    write_file("histories.json", "[]")
+    expect catch_up().exit_code == 0
+
+    // The customer loses the whole record.
+    write_input(Peers.rules, Peers.shipments)
+    Peers.records = Map()
+    Peers.arrivals = Map()
+    expect_round("", "S4 (acme): agrees; sent e1, e3, c3, e4, e5; by hand: c1, c2", exit_code: 0)
+  })
+}
+
+// Runs a story that begins once S4's first two charges have been settled by hand, and S4 finished.
+fn with_settled_charges(story: fn()) {
+  add_charged()
+  with_input(() => {
+    expect catch_up(settle("S4", "c1 c2")).exit_code == 0
+    story()
+  })
+}
+
+test "what's kept is only for that customer's shipment, and that state folder" {
+  with_settled_charges(() => {
+    (id, customer, options) =
+      each(("S5", "acme", ""), ("S4", "globex", ""), ("S4", "acme", "--state desk"))
+    Peers.rules["globex"] = copy Peers.rules["acme"]
+    shipment = Shipment { ..Peers.shipments["S4"], id, customer }
+    Peers.shipments = Map.of_pairs([("{id}", shipment)])
+    Peers.records[id] = copy Peers.records["S4"]
+    write_input(Peers.rules, Peers.shipments)
+    expect catch_up(options).stdout.lines()[0] == "{id} ({customer}): {lacks_c1}"
+  })
+}
+
+test "an event stays settled while the history lacks it, or its kind isn't essential" {
+  with_settled_charges(() => {
+    var shipments = copy Peers.shipments
+    _ = shipments["S4"].events.remove(1)
+    write_input(Peers.rules, shipments)
+    expect_round(settle("S4", "c2"), "S4 (acme): agrees; by hand: c2", exit_code: 0)
+
+    Peers.rules["acme"].essential = Set()
+    write_input(Peers.rules, Peers.shipments)
+    expect_round("", "S4 (acme): agrees; by hand: c1, c2", exit_code: 0)
+  })
+}
+
+test "an event is taken back by removing its id, as README.md says" {
+  with_settled_charges(() => {
+    expect compact(by_hand_file) == `{"customers":{"acme":{"S4":["c1","c2"]}}}`
+    write_file(by_hand_file, `{"customers":{"acme":{"S4":["c2"]}}}`)
+    expect_round("", "S4 (acme): {lacks_c1}; by hand: c2", exit_code: 1, missed: list_of("S4", c1))
+  })
+}
+
+test "if what's kept is damaged, no run starts" {
+  add_charged()
+  damaged = each(
+    "",
+    "[]",
+    "\{\}",
+    `{"customers": {"acme": {"S4": ["c1"]`,
+    `{"customers": {"acme": {"S4": ["c1"], "S4": []}}}`,
+    `{"customers": {}, "acme": {"S4": ["c1"]}}`,
+  )
+  with_input(() => {
+    write_file(by_hand_file, damaged)
+    for options in ["", "--dry-run", give("S4", "c2")] {
+      expect_no_start(options, "settled-by-hand.json")
+    }
+  })
+}
+
+test "if what's given can't be saved, the run doesn't start" {
+  with_settled_charges(() => {
+    options = give("S4", "c3")
+    set_disk_fault(:full)
+    expect_no_start(options, "settled-by-hand.json")
+  })
+}
+
+test "what's given is kept by a run that's killed while it waits, or at its first call" {
+  add_charged(has: "")
+  with_input(() => {
+    if each(true, false) { write_file(".catch-up/unsettled", "30\n") }
+    set_peer("acme", :stall, optional: true)
+    first = start_command("{repair_command} {settle("S4", "c1")}")
+    wait(1s)
+    first.signal(:kill)
+    expect first.wait_for_exit(1s) is not none
+
+    set_peer("acme", :ok)
+    expect_round("", "S4 (acme): agrees; sent e1, c2, e3, c3, e4, e5; by hand: c1", exit_code: 0)
+  })
+}
+
+test "whatever fails, a run that makes a call has kept what it was given, and nothing kept is lost" {
+  with_settled_charges(() => {
+    Peers.records = Map()
+    Peers.arrivals = Map()
+    Peers.calls = []
+    options = settle("S4", "c3")
+    _ = simulate(() => catch_up(options))
+    has_called = not Peers.calls.is_empty()
+    line = catch_up("--dry-run").stdout.lines()[0]
+    expect line.ends_with("; by hand: c1, c2, c3")
+      or (not has_called and line.ends_with("; by hand: c1, c2"))
+  })
+}
+
+test "of two runs at once, each that starts has its events kept" {
+  add_charged()
+  with_input(() => {
+    charges = [c1, c2]
+    for at, charge in charges { write_file("{at}.json", list_of("S4", charge)) }
+    Peers.by_hand = Set.of([("S4", "c1"), ("S4", "c2")])
+    runs = simulate(only: [], () => tasks.map_index(2, at => catch_up("--by-hand {at}.json")))
+    kept = read_file(by_hand_file) else panic("one of them has its turn")
+    for at, run in runs { expect kept.contains("c{at + 1}") == (run.exit_code != 2) }
   })
 }
 

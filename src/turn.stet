@@ -4,7 +4,8 @@
 // which says how long its deliveries may take to settle. It removes the mark once it has confirmed
 // them all. So a run that finds a mark, as after a crash, waits that long before it reads a record.
 // A record may be slower still, so the folder also keeps the accepted events that have yet to show.
-// Dry runs send nothing, so they may share a turn, and they leave both files as they are.
+// And it keeps the events that were settled by hand, which no run may send.
+// Dry runs send nothing, so they may share a turn, and they leave all three files as they are.
 import io
 import json
 import tasks
@@ -12,7 +13,12 @@ import ./by_hand { ByHand }
 import ./history { Shipment }
 import ./unseen { Unseen }
 
-pub type Refusal = taken | damaged_mark | damaged_unseen(json.Error) | interrupted
+pub type Refusal =
+  | taken
+  | damaged_mark
+  | damaged_unseen(json.Error)
+  | damaged_by_hand(json.Error)
+  | interrupted
 
 Refusal is Shown {
   fn text(self) -> LogLine {
@@ -20,6 +26,7 @@ Refusal is Shown {
       :taken => "another run is using the state folder"
       :damaged_mark => "the file `unsettled` in the state folder isn't a number of seconds"
       :damaged_unseen(e) => "the file `unseen.json` in the state folder is damaged: {e}"
+      :damaged_by_hand(e) => "the file `settled-by-hand.json` in the state folder is damaged: {e}"
       :interrupted => "the wait for an earlier run's deliveries was interrupted"
     }
   }
@@ -37,7 +44,12 @@ pub fn begin(folder: Path, settle_time: Duration, given: [Shipment]) -> (Turn, U
       and any io.lock(path, _, is_shared) returned _ { path == lock_in(folder) and not is_shared }
   }
 
-  claim before io.save(_, _, _) { wait_for_last_run returned _ and io.save never called }
+  claim before io.save(path, _, _) {
+    path == by_hand_in(folder)
+      or (wait_for_last_run returned _
+        and every io.save(saved, _, _) returned _ { saved == by_hand_in(folder) })
+  }
+
   claim never uses files except [files.read, io.make_folders, io.lock, io.save]
 
   // A turn only begins once a mark is on the disk that the next run will read as this settle time.
@@ -55,8 +67,14 @@ pub fn begin(folder: Path, settle_time: Duration, given: [Shipment]) -> (Turn, U
   lock = lock_folder(folder, is_shared: false)
   earlier = read_unseen(folder)
   by_hand.check_none_unseen(given, earlier)
-  var settled = ByHand { customers: Map() }
-  settled.add_all(given)
+
+  // The desk has settled these whether or not this run gets past its wait.
+  kept = read_by_hand(folder)
+  settled = kept.plus(given)
+  if settled != kept {
+    io.save(by_hand_in(folder), json.pretty(json.encode(settled)) + "\n")
+  }
+
   wait_for_last_run(folder)
   io.save(mark_in(folder), "{settle_time.seconds()}\n")
   (Turn { folder, lock }, earlier, settled)
@@ -79,8 +97,7 @@ pub fn begin_dry_run(folder: Path, given: [Shipment]) -> (io.Lock, Unseen, ByHan
   lock = lock_folder(folder, is_shared: true)
   earlier = read_unseen(folder)
   by_hand.check_none_unseen(given, earlier)
-  var settled = ByHand { customers: Map() }
-  settled.add_all(given)
+  settled = read_by_hand(folder).plus(given)
   wait_for_last_run(folder)
   (lock, earlier, settled)
 }
@@ -139,11 +156,27 @@ fn read_unseen(folder: Path) -> Unseen {
   json.decode_saved<Unseen>(saved) catch e { fail Refusal.damaged_unseen(e) }
 }
 
+fn read_by_hand(folder: Path) -> ByHand {
+  // Only a file that isn't there is taken to mean that nothing was settled.
+  claim before io.read(path, _) { path == by_hand_in(folder) }
+  claim if succeeds {
+    io.read failed io.Error { reason: :missing, .. }
+      or (last json.decode_saved<ByHand> returned saved and identical(saved, result))
+  }
+
+  saved = io.read(by_hand_in(folder)) catch io.Error { reason: :missing, .. } {
+    return ByHand { customers: Map() }
+  }
+
+  json.decode_saved<ByHand>(saved) catch e { fail Refusal.damaged_by_hand(e) }
+}
+
 spec fn seconds_in(mark: [u8]) -> Int? { parsed_int(mark.trim()) }
 
 fn lock_in(folder: Path) -> Path { "{folder}/" }
 fn mark_in(folder: Path) -> Path { "{folder}/unsettled" }
 fn unseen_in(folder: Path) -> Path { "{folder}/unseen.json" }
+fn by_hand_in(folder: Path) -> Path { "{folder}/settled-by-hand.json" }
 
 fn read_mark(mark: Path) -> Duration? {
   text = io.read_text(mark) catch io.Error { reason: :missing, .. } { return none }
