@@ -1975,6 +1975,60 @@ test "of two runs at once, each that starts has its events kept" {
   })
 }
 
+// ## Events that a customer has twice
+
+test "a settled charge that the record lists is doubled, though the record agrees" {
+  with_settled_charges(() => {
+    Peers.records["S4"].events.push("c2")
+    stdout = "S4 (acme): agrees; by hand: c1, c2; doubled: c2\n1 shipment; agrees: 1; doubled: 1\n"
+    expect catch_up("--missed missed.json {each("", "--dry-run")}")
+      == CommandResult { exit_code: 1, stdout }
+    expect compact("missed.json") == "[]"
+  })
+}
+
+test "the repair goes on, and the totals count the shipments that are doubled" {
+  add_charged(has: "e1 c2 e2 c1")
+  add_example()
+  Peers.archived.add("S1")
+  with_input(() => {
+    stdout = """
+      S4 (acme): agrees; sent c3, e4, e5; by hand: c1, c2; doubled: c1, c2
+      S1 (acme): unfinished: can't read the record: HTTP status 410
+      2 shipments; agrees: 1; unfinished: 1; doubled: 1
+
+      """
+    expect catch_up(settle("S4", "c2 c1")) == CommandResult { exit_code: 3, stdout }
+  })
+}
+
+test "a record that then can't be read is doubled as it was last read" {
+  add_charged(has: "e1 e2 c2")
+  Peers.mishaps = [none, :lost_reply]
+  fail_reads(after: 1)
+  with_input(short_settle, () => {
+    unread = "S4 (acme): unfinished: can't read the record: HTTP status 500"
+    expect_round(
+      settle("S4", "c1 c2"),
+      "{unread}; sent c3; by hand: c1, c2; doubled: c2; may have arrived: e4",
+      exit_code: 3,
+    )
+  })
+}
+
+test "a settled charge that arrives live during the repair is doubled" {
+  add_charged(has: "e1 e2")
+  Peers.mishaps = [:overtaken_by(3)]
+  Peers.lags["c3"] = each(Lag {}, moment)
+  with_input(() => {
+    expect_round(
+      settle("S4", "c1 c2"),
+      "S4 (acme): agrees; sent c3, e4, e5; by hand: c1, c2; doubled: c2",
+      exit_code: 1,
+    )
+  })
+}
+
 // ## Mistakes in the input
 
 const no_rules = `"rules": {"first": [], "changes": {}, "essential": []}`

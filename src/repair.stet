@@ -35,6 +35,7 @@ pub data Outcome {
   unseen: Set<Text>,  // the ids of any run's accepted events that the record has yet to show
   missed: List<Size> = [],  // the essential events that are left for the desk to settle
   by_hand: List<Size>,  // those that it has settled
+  doubled: List<Size> = [],  // those of them that the record had too, when it was last read
 }
 
 // The ids of the events that a record had when it was last read, and at any read before that.
@@ -125,6 +126,7 @@ pub fn preview(
     unseen: remembered,
     missed: missed_by(customer, shipment, by_hand, Listed { latest: record.events }, ending),
     by_hand: shipment.positions_of(by_hand),
+    doubled: shipment.positions_of(by_hand.intersection(record.events)),
   }
 }
 
@@ -172,6 +174,7 @@ pub fn run(
     unseen,
     missed: missed_by(customer, shipment, by_hand, listed, ending),
     by_hand: shipment.positions_of(by_hand),
+    doubled: shipment.positions_of(by_hand.intersection(listed.latest)),
   }
 }
 

@@ -4,7 +4,7 @@ import ./history { Shipment }
 import ./plan { Obstacle }
 import ./repair { Ending, Outcome, Trouble }
 
-// A run exits with the highest code of any of its shipments.
+// A run exits with the highest code of any of its shipments, and at least 1 if any is doubled.
 table Group  | label: Str           | exit_code: u8 {
   agrees     | "agrees"             | 0
   behind     | "behind"             | 1
@@ -33,13 +33,16 @@ pub fn exit_code(outcomes: [Outcome]) -> u8 {
   claim result
     == if any outcome in outcomes { outcome.ending is :unfinished(_) } {
       3
-    } else if every outcome in outcomes { outcome.ending is :agrees(_) } {
+    } else if every outcome in outcomes {
+      outcome.ending is :agrees(_) and outcome.doubled.is_empty()
+    } {
       0
     } else {
       1
     }
 
-  outcomes.map(outcome => group_of(outcome.ending).exit_code).max() else 0
+  code = outcomes.map(outcome => group_of(outcome.ending).exit_code).max() else 0
+  if outcomes.any(outcome => not outcome.doubled.is_empty()) { max(code, 1) } else { code }
 }
 
 // Returns a line for each shipment, and then the totals. The two lists are in the same order.
@@ -120,6 +123,10 @@ fn line(shipment: Shipment, outcome: Outcome) -> Text {
     summary.add("; by hand: {event_ids(shipment, outcome.by_hand)}")
   }
 
+  if not outcome.doubled.is_empty() {
+    summary.add("; doubled: {event_ids(shipment, outcome.doubled)}")
+  }
+
   if outcome.uncertain is some(at) { summary.add("; may have arrived: {shipment.events[at].id}") }
   summary
 }
@@ -156,5 +163,7 @@ fn totals(outcomes: [Outcome]) -> Text {
     if count > 0 { totals.add("; {group.label}: {count.with_commas()}") }
   }
 
+  doubled = outcomes.count(outcome => not outcome.doubled.is_empty())
+  if doubled > 0 { totals.add("; doubled: {doubled.with_commas()}") }
   totals
 }
