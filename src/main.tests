@@ -7,6 +7,7 @@ import server/scenarios {
 }
 import ./fake_customers { FakeRecord, Lag, Mishap, Rebuff, Systems, for_good, write_input }
 import ./history { Event, Shipment }
+import ./rules { Rules }
 import ./samples { rules_of }
 
 with scenarios
@@ -584,11 +585,7 @@ table Step | word: Str {
   charge   | "$"
 }
 
-test "a slow record ends up with the same events and report as a prompt one" (
-  steps: [Step; 5],
-  forbidden: [(Step, Step); 2],
-  is_listing_slow: Bool,
-) {
+fn rules_without(forbidden: [(Step, Step)]) -> Rules {
   var changes = ">moving"
   for before in Step.all {
     for next in Step.all {
@@ -596,7 +593,15 @@ test "a slow record ends up with the same events and report as a prompt one" (
     }
   }
 
-  Peers.rules["acme"] = rules_of(changes, essential: "charge held")
+  rules_of(changes, essential: "charge held")
+}
+
+test "a slow record ends up with the same events and report as a prompt one" (
+  steps: [Step; 5],
+  forbidden: [(Step, Step); 2],
+  is_listing_slow: Bool,
+) {
+  Peers.rules["acme"] = rules_without(forbidden)
   Peers.add("S1", "acme", "moving " + steps.map(step => step.word).join(" "))
   slow = Lag { listing: if is_listing_slow { settle_time } else { 0s }, status: settle_time }
   with_input(short_settle, () => {
@@ -1492,13 +1497,13 @@ test "if what's unseen can't be saved, the run says so, and the next one waits" 
 type LeftOut = Int where 0 <= it <= 6
 type Errand = repair | dry_run | ctrl_c(after: Seconds) | system_down | other_shipment
 
-fn carry_out(errand: Errand) -> Text {
+fn carry_out(errand: Errand, options: Str = "") -> Text {
   set_peer("acme", if errand is :system_down { :down } else { :ok }, optional: true)
   if errand is :other_shipment {
     write_file("histories.json", `[{"id": "S2", "customer": "acme", "events": []}]`)
   }
 
-  run = start_command(if errand is :dry_run { dry_command } else { repair_command })
+  run = start_command("{if errand is :dry_run { dry_command } else { repair_command }} {options}")
   if errand is :ctrl_c(after) and run.wait_for_exit(1s * after + 1500ms) is none {
     run.signal(:int)
   }
@@ -1518,7 +1523,12 @@ test "whatever runs follow, an accepted event isn't sent again or called missed"
   with_input(() => {
     for (errand, left_out) in errands {
       write_histories(6 - left_out)
-      expect not carry_out(errand).contains("lacks essential event")
+      remove_file("missed.json")
+      report = carry_out(errand, "--missed missed.json")
+      expect not report.contains("lacks essential event")
+
+      arrived = Peers.records.get("S1")?.events else []
+      expect report.is_empty() or not missed_ids().any(id => arrived.has(id))
     }
 
     // Once the record has caught up, what's remembered doesn't stand in the way.
@@ -2026,6 +2036,104 @@ test "a settled charge that arrives live during the repair is doubled" {
       "S4 (acme): agrees; sent c3, e4, e5; by hand: c1, c2; doubled: c2",
       exit_code: 1,
     )
+  })
+}
+
+// ## Rounds of listing and settling
+
+// Returns the ids in the missed list, which has one shipment at most.
+fn missed_ids() -> List<Text> {
+  listed = history.parse(read_file("missed.json") else panic("every report has its list"))
+  listed.flat_map(shipment => shipment.events.map(event => "{event.id}"))
+}
+
+// What the list should have for S1, in the ticket's words.
+fn plain_missed(line: Str) -> List<Text> {
+  has = Peers.records.get("S1")?.events else []
+  events = copy Peers.shipments["S1"].events
+  var ids = List<Text>()
+  for at, event in events {
+    is_overtaken = events[at + 1..].any(later => has.has(later.id))
+    if (event.kind == "charge" or event.kind == "held")
+        and not has.has(event.id)
+        and not Peers.by_hand.has(("S1", event.id))
+        and (line.contains(no_route) or (line.contains("lacks essential event") and is_overtaken)) {
+      ids.push(event.id)
+    }
+  }
+
+  ids
+}
+
+// `hands_back` chooses among the events of the last list.
+data Round { hands_back: [Bool; 6], is_record_lost: Bool, is_dry_run: Bool }
+
+// The fake checks at each call that nothing settled arrives, and that nothing else is skipped.
+test "whatever part of each list is handed back, the next has just what's still missed" (
+  steps: [(Step, Bool); 6],
+  forbidden: [(Step, Step); 2],
+  rounds: [Round; 4],
+) {
+  Peers.rules["acme"] = rules_without(forbidden)
+  var has: List<Size> = [0]
+  for at, (_, has_arrived) in steps {
+    if has_arrived { has.push(at + 1) }
+  }
+
+  Peers.add("S1", "acme", "moving " + steps.map(((step, _)) => step.word).join(" "), has)
+  with_input(() => {
+    var missed = List<Text>()
+    for round in rounds {
+      if round.is_record_lost {
+        Peers.records = Map()
+        Peers.arrivals = Map()
+      }
+
+      var given = ""
+      for at, id in missed {
+        if round.hands_back[at] { given.add("{id} ") }
+      }
+
+      kept = copy Peers.by_hand
+      options = settle("S1", given) + if round.is_dry_run { " --dry-run" } else { "" }
+      remove_file("missed.json")
+      line = catch_up("--missed missed.json {options}").stdout.lines()[0]
+      missed = missed_ids()
+      expect missed == plain_missed(line) and not line.contains("unfinished")
+
+      settled = Peers.shipments["S1"].events
+        .map(event => "{event.id}")
+        .filter(id => Peers.by_hand.has(("S1", id)))
+      expect (line.cut_text("; by hand: ").1 else "") == settled.join(", ")
+      if round.is_dry_run { Peers.by_hand = kept }
+    }
+  })
+}
+
+test "if every list is handed back, each charge ends up in the record or settled, and not both" (
+  delays: [Seconds; 3],
+  hitches: Hitches,
+  has: [Bool; 3],
+  errands: [Errand; 3],
+) {
+  add_charged(
+    has: "e1 e2 {if has[0] { "c1" } else { "" }} {if has[1] { "c2" } else { "" }} {if has[2] { "e3" } else { "" }}"
+  )
+  Peers.add("S2", "acme", "")
+  for at, seconds in delays { Peers.lags["c{at + 1}"] = Lag { listing: 1s * seconds } }
+  Peers.mishaps = hitches.map(hitch => mishap_of(hitch))
+  with_input(short_settle, () => {
+    var options = ""
+    for errand in errands[..] + [Errand.repair, Errand.repair] {
+      write_histories(8)
+      remove_file("missed.json")
+      if carry_out(errand, "--missed missed.json {options}").is_empty() { continue }
+      options = settle("S4", missed_ids().join(" "))
+    }
+
+    for id in ["c1", "c2", "c3"] {
+      expect Peers.records["S4"].events.has(id) != Peers.by_hand.has(("S4", id))
+    }
   })
 }
 
