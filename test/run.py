@@ -86,3 +86,35 @@ waited = "catch-up: waiting 0s for the last run's deliveries to settle\n"
 not_shown = "unfinished: the system accepted e3, but its record doesn't show it"
 report = catch_up(stuck, 3, stderr=waited)
 assert report[:-1] == [f"{s['id']} (acme): {not_shown}" for s in stuck], report
+
+# The whole round, for 2,000 shipments whose charge was overtaken and one that missed 100,000 charges.
+server.listing_delays = {}
+charges = [{"id": f"c{n}", "kind": "charge", "details": {"cents": n}} for n in range(100_000)]
+blocked = [{"id": f"M{n}", "customer": "acme", "events": trip} for n in range(2_000)]
+blocked.append({"id": "ML", "customer": "acme", "events": trip[:3] + charges + trip[3:]})
+for shipment in blocked:
+    server.records["acme", shipment["id"]] = {"status": "in_transit", "events": ["e1", "e2", "e4"]}
+
+
+def desk_round(exit_code, missed, *options):
+    """Returns the lines of the report, and the missed list."""
+    report = catch_up(blocked, exit_code, "--state", "desk", "--missed", missed, *options, max_parallel=16)
+    return report, json.loads(pathlib.Path(missed).read_text())
+
+
+_, missed = desk_round(1, "first.json")
+assert missed == [{**s, "events": [e for e in s["events"] if e["kind"] == "charge"]} for s in blocked]
+
+report, missed = desk_round(0, "second.json", "--by-hand", "first.json")
+assert report[0] == "M0 (acme): agrees; sent e5, e6; by hand: e3" and missed == [], report[0]
+assert report[-2].endswith("; by hand: e3, " + ", ".join(charge["id"] for charge in charges))
+
+# A later run goes by what was kept, though one record is lost and another has got its charge.
+del server.records["acme", "M0"]
+server.records["acme", "M1"]["events"].append("e3")
+report, missed = desk_round(1, "third.json")
+assert report[:2] + report[-1:] == [
+    "M0 (acme): agrees; sent e1, e4, e5, e6; by hand: e3",
+    "M1 (acme): agrees; by hand: e3; doubled: e3",
+    "2,001 shipments; agrees: 2,001; doubled: 1",
+] and missed == [], report[:2]
