@@ -159,11 +159,15 @@ fn run_one(
 
   claim if mode.tries_all { result.ending is not :unfinished(:not_tried) }
 
+  claim repair.names_by_hand(shipment, by_hand, result.by_hand)
+
   // Only a repair can forget an event.
   claim repair.run called or result.unseen == remembered
 
   claim if Health.is_down returned true {
-    result.ending is :unfinished(:not_tried) and api.deliver never called
+    result.ending is :unfinished(:not_tried)
+      and result.missed.is_empty()
+      and api.deliver never called
   } else if mode.is_dry_run {
     repair.preview returned result and result.delivered.is_empty()
   } else {

@@ -20,6 +20,9 @@ pub Shipment is Json
 
 // Returns where the events with these ids are in the history, in its order.
 pub fn Shipment.positions_of(self, ids: Set<Text>) -> List<Size> {
+  claim every at in result { at < @events.size }
+  claim every at, event in @events { result.has(at) == ids.has(event.id) }
+
   var positions = List<Size>()
   for at, event in @events {
     if ids.has(event.id) { positions.push(at) }

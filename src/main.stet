@@ -121,6 +121,9 @@ fn repair_all(
 ) -> (List<Outcome>, Bool) {
   // Nothing is read or sent until this run has its turn, and a mark that covers every customer.
   claim never uses network except [batch.run]
+  claim before api.deliver(_, _, _) { turn.begin returned _ }
+  claim before api.read_record(_, _) { io.lock returned _ }
+  claim before api.glance(_, _) { io.lock returned _ }
   claim before batch.run(_, _, _, _, _) {
     any turn.begin(folder, marked, _) returned _ {
       folder == state
@@ -142,6 +145,13 @@ fn repair_all(
   // The work starts from what earlier runs left unseen, and what it leaves is saved in its place.
   claim before batch.run(_, _, _, earlier, _) {
     any turn.begin returned begun { identical(earlier, begun.1) }
+  }
+
+  // It goes by all that's kept as settled by hand, once what it was given has joined that.
+  claim before batch.run(_, _, settled, _, _) {
+    any turn.begin(_, _, its_given) returned begun {
+      identical(its_given, given) and identical(settled, begun.2)
+    }
   }
 
   claim before turn.Turn.remember(_, saved) {
@@ -207,9 +217,14 @@ fn preview_all(
   tries_all: Bool,
 ) -> List<Outcome> {
   claim api.deliver never called
-  claim before batch.run(_, _, _, earlier, _) {
-    any turn.begin_dry_run(folder, _) returned begun {
-      folder == state and identical(earlier, begun.1)
+  claim before api.read_record(_, _) { io.lock returned _ }
+  claim before api.glance(_, _) { io.lock returned _ }
+  claim before batch.run(_, _, settled, earlier, _) {
+    any turn.begin_dry_run(folder, its_given) returned begun {
+      folder == state
+        and identical(its_given, given)
+        and identical(earlier, begun.1)
+        and identical(settled, begun.2)
     }
   }
 
@@ -231,6 +246,9 @@ fn check_is_free(path: Path) {
 
 // Writes the list even after Ctrl-C. Returns false if it couldn't.
 fn save_missed(path: Path, missed: List<Shipment>) -> Bool {
+  claim never uses files except [io.save_new]
+  claim before io.save_new(saved, _, _) { saved == path }
+
   as_cleanup(() => io.save_new(path, json.pretty(json.encode(missed)) + "\n")) catch e {
     Log.line("catch-up: can't write the missed events: {e}")
     return false
@@ -264,7 +282,17 @@ fn run(options: Options) -> u8 {
     }
   }
 
-  // The report and the exit code are about that work.
+  // Its turn begins with the events that --by-hand gives, once they've been checked.
+  claim before turn.begin(_, _, given) { is_what_was_given(options, given) }
+  claim before turn.begin_dry_run(_, given) { is_what_was_given(options, given) }
+
+  // The missed list, the report and the exit code are about that work.
+  claim before save_missed(_, missed) {
+    last batch.run(_, shipments, _, _, _) returned outcomes
+      and identical(missed, report.missed_list(shipments, outcomes))
+  }
+
+  claim if succeeds { (options.missed is not none) == (io.save_new called) }
   claim before io.write_stdout(printed) {
     last batch.run(_, shipments, _, _, _) returned outcomes
       and printed == report.text(shipments, outcomes).bytes
@@ -308,6 +336,14 @@ fn run(options: Options) -> u8 {
   if not is_saved { return 3 }
   if received is some(signal) { Signals.exit_with_signal(signal) }
   report.exit_code(outcomes)
+}
+
+spec fn is_what_was_given(options: Options, given: [Shipment]) -> Bool {
+  if options.by_hand is none {
+    given.size == 0
+  } else {
+    last by_hand.parse returned parsed and identical(given, parsed)
+  }
 }
 
 fn main() -> u8 {

@@ -141,6 +141,24 @@ pub fn choose(rules: Rules, by_hand: Set<Text>, events: [Event], record: Record)
   if positions.is_empty() { :agrees } else { :send(positions) }
 }
 
+// Whether the event at this position is the desk's to settle, in the words of README.md.
+pub spec fn is_missed(
+  rules: Rules,
+  by_hand: Set<Text>,
+  events: [Event],
+  record: Record,
+  obstacle: Obstacle,
+  at: Int,
+) -> Bool {
+  0 <= at < events.size
+    and rules.essential.has(events[at].kind)
+    and not record.events.has(events[at].id)
+    and not by_hand.has(events[at].id)
+    and (obstacle is :no_route
+      or (obstacle is :missed_essential(_)
+        and any later in at + 1..events.size { record.events.has(events[later].id) }))
+}
+
 // Returns the positions of the essential events that this obstacle keeps from the record.
 pub fn missed(
   rules: Rules,
@@ -149,6 +167,11 @@ pub fn missed(
   record: Record,
   obstacle: Obstacle,
 ) -> List<Size> {
+  claim every at in result { is_missed(rules, by_hand, events, record, obstacle, at) }
+  claim every at in 0..events.size {
+    if is_missed(rules, by_hand, events, record, obstacle, at) { result.has(at) }
+  }
+
   end = match obstacle {
     :unknown_event(_) => 0  // The history may be out of date.
     :missed_essential(_) => progress(events, record)

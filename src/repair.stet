@@ -41,6 +41,12 @@ pub data Outcome {
 // The ids of the events that a record had when it was last read, and at any read before that.
 type Listed { latest: Set<Text> = Set(), earlier: Set<Text> = Set() }
 
+spec fn Listed.has(self, id: Str) -> Bool { @latest.has(id) or @earlier.has(id) }
+
+spec fn Listed.has_all(self, ids: Set<Text>) -> Bool {
+  every id in ids { @has(id) }
+}
+
 fn Listed.note(edit self, record: Record) {
   @earlier.add_all(@latest)
   @latest = record.events
@@ -101,6 +107,13 @@ pub fn preview(
     every at in positions { not by_hand.has(shipment.events[at].id) }
   }
 
+  claim lists_what_is_missed(customer, shipment, by_hand, result)
+  claim lists_nothing_paid(shipment, by_hand, remembered, result.missed)
+  claim names_by_hand(shipment, by_hand, result.by_hand)
+  claim api.read_record failed _
+    or last api.read_record returned record
+      and names_doubled(shipment, by_hand, record, result.doubled)
+
   record = read_record(customer, shipment) catch trouble {
     return Outcome {
       ending: :unfinished(trouble),
@@ -156,6 +169,23 @@ pub fn run(
   claim every id in remembered { result.unseen.has(id) or was_listed(id) }
   claim every at in result.delivered {
     result.unseen.has(shipment.events[at].id) or was_listed(shipment.events[at].id)
+  }
+
+  claim lists_what_is_missed(customer, shipment, by_hand, result)
+  claim lists_nothing_paid(shipment, by_hand, remembered, result.missed)
+  claim every send(_, _, at) returned delivery {
+    delivery is not :accepted or not result.missed.has(at)
+  }
+
+  claim names_by_hand(shipment, by_hand, result.by_hand)
+  claim if result.ending is :agrees(_) | :no_path(_) {
+    if has_ended_early() {
+      last wait_for_record returned some(record)
+        and names_doubled(shipment, by_hand, record, result.doubled)
+    } else {
+      last api.read_record returned record
+        and names_doubled(shipment, by_hand, record, result.doubled)
+    }
   }
 
   var delivered = List<Size>(), uncertain: Size? = none, listed = Listed {}
@@ -230,7 +260,20 @@ fn catch_up(
   }
 
   claim if result is :no_path(:missed_essential(id)) { not remembered.has(id) }
-  claim every id in listed.latest { was_listed(id) }
+  claim if result is :no_path(_) {
+    last api.read_record returned record
+      and plan.accounts_for(customer.rules, shipment.events, record, remembered)
+  }
+
+  // `listed` has all that the reads listed, and its latest is the record that a verdict is about.
+  claim is_what_was_read(listed)
+  claim if result is :agrees(_) | :no_path(_) {
+    if has_ended_early() {
+      last wait_for_record returned some(record) and identical(listed.latest, record.events)
+    } else {
+      last api.read_record returned record and identical(listed.latest, record.events)
+    }
+  }
 
   // Only the plan for the record as it was last read is sent, and each event in its turn.
   claim before send(_, _, at) {
@@ -371,7 +414,10 @@ fn catch_up(
 
   claim result is not :unfinished(:not_tried)
 
-  proved require delivered.is_empty() and uncertain is none and listed.latest.is_empty()
+  proved require delivered.is_empty()
+    and uncertain is none
+    and listed.latest.is_empty()
+    and listed.earlier.is_empty()
 
   var reached: Size = 0  // The system is known to have the event just before this position.
   var setback: Setback? = none
@@ -405,7 +451,7 @@ fn catch_up(
     invariant if uncertain is some(at) { send(at: at) returned :failed(:uncertain(_)) }
 
     invariant names_uncertain(shipment.events, delivered, uncertain)
-    invariant every id in listed.latest { was_listed(id) }
+    invariant is_what_was_read(listed)
     invariant not has_ended_early()
 
     (record, next) = assess(
@@ -421,6 +467,8 @@ fn catch_up(
       return :unfinished(trouble)
     }
 
+    prove identical(listed.latest, record.events)
+    prove is_what_was_read(listed)
     prove was_read_after_settling(customer) or follows_status(shipment.events, record, delivered)
     prove was_read_after_settling(customer) or shows_accepted_status(shipment.events, record)
     prove not has_ended_early() or follows_status(shipment.events, record, delivered)
@@ -430,6 +478,7 @@ fn catch_up(
 
     confirm(shipment.events, listed.latest, edit uncertain, edit delivered)
     uncertain = none  // The record has had its time, so what it doesn't list didn't arrive.
+    prove names_uncertain(shipment.events, delivered, uncertain)
 
     progress = plan.progress(shipment.events, record)
     if progress > reached { setback = none }
@@ -472,6 +521,7 @@ fn catch_up(
       invariant every sent in delivered { has_arrived(shipment.events, sent) }
       invariant is_in_order(delivered) and reached <= shipment.events.size
       invariant uncertain is none
+      invariant is_what_was_read(listed)
       invariant names_uncertain(shipment.events, delivered, uncertain)
       invariant index == 0 or is_partway_through_plan()
       invariant index > 0
@@ -526,7 +576,11 @@ fn assess(
   status_before: Status,
   edit listed: Listed,
 ) -> (Record, Plan) {
-  claim every id in listed.latest { (old listed.latest).has(id) or was_listed(id) }
+  claim every id in listed.latest { (old listed).has(id) or was_listed(id) }
+  claim every id in listed.earlier { (old listed).has(id) or was_listed(id) }
+  claim listed.has_all(old listed.latest) and listed.has_all(old listed.earlier)
+  claim every api.read_record returned record { listed.has_all(record.events) }
+
   claim if succeeds { identical(listed.latest, result.0.events) }
   claim never fails Trouble.not_tried
   claim if fails Trouble.not_shown(id) { plan.is_in_history(shipment.events, id) }

@@ -35,6 +35,66 @@ spec fn was_listed(id: Str) -> Bool {
     or any api.glance returned :shows(record) { record.events.has(id) }
 }
 
+// Whether this has each event that a full read has listed, and none that no record did.
+spec fn is_what_was_read(listed: Listed) -> Bool {
+  (every id: Text { not listed.has(id) or was_listed(id) })
+    and every api.read_record returned record { listed.has_all(record.events) }
+}
+
+// Whether the outcome lists what its obstacle keeps from the record as it was last read, apart from
+// what another read has shown. With no obstacle, it lists nothing.
+spec fn lists_what_is_missed(
+  customer: Customer,
+  shipment: Shipment,
+  by_hand: Set<Text>,
+  outcome: Outcome,
+) -> Bool {
+  if outcome.ending is :no_path(obstacle) {
+    last api.read_record returned record
+      and (every at in outcome.missed {
+        plan.is_missed(customer.rules, by_hand, shipment.events, record, obstacle, at)
+      })
+      and every at, event in shipment.events {
+        not plan.is_missed(customer.rules, by_hand, shipment.events, record, obstacle, at)
+          or outcome.missed.has(at)
+          or was_listed(event.id)
+      }
+  } else {
+    outcome.missed.is_empty()
+  }
+}
+
+// Whether the desk could bill each of these events, and not repeat one that the customer is known
+// to have.
+spec fn lists_nothing_paid(
+  shipment: Shipment,
+  by_hand: Set<Text>,
+  remembered: Set<Text>,
+  missed: [Size],
+) -> Bool {
+  every at in missed {
+    at < shipment.events.size
+      and not by_hand.has(shipment.events[at].id)
+      and not remembered.has(shipment.events[at].id)
+      and every api.read_record returned record { not record.events.has(shipment.events[at].id) }
+  }
+}
+
+pub spec fn names_by_hand(shipment: Shipment, by_hand: Set<Text>, positions: [Size]) -> Bool {
+  every at, event in shipment.events { positions.has(at) == by_hand.has(event.id) }
+}
+
+spec fn names_doubled(
+  shipment: Shipment,
+  by_hand: Set<Text>,
+  record: Record,
+  positions: [Size],
+) -> Bool {
+  every at, event in shipment.events {
+    positions.has(at) == (by_hand.has(event.id) and record.events.has(event.id))
+  }
+}
+
 // Whether an early read gave this record.
 spec fn was_glimpsed(record: Record) -> Bool {
   any api.glance returned :shows(shown) { identical(shown, record) }

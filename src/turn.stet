@@ -59,10 +59,24 @@ pub fn begin(folder: Path, settle_time: Duration, given: [Shipment]) -> (Turn, U
     }
   }
 
+  claim if succeeds { io.lock returned _ }
   claim before read_unseen(read_in) { read_in == folder and io.lock returned _ }
   claim if succeeds {
     last read_unseen returned earlier and identical(earlier, result.1)
   }
+
+  // What's given by hand joins what's kept, and is on the disk before the turn begins.
+  claim before read_by_hand(read_in) { read_in == folder and io.lock returned _ }
+  claim if succeeds {
+    last read_by_hand returned kept
+      and identical(result.2, kept.plus(given))
+      and (result.2 == kept or any io.save(path, contents, is_durable) returned _ {
+        path == by_hand_in(folder) and is_durable and contents == result.2.saved_form().bytes
+      })
+  }
+
+  // Nothing is saved if any of it is remembered as accepted.
+  claim before io.save(_, _, _) { has_checked(given) }
 
   lock = lock_folder(folder, is_shared: false)
   earlier = read_unseen(folder)
@@ -71,9 +85,7 @@ pub fn begin(folder: Path, settle_time: Duration, given: [Shipment]) -> (Turn, U
   // The desk has settled these whether or not this run gets past its wait.
   kept = read_by_hand(folder)
   settled = kept.plus(given)
-  if settled != kept {
-    io.save(by_hand_in(folder), json.pretty(json.encode(settled)) + "\n")
-  }
+  if settled != kept { io.save(by_hand_in(folder), settled.saved_form()) }
 
   wait_for_last_run(folder)
   io.save(mark_in(folder), "{settle_time.seconds()}\n")
@@ -89,10 +101,18 @@ pub fn begin_dry_run(folder: Path, given: [Shipment]) -> (io.Lock, Unseen, ByHan
   claim if succeeds { wait_for_last_run returned _ }
   claim never uses files except [files.read, io.make_folders, io.lock]
 
+  claim if succeeds { io.lock returned _ }
   claim before read_unseen(read_in) { read_in == folder and io.lock returned _ }
   claim if succeeds {
     last read_unseen returned earlier and identical(earlier, result.1)
   }
+
+  claim before read_by_hand(read_in) { read_in == folder and io.lock returned _ }
+  claim if succeeds {
+    last read_by_hand returned kept and identical(result.2, kept.plus(given))
+  }
+
+  claim if succeeds { has_checked(given) }
 
   lock = lock_folder(folder, is_shared: true)
   earlier = read_unseen(folder)
@@ -169,6 +189,13 @@ fn read_by_hand(folder: Path) -> ByHand {
   }
 
   json.decode_saved<ByHand>(saved) catch e { fail Refusal.damaged_by_hand(e) }
+}
+
+// Whether none of these events was found among those that are remembered.
+spec fn has_checked(given: [Shipment]) -> Bool {
+  last read_unseen returned earlier and every entry in given {
+    every event in entry.events { not earlier.of(entry).has(event.id) }
+  }
 }
 
 spec fn seconds_in(mark: [u8]) -> Int? { parsed_int(mark.trim()) }
