@@ -96,6 +96,10 @@ pub fn parse(
     }
   }
 
+  claim if succeeds {
+    last json.decode_strict<List<Shipment>> returned decoded and identical(decoded, result)
+  }
+
   given = json.decode_strict<List<Shipment>>(source)
   essential = essential_by_shipment(customers, shipments)
   for entry in given {
