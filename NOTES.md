@@ -3,20 +3,22 @@
 ## Open questions
 SPEC.md is a brief, so these were decided here. The owner may want them otherwise.
 
-- **Is an essential event missed, if a run's earlier read listed it and its last read doesn't?** The
-  line goes by the last read, and says that the record lacks it. But the system is known to have
-  accepted it, so that run leaves it out of the missed list. If it really was lost, the next run lists it.
+- **What if an internal event is also essential, such as an internal charge?** It may not be sent, and
+  may not be skipped. So a record that lacks it has no acceptable path, and is sent nothing, until the
+  desk settles it by hand or takes the mark off. The missed list has it like any other essential event,
+  with its details and with `"internal": true`, so the desk can see that they aren't for the customer.
 
 ## Rules that always hold
 1. A customer is only sent events that really happened to that shipment.
 2. A shipment's events arrive in their original order, and nobody gets one twice. An event that's
    known to have been accepted, and hasn't yet shown in the record, is never sent again or called
    missed, by that run or by a later one from the same state folder.
-3. An essential event, such as a charge, is never skipped, unless the desk has settled it by hand.
+3. An essential event, such as a charge, is never skipped, even if it's internal, unless the desk has
+   settled it by hand.
 4. After an uncertain delivery, the record is read again before anything more is sent for it.
-5. A system is sent the fewest events that it will accept, and "no acceptable path" is only
-   reported when there's none, and never because a record took up to the settle time to show an
-   event that this command sent.
+5. A system is sent the fewest events that it will accept, of those that may be sent. "No acceptable
+   path" is only reported when there's none, and never because a record took up to the settle time to
+   show an event that this command sent.
 6. A record is only reported to agree when the customer's own system shows that it does.
 7. A run repairs each shipment at most once, in its own customer's system, and gives it its own line
    of the report.
@@ -28,6 +30,7 @@ SPEC.md is a brief, so these were decided here. The owner may want them otherwis
     from the same state folder.
 12. The missed list never has an event that the record has, or that the system is known to have
     accepted.
+13. An event that this run's histories mark as internal is never sent, or offered by a dry run.
 
 ## Other rules
 - A record agrees when it has the shipment's true status and every essential event that wasn't settled
@@ -92,3 +95,9 @@ SPEC.md is a brief, so these were decided here. The owner may want them otherwis
   longer has it. It's only named, as "by hand" or "doubled", while the history has it.
 - A doubled event is in the record like any other, so nothing that comes before it is sent.
 - An early read that doesn't end the wait has no bearing on "doubled", or on the missed list.
+- If a run's earlier read listed an essential event and its last read doesn't, the line says that the
+  record lacks it, but that run leaves it out of the missed list. If it really was lost, the next run
+  lists it.
+- `"internal": null` is a mistake, and so is any value but true or false in the file for `--by-hand`.
+- Marking an event as internal undoes nothing. If it's remembered as accepted, it's still waited for,
+  and if it was settled by hand and the record lists it, it's still doubled.
