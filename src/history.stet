@@ -10,9 +10,20 @@ fn is_name(text: Str) -> Bool {
 }
 
 // An event with no `status`, such as a charge, leaves the shipment's status as it was. `details` is
-// passed on to the customer unread.
-pub data Event { id: Name, kind: Name, status: Name? = none, details: json.RawJson? = none }
-pub Event is Json
+// passed on to the customer unread. An internal event is for the carrier's eyes only.
+pub data Event {
+  id: Name,
+  kind: Name,
+  status: Name? = none,
+  details: json.RawJson? = none,
+  is_internal: Bool = false,
+}
+
+// Customers' systems don't know the field "internal", so it's only written if it's true.
+pub Event is Json {
+  is_internal as "internal"
+  omits_defaults = true
+}
 
 // `events` is in the order that they happened.
 pub data Shipment { id: Name, customer: Name, events: List<Event> }

@@ -32,3 +32,24 @@ test "a misspelled field is refused" {
   event = `{"id":"e1","kind":"scan","stauts":"delivered"}`
   expect parse(one_shipment("S1", event)) fails json.Error { .. }
 }
+
+test "an event is only internal if it says so, and only then is the field written" {
+  plain = `{"id":"e1","kind":"scan"}`
+  marked = `{"id":"e1","kind":"scan","internal":true}`
+  events = [plain, marked, marked.replace("true", "false")].map(
+    source => copy parse(one_shipment("S1", source))[0].events[0]
+  )
+  expect events.map(event => event.is_internal) == [false, true, false]
+  expect events.map(event => json.encode(event)) == [plain, marked, plain]
+}
+
+test "details that are empty or null are still passed on" {
+  event = `{"id":"e1","kind":"scan","details":` + each("null", "false", "0", `""`, "[]", `{}`) + "}"
+  expect json.encode(parse(one_shipment("S1", event))[0].events[0]) == event
+}
+
+test "internal is either true or false" {
+  value = each("null", "0", "1", `"true"`, `"false"`, `""`, "[]", `{}`, `true,"internal":false`)
+  event = `{"id":"e1","kind":"scan","internal":` + value + "}"
+  expect parse(one_shipment("S1", event)) fails json.Error { path: "[0].events[0].internal", .. }
+}

@@ -56,6 +56,17 @@ test "an event that was settled by hand still gives the true status" {
   expect plan_for("a b c", "b", has: "e0 e1", by_hand: "e2") == :blocked(:no_route)
 }
 
+test "an internal event that the record has is like any other there" {
+  expect plan_for("a $! b! c", "b", has: "e0 e1 e2") == :send([3])
+  expect plan_for("a b c!", "c", has: "e0 e1 e2") == :agrees
+  expect plan_for("a $ b! c", "b", has: "e0 e2") == :blocked(:missed_essential("e1"))
+}
+
+test "a record doesn't agree without an internal event's status, or an internal charge" {
+  expect plan_for(each("a b c!", "a b $!"), "b", has: "e0 e1") == :blocked(:no_route)
+  expect plan_for("a $! b", "b", has: "e0 e2") == :blocked(:missed_essential("e1"))
+}
+
 fn missed_in(history: Str, status: Str, has: Str, by_hand: Str = "") -> List<Size> {
   :blocked(obstacle) = plan_for(history, status, has, by_hand) else panic("the record has a path")
   record = Record { status, events: ids_of(has) }

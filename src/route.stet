@@ -13,7 +13,7 @@ type Costs = List<Size?>
 
 // Returns a shortest route through `events[start..]`, or none if the system would accept none. If
 // there's a tie, it leaves out the earlier event, so that the customer gets the fresher news. No
-// route has an event whose id is in `by_hand`.
+// route has an internal event, or one whose id is in `by_hand`.
 pub fn shortest(
   rules: Rules,
   by_hand: Set<Text>,
@@ -110,13 +110,13 @@ fn costs_at(
 
   event = events[at]
   is_required = rules.is_required(by_hand, event)
-  is_by_hand = by_hand.has(event.id)
+  is_withheld = event.is_internal or by_hand.has(event.id)
   var costs = Costs()
   for index, status in statuses {
     invariant are_costs(rules, by_hand, events, at, statuses[..index], goal, costs)
 
     skipping = if is_required { none } else { later[index] }
-    sending = if not is_by_hand and rules.accepts(status, event) {
+    sending = if not is_withheld and rules.accepts(status, event) {
       later[index_of(statuses, status_after(status, event))].map(cost => Size(cost + 1))
     } else {
       none

@@ -39,6 +39,24 @@ test "an event that was settled by hand is no step, even if there's no other" {
   expect route_for(rules_of(">a a>b b>c"), "a b c", by_hand: each("e0", "e1", "e2")) is none
 }
 
+test "an internal event is no step, even if the route is then longer, or there's none" {
+  expect route_for(rules_of(">a a>b b>c c>e a>d d>e"), "a b c d! e") == [0, 1, 2, 4]
+  expect route_for(rules_of(">a a>b b>c"), each("a! b c", "a b! c", "a b c!")) is none
+}
+
+test "an internal event gives the true status, which another event may reach" {
+  expect route_for(rules_of(">a a>b b>c"), "a b c b!") == [0, 1]
+}
+
+test "of the equally short routes with no internal event, the later is taken" {
+  expect route_for(rules_of(">a a>b b>b b>c"), "a b b b! c") == [0, 2, 4]
+}
+
+test "an essential event that's internal is neither sent nor skipped, unless it's settled by hand" {
+  expect route_for(rules_of(">a a>b"), "a $! b") is none
+  expect route_for(rules_of(">a a>b"), "a $! b", by_hand: "e1") == [0, 2]
+}
+
 test "a charge needs a record to go on" {
   expect route_for(rules_of(">a >b a>b"), "a $ b") == [0, 1, 2]
   expect route_for(rules_of(">a"), "$ a") is none
@@ -67,7 +85,7 @@ test "an empty history needs nothing" { expect route_for(rules_of(""), "") == []
 // ## A plain version, which tries every subset of the events
 
 type Place = a | b | c
-data Happening { place: Place?, is_essential: Bool, is_by_hand: Bool }
+data Happening { place: Place?, is_essential: Bool, is_by_hand: Bool, is_internal: Bool }
 type Story = List<Happening> where it.size <= 8
 
 // Replays the chosen events. `allowed` has a change from none for each first status.
@@ -82,7 +100,7 @@ fn replays_well(
     truth = happening.place else truth
     if not chosen.has(at) {
       if happening.is_essential and not happening.is_by_hand { return false }
-    } else if happening.is_by_hand {
+    } else if happening.is_by_hand or happening.is_internal {
       return false
     } else if happening.place is some(place) {
       if not allowed.has((believed, place)) { return false }
@@ -105,6 +123,10 @@ test "no subset of the events is shorter" (
     for edit happening in story { happening.is_by_hand = false }
   }
 
+  if each(true, false) {
+    for edit happening in story { happening.is_internal = false }
+  }
+
   var fewest: Size? = none
   for subset in 0..(1 << story.size) {
     var chosen = List<Size>()
@@ -122,6 +144,7 @@ test "no subset of the events is shorter" (
     id: if happening.is_by_hand { "settled" } else { "e" },
     kind: if happening.is_essential { "charge" } else { "scan" },
     status: happening.place.map(place => "{place.name}"),
+    is_internal: happening.is_internal,
   })
 
   status = start.map(place => "{place.name}")

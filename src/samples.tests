@@ -2,16 +2,19 @@
 import ./history { Event }
 import ./rules { Rules }
 
-// Each word is a status, or "$" for a charge. The events' ids are e0, e1 and so on.
+// Each word is a status, or "$" for a charge, and ends with "!" if the event is internal. The
+// events' ids are e0, e1 and so on.
 pub fn events_of(words: Str) -> List<Event> {
   var events = List<Event>()
-  for word in words.words() {
+  for marked in words.words() {
     id = "e{events.size}"
+    word = marked.trim_suffix("!")
+    is_internal = marked.ends_with("!")
     events.push(
       if word == "$" {
-        Event { id, kind: "charge" }
+        Event { id, kind: "charge", is_internal }
       } else {
-        Event { id, kind: word, status: word }
+        Event { id, kind: word, status: word, is_internal }
       }
     )
   }
