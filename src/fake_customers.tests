@@ -34,6 +34,7 @@ pub shared data Systems {
   by_hand: Set<(Text, Text)> = Set(),          // the shipments and events that the desk has settled
   records: Map<Text, FakeRecord> = Map(),      // what the systems believe
   calls: List<Text> = [],                      // such as "read S1" and "send S1 e2"
+  bodies: List<Text> = [],                     // of the deliveries, as they were sent
   stale_replies: List<FakeRecord> = [],        // what the next reads show, in place of the record
   read_errors: List<Bool> = [],                // whether each of the next reads gets a 500
   archived: Set<Text> = Set(),                 // the shipments whose records are no longer shown
@@ -93,10 +94,11 @@ fn Systems.receive(edit self, id: Str, request: PeerRequest) -> FakeResponse {
   expect request.route[0] == "POST" and request.route[3] == "events"
   event = json.try_decode<Event>(request.body) else panic("the body isn't an event")
   @calls.push("send {id} {event.id}")
+  @bodies.push(request.body.utf8_lossy())
 
   // The event really happened, nothing from it onward has arrived, and no essential one is skipped
-  // unless it was settled by hand. One that was never arrives.
-  expect not @by_hand.has((id, event.id))
+  // unless it was settled by hand. One that was never arrives, and nor does an internal one.
+  expect not @by_hand.has((id, event.id)) and not event.is_internal
   history = copy @shipments[id].events
   at = history.find(event) else panic("{event.id} never happened")
   var record = @records.get(id) else FakeRecord { status: "", events: [] }

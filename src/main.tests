@@ -2067,11 +2067,14 @@ fn plain_missed(line: Str) -> List<Text> {
 
 // `hands_back` chooses among the events of the last list.
 data Round { hands_back: [Bool; 6], is_record_lost: Bool, is_dry_run: Bool }
+type Position = Int where 0 <= it <= 6
 
-// The fake checks at each call that nothing settled arrives, and that nothing else is skipped.
+// The fake checks at each call that nothing settled or internal arrives, and that only a settled
+// essential event is skipped.
 test "whatever part of each list is handed back, the next has just what's still missed" (
   steps: [(Step, Bool); 6],
   forbidden: [(Step, Step); 2],
+  internal_at: [Position; 2],
   rounds: [Round; 4],
 ) {
   Peers.rules["acme"] = rules_without(forbidden)
@@ -2081,6 +2084,7 @@ test "whatever part of each list is handed back, the next has just what's still 
   }
 
   Peers.add("S1", "acme", "moving " + steps.map(((step, _)) => step.word).join(" "), has)
+  if each(true, false) { mark_internal(internal_at.map(at => "e{at}").join(" ")) }
   with_input(() => {
     var missed = List<Text>()
     for round in rounds {
@@ -2134,6 +2138,222 @@ test "if every list is handed back, each charge ends up in the record or settled
     for id in ["c1", "c2", "c3"] {
       expect Peers.records["S4"].events.has(id) != Peers.by_hand.has(("S4", id))
     }
+  })
+}
+
+// ## Internal events
+
+// Makes just these events of S1 internal.
+fn mark_internal(ids: Str) {
+  for edit event in Peers.shipments["S1"].events { event.is_internal = ids.words().has(event.id) }
+}
+
+fn set_in_transit(has: Str) {
+  Peers.records["S1"] = FakeRecord { status: "in_transit", events: has.words().map(id => "{id}") }
+}
+
+const e3 = `{"id":"e3","kind":"charge"}`
+
+test "an internal event is neither offered by a dry run nor sent" {
+  add_example()
+  mark_internal("e4")
+  with_input(() => {
+    expect_round("--dry-run", "S1 (acme): behind: would send e1, e2, e3, e5, e6", exit_code: 1)
+    expect_round("", "S1 (acme): agrees; sent e1, e2, e3, e5, e6", exit_code: 0)
+  })
+}
+
+test "if every route needs an internal event, there's no acceptable path" {
+  add_example()
+  mark_internal("e2 e4")
+  with_input(() => {
+    options = each("", "--dry-run")
+    expect_round(options, "S1 (acme): {no_route}", exit_code: 1, missed: list_of("S1", e3))
+    expect deliveries().is_empty()
+  })
+}
+
+test "internal events that the route doesn't need change nothing" {
+  add_example()
+  mark_internal("e2 e4 e5")
+  Peers.shipments["S1"].customer = "globex"
+  Peers.rules["globex"] =
+    rules_of(">created created>in_transit created>delivered in_transit>delivered")
+  with_input(() => expect_round("", "S1 (globex): agrees; sent e1, e3, e6", exit_code: 0))
+}
+
+test "an internal event that the record lists isn't unknown, or doubled" {
+  add_example()
+  mark_internal("e4")
+  set_in_transit(has: "e1 e2 e3 e4")
+  with_input(() => {
+    stdout = "S1 (acme): agrees; sent e5, e6\n1 shipment; agrees: 1\n"
+    expect catch_up() == CommandResult { stdout }
+  })
+}
+
+test "a record can agree without the internal event that ends the history" {
+  add_example()
+  mark_internal("e4")
+  Peers.shipments["S1"].events.truncate(4)
+  expect_repair("agrees; sent e1, e2, e3", exit_code: 0, waits: false)
+}
+
+test "an internal event still gives the true status" {
+  add_example()
+  mark_internal("e5")
+  Peers.shipments["S1"].events.truncate(5)
+  set_in_transit(has: "e1 e2 e3")
+  with_input(() => {
+    expect_round("", "S1 (acme): {no_route}", exit_code: 1)
+    expect deliveries().is_empty()
+  })
+}
+
+test "a plan does without both an internal event and one that was settled by hand" {
+  add_example()
+  mark_internal("e4")
+  with_input(() => {
+    line = "S1 (acme): agrees; sent e1, e2, e5, e6; by hand: e3"
+    expect_round(settle("S1", "e3"), line, exit_code: 0)
+  })
+}
+
+test "an event that says it isn't internal is listed and delivered without the field" {
+  add_example()
+  events: List<Text> = [
+    `{"id":"e1","kind":"label","status":"created"}`,
+    `{"id":"e2","kind":"scan","status":"in_transit","details":{"depot":"Leeds"}}`,
+    `{"id":"e3","kind":"charge","details":{"cents":1250}}`,
+    `{"id":"e4","kind":"scan","status":"in_transit","details":{"depot":"York"}}`,
+    `{"id":"e5","kind":"scan","status":"out_for_delivery"}`,
+    `{"id":"e6","kind":"signature","status":"delivered"}`,
+  ]
+
+  decoded = events.map(event => json.decode<Event>(event))
+  Peers.shipments["S1"].events = decoded
+  set_in_transit(has: "e1 e4")
+  with_input(() => {
+    histories = list_of("S1", events.join(",")).replace(`"kind"`, `"internal":false,"kind"`)
+    write_file("histories.json", histories)
+    lacks_e3 = "S1 (acme): {lacks_c1.replace("c1", "e3")}"
+    expect_round("", lacks_e3, exit_code: 1, missed: list_of("S1", events[2]))
+
+    Peers.records = Map()
+    expect_round("", "S1 (acme): agrees; {all_five}", exit_code: 0)
+    expect Peers.bodies == events[..1] + events[2..]
+  })
+}
+
+test "an internal charge blocks its shipment until its missed list is handed back" {
+  add_example()
+  mark_internal("e3")
+  with_input(() => {
+    missed = list_of("S1", `{"id":"e3","kind":"charge","internal":true}`)
+    for options in ["--dry-run", ""] {
+      expect_round(options, "S1 (acme): {no_route}", exit_code: 1, missed: missed)
+    }
+
+    expect deliveries().is_empty()
+
+    _ = settle("S1", "e3")
+    write_file("billed.json", missed)
+    line = "S1 (acme): agrees; sent e1, e4, e5, e6; by hand: e3"
+    expect_round("--by-hand billed.json", line, exit_code: 0)
+
+    Peers.records["S1"].events.push("e3")
+    expect_round("", "S1 (acme): agrees; by hand: e3; doubled: e3", exit_code: 1)
+  })
+}
+
+test "the field has no effect in the file for --by-hand" {
+  add_example()
+  with_input(() => {
+    options = settle("S1", "e3")
+    event = `{"id":"e3","kind":"charge","internal":` + each("true", "false") + "}"
+    write_file("hand.json", list_of("S1", event))
+    expect_round(options, "S1 (acme): agrees; sent e1, e4, e5, e6; by hand: e3", exit_code: 0)
+  })
+}
+
+test "each run goes by its own histories" {
+  add_example()
+  mark_internal("e3 e4")
+  with_input(() => {
+    expect_run(says: no_route, exit_code: 1)
+    expect read_file(unseen_file) is none and read_file(by_hand_file) is none
+
+    mark_internal("")
+    write_histories(6)
+    expect_run(says: "agrees; {all_five}", exit_code: 0)
+  })
+}
+
+test "a charge that's marked as internal once it was accepted isn't called missed" {
+  with_unseen_charge(() => {
+    mark_internal("e3")
+    write_histories(6)
+    expect_round(each("", "--dry-run"), "S1 (acme): {e3_not_shown}", exit_code: 3)
+
+    Peers.lags = Map()
+    expect_round("", "S1 (acme): agrees; sent e5, e6", exit_code: 0)
+  })
+}
+
+test "a new plan does without an internal event too, whatever went wrong" (
+  delays: Delays,
+  hitches: Hitches,
+) {
+  add_example()
+  mark_internal("e4")
+  set_lags(delays, 1s)
+  Peers.mishaps = hitches.map(hitch => mishap_of(hitch))
+  with_input(short_settle, () => {
+    expect_run(says: "agrees; sent e1, e2, e3, e5, e6", exit_code: 0)
+  })
+}
+
+// Returns a history of four events, whose second has this id, and this value for "internal".
+fn history_with(id: Str, value: Str) -> Text {
+  events: List<Text> = [
+    `{"id":"e1","kind":"label","status":"created"}`,
+    `{"id":"` + id + `","kind":"scan","status":"in_transit","internal":` + value + "}",
+    `{"id":"e3","kind":"charge","details":{"cents":1250}}`,
+    `{"id":"e4","kind":"scan","status":"delivered"}`,
+  ]
+
+  list_of("S1", events.join(","))
+}
+
+test "any other value for internal stops the run, in either file" {
+  add_example()
+  value = each(`"yes"`, "1", "null")
+  with_input(() => {
+    write_file("hand.json", list_of("S1", `{"id":"e3","kind":"charge","internal":` + value + "}"))
+    expect_no_start("--by-hand hand.json", "internal")
+
+    write_file("histories.json", history_with("e2", value))
+    for options in ["", "--dry-run"] { expect_no_start(options, "internal") }
+  })
+}
+
+test "input that has the field is checked like any other" {
+  with_input(() => {
+    write_file("histories.json", history_with("e2", "true").replace("acme", "initech"))
+    expect_no_start("", "initech, who isn't a customer")
+
+    write_file("histories.json", history_with("e4", "true"))
+    expect_no_start("", "two events with the id e4")
+
+    write_file("histories.json", history_with("e2", "true"))
+    scan = `{"id":"e2","kind":"scan","status":"in_transit","internal":true}`
+    write_file("hand.json", list_of("S1", scan))
+    expect_no_start("--by-hand hand.json", "shipment S1 has no essential event e2")
+
+    write_file("histories.json", history_with("e2", "false"))
+    write_file("taken.json", "[]")
+    run = catch_up("--missed taken.json")
+    expect run.exit_code == 2 and run.stdout == "" and run.stderr.contains("taken.json")
   })
 }
 
