@@ -102,9 +102,13 @@ pub fn preview(
 
   claim if result.ending is :no_path(:missed_essential(id)) { not remembered.has(id) }
 
-  // Nor does it offer to send what was settled by hand.
+  // Nor does it offer to send what was settled by hand, or what's internal.
   claim if result.ending is :would_send(positions) {
     every at in positions { not by_hand.has(shipment.events[at].id) }
+  }
+
+  claim if result.ending is :would_send(positions) {
+    every at in positions { not shipment.events[at].is_internal }
   }
 
   claim lists_what_is_missed(customer, shipment, by_hand, result)
@@ -243,6 +247,9 @@ fn catch_up(
 
   claim before api.glance(system, id) { identical(system, customer.system) and id == shipment.id }
   claim never uses api.deliver except [send]
+
+  // No customer gets an internal event.
+  claim before api.deliver(_, _, event) { not event.is_internal }
 
   // An event is later than all that were accepted, and all that the record had when it was read.
   claim before send(_, _, at) {
@@ -469,6 +476,15 @@ fn catch_up(
 
     prove identical(listed.latest, record.events)
     prove is_what_was_read(listed)
+    prove every at in delivered { has_arrived(shipment.events, at) }
+    prove every at in 0..shipment.events.size {
+      not send(at: at) returned :accepted or delivered.has(at)
+    }
+
+    prove if follows_status(shipment.events, record, delivered) {
+      shows_accepted_status(shipment.events, record)
+    }
+
     prove was_read_after_settling(customer) or follows_status(shipment.events, record, delivered)
     prove was_read_after_settling(customer) or shows_accepted_status(shipment.events, record)
     prove not has_ended_early() or follows_status(shipment.events, record, delivered)

@@ -14,7 +14,8 @@ spec fn is_allowed(rules: Rules, status: Status, event: Event) -> Bool {
 
 // Walks through the history from `at`. Each event is either the route's next, and the system
 // accepts it, or it's left out, and isn't essential. But one that was settled by hand is always
-// left out. At the end the record has the status `goal`.
+// left out. An internal one is never in the route, so if it's essential and wasn't settled, no
+// route is acceptable. At the end the record has the status `goal`.
 pub spec fn is_acceptable(
   rules: Rules,
   by_hand: Set<Text>,
@@ -29,6 +30,7 @@ pub spec fn is_acceptable(
   if not (0 <= at < events.size) { return route.size == 0 and status == goal }
   if route.size > 0 and route[0] == at {
     not by_hand.has(events[at].id)
+      and not events[at].is_internal
       and is_allowed(rules, status, events[at])
       and is_acceptable(
         rules,
@@ -67,7 +69,8 @@ spec fn fewest(
     fewest(rules, by_hand, events, at + 1, status, goal)
   }
 
-  if by_hand.has(events[at].id) or not rules.accepts(status, events[at]) { return skipping }
+  is_withheld = events[at].is_internal or by_hand.has(events[at].id)
+  if is_withheld or not rules.accepts(status, events[at]) { return skipping }
   rest = fewest(rules, by_hand, events, at + 1, status_after(status, events[at]), goal)
     else return skipping
   if skipping is some(cost) and cost <= rest + 1 { cost } else { rest + 1 }
@@ -150,8 +153,8 @@ proof fn none_is_shorter(
 }
 
 // An acceptable route does no harm: it has only real events, each once and in their original order,
-// and it has every essential one, but none that was settled by hand. It's only empty if the status
-// is already right.
+// and it has every essential one, but none that was settled by hand, and no internal one. It's only
+// empty if the status is already right.
 pub proof fn keeps_history(
   rules: Rules,
   by_hand: Set<Text>,
@@ -176,6 +179,7 @@ pub proof fn keeps_history(
   }
 
   claim every position in route { not by_hand.has(events[position].id) }
+  claim every position in route { not events[position].is_internal }
 
   if at < events.size {
     if route.size > 0 and route[0] == at {
