@@ -118,3 +118,21 @@ assert report[:2] + report[-1:] == [
     "M1 (acme): agrees; by hand: e3; doubled: e3",
     "2,001 shipments; agrees: 2,001; doubled: 1",
 ] and missed == [], report[:2]
+
+# Internal events: a very long run of scans, and 100,000 charges that have to be settled by hand.
+marked = [{**e, "internal": e["id"] == "e4"} for e in trip]
+hidden_scans = [{**scan, "internal": True} for scan in scans]
+hidden_charges = [{**charge, "internal": True} for charge in charges]
+private = [
+    {"id": "IS", "customer": "acme", "events": marked[:3] + hidden_scans + marked[3:]},
+    {"id": "IC", "customer": "acme", "events": marked[:3] + hidden_charges + marked[3:]},
+]
+report = catch_up(private, 1, "--state", "private", "--missed", "private.json")
+assert report[0] == "IS (acme): agrees; sent e1, e2, e3, e5, e6", report
+assert ("acme", "IC") not in server.records
+missed = json.loads(pathlib.Path("private.json").read_text())
+assert missed == [{**private[1], "events": [trip[2]] + hidden_charges}]
+
+report = catch_up(private, 0, "--state", "private", "--by-hand", "private.json")
+assert report[1].startswith("IC (acme): agrees; sent e1, e2, e5, e6; by hand: e3, c0, "), report[1][:80]
+assert server.records["acme", "IC"]["events"] == ["e1", "e2", "e5", "e6"]
