@@ -65,3 +65,65 @@ README.md or NOTES.md names the rule behind each. All were tried, and can cost a
   message, `has a duplicate key in an object`, doesn't say where.
 - A delivery's 503 with `Retry-After: 0` counts as uncertain, though README.md says that a 503 with
   Retry-After means nothing was done. That only costs the settle time.
+
+## 2027-01-09, a second review, at b8378d4
+Two more bugs, and more gaps for the owner. The code is as it was for the review above, so its three
+bugs are still open.
+
+### What was tried
+The built program, against stand-in systems of kinds that the review above doesn't mention:
+- Systems that limit their calls in several ways, answer reads from two copies, accept events and never
+  show them, or fail only their deliveries. The findings below mostly come from these.
+- https, with a trusted certificate and an untrusted one. A 2xx whose body is cut short, stalls or is
+  20 MB. Records with nulls, repeated keys or a byte-order mark.
+- Signals during a call or a handshake that hangs, signals to the whole process group, `nohup`, a run
+  that's suspended, too few file descriptors, and a report written to a full disk.
+- 3,000 random `details` through delivery, `--missed` and `--by-hand`, all unchanged. State files edited
+  by hand, wrong types in the settings, mistyped options, and a missed list given as the histories.
+
+Not tried: two users who share a state folder, and a network drive.
+
+### Bugs, worst first
+**1. Running again sends a charge twice, if the system answers reads from a copy that lags.**
+- Input: S1, whose record is `in_transit` with e1 and e2, and the default `settle_seconds` of 30. The
+  system's reads take turns between a copy that's 5 s behind, which gets the first, and one that's up
+  to date, as behind a load balancer. Repair S1, and two seconds later repair it again from the same
+  folder. No call fails, and no run is stopped.
+- Right: the second run sends nothing. README.md says that it's safe to run again, and rule 2 in NOTES.md
+  says that nobody gets an event twice. Both copies show each event well within `settle_seconds`.
+  Neither file asks that every read show an event once one has, and NOTES.md allows for a read that
+  lacks what an earlier one listed.
+- It did: `agrees; sent e3, e5, e6`, and then, with no wait, `agrees; sent e3`. Both exit codes were 0.
+  The record ended as e1, e2, e3, e5, e6, e3, so the customer is billed twice, with no warning.
+
+**2. A system that wants a gap between calls can never be repaired.**
+- Input: S1, with no record, and the default settings. The system takes ten calls a second with no
+  bursts: a call within 100 ms of the last one that it took gets a 429 with `Retry-After: 1`.
+- Right: `agrees; sent e1, e3, e4, e5, e6`, within seconds. The system is up and there's a path. It
+  accepted the whole history from a script that sent one event a second.
+- It did: `unfinished: can't deliver e1: HTTP status 429`, exit code 3, on three runs out of three, and
+  nothing ever arrived. The system saw a read after each wait, and the delivery straight after that read.
+  It's the same with a gap of 10 ms and `max_parallel` 1, and no setting slows the calls. Of 40
+  shipments, none got an event, and 17 were `not tried, since the system seems to be down`.
+
+### Gaps for the owner to decide
+README.md or NOTES.md names the rule behind each, and all were tried.
+- **A mistyped `--state` sends charges that the desk has billed.** e3 was handed back with `--state desk`.
+  A run with `--state dsek` made a new folder without a word, and gave `agrees; sent e1, e3, e4, e5, e6`.
+- **Raising `settle_seconds` doesn't protect the last run's deliveries.** With 1, and a system that takes
+  5 s, a run that was stopped said `may have arrived: e3`. With the setting put right, at 60, the next
+  run waited only 1 s, sent e3 again, and said "agrees".
+- **A broken system can hold up every customer's report for most of a day, without `--try-all`.** One
+  that accepts events and never shows them isn't taken to be down. It was sent all 120 events of 24
+  shipments in 180 s, which would be 21 hours for 10,000. Nor is one that fails every delivery with a
+  500, if every tenth record already agrees. Meanwhile nothing is printed, and the state folder is locked.
+- **An ordinary rate limit uses up the four tries.** With ten calls allowed in each second, and every
+  Retry-After obeyed, 31 of 100 shipments were unfinished. With `max_parallel` 1, all of them agreed.
+- **A charge that's always refused has no way out in README.md.** With a 422 for e3, each run is
+  unfinished and the missed list is empty, and README.md says to run again and not to settle it by hand.
+
+### Smaller things
+- If the folder for `--missed` doesn't exist, that's only found once the whole repair is over.
+- A record can't be read if it has `"events": null`, or comes over https with no length from a server
+  that just closes the connection. The line then gives advice that's meant for a programmer, such as
+  `set Request.allow_close_delimited`.
