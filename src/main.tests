@@ -1985,6 +1985,62 @@ test "of two runs at once, each that starts has its events kept" {
   })
 }
 
+// ## Options that are given twice
+
+test "a run goes by every file for --by-hand, and so do later runs" {
+  for id in ["S1", "S2"] {
+    add_example(id)
+    Peers.by_hand.add((id, "e3"))
+  }
+
+  with_input(short_settle, () => {
+    write_file("mon.json", list_of("S1", e3))
+    write_file("tue.json", list_of("S2", e3))
+    says = "agrees; sent e1, e4, e5, e6; by hand: e3"
+    stdout = "S1 (acme): {says}\nS2 (acme): {says}\n2 shipments; agrees: 2\n"
+    expect catch_up("--by-hand mon.json --by-hand tue.json") == CommandResult { stdout }
+
+    // The customer loses both records.
+    wait(settle_time)
+    Peers.records = Map()
+    Peers.arrivals = Map()
+    expect catch_up() == CommandResult { stdout }
+  })
+}
+
+test "a mistake in any file for --by-hand stops the run, and none of them is kept" {
+  with_input(() => {
+    options = "--by-hand mon.json --by-hand tue.json"
+    for name in ["mon.json", "tue.json"] { write_file(name, "[]") }
+    expect catch_up(options) == CommandResult { stdout: "0 shipments\n" }
+
+    add_example()
+    write_input(Peers.rules, Peers.shipments)
+    (good, bad) = each(("mon.json", "tue.json"), ("tue.json", "mon.json"))
+    (contents, reason) = each((list_of("S9", e3), "S9"), ("[", bad))
+    write_file(good, list_of("S1", e3))
+    write_file(bad, contents)
+    expect_no_start("{options} {each("", "--dry-run")}", reason)
+  })
+}
+
+test "no run starts with two state folders, or two missed lists" {
+  add_example()
+  with_input(() => {
+    expect_no_start("--state desk --state {each("desk", "other")}", "--state")
+    expect_no_start("--missed two.json", "--missed")  // `expect_no_start` gives the first.
+    expect read_file("two.json") is none
+  })
+}
+
+test "a flag may be given twice" {
+  add_example()
+  with_input(() => {
+    options = "--dry-run --try-all --dry-run --try-all"
+    expect_run(options, says: "behind: would send e1, e3, e4, e5, e6", exit_code: 1)
+  })
+}
+
 // ## Events that a customer has twice
 
 test "a settled charge that the record lists is doubled, though the record agrees" {
