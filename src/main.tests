@@ -2008,6 +2008,35 @@ test "a run goes by every file for --by-hand, and so do later runs" {
   })
 }
 
+// The fake checks at each call that nothing settled arrives, and that no other charge is skipped.
+test "however the billed charges are spread over files, a run goes by them all" (
+  files: [[Bool; 3]; 3],
+  is_dry_run: Bool,
+) {
+  add_charged(has: "")
+  with_input(() => {
+    var options = if is_dry_run { "--dry-run" } else { "" }
+    for number, has in files {
+      var events = List<Text>()
+      for at, charge in [c1, c2, c3] {
+        if not has[at] { continue }
+        events.push(charge)
+        Peers.by_hand.add(("S4", "c{at + 1}"))
+      }
+
+      write_file("{number}.json", list_of("S4", events.join(",")))
+      options.add(" --by-hand {number}.json")
+    }
+
+    (verdict, named) = catch_up(options).stdout.lines()[0].cut_text("; by hand: ")
+    expect verdict.contains(if is_dry_run { "would send" } else { "agrees" })
+    for id in ["c1", "c2", "c3"] {
+      is_billed = Peers.by_hand.has(("S4", id))
+      expect (named else "").contains(id) == is_billed and verdict.contains(id) != is_billed
+    }
+  })
+}
+
 test "a mistake in any file for --by-hand stops the run, and none of them is kept" {
   with_input(() => {
     options = "--by-hand mon.json --by-hand tue.json"
