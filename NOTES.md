@@ -26,8 +26,8 @@ SPEC.md is a brief, so these were decided here. The owner may want them otherwis
    reads any.
 9. If this run's delivery may have arrived unseen, the shipment's line names it.
 10. Reading early never gets anyone an event twice, or a false "agrees".
-11. An event that was settled by hand is never sent, or listed as missed, by that run or a later one
-    from the same state folder.
+11. An event that was settled by hand, in any file given for `--by-hand`, is never sent, or listed as
+    missed, by that run or a later one from the same state folder.
 12. The missed list never has an event that the record has, or that the system is known to have
     accepted.
 13. An event that this run's histories mark as internal is never sent, or offered by a dry run.
@@ -88,7 +88,7 @@ SPEC.md is a brief, so these were decided here. The owner may want them otherwis
 - A run that doesn't start writes no missed list, even if that's because of Ctrl-C during its wait.
 - The missed list never replaces a file, even one that appears during the run. If it can't be written,
   the exit code is 3, even after Ctrl-C.
-- The file for `--by-hand` may repeat a shipment or an event. A shipment with no events there is ignored.
+- The files for `--by-hand` may repeat a shipment or an event. A shipment with no events there is ignored.
 - A repair keeps what it's given by hand before it waits for the last run's deliveries. So that's kept
   even if the run then doesn't start.
 - An event that's kept as settled by hand stays so if its kind is no longer essential, or the history no

@@ -79,15 +79,10 @@ Mistake is Shown {
   }
 }
 
-// Reads a list in the form of the histories, whose events have to be essential ones of `shipments`.
-// Unlike the histories, it may repeat itself.
-pub fn parse(
-  source: [u8],
-  customers: Map<Text, Customer>,
-  shipments: [Shipment],
-) -> List<Shipment> {
+// Fails unless each event that's given is an essential one of `shipments`.
+pub fn check_essential(given: [Shipment], customers: Map<Text, Customer>, shipments: [Shipment]) {
   claim if succeeds {
-    every entry in result {
+    every entry in given {
       every event in entry.events {
         any shipment in shipments {
           is_same(entry, shipment) and is_essential_in(customers, shipment, event.id)
@@ -96,11 +91,7 @@ pub fn parse(
     }
   }
 
-  claim if succeeds {
-    last json.decode_strict<List<Shipment>> returned decoded and identical(decoded, result)
-  }
-
-  given = json.decode_strict<List<Shipment>>(source)
+  if given.is_empty() { return }
   essential = essential_by_shipment(customers, shipments)
   for entry in given {
     for event in entry.events {
@@ -109,8 +100,6 @@ pub fn parse(
       if not ids.has(event.id) { fail Mistake.not_essential(entry.id, event.id) }
     }
   }
-
-  given
 }
 
 spec fn is_essential_in(customers: Map<Text, Customer>, shipment: Shipment, id: Str) -> Bool {

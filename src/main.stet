@@ -1,4 +1,4 @@
-// catch-up [--dry-run] [--try-all] [--state FOLDER] [--missed FILE] [--by-hand FILE]
+// catch-up [--dry-run] [--try-all] [--state FOLDER] [--missed FILE] [--by-hand FILE]...
 //   CUSTOMERS HISTORIES
 //
 // Repairs customers' shipment records after missed notifications.
@@ -42,13 +42,13 @@ claim before api.glance(_, _) { io.lock returned _ }
 
 // Brings customers' shipment records up to date.
 data Options {
-  customers: cli.File,  // where each customer's system is, and what it accepts
-  histories: cli.File,  // what really happened to each shipment
-  dry_run: Bool,        // read the records and say what would be sent, but send nothing
-  try_all: Bool,        // try every shipment, and never take a system to be down
-  state: cli.File?,     // the folder in which runs take turns, .catch-up by default
-  missed: cli.File?,    // a new file, for the events that have to be settled by hand
-  by_hand: cli.File?,   // the events that have been settled by hand, and are never to be sent
+  customers: cli.File,      // where each customer's system is, and what it accepts
+  histories: cli.File,      // what really happened to each shipment
+  dry_run: Bool,            // read the records and say what would be sent, but send nothing
+  try_all: Bool,            // try every shipment, and never take a system to be down
+  state: cli.File?,         // the folder in which runs take turns, .catch-up by default
+  missed: cli.File?,        // a new file, for the events that have to be settled by hand
+  by_hand: List<cli.File>,  // events that were settled by hand, and are never to be sent
 }
 
 Options is cli.Cli {
@@ -99,15 +99,46 @@ fn check_kinds(customer: Customer, shipment: Shipment) {
   }
 }
 
-// Returns the events that this run is told were settled by hand.
+// Returns the events that this run is told were settled by hand, as if the files were one.
 fn read_given(
-  options: Options,
+  files: [cli.File],
   by_name: Map<Text, Customer>,
   shipments: [Shipment],
 ) -> List<Shipment> {
-  file = options.by_hand else return []
-  by_hand.parse(io.read(file.path()), by_name, shipments) catch e {
+  // Each file is read, and nothing that's in one is left out.
+  claim if succeeds {
+    every file in files {
+      any read_entries(own) returned entries {
+        identical(own, file) and every entry in entries { result.has(entry) }
+      }
+    }
+  }
+
+  claim if succeeds {
+    last by_hand.check_essential(checked, _, _) returned _ and identical(checked, result)
+  }
+
+  var given = List<Shipment>()
+  for file in files { given += read_entries(file) }
+  by_hand.check_essential(given, by_name, shipments) catch e {
     fail CannotStart { reason: "can't use what's settled by hand: {e}" }
+  }
+
+  given
+}
+
+// The file has the form of the histories, but unlike them, it may repeat itself.
+fn read_entries(file: cli.File) -> List<Shipment> {
+  claim if succeeds {
+    last json.decode_strict<List<Shipment>> returned decoded and identical(decoded, result)
+  }
+
+  source = io.read(file.path()) catch e {
+    fail CannotStart { reason: "can't use what's settled by hand: {e}" }
+  }
+
+  json.decode_strict<List<Shipment>>(source) catch e {
+    fail CannotStart { reason: "can't use what's settled by hand: {file}: {e}" }
   }
 }
 
@@ -312,7 +343,7 @@ fn run(options: Options) -> u8 {
   claim if fails { batch.run never called }
 
   (by_name, shipments) = read_input(options)
-  given = read_given(options, by_name, shipments)
+  given = read_given(options.by_hand, by_name, shipments)
   if options.missed is some(file) { check_is_free(file.path()) }
 
   // A signal stops the work, and the report still says how far it got.
@@ -339,15 +370,13 @@ fn run(options: Options) -> u8 {
 }
 
 spec fn is_what_was_given(options: Options, given: [Shipment]) -> Bool {
-  if options.by_hand is none {
-    given.size == 0
-  } else {
-    last by_hand.parse returned parsed and identical(given, parsed)
-  }
+  last read_given(files, _, _) returned all
+    and identical(files, options.by_hand)
+    and identical(given, all)
 }
 
 fn main() -> u8 {
-  options = cli.read<Options>("catch-up") catch e { return cli.report(e) }
+  options = cli.read<Options>("catch-up", reject_repeats: true) catch e { return cli.report(e) }
 
   // The report says why a call failed, so the client needn't log it too.
   with Http = client.new_pool(quiet: true) {
