@@ -43,6 +43,7 @@ pub shared data Systems {
   mishaps: List<Mishap?> = [],                 // for the next deliveries, in turn
   lags: Map<Text, Lag> = Map(),                // by event id
   arrivals: Map<Text, List<Arrival>> = Map(),  // by shipment
+  copies: List<Duration> = [0s],               // how far each is behind, as they answer in turn
   rebuffs: List<Rebuff?> = [],                 // for the next calls of either kind, in turn
   closed_until: MonotonicTime? = none,         // when the last rebuff's wait is over
 }
@@ -71,17 +72,19 @@ fn Systems.show(edit self, id: Str) -> FakeResponse {
     return FakeResponse { body: json.encode(@stale_replies.remove(0)) }
   }
 
-  record = @visible_record(id) else return FakeResponse { status: 404 }
+  behind = @copies.remove(0)
+  @copies.push(behind)
+  record = @visible_record(id, behind) else return FakeResponse { status: 404 }
   FakeResponse { body: json.encode(record) }
 }
 
 // Returns the record without the changes that it's still too early to show.
-pub fn Systems.visible_record(self, id: Str) -> FakeRecord? {
+pub fn Systems.visible_record(self, id: Str, behind: Duration = 0s) -> FakeRecord? {
   var record = try @records.get(id), is_status_shown = false
   arrivals = @arrivals.get(id) else return record
   for arrival in reverse arrivals {
     lag = @lags.get(arrival.event.id) else Lag {}
-    age = Clock.monotonic() - arrival.time
+    age = Clock.monotonic() - behind - arrival.time
     if age < lag.listing { record.events.retain(listed => listed != arrival.event.id) }
     if arrival.event.status is not none and age >= lag.status { is_status_shown = true }
     if not is_status_shown { record.status = arrival.status_before }

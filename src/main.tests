@@ -1311,6 +1311,40 @@ test "two runs at once don't both send a charge" {
   })
 }
 
+// ## Running again soon after a repair
+
+test "a run that soon follows a repair isn't misled by a copy that's behind" {
+  add_example()
+  set_in_transit(has: "e1 e2")
+  Peers.copies = [5s, 0s]
+  with_input(() => {
+    began = Clock.now()
+    expect_run(says: "agrees; sent e3, e5, e6", exit_code: 0)
+    ended = Clock.now()
+    expect ended - began < 1s
+
+    wait(2s)
+    expect_run(each("", "--dry-run"), says: "agrees", exit_code: 0)
+    expect Clock.now() - ended < 31s
+    expect Peers.records["S1"].events == ["e1", "e2", "e3", "e5", "e6"]
+  })
+}
+
+test "no run waits once the settle time is over, or after a repair that sent nothing" {
+  add_example()
+  with_input(`"settle_seconds": 2,`, () => {
+    expect_run(says: "agrees; {all_five}", exit_code: 0)
+    wait(3s)
+    began = Clock.now()
+    for options in ["", "", "--dry-run"] {
+      expect catch_up(options)
+        == CommandResult { stdout: "S1 (acme): agrees\n1 shipment; agrees: 1\n" }
+    }
+
+    expect Clock.now() - began < 1s
+  })
+}
+
 // ## Accepted events that a later run can't see yet
 
 const e3_not_shown = "unfinished: the system accepted e3, but its record doesn't show it"
