@@ -1345,6 +1345,34 @@ test "no run waits once the settle time is over, or after a repair that sent not
   })
 }
 
+// The fake checks at each call that nothing arrives twice, or out of order.
+test "if every read shows each event within the settle time, no run is misled by an earlier one" (
+  copies: [Seconds; 3],
+  errands: [(Errand, LeftOut, Seconds); 4],
+) {
+  add_example()
+  Peers.add("S2", "acme", "")
+  Peers.copies = copies.map(seconds => 1s * seconds)
+  with_input(() => {
+    var size: Size = 0
+    for (errand, left_out, gap) in errands {
+      size = max(size, 6 - left_out)
+      write_histories(size)
+      report = carry_out(errand)
+      expect not report.contains("no acceptable path")
+
+      arrived = Peers.records.get("S1")?.events else []
+      offered = report.cut_text("would send").1 else ""
+      expect not arrived.any(id => offered.contains(id))
+      wait(900ms * gap)
+    }
+
+    write_histories(6)
+    expect carry_out(:repair).starts_with("S1 (acme): agrees")
+    expect Peers.records["S1"].events.count(id => id == "e3") == 1
+  })
+}
+
 // ## Accepted events that a later run can't see yet
 
 const e3_not_shown = "unfinished: the system accepted e3, but its record doesn't show it"
