@@ -22,8 +22,9 @@ SPEC.md is a brief, so these were decided here. The owner may want them otherwis
 6. A record is only reported to agree when the customer's own system shows that it does.
 7. A run repairs each shipment at most once, in its own customer's system, and gives it its own line
    of the report.
-8. If a run's deliveries may still change a record, the next run, even a dry one, waits before it
-   reads any.
+8. If a run's deliveries may still change a record, or be missing from a read of one, the next run,
+   even a dry one, waits before it reads any. So running again gets nobody an event twice, so long as
+   every read shows each event within `settle_seconds`.
 9. If this run's delivery may have arrived unseen, the shipment's line names it.
 10. Reading early never gets anyone an event twice, or a false "agrees".
 11. An event that was settled by hand, in any file given for `--by-hand`, is never sent, or listed as
@@ -80,7 +81,10 @@ SPEC.md is a brief, so these were decided here. The owner may want them otherwis
 - A repair forgets the events that its last read listed. A dry run forgets none.
 - If what's unseen can't be saved, the report is still printed, the next run waits, and the exit code
   is 3, even after Ctrl-C.
-- If the state folder's mark is damaged or can't be read, a run doesn't start, and nor does a dry run.
+- A repair that sent anything notes when it ended, in `last-sent.json`. If it can't, the next run waits
+  the whole settle time. So does a run that finds that end in the future.
+- If that note or the state folder's mark is damaged or can't be read, a run doesn't start, and nor does
+  a dry run.
 - When 20 of a customer's shipments in a row, in the file's order, have ended with its system
   unavailable, those that haven't started are reported as not tried, unless `--try-all` is given.
 - Up to 64 customers are worked on at once.

@@ -167,11 +167,11 @@ fn repair_all(
     turn.Turn.mark_settled never called and batch.run never called
   }
 
-  claim before turn.Turn.mark_settled(_) {
+  claim before turn.Turn.mark_settled(_, _) {
     last batch.run returned outcomes and every outcome in outcomes { outcome.ending.is_settled() }
   }
 
-  claim before turn.Turn.mark_settled(_) { turn.Turn.remember never failed }
+  claim before turn.Turn.mark_settled(_, _) { turn.Turn.remember never failed }
 
   // The work starts from what earlier runs left unseen, and what it leaves is saved in its place.
   claim before batch.run(_, _, _, earlier, _) {
@@ -214,7 +214,10 @@ fn repair_all(
   }
 
   if outcomes.all(outcome => outcome.ending.is_settled()) {
-    held.mark_settled() catch e { Log.line("catch-up: the next run will wait needlessly: {e}") }
+    has_sent = outcomes.any(outcome => not outcome.delivered.is_empty())
+    held.mark_settled(has_sent) catch e {
+      Log.line("catch-up: the next run will wait needlessly: {e}")
+    }
   }
 
   (outcomes, true)

@@ -2,8 +2,8 @@
 import json
 import tasks
 import server/scenarios {
-  Behavior, CommandResult, Peers, checkpoint, read_file, remove_file, run_command, set_disk_fault,
-  start_command, set_peer, set_peer_behavior, wait, write_file,
+  Behavior, CommandResult, Peers, checkpoint, move_clock, read_file, remove_file, run_command,
+  set_disk_fault, start_command, set_peer, set_peer_behavior, wait, write_file,
 }
 import ./fake_customers { FakeRecord, Lag, Mishap, Rebuff, Systems, for_good, write_input }
 import ./history { Event, Shipment }
@@ -614,7 +614,7 @@ test "a slow record ends up with the same events and report as a prompt one" (
 // Repairs S1 from no record, with its system busy for one delivery. Every event but the first has
 // this lag. Returns what the command said, and what the system really has.
 fn repair_afresh(lag: Lag, busy_at: Size) -> (CommandResult, FakeRecord?) {
-  for name in ["unsettled", "unseen.json"] { remove_file(".catch-up/{name}") }
+  for name in ["unsettled", "last-sent.json", "unseen.json"] { remove_file(".catch-up/{name}") }
   Peers.records = Map()
   Peers.arrivals = Map()
   Peers.lags = Map.of(Peers.shipments["S1"].events[1..], event => ("{event.id}", lag))
@@ -1106,14 +1106,16 @@ test "Ctrl-C stops the sending and still gives a report, and the next run finish
   })
 }
 
-test "only a run that leaves something unfinished makes the next one wait" {
+test "only a run that leaves something unfinished makes the next one wait, however late it starts" {
   Peers.add("S1", "acme", "made")
   with_input(`"settle_seconds": 45,`, () => {
     set_peer("acme", :down)
     expect catch_up("--state desk").exit_code == 3 and read_file("desk/unsettled") == "45\n"
 
     set_peer("acme", :ok)
+    wait(45s)
     expect catch_up("--state desk").stderr.contains("waiting 45s")
+    wait(45s)
     expect catch_up("--state desk").stderr == ""
   })
 }
@@ -1342,6 +1344,63 @@ test "no run waits once the settle time is over, or after a repair that sent not
     }
 
     expect Clock.now() - began < 1s
+  })
+}
+
+const last_sent_file = ".catch-up/last-sent.json"
+
+// Checks how long a run takes before its first call, to within a tenth of a second.
+fn expect_wait(time: Duration, options: Str = "") {
+  calls = Peers.calls.size
+  run = start_command("{repair_command} {options}")
+  if time > 0s { wait(time - 100ms) }
+  expect Peers.calls.size == calls
+  wait(200ms)
+  expect Peers.calls.size > calls and run.wait_for_exit(1m) is not none
+}
+
+test "what's left of the settle time counts from the repair's end, whatever runs come between" {
+  add_example()
+  with_input(() => {
+    set_peer("acme", :slow(3s))
+    expect catch_up().exit_code == 0
+    set_peer("acme", :ok)
+
+    stopped = start_command(each(repair_command, dry_command))
+    wait(10s)
+    stopped.signal(each(:int, :kill))
+    expect stopped.wait_for_exit(1s) is not none
+    expect stopped.stderr().starts_with("catch-up: waiting 30s for the last run's deliveries")
+    expect_wait(20s, each("", "--dry-run"))
+  })
+}
+
+test "a clock that's put back doesn't make the wait longer than the settle time" {
+  add_example()
+  with_input(() => {
+    expect catch_up().exit_code == 0
+    move_clock(-24h)
+    expect_wait(30s)
+  })
+}
+
+test "if a repair can't note when it ended, the next run waits the whole settle time" {
+  add_example()
+  with_input(() => {
+    set_peer("acme", :slow(1s))
+    run = start_command(repair_command)
+    wait(2s)
+    set_disk_fault(:full)
+    expect run.wait_for_exit(1m) == 0 and read_file(".catch-up/unsettled") == "30\n"
+  })
+}
+
+test "if the note of the last repair's end is damaged, no run starts" {
+  add_example()
+  damaged = each("", "\{\}", `{"ended": "2027-01-09T12:00:00Z", "settle_seconds": -1}`)
+  with_input(() => {
+    write_file(last_sent_file, damaged)
+    expect_no_start(each("", "--dry-run"), "last-sent.json")
   })
 }
 
@@ -1878,7 +1937,7 @@ test "only an essential event of that customer's shipment can be settled by hand
 
 // Checks that the run is refused for this reason, makes no call, and changes no file.
 fn expect_no_start(options: Str, reason: Str) {
-  files = [by_hand_file, unseen_file, ".catch-up/unsettled", "new.json"]
+  files = [by_hand_file, unseen_file, last_sent_file, ".catch-up/unsettled", "new.json"]
   contents = files.map(path => read_file(path))
   calls = Peers.calls.size
   run = catch_up("--missed new.json {options}")
@@ -1942,6 +2001,7 @@ fn with_settled_charges(story: fn()) {
   add_charged()
   with_input(() => {
     expect catch_up(settle("S4", "c1 c2")).exit_code == 0
+    wait(30s)
     story()
   })
 }

@@ -3,11 +3,13 @@
 // Runs take turns by locking the state folder. Before a run sends anything, it saves a mark there,
 // which says how long its deliveries may take to settle. It removes the mark once it has confirmed
 // them all. So a run that finds a mark, as after a crash, waits that long before it reads a record.
+// Another read may lag behind the one that confirmed them, so a repair that sent anything first
+// notes when it ended, and the next run waits for what's left of the settle time since then.
 // A record may be slower still, so the folder also keeps the accepted events that have yet to show.
 // And it keeps the events that were settled by hand, which no run may send.
-// Dry runs send nothing, so they may share a turn, and they leave all three files as they are.
+// Dry runs send nothing, so they may share a turn, and they leave all four files as they are.
 import io
-import json
+import json { Json }
 import tasks
 import ./by_hand { ByHand }
 import ./history { Shipment }
@@ -16,6 +18,7 @@ import ./unseen { Unseen }
 pub type Refusal =
   | taken
   | damaged_mark
+  | damaged_last_sent(json.Error)
   | damaged_unseen(json.Error)
   | damaged_by_hand(json.Error)
   | interrupted
@@ -25,6 +28,7 @@ Refusal is Shown {
     match self {
       :taken => "another run is using the state folder"
       :damaged_mark => "the file `unsettled` in the state folder isn't a number of seconds"
+      :damaged_last_sent(e) => "the file `last-sent.json` in the state folder is damaged: {e}"
       :damaged_unseen(e) => "the file `unseen.json` in the state folder is damaged: {e}"
       :damaged_by_hand(e) => "the file `settled-by-hand.json` in the state folder is damaged: {e}"
       :interrupted => "the wait for an earlier run's deliveries was interrupted"
@@ -33,7 +37,17 @@ Refusal is Shown {
 }
 
 // Dropping a Turn releases the lock, and leaves the mark.
-pub type Turn { folder: Path, lock: io.Lock }
+pub type Turn { folder: Path, lock: io.Lock, settle_time: Duration }
+
+// When the last repair that sent anything ended, and its settle time.
+data LastSent { ended: Moment, settle_seconds: Size }
+
+LastSent is Json { is_saved = true }
+
+// If the clock has been put back to before the end, there's no telling how much time has passed.
+fn LastSent.time_left(self, now: Moment) -> Duration {
+  Duration.from_seconds(@settle_seconds) - max(now - @ended, 0s)
+}
 
 // `given` has the events that this run is told were settled by hand. Returns the turn, what earlier
 // runs have left unseen, and all that's settled by hand.
@@ -89,7 +103,7 @@ pub fn begin(folder: Path, settle_time: Duration, given: [Shipment]) -> (Turn, U
 
   wait_for_last_run(folder)
   io.save(mark_in(folder), "{settle_time.seconds()}\n")
-  (Turn { folder, lock }, earlier, settled)
+  (Turn { folder, lock, settle_time }, earlier, settled)
 }
 
 // No repair can begin until the lock is dropped.
@@ -137,11 +151,15 @@ fn wait_for_last_run(folder: Path) {
     io.read_text failed io.Error { reason: :missing, .. }
       or (last io.read_text returned text
         and seconds_in(text) is some(seconds)
-        and any pause(time) returned _ { time == Duration.from_seconds(seconds) })
+        and any pause(time) returned _ { time >= Duration.from_seconds(seconds) })
   }
 
-  wait = read_mark(mark_in(folder)) else return
-  Log.line("catch-up: waiting {wait} for the last run's deliveries to settle")
+  marked = read_mark(mark_in(folder))
+  left = read_last_sent(folder)?.time_left(Clock.now()) else 0s
+  if marked is none and left <= 0s { return }
+
+  wait = max(marked else 0s, left)
+  Log.line("catch-up: waiting {wait.round_up(1s)} for the last run's deliveries to settle")
   pause(wait)
 }
 
@@ -149,8 +167,22 @@ fn pause(time: Duration) {
   if tasks.sleep(time) is not :woke { fail Refusal.interrupted }
 }
 
-// Call this only if none of this run's deliveries can still change a record.
-pub fn Turn.mark_settled(self) { io.remove(mark_in(@folder)) }
+// Call this only if this run's reads have shown that none of its deliveries can still change a
+// record.
+pub fn Turn.mark_settled(self, has_sent: Bool) {
+  if has_sent { save_last_sent(@folder, Clock.now(), @settle_time) }
+  io.remove(mark_in(@folder))
+}
+
+fn save_last_sent(folder: Path, ended: Moment, settle_time: Duration) {
+  sent = LastSent { ended, settle_seconds: settle_time.seconds() }
+  io.save(last_sent_in(folder), json.encode(sent) + "\n")
+}
+
+fn read_last_sent(folder: Path) -> LastSent? {
+  saved = io.read(last_sent_in(folder)) catch io.Error { reason: :missing, .. } { return none }
+  json.decode_saved<LastSent>(saved) catch e { fail Refusal.damaged_last_sent(e) }
+}
 
 // Replaces what earlier runs left unseen, even after Ctrl-C.
 pub fn Turn.remember(self, unseen: Unseen) {
@@ -202,6 +234,7 @@ spec fn seconds_in(mark: [u8]) -> Int? { parsed_int(mark.trim()) }
 
 fn lock_in(folder: Path) -> Path { "{folder}/" }
 fn mark_in(folder: Path) -> Path { "{folder}/unsettled" }
+fn last_sent_in(folder: Path) -> Path { "{folder}/last-sent.json" }
 fn unseen_in(folder: Path) -> Path { "{folder}/unseen.json" }
 fn by_hand_in(folder: Path) -> Path { "{folder}/settled-by-hand.json" }
 

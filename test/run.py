@@ -20,7 +20,9 @@ server = systems.start(int(port), customers)
 
 
 def catch_up(shipments, exit_code, *options, stderr="", **settings):
-    """Returns the lines of the report."""
+    """Returns the lines of the report. It runs as if any earlier repair had ended long ago."""
+    for note in pathlib.Path().glob("*/last-sent.json"):
+        note.write_text(json.dumps({**json.loads(note.read_text()), "ended": "2020-01-01T00:00:00Z"}))
     pathlib.Path("customers.json").write_text(json.dumps([{**c, **settings} for c in customers]))
     pathlib.Path("histories.json").write_text(json.dumps(shipments))
     command = [os.environ["PROGRAM"], *options, "customers.json", "histories.json"]
