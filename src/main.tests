@@ -1432,6 +1432,41 @@ test "if every read shows each event within the settle time, no run is misled by
   })
 }
 
+// ## A settle time that's changed between two runs
+
+fn set_settle_seconds(seconds: Int) {
+  write_input(Peers.rules, Peers.shipments, "\"settle_seconds\": {seconds},")
+}
+
+test "raising the settle time protects a charge that may have arrived" {
+  add_example()
+  Peers.lags["e3"] = Lag { listing: 5s }
+  Peers.mishaps = [none, :error_after_accepting]
+  with_input(`"settle_seconds": 1,`, () => {
+    first = start_command(repair_command)
+    wait(500ms)
+    first.signal(:int)
+    expect first.wait_for_exit(1s) == 130
+    expect first.stdout().lines()[0].ends_with("sent e1; may have arrived: e3")
+
+    set_settle_seconds(8)
+    expect_run(says: "agrees; sent e4, e5, e6", exit_code: 0)
+    expect Peers.records["S1"].events == ["e1", "e3", "e4", "e5", "e6"]
+  })
+}
+
+test "raising the settle time protects a charge from a copy that's behind" {
+  add_example()
+  set_in_transit(has: "e1 e2")
+  Peers.copies = [5s, 0s]
+  with_input(`"settle_seconds": 1,`, () => {
+    expect_run(says: "agrees; sent e3, e5, e6", exit_code: 0)
+    wait(2s)
+    set_settle_seconds(8)
+    expect_run(each("", "--dry-run"), says: "agrees", exit_code: 0)
+  })
+}
+
 // ## Accepted events that a later run can't see yet
 
 const e3_not_shown = "unfinished: the system accepted e3, but its record doesn't show it"
