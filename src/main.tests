@@ -1467,6 +1467,77 @@ test "raising the settle time protects a charge from a copy that's behind" {
   })
 }
 
+// Each run has a settle time for acme and for globex. A third customer, with no shipments, has a
+// longer one.
+fn set_settle_times(acme: Seconds, globex: Seconds) {
+  set_settle_seconds(99)
+  var listed = read_file("customers.json") else panic("it was just written")
+  for (name, seconds) in [("acme", acme), ("globex", globex)] {
+    listed = listed.replace("99,\"name\": \"{name}\"", "{seconds},\"name\": \"{name}\"")
+  }
+
+  write_file("customers.json", listed)
+}
+
+test "a run waits for the longer of its own settle time and the last run's, and no longer" (
+  first: (Seconds, Seconds),
+  second: (Seconds, Seconds),
+  is_killed: Bool,
+  gap: Seconds,
+  is_dry_run: Bool,
+) {
+  Peers.rules["initech"] = rules_of("")
+  Peers.add("S1", "acme", "made")
+  Peers.add("S2", "globex", "made")
+  with_input(() => {
+    set_settle_times(first.0, first.1)
+    set_peer("acme", :slow(1s))
+    run = start_command(repair_command)
+    if is_killed {
+      wait(1500ms)
+      run.signal(:kill)
+    }
+
+    expect run.wait_for_exit(1m) is not none
+    set_peer("acme", :ok)
+    wait(1s * gap)
+
+    set_settle_times(second.0, second.1)
+    longest = max(max(first.0, first.1), max(second.0, second.1))
+    seconds = if is_killed { longest } else { max(longest - gap, 0) }
+    expect_wait(1s * seconds, if is_dry_run { "--dry-run" } else { "" })
+  })
+}
+
+// The fake checks at each call that nothing arrives twice.
+test "a raised settle time protects a run's charge, however it ended and whatever came between" (
+  is_killed: Bool?,
+  between: Errand?,
+) {
+  add_example()
+  set_in_transit(has: "e1 e2")
+  Peers.add("S2", "acme", "")
+  Peers.copies = [20s, 0s]
+  if is_killed is not none { Peers.mishaps = [:lost_reply] }
+  with_input(short_settle, () => {
+    first = start_command(repair_command)
+    if first.wait_for_exit(1s) is none {
+      first.signal(if is_killed == true { :kill } else { :int })
+    }
+
+    expect first.wait_for_exit(1s) is not none
+
+    write_file("histories.json", list_of("S2", ""))
+    if between is some(errand) { _ = carry_out(errand) }
+    set_peer("acme", :ok)
+
+    Peers.copies = [20s, 0s]
+    set_settle_seconds(30)
+    expect catch_up().exit_code == 0
+    expect Peers.records["S1"].events == ["e1", "e2", "e3", "e5", "e6"]
+  })
+}
+
 // ## Accepted events that a later run can't see yet
 
 const e3_not_shown = "unfinished: the system accepted e3, but its record doesn't show it"
