@@ -7,6 +7,10 @@ SPEC.md is a brief, so these were decided here. The owner may want them otherwis
   may not be skipped. So a record that lacks it has no acceptable path, and is sent nothing, until the
   desk settles it by hand or takes the mark off. The missed list has it like any other essential event,
   with its details and with `"internal": true`, so the desk can see that they aren't for the customer.
+- **What if `settle_seconds` is only raised after another repair has come between, and sent nothing?**
+  The ticket has no new wait after a repair that sent nothing, but nobody may get an event twice. So the
+  run still waits for what's left of its own settle time since the last repair that sent anything, or
+  that left its mark. Only a run whose settle time is longer than the one between is held up by this.
 
 ## Rules that always hold
 1. A customer is only sent events that really happened to that shipment.

@@ -195,8 +195,7 @@ fn repair_all(
       and (unseen_after(earlier, shipments, outcomes) == earlier or turn.Turn.remember returned _)
   }
 
-  settle_time = shipments.map(shipment => by_name[shipment.customer].settle_time).max() else 0s
-  (held, earlier, settled) = turn.begin(state, settle_time, given) catch e {
+  (held, earlier, settled) = turn.begin(state, settle_time_of(by_name, shipments), given) catch e {
     fail CannotStart { reason: "can't start: {e}" }
   }
 
@@ -221,6 +220,11 @@ fn repair_all(
   }
 
   (outcomes, true)
+}
+
+// A run's settle time is the longest among its shipments' customers.
+fn settle_time_of(by_name: Map<Text, Customer>, shipments: [Shipment]) -> Duration {
+  shipments.map(shipment => by_name[shipment.customer].settle_time).max() else 0s
 }
 
 fn unseen_after(earlier: Unseen, shipments: [Shipment], outcomes: [Outcome]) -> Unseen {
@@ -254,15 +258,20 @@ fn preview_all(
   claim before api.read_record(_, _) { io.lock returned _ }
   claim before api.glance(_, _) { io.lock returned _ }
   claim before batch.run(_, _, settled, earlier, _) {
-    any turn.begin_dry_run(folder, its_given) returned begun {
+    any turn.begin_dry_run(folder, own, its_given) returned begun {
       folder == state
+        and (every shipment in shipments { by_name[shipment.customer].settle_time <= own })
         and identical(its_given, given)
         and identical(earlier, begun.1)
         and identical(settled, begun.2)
     }
   }
 
-  (_lock, earlier, settled) = turn.begin_dry_run(state, given) catch e {
+  (_lock, earlier, settled) = turn.begin_dry_run(
+    state,
+    settle_time_of(by_name, shipments),
+    given,
+  ) catch e {
     fail CannotStart { reason: "can't start: {e}" }
   }
 
@@ -318,7 +327,7 @@ fn run(options: Options) -> u8 {
 
   // Its turn begins with the events that --by-hand gives, once they've been checked.
   claim before turn.begin(_, _, given) { is_what_was_given(options, given) }
-  claim before turn.begin_dry_run(_, given) { is_what_was_given(options, given) }
+  claim before turn.begin_dry_run(_, _, given) { is_what_was_given(options, given) }
 
   // The missed list, the report and the exit code are about that work.
   claim before save_missed(_, missed) {

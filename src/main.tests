@@ -1349,14 +1349,14 @@ test "no run waits once the settle time is over, or after a repair that sent not
 
 const last_sent_file = ".catch-up/last-sent.json"
 
-// Checks how long a run takes before its first call, to within a tenth of a second.
+// Checks how long a run takes before its first read, to within a tenth of a second.
 fn expect_wait(time: Duration, options: Str = "") {
-  calls = Peers.calls.size
+  since = checkpoint()
   run = start_command("{repair_command} {options}")
   if time > 0s { wait(time - 100ms) }
-  expect Peers.calls.size == calls
+  expect since.outgoing_calls("GET").is_empty()
   wait(200ms)
-  expect Peers.calls.size > calls and run.wait_for_exit(1m) is not none
+  expect not since.outgoing_calls("GET").is_empty() and run.wait_for_exit(1m) is not none
 }
 
 test "what's left of the settle time counts from the repair's end, whatever runs come between" {
@@ -1494,7 +1494,7 @@ test "a run waits for the longer of its own settle time and the last run's, and 
     set_peer("acme", :slow(1s))
     run = start_command(repair_command)
     if is_killed {
-      wait(1500ms)
+      wait(500ms)  // S2 is repaired, and S1 is being read.
       run.signal(:kill)
     }
 

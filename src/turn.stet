@@ -5,6 +5,7 @@
 // them all. So a run that finds a mark, as after a crash, waits that long before it reads a record.
 // Another read may lag behind the one that confirmed them, so a repair that sent anything first
 // notes when it ended, and the next run waits for what's left of the settle time since then.
+// Either wait goes by the waiting run's own settle time, if that's the longer one.
 // A record may be slower still, so the folder also keeps the accepted events that have yet to show.
 // And it keeps the events that were settled by hand, which no run may send.
 // Dry runs send nothing, so they may share a turn, and they leave all four files as they are.
@@ -39,22 +40,23 @@ Refusal is Shown {
 // Dropping a Turn releases the lock, and leaves the mark.
 pub type Turn { folder: Path, lock: io.Lock, settle_time: Duration }
 
-// When the last repair that sent anything ended, and its settle time.
+// A time by which the last repair that may have sent anything had ended, and its settle time.
 data LastSent { ended: Moment, settle_seconds: Size }
 
 LastSent is Json { is_saved = true }
 
 // If the clock has been put back to before the end, there's no telling how much time has passed.
-fn LastSent.time_left(self, now: Moment) -> Duration {
-  Duration.from_seconds(@settle_seconds) - max(now - @ended, 0s)
+fn LastSent.time_left(self, settle_time: Duration, now: Moment) -> Duration {
+  max(Duration.from_seconds(@settle_seconds), settle_time) - max(now - @ended, 0s)
 }
 
 // `given` has the events that this run is told were settled by hand. Returns the turn, what earlier
 // runs have left unseen, and all that's settled by hand.
 pub fn begin(folder: Path, settle_time: Duration, given: [Shipment]) -> (Turn, Unseen, ByHand) {
   // The last run's mark is read under the lock, and isn't replaced until its wait is over.
-  claim before wait_for_last_run(waited_in) {
+  claim before wait_for_last_run(waited_in, own) {
     waited_in == folder
+      and own == settle_time
       and any io.lock(path, _, is_shared) returned _ { path == lock_in(folder) and not is_shared }
   }
 
@@ -101,15 +103,26 @@ pub fn begin(folder: Path, settle_time: Duration, given: [Shipment]) -> (Turn, U
   settled = kept.plus(given)
   if settled != kept { io.save(by_hand_in(folder), settled.saved_form()) }
 
-  wait_for_last_run(folder)
+  // This run's mark replaces the last one's, and a later run may have a longer settle time still.
+  began = Clock.now()
+  if wait_for_last_run(folder, settle_time) is some(marked) {
+    save_last_sent(folder, began, marked)
+  }
+
   io.save(mark_in(folder), "{settle_time.seconds()}\n")
   (Turn { folder, lock, settle_time }, earlier, settled)
 }
 
 // No repair can begin until the lock is dropped.
-pub fn begin_dry_run(folder: Path, given: [Shipment]) -> (io.Lock, Unseen, ByHand) {
-  claim before wait_for_last_run(waited_in) {
-    waited_in == folder and any io.lock(path, _, _) returned _ { path == lock_in(folder) }
+pub fn begin_dry_run(
+  folder: Path,
+  settle_time: Duration,
+  given: [Shipment],
+) -> (io.Lock, Unseen, ByHand) {
+  claim before wait_for_last_run(waited_in, own) {
+    waited_in == folder
+      and own == settle_time
+      and any io.lock(path, _, _) returned _ { path == lock_in(folder) }
   }
 
   claim if succeeds { wait_for_last_run returned _ }
@@ -132,7 +145,7 @@ pub fn begin_dry_run(folder: Path, given: [Shipment]) -> (io.Lock, Unseen, ByHan
   earlier = read_unseen(folder)
   by_hand.check_none_unseen(given, earlier)
   settled = read_by_hand(folder).plus(given)
-  wait_for_last_run(folder)
+  _ = wait_for_last_run(folder, settle_time)
   (lock, earlier, settled)
 }
 
@@ -143,7 +156,8 @@ fn lock_folder(folder: Path, is_shared: Bool) -> io.Lock {
   }
 }
 
-fn wait_for_last_run(folder: Path) {
+// Returns the settle time in the last run's mark, if it left one.
+fn wait_for_last_run(folder: Path, settle_time: Duration) -> Duration? {
   claim before io.read_text(path, _) { path == mark_in(folder) }
 
   // Either there's no mark, or it has slept for as long as the mark says.
@@ -155,12 +169,13 @@ fn wait_for_last_run(folder: Path) {
   }
 
   marked = read_mark(mark_in(folder))
-  left = read_last_sent(folder)?.time_left(Clock.now()) else 0s
-  if marked is none and left <= 0s { return }
+  left = read_last_sent(folder)?.time_left(settle_time, Clock.now()) else 0s
+  if marked is none and left <= 0s { return none }
 
-  wait = max(marked else 0s, left)
+  wait = if marked is some(time) { max(max(time, settle_time), left) } else { left }
   Log.line("catch-up: waiting {wait.round_up(1s)} for the last run's deliveries to settle")
   pause(wait)
+  marked
 }
 
 fn pause(time: Duration) {

@@ -84,9 +84,9 @@ server.listing_delays = {"e3": 3600}
 stuck = [{"id": f"U{n}", "customer": "acme", "events": trip[:3 + n % 4]} for n in range(200)]
 stuck.append({"id": "UL", "customer": "acme", "events": trip[:3] + scans + trip[3:]})
 catch_up(stuck, 3, max_parallel=64, settle_seconds=0)
-waited = "catch-up: waiting 0s for the last run's deliveries to settle\n"
+waited = "catch-up: waiting 1s for the last run's deliveries to settle\n"
 not_shown = "unfinished: the system accepted e3, but its record doesn't show it"
-report = catch_up(stuck, 3, stderr=waited)
+report = catch_up(stuck, 3, stderr=waited, settle_seconds=1)
 assert report[:-1] == [f"{s['id']} (acme): {not_shown}" for s in stuck], report
 
 # The whole round, for 2,000 shipments whose charge was overtaken and one that missed 100,000 charges.
