@@ -20,6 +20,9 @@ pub type Mishap =
 // An answer that has no effect, and asks for a wait before the next call.
 pub data Rebuff { status: Int, retry_after_seconds: Int }
 
+// A system takes this many calls in any such period, and answers the rest with a 429.
+pub data Limit { calls: Size, per: Duration }
+
 // How long a record takes to list an event that was accepted, and to take on its status.
 pub data Lag { listing: Duration = 0s, status: Duration = 0s }
 
@@ -46,6 +49,9 @@ pub shared data Systems {
   copies: List<Duration> = [0s],               // how far each is behind, as they answer in turn
   rebuffs: List<Rebuff?> = [],                 // for the next calls of either kind, in turn
   closed_until: MonotonicTime? = none,         // when the last rebuff's wait is over
+  limits: Map<Text, Limit> = Map(),            // by customer
+  taken: List<(Text, MonotonicTime)> = [],     // each call within a limit, with its customer
+  over_limit: Size = 0,                        // how many calls weren't
 }
 
 pub Systems is Peers {
@@ -53,9 +59,21 @@ pub Systems is Peers {
     [method, "shipments", id, ..] = request.route else panic("no such route")
     expect @shipments[id].customer == request.peer  // Nobody hears of another's shipments.
     if @closed_until is some(time) { expect Clock.monotonic() >= time }
+    if @limits.get(request.peer) is some(limit) and not @admit(request.peer, limit) {
+      return FakeResponse { status: 429, headers: [("retry-after", "1")] }
+    }
+
     if not @rebuffs.is_empty() and @rebuffs.remove(0) is some(rebuff) { return @turn_away(rebuff) }
     if method == "GET" { @show(id) } else { @receive(id, request) }
   }
+}
+
+fn Systems.admit(edit self, customer: Str, limit: Limit) -> Bool {
+  now = Clock.monotonic()
+  has_room =
+    @taken.count(((name, time)) => name == customer and now - time < limit.per) < limit.calls
+  if has_room { @taken.push((customer, now)) } else { @over_limit += 1 }
+  has_room
 }
 
 fn Systems.turn_away(edit self, rebuff: Rebuff) -> FakeResponse {

@@ -5,7 +5,7 @@ import server/scenarios {
   Behavior, CommandResult, Peers, checkpoint, move_clock, read_file, remove_file, run_command,
   set_disk_fault, start_command, set_peer, set_peer_behavior, wait, write_file,
 }
-import ./fake_customers { FakeRecord, Lag, Mishap, Rebuff, Systems, for_good, write_input }
+import ./fake_customers { FakeRecord, Lag, Limit, Mishap, Rebuff, Systems, for_good, write_input }
 import ./history { Event, Shipment }
 import ./rules { Rules }
 import ./samples { rules_of }
@@ -1062,6 +1062,56 @@ test "a run of records that the system won't show doesn't stop the rest" {
       "old24 (acme): unfinished: can't read the record: HTTP status 410",
       "S1 (acme): agrees; sent e0",
     ]
+  })
+}
+
+// ## Systems that limit their calls
+
+// Gives one customer in the file a pace.
+fn set_pace(name: Str, calls_per_second: Int) {
+  listed = read_file("customers.json") else panic("it was just written")
+  entry = "\"name\": \"{name}\""
+  write_file(
+    "customers.json",
+    listed.replace(entry, "\"calls_per_second\": {calls_per_second}, {entry}"),
+  )
+}
+
+test "a system that wants a gap between calls is repaired" {
+  add_example()
+  Peers.limits["acme"] = Limit { calls: 1, per: 100ms }
+  with_input(() => {
+    set_pace("acme", 5)
+    expect_run(says: "agrees; {all_five}", exit_code: 0)
+    expect Peers.over_limit == 0
+  })
+}
+
+test "waiting for a turn uses up no try or time limit, and doesn't slow another customer" {
+  for number in 1..=20 { add_example("A{number}") }
+  Peers.add("G", "globex", whole_trip)
+  Peers.limits["acme"] = Limit { calls: 10, per: 1s }
+  with_input(`"max_parallel": 20, "timeout_seconds": 1,`, () => {
+    set_pace("acme", 8)
+    run = start_command(repair_command)
+    wait(1s)
+    expect Peers.calls.count(call => call.contains(" G")) == 5
+
+    // Each of acme's shipments takes seven calls.
+    expect run.wait_for_exit(17s) == 0 and Peers.over_limit == 0
+    expect run.stdout().lines().last() == "21 shipments; agrees: 21"
+  })
+}
+
+test "calls_per_second is a whole number of at least 1" {
+  with_input(() => {
+    set_pace("acme", each(1, 5, Int.max_value()))
+    expect catch_up() == CommandResult { stdout: "0 shipments\n" }
+
+    for value in ["0", "-1", "2.5", `"5"`, "null"] {
+      write_input(Peers.rules, Peers.shipments, "\"calls_per_second\": {value},")
+      for options in ["", "--dry-run"] { expect_no_start(options, "calls_per_second") }
+    }
   })
 }
 
