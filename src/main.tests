@@ -2,8 +2,8 @@
 import json
 import tasks
 import server/scenarios {
-  Behavior, CommandResult, Peers, checkpoint, move_clock, read_file, remove_file, run_command,
-  set_disk_fault, start_command, set_peer, set_peer_behavior, wait, write_file,
+  Behavior, Checkpoint, CommandResult, Peers, checkpoint, move_clock, read_file, remove_file,
+  run_command, set_disk_fault, start_command, set_peer, set_peer_behavior, wait, write_file,
 }
 import ./fake_customers { FakeRecord, Lag, Limit, Mishap, Rebuff, Systems, for_good, write_input }
 import ./history { Event, Shipment }
@@ -1100,6 +1100,80 @@ test "waiting for a turn uses up no try or time limit, and doesn't slow another 
     // Each of acme's shipments takes seven calls.
     expect run.wait_for_exit(17s) == 0 and Peers.over_limit == 0
     expect run.stdout().lines().last() == "21 shipments; agrees: 21"
+  })
+}
+
+type Rate = Int where 1 <= it <= 20
+
+test "whatever a run does, no customer is called faster than its pace" (
+  rates: (Rate, Rate),
+  max_parallel: Parallel,
+  delays: Delays,
+  hitches: Hitches,
+  read_errors: [Bool; 3],
+  is_dry_run: Bool,
+) {
+  for number in 0..3 {
+    add_example("A{number}")
+    Peers.add("G{number}", "globex", whole_trip)
+  }
+
+  set_lags(delays, unit: 1s)
+  Peers.mishaps = hitches.map(hitch => mishap_of(hitch))
+  Peers.read_errors = read_errors.map(is_error => is_error)
+  with_input("\"max_parallel\": {max_parallel}, {short_settle}", () => {
+    paces = [("acme", rates.0), ("globex", rates.1)]
+    for (name, rate) in paces { set_pace(name, rate) }
+    since = checkpoint()
+    run = start_command(if is_dry_run { dry_command } else { repair_command })
+    expect run.wait_for_exit(10m) == if is_dry_run { 1 } else { 0 }
+    for (name, rate) in paces { expect_pace(since, name, rate) }
+  })
+}
+
+fn expect_pace(since: Checkpoint, customer: Str, calls_per_second: Int) {
+  calls = since.outgoing_calls("GET") + since.outgoing_calls("POST")
+  times = calls.filter(call => call.peer == customer).map(call => call.at).sorted()
+  expect times.size > 1
+  for at in 1..times.size { expect times[at] - times[at - 1] >= 1000 / calls_per_second }
+}
+
+test "a read whose connection closes isn't sent again without a turn" {
+  Peers.add("S1", "acme", "made")
+  with_input(() => {
+    set_pace("acme", 1)
+    since = checkpoint()
+    run = start_command(repair_command)
+    wait(1500ms)
+    set_peer("acme", :drop)
+    wait(1s)
+    set_peer("acme", :ok)
+    expect run.wait_for_exit(1m) == 0
+    expect_pace(since, "acme", 1)
+  })
+}
+
+test "in any order of tasks, shipments that wait for turns keep to the pace" {
+  for number in 0..6 { Peers.add("S{number}", "acme", "made $") }
+  with_input(() => {
+    set_pace("acme", 4)
+    since = checkpoint()
+    expect simulate(only: [], () => catch_up()).exit_code == 0
+    expect_pace(since, "acme", 4)
+  })
+}
+
+test "Ctrl-C ends the wait for a turn, and the call isn't made" {
+  add_example()
+  (after, ending) = each((500ms, ""), (5500ms, "; {all_five}"))
+  with_input(() => {
+    set_pace("acme", 1)
+    run = start_command(repair_command)
+    wait(after)
+    calls = Peers.calls.size
+    run.signal(:int)
+    expect run.wait_for_exit(200ms) == 130 and Peers.calls.size == calls
+    expect run.stdout().lines()[0] == "S1 (acme): unfinished: the run was interrupted{ending}"
   })
 }
 
