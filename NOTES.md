@@ -36,6 +36,7 @@ SPEC.md is a brief, so these were decided here. The owner may want them otherwis
 12. The missed list never has an event that the record has, or that the system is known to have
     accepted.
 13. An event that this run's histories mark as internal is never sent, or offered by a dry run.
+14. A run never calls a customer faster than its `calls_per_second`.
 
 ## Other rules
 - A record agrees when it has the shipment's true status and every essential event that wasn't settled
@@ -91,7 +92,9 @@ SPEC.md is a brief, so these were decided here. The owner may want them otherwis
   a dry run.
 - When 20 of a customer's shipments in a row, in the file's order, have ended with its system
   unavailable, those that haven't started are reported as not tried, unless `--try-all` is given.
-- Up to 64 customers are worked on at once.
+- Up to 64 customers are worked on at once, and one more for each that has `calls_per_second`.
+- Calls get their turns in the order that they asked, a twentieth further apart than the pace needs.
+  `"calls_per_second": null` is a mistake.
 - After Ctrl-C, the report still says how far each shipment got.
 - A run that doesn't start writes no missed list, even if that's because of Ctrl-C during its wait.
 - The missed list never replaces a file, even one that appears during the run. If it can't be written,

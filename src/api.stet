@@ -4,11 +4,22 @@ import error
 import json { Json }
 import web
 import ./history { Event }
+import ./pace { Pace }
 import ./patience
 import ./plan { Record }
 
 // `events` has no default, so that some other reply isn't taken for a record with no charges.
 data RecordBody is Json { status: Text, events: List<Text> }
+
+// Makes one call, once the customer's pace allows it. The time limit only starts then.
+fn send_in_turn(system: web.Client, path: Url, call: web.Request) -> web.SendResult {
+  if not Pace.is_set() { return system.send(path, call) }
+
+  pace.wait_for_turn() catch reason { return :not_sent(:no_turn(reason)) }
+
+  // Otherwise a read whose connection closes would be sent again at once, out of turn.
+  system.send(path, web.Request { ..call, effect: :once })
+}
 
 // Says why a call failed, for the report.
 fn describe(failure: error.Error) -> Text {
@@ -33,7 +44,7 @@ pub fn read_record(system: web.Client, shipment: Str) -> Record {
   call = record_request()
   var retries = Backoff.new(patience.max_attempts, first_delay: 1s, max_delay: 2s)
   loop {
-    sent = system.send("/shipments/{shipment}", call)
+    sent = send_in_turn(system, "/shipments/{shipment}", call)
     if sent.status() == 404 { return Record {} }
 
     match web.verdict(call, sent) {
@@ -58,7 +69,7 @@ pub fn glance(system: web.Client, shipment: Str) -> Glance {
   }
 
   call = record_request()
-  sent = system.send("/shipments/{shipment}", call)
+  sent = send_in_turn(system, "/shipments/{shipment}", call)
   :done(response) = web.verdict(call, sent) else return :nothing(patience.requested_wait(sent))
   :shows(record_in(response) catch _ { return :nothing(0s) })
 }
@@ -115,7 +126,7 @@ pub fn deliver(system: web.Client, shipment: Str, event: Event) -> Delivery {
 
   body = json.encode(event)
   call = web.Request { method: "POST", body: :json(body), effect: :once }
-  sent = system.send("/shipments/{shipment}/events", call)
+  sent = send_in_turn(system, "/shipments/{shipment}/events", call)
   match web.verdict(call, sent) {
     :done(_) => :accepted
     :give_up(e, _) if e.had_no_effect() => :failed(:refused(excuse_for(e, sent)))

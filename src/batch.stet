@@ -4,6 +4,7 @@ import ./api
 import ./by_hand { ByHand }
 import ./customers { Customer }
 import ./history { Shipment }
+import ./pace { Pace, Pacer }
 import ./repair { Outcome }
 import ./unseen { Unseen }
 
@@ -43,7 +44,10 @@ pub fn run(
   claim never uses network except [run_one]
 
   work = shares(shipments)
-  by_customer = tasks.map(work, max_tasks: max_customers_at_once, share => {
+
+  // A customer that has a pace mostly waits, so it mustn't use up another's place.
+  paced = work.count(share => customers[share.customer].calls_per_second is not none)
+  by_customer = tasks.map(work, max_tasks: max_customers_at_once + paced, share => {
     run_share(customers, shipments, by_hand, earlier, share, mode)
   })
 
@@ -88,7 +92,7 @@ fn run_share(
   }
 
   customer = customers[share.customer]
-  with Health = Failures {} {
+  with Health = Failures {}, Pace = Pacer(customer.calls_per_second) {
     tasks.map_index(share.indexes.size, max_tasks: customer.max_parallel, place => {
       index = share.indexes[place]
       shipment = shipments[index]

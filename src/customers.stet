@@ -17,6 +17,7 @@ pub data Entry {
   max_parallel: Positive = 4,
   timeout_seconds: Positive = 10,
   settle_seconds: Size = 30,
+  calls_per_second: Positive?? = none,  // `some(none)` is a null, which is a mistake
 }
 
 pub Entry is Json
@@ -28,9 +29,10 @@ pub data Customer {
   rules: Rules,
   max_parallel: Int,
   settle_time: Duration,
+  calls_per_second: Positive?,
 }
 
-pub type Mistake = repeated_name(Text) | bad_url(Text) | bad_token(Text)
+pub type Mistake = repeated_name(Text) | bad_url(Text) | bad_token(Text) | null_pace(Text)
 
 Mistake is Shown {
   fn text(self) -> LogLine {
@@ -38,6 +40,7 @@ Mistake is Shown {
       :repeated_name(name) => "customer {name} is listed twice"
       :bad_url(name) => "the url of customer {name} isn't an http or https address"
       :bad_token(name) => "the token of customer {name} needs an https url, and can't have spaces"
+      :null_pace(name) => "the calls_per_second of customer {name} can't be null"
     }
   }
 }
@@ -59,12 +62,14 @@ pub fn from_entries(entries: [Entry]) -> Map<Text, Customer> {
   var customers = Map<Text, Customer>()
   for entry in entries {
     if customers.has(entry.name) { fail Mistake.repeated_name(entry.name) }
+    if entry.calls_per_second is some(none) { fail Mistake.null_pace(entry.name) }
     customers[entry.name] = Customer {
       name: entry.name,
       system: client_for(entry),
       rules: entry.rules,
       max_parallel: entry.max_parallel,
       settle_time: Duration.from_seconds(entry.settle_seconds),
+      calls_per_second: entry.calls_per_second else none,
     }
   }
 

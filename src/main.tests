@@ -1,5 +1,6 @@
 // These tests run the real main on a simulated machine.
 import json
+import sim
 import tasks
 import server/scenarios {
   Behavior, Checkpoint, CommandResult, Peers, checkpoint, move_clock, read_file, remove_file,
@@ -1097,8 +1098,8 @@ test "waiting for a turn uses up no try or time limit, and doesn't slow another 
     wait(1s)
     expect Peers.calls.count(call => call.contains(" G")) == 5
 
-    // Each of acme's shipments takes seven calls.
-    expect run.wait_for_exit(17s) == 0 and Peers.over_limit == 0
+    // Each of acme's shipments takes seven calls, so they need 17.5 seconds and a small margin.
+    expect run.wait_for_exit(18s) == 0 and Peers.over_limit == 0
     expect run.stdout().lines().last() == "21 shipments; agrees: 21"
   })
 }
@@ -1158,7 +1159,12 @@ test "in any order of tasks, shipments that wait for turns keep to the pace" {
   with_input(() => {
     set_pace("acme", 4)
     since = checkpoint()
-    expect simulate(only: [], () => catch_up()).exit_code == 0
+    run = simulate(only: [], () => {
+      sim.set_max_delay(1ms)  // A call that's held up on its way arrives closer to the next.
+      catch_up()
+    })
+
+    expect run.exit_code == 0
     expect_pace(since, "acme", 4)
   })
 }
@@ -1174,6 +1180,37 @@ test "Ctrl-C ends the wait for a turn, and the call isn't made" {
     run.signal(:int)
     expect run.wait_for_exit(200ms) == 130 and Peers.calls.size == calls
     expect run.stdout().lines()[0] == "S1 (acme): unfinished: the run was interrupted{ending}"
+  })
+}
+
+test "a Retry-After only holds up its own shipment, with a pace too" {
+  for id in ["S1", "S2"] { Peers.add(id, "acme", "made") }
+  Peers.mishaps = [:busy(60)]
+  with_input(() => {
+    set_pace("acme", 10)
+    run = start_command(repair_command)
+    wait(1s)
+    expect Peers.records.has("S2") and run.wait_for_exit(1m) == 0
+  })
+}
+
+test "however many customers wait for turns, they don't keep another waiting" {
+  for number in 0..70 { Peers.add("S{number}", "acme", "made") }
+  with_input(() => {
+    // The fake takes them all for acme, whose address they share. Only the last has no pace.
+    acme = (read_file("customers.json") else panic("it was just written")).cut_text(", \{").0
+    var customers = List<Text>(), shipments = Peers.shipments.values()
+    for number, edit shipment in shipments {
+      shipment.customer = "C{number}"
+      pace = if number < 69 { `"calls_per_second": 1, ` } else { "" }
+      customers.push(acme[1..].replace(`"name": "acme"`, "{pace}\"name\": \"C{number}\""))
+    }
+
+    write_file("customers.json", "[{customers.join(",")}]")
+    write_file("histories.json", json.encode(shipments))
+    run = start_command(repair_command)
+    wait(500ms)
+    expect Peers.records.keys() == ["S69"] and run.wait_for_exit(2s) == 0
   })
 }
 
