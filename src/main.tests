@@ -2831,6 +2831,64 @@ test "input that has the field is checked like any other" {
   })
 }
 
+// ## Charges that can never be sent
+
+const internal_c1 = `{"id":"c1","kind":"charge","internal":true}`
+const c0 = `{"id":"c0","kind":"charge"}`
+
+fn lacks(id: Str, reason: Str) -> Text {
+  "no acceptable path: the record lacks essential event {id}, {reason}"
+}
+
+fn add_internal_c1() {
+  Peers.shipments["S1"].events.push(Event { id: "c1", kind: "charge", is_internal: true })
+}
+
+test "an internal charge that blocks a shipment is named, and only it is listed" {
+  add_example()
+  add_internal_c1()
+  if each(true, false) {
+    Peers.records["S1"] = FakeRecord { status: "delivered", events: ["e1", "e3", "e4", "e5", "e6"] }
+  }
+
+  with_input(() => {
+    line = "S1 (acme): {lacks("c1", "which is internal")}"
+    expect_round(each("", "--dry-run"), line, exit_code: 1, missed: list_of("S1", internal_c1))
+    expect deliveries().is_empty()
+
+    Peers.records = Map()
+    expect_round(settle("S1", "c1"), "S1 (acme): agrees; {all_five}; by hand: c1", exit_code: 0)
+  })
+}
+
+test "a charge that comes before any status is named, unless there's a record" {
+  add_example()
+  Peers.shipments["S1"].events.insert(0, Event { id: "c0", kind: "charge" })
+  add_internal_c1()
+  options = each("", "--dry-run")
+  with_input(() => {
+    line = "S1 (acme): {lacks("c0", "which comes before any status")}"
+    expect_round(options, line, exit_code: 1, missed: list_of("S1", "{c0},{internal_c1}"))
+
+    set_in_transit(has: "e1 e2")
+    overtaken = "S1 (acme): {lacks("c0", "and already has a later one")}"
+    expect_round(options, overtaken, exit_code: 1, missed: list_of("S1", c0))
+
+    // A record that lists no event can still be sent c0.
+    set_in_transit(has: "")
+    internal = "S1 (acme): {lacks("c1", "which is internal")}"
+    expect_round(options, internal, exit_code: 1, missed: list_of("S1", internal_c1))
+  })
+}
+
+test "a charge that's internal and before any status is called internal" {
+  Peers.add("S1", "acme", "$! $ made $")
+  with_input(() => {
+    expect_run("--missed missed.json", says: lacks("e0", "which is internal"), exit_code: 1)
+    expect missed_ids() == ["e0", "e1"]
+  })
+}
+
 // ## Mistakes in the input
 
 const no_rules = `"rules": {"first": [], "changes": {}, "essential": []}`
