@@ -2525,18 +2525,21 @@ fn missed_ids() -> List<Text> {
 fn plain_missed(line: Str) -> List<Text> {
   has = Peers.records.get("S1")?.events else []
   events = copy Peers.shipments["S1"].events
-  var ids = List<Text>()
+  var lacking = List<Text>(), overtaken = List<Text>(), blocking = List<Text>()
   for at, event in events {
-    is_overtaken = events[at + 1..].any(later => has.has(later.id))
     if (event.kind == "charge" or event.kind == "held")
         and not has.has(event.id)
-        and not Peers.by_hand.has(("S1", event.id))
-        and (line.contains(no_route) or (line.contains("lacks essential event") and is_overtaken)) {
-      ids.push(event.id)
+        and not Peers.by_hand.has(("S1", event.id)) {
+      lacking.push(event.id)
+      if events[at + 1..].any(later => has.has(later.id)) { overtaken.push(event.id) }
+      is_too_early = not Peers.records.has("S1") and events[..at + 1].all(own => own.status is none)
+      if event.is_internal or is_too_early { blocking.push(event.id) }
     }
   }
 
-  ids
+  if not line.contains("no acceptable path") { return [] }
+  if line.contains("already has a later one") { return overtaken }
+  if blocking.is_empty() { lacking } else { blocking }
 }
 
 // `hands_back` chooses among the events of the last list.
@@ -2886,6 +2889,37 @@ test "a charge that's internal and before any status is called internal" {
   with_input(() => {
     expect_run("--missed missed.json", says: lacks("e0", "which is internal"), exit_code: 1)
     expect missed_ids() == ["e0", "e1"]
+  })
+}
+
+test "the line names the earliest charge that can never be sent, and the list has just those" (
+  steps: [(Step, Bool); 4],
+  forbidden: [(Step, Step); 2],
+  has_record: Bool,
+) {
+  Peers.rules["acme"] = rules_without(forbidden)
+  words = steps.map(((step, is_internal)) => if is_internal { "{step.word}!" } else { step.word })
+  Peers.add("S1", "acme", "$ " + words.join(" "))
+  if has_record {
+    Peers.records["S1"] = FakeRecord { status: "moving", events: [] }
+  }
+
+  with_input(() => {
+    options = settle("S1", each("", "e0"))
+    line = catch_up("--dry-run --missed missed.json {options}").stdout.lines()[0]
+    missed = missed_ids()
+    expect missed == plain_missed(line)
+
+    first = missed.first() else return
+    events = copy Peers.shipments["S1"].events
+    at = events.find_where(event => event.id == first) else panic("it's in the history")
+    if events[at].is_internal {
+      expect line.contains(lacks(first, "which is internal"))
+    } else if not has_record and events[..at + 1].all(event => event.status is none) {
+      expect line.contains(lacks(first, "which comes before any status"))
+    } else {
+      expect line.contains(no_route)
+    }
   })
 }
 

@@ -74,6 +74,23 @@ pub spec fn is_shortest_path(
   }
 }
 
+// Whether the record lacks the essential event at this position, and could never be sent it,
+// whatever changes were allowed.
+spec fn is_unsendable(
+  rules: Rules,
+  by_hand: Set<Text>,
+  events: [Event],
+  record: Record,
+  at: Int,
+) -> Bool {
+  0 <= at < events.size
+    and rules.essential.has(events[at].kind)
+    and not record.events.has(events[at].id)
+    and not by_hand.has(events[at].id)
+    and (events[at].is_internal
+      or (record.status is none and every earlier in 0..=at { events[earlier].status is none }))
+}
+
 // Whether this is a true reason to send the record nothing.
 pub spec fn is_obstacle(
   rules: Rules,
@@ -87,7 +104,9 @@ pub spec fn is_obstacle(
     :missed_essential(id) => not record.events.has(id) and any at in 0..progress(events, record) {
       events[at].id == id and rules.essential.has(events[at].kind) and not by_hand.has(id)
     }
-    :no_route => every positions: [Size] { not is_path(rules, by_hand, events, record, positions) }
+    :no_route => (every positions: [Size] {
+      not is_path(rules, by_hand, events, record, positions)
+    }) and every at in 0..events.size { not is_unsendable(rules, by_hand, events, record, at) }
   }
 }
 
