@@ -1,12 +1,8 @@
 # Notes
 
 ## Open questions
-SPEC.md is a brief, so these were decided here. The owner may want them otherwise.
+SPEC.md is a brief, so this was decided here. The owner may want it otherwise.
 
-- **What if an internal event is also essential, such as an internal charge?** It may not be sent, and
-  may not be skipped. So a record that lacks it has no acceptable path, and is sent nothing, until the
-  desk settles it by hand or takes the mark off. The missed list has it like any other essential event,
-  with its details and with `"internal": true`, so the desk can see that they aren't for the customer.
 - **What if `settle_seconds` is only raised after another repair has come between, and sent nothing?**
   The ticket has no new wait after a repair that sent nothing, but nobody may get an event twice. So the
   run still waits for what's left of its own settle time since the last repair that sent anything, or
@@ -112,3 +108,7 @@ SPEC.md is a brief, so these were decided here. The owner may want them otherwis
 - `"internal": null` is a mistake, and so is any value but true or false in the file for `--by-hand`.
 - Marking an event as internal undoes nothing. If it's remembered as accepted, it's still waited for,
   and if it was settled by hand and the record lists it, it's still doubled.
+- An internal event that's also essential may be neither sent nor skipped. So a record that lacks it is
+  sent nothing, until the desk settles it by hand or takes the mark off.
+- With no record, an essential event "comes before any status" even if no event has one. One that
+  follows an internal event with a status doesn't.

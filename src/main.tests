@@ -2728,7 +2728,12 @@ test "an internal charge blocks its shipment until its missed list is handed bac
   with_input(() => {
     missed = list_of("S1", `{"id":"e3","kind":"charge","internal":true}`)
     for options in ["--dry-run", ""] {
-      expect_round(options, "S1 (acme): {no_route}", exit_code: 1, missed: missed)
+      expect_round(
+        options,
+        "S1 (acme): {lacks("e3", "which is internal")}",
+        exit_code: 1,
+        missed: missed,
+      )
     }
 
     expect deliveries().is_empty()
@@ -2757,7 +2762,7 @@ test "each run goes by its own histories" {
   add_example()
   mark_internal("e3 e4")
   with_input(() => {
-    expect_run(says: no_route, exit_code: 1)
+    expect_run(says: lacks("e3", "which is internal"), exit_code: 1)
     expect read_file(unseen_file) is none and read_file(by_hand_file) is none
 
     mark_internal("")

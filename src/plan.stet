@@ -7,10 +7,13 @@ import ./rules { Rules, Status, true_status }
 // What a system believes about one shipment. `events` has the id of each event that it accepted.
 pub data Record { status: Status = none, events: Set<Text> = Set() }
 
-// Why a record has no acceptable path. The first two cases hold an event's id.
+// Why a record has no acceptable path. Each Text is an event's id.
 pub type Obstacle =
-  | unknown_event(Text)     // the record has an event that the history doesn't
-  | missed_essential(Text)  // the record lacks an essential event, and already has a later one
+  | unknown_event(Text)       // the record has an event that the history doesn't
+  | missed_essential(Text)    // the record lacks an essential event, and already has a later one
+  | internal_essential(Text)  // it lacks one that's internal
+  // there's no record, and one comes before any event that could make one
+  | before_any_status(Text)
   | no_route
 
 // `send` holds positions in the history, and is never empty.
@@ -104,10 +107,20 @@ pub spec fn is_obstacle(
     :missed_essential(id) => not record.events.has(id) and any at in 0..progress(events, record) {
       events[at].id == id and rules.essential.has(events[at].kind) and not by_hand.has(id)
     }
-    :no_route => (every positions: [Size] {
-      not is_path(rules, by_hand, events, record, positions)
-    }) and every at in 0..events.size { not is_unsendable(rules, by_hand, events, record, at) }
+    :internal_essential(id) | :before_any_status(id) => has_no_path(rules, by_hand, events, record)
+      and any at in 0..events.size {
+        events[at].id == id
+          and events[at].is_internal == (obstacle is :internal_essential(_))
+          and is_unsendable(rules, by_hand, events, record, at)
+          and every earlier in 0..at { not is_unsendable(rules, by_hand, events, record, earlier) }
+      }
+    :no_route => has_no_path(rules, by_hand, events, record)
+      and every at in 0..events.size { not is_unsendable(rules, by_hand, events, record, at) }
   }
+}
+
+spec fn has_no_path(rules: Rules, by_hand: Set<Text>, events: [Event], record: Record) -> Bool {
+  every positions: [Size] { not is_path(rules, by_hand, events, record, positions) }
 }
 
 pub fn choose(rules: Rules, by_hand: Set<Text>, events: [Event], record: Record) -> Plan {
@@ -146,7 +159,7 @@ pub fn choose(rules: Rules, by_hand: Set<Text>, events: [Event], record: Record)
   }
 
   positions = route.shortest(rules, by_hand, events, start, record.status, true_status(events))
-    else return :blocked(:no_route)
+    else return :blocked(why_no_route(rules, by_hand, events, record))
   proof route.keeps_history(
     rules,
     by_hand,
@@ -158,6 +171,32 @@ pub fn choose(rules: Rules, by_hand: Set<Text>, events: [Event], record: Record)
   )
   proof route.needs_nothing(rules, by_hand, events, start, record.status)
   if positions.is_empty() { :agrees } else { :send(positions) }
+}
+
+fn why_no_route(rules: Rules, by_hand: Set<Text>, events: [Event], record: Record) -> Obstacle {
+  at = unsendable(rules, by_hand, events, record).first() else return :no_route
+  id = events[at].id
+  if events[at].is_internal { :internal_essential(id) } else { :before_any_status(id) }
+}
+
+// Returns the positions of the essential events that the record lacks, and could never be sent.
+fn unsendable(rules: Rules, by_hand: Set<Text>, events: [Event], record: Record) -> List<Size> {
+  claim every at in result { is_unsendable(rules, by_hand, events, record, at) }
+  claim every at in 0..events.size {
+    if is_unsendable(rules, by_hand, events, record, at) { result.has(at) and result[0] <= at }
+  }
+
+  var positions = List<Size>(), can_have_record = record.status is not none
+  for at, event in events {
+    if event.status is not none { can_have_record = true }
+    if rules.is_required(by_hand, event)
+        and not record.events.has(event.id)
+        and (event.is_internal or not can_have_record) {
+      positions.push(at)
+    }
+  }
+
+  positions
 }
 
 // Whether the event at this position is the desk's to settle, in the words of README.md.
@@ -173,9 +212,15 @@ pub spec fn is_missed(
     and rules.essential.has(events[at].kind)
     and not record.events.has(events[at].id)
     and not by_hand.has(events[at].id)
-    and (obstacle is :no_route
-      or (obstacle is :missed_essential(_)
-        and any later in at + 1..events.size { record.events.has(events[later].id) }))
+    and match obstacle {
+      :unknown_event(_) => false
+      :missed_essential(_) => any later in at + 1..events.size {
+        record.events.has(events[later].id)
+      }
+      :internal_essential(_) | :before_any_status(_) =>
+        is_unsendable(rules, by_hand, events, record, at)
+      :no_route => true
+    }
 }
 
 // Returns the positions of the essential events that this obstacle keeps from the record.
@@ -194,6 +239,8 @@ pub fn missed(
   end = match obstacle {
     :unknown_event(_) => 0  // The history may be out of date.
     :missed_essential(_) => progress(events, record)
+    :internal_essential(_) | :before_any_status(_) =>
+      return unsendable(rules, by_hand, events, record)
     :no_route => events.size
   }
 

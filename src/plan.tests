@@ -63,8 +63,18 @@ test "an internal event that the record has is like any other there" {
 }
 
 test "a record doesn't agree without an internal event's status, or an internal charge" {
-  expect plan_for(each("a b c!", "a b $!"), "b", has: "e0 e1") == :blocked(:no_route)
+  expect plan_for("a b c!", "b", has: "e0 e1") == :blocked(:no_route)
+  expect plan_for("a b $!", "b", has: "e0 e1") == :blocked(:internal_essential("e2"))
   expect plan_for("a $! b", "b", has: "e0 e2") == :blocked(:missed_essential("e1"))
+}
+
+test "with no record, a charge comes before any status even if no event has one" {
+  for history in ["$ a", "$"] {
+    expect choose(rules_of(">a"), Set(), events_of(history), Record {})
+      == :blocked(:before_any_status("e0"))
+  }
+
+  expect choose(rules_of(">a"), Set(), events_of("a! $ a"), Record {}) == :blocked(:no_route)
 }
 
 fn missed_in(history: Str, status: Str, has: Str, by_hand: Str = "") -> List<Size> {

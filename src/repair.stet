@@ -38,18 +38,18 @@ pub data Outcome {
   doubled: List<Size> = [],  // those of them that the record had too, when it was last read
 }
 
-// The ids of the events that a record had when it was last read, and at any read before that.
-type Listed { latest: Set<Text> = Set(), earlier: Set<Text> = Set() }
+// A record as it was last read, and the ids of the events that it had at any read before that.
+type Listed { latest: Record = Record {}, earlier: Set<Text> = Set() }
 
-spec fn Listed.has(self, id: Str) -> Bool { @latest.has(id) or @earlier.has(id) }
+spec fn Listed.has(self, id: Str) -> Bool { @latest.events.has(id) or @earlier.has(id) }
 
 spec fn Listed.has_all(self, ids: Set<Text>) -> Bool {
   every id in ids { @has(id) }
 }
 
 fn Listed.note(edit self, record: Record) {
-  @earlier.add_all(@latest)
-  @latest = record.events
+  @earlier.add_all(@latest.events)
+  @latest = record
 }
 
 // Works out what a repair would begin with, and sends nothing.
@@ -100,7 +100,10 @@ pub fn preview(
     every at in positions { not remembered.has(shipment.events[at].id) }
   }
 
-  claim if result.ending is :no_path(:missed_essential(id)) { not remembered.has(id) }
+  claim if result.ending
+      is :no_path(:missed_essential(id) | :internal_essential(id) | :before_any_status(id)) {
+    not remembered.has(id)
+  }
 
   // Nor does it offer to send what was settled by hand, or what's internal.
   claim if result.ending is :would_send(positions) {
@@ -141,7 +144,7 @@ pub fn preview(
   Outcome {
     ending,
     unseen: remembered,
-    missed: missed_by(customer, shipment, by_hand, Listed { latest: record.events }, ending),
+    missed: missed_by(customer, shipment, by_hand, Listed { latest: record }, ending),
     by_hand: shipment.positions_of(by_hand),
     doubled: shipment.positions_of(by_hand.intersection(record.events)),
   }
@@ -195,10 +198,10 @@ pub fn run(
   var delivered = List<Size>(), uncertain: Size? = none, listed = Listed {}
   ending =
     catch_up(customer, shipment, by_hand, remembered, edit delivered, edit uncertain, edit listed)
-  var unseen = remembered.difference(listed.latest)
+  var unseen = remembered.difference(listed.latest.events)
   for at in delivered {
     id = shipment.events[at].id
-    if not listed.latest.has(id) { unseen.add(id) }
+    if not listed.latest.events.has(id) { unseen.add(id) }
   }
 
   Outcome {
@@ -208,7 +211,7 @@ pub fn run(
     unseen,
     missed: missed_by(customer, shipment, by_hand, listed, ending),
     by_hand: shipment.positions_of(by_hand),
-    doubled: shipment.positions_of(by_hand.intersection(listed.latest)),
+    doubled: shipment.positions_of(by_hand.intersection(listed.latest.events)),
   }
 }
 
@@ -221,7 +224,7 @@ fn missed_by(
   ending: Ending,
 ) -> List<Size> {
   :no_path(obstacle) = ending else return []
-  plan.missed(customer.rules, by_hand, shipment.events, Record { events: listed.latest }, obstacle)
+  plan.missed(customer.rules, by_hand, shipment.events, listed.latest, obstacle)
     .filter(at => not listed.earlier.has(shipment.events[at].id))
 }
 
@@ -266,7 +269,11 @@ fn catch_up(
     every later in at..shipment.events.size { not remembered.has(shipment.events[later].id) }
   }
 
-  claim if result is :no_path(:missed_essential(id)) { not remembered.has(id) }
+  claim if result
+      is :no_path(:missed_essential(id) | :internal_essential(id) | :before_any_status(id)) {
+    not remembered.has(id)
+  }
+
   claim if result is :no_path(_) {
     last api.read_record returned record
       and plan.accounts_for(customer.rules, shipment.events, record, remembered)
@@ -276,9 +283,9 @@ fn catch_up(
   claim is_what_was_read(listed)
   claim if result is :agrees(_) | :no_path(_) {
     if has_ended_early() {
-      last wait_for_record returned some(record) and identical(listed.latest, record.events)
+      last wait_for_record returned some(record) and identical(listed.latest, record)
     } else {
-      last api.read_record returned record and identical(listed.latest, record.events)
+      last api.read_record returned record and identical(listed.latest, record)
     }
   }
 
@@ -423,7 +430,7 @@ fn catch_up(
 
   proved require delivered.is_empty()
     and uncertain is none
-    and listed.latest.is_empty()
+    and listed.latest.events.is_empty()
     and listed.earlier.is_empty()
 
   var reached: Size = 0  // The system is known to have the event just before this position.
@@ -470,11 +477,11 @@ fn catch_up(
       status_before,
       edit listed,
     ) catch trouble {
-      confirm(shipment.events, listed.latest, edit uncertain, edit delivered)
+      confirm(shipment.events, listed.latest.events, edit uncertain, edit delivered)
       return :unfinished(trouble)
     }
 
-    prove identical(listed.latest, record.events)
+    prove identical(listed.latest, record)
     prove is_what_was_read(listed)
     prove every at in delivered { has_arrived(shipment.events, at) }
     prove every at in 0..shipment.events.size {
@@ -492,7 +499,7 @@ fn catch_up(
     prove not has_ended_early()
       or every at in delivered { record.events.has(shipment.events[at].id) }
 
-    confirm(shipment.events, listed.latest, edit uncertain, edit delivered)
+    confirm(shipment.events, listed.latest.events, edit uncertain, edit delivered)
     uncertain = none  // The record has had its time, so what it doesn't list didn't arrive.
     prove names_uncertain(shipment.events, delivered, uncertain)
 
@@ -592,12 +599,12 @@ fn assess(
   status_before: Status,
   edit listed: Listed,
 ) -> (Record, Plan) {
-  claim every id in listed.latest { (old listed).has(id) or was_listed(id) }
+  claim every id in listed.latest.events { (old listed).has(id) or was_listed(id) }
   claim every id in listed.earlier { (old listed).has(id) or was_listed(id) }
-  claim listed.has_all(old listed.latest) and listed.has_all(old listed.earlier)
+  claim listed.has_all(old listed.latest.events) and listed.has_all(old listed.earlier)
   claim every api.read_record returned record { listed.has_all(record.events) }
 
-  claim if succeeds { identical(listed.latest, result.0.events) }
+  claim if succeeds { identical(listed.latest, result.0) }
   claim never fails Trouble.not_tried
   claim if fails Trouble.not_shown(id) { plan.is_in_history(shipment.events, id) }
   claim if succeeds and is_in_order(delivered) {

@@ -159,6 +159,8 @@ fn describe_obstacle(obstacle: Obstacle) -> Text {
   match obstacle {
     :unknown_event(id) => "the record has event {id}, which isn't in the history"
     :missed_essential(id) => "the record lacks essential event {id}, and already has a later one"
+    :internal_essential(id) => "the record lacks essential event {id}, which is internal"
+    :before_any_status(id) => "the record lacks essential event {id}, which comes before any status"
     :no_route => "the allowed changes don't lead from the record's status to the true one"
   }
 }

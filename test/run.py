@@ -133,8 +133,9 @@ report = catch_up(private, 1, "--state", "private", "--missed", "private.json")
 assert report[0] == "IS (acme): agrees; sent e1, e2, e3, e5, e6", report
 assert ("acme", "IC") not in server.records
 missed = json.loads(pathlib.Path("private.json").read_text())
-assert missed == [{**private[1], "events": [trip[2]] + hidden_charges}]
+assert report[1].endswith("the record lacks essential event c0, which is internal"), report[1]
+assert missed == [{**private[1], "events": hidden_charges}]
 
 report = catch_up(private, 0, "--state", "private", "--by-hand", "private.json")
-assert report[1].startswith("IC (acme): agrees; sent e1, e2, e5, e6; by hand: e3, c0, "), report[1][:80]
-assert server.records["acme", "IC"]["events"] == ["e1", "e2", "e5", "e6"]
+assert report[1].startswith("IC (acme): agrees; sent e1, e2, e3, e5, e6; by hand: c0, "), report[1][:80]
+assert server.records["acme", "IC"]["events"] == ["e1", "e2", "e3", "e5", "e6"]
