@@ -11,14 +11,23 @@ import ./plan { Record }
 // `events` has no default, so that some other reply isn't taken for a record with no charges.
 data RecordBody is Json { status: Text, events: List<Text> }
 
-// Makes one call, once the customer's pace allows it. The time limit only starts then.
-fn send_in_turn(system: web.Client, path: Url, call: web.Request) -> web.SendResult {
-  if not Pace.is_set() { return system.send(path, call) }
+pub data System { client: web.Client, pace: Pace? }
 
+// Makes one call, once the customer's pace allows it. The time limit only starts then.
+fn System.send(self, path: Url, call: web.Request) -> web.SendResult {
+  claim web.Client.send.calls.size <= 1
+  claim before web.Client.send(client, _, made) {
+    identical(client, @client) and match @pace {
+      none => true
+      some(pace) => Pace.wait_for_turn(pace) returned _ and made.effect is :once
+    }
+  }
+
+  pace = @pace else return @client.send(path, call)
   pace.wait_for_turn() catch reason { return :not_sent(:no_turn(reason)) }
 
   // Otherwise a read whose connection closes would be sent again at once, out of turn.
-  system.send(path, web.Request { ..call, effect: :once })
+  @client.send(path, web.Request { ..call, effect: :once })
 }
 
 // Says why a call failed, for the report.
@@ -31,9 +40,10 @@ fn describe(failure: error.Error) -> Text {
 pub type ReadFailure = unavailable(Text) | unusable(Text)
 
 // Asks what the system believes now. A 404 means that it has never heard of the shipment.
-pub fn read_record(system: web.Client, shipment: Str) -> Record {
+pub fn read_record(system: System, shipment: Str) -> Record {
+  claim before System.send(own, _, _) { identical(own, system) }
   claim before web.Client.send(client, _, call) {
-    identical(client, system) and call.method == "GET"
+    identical(client, system.client) and call.method == "GET"
   }
 
   // Only a 404 is taken for no record, since that's sent every charge from the beginning.
@@ -44,7 +54,7 @@ pub fn read_record(system: web.Client, shipment: Str) -> Record {
   call = record_request()
   var retries = Backoff.new(patience.max_attempts, first_delay: 1s, max_delay: 2s)
   loop {
-    sent = send_in_turn(system, "/shipments/{shipment}", call)
+    sent = system.send("/shipments/{shipment}", call)
     if sent.status() == 404 { return Record {} }
 
     match web.verdict(call, sent) {
@@ -63,13 +73,14 @@ pub fn read_record(system: web.Client, shipment: Str) -> Record {
 pub type Glance = shows(Record) | nothing(requested_wait: Duration)
 
 // Asks for the record just once, for a caller that can do without an answer.
-pub fn glance(system: web.Client, shipment: Str) -> Glance {
+pub fn glance(system: System, shipment: Str) -> Glance {
+  claim before System.send(own, _, _) { identical(own, system) }
   claim before web.Client.send(client, _, call) {
-    identical(client, system) and call.method == "GET"
+    identical(client, system.client) and call.method == "GET"
   }
 
   call = record_request()
-  sent = send_in_turn(system, "/shipments/{shipment}", call)
+  sent = system.send("/shipments/{shipment}", call)
   :done(response) = web.verdict(call, sent) else return :nothing(patience.requested_wait(sent))
   :shows(record_in(response) catch _ { return :nothing(0s) })
 }
@@ -102,11 +113,12 @@ pub fn Failure.excuse(self) -> read Excuse {
 }
 
 // Sends an event once. Only a fresh read of the record can show that it's safe to send it again.
-pub fn deliver(system: web.Client, shipment: Str, event: Event) -> Delivery {
+pub fn deliver(system: System, shipment: Str, event: Event) -> Delivery {
   claim web.Http.send.calls.size <= 1
 
+  claim before System.send(own, _, _) { identical(own, system) }
   claim before web.Client.send(client, _, call) {
-    identical(client, system)
+    identical(client, system.client)
       and call.method == "POST"
       and call.body is :json(body)
       and body == json.encode(event)
@@ -126,7 +138,7 @@ pub fn deliver(system: web.Client, shipment: Str, event: Event) -> Delivery {
 
   body = json.encode(event)
   call = web.Request { method: "POST", body: :json(body), effect: :once }
-  sent = send_in_turn(system, "/shipments/{shipment}/events", call)
+  sent = system.send("/shipments/{shipment}/events", call)
   match web.verdict(call, sent) {
     :done(_) => :accepted
     :give_up(e, _) if e.had_no_effect() => :failed(:refused(excuse_for(e, sent)))

@@ -4,7 +4,6 @@ import ./api
 import ./by_hand { ByHand }
 import ./customers { Customer }
 import ./history { Shipment }
-import ./pace { Pace, Pacer }
 import ./repair { Outcome }
 import ./unseen { Unseen }
 
@@ -44,10 +43,7 @@ pub fn run(
   claim never uses network except [run_one]
 
   work = shares(shipments)
-
-  // A customer that has a pace mostly waits, so it mustn't use up another's place.
-  paced = work.count(share => customers[share.customer].calls_per_second is not none)
-  by_customer = tasks.map(work, max_tasks: max_customers_at_once + paced, share => {
+  by_customer = tasks.map(work, max_tasks: customers_at_once(customers, work), share => {
     run_share(customers, shipments, by_hand, earlier, share, mode)
   })
 
@@ -60,9 +56,7 @@ pub fn run(
 
   prove run_one.calls.size == work.sum(share => share.indexes.size)
   pairs = by_customer.flat_map(outcomes => outcomes)
-  prove every index in 0..shipments.size {
-    any pair in pairs { pair.0 == index }
-  } by {
+  prove has_every_index(pairs, shipments.size) by {
     leaves_none_out(work, by_customer, shipments.size)
   }
 
@@ -75,6 +69,13 @@ pub fn run(
   }
 
   in_order(pairs, shipments.size)
+}
+
+// A customer that has a pace mostly waits, so it mustn't use up another's place.
+fn customers_at_once(customers: Map<Text, Customer>, work: [Share]) -> Int {
+  claim result >= max_customers_at_once
+
+  max_customers_at_once + work.count(share => customers[share.customer].system.pace is not none)
 }
 
 // Returns the index and the outcome of each of one customer's shipments.
@@ -92,7 +93,7 @@ fn run_share(
   }
 
   customer = customers[share.customer]
-  with Health = Failures {}, Pace = Pacer(customer.calls_per_second) {
+  with Health = Failures {} {
     tasks.map_index(share.indexes.size, max_tasks: customer.max_parallel, place => {
       index = share.indexes[place]
       shipment = shipments[index]
@@ -103,10 +104,7 @@ fn run_share(
 
 // Puts each outcome at its shipment's index.
 fn in_order(pairs: [(Size, Outcome)], count: Size) -> List<Outcome> {
-  proved require every index in 0..count {
-    any pair in pairs { pair.0 == index }
-  }
-
+  proved require has_every_index(pairs, count)
   claim result.size == count
   claim every index, outcome in result {
     any pair in pairs { pair.0 == index and pair.1 == outcome }
@@ -233,6 +231,14 @@ spec fn covers(pairs: [(Size, Outcome)], indexes: [Size]) -> Bool {
   pairs.size == indexes.size and every i in 0..pairs.size { pairs[i].0 == indexes[i] }
 }
 
+spec fn has_every_index(pairs: [(Size, Outcome)], count: Size) -> Bool {
+  opaque
+
+  every index in 0..count {
+    any pair in pairs { pair.0 == index }
+  }
+}
+
 proof fn leaves_none_out(work: [Share], by_customer: [List<(Size, Outcome)>], count: Size) {
   require work.size == by_customer.size,
     every j in 0..work.size { covers(by_customer[j], work[j].indexes) }
@@ -240,9 +246,7 @@ proof fn leaves_none_out(work: [Share], by_customer: [List<(Size, Outcome)>], co
     any share in work { share.indexes.has(index) }
   }
 
-  claim every index in 0..count {
-    any pair in by_customer.flat_map(outcomes => outcomes) { pair.0 == index }
-  }
+  claim has_every_index(by_customer.flat_map(outcomes => outcomes), count)
 }
 
 // Whether the shipment at this index was given to its own customer, and that had this outcome.

@@ -3,7 +3,9 @@ import json { Json }
 import settings
 import system { Setting }
 import web
+import ./api { System }
 import ./history { Name }
+import ./pace { Pace }
 import ./rules { Rules }
 
 type Positive = Int where it >= 1
@@ -25,11 +27,10 @@ pub Entry is Json
 // `settle_time` is the longest that an event can take to show in a record, once it has been sent.
 pub data Customer {
   name: Name,
-  system: web.Client,
+  system: System,
   rules: Rules,
   max_parallel: Int,
   settle_time: Duration,
-  calls_per_second: Positive?,
 }
 
 pub type Mistake = repeated_name(Text) | bad_url(Text) | bad_token(Text) | null_pace(Text)
@@ -47,14 +48,15 @@ Mistake is Shown {
 
 // Returns the customers by their names.
 pub fn from_entries(entries: [Entry]) -> Map<Text, Customer> {
-  // Each has the system, the rules and the settle time of its own entry.
+  // Each has the system, the rules, the settle time and the pace of its own entry.
   claim if succeeds {
     result.size == entries.size and every entry in entries {
       result.get(entry.name) is some(customer)
         and identical(customer.rules, entry.rules)
         and customer.settle_time == Duration.from_seconds(entry.settle_seconds)
+        and customer.system.pace?.calls_per_second == (entry.calls_per_second else none)
         and any client_for(own) returned client {
-          identical(own, entry) and identical(client, customer.system)
+          identical(own, entry) and identical(client, customer.system.client)
         }
     }
   }
@@ -62,18 +64,21 @@ pub fn from_entries(entries: [Entry]) -> Map<Text, Customer> {
   var customers = Map<Text, Customer>()
   for entry in entries {
     if customers.has(entry.name) { fail Mistake.repeated_name(entry.name) }
-    if entry.calls_per_second is some(none) { fail Mistake.null_pace(entry.name) }
     customers[entry.name] = Customer {
       name: entry.name,
-      system: client_for(entry),
+      system: System { client: client_for(entry), pace: pace_for(entry) },
       rules: entry.rules,
       max_parallel: entry.max_parallel,
       settle_time: Duration.from_seconds(entry.settle_seconds),
-      calls_per_second: entry.calls_per_second else none,
     }
   }
 
   customers
+}
+
+fn pace_for(entry: Entry) -> Pace? {
+  given = try entry.calls_per_second
+  Pace { customer: entry.name, calls_per_second: given else fail Mistake.null_pace(entry.name) }
 }
 
 fn client_for(entry: Entry) -> web.Client {

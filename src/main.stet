@@ -21,6 +21,9 @@ import ./unseen { Unseen }
 // The claims about what's sent are on `repair.catch_up`, so nothing else may send.
 claim never uses api.deliver except [repair.catch_up]
 
+// No call gets round its customer's pace.
+claim never uses network except [api.System.send]
+
 // Nothing else may send without a turn, or touch the state folder.
 claim before api.deliver(_, _, _) { turn.begin returned _ }
 claim never uses turn.Turn.mark_settled except [repair_all]
@@ -172,6 +175,10 @@ fn repair_all(
   }
 
   claim before turn.Turn.mark_settled(_, _) { turn.Turn.remember never failed }
+  claim before turn.Turn.mark_settled(_, has_sent) {
+    last batch.run returned outcomes
+      and has_sent == any outcome in outcomes { not outcome.delivered.is_empty() }
+  }
 
   // The work starts from what earlier runs left unseen, and what it leaves is saved in its place.
   claim before batch.run(_, _, _, earlier, _) {

@@ -188,6 +188,18 @@ fn unsendable(rules: Rules, by_hand: Set<Text>, events: [Event], record: Record)
 
   var positions = List<Size>(), can_have_record = record.status is not none
   for at, event in events {
+    invariant can_have_record
+      == (record.status is not none or any earlier in 0..at { events[earlier].status is not none })
+    invariant every found in positions {
+      found < at and is_unsendable(rules, by_hand, events, record, found)
+    }
+
+    invariant every earlier in 0..at {
+      if is_unsendable(rules, by_hand, events, record, earlier) {
+        positions.has(earlier) and positions[0] <= earlier
+      }
+    }
+
     if event.status is not none { can_have_record = true }
     if rules.is_required(by_hand, event)
         and not record.events.has(event.id)

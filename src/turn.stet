@@ -62,17 +62,24 @@ pub fn begin(folder: Path, settle_time: Duration, given: [Shipment]) -> (Turn, U
 
   claim before io.save(path, _, _) {
     path == by_hand_in(folder)
-      or (wait_for_last_run returned _
-        and every io.save(saved, _, _) returned _ { saved == by_hand_in(folder) })
+      or (wait_for_last_run returned _ and every io.save(saved, _, _) returned _ {
+        saved == by_hand_in(folder) or saved == last_sent_in(folder)
+      })
+  }
+
+  claim if succeeds {
+    after wait_for_last_run returned some(_) { has_noted_end(folder) }
   }
 
   claim never uses files except [files.read, io.make_folders, io.lock, io.save]
 
   // A turn only begins once a mark is on the disk that the next run will read as this settle time.
   claim if succeeds and settle_time >= 0s {
-    result.0.folder == folder and any io.save(path, contents, is_durable) returned _ {
-      path == mark_in(folder) and is_durable and seconds_in(contents) == settle_time.seconds()
-    }
+    result.0.folder == folder
+      and result.0.settle_time == settle_time
+      and any io.save(path, contents, is_durable) returned _ {
+        path == mark_in(folder) and is_durable and seconds_in(contents) == settle_time.seconds()
+      }
   }
 
   claim if succeeds { io.lock returned _ }
@@ -160,12 +167,25 @@ fn lock_folder(folder: Path, is_shared: Bool) -> io.Lock {
 fn wait_for_last_run(folder: Path, settle_time: Duration) -> Duration? {
   claim before io.read_text(path, _) { path == mark_in(folder) }
 
-  // Either there's no mark, or it has slept for as long as the mark says.
+  // Either there's no mark, or it has slept for as long as the mark says, and for this run's own
+  // settle time.
   claim if succeeds {
     io.read_text failed io.Error { reason: :missing, .. }
       or (last io.read_text returned text
         and seconds_in(text) is some(seconds)
-        and any pause(time) returned _ { time >= Duration.from_seconds(seconds) })
+        and any pause(time) returned _ {
+          time >= Duration.from_seconds(seconds) and time >= settle_time
+        })
+  }
+
+  // Both runs' settle times have passed since the last repair that sent anything ended.
+  claim before read_last_sent(read_in) { read_in == folder }
+  claim if succeeds {
+    last read_last_sent returned noted and match noted {
+      none => true
+      some(sent) => has_passed(settle_time, sent.ended)
+        and has_passed(Duration.from_seconds(sent.settle_seconds), sent.ended)
+    }
   }
 
   marked = read_mark(mark_in(folder))
@@ -185,6 +205,9 @@ fn pause(time: Duration) {
 // Call this only if this run's reads have shown that none of its deliveries can still change a
 // record.
 pub fn Turn.mark_settled(self, has_sent: Bool) {
+  claim before io.remove(_, _) { not has_sent or has_noted_end(@folder) }
+  claim before save_last_sent(_, ended, time) { Clock.now returned ended and time == @settle_time }
+
   if has_sent { save_last_sent(@folder, Clock.now(), @settle_time) }
   io.remove(mark_in(@folder))
 }
@@ -195,6 +218,10 @@ fn save_last_sent(folder: Path, ended: Moment, settle_time: Duration) {
 }
 
 fn read_last_sent(folder: Path) -> LastSent? {
+  // Only a file that isn't there is taken to mean that nothing was sent.
+  claim before io.read(path, _) { path == last_sent_in(folder) }
+  claim if succeeds and result is none { io.read failed io.Error { reason: :missing, .. } }
+
   saved = io.read(last_sent_in(folder)) catch io.Error { reason: :missing, .. } { return none }
   json.decode_saved<LastSent>(saved) catch e { fail Refusal.damaged_last_sent(e) }
 }
@@ -243,6 +270,18 @@ spec fn has_checked(given: [Shipment]) -> Bool {
   last read_unseen returned earlier and every entry in given {
     every event in entry.events { not earlier.of(entry).has(event.id) }
   }
+}
+
+spec fn has_noted_end(folder: Path) -> Bool {
+  any io.save(path, _, is_durable) returned _ { path == last_sent_in(folder) and is_durable }
+}
+
+// Whether this long has passed since `start`, by the clock and any pause after it was read.
+spec fn has_passed(time: Duration, start: Moment) -> Bool {
+  time <= 0s
+    or last Clock.now returned now
+      and (now - start >= time
+        or any pause(paused) returned _ { paused >= time or paused >= time - (now - start) })
 }
 
 spec fn seconds_in(mark: [u8]) -> Int? { parsed_int(mark.trim()) }
