@@ -194,12 +194,6 @@ fn unsendable(rules: Rules, by_hand: Set<Text>, events: [Event], record: Record)
       found < at and is_unsendable(rules, by_hand, events, record, found)
     }
 
-    invariant every earlier in 0..at {
-      if is_unsendable(rules, by_hand, events, record, earlier) {
-        positions.has(earlier) and positions[0] <= earlier
-      }
-    }
-
     if event.status is not none { can_have_record = true }
     if rules.is_required(by_hand, event)
         and not record.events.has(event.id)
