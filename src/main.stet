@@ -108,12 +108,22 @@ fn read_given(
   by_name: Map<Text, Customer>,
   shipments: [Shipment],
 ) -> List<Shipment> {
-  // Each file is read, and nothing that's in one is left out.
+  // Each file is read, nothing that's in one is left out, and nothing else is added.
   claim if succeeds {
     every file in files {
       any read_entries(own) returned entries {
         identical(own, file) and every entry in entries { result.has(entry) }
       }
+    }
+  }
+
+  claim before read_entries(own) {
+    any file in files { identical(own, file) }
+  }
+
+  claim if succeeds {
+    every entry in result {
+      any read_entries returned entries { entries.has(entry) }
     }
   }
 
