@@ -83,7 +83,8 @@ SPEC.md is a brief, so this was decided here. The owner may want it otherwise.
 - If what's unseen can't be saved, the report is still printed, the next run waits, and the exit code
   is 3, even after Ctrl-C.
 - A repair that sent anything notes when it ended, in `last-sent.json`. If it can't, the next run waits
-  the whole settle time. So does a run that finds that end in the future.
+  the whole settle time. So does a run that finds that end in the future. The wait is the same whichever
+  shipments the next run has.
 - If that note or the state folder's mark is damaged or can't be read, a run doesn't start, and nor does
   a dry run.
 - When 20 of a customer's shipments in a row, in the file's order, have ended with its system
@@ -95,7 +96,8 @@ SPEC.md is a brief, so this was decided here. The owner may want it otherwise.
 - A run that doesn't start writes no missed list, even if that's because of Ctrl-C during its wait.
 - The missed list never replaces a file, even one that appears during the run. If it can't be written,
   the exit code is 3, even after Ctrl-C.
-- The files for `--by-hand` may repeat a shipment or an event. A shipment with no events there is ignored.
+- The files for `--by-hand` may repeat a shipment or an event. A shipment with no events there is
+  ignored.
 - A repair keeps what it's given by hand before it waits for the last run's deliveries. So that's kept
   even if the run then doesn't start.
 - An event that's kept as settled by hand stays so if its kind is no longer essential, or the history no
@@ -105,7 +107,7 @@ SPEC.md is a brief, so this was decided here. The owner may want it otherwise.
 - If a run's earlier read listed an essential event and its last read doesn't, the line says that the
   record lacks it, but that run leaves it out of the missed list. If it really was lost, the next run
   lists it.
-- `"internal": null` is a mistake, and so is any value but true or false in the file for `--by-hand`.
+- `"internal": null` is a mistake, and so is any value but true or false in a file for `--by-hand`.
 - Marking an event as internal undoes nothing. If it's remembered as accepted, it's still waited for,
   and if it was settled by hand and the record lists it, it's still doubled.
 - An internal event that's also essential may be neither sent nor skipped. So a record that lacks it is
