@@ -2928,6 +2928,47 @@ test "the line names the earliest charge that can never be sent, and the list ha
   })
 }
 
+// ## The files in the state folder
+
+test "a folder with all four files opens, and a repair only removes the mark" {
+  unseen = `{"customers": {"acme": {"S1": ["e2"]}}}`
+  by_hand = `{"customers": {"acme": {"S4": ["c1", "c2"]}}}`
+  with_input(() => {
+    write_file("desk/unsettled", "1\n")
+    write_file("desk/last-sent.json", `{"ended":"2020-01-01T00:00:00Z","settle_seconds":30}` + "\n")
+    write_file("desk/unseen.json", unseen)
+    write_file("desk/settled-by-hand.json", by_hand)
+    expect catch_up("--state desk") == CommandResult {
+      stdout: "0 shipments\n",
+      stderr: "catch-up: waiting 1s for the last run's deliveries to settle\n",
+    }
+
+    expect read_file("desk/unsettled") is none
+    expect read_file("desk/unseen.json") == unseen
+    expect read_file("desk/settled-by-hand.json") == by_hand
+
+    // What's remembered there still can't be settled by hand.
+    Peers.add("S1", "acme", "made moving $")
+    write_input(Peers.rules, Peers.shipments)
+    expect_no_start("--state desk --dry-run {give("S1", "e2")}", "since it was accepted")
+  })
+}
+
+test "a damaged file is named, and no run starts" {
+  add_example()
+  (name, contents, problem) = each(
+    ("settled-by-hand.json", `{"customers": {"acme": {"S1": "e2"}}}`, "is damaged: "),
+    ("unseen.json", `{"customers": {"acme": {"S1": ["e2"]`, "is damaged: "),
+    ("last-sent.json", `{"settle_seconds": 30}`, "is damaged: "),
+    ("unsettled", "soon\n", "isn't a number of seconds\n"),
+  )
+  with_input(() => {
+    write_file(".catch-up/{name}", contents)
+    reason = "catch-up: can't start: the file `{name}` in the state folder {problem}"
+    expect_no_start(each("", "--dry-run"), reason)
+  })
+}
+
 // ## Mistakes in the input
 
 const no_rules = `"rules": {"first": [], "changes": {}, "essential": []}`
@@ -2974,6 +3015,19 @@ test "a mistake in the histories is reported" {
     charge = `{"id": "e2", "kind": "charge"}`
     twice = `[{"id": "S1", "customer": "acme", "events": [` + "{charge}, {charge}]\}]"
     expect refusal(plain_customer, twice).contains("two events with the id e2")
+  })
+}
+
+test "a shipment's id can't be used twice, even by two customers, or have a slash" {
+  add_example()
+  (id, customer, reason) = each(
+    ("S1", "globex", "shipment S1 is listed twice"),
+    ("a/b", "acme", "the shipment id a/b can't be part of an address"),
+  )
+  with_input(() => {
+    first = copy Peers.shipments["S1"]
+    write_file("histories.json", json.encode([first, Shipment { ..first, id, customer }]))
+    expect_no_start("", reason)
   })
 }
 
