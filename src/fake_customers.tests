@@ -1,7 +1,7 @@
-// The customers' systems as they behave on a good day, and a way to run the real main against them.
-// They check the project's rules at every call, and share no logic with the program.
+// The customers' systems as they behave on a good day, and on a bad one. They check the project's
+// rules at every call, and share no logic with the program.
 import json { Json }
-import server/scenarios { FakeResponse, PeerRequest, Peers, peer_address, write_file }
+import server/scenarios { FakeResponse, PeerRequest, Peers }
 import ./history { Event, Shipment }
 import ./rules { Rules }
 import ./samples { events_of }
@@ -181,17 +181,4 @@ pub fn Systems.add(edit self, id: Str, customer: Str, history: Str, has: [Size] 
   if has.filter_map(at => events[at].status).last() is some(status) {
     @records[id] = FakeRecord { status, events: has.map(at => "{events[at].id}") }
   }
-}
-
-// Writes the support desk's two files. `extra` is more members for each customer, each with a comma
-// after it.
-pub fn write_input(rules: Map<Text, Rules>, shipments: Map<Text, Shipment>, extra: Str = "") {
-  entries = rules.map(
-    (
-      name,
-      accepted,
-    ) => "\{{extra}\"name\": \"{name}\", \"url\": \"{peer_address(name)}\", \"rules\": {json.encode(accepted)}\}"
-  )
-  write_file("customers.json", "[{entries.join(", ")}]")
-  write_file("histories.json", json.encode(shipments.values()))
 }

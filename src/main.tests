@@ -1,4 +1,5 @@
 // These tests run the real main on a simulated machine.
+import format { Flat }
 import json
 import sim
 import tasks
@@ -6,10 +7,13 @@ import server/scenarios {
   Behavior, Checkpoint, CommandResult, Peers, checkpoint, move_clock, read_file, remove_file,
   run_command, set_disk_fault, start_command, set_peer, set_peer_behavior, wait, write_file,
 }
-import ./fake_customers { FakeRecord, Lag, Limit, Mishap, Rebuff, Systems, for_good, write_input }
+import ./fake_customers { FakeRecord, Lag, Limit, Mishap, Rebuff, Systems, for_good }
 import ./history { Event, Shipment }
 import ./rules { Rules }
 import ./samples { rules_of }
+import ./scenes/input_files {
+  Entry, Settings, change_settings, listed_customers, write_customers, write_input,
+}
 
 with scenarios
 
@@ -25,9 +29,9 @@ with Peers = two_systems()
 
 const whole_trip = "made moving $ moving out delivered"
 
-fn with_input(extra: Str = "", story: fn()) {
+fn with_input(settings: Settings = Settings {}, story: fn()) {
   scenarios.run(main, autostart: false, () => {
-    write_input(Peers.rules, Peers.shipments, extra)
+    write_input(Peers.rules, Peers.shipments, settings)
     story()
   })
 }
@@ -77,14 +81,14 @@ test "a dry run doesn't guess at a record that it can't read, or that's newer th
 test "with no shipments there's nothing to do" {
   essential = each("charge", "Charge")
   Peers.rules["acme"].essential = Set.of([essential])
-  (extra, options) = each(
-    ("", ""),
+  (settings, options) = each(
+    (Settings {}, ""),
     (short_settle, ""),
-    (`"settle_seconds": 0,`, "--dry-run"),
-    ("", "--try-all"),
-    ("", "--dry-run --try-all"),
+    (Settings { settle_seconds: 0 }, "--dry-run"),
+    (Settings {}, "--try-all"),
+    (Settings {}, "--dry-run --try-all"),
   )
-  with_input(extra, () => {
+  with_input(settings, () => {
     expect catch_up(options) == CommandResult { stdout: "0 shipments\n" }
   })
 }
@@ -127,7 +131,7 @@ test "a system can't add a line to the report" {
 
 test "a customer's token is sent with its calls, and isn't logged" {
   Peers.add("S1", "acme", "made", has: [0])
-  with_input(`"token": "placeholder",`, () => {
+  with_input(Settings { token: "placeholder" }, () => {
     since = checkpoint()
     expect catch_up().exit_code == 0
     expect since.outgoing_calls("GET")[0].header("authorization") == "Bearer placeholder"
@@ -212,8 +216,8 @@ test "a charge that never arrived is sent again, once the record shows that" {
 
 test "a charge that takes effect well after its error isn't sent again" {
   Peers.add("S1", "acme", "made $", has: [0])
-  (extra, delay) = each(("", 29s), (`"settle_seconds": 120,`, 119s))
-  with_input(extra, () => {
+  (settings, delay) = each((Settings {}, 29s), (Settings { settle_seconds: 120 }, 119s))
+  with_input(settings, () => {
     set_peer_behavior("acme", Behavior { path: "/shipments/S1/events", response: :late(delay) })
     expect catch_up().stdout.lines()[0] == "S1 (acme): agrees; sent e1"
     expect Peers.calls == ["read S1", "send S1 e1", "read S1"]
@@ -391,7 +395,7 @@ test "whatever fails, every charge still arrives once" {
 // ## Records that are slow to show what was accepted
 
 const settle_time = 3s
-const short_settle = `"settle_seconds": 3,`
+const short_settle = Settings { settle_seconds: 3 }
 const all_five = "sent e1, e3, e4, e5, e6"
 
 // Adds a shipment like the example's S1, with no record, and gives acme the example's rules.
@@ -857,8 +861,9 @@ test "however a repair ends, its line names every event that arrived" (
 
 test "a customer's shipments go in parallel, as many at a time as it allows" {
   for number in 0..12 { Peers.add("S{number}", "acme", "made") }
-  (extra, batches) = each(("", 3), (`"max_parallel": 1,`, 12), (`"max_parallel": 12,`, 1))
-  with_input(extra, () => {
+  (settings, batches) =
+    each((Settings {}, 3), (Settings { max_parallel: 1 }, 12), (Settings { max_parallel: 12 }, 1))
+  with_input(settings, () => {
     set_peer("acme", :slow(1s))
     began = Clock.now()
     expect catch_up().exit_code == 0
@@ -926,7 +931,7 @@ test "many shipments get through two unreliable systems" {
 test "a system that's down is given up on, and the others are still repaired" {
   for number in 0..25 { Peers.add("A{number}", "acme", "made") }
   Peers.add("G", "globex", "made")
-  with_input(`"max_parallel": 1,`, () => {
+  with_input(Settings { max_parallel: 1 }, () => {
     set_peer_behavior(
       "acme",
       each(
@@ -951,7 +956,7 @@ test "a system that's down is given up on, whichever of its shipments fails last
     if number % 10 == 0 { Peers.add("G{number}", "globex", "made") }
   }
 
-  with_input("\"max_parallel\": {max_parallel},", () => {
+  with_input(Settings { max_parallel }, () => {
     set_peer("acme", :status(503))
     lines = catch_up().stdout.lines()
     expect lines.last() == "220 shipments; agrees: 20; unfinished: 200"
@@ -963,7 +968,7 @@ test "a system that's down is given up on, whichever of its shipments fails last
 test "a system isn't given up on if its failures don't come in a row" {
   for number in 0..40 { Peers.add("S{number}", "acme", "made") }
   Peers.mishaps = List.filled_by(39, at => if at == 19 { none } else { some(Mishap.busy(86_400)) })
-  with_input(`"max_parallel": 1,`, () => {
+  with_input(Settings { max_parallel: 1 }, () => {
     expect catch_up().stdout.lines()[39..]
       == ["S39 (acme): agrees; sent e0", "40 shipments; agrees: 2; unfinished: 38"]
   })
@@ -975,7 +980,7 @@ test "bad shipments that only end together don't stop the good ones" {
     if number % 2 == 0 { Peers.jammed.add("S{number}") }
   }
 
-  with_input(`"max_parallel": 40,`, () => {
+  with_input(Settings { max_parallel: 40 }, () => {
     set_peer("acme", :slow(1s))
     expect catch_up().stdout.lines().last() == "150 shipments; agrees: 75; unfinished: 75"
   })
@@ -998,7 +1003,7 @@ test "however its shipments overlap, a system that's up has all of its good ones
     if bad { Peers.jammed.add("S{number}") }
   }
 
-  with_input("\"max_parallel\": {max_parallel}, {short_settle}", () => {
+  with_input(Settings { ..short_settle, max_parallel }, () => {
     set_peer("acme", :slow(100ms))
     lines = catch_up().stdout.lines()
     for number, bad in is_bad {
@@ -1014,7 +1019,7 @@ test "with --try-all, a row of bad shipments doesn't stop the good ones" {
     if number <= 24 { Peers.jammed.add("S{number}") }
   }
 
-  with_input(`"settle_seconds": 1,`, () => {
+  with_input(Settings { settle_seconds: 1 }, () => {
     expect catch_up().stdout.lines().last() == "100 shipments; unfinished: 100"
 
     run = catch_up("--try-all")
@@ -1034,7 +1039,7 @@ test "with --try-all, every shipment is tried, whatever came before it" (
 ) {
   size = good_before + bad + 25
   for number in 0..size { Peers.add("S{number}", "acme", "made") }
-  with_input("\"max_parallel\": {max_parallel}, {short_settle}", () => {
+  with_input(Settings { ..short_settle, max_parallel }, () => {
     for number in good_before..good_before + bad { Peers.unreadable.add("S{number}") }
     lines = catch_up(if is_dry_run { "--try-all --dry-run" } else { "--try-all" }).stdout.lines()
     for number in 0..size {
@@ -1068,14 +1073,8 @@ test "a run of records that the system won't show doesn't stop the rest" {
 
 // ## Systems that limit their calls
 
-// Gives one customer in the file a pace.
 fn set_pace(name: Str, calls_per_second: Int) {
-  listed = read_file("customers.json") else panic("it was just written")
-  entry = "\"name\": \"{name}\""
-  write_file(
-    "customers.json",
-    listed.replace(entry, "\"calls_per_second\": {calls_per_second}, {entry}"),
-  )
+  change_settings(name, settings => settings.calls_per_second = calls_per_second)
 }
 
 test "a system that wants a gap between calls is repaired" {
@@ -1092,7 +1091,7 @@ test "waiting for a turn uses up no try or time limit, and doesn't slow another 
   for number in 1..=20 { add_example("A{number}") }
   Peers.add("G", "globex", whole_trip)
   Peers.limits["acme"] = Limit { calls: 10, per: 1s }
-  with_input(`"max_parallel": 20, "timeout_seconds": 1,`, () => {
+  with_input(Settings { max_parallel: 20, timeout_seconds: 1 }, () => {
     set_pace("acme", 8)
     run = start_command(repair_command)
     wait(1s)
@@ -1122,7 +1121,7 @@ test "whatever a run does, no customer is called faster than its pace" (
   set_lags(delays, unit: 1s)
   Peers.mishaps = hitches.map(hitch => mishap_of(hitch))
   Peers.read_errors = read_errors.map(is_error => is_error)
-  with_input("\"max_parallel\": {max_parallel}, {short_settle}", () => {
+  with_input(Settings { ..short_settle, max_parallel }, () => {
     paces = [("acme", rates.0), ("globex", rates.1)]
     for (name, rate) in paces { set_pace(name, rate) }
     since = checkpoint()
@@ -1198,15 +1197,15 @@ test "however many customers wait for turns, they don't keep another waiting" {
   for number in 0..70 { Peers.add("S{number}", "acme", "made") }
   with_input(() => {
     // The fake takes them all for acme, whose address they share. Only the last has no pace.
-    acme = (read_file("customers.json") else panic("it was just written")).cut_text(", \{").0
-    var customers = List<Text>(), shipments = Peers.shipments.values()
+    acme = copy listed_customers()[0]
+    var customers = List<Entry>(), shipments = Peers.shipments.values()
     for number, edit shipment in shipments {
       shipment.customer = "C{number}"
-      pace = if number < 69 { `"calls_per_second": 1, ` } else { "" }
-      customers.push(acme[1..].replace(`"name": "acme"`, "{pace}\"name\": \"C{number}\""))
+      settings = Settings { calls_per_second: if number < 69 { 1 } else { none } }
+      customers.push(Entry { ..acme, name: "C{number}", settings: Flat(settings) })
     }
 
-    write_file("customers.json", "[{customers.join(",")}]")
+    write_customers(customers)
     write_file("histories.json", json.encode(shipments))
     run = start_command(repair_command)
     wait(500ms)
@@ -1220,7 +1219,11 @@ test "calls_per_second is a whole number of at least 1" {
     expect catch_up() == CommandResult { stdout: "0 shipments\n" }
 
     for value in ["0", "-1", "2.5", `"5"`, "null"] {
-      write_input(Peers.rules, Peers.shipments, "\"calls_per_second\": {value},")
+      fields = "\"calls_per_second\": {value}, {no_rules}"
+      write_file(
+        "customers.json",
+        `[{"name": "acme", "url": "https://acme.example", ` + fields + "}]",
+      )
       for options in ["", "--dry-run"] { expect_no_start(options, "calls_per_second") }
     }
   })
@@ -1249,7 +1252,7 @@ test "a run that follows a killed one waits for the charge that's still on its w
 test "Ctrl-C stops the sending and still gives a report, and the next run finishes the job" {
   Peers.add("G", "globex", "made")
   for id in ["A1", "A2"] { Peers.add(id, "acme", "made $ moving") }
-  with_input(`"max_parallel": 1,`, () => {
+  with_input(Settings { max_parallel: 1 }, () => {
     set_peer("acme", :slow(2s))
     first = start_command("customers.json histories.json")
     wait(5s)  // A1's charge is on its way.
@@ -1269,7 +1272,7 @@ test "Ctrl-C stops the sending and still gives a report, and the next run finish
 
 test "only a run that leaves something unfinished makes the next one wait, however late it starts" {
   Peers.add("S1", "acme", "made")
-  with_input(`"settle_seconds": 45,`, () => {
+  with_input(Settings { settle_seconds: 45 }, () => {
     set_peer("acme", :down)
     expect catch_up("--state desk").exit_code == 3 and read_file("desk/unsettled") == "45\n"
 
@@ -1347,8 +1350,7 @@ test "the next run waits as long as the slowest of the last run's customers need
   Peers.add("S1", "acme", "made")
   Peers.add("S2", "globex", "made")
   with_input(short_settle, () => {
-    listed = read_file("customers.json") else panic("it was just written")
-    write_file("customers.json", listed.replace(`3,"name": "globex"`, `90,"name": "globex"`))
+    change_settings("globex", settings => settings.settle_seconds = 90)
     set_peer("globex", :down)
     expect catch_up().exit_code == 3
 
@@ -1406,7 +1408,7 @@ test "a dry run doesn't call a charge missed while the last run's deliveries are
 test "a dry run doesn't call a charge missed that a repair is just sending" {
   for number in 0..3 { add_example("S{number}") }
   Peers.lags["e3"] = Lag { listing: 2s }
-  with_input(`"max_parallel": 1, ` + short_settle, () => {
+  with_input(Settings { ..short_settle, max_parallel: 1 }, () => {
     repair = start_command("customers.json histories.json")
     wait(500ms)
     expect not catch_up("--dry-run").stdout.contains("lacks essential event")
@@ -1421,7 +1423,7 @@ test "whenever two runs overlap, neither is misled by what the other sends" {
   for number in 0..3 { add_example("S{number}") }
   Peers.lags[each("e3", "e6")] = Lag { listing: settle_time, status: settle_time }
   commands = [each(repair_command, dry_command), each(repair_command, dry_command)]
-  with_input(`"max_parallel": 1, ` + short_settle, () => {
+  with_input(Settings { ..short_settle, max_parallel: 1 }, () => {
     set_peer("acme", :slow(400ms))
     first = start_command(commands[0])
     wait(700ms * each(0..12))
@@ -1441,7 +1443,7 @@ test "whenever two runs overlap, neither is misled by what the other sends" {
 
 test "a dry run keeps its turn until its last read, even if there was no state folder" {
   for id in ["S1", "S2"] { Peers.add(id, "acme", "made") }
-  with_input(`"max_parallel": 1,`, () => {
+  with_input(Settings { max_parallel: 1 }, () => {
     set_peer("acme", :slow(2s))
     dry_run = start_command(dry_command)
     wait(each(1s, 3s))
@@ -1495,7 +1497,7 @@ test "a run that soon follows a repair isn't misled by a copy that's behind" {
 
 test "no run waits once the settle time is over, or after a repair that sent nothing" {
   add_example()
-  with_input(`"settle_seconds": 2,`, () => {
+  with_input(Settings { settle_seconds: 2 }, () => {
     expect_run(says: "agrees; {all_five}", exit_code: 0)
     wait(3s)
     began = Clock.now()
@@ -1596,14 +1598,14 @@ test "if every read shows each event within the settle time, no run is misled by
 // ## A settle time that's changed between two runs
 
 fn set_settle_seconds(seconds: Int) {
-  write_input(Peers.rules, Peers.shipments, "\"settle_seconds\": {seconds},")
+  write_input(Peers.rules, Peers.shipments, Settings { settle_seconds: seconds })
 }
 
 test "raising the settle time protects a charge that may have arrived" {
   add_example()
   Peers.lags["e3"] = Lag { listing: 5s }
   Peers.mishaps = [none, :error_after_accepting]
-  with_input(`"settle_seconds": 1,`, () => {
+  with_input(Settings { settle_seconds: 1 }, () => {
     first = start_command(repair_command)
     wait(500ms)
     first.signal(:int)
@@ -1620,7 +1622,7 @@ test "raising the settle time protects a charge from a copy that's behind" {
   add_example()
   set_in_transit(has: "e1 e2")
   Peers.copies = [5s, 0s]
-  with_input(`"settle_seconds": 1,`, () => {
+  with_input(Settings { settle_seconds: 1 }, () => {
     expect_run(says: "agrees; sent e3, e5, e6", exit_code: 0)
     wait(2s)
     set_settle_seconds(8)
@@ -1632,12 +1634,8 @@ test "raising the settle time protects a charge from a copy that's behind" {
 // longer one.
 fn set_settle_times(acme: Seconds, globex: Seconds) {
   set_settle_seconds(99)
-  var listed = read_file("customers.json") else panic("it was just written")
-  for (name, seconds) in [("acme", acme), ("globex", globex)] {
-    listed = listed.replace("99,\"name\": \"{name}\"", "{seconds},\"name\": \"{name}\"")
-  }
-
-  write_file("customers.json", listed)
+  change_settings("acme", settings => settings.settle_seconds = acme)
+  change_settings("globex", settings => settings.settle_seconds = globex)
 }
 
 test "a run waits for the longer of its own settle time and the last run's, and no longer" (
@@ -1807,7 +1805,7 @@ test "a run that doesn't get as far as the shipment still remembers its charge" 
     for number in 0..20 { Peers.add("A{number}", "acme", "made") }
     var shipments = Peers.shipments.filter((id, _) => id != "S1")
     shipments["S1"] = Peers.shipments["S1"]
-    write_input(Peers.rules, shipments, `"max_parallel": 1, ` + short_settle)
+    write_input(Peers.rules, shipments, Settings { ..short_settle, max_parallel: 1 })
     set_peer("acme", :down)
     run = start_command(repair_command)
     if each(true, false) {
@@ -2163,7 +2161,7 @@ test "an unfinished line names them too, once each, in the history's order" {
 
 test "a shipment that isn't tried names them, and no other shipment does" {
   for number in 0..=20 { Peers.add("S{number}", "acme", "made $") }
-  with_input(`"max_parallel": 1,`, () => {
+  with_input(Settings { max_parallel: 1 }, () => {
     set_peer("acme", :down)
     lines = catch_up(settle("S20", "e1")).stdout.lines()
     expect lines.filter(line => line.contains("by hand"))
