@@ -40,6 +40,32 @@ fn catch_up(options: Str = "") -> CommandResult {
   run_command("customers.json histories.json {options}")
 }
 
+const empty_list = "[]"
+
+// Runs the command, and checks what the first shipment's line says, and the exit code. With
+// `missed`, it asks for a new missed list, and checks that. With `waits`, it checks whether the run
+// took the settle time of `short_settle`.
+fn expect_run(
+  options: Str = "",
+  says: Str,
+  exit_code: u8,
+  missed: Str? = none,
+  waits: Bool? = none,
+) {
+  if missed is not none { remove_file("missed.json") }
+  began = Clock.now()
+  run = catch_up(if missed is none { "{options}" } else { "--missed missed.json {options}" })
+  took = Clock.now() - began
+
+  first = copy Peers.shipments.values()[0]
+  expect run.stdout.lines()[0] == "{first.id} ({first.customer}): {says}"
+  expect run.exit_code == exit_code
+  if missed is not none { expect compact("missed.json") == missed }
+  if waits is not none {
+    expect (took >= settle_time) == waits and took < 2 * settle_time
+  }
+}
+
 // ## Reading the records
 
 test "a dry run reports what each shipment needs, and sends nothing" {
@@ -415,39 +441,30 @@ fn add_example(id: Str = "S1") {
   Peers.shipments[id] = Shipment { id, customer: "acme", events }
 }
 
-// Repairs S1, and checks what its line says, the exit code, and whether it waited the settle time.
-fn expect_repair(says: Str, exit_code: u8, waits: Bool) {
-  with_input(short_settle, () => {
-    began = Clock.now()
-    run = catch_up()
-    expect run.stdout.lines()[0] == "S1 (acme): {says}" and run.exit_code == exit_code
-    expect (Clock.now() - began >= settle_time) == waits
-    expect Clock.now() - began < 2 * settle_time
-  })
-}
-
 test "a charge that shows later than the scans after it isn't reported as missed" {
   add_example()
   Peers.lags["e3"] = Lag { listing: 2s }
-  expect_repair("agrees; {all_five}", exit_code: 0, waits: true)
+  with_input(short_settle, () => expect_run(says: "agrees; {all_five}", exit_code: 0, waits: true))
 }
 
 test "a repair that meets a busy system while its charge doesn't show yet is finished" {
   add_example()
   Peers.lags["e3"] = Lag { listing: 2s }
   Peers.mishaps = [none, none, none, :busy(1)]
-  expect_repair("agrees; {all_five}", exit_code: 0, waits: true)
+  with_input(short_settle, () => expect_run(says: "agrees; {all_five}", exit_code: 0, waits: true))
   expect Peers.records["S1"].events == ["e1", "e3", "e4", "e5", "e6"]
 }
 
 test "a charge that's accepted and never shows leaves the shipment unfinished" {
   add_example()
   Peers.lags["e3"] = Lag { listing: for_good }
-  expect_repair(
-    "unfinished: the system accepted e3, but its record doesn't show it; {all_five}",
-    exit_code: 3,
-    waits: true,
-  )
+  with_input(short_settle, () => {
+    expect_run(
+      says: "unfinished: the system accepted e3, but its record doesn't show it; {all_five}",
+      exit_code: 3,
+      waits: true,
+    )
+  })
 }
 
 test "of several essential events that never show, the earliest is named, and no more is sent" {
@@ -455,54 +472,64 @@ test "of several essential events that never show, the earliest is named, and no
   Peers.rules["acme"].essential.add("scan")
   for id in ["e3", each("e4", "e5")] { Peers.lags[id] = Lag { listing: for_good } }
   Peers.mishaps = [none, none, none, none, none, :busy(1)]
-  expect_repair(
-    "unfinished: the system accepted e3, but its record doesn't show it; sent e1, e2, e3, e4, e5",
-    exit_code: 3,
-    waits: true,
-  )
+  with_input(short_settle, () => {
+    expect_run(
+      says: "unfinished: the system accepted e3, but its record doesn't show it; sent e1, e2, e3, e4, e5",
+      exit_code: 3,
+      waits: true,
+    )
+  })
+
   expect Peers.calls.count(call => call == "send S1 e6") == 1
 }
 
 test "a status that's slow to follow the last event is waited for" {
   add_example()
   Peers.lags["e6"] = Lag { status: 2s }
-  expect_repair("agrees; {all_five}", exit_code: 0, waits: true)
+  with_input(short_settle, () => expect_run(says: "agrees; {all_five}", exit_code: 0, waits: true))
 }
 
 test "a status that never follows the last event has no acceptable path, after the settle time" {
   add_example()
   Peers.lags["e6"] = Lag { status: for_good }
-  expect_repair(
-    "no acceptable path: the allowed changes don't lead from the record's status to the true one; {all_five}",
-    exit_code: 1,
-    waits: true,
-  )
+  with_input(short_settle, () => {
+    expect_run(
+      says: "no acceptable path: the allowed changes don't lead from the record's status to the true one; {all_five}",
+      exit_code: 1,
+      waits: true,
+    )
+  })
 }
 
 test "a record that agrees isn't waited for, though it lacks an event that isn't essential" {
   add_example()
   Peers.lags[each("e4", "e6")] = Lag { listing: for_good }
-  expect_repair("agrees; {all_five}", exit_code: 0, waits: false)
+  with_input(short_settle, () => expect_run(says: "agrees; {all_five}", exit_code: 0, waits: false))
 }
 
 test "a last event that has no effect on the record isn't sent again" {
   add_example()
   Peers.lags["e6"] = Lag { listing: for_good, status: for_good }
-  expect_repair(
-    "unfinished: the system accepted e6, but its record doesn't show it; {all_five}",
-    exit_code: 3,
-    waits: true,
-  )
+  with_input(short_settle, () => {
+    expect_run(
+      says: "unfinished: the system accepted e6, but its record doesn't show it; {all_five}",
+      exit_code: 3,
+      waits: true,
+    )
+  })
 }
 
 test "a charge that was missed before the run is reported with no wait" {
   add_example()
   Peers.records["S1"] = FakeRecord { status: "in_transit", events: ["e1", "e2", "e4"] }
-  expect_repair(
-    "no acceptable path: the record lacks essential event e3, and already has a later one",
-    exit_code: 1,
-    waits: false,
-  )
+  with_input(short_settle, () => {
+    expect_run(
+      says: "no acceptable path: the record lacks essential event e3, and already has a later one",
+      exit_code: 1,
+      waits: false,
+    )
+  })
+
   expect Peers.calls == ["read S1"]
 }
 
@@ -512,7 +539,9 @@ test "the rest of a repair isn't planned from a status that's about to change" {
   Peers.add("S1", "acme", "made held cleared $ delivered", has: [0])
   Peers.lags["e1"] = Lag { status: 2s }
   Peers.mishaps = [none, :busy(1)]
-  expect_repair("agrees; sent e1, e2, e3, e4", exit_code: 0, waits: true)
+  with_input(short_settle, () => {
+    expect_run(says: "agrees; sent e1, e2, e3, e4", exit_code: 0, waits: true)
+  })
 }
 
 test "a record doesn't agree by a status that's about to change" {
@@ -520,7 +549,7 @@ test "a record doesn't agree by a status that's about to change" {
   Peers.add("S1", "acme", "moving held moving", has: [0])
   Peers.lags["e1"] = Lag { status: 2s }
   Peers.mishaps = [none, :busy(1)]
-  expect_repair("agrees; sent e1, e2", exit_code: 0, waits: true)
+  with_input(short_settle, () => expect_run(says: "agrees; sent e1, e2", exit_code: 0, waits: true))
 }
 
 test "a repair that's held up carries on with no wait if the status is up to date" {
@@ -711,13 +740,13 @@ test "an early read doesn't start a new plan" {
   add_example()
   Peers.lags["e3"] = Lag { listing: 1500ms }
   Peers.mishaps = [none, none, :busy(1)]
-  expect_repair("agrees; {all_five}", exit_code: 0, waits: true)
+  with_input(short_settle, () => expect_run(says: "agrees; {all_five}", exit_code: 0, waits: true))
 }
 
 test "the wait after an uncertain delivery stays whole" {
   add_example()
   Peers.mishaps = [none, none, none, none, :lost_reply]
-  expect_repair("agrees; {all_five}", exit_code: 0, waits: true)
+  with_input(short_settle, () => expect_run(says: "agrees; {all_five}", exit_code: 0, waits: true))
   expect Peers.calls.count(call => call == "read S1") == 2
 }
 
@@ -726,7 +755,7 @@ test "a record that agrees, and lacks an accepted scan, doesn't end the wait" {
   scan = each("e4", "e6")
   Peers.lags["e3"] = moment
   Peers.lags[scan] = Lag { listing: for_good }
-  expect_repair("agrees; {all_five}", exit_code: 0, waits: true)
+  with_input(short_settle, () => expect_run(says: "agrees; {all_five}", exit_code: 0, waits: true))
 }
 
 test "a status that comes back only ends the wait once the record has been seen to leave it" {
@@ -735,13 +764,17 @@ test "a status that comes back only ends the wait once the record has been seen 
   (leaves, returns, waits) = each((0s, 50ms, false), (500ms, 1s, false), (50ms, 50ms, true))
   Peers.lags["e1"] = Lag { listing: 50ms, status: leaves }
   Peers.lags["e2"] = Lag { status: returns }
-  expect_repair("agrees; sent e1, e2", exit_code: 0, waits)
+  with_input(short_settle, () => {
+    expect_run(says: "agrees; sent e1, e2", exit_code: 0, waits: waits)
+  })
 }
 
 test "a status that the record never had before doesn't make it wait" {
   Peers.add("S1", "acme", "made moving out moving out")
   Peers.lags["e4"] = moment
-  expect_repair("agrees; sent e0, e3, e4", exit_code: 0, waits: false)
+  with_input(short_settle, () => {
+    expect_run(says: "agrees; sent e0, e3, e4", exit_code: 0, waits: false)
+  })
 }
 
 test "a record that's said to agree after an early read never has another status" (
@@ -1708,12 +1741,6 @@ fn write_histories(size: Size) {
   write_input(Peers.rules, shipments, short_settle)
 }
 
-// Runs the command, and checks what S1's line says, and the exit code.
-fn expect_run(options: Str = "", says: Str, exit_code: u8) {
-  run = catch_up(options)
-  expect run.stdout.lines()[0] == "S1 (acme): {says}" and run.exit_code == exit_code
-}
-
 fn deliveries() -> List<Text> { Peers.calls.filter(call => call.starts_with("send")) }
 
 test "an accepted charge isn't sent again by a later run, and is forgotten once it shows" {
@@ -1965,25 +1992,11 @@ fn list_of(id: Str, events: Str) -> Text {
 // Returns what the file has, without its spacing.
 fn compact(path: Str) -> Text? { read_file(path).map(text => text.words().list().join("")) }
 
-// Runs the command with a new file for the missed list. Checks that, the first line and the exit
-// code.
-fn expect_round(options: Str = "", line: Str, exit_code: u8, missed: Str = "[]") {
-  remove_file("missed.json")
-  run = catch_up("--missed missed.json {options}")
-  expect run.stdout.lines()[0] == line and run.exit_code == exit_code
-  expect compact("missed.json") == missed
-}
-
 test "every overtaken charge is listed whole, by a dry run or a repair" {
   add_charged()
   with_input(() => {
     for options in ["--dry-run", ""] {
-      expect_round(
-        options,
-        "S4 (acme): {lacks_c1}",
-        exit_code: 1,
-        missed: list_of("S4", "{c1},{c2}"),
-      )
+      expect_run(options, says: lacks_c1, exit_code: 1, missed: list_of("S4", "{c1},{c2}"))
     }
 
     expect deliveries().is_empty()
@@ -2022,9 +2035,9 @@ test "neither an accepted charge nor one of a record that knows too much is list
   Peers.lags["e3"] = Lag { listing: for_good }
   add_charged(has: "e1 e2 e3 zz")
   with_input(short_settle, () => {
-    expect_round(line: "S1 (acme): {e3_not_shown}; {all_five}", exit_code: 3)
+    expect_run(says: "{e3_not_shown}; {all_five}", exit_code: 3, missed: empty_list)
     for options in ["", "--dry-run"] {
-      expect_round(options, "S1 (acme): {e3_not_shown}", exit_code: 3)
+      expect_run(options, says: e3_not_shown, exit_code: 3, missed: empty_list)
     }
 
     expect catch_up().stdout.lines()[1]
@@ -2037,9 +2050,9 @@ test "a charge that the run has seen in the record isn't listed if its last read
   without_charge = FakeRecord { status: "moving", events: ["e0", "e2"] }
   Peers.stale_replies = [Peers.records["S1"]] + List.filled(20, without_charge)
   with_input(short_settle, () => {
-    line = "S1 (acme): no acceptable path: the record lacks essential event e1, and already has a later one"
-    expect_round(line: "{line}; sent e2", exit_code: 1)
-    expect_round(line: line, exit_code: 1, missed: list_of("S1", `{"id":"e1","kind":"charge"}`))
+    says = "no acceptable path: the record lacks essential event e1, and already has a later one"
+    expect_run(says: "{says}; sent e2", exit_code: 1, missed: empty_list)
+    expect_run(says: says, exit_code: 1, missed: list_of("S1", `{"id":"e1","kind":"charge"}`))
   })
 }
 
@@ -2059,7 +2072,7 @@ test "the list is written after Ctrl-C too" {
 test "no run starts if the list's file exists, even as an input" {
   with_input(() => {
     expect catch_up("--dry-run --missed missed.json") == CommandResult { stdout: "0 shipments\n" }
-    expect compact("missed.json") == "[]"
+    expect compact("missed.json") == empty_list
 
     if each(true, false) { add_charged() }
     write_input(Peers.rules, Peers.shipments)
@@ -2113,10 +2126,11 @@ test "a shipment is finished by handing back its missed list" {
   with_input(() => {
     expect catch_up("--missed list.json").exit_code == 1
     _ = settle("S4", "c1 c2")
-    expect_round(
+    expect_run(
       "--by-hand list.json",
-      "S4 (acme): agrees; sent c3, e4, e5; by hand: c1, c2",
+      says: "agrees; sent c3, e4, e5; by hand: c1, c2",
       exit_code: 0,
+      missed: empty_list,
     )
   })
 }
@@ -2124,10 +2138,11 @@ test "a shipment is finished by handing back its missed list" {
 test "what comes before an event that was settled by hand is still sent" {
   add_charged(has: "")
   with_input(() => {
-    expect_round(
+    expect_run(
       settle("S4", "c3"),
-      "S4 (acme): agrees; sent e1, c1, c2, e3, e4, e5; by hand: c3",
+      says: "agrees; sent e1, c1, c2, e3, e4, e5; by hand: c3",
       exit_code: 0,
+      missed: empty_list,
     )
   })
 }
@@ -2137,12 +2152,7 @@ test "if the true status was settled by hand, there's no acceptable path" {
   Peers.rules["acme"].essential.add("signature")
   with_input(() => {
     missed = list_of("S1", `{"id":"e3","kind":"charge"}`)
-    expect_round(
-      settle("S1", "e6"),
-      "S1 (acme): {no_route}; by hand: e6",
-      exit_code: 1,
-      missed: missed,
-    )
+    expect_run(settle("S1", "e6"), says: "{no_route}; by hand: e6", exit_code: 1, missed: missed)
     expect deliveries().is_empty()
   })
 }
@@ -2153,9 +2163,19 @@ test "an unfinished line names them too, once each, in the history's order" {
   fail_reads(after: 1)
   with_input(short_settle, () => {
     options = settle("S4", "c2 c1 c2")
-    unread = "S4 (acme): unfinished: can't read the record: HTTP status 500"
-    expect_round(options, "{unread}; sent c3; by hand: c1, c2; may have arrived: e4", exit_code: 3)
-    expect_round("--dry-run {options}", "{unread}; by hand: c1, c2", exit_code: 3)
+    unread = "unfinished: can't read the record: HTTP status 500"
+    expect_run(
+      options,
+      says: "{unread}; sent c3; by hand: c1, c2; may have arrived: e4",
+      exit_code: 3,
+      missed: empty_list,
+    )
+    expect_run(
+      "--dry-run {options}",
+      says: "{unread}; by hand: c1, c2",
+      exit_code: 3,
+      missed: empty_list,
+    )
   })
 }
 
@@ -2174,7 +2194,7 @@ test "with nothing settled by hand, the report is as without the option" {
     write_file("hand.json", each("[]", list_of("S9", "")))
     expect catch_up("--dry-run --missed missed.json --by-hand hand.json")
       == CommandResult { stdout: "0 shipments\n" }
-    expect compact("missed.json") == "[]"
+    expect compact("missed.json") == empty_list
   })
 }
 
@@ -2232,23 +2252,30 @@ const by_hand_file = ".catch-up/settled-by-hand.json"
 test "the desk settles a list bit by bit, and every later run goes by it" {
   add_charged()
   with_input(() => {
-    lacks_c2 = "S4 (acme): {lacks_c1.replace("c1", "c2")}; by hand: c1"
-    expect_round(settle("S4", "c1"), lacks_c2, exit_code: 1, missed: list_of("S4", c2))
+    lacks_c2 = "{lacks_c1.replace("c1", "c2")}; by hand: c1"
+    expect_run(settle("S4", "c1"), says: lacks_c2, exit_code: 1, missed: list_of("S4", c2))
 
     // A dry run saves none of what it's given.
-    expect_round(
+    expect_run(
       "--dry-run {give("S4", "c2")}",
-      "S4 (acme): behind: would send c3, e4, e5; by hand: c1, c2",
+      says: "behind: would send c3, e4, e5; by hand: c1, c2",
       exit_code: 1,
+      missed: empty_list,
     )
-    expect_round("", lacks_c2, exit_code: 1, missed: list_of("S4", c2))
+    expect_run(says: lacks_c2, exit_code: 1, missed: list_of("S4", c2))
 
-    expect_round(
+    expect_run(
       settle("S4", "c2"),
-      "S4 (acme): agrees; sent c3, e4, e5; by hand: c1, c2",
+      says: "agrees; sent c3, e4, e5; by hand: c1, c2",
       exit_code: 0,
+      missed: empty_list,
     )
-    expect_round(settle("S4", "c2"), "S4 (acme): agrees; by hand: c1, c2", exit_code: 0)
+    expect_run(
+      settle("S4", "c2"),
+      says: "agrees; by hand: c1, c2",
+      exit_code: 0,
+      missed: empty_list,
+    )
 
     write_file("histories.json", "[]")
     expect catch_up().exit_code == 0
@@ -2257,7 +2284,11 @@ test "the desk settles a list bit by bit, and every later run goes by it" {
     write_input(Peers.rules, Peers.shipments)
     Peers.records = Map()
     Peers.arrivals = Map()
-    expect_round("", "S4 (acme): agrees; sent e1, e3, c3, e4, e5; by hand: c1, c2", exit_code: 0)
+    expect_run(
+      says: "agrees; sent e1, e3, c3, e4, e5; by hand: c1, c2",
+      exit_code: 0,
+      missed: empty_list,
+    )
   })
 }
 
@@ -2289,11 +2320,11 @@ test "an event stays settled while the history lacks it, or its kind isn't essen
     var shipments = copy Peers.shipments
     _ = shipments["S4"].events.remove(1)
     write_input(Peers.rules, shipments)
-    expect_round(settle("S4", "c2"), "S4 (acme): agrees; by hand: c2", exit_code: 0)
+    expect_run(settle("S4", "c2"), says: "agrees; by hand: c2", exit_code: 0, missed: empty_list)
 
     Peers.rules["acme"].essential = Set()
     write_input(Peers.rules, Peers.shipments)
-    expect_round("", "S4 (acme): agrees; by hand: c1, c2", exit_code: 0)
+    expect_run(says: "agrees; by hand: c1, c2", exit_code: 0, missed: empty_list)
   })
 }
 
@@ -2301,7 +2332,7 @@ test "an event is taken back by removing its id, as README.md says" {
   with_settled_charges(() => {
     expect compact(by_hand_file) == `{"customers":{"acme":{"S4":["c1","c2"]}}}`
     write_file(by_hand_file, `{"customers":{"acme":{"S4":["c2"]}}}`)
-    expect_round("", "S4 (acme): {lacks_c1}; by hand: c2", exit_code: 1, missed: list_of("S4", c1))
+    expect_run(says: "{lacks_c1}; by hand: c2", exit_code: 1, missed: list_of("S4", c1))
   })
 }
 
@@ -2342,7 +2373,11 @@ test "what's given is kept by a run that's killed while it waits, or at its firs
     expect first.wait_for_exit(1s) is not none
 
     set_peer("acme", :ok)
-    expect_round("", "S4 (acme): agrees; sent e1, c2, e3, c3, e4, e5; by hand: c1", exit_code: 0)
+    expect_run(
+      says: "agrees; sent e1, c2, e3, c3, e4, e5; by hand: c1",
+      exit_code: 0,
+      missed: empty_list,
+    )
   })
 }
 
@@ -2465,7 +2500,7 @@ test "a settled charge that the record lists is doubled, though the record agree
     stdout = "S4 (acme): agrees; by hand: c1, c2; doubled: c2\n1 shipment; agrees: 1; doubled: 1\n"
     expect catch_up("--missed missed.json {each("", "--dry-run")}")
       == CommandResult { exit_code: 1, stdout }
-    expect compact("missed.json") == "[]"
+    expect compact("missed.json") == empty_list
   })
 }
 
@@ -2489,11 +2524,12 @@ test "a record that then can't be read is doubled as it was last read" {
   Peers.mishaps = [none, :lost_reply]
   fail_reads(after: 1)
   with_input(short_settle, () => {
-    unread = "S4 (acme): unfinished: can't read the record: HTTP status 500"
-    expect_round(
+    unread = "unfinished: can't read the record: HTTP status 500"
+    expect_run(
       settle("S4", "c1 c2"),
-      "{unread}; sent c3; by hand: c1, c2; doubled: c2; may have arrived: e4",
+      says: "{unread}; sent c3; by hand: c1, c2; doubled: c2; may have arrived: e4",
       exit_code: 3,
+      missed: empty_list,
     )
   })
 }
@@ -2503,10 +2539,11 @@ test "a settled charge that arrives live during the repair is doubled" {
   Peers.mishaps = [:overtaken_by(3)]
   Peers.lags["c3"] = each(Lag {}, moment)
   with_input(() => {
-    expect_round(
+    expect_run(
       settle("S4", "c1 c2"),
-      "S4 (acme): agrees; sent c3, e4, e5; by hand: c1, c2; doubled: c2",
+      says: "agrees; sent c3, e4, e5; by hand: c1, c2; doubled: c2",
       exit_code: 1,
+      missed: empty_list,
     )
   })
 }
@@ -2633,8 +2670,13 @@ test "an internal event is neither offered by a dry run nor sent" {
   add_example()
   mark_internal("e4")
   with_input(() => {
-    expect_round("--dry-run", "S1 (acme): behind: would send e1, e2, e3, e5, e6", exit_code: 1)
-    expect_round("", "S1 (acme): agrees; sent e1, e2, e3, e5, e6", exit_code: 0)
+    expect_run(
+      "--dry-run",
+      says: "behind: would send e1, e2, e3, e5, e6",
+      exit_code: 1,
+      missed: empty_list,
+    )
+    expect_run(says: "agrees; sent e1, e2, e3, e5, e6", exit_code: 0, missed: empty_list)
   })
 }
 
@@ -2643,7 +2685,7 @@ test "if every route needs an internal event, there's no acceptable path" {
   mark_internal("e2 e4")
   with_input(() => {
     options = each("", "--dry-run")
-    expect_round(options, "S1 (acme): {no_route}", exit_code: 1, missed: list_of("S1", e3))
+    expect_run(options, says: no_route, exit_code: 1, missed: list_of("S1", e3))
     expect deliveries().is_empty()
   })
 }
@@ -2654,7 +2696,7 @@ test "internal events that the route doesn't need change nothing" {
   Peers.shipments["S1"].customer = "globex"
   Peers.rules["globex"] =
     rules_of(">created created>in_transit created>delivered in_transit>delivered")
-  with_input(() => expect_round("", "S1 (globex): agrees; sent e1, e3, e6", exit_code: 0))
+  with_input(() => expect_run(says: "agrees; sent e1, e3, e6", exit_code: 0, missed: empty_list))
 }
 
 test "an internal event that the record lists isn't unknown, or doubled" {
@@ -2671,7 +2713,9 @@ test "a record can agree without the internal event that ends the history" {
   add_example()
   mark_internal("e4")
   Peers.shipments["S1"].events.truncate(4)
-  expect_repair("agrees; sent e1, e2, e3", exit_code: 0, waits: false)
+  with_input(short_settle, () => {
+    expect_run(says: "agrees; sent e1, e2, e3", exit_code: 0, waits: false)
+  })
 }
 
 test "an internal event still gives the true status" {
@@ -2680,7 +2724,7 @@ test "an internal event still gives the true status" {
   Peers.shipments["S1"].events.truncate(5)
   set_in_transit(has: "e1 e2 e3")
   with_input(() => {
-    expect_round("", "S1 (acme): {no_route}", exit_code: 1)
+    expect_run(says: no_route, exit_code: 1, missed: empty_list)
     expect deliveries().is_empty()
   })
 }
@@ -2689,8 +2733,8 @@ test "a plan does without both an internal event and one that was settled by han
   add_example()
   mark_internal("e4")
   with_input(() => {
-    line = "S1 (acme): agrees; sent e1, e2, e5, e6; by hand: e3"
-    expect_round(settle("S1", "e3"), line, exit_code: 0)
+    says = "agrees; sent e1, e2, e5, e6; by hand: e3"
+    expect_run(settle("S1", "e3"), says: says, exit_code: 0, missed: empty_list)
   })
 }
 
@@ -2711,11 +2755,11 @@ test "an event that says it isn't internal is listed and delivered without the f
   with_input(() => {
     histories = list_of("S1", events.join(",")).replace(`"kind"`, `"internal":false,"kind"`)
     write_file("histories.json", histories)
-    lacks_e3 = "S1 (acme): {lacks_c1.replace("c1", "e3")}"
-    expect_round("", lacks_e3, exit_code: 1, missed: list_of("S1", events[2]))
+    lacks_e3 = lacks_c1.replace("c1", "e3")
+    expect_run(says: lacks_e3, exit_code: 1, missed: list_of("S1", events[2]))
 
     Peers.records = Map()
-    expect_round("", "S1 (acme): agrees; {all_five}", exit_code: 0)
+    expect_run(says: "agrees; {all_five}", exit_code: 0, missed: empty_list)
     expect Peers.bodies == events[..1] + events[2..]
   })
 }
@@ -2726,23 +2770,18 @@ test "an internal charge blocks its shipment until its missed list is handed bac
   with_input(() => {
     missed = list_of("S1", `{"id":"e3","kind":"charge","internal":true}`)
     for options in ["--dry-run", ""] {
-      expect_round(
-        options,
-        "S1 (acme): {lacks("e3", "which is internal")}",
-        exit_code: 1,
-        missed: missed,
-      )
+      expect_run(options, says: lacks("e3", "which is internal"), exit_code: 1, missed: missed)
     }
 
     expect deliveries().is_empty()
 
     _ = settle("S1", "e3")
     write_file("billed.json", missed)
-    line = "S1 (acme): agrees; sent e1, e4, e5, e6; by hand: e3"
-    expect_round("--by-hand billed.json", line, exit_code: 0)
+    says = "agrees; sent e1, e4, e5, e6; by hand: e3"
+    expect_run("--by-hand billed.json", says: says, exit_code: 0, missed: empty_list)
 
     Peers.records["S1"].events.push("e3")
-    expect_round("", "S1 (acme): agrees; by hand: e3; doubled: e3", exit_code: 1)
+    expect_run(says: "agrees; by hand: e3; doubled: e3", exit_code: 1, missed: empty_list)
   })
 }
 
@@ -2752,7 +2791,12 @@ test "the field has no effect in the file for --by-hand" {
     options = settle("S1", "e3")
     event = `{"id":"e3","kind":"charge","internal":` + each("true", "false") + "}"
     write_file("hand.json", list_of("S1", event))
-    expect_round(options, "S1 (acme): agrees; sent e1, e4, e5, e6; by hand: e3", exit_code: 0)
+    expect_run(
+      options,
+      says: "agrees; sent e1, e4, e5, e6; by hand: e3",
+      exit_code: 0,
+      missed: empty_list,
+    )
   })
 }
 
@@ -2773,10 +2817,10 @@ test "a charge that's marked as internal once it was accepted isn't called misse
   with_unseen_charge(() => {
     mark_internal("e3")
     write_histories(6)
-    expect_round(each("", "--dry-run"), "S1 (acme): {e3_not_shown}", exit_code: 3)
+    expect_run(each("", "--dry-run"), says: e3_not_shown, exit_code: 3, missed: empty_list)
 
     Peers.lags = Map()
-    expect_round("", "S1 (acme): agrees; sent e5, e6", exit_code: 0)
+    expect_run(says: "agrees; sent e5, e6", exit_code: 0, missed: empty_list)
   })
 }
 
@@ -2858,12 +2902,17 @@ test "an internal charge that blocks a shipment is named, and only it is listed"
   }
 
   with_input(() => {
-    line = "S1 (acme): {lacks("c1", "which is internal")}"
-    expect_round(each("", "--dry-run"), line, exit_code: 1, missed: list_of("S1", internal_c1))
+    says = lacks("c1", "which is internal")
+    expect_run(each("", "--dry-run"), says: says, exit_code: 1, missed: list_of("S1", internal_c1))
     expect deliveries().is_empty()
 
     Peers.records = Map()
-    expect_round(settle("S1", "c1"), "S1 (acme): agrees; {all_five}; by hand: c1", exit_code: 0)
+    expect_run(
+      settle("S1", "c1"),
+      says: "agrees; {all_five}; by hand: c1",
+      exit_code: 0,
+      missed: empty_list,
+    )
   })
 }
 
@@ -2873,17 +2922,17 @@ test "a charge that comes before any status is named, unless there's a record" {
   add_internal_c1()
   options = each("", "--dry-run")
   with_input(() => {
-    line = "S1 (acme): {lacks("c0", "which comes before any status")}"
-    expect_round(options, line, exit_code: 1, missed: list_of("S1", "{c0},{internal_c1}"))
+    says = lacks("c0", "which comes before any status")
+    expect_run(options, says: says, exit_code: 1, missed: list_of("S1", "{c0},{internal_c1}"))
 
     set_in_transit(has: "e1 e2")
-    overtaken = "S1 (acme): {lacks("c0", "and already has a later one")}"
-    expect_round(options, overtaken, exit_code: 1, missed: list_of("S1", c0))
+    overtaken = lacks("c0", "and already has a later one")
+    expect_run(options, says: overtaken, exit_code: 1, missed: list_of("S1", c0))
 
     // A record that lists no event can still be sent c0.
     set_in_transit(has: "")
-    internal = "S1 (acme): {lacks("c1", "which is internal")}"
-    expect_round(options, internal, exit_code: 1, missed: list_of("S1", internal_c1))
+    internal = lacks("c1", "which is internal")
+    expect_run(options, says: internal, exit_code: 1, missed: list_of("S1", internal_c1))
   })
 }
 
@@ -3055,5 +3104,5 @@ test "a spelling that's essential too, that's another customer's, or that no eve
   add_example()
   (customer, kind) = each(("acme", "Charge"), ("globex", "Charge"), ("acme", "Customs"))
   Peers.rules[customer].essential.add(kind)
-  expect_repair("agrees; {all_five}", exit_code: 0, waits: false)
+  with_input(short_settle, () => expect_run(says: "agrees; {all_five}", exit_code: 0, waits: false))
 }
