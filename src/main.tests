@@ -459,11 +459,7 @@ test "a charge that's accepted and never shows leaves the shipment unfinished" {
   add_example()
   Peers.lags["e3"] = Lag { listing: for_good }
   with_input(short_settle, () => {
-    expect_run(
-      says: "unfinished: the system accepted e3, but its record doesn't show it; {all_five}",
-      exit_code: 3,
-      waits: true,
-    )
+    expect_run(says: "{e3_not_shown}; {all_five}", exit_code: 3, waits: true)
   })
 }
 
@@ -473,11 +469,7 @@ test "of several essential events that never show, the earliest is named, and no
   for id in ["e3", each("e4", "e5")] { Peers.lags[id] = Lag { listing: for_good } }
   Peers.mishaps = [none, none, none, none, none, :busy(1)]
   with_input(short_settle, () => {
-    expect_run(
-      says: "unfinished: the system accepted e3, but its record doesn't show it; sent e1, e2, e3, e4, e5",
-      exit_code: 3,
-      waits: true,
-    )
+    expect_run(says: "{e3_not_shown}; sent e1, e2, e3, e4, e5", exit_code: 3, waits: true)
   })
 
   expect Peers.calls.count(call => call == "send S1 e6") == 1
@@ -493,11 +485,7 @@ test "a status that never follows the last event has no acceptable path, after t
   add_example()
   Peers.lags["e6"] = Lag { status: for_good }
   with_input(short_settle, () => {
-    expect_run(
-      says: "no acceptable path: the allowed changes don't lead from the record's status to the true one; {all_five}",
-      exit_code: 1,
-      waits: true,
-    )
+    expect_run(says: "{no_route}; {all_five}", exit_code: 1, waits: true)
   })
 }
 
@@ -522,13 +510,7 @@ test "a last event that has no effect on the record isn't sent again" {
 test "a charge that was missed before the run is reported with no wait" {
   add_example()
   Peers.records["S1"] = FakeRecord { status: "in_transit", events: ["e1", "e2", "e4"] }
-  with_input(short_settle, () => {
-    expect_run(
-      says: "no acceptable path: the record lacks essential event e3, and already has a later one",
-      exit_code: 1,
-      waits: false,
-    )
-  })
+  with_input(short_settle, () => { expect_run(says: lacks("e3"), exit_code: 1, waits: false) })
 
   expect Peers.calls == ["read S1"]
 }
@@ -1252,12 +1234,9 @@ test "calls_per_second is a whole number of at least 1" {
     expect catch_up() == CommandResult { stdout: "0 shipments\n" }
 
     for value in ["0", "-1", "2.5", `"5"`, "null"] {
-      fields = "\"calls_per_second\": {value}, {no_rules}"
-      write_file(
-        "customers.json",
-        `[{"name": "acme", "url": "https://acme.example", ` + fields + "}]",
-      )
-      for options in ["", "--dry-run"] { expect_no_start(options, "calls_per_second") }
+      customer = plain_customer.replace(`"url"`, `"calls_per_second": ` + value + `, "url"`)
+      write_file("customers.json", "[{customer}]")
+      for options in ["", "--dry-run"] { expect refusal(options).contains("calls_per_second") }
     }
   })
 }
@@ -1400,12 +1379,12 @@ test "the next run waits as long as the slowest of the last run's customers need
 test "a run that's stopped while it waits leaves the last run's mark as it was" {
   Peers.add("S1", "acme", "made")
   with_input(short_settle, () => {
-    write_file(".catch-up/unsettled", "90\n")
+    write_file(mark_file, "90\n")
     waiting = start_command("customers.json histories.json {each("", "--dry-run")}")
     wait(10s)
     waiting.signal(each(:int, :kill))
     expect waiting.wait_for_exit(1s) is not none
-    expect read_file(".catch-up/unsettled") == "90\n" and Peers.calls.is_empty()
+    expect read_file(mark_file) == "90\n" and Peers.calls.is_empty()
   })
 }
 
@@ -1434,7 +1413,7 @@ test "a dry run doesn't call a charge missed while the last run's deliveries are
       stderr: "catch-up: waiting 3s for the last run's deliveries to settle\n",
     }
 
-    expect read_file(".catch-up/unsettled") == "3\n"
+    expect read_file(mark_file) == "3\n"
   })
 }
 
@@ -1481,7 +1460,7 @@ test "a dry run keeps its turn until its last read, even if there was no state f
     dry_run = start_command(dry_command)
     wait(each(1s, 3s))
     expect catch_up().stderr == "catch-up: can't start: another run is using the state folder\n"
-    expect dry_run.wait_for_exit(1m) == 1 and read_file(".catch-up/unsettled") is none
+    expect dry_run.wait_for_exit(1m) == 1 and read_file(mark_file) is none
     expect catch_up().exit_code == 0
   })
 }
@@ -1489,8 +1468,8 @@ test "a dry run keeps its turn until its last read, even if there was no state f
 test "a damaged mark isn't taken for none" {
   Peers.add("S1", "acme", "made")
   with_input(() => {
-    write_file(".catch-up/unsettled", each("", "soon", "-1"))
-    expect catch_up(each("", "--dry-run")).exit_code == 2 and Peers.calls.is_empty()
+    write_file(mark_file, each("", "soon", "-1"))
+    expect refusal(each("", "--dry-run")).contains("unsettled")
   })
 }
 
@@ -1543,6 +1522,7 @@ test "no run waits once the settle time is over, or after a repair that sent not
   })
 }
 
+const mark_file = ".catch-up/unsettled"
 const last_sent_file = ".catch-up/last-sent.json"
 
 // Checks how long a run takes before its first read, to within a tenth of a second.
@@ -1587,7 +1567,7 @@ test "if a repair can't note when it ended, the next run waits the whole settle 
     run = start_command(repair_command)
     wait(2s)
     set_disk_fault(:full)
-    expect run.wait_for_exit(1m) == 0 and read_file(".catch-up/unsettled") == "30\n"
+    expect run.wait_for_exit(1m) == 0 and read_file(mark_file) == "30\n"
   })
 }
 
@@ -1596,7 +1576,7 @@ test "if the note of the last repair's end is damaged, no run starts" {
   damaged = each("", "\{\}", `{"ended": "2027-01-09T12:00:00Z", "settle_seconds": -1}`)
   with_input(() => {
     write_file(last_sent_file, damaged)
-    expect_no_start(each("", "--dry-run"), "last-sent.json")
+    expect refusal(each("", "--dry-run")).contains("last-sent.json")
   })
 }
 
@@ -1886,9 +1866,7 @@ test "if what's remembered is damaged, no run starts" {
   )
   with_input(() => {
     write_file(unseen_file, damaged)
-    run = catch_up(each("", "--dry-run"))
-    expect run.exit_code == 2 and run.stderr.contains("unseen.json") and Peers.calls.is_empty()
-    expect read_file(unseen_file) == damaged and read_file(".catch-up/unsettled") is none
+    expect refusal(each("", "--dry-run")).contains("unseen.json")
   })
 }
 
@@ -1902,7 +1880,7 @@ test "if what's unseen can't be saved, the run says so, and the next one waits" 
     set_disk_fault(:full)
     expect run.wait_for_exit(1m) == 3 and run.stderr().starts_with("catch-up: can't save ")
     expect run.stdout() == "S1 (acme): agrees; {all_five}\n1 shipment; agrees: 1\n"
-    expect read_file(".catch-up/unsettled") == "30\n"
+    expect read_file(mark_file) == "30\n"
   })
 }
 
@@ -1958,9 +1936,6 @@ const c1 = `{"id":"c1","kind":"charge","details":{"cents":500}}`
 const c2 = `{"id":"c2","kind":"charge","details":{"cents":250}}`
 const c3 = `{"id":"c3","kind":"charge","details":{"cents":90}}`
 
-const lacks_c1 =
-  "no acceptable path: the record lacks essential event c1, and already has a later one"
-
 const no_route =
   "no acceptable path: the allowed changes don't lead from the record's status to the true one"
 
@@ -1996,7 +1971,7 @@ test "every overtaken charge is listed whole, by a dry run or a repair" {
   add_charged()
   with_input(() => {
     for options in ["--dry-run", ""] {
-      expect_run(options, says: lacks_c1, exit_code: 1, missed: list_of("S4", "{c1},{c2}"))
+      expect_run(options, says: lacks("c1"), exit_code: 1, missed: list_of("S4", "{c1},{c2}"))
     }
 
     expect deliveries().is_empty()
@@ -2050,9 +2025,12 @@ test "a charge that the run has seen in the record isn't listed if its last read
   without_charge = FakeRecord { status: "moving", events: ["e0", "e2"] }
   Peers.stale_replies = [Peers.records["S1"]] + List.filled(20, without_charge)
   with_input(short_settle, () => {
-    says = "no acceptable path: the record lacks essential event e1, and already has a later one"
-    expect_run(says: "{says}; sent e2", exit_code: 1, missed: empty_list)
-    expect_run(says: says, exit_code: 1, missed: list_of("S1", `{"id":"e1","kind":"charge"}`))
+    expect_run(says: "{lacks("e1")}; sent e2", exit_code: 1, missed: empty_list)
+    expect_run(
+      says: lacks("e1"),
+      exit_code: 1,
+      missed: list_of("S1", `{"id":"e1","kind":"charge"}`),
+    )
   })
 }
 
@@ -2089,7 +2067,7 @@ test "if the list can't be written, the run says so, and still gives its report"
   with_input(() => {
     run = catch_up("--missed nowhere/missed.json {each("", "--dry-run")}")
     expect run.exit_code == 3 and run.stderr.contains("nowhere/missed.json")
-    expect run.stdout == "S4 (acme): {lacks_c1}\n1 shipment; no acceptable path: 1\n"
+    expect run.stdout == "S4 (acme): {lacks("c1")}\n1 shipment; no acceptable path: 1\n"
   })
 }
 
@@ -2216,32 +2194,31 @@ test "only an essential event of that customer's shipment can be settled by hand
   )
   with_input(() => {
     write_file("hand.json", given)
-    expect_no_start("--by-hand hand.json {each("", "--dry-run")}", reason)
+    expect refusal("--by-hand hand.json {each("", "--dry-run")}").contains(reason)
   })
 }
 
-// Checks that the run is refused for this reason, makes no call, and changes no file.
-fn expect_no_start(options: Str, reason: Str) {
-  files = [by_hand_file, unseen_file, last_sent_file, ".catch-up/unsettled", "new.json"]
+// Checks that the run doesn't start, makes no call and changes no file. Returns its message.
+fn refusal(options: Str = "") -> Text {
+  files = [by_hand_file, unseen_file, last_sent_file, mark_file, "new.json"]
   contents = files.map(path => read_file(path))
   calls = Peers.calls.size
   run = catch_up("--missed new.json {options}")
-  expect run.exit_code == 2 and run.stdout == "" and run.stderr.contains(reason)
+  expect run.exit_code == 2 and run.stdout == ""
   expect files.map(path => read_file(path)) == contents and Peers.calls.size == calls
+  run.stderr
 }
 
 test "a file of settled events that's missing isn't taken for an empty one" {
   add_charged()
-  with_input(() => expect_no_start("--by-hand hand.json", "hand.json"))
+  with_input(() => { expect refusal("--by-hand hand.json").contains("hand.json") })
 }
 
 test "a charge that was accepted and has yet to show can't be settled by hand" {
   with_unseen_charge(() => {
-    if each(true, false) { remove_file(".catch-up/unsettled") }
-    expect_no_start(
-      "{give("S1", "e3")} {each("", "--dry-run")}",
-      "event e3 of shipment S1 can't be settled by hand",
-    )
+    if each(true, false) { remove_file(mark_file) }
+    expect refusal("{give("S1", "e3")} {each("", "--dry-run")}")
+      .contains("event e3 of shipment S1 can't be settled by hand")
   })
 }
 
@@ -2252,7 +2229,7 @@ const by_hand_file = ".catch-up/settled-by-hand.json"
 test "the desk settles a list bit by bit, and every later run goes by it" {
   add_charged()
   with_input(() => {
-    lacks_c2 = "{lacks_c1.replace("c1", "c2")}; by hand: c1"
+    lacks_c2 = "{lacks("c2")}; by hand: c1"
     expect_run(settle("S4", "c1"), says: lacks_c2, exit_code: 1, missed: list_of("S4", c2))
 
     // A dry run saves none of what it's given.
@@ -2311,7 +2288,7 @@ test "what's kept is only for that customer's shipment, and that state folder" {
     Peers.shipments = Map.of_pairs([("{id}", shipment)])
     Peers.records[id] = copy Peers.records["S4"]
     write_input(Peers.rules, Peers.shipments)
-    expect catch_up(options).stdout.lines()[0] == "{id} ({customer}): {lacks_c1}"
+    expect catch_up(options).stdout.lines()[0] == "{id} ({customer}): {lacks("c1")}"
   })
 }
 
@@ -2332,7 +2309,7 @@ test "an event is taken back by removing its id, as README.md says" {
   with_settled_charges(() => {
     expect compact(by_hand_file) == `{"customers":{"acme":{"S4":["c1","c2"]}}}`
     write_file(by_hand_file, `{"customers":{"acme":{"S4":["c2"]}}}`)
-    expect_run(says: "{lacks_c1}; by hand: c2", exit_code: 1, missed: list_of("S4", c1))
+    expect_run(says: "{lacks("c1")}; by hand: c2", exit_code: 1, missed: list_of("S4", c1))
   })
 }
 
@@ -2349,7 +2326,7 @@ test "if what's kept is damaged, no run starts" {
   with_input(() => {
     write_file(by_hand_file, damaged)
     for options in ["", "--dry-run", give("S4", "c2")] {
-      expect_no_start(options, "settled-by-hand.json")
+      expect refusal(options).contains("settled-by-hand.json")
     }
   })
 }
@@ -2358,14 +2335,14 @@ test "if what's given can't be saved, the run doesn't start" {
   with_settled_charges(() => {
     options = give("S4", "c3")
     set_disk_fault(:full)
-    expect_no_start(options, "settled-by-hand.json")
+    expect refusal(options).contains("settled-by-hand.json")
   })
 }
 
 test "what's given is kept by a run that's killed while it waits, or at its first call" {
   add_charged(has: "")
   with_input(() => {
-    if each(true, false) { write_file(".catch-up/unsettled", "30\n") }
+    if each(true, false) { write_file(mark_file, "30\n") }
     set_peer("acme", :stall, optional: true)
     first = start_command("{repair_command} {settle("S4", "c1")}")
     wait(1s)
@@ -2471,15 +2448,15 @@ test "a mistake in any file for --by-hand stops the run, and none of them is kep
     (contents, reason) = each((list_of("S9", e3), "S9"), ("[", bad))
     write_file(good, list_of("S1", e3))
     write_file(bad, contents)
-    expect_no_start("{options} {each("", "--dry-run")}", reason)
+    expect refusal("{options} {each("", "--dry-run")}").contains(reason)
   })
 }
 
 test "no run starts with two state folders, or two missed lists" {
   add_example()
   with_input(() => {
-    expect_no_start("--state desk --state {each("desk", "other")}", "--state")
-    expect_no_start("--missed two.json", "--missed")  // `expect_no_start` gives the first.
+    expect refusal("--state desk --state {each("desk", "other")}").contains("--state")
+    expect refusal("--missed two.json").contains("--missed")  // `refusal` gives the first.
     expect read_file("two.json") is none
   })
 }
@@ -2556,7 +2533,7 @@ fn missed_ids() -> List<Text> {
   listed.flat_map(shipment => shipment.events.map(event => "{event.id}"))
 }
 
-// What the list should have for S1, in the ticket's words.
+// What the list should have for S1, by the table in README.md.
 fn plain_missed(line: Str) -> List<Text> {
   has = Peers.records.get("S1")?.events else []
   events = copy Peers.shipments["S1"].events
@@ -2755,8 +2732,7 @@ test "an event that says it isn't internal is listed and delivered without the f
   with_input(() => {
     histories = list_of("S1", events.join(",")).replace(`"kind"`, `"internal":false,"kind"`)
     write_file("histories.json", histories)
-    lacks_e3 = lacks_c1.replace("c1", "e3")
-    expect_run(says: lacks_e3, exit_code: 1, missed: list_of("S1", events[2]))
+    expect_run(says: lacks("e3"), exit_code: 1, missed: list_of("S1", events[2]))
 
     Peers.records = Map()
     expect_run(says: "agrees; {all_five}", exit_code: 0, missed: empty_list)
@@ -2854,25 +2830,25 @@ test "any other value for internal stops the run, in either file" {
   value = each(`"yes"`, "1", "null")
   with_input(() => {
     write_file("hand.json", list_of("S1", `{"id":"e3","kind":"charge","internal":` + value + "}"))
-    expect_no_start("--by-hand hand.json", "internal")
+    expect refusal("--by-hand hand.json").contains("internal")
 
     write_file("histories.json", history_with("e2", value))
-    for options in ["", "--dry-run"] { expect_no_start(options, "internal") }
+    for options in ["", "--dry-run"] { expect refusal(options).contains("internal") }
   })
 }
 
 test "input that has the field is checked like any other" {
   with_input(() => {
     write_file("histories.json", history_with("e2", "true").replace("acme", "initech"))
-    expect_no_start("", "initech, who isn't a customer")
+    expect refusal().contains("initech, who isn't a customer")
 
     write_file("histories.json", history_with("e4", "true"))
-    expect_no_start("", "two events with the id e4")
+    expect refusal().contains("two events with the id e4")
 
     write_file("histories.json", history_with("e2", "true"))
     scan = `{"id":"e2","kind":"scan","status":"in_transit","internal":true}`
     write_file("hand.json", list_of("S1", scan))
-    expect_no_start("--by-hand hand.json", "shipment S1 has no essential event e2")
+    expect refusal("--by-hand hand.json").contains("shipment S1 has no essential event e2")
 
     write_file("histories.json", history_with("e2", "false"))
     write_file("taken.json", "[]")
@@ -2886,7 +2862,7 @@ test "input that has the field is checked like any other" {
 const internal_c1 = `{"id":"c1","kind":"charge","internal":true}`
 const c0 = `{"id":"c0","kind":"charge"}`
 
-fn lacks(id: Str, reason: Str) -> Text {
+fn lacks(id: Str, reason: Str = "and already has a later one") -> Text {
   "no acceptable path: the record lacks essential event {id}, {reason}"
 }
 
@@ -2926,8 +2902,7 @@ test "a charge that comes before any status is named, unless there's a record" {
     expect_run(options, says: says, exit_code: 1, missed: list_of("S1", "{c0},{internal_c1}"))
 
     set_in_transit(has: "e1 e2")
-    overtaken = lacks("c0", "and already has a later one")
-    expect_run(options, says: overtaken, exit_code: 1, missed: list_of("S1", c0))
+    expect_run(options, says: lacks("c0"), exit_code: 1, missed: list_of("S1", c0))
 
     // A record that lists no event can still be sent c0.
     set_in_transit(has: "")
@@ -2997,7 +2972,7 @@ test "a folder with all four files opens, and a repair only removes the mark" {
     // What's remembered there still can't be settled by hand.
     Peers.add("S1", "acme", "made moving $")
     write_input(Peers.rules, Peers.shipments)
-    expect_no_start("--state desk --dry-run {give("S1", "e2")}", "since it was accepted")
+    expect refusal("--state desk --dry-run {give("S1", "e2")}").contains("since it was accepted")
   })
 }
 
@@ -3012,7 +2987,7 @@ test "a damaged file is named, and no run starts" {
   with_input(() => {
     write_file(".catch-up/{name}", contents)
     reason = "catch-up: can't start: the file `{name}` in the state folder {problem}"
-    expect_no_start(each("", "--dry-run"), reason)
+    expect refusal(each("", "--dry-run")).contains(reason)
   })
 }
 
@@ -3021,47 +2996,41 @@ test "a damaged file is named, and no run starts" {
 const no_rules = `"rules": {"first": [], "changes": {}, "essential": []}`
 const plain_customer = `{"name": "acme", "url": "https://acme.example", ` + no_rules + "}"
 
-// Returns the message with which the command refuses to start.
-fn refusal(customers: Str, histories: Str = "[]") -> Text {
-  write_file("customers.json", "[{customers}]")
-  write_file("histories.json", histories)
-  run = run_command("customers.json histories.json")
-  expect run.exit_code == 2 and run.stdout == ""
-  run.stderr
-}
-
 test "a mistake in the customers' file is reported" {
-  scenarios.run(main, autostart: false, () => {
-    expect refusal("{plain_customer}, {plain_customer}")
-      == "catch-up: can't use the customers: customer acme is listed twice\n"
-    expect refusal(plain_customer.replace("https", "ftp"))
-      .contains("isn't an http or https address")
-    expect refusal(plain_customer.replace(`, "essential": []`, "")).contains("essential")
-    expect refusal(plain_customer.replace(`"url"`, `"max_parallel": 0, "url"`))
-      .contains("max_parallel")
-    expect refusal(plain_customer.replace(`"url"`, `"settle": 90, "url"`)).contains("settle")
-    expect refusal(plain_customer.replace(`"url"`, `"settle_seconds": -1, "url"`))
-      .contains("settle_seconds")
+  with_input(() => {
+    write_file("customers.json", "[{plain_customer}, {plain_customer}]")
+    expect refusal() == "catch-up: can't use the customers: customer acme is listed twice\n"
+
+    (right, wrong, reason) = each(
+      ("https", "ftp", "isn't an http or https address"),
+      (`, "essential": []`, "", "essential"),
+      (`"url"`, `"max_parallel": 0, "url"`, "max_parallel"),
+      (`"url"`, `"settle": 90, "url"`, "settle"),
+      (`"url"`, `"settle_seconds": -1, "url"`, "settle_seconds"),
+    )
+    write_file("customers.json", "[{plain_customer.replace(right, wrong)}]")
+    expect refusal().contains(reason)
   })
 }
 
 test "a token is never sent unencrypted to another machine" {
-  scenarios.run(main, autostart: false, () => {
-    message =
-      refusal(plain_customer.replace(`"url": "https`, `"token": "placeholder", "url": "http`))
+  with_input(Settings { token: "placeholder" }, () => {
+    write_customers([Entry { ..listed_customers()[0], url: "http://acme.example" }])
+    message = refusal()
     expect message.contains("needs an https url") and not message.contains("placeholder")
   })
 }
 
 test "a mistake in the histories is reported" {
-  scenarios.run(main, autostart: false, () => {
-    expect refusal(plain_customer, `[{"id": "S1", "events": []}]`).contains("customer")
-    expect refusal(plain_customer, `[{"id": "S1", "customer": "acne", "events": []}]`)
-      == "catch-up: shipment S1 is for acne, who isn't a customer\n"
+  with_input(() => {
+    write_file("histories.json", `[{"id": "S1", "events": []}]`)
+    expect refusal().contains("customer")
 
-    charge = `{"id": "e2", "kind": "charge"}`
-    twice = `[{"id": "S1", "customer": "acme", "events": [` + "{charge}, {charge}]\}]"
-    expect refusal(plain_customer, twice).contains("two events with the id e2")
+    write_file("histories.json", `[{"id": "S1", "customer": "acne", "events": []}]`)
+    expect refusal() == "catch-up: shipment S1 is for acne, who isn't a customer\n"
+
+    write_file("histories.json", list_of("S1", "{e3},{e3}"))
+    expect refusal().contains("two events with the id e3")
   })
 }
 
@@ -3074,7 +3043,7 @@ test "a shipment's id can't be used twice, even by two customers, or have a slas
   with_input(() => {
     first = copy Peers.shipments["S1"]
     write_file("histories.json", json.encode([first, Shipment { ..first, id, customer }]))
-    expect_no_start("", reason)
+    expect refusal().contains(reason)
   })
 }
 
@@ -3094,10 +3063,7 @@ test "a kind is only compared with its own customer's essential kinds, in any sh
   for id in ["S1", "S2"] { Peers.add(id, "acme", "made customs") }
   Peers.add("S3", "globex", "made customs")
   Peers.rules["globex"].essential.add("Customs")
-  with_input(() => {
-    run = catch_up()
-    expect run.exit_code == 2 and run.stderr.contains("globex") and Peers.calls.is_empty()
-  })
+  with_input(() => { expect refusal().contains("globex") })
 }
 
 test "a spelling that's essential too, that's another customer's, or that no event has, is fine" {
