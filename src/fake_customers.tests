@@ -182,3 +182,13 @@ pub fn Systems.add(edit self, id: Str, customer: Str, history: Str, has: [Size] 
     @records[id] = FakeRecord { status, events: has.map(at => "{events[at].id}") }
   }
 }
+
+pub fn Systems.lose_records(edit self) {
+  @records = Map()
+  @arrivals = Map()
+}
+
+// Returns the ids of the events that a system really has, whatever its reads show.
+pub fn Systems.arrived(self, id: Str) -> List<Text> { @records.get(id)?.events else [] }
+
+pub fn Systems.deliveries(self) -> List<Text> { @calls.filter(call => call.starts_with("send")) }

@@ -3,9 +3,11 @@ import format { Flat }
 import json
 import sim
 import tasks
+import unix { SignalKind }
 import server/scenarios {
-  Behavior, Checkpoint, CommandResult, Peers, checkpoint, move_clock, read_file, remove_file,
-  run_command, set_disk_fault, start_command, set_peer, set_peer_behavior, wait, write_file,
+  Behavior, Checkpoint, CommandResult, HostProcess, Peers, checkpoint, move_clock, read_file,
+  remove_file, run_command, set_disk_fault, start_command, set_peer, set_peer_behavior, wait,
+  write_file,
 }
 import ./fake_customers { FakeRecord, Lag, Limit, Mishap, Rebuff, Systems, for_good }
 import ./history { Event, Shipment }
@@ -38,6 +40,16 @@ fn with_input(settings: Settings = Settings {}, story: fn()) {
 
 fn catch_up(options: Str = "") -> CommandResult {
   run_command("customers.json histories.json {options}")
+}
+
+fn start(options: Str = "") -> HostProcess {
+  start_command("{options} customers.json histories.json")
+}
+
+// Sends the signal, unless the run has ended by then, and checks that it ends within a second.
+fn stop(run: HostProcess, signal: SignalKind, after: Duration = 0s) {
+  if run.wait_for_exit(after) is none { run.signal(signal) }
+  expect run.wait_for_exit(1s) is not none
 }
 
 const empty_list = "[]"
@@ -183,7 +195,7 @@ test "each system gets the fewest events that it accepts, and a second run sends
     expect Peers.records["S2"] == FakeRecord { status: "delivered", events: ["e0", "e2", "e5"] }
 
     expect catch_up().stdout == "S1 (acme): agrees\nS2 (globex): agrees\n2 shipments; agrees: 2\n"
-    expect Peers.calls.count(call => call.starts_with("send")) == 7
+    expect Peers.deliveries().size == 7
   })
 }
 
@@ -203,8 +215,7 @@ test "when a system is stricter than the desk thinks, nothing follows its refusa
     expect run.exit_code == 3
     expect run.stdout.lines()[0]
       == "S1 (acme): unfinished: the system refused e2: HTTP status 409; sent e0, e1"
-    expect Peers.calls.filter(call => call.starts_with("send"))
-      == ["send S1 e0", "send S1 e1", "send S1 e2", "send S1 e2"]
+    expect Peers.deliveries() == ["send S1 e0", "send S1 e1", "send S1 e2", "send S1 e2"]
   })
 }
 
@@ -323,10 +334,9 @@ test "Ctrl-C ends a read's wait" {
   Peers.add("S1", "acme", "made")
   Peers.rebuffs = [Rebuff { status: 429, retry_after_seconds: 300 }]
   with_input(() => {
-    run = start_command("customers.json histories.json")
-    wait(1s)
-    run.signal(:int)
-    expect run.wait_for_exit(1s) == 130
+    run = start()
+    stop(run, :int, after: 1s)
+    expect run.exit_code() == 130
     expect run.stdout().lines()[0] == "S1 (acme): unfinished: the run was interrupted"
   })
 }
@@ -335,7 +345,7 @@ test "a system that limits its calls by the minute isn't taken to be down" {
   for number in 0..30 { Peers.add("S{number}", "acme", "made") }
   with_input(() => {
     set_peer_behavior("acme", Behavior { response: :status(429), headers: [("retry-after", "60")] })
-    run = start_command("customers.json histories.json")
+    run = start()
     wait(59s)
     set_peer_behavior("acme", Behavior {})
     expect run.wait_for_exit(1m) == 0
@@ -363,7 +373,7 @@ test "a delivery's Retry-After is obeyed after a refusal or an error too" {
 
     set_peer_behavior("acme", rebuff)
     since = checkpoint()
-    _run = start_command("customers.json histories.json")
+    _run = start()
     wait(119s)
     expect since.outgoing_calls("POST").size == 1
     wait(2s)
@@ -391,7 +401,7 @@ test "whichever calls are asked to wait, they do, and the repair is finished" (a
   }))
 
   with_input(() => {
-    run = start_command("customers.json histories.json")
+    run = start()
     expect run.wait_for_exit(20m) == 0
     expect Peers.records["S1"].events == ["e0", "e1", "e2"]
   })
@@ -564,13 +574,15 @@ table mishap_of(hitch: Hitch) -> Mishap? {
   :lost_reply   => Mishap.lost_reply
 }
 
+fn set_hitches(hitches: [Hitch]) { Peers.mishaps = hitches.map(hitch => mishap_of(hitch)) }
+
 test "a record that shows each event within the settle time ends up agreeing" (
   delays: Delays,
   hitches: Hitches,
 ) {
   add_example()
   set_lags(delays, unit: 1s)
-  Peers.mishaps = hitches.map(hitch => mishap_of(hitch))
+  set_hitches(hitches)
   with_input(short_settle, () => {
     expect catch_up()
       == CommandResult { stdout: "S1 (acme): agrees; {all_five}\n1 shipment; agrees: 1\n" }
@@ -584,10 +596,10 @@ test "however slow a record is, an accepted event isn't sent again or called mis
 ) {
   add_example()
   set_lags(delays, unit: 2500ms)
-  Peers.mishaps = is_busy.map(busy => mishap_of(if busy { :busy } else { :smooth }))
+  set_hitches(is_busy.map(busy => if busy { Hitch.busy } else { Hitch.smooth }))
   with_input(short_settle, () => {
     report = catch_up().stdout
-    arrived = Peers.records.get("S1")?.events else []
+    arrived = Peers.arrived("S1")
     expect Set.of(arrived).size == arrived.size
     expect not report.contains("lacks essential event")
   })
@@ -630,11 +642,10 @@ test "a slow record ends up with the same events and report as a prompt one" (
 // Repairs S1 from no record, with its system busy for one delivery. Every event but the first has
 // this lag. Returns what the command said, and what the system really has.
 fn repair_afresh(lag: Lag, busy_at: Size) -> (CommandResult, FakeRecord?) {
-  for name in ["unsettled", "last-sent.json", "unseen.json"] { remove_file(".catch-up/{name}") }
-  Peers.records = Map()
-  Peers.arrivals = Map()
+  for path in [mark_file, last_sent_file, unseen_file] { remove_file(path) }
+  Peers.lose_records()
   Peers.lags = Map.of(Peers.shipments["S1"].events[1..], event => ("{event.id}", lag))
-  Peers.mishaps = List.filled_by(6, at => mishap_of(if at == busy_at { :busy } else { :smooth }))
+  set_hitches(List.filled_by(6, at => if at == busy_at { Hitch.busy } else { Hitch.smooth }))
   run = catch_up()
   (run, Peers.records.get("S1"))
 }
@@ -709,7 +720,7 @@ test "early reads that hang, or are told to wait for a day, don't hold up the la
   Peers.lags["e3"] = Lag { listing: 1s }
   for_a_day = Behavior { response: :status(429), headers: [("retry-after", "86400")] }
   with_input(() => {
-    run = start_command(repair_command)
+    run = start()
     wait(200ms)
     set_peer_behavior("acme", each(Behavior { response: :stall }, for_a_day))
     wait(29s)
@@ -773,7 +784,7 @@ test "a record that's said to agree after an early read never has another status
     Peers.lags["e{at}"] = Lag { listing: 50ms, status: lag }
   }
 
-  Peers.mishaps = List.filled_by(4, at => mishap_of(if at == busy_at { :busy } else { :smooth }))
+  set_hitches(List.filled_by(4, at => if at == busy_at { Hitch.busy } else { Hitch.smooth }))
   with_input(() => {
     expect catch_up().exit_code == 0
     if Peers.calls.last_items(2) != ["read S1", "read S1"] { return }
@@ -807,10 +818,9 @@ test "Ctrl-C during the wait after a delivery names it, unless it had no effect"
   (mishap, ending) = each((Mishap.lost_reply, "; may have arrived: e3"), (Mishap.busy(30), ""))
   Peers.mishaps = [none, mishap]
   with_input(() => {
-    run = start_command(repair_command)
-    wait(5s)
-    run.signal(:int)
-    expect run.wait_for_exit(1s) == 130
+    run = start()
+    stop(run, :int, after: 5s)
+    expect run.exit_code() == 130
     expect run.stdout().lines()[0]
       == "S1 (acme): unfinished: the run was interrupted; sent e1{ending}"
   })
@@ -850,22 +860,18 @@ test "however a repair ends, its line names every event that arrived" (
 ) {
   add_example()
   set_lags(delays, unit: 1s)
-  Peers.mishaps = hitches.map(hitch => mishap_of(hitch))
+  set_hitches(hitches)
   if working_reads is some(count) { fail_reads(after: count + 1) }
   with_input(short_settle, () => {
     set_peer("acme", :slow(400ms))
-    run = start_command(repair_command)
-    if run.wait_for_exit(stopped_after.map(ticks => 300ms * (ticks + 1)) else 10m) is none {
-      run.signal(:int)
-    }
-
-    expect run.wait_for_exit(1s) is not none
+    run = start()
+    stop(run, :int, after: stopped_after.map(ticks => 300ms * (ticks + 1)) else 10m)
     wait(1m)
 
     report = run.stdout().lines()[0]
     (certain, uncertain) = report.cut_text("; may have arrived: ")
     sent = (certain.cut_text("; sent ").1 else "").replace(",", "").words().map(id => "{id}")
-    arrived = Peers.records.get("S1")?.events else []
+    arrived = Peers.arrived("S1")
     expect sent.all(id => arrived.has(id) and uncertain != id)
     expect arrived.all(id => sent.has(id) or uncertain == id)
     expect uncertain is none or report.starts_with("S1 (acme): unfinished")
@@ -1108,7 +1114,7 @@ test "waiting for a turn uses up no try or time limit, and doesn't slow another 
   Peers.limits["acme"] = Limit { calls: 10, per: 1s }
   with_input(Settings { max_parallel: 20, timeout_seconds: 1 }, () => {
     set_pace("acme", 8)
-    run = start_command(repair_command)
+    run = start()
     wait(1s)
     expect Peers.calls.count(call => call.contains(" G")) == 5
 
@@ -1134,13 +1140,13 @@ test "whatever a run does, no customer is called faster than its pace" (
   }
 
   set_lags(delays, unit: 1s)
-  Peers.mishaps = hitches.map(hitch => mishap_of(hitch))
+  set_hitches(hitches)
   Peers.read_errors = read_errors.map(is_error => is_error)
   with_input(Settings { ..short_settle, max_parallel }, () => {
     paces = [("acme", rates.0), ("globex", rates.1)]
     for (name, rate) in paces { set_pace(name, rate) }
     since = checkpoint()
-    run = start_command(if is_dry_run { dry_command } else { repair_command })
+    run = start(if is_dry_run { "--dry-run" } else { "" })
     expect run.wait_for_exit(10m) == if is_dry_run { 1 } else { 0 }
     for (name, rate) in paces { expect_pace(since, name, rate) }
   })
@@ -1158,7 +1164,7 @@ test "a read whose connection closes isn't sent again without a turn" {
   with_input(() => {
     set_pace("acme", 1)
     since = checkpoint()
-    run = start_command(repair_command)
+    run = start()
     wait(1500ms)
     set_peer("acme", :drop)
     wait(1s)
@@ -1188,7 +1194,7 @@ test "Ctrl-C ends the wait for a turn, and the call isn't made" {
   (after, ending) = each((500ms, ""), (5500ms, "; {all_five}"))
   with_input(() => {
     set_pace("acme", 1)
-    run = start_command(repair_command)
+    run = start()
     wait(after)
     calls = Peers.calls.size
     run.signal(:int)
@@ -1202,7 +1208,7 @@ test "a Retry-After only holds up its own shipment, with a pace too" {
   Peers.mishaps = [:busy(60)]
   with_input(() => {
     set_pace("acme", 10)
-    run = start_command(repair_command)
+    run = start()
     wait(1s)
     expect Peers.records.has("S2") and run.wait_for_exit(1m) == 0
   })
@@ -1222,7 +1228,7 @@ test "however many customers wait for turns, they don't keep another waiting" {
 
     write_customers(customers)
     write_file("histories.json", json.encode(shipments))
-    run = start_command(repair_command)
+    run = start()
     wait(500ms)
     expect Peers.records.keys() == ["S69"] and run.wait_for_exit(2s) == 0
   })
@@ -1247,10 +1253,7 @@ test "a run that follows a killed one waits for the charge that's still on its w
   Peers.add("S1", "acme", "made $", has: [0])
   with_input(() => {
     set_peer_behavior("acme", Behavior { path: "/shipments/S1/events", response: :slow(9s) })
-    first = start_command("customers.json histories.json")
-    wait(1s)
-    first.signal(:kill)
-    expect first.wait_for_exit(1s) is not none
+    stop(start(), :kill, after: 1s)
 
     expect catch_up() == CommandResult {
       stdout: "S1 (acme): agrees\n1 shipment; agrees: 1\n",
@@ -1266,10 +1269,9 @@ test "Ctrl-C stops the sending and still gives a report, and the next run finish
   for id in ["A1", "A2"] { Peers.add(id, "acme", "made $ moving") }
   with_input(Settings { max_parallel: 1 }, () => {
     set_peer("acme", :slow(2s))
-    first = start_command("customers.json histories.json")
-    wait(5s)  // A1's charge is on its way.
-    first.signal(:int)
-    expect first.wait_for_exit(1s) == 130
+    first = start()
+    stop(first, :int, after: 5s)  // A1's charge is on its way.
+    expect first.exit_code() == 130
     expect first.stdout().lines() == [
       "G (globex): agrees; sent e0",
       "A1 (acme): unfinished: the run was interrupted; sent e0; may have arrived: e1",
@@ -1307,7 +1309,7 @@ test "a run that soon follows another isn't misled by a record that's still catc
     expect catch_up().stdout.lines()[0] == "S1 (acme): agrees; sent e1, e2"
     wait(each(0s, 2s))
     expect catch_up().stdout.lines()[0] == "S1 (acme): agrees"
-    expect Peers.calls.filter(call => call.starts_with("send")) == ["send S1 e1", "send S1 e2"]
+    expect Peers.deliveries() == ["send S1 e1", "send S1 e2"]
   })
 }
 
@@ -1346,12 +1348,7 @@ test "whenever a run ends or is killed, the next isn't misled by a slow record" 
   add_wandering(steps, status, delays)
   with_input(short_settle, () => {
     set_peer("acme", :slow(400ms))
-    first = start_command("customers.json histories.json")
-    if first.wait_for_exit(killed_after.map(seconds => 1s * seconds) else 1m) is none {
-      first.signal(:kill)
-      expect first.wait_for_exit(1s) is not none
-    }
-
+    stop(start(), :kill, after: killed_after.map(seconds => 1s * seconds) else 1m)
     wait(500ms * gap)
     expect catch_up().exit_code == 0
     expect Peers.records["S1"].status == "moving"
@@ -1370,7 +1367,7 @@ test "the next run waits as long as the slowest of the last run's customers need
     write_input(Peers.rules, Peers.shipments, short_settle)
     set_peer("globex", :ok)
     calls_before = Peers.calls.size
-    second = start_command("customers.json histories.json")
+    second = start()
     wait(89s)
     expect Peers.calls.size == calls_before and second.wait_for_exit(2s) == 0
   })
@@ -1380,10 +1377,7 @@ test "a run that's stopped while it waits leaves the last run's mark as it was" 
   Peers.add("S1", "acme", "made")
   with_input(short_settle, () => {
     write_file(mark_file, "90\n")
-    waiting = start_command("customers.json histories.json {each("", "--dry-run")}")
-    wait(10s)
-    waiting.signal(each(:int, :kill))
-    expect waiting.wait_for_exit(1s) is not none
+    stop(start(each("", "--dry-run")), each(:int, :kill), after: 10s)
     expect read_file(mark_file) == "90\n" and Peers.calls.is_empty()
   })
 }
@@ -1392,7 +1386,7 @@ test "a run keeps its turn until its last delivery" {
   Peers.add("S1", "acme", "made $", has: [0])
   with_input(() => {
     set_peer("acme", :slow(2s))
-    first = start_command("customers.json histories.json")
+    first = start()
     wait(each(1s, 3s, 5s))
     expect catch_up().stderr == "catch-up: can't start: another run is using the state folder\n"
     expect first.wait_for_exit(1m) == 0
@@ -1403,10 +1397,7 @@ test "a dry run doesn't call a charge missed while the last run's deliveries are
   add_example()
   Peers.lags["e3"] = Lag { listing: 2s }
   with_input(short_settle, () => {
-    first = start_command("customers.json histories.json")
-    wait(1s)
-    first.signal(:kill)
-    expect first.wait_for_exit(1s) is not none
+    stop(start(), :kill, after: 1s)
 
     expect catch_up("--dry-run") == CommandResult {
       stdout: "S1 (acme): agrees\n1 shipment; agrees: 1\n",
@@ -1421,25 +1412,22 @@ test "a dry run doesn't call a charge missed that a repair is just sending" {
   for number in 0..3 { add_example("S{number}") }
   Peers.lags["e3"] = Lag { listing: 2s }
   with_input(Settings { ..short_settle, max_parallel: 1 }, () => {
-    repair = start_command("customers.json histories.json")
+    repair = start()
     wait(500ms)
     expect not catch_up("--dry-run").stdout.contains("lacks essential event")
     expect repair.wait_for_exit(1m) == 0
   })
 }
 
-const repair_command = "customers.json histories.json"
-const dry_command = "--dry-run customers.json histories.json"
-
 test "whenever two runs overlap, neither is misled by what the other sends" {
   for number in 0..3 { add_example("S{number}") }
   Peers.lags[each("e3", "e6")] = Lag { listing: settle_time, status: settle_time }
-  commands = [each(repair_command, dry_command), each(repair_command, dry_command)]
+  options = [each("", "--dry-run"), each("", "--dry-run")]
   with_input(Settings { ..short_settle, max_parallel: 1 }, () => {
     set_peer("acme", :slow(400ms))
-    first = start_command(commands[0])
+    first = start(options[0])
     wait(700ms * each(0..12))
-    second = start_command(commands[1])
+    second = start(options[1])
     expect first.wait_for_exit(1m) is not none and second.wait_for_exit(1m) is not none
 
     // Each gives a true report or none, and only a repair keeps another run out.
@@ -1449,7 +1437,7 @@ test "whenever two runs overlap, neither is misled by what the other sends" {
     }
 
     refusals = reports.count(report => report.is_empty())
-    expect refusals <= if commands.has(repair_command) { 1 } else { 0 }
+    expect refusals <= if options.has("") { 1 } else { 0 }
   })
 }
 
@@ -1457,7 +1445,7 @@ test "a dry run keeps its turn until its last read, even if there was no state f
   for id in ["S1", "S2"] { Peers.add(id, "acme", "made") }
   with_input(Settings { max_parallel: 1 }, () => {
     set_peer("acme", :slow(2s))
-    dry_run = start_command(dry_command)
+    dry_run = start("--dry-run")
     wait(each(1s, 3s))
     expect catch_up().stderr == "catch-up: can't start: another run is using the state folder\n"
     expect dry_run.wait_for_exit(1m) == 1 and read_file(mark_file) is none
@@ -1528,7 +1516,7 @@ const last_sent_file = ".catch-up/last-sent.json"
 // Checks how long a run takes before its first read, to within a tenth of a second.
 fn expect_wait(time: Duration, options: Str = "") {
   since = checkpoint()
-  run = start_command("{repair_command} {options}")
+  run = start(options)
   if time > 0s { wait(time - 100ms) }
   expect since.outgoing_calls("GET").is_empty()
   wait(200ms)
@@ -1542,10 +1530,8 @@ test "what's left of the settle time counts from the repair's end, whatever runs
     expect catch_up().exit_code == 0
     set_peer("acme", :ok)
 
-    stopped = start_command(each(repair_command, dry_command))
-    wait(10s)
-    stopped.signal(each(:int, :kill))
-    expect stopped.wait_for_exit(1s) is not none
+    stopped = start(each("", "--dry-run"))
+    stop(stopped, each(:int, :kill), after: 10s)
     expect stopped.stderr().starts_with("catch-up: waiting 30s for the last run's deliveries")
     expect_wait(20s, each("", "--dry-run"))
   })
@@ -1564,7 +1550,7 @@ test "if a repair can't note when it ended, the next run waits the whole settle 
   add_example()
   with_input(() => {
     set_peer("acme", :slow(1s))
-    run = start_command(repair_command)
+    run = start()
     wait(2s)
     set_disk_fault(:full)
     expect run.wait_for_exit(1m) == 0 and read_file(mark_file) == "30\n"
@@ -1596,7 +1582,7 @@ test "if every read shows each event within the settle time, no run is misled by
       report = carry_out(errand)
       expect not report.contains("no acceptable path")
 
-      arrived = Peers.records.get("S1")?.events else []
+      arrived = Peers.arrived("S1")
       offered = report.cut_text("would send").1 else ""
       expect not arrived.any(id => offered.contains(id))
       wait(900ms * gap)
@@ -1619,10 +1605,9 @@ test "raising the settle time protects a charge that may have arrived" {
   Peers.lags["e3"] = Lag { listing: 5s }
   Peers.mishaps = [none, :error_after_accepting]
   with_input(Settings { settle_seconds: 1 }, () => {
-    first = start_command(repair_command)
-    wait(500ms)
-    first.signal(:int)
-    expect first.wait_for_exit(1s) == 130
+    first = start()
+    stop(first, :int, after: 500ms)
+    expect first.exit_code() == 130
     expect first.stdout().lines()[0].ends_with("sent e1; may have arrived: e3")
 
     set_settle_seconds(8)
@@ -1664,12 +1649,8 @@ test "a run waits for the longer of its own settle time and the last run's, and 
   with_input(() => {
     set_settle_times(first.0, first.1)
     set_peer("acme", :slow(1s))
-    run = start_command(repair_command)
-    if is_killed {
-      wait(500ms)  // S2 is repaired, and S1 is being read.
-      run.signal(:kill)
-    }
-
+    run = start()
+    if is_killed { stop(run, :kill, after: 500ms) }  // S2 is repaired, and S1 is being read.
     expect run.wait_for_exit(1m) is not none
     set_peer("acme", :ok)
     wait(1s * gap)
@@ -1692,12 +1673,7 @@ test "a raised settle time protects a run's charge, however it ended and whateve
   Peers.copies = [20s, 0s]
   if is_killed is not none { Peers.mishaps = [:lost_reply] }
   with_input(short_settle, () => {
-    first = start_command(repair_command)
-    if first.wait_for_exit(1s) is none {
-      first.signal(if is_killed == true { :kill } else { :int })
-    }
-
-    expect first.wait_for_exit(1s) is not none
+    stop(start(), if is_killed == true { :kill } else { :int }, after: 1s)
 
     write_file("histories.json", list_of("S2", ""))
     if between is some(errand) { _ = carry_out(errand) }
@@ -1721,8 +1697,6 @@ fn write_histories(size: Size) {
   write_input(Peers.rules, shipments, short_settle)
 }
 
-fn deliveries() -> List<Text> { Peers.calls.filter(call => call.starts_with("send")) }
-
 test "an accepted charge isn't sent again by a later run, and is forgotten once it shows" {
   add_example()
   Peers.lags["e3"] = Lag { listing: for_good }
@@ -1735,15 +1709,13 @@ test "an accepted charge isn't sent again by a later run, and is forgotten once 
 
     write_histories(3)
     for options in ["", "--dry-run"] { expect_run(options, says: e3_not_shown, exit_code: 3) }
-    expect deliveries().size == 3
+    expect Peers.deliveries().size == 3
 
     Peers.lags = Map()
     write_histories(6)
     expect_run(says: "agrees; sent e5, e6", exit_code: 0)
 
-    // The customer loses the whole record.
-    Peers.records = Map()
-    Peers.arrivals = Map()
+    Peers.lose_records()
     expect_run(says: "agrees; {all_five}", exit_code: 0)
   })
 }
@@ -1754,7 +1726,7 @@ test "an accepted charge isn't called missed by a later run" {
   with_input(short_settle, () => {
     expect_run(says: "{e3_not_shown}; {all_five}", exit_code: 3)
     expect_run(each("", "--dry-run"), says: e3_not_shown, exit_code: 3)
-    expect deliveries().size == 5
+    expect Peers.deliveries().size == 5
   })
 }
 
@@ -1785,8 +1757,7 @@ test "another shipment, or the same id at another customer, isn't held up by the
     (id, customer) = each(("S2", "acme"), ("S1", "globex"))
     Peers.rules[customer] = rules_of(">made")
     Peers.shipments = Map()
-    Peers.records = Map()
-    Peers.arrivals = Map()
+    Peers.lose_records()
     Peers.lags = Map()
     Peers.add(id, customer, "made $ $ $")
     write_histories(4)
@@ -1814,11 +1785,9 @@ test "a run that doesn't get as far as the shipment still remembers its charge" 
     shipments["S1"] = Peers.shipments["S1"]
     write_input(Peers.rules, shipments, Settings { ..short_settle, max_parallel: 1 })
     set_peer("acme", :down)
-    run = start_command(repair_command)
+    run = start()
     if each(true, false) {
-      wait(5s)
-      run.signal(each(:int, :kill))
-      expect run.wait_for_exit(1s) is not none
+      stop(run, each(:int, :kill), after: 5s)
     } else {
       expect run.wait_for_exit(10m) == 3 and run.stdout().contains("not tried")
     }
@@ -1834,10 +1803,7 @@ test "a run that's stopped by Ctrl-C remembers what was accepted" {
   Peers.lags["e3"] = Lag { listing: for_good }
   with_input(() => {
     write_histories(3)
-    first = start_command(repair_command)
-    wait(1s)
-    first.signal(each(:int, :term))
-    expect first.wait_for_exit(1s) is not none
+    stop(start(), each(:int, :term), after: 1s)
     expect_run(says: e3_not_shown, exit_code: 3)
   })
 }
@@ -1875,7 +1841,7 @@ test "if what's unseen can't be saved, the run says so, and the next one waits" 
   Peers.lags["e4"] = Lag { listing: for_good }
   with_input(() => {
     set_peer("acme", :slow(1s))
-    run = start_command(repair_command)
+    run = start()
     wait(2s)
     set_disk_fault(:full)
     expect run.wait_for_exit(1m) == 3 and run.stderr().starts_with("catch-up: can't save ")
@@ -1894,11 +1860,8 @@ fn carry_out(errand: Errand, options: Str = "") -> Text {
     write_file("histories.json", `[{"id": "S2", "customer": "acme", "events": []}]`)
   }
 
-  run = start_command("{if errand is :dry_run { dry_command } else { repair_command }} {options}")
-  if errand is :ctrl_c(after) and run.wait_for_exit(1s * after + 1500ms) is none {
-    run.signal(:int)
-  }
-
+  run = start("{if errand is :dry_run { "--dry-run" } else { "" }} {options}")
+  if errand is :ctrl_c(seconds) { stop(run, :int, after: 1s * seconds + 1500ms) }
   expect run.wait_for_exit(1m) is not none
   run.stdout()
 }
@@ -1918,7 +1881,7 @@ test "whatever runs follow, an accepted event isn't sent again or called missed"
       report = carry_out(errand, "--missed missed.json")
       expect not report.contains("lacks essential event")
 
-      arrived = Peers.records.get("S1")?.events else []
+      arrived = Peers.arrived("S1")
       expect report.is_empty() or not missed_ids().any(id => arrived.has(id))
     }
 
@@ -1974,7 +1937,7 @@ test "every overtaken charge is listed whole, by a dry run or a repair" {
       expect_run(options, says: lacks("c1"), exit_code: 1, missed: list_of("S4", "{c1},{c2}"))
     }
 
-    expect deliveries().is_empty()
+    expect Peers.deliveries().is_empty()
   })
 }
 
@@ -2039,11 +2002,11 @@ test "the list is written after Ctrl-C too" {
   add_example()
   with_input(() => {
     set_peer_behavior("acme", Behavior { path: "/shipments/S1", response: :stall })
-    run = start_command("{each(repair_command, dry_command)} --missed missed.json")
+    run = start("{each("", "--dry-run")} --missed missed.json")
     wait(1s)
     expect read_file("missed.json") is none
-    run.signal(:int)
-    expect run.wait_for_exit(1s) == 130 and compact("missed.json") == list_of("S4", "{c1},{c2}")
+    stop(run, :int)
+    expect run.exit_code() == 130 and compact("missed.json") == list_of("S4", "{c1},{c2}")
   })
 }
 
@@ -2075,7 +2038,7 @@ test "a file that appears during the run isn't replaced by the list" {
   add_charged()
   with_input(() => {
     set_peer("acme", :slow(2s))
-    run = start_command("{repair_command} --missed missed.json")
+    run = start("--missed missed.json")
     wait(1s)
     write_file("missed.json", "billed")
     if each(true, false) { run.signal(:int) }
@@ -2131,7 +2094,7 @@ test "if the true status was settled by hand, there's no acceptable path" {
   with_input(() => {
     missed = list_of("S1", `{"id":"e3","kind":"charge"}`)
     expect_run(settle("S1", "e6"), says: "{no_route}; by hand: e6", exit_code: 1, missed: missed)
-    expect deliveries().is_empty()
+    expect Peers.deliveries().is_empty()
   })
 }
 
@@ -2257,10 +2220,8 @@ test "the desk settles a list bit by bit, and every later run goes by it" {
     write_file("histories.json", "[]")
     expect catch_up().exit_code == 0
 
-    // The customer loses the whole record.
     write_input(Peers.rules, Peers.shipments)
-    Peers.records = Map()
-    Peers.arrivals = Map()
+    Peers.lose_records()
     expect_run(
       says: "agrees; sent e1, e3, c3, e4, e5; by hand: c1, c2",
       exit_code: 0,
@@ -2344,10 +2305,7 @@ test "what's given is kept by a run that's killed while it waits, or at its firs
   with_input(() => {
     if each(true, false) { write_file(mark_file, "30\n") }
     set_peer("acme", :stall, optional: true)
-    first = start_command("{repair_command} {settle("S4", "c1")}")
-    wait(1s)
-    first.signal(:kill)
-    expect first.wait_for_exit(1s) is not none
+    stop(start(settle("S4", "c1")), :kill, after: 1s)
 
     set_peer("acme", :ok)
     expect_run(
@@ -2360,8 +2318,7 @@ test "what's given is kept by a run that's killed while it waits, or at its firs
 
 test "whatever fails, a run that makes a call has kept what it was given, and nothing kept is lost" {
   with_settled_charges(() => {
-    Peers.records = Map()
-    Peers.arrivals = Map()
+    Peers.lose_records()
     Peers.calls = []
     options = settle("S4", "c3")
     _ = simulate(() => catch_up(options))
@@ -2399,10 +2356,8 @@ test "a run goes by every file for --by-hand, and so do later runs" {
     stdout = "S1 (acme): {says}\nS2 (acme): {says}\n2 shipments; agrees: 2\n"
     expect catch_up("--by-hand mon.json --by-hand tue.json") == CommandResult { stdout }
 
-    // The customer loses both records.
     wait(settle_time)
-    Peers.records = Map()
-    Peers.arrivals = Map()
+    Peers.lose_records()
     expect catch_up() == CommandResult { stdout }
   })
 }
@@ -2535,7 +2490,7 @@ fn missed_ids() -> List<Text> {
 
 // What the list should have for S1, by the table in README.md.
 fn plain_missed(line: Str) -> List<Text> {
-  has = Peers.records.get("S1")?.events else []
+  has = Peers.arrived("S1")
   events = copy Peers.shipments["S1"].events
   var lacking = List<Text>(), overtaken = List<Text>(), blocking = List<Text>()
   for at, event in events {
@@ -2577,10 +2532,7 @@ test "whatever part of each list is handed back, the next has just what's still 
   with_input(() => {
     var missed = List<Text>()
     for round in rounds {
-      if round.is_record_lost {
-        Peers.records = Map()
-        Peers.arrivals = Map()
-      }
+      if round.is_record_lost { Peers.lose_records() }
 
       var given = ""
       for at, id in missed {
@@ -2614,7 +2566,7 @@ test "if every list is handed back, each charge ends up in the record or settled
   )
   Peers.add("S2", "acme", "")
   for at, seconds in delays { Peers.lags["c{at + 1}"] = Lag { listing: 1s * seconds } }
-  Peers.mishaps = hitches.map(hitch => mishap_of(hitch))
+  set_hitches(hitches)
   with_input(short_settle, () => {
     var options = ""
     for errand in errands[..] + [Errand.repair, Errand.repair] {
@@ -2663,7 +2615,7 @@ test "if every route needs an internal event, there's no acceptable path" {
   with_input(() => {
     options = each("", "--dry-run")
     expect_run(options, says: no_route, exit_code: 1, missed: list_of("S1", e3))
-    expect deliveries().is_empty()
+    expect Peers.deliveries().is_empty()
   })
 }
 
@@ -2702,7 +2654,7 @@ test "an internal event still gives the true status" {
   set_in_transit(has: "e1 e2 e3")
   with_input(() => {
     expect_run(says: no_route, exit_code: 1, missed: empty_list)
-    expect deliveries().is_empty()
+    expect Peers.deliveries().is_empty()
   })
 }
 
@@ -2734,7 +2686,7 @@ test "an event that says it isn't internal is listed and delivered without the f
     write_file("histories.json", histories)
     expect_run(says: lacks("e3"), exit_code: 1, missed: list_of("S1", events[2]))
 
-    Peers.records = Map()
+    Peers.lose_records()
     expect_run(says: "agrees; {all_five}", exit_code: 0, missed: empty_list)
     expect Peers.bodies == events[..1] + events[2..]
   })
@@ -2749,7 +2701,7 @@ test "an internal charge blocks its shipment until its missed list is handed bac
       expect_run(options, says: lacks("e3", "which is internal"), exit_code: 1, missed: missed)
     }
 
-    expect deliveries().is_empty()
+    expect Peers.deliveries().is_empty()
 
     _ = settle("S1", "e3")
     write_file("billed.json", missed)
@@ -2807,7 +2759,7 @@ test "a new plan does without an internal event too, whatever went wrong" (
   add_example()
   mark_internal("e4")
   set_lags(delays, 1s)
-  Peers.mishaps = hitches.map(hitch => mishap_of(hitch))
+  set_hitches(hitches)
   with_input(short_settle, () => {
     expect_run(says: "agrees; sent e1, e2, e3, e5, e6", exit_code: 0)
   })
@@ -2880,9 +2832,9 @@ test "an internal charge that blocks a shipment is named, and only it is listed"
   with_input(() => {
     says = lacks("c1", "which is internal")
     expect_run(each("", "--dry-run"), says: says, exit_code: 1, missed: list_of("S1", internal_c1))
-    expect deliveries().is_empty()
+    expect Peers.deliveries().is_empty()
 
-    Peers.records = Map()
+    Peers.lose_records()
     expect_run(
       settle("S1", "c1"),
       says: "agrees; {all_five}; by hand: c1",
