@@ -3,80 +3,35 @@ import format { Flat }
 import json
 import sim
 import tasks
-import unix { SignalKind }
 import server/scenarios {
-  Behavior, Checkpoint, CommandResult, HostProcess, Peers, checkpoint, move_clock, read_file,
-  remove_file, run_command, set_disk_fault, start_command, set_peer, set_peer_behavior, wait,
-  write_file,
+  Behavior, Checkpoint, CommandResult, Peers, checkpoint, move_clock, read_file, remove_file,
+  set_disk_fault, set_peer, set_peer_behavior, wait, write_file,
 }
-import ./fake_customers { FakeRecord, Lag, Limit, Mishap, Rebuff, Systems, for_good }
+import ./fake_customers { FakeRecord, Lag, Limit, Mishap, Rebuff, for_good }
 import ./history { Event, Shipment }
-import ./rules { Rules }
 import ./samples { rules_of }
-import ./scenes/input_files {
+import ./scenes/helpers/desk {
+  by_hand_file, catch_up, compact, empty_list, expect_run, give, last_sent_file, list_of, mark_file,
+  missed_ids, refusal, settle, settle_time, short_settle, start, stop, unseen_file, with_input,
+  with_unseen_charge, write_histories,
+}
+import ./scenes/helpers/generated {
+  Delays, Errand, Hitch, Hitches, LeftOut, Parallel, Seconds, Step, add_wandering, carry_out,
+  rules_without, set_hitches, set_lags,
+}
+import ./scenes/helpers/input_files {
   Entry, Settings, change_settings, listed_customers, write_customers, write_input,
+}
+import ./scenes/helpers/shipments {
+  add_charged, add_example, all_five, c1, c2, c3, e3, e3_not_shown, fail_reads, lacks,
+  mark_internal, moment, no_route, set_in_transit, two_systems, whole_trip,
 }
 
 with scenarios
-
-// acme insists on every step, and globex lets a shipment be delivered as soon as it's made.
-fn two_systems() -> Systems {
-  var systems = Systems {}
-  systems.rules["acme"] = rules_of(">made made>moving moving>moving moving>out out>delivered")
-  systems.rules["globex"] = rules_of(">made made>moving made>delivered moving>delivered")
-  systems
-}
-
 with Peers = two_systems()
 
-const whole_trip = "made moving $ moving out delivered"
-
-fn with_input(settings: Settings = Settings {}, story: fn()) {
-  scenarios.run(main, autostart: false, () => {
-    write_input(Peers.rules, Peers.shipments, settings)
-    story()
-  })
-}
-
-fn catch_up(options: Str = "") -> CommandResult {
-  run_command("customers.json histories.json {options}")
-}
-
-fn start(options: Str = "") -> HostProcess {
-  start_command("{options} customers.json histories.json")
-}
-
-// Sends the signal, unless the run has ended by then, and checks that it ends within a second.
-fn stop(run: HostProcess, signal: SignalKind, after: Duration = 0s) {
-  if run.wait_for_exit(after) is none { run.signal(signal) }
-  expect run.wait_for_exit(1s) is not none
-}
-
-const empty_list = "[]"
-
-// Runs the command, and checks what the first shipment's line says, and the exit code. With
-// `missed`, it asks for a new missed list, and checks that. With `waits`, it checks whether the run
-// took the settle time of `short_settle`.
-fn expect_run(
-  options: Str = "",
-  says: Str,
-  exit_code: u8,
-  missed: Str? = none,
-  waits: Bool? = none,
-) {
-  if missed is not none { remove_file("missed.json") }
-  began = Clock.now()
-  run = catch_up(if missed is none { "{options}" } else { "--missed missed.json {options}" })
-  took = Clock.now() - began
-
-  first = copy Peers.shipments.values()[0]
-  expect run.stdout.lines()[0] == "{first.id} ({first.customer}): {says}"
-  expect run.exit_code == exit_code
-  if missed is not none { expect compact("missed.json") == missed }
-  if waits is not none {
-    expect (took >= settle_time) == waits and took < 2 * settle_time
-  }
-}
+// Only this file can name `main`. The tests that run it are in scenes/, by topic.
+pub fn with_program(story: fn()) { scenarios.run(main, autostart: false, story) }
 
 // ## Reading the records
 
@@ -430,27 +385,6 @@ test "whatever fails, every charge still arrives once" {
 
 // ## Records that are slow to show what was accepted
 
-const settle_time = 3s
-const short_settle = Settings { settle_seconds: 3 }
-const all_five = "sent e1, e3, e4, e5, e6"
-
-// Adds a shipment like the example's S1, with no record, and gives acme the example's rules.
-fn add_example(id: Str = "S1") {
-  Peers.rules["acme"] = rules_of(
-    ">created created>in_transit in_transit>in_transit in_transit>out_for_delivery out_for_delivery>delivered"
-  )
-  events: List<Event> = [
-    Event { id: "e1", kind: "label", status: "created" },
-    Event { id: "e2", kind: "scan", status: "in_transit" },
-    Event { id: "e3", kind: "charge" },
-    Event { id: "e4", kind: "scan", status: "in_transit" },
-    Event { id: "e5", kind: "scan", status: "out_for_delivery" },
-    Event { id: "e6", kind: "signature", status: "delivered" },
-  ]
-
-  Peers.shipments[id] = Shipment { id, customer: "acme", events }
-}
-
 test "a charge that shows later than the scans after it isn't reported as missed" {
   add_example()
   Peers.lags["e3"] = Lag { listing: 2s }
@@ -553,29 +487,6 @@ test "a repair that's held up carries on with no wait if the status is up to dat
   })
 }
 
-// How many seconds each of the example's events takes to be listed, and to change the status.
-type Seconds = Int where 0 <= it <= 3
-type Delays = [(Seconds, Seconds); 6]
-
-fn set_lags(delays: Delays, unit: Duration) {
-  for index, (listing, status) in delays {
-    Peers.lags["e{index + 1}"] = Lag { listing: unit * listing, status: unit * status }
-  }
-}
-
-// What happens to the first deliveries. There are too few for a repair to give up.
-type Hitch = smooth | busy | lost_request | lost_reply
-type Hitches = [Hitch; 6] where it.count(hitch => hitch != :smooth) <= 3
-
-table mishap_of(hitch: Hitch) -> Mishap? {
-  :smooth       => none
-  :busy         => Mishap.busy(1)
-  :lost_request => Mishap.lost_request
-  :lost_reply   => Mishap.lost_reply
-}
-
-fn set_hitches(hitches: [Hitch]) { Peers.mishaps = hitches.map(hitch => mishap_of(hitch)) }
-
 test "a record that shows each event within the settle time ends up agreeing" (
   delays: Delays,
   hitches: Hitches,
@@ -605,25 +516,6 @@ test "however slow a record is, an accepted event isn't sent again or called mis
   })
 }
 
-// With so few statuses, a history often comes back to one. `held` is essential, as a charge is.
-table Step | word: Str {
-  moving   | "moving"
-  held     | "held"
-  out      | "out"
-  charge   | "$"
-}
-
-fn rules_without(forbidden: [(Step, Step)]) -> Rules {
-  var changes = ">moving"
-  for before in Step.all {
-    for next in Step.all {
-      if not forbidden.has((before, next)) { changes.add(" {before.word}>{next.word}") }
-    }
-  }
-
-  rules_of(changes, essential: "charge held")
-}
-
 test "a slow record ends up with the same events and report as a prompt one" (
   steps: [Step; 5],
   forbidden: [(Step, Step); 2],
@@ -651,8 +543,6 @@ fn repair_afresh(lag: Lag, busy_at: Size) -> (CommandResult, FakeRecord?) {
 }
 
 // ## Reading early
-
-const moment = Lag { listing: 50ms, status: 50ms }
 
 test "records that lag by a moment don't cost the whole settle time" {
   for number in 1..=8 { add_example("S{number}") }
@@ -797,9 +687,6 @@ test "a record that's said to agree after an early read never has another status
 }
 
 // ## Deliveries that are still uncertain when a repair ends
-
-// Lets this many reads work, and fails the rest.
-fn fail_reads(after: Size) { Peers.read_errors = List.filled_by(100, at => at >= after) }
 
 test "a charge whose reply is lost is named if the record then can't be read" {
   add_example()
@@ -1009,7 +896,6 @@ test "bad shipments that only end together don't stop the good ones" {
 
 // How many bad shipments come before a good one. Twenty would mean that the system is down.
 type BadRun = Int where 0 <= it <= 19
-type Parallel = Int where 1 <= it <= 64
 
 test "however its shipments overlap, a system that's up has all of its good ones repaired" (
   bad_runs: [BadRun; 4],
@@ -1326,17 +1212,6 @@ test "the next run waits even if the record had the true status from no event of
   })
 }
 
-// Gives acme rules that allow any change, and S1 a record whose status came from no event.
-fn add_wandering(steps: [Step], status: Step, delays: [(Seconds, Seconds)]) {
-  changes = Step.all.flat_map(before => Step.all.map(next => "{before.word}>{next.word}"))
-  Peers.rules["acme"] = rules_of(changes.join(" "), essential: "charge held out")
-  Peers.add("S1", "acme", steps.map(step => step.word).join(" ") + " moving")
-  Peers.records["S1"] = FakeRecord { status: status.word, events: [] }
-  for at, (listing, change) in delays {
-    Peers.lags["e{at}"] = Lag { listing: 1s * listing, status: 1s * change }
-  }
-}
-
 // The fake checks at each call that nothing arrives twice, or out of order.
 test "whenever a run ends or is killed, the next isn't misled by a slow record" (
   steps: [Step; 3],
@@ -1509,9 +1384,6 @@ test "no run waits once the settle time is over, or after a repair that sent not
     expect Clock.now() - began < 1s
   })
 }
-
-const mark_file = ".catch-up/unsettled"
-const last_sent_file = ".catch-up/last-sent.json"
 
 // Checks how long a run takes before its first read, to within a tenth of a second.
 fn expect_wait(time: Duration, options: Str = "") {
@@ -1688,15 +1560,6 @@ test "a raised settle time protects a run's charge, however it ended and whateve
 
 // ## Accepted events that a later run can't see yet
 
-const e3_not_shown = "unfinished: the system accepted e3, but its record doesn't show it"
-
-// Writes the desk's files, with no more than this many events in each history.
-fn write_histories(size: Size) {
-  var shipments = copy Peers.shipments
-  for _, edit shipment in shipments { shipment.events.truncate(size) }
-  write_input(Peers.rules, shipments, short_settle)
-}
-
 test "an accepted charge isn't sent again by a later run, and is forgotten once it shows" {
   add_example()
   Peers.lags["e3"] = Lag { listing: for_good }
@@ -1727,19 +1590,6 @@ test "an accepted charge isn't called missed by a later run" {
     expect_run(says: "{e3_not_shown}; {all_five}", exit_code: 3)
     expect_run(each("", "--dry-run"), says: e3_not_shown, exit_code: 3)
     expect Peers.deliveries().size == 5
-  })
-}
-
-const unseen_file = ".catch-up/unseen.json"
-
-// Runs a story that begins once S1's charge has been accepted, and hasn't shown in time.
-fn with_unseen_charge(story: fn()) {
-  add_example()
-  Peers.lags["e3"] = Lag { listing: for_good }
-  with_input(() => {
-    write_histories(3)
-    expect catch_up().exit_code == 3
-    story()
   })
 }
 
@@ -1850,22 +1700,6 @@ test "if what's unseen can't be saved, the run says so, and the next one waits" 
   })
 }
 
-// What the desk does next, and how many of the latest events its history leaves out.
-type LeftOut = Int where 0 <= it <= 6
-type Errand = repair | dry_run | ctrl_c(after: Seconds) | system_down | other_shipment
-
-fn carry_out(errand: Errand, options: Str = "") -> Text {
-  set_peer("acme", if errand is :system_down { :down } else { :ok }, optional: true)
-  if errand is :other_shipment {
-    write_file("histories.json", `[{"id": "S2", "customer": "acme", "events": []}]`)
-  }
-
-  run = start("{if errand is :dry_run { "--dry-run" } else { "" }} {options}")
-  if errand is :ctrl_c(seconds) { stop(run, :int, after: 1s * seconds + 1500ms) }
-  expect run.wait_for_exit(1m) is not none
-  run.stdout()
-}
-
 // The fake checks at each call that nothing arrives twice, or out of order.
 test "whatever runs follow, an accepted event isn't sent again or called missed" (
   delays: Delays,
@@ -1894,41 +1728,6 @@ test "whatever runs follow, an accepted event isn't sent again or called missed"
 }
 
 // ## The list of missed events
-
-const c1 = `{"id":"c1","kind":"charge","details":{"cents":500}}`
-const c2 = `{"id":"c2","kind":"charge","details":{"cents":250}}`
-const c3 = `{"id":"c3","kind":"charge","details":{"cents":90}}`
-
-const no_route =
-  "no acceptable path: the allowed changes don't lead from the record's status to the true one"
-
-// Adds S4, which has three charges. Its record is in transit, unless it has no events.
-fn add_charged(has: Str = "e1 e2 e3") {
-  add_example("S4")
-  events: List<Event> = [
-    Event { id: "e1", kind: "label", status: "created" },
-    json.decode<Event>(c1),
-    Event { id: "e2", kind: "scan", status: "in_transit" },
-    json.decode<Event>(c2),
-    Event { id: "e3", kind: "scan", status: "in_transit" },
-    json.decode<Event>(c3),
-    Event { id: "e4", kind: "scan", status: "out_for_delivery" },
-    Event { id: "e5", kind: "signature", status: "delivered" },
-  ]
-
-  Peers.shipments["S4"].events = events
-  if not has.is_empty() {
-    Peers.records["S4"] = FakeRecord { status: "in_transit", events: has.words().map(id => "{id}") }
-  }
-}
-
-// Returns a file in the form of the histories, with one of acme's shipments.
-fn list_of(id: Str, events: Str) -> Text {
-  "[\{\"id\":\"{id}\",\"customer\":\"acme\",\"events\":[{events}]\}]"
-}
-
-// Returns what the file has, without its spacing.
-fn compact(path: Str) -> Text? { read_file(path).map(text => text.words().list().join("")) }
 
 test "every overtaken charge is listed whole, by a dry run or a repair" {
   add_charged()
@@ -2049,19 +1848,6 @@ test "a file that appears during the run isn't replaced by the list" {
 
 // ## Events that were settled by hand
 
-// Settles these events of one of acme's shipments, and returns the option that says so.
-fn settle(id: Str, events: Str) -> Text {
-  for event in events.words() { Peers.by_hand.add((id, event)) }
-  give(id, events)
-}
-
-// Only the ids are compared, so these events have the wrong kind, and no details.
-fn give(id: Str, events: Str) -> Text {
-  entries = events.words().map(event => "\{\"id\":\"{event}\",\"kind\":\"any\"\}")
-  write_file("hand.json", list_of(id, entries.join(",")))
-  "--by-hand hand.json"
-}
-
 test "a shipment is finished by handing back its missed list" {
   add_charged()
   with_input(() => {
@@ -2161,17 +1947,6 @@ test "only an essential event of that customer's shipment can be settled by hand
   })
 }
 
-// Checks that the run doesn't start, makes no call and changes no file. Returns its message.
-fn refusal(options: Str = "") -> Text {
-  files = [by_hand_file, unseen_file, last_sent_file, mark_file, "new.json"]
-  contents = files.map(path => read_file(path))
-  calls = Peers.calls.size
-  run = catch_up("--missed new.json {options}")
-  expect run.exit_code == 2 and run.stdout == ""
-  expect files.map(path => read_file(path)) == contents and Peers.calls.size == calls
-  run.stderr
-}
-
 test "a file of settled events that's missing isn't taken for an empty one" {
   add_charged()
   with_input(() => { expect refusal("--by-hand hand.json").contains("hand.json") })
@@ -2186,8 +1961,6 @@ test "a charge that was accepted and has yet to show can't be settled by hand" {
 }
 
 // ## Keeping what was settled by hand
-
-const by_hand_file = ".catch-up/settled-by-hand.json"
 
 test "the desk settles a list bit by bit, and every later run goes by it" {
   add_charged()
@@ -2482,12 +2255,6 @@ test "a settled charge that arrives live during the repair is doubled" {
 
 // ## Rounds of listing and settling
 
-// Returns the ids in the missed list, which has one shipment at most.
-fn missed_ids() -> List<Text> {
-  listed = history.parse(read_file("missed.json") else panic("every report has its list"))
-  listed.flat_map(shipment => shipment.events.map(event => "{event.id}"))
-}
-
 // What the list should have for S1, by the table in README.md.
 fn plain_missed(line: Str) -> List<Text> {
   has = Peers.arrived("S1")
@@ -2583,17 +2350,6 @@ test "if every list is handed back, each charge ends up in the record or settled
 }
 
 // ## Internal events
-
-// Makes just these events of S1 internal.
-fn mark_internal(ids: Str) {
-  for edit event in Peers.shipments["S1"].events { event.is_internal = ids.words().has(event.id) }
-}
-
-fn set_in_transit(has: Str) {
-  Peers.records["S1"] = FakeRecord { status: "in_transit", events: has.words().map(id => "{id}") }
-}
-
-const e3 = `{"id":"e3","kind":"charge"}`
 
 test "an internal event is neither offered by a dry run nor sent" {
   add_example()
@@ -2813,10 +2569,6 @@ test "input that has the field is checked like any other" {
 
 const internal_c1 = `{"id":"c1","kind":"charge","internal":true}`
 const c0 = `{"id":"c0","kind":"charge"}`
-
-fn lacks(id: Str, reason: Str = "and already has a later one") -> Text {
-  "no acceptable path: the record lacks essential event {id}, {reason}"
-}
 
 fn add_internal_c1() {
   Peers.shipments["S1"].events.push(Event { id: "c1", kind: "charge", is_internal: true })

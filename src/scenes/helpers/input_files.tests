@@ -2,8 +2,8 @@
 import format { Flat }
 import json { Json }
 import server/scenarios { peer_address, read_file, write_file }
-import ../history { Shipment }
-import ../rules { Rules }
+import /src/history { Shipment }
+import /src/rules { Rules }
 
 // A customer's optional fields. Those that are none are left out of the file.
 pub data Settings {
