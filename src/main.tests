@@ -20,7 +20,7 @@ import ./scenes/helpers/generated {
   rules_without, set_hitches, set_lags,
 }
 import ./scenes/helpers/input_files {
-  Entry, Settings, change_settings, listed_customers, write_customers, write_input,
+  Entry, Settings, change_settings, listed_customers, set_pace, write_customers, write_input,
 }
 import ./scenes/helpers/shipments {
   add_charged, add_example, all_five, c1, c2, c3, e3, e3_not_shown, fail_reads, lacks,
@@ -32,105 +32,6 @@ with Peers = two_systems()
 
 // Only this file can name `main`. The tests that run it are in scenes/, by topic.
 pub fn with_program(story: fn()) { scenarios.run(main, autostart: false, story) }
-
-// ## Reading the records
-
-test "a dry run reports what each shipment needs, and sends nothing" {
-  Peers.add("S1", "acme", whole_trip, has: [0])
-  Peers.add("S2", "globex", whole_trip)
-  Peers.add("S3", "globex", whole_trip, has: [0, 2, 5])
-  Peers.add("S4", "acme", whole_trip, has: [0, 1, 4])
-  Peers.add("S5", "acme", "made delivered", has: [0])
-  with_input(() => {
-    stdout = """
-      S1 (acme): behind: would send e2, e3, e4, e5
-      S2 (globex): behind: would send e0, e2, e5
-      S3 (globex): agrees
-      S4 (acme): no acceptable path: the record lacks essential event e2, and already has a later one
-      S5 (acme): no acceptable path: the allowed changes don't lead from the record's status to the true one
-      5 shipments; agrees: 1; behind: 2; no acceptable path: 2
-
-      """
-    expect catch_up("--dry-run") == CommandResult { exit_code: 1, stdout }
-    expect Peers.calls.all(call => call.starts_with("read"))
-  })
-}
-
-test "a dry run doesn't guess at a record that it can't read, or that's newer than the history" {
-  for id in ["S1", "S2"] { Peers.add(id, "acme", "made $", has: [0]) }
-  Peers.archived.add("S1")
-  Peers.records["S2"].events.push("e9")
-  with_input(() => {
-    stdout = """
-      S1 (acme): unfinished: can't read the record: HTTP status 410
-      S2 (acme): no acceptable path: the record has event e9, which isn't in the history
-      2 shipments; no acceptable path: 1; unfinished: 1
-
-      """
-    expect catch_up("--dry-run") == CommandResult { exit_code: 3, stdout }
-  })
-}
-
-test "with no shipments there's nothing to do" {
-  essential = each("charge", "Charge")
-  Peers.rules["acme"].essential = Set.of([essential])
-  (settings, options) = each(
-    (Settings {}, ""),
-    (short_settle, ""),
-    (Settings { settle_seconds: 0 }, "--dry-run"),
-    (Settings {}, "--try-all"),
-    (Settings {}, "--dry-run --try-all"),
-  )
-  with_input(settings, () => {
-    expect catch_up(options) == CommandResult { stdout: "0 shipments\n" }
-  })
-}
-
-test "a reply that isn't a record isn't taken for an empty one" {
-  Peers.add("S1", "acme", whole_trip, has: [0])
-  with_input(() => {
-    set_peer_behavior(
-      "acme",
-      each(
-        Behavior { body: "<html>" },
-        Behavior { body: `{"status": "made"}` },
-        Behavior { body: `{"events": []}` },
-        Behavior { response: :status(401) },
-        Behavior { response: :status(410) },
-        Behavior { response: :status(500) },
-        Behavior { response: :stall },
-      ),
-    )
-    run = catch_up()
-    expect run.exit_code == 3 and run.stderr == ""
-    expect run.stdout.starts_with("S1 (acme): unfinished: can't read the record: ")
-  })
-}
-
-test "a read is tried four times" {
-  Peers.add("S1", "acme", "made")
-  with_input(() => {
-    set_peer("acme", :status(500))
-    since = checkpoint()
-    expect catch_up().exit_code == 3 and since.outgoing_calls("GET").size == 4
-  })
-}
-
-test "a system can't add a line to the report" {
-  Peers.add("S1", "acme", whole_trip)
-  Peers.records["S1"] = FakeRecord { status: "made", events: ["x\nS2 (acme): agrees"] }
-  with_input(() => { expect catch_up().stdout.lines().size == 2 })
-}
-
-test "a customer's token is sent with its calls, and isn't logged" {
-  Peers.add("S1", "acme", "made", has: [0])
-  with_input(Settings { token: "placeholder" }, () => {
-    since = checkpoint()
-    expect catch_up().exit_code == 0
-    expect since.outgoing_calls("GET")[0].header("authorization") == "Bearer placeholder"
-    expect not since.was_logged("placeholder")
-  })
-}
 
 // ## Sending
 
@@ -282,38 +183,6 @@ test "a read or an uncertain delivery that's asked to wait longer isn't tried ag
     since = checkpoint()
     expect catch_up().exit_code == 3 and Clock.now() - began < 1m
     expect since.outgoing_calls(if path.ends_with("events") { "POST" } else { "GET" }).size == 1
-  })
-}
-
-test "Ctrl-C ends a read's wait" {
-  Peers.add("S1", "acme", "made")
-  Peers.rebuffs = [Rebuff { status: 429, retry_after_seconds: 300 }]
-  with_input(() => {
-    run = start()
-    stop(run, :int, after: 1s)
-    expect run.exit_code() == 130
-    expect run.stdout().lines()[0] == "S1 (acme): unfinished: the run was interrupted"
-  })
-}
-
-test "a system that limits its calls by the minute isn't taken to be down" {
-  for number in 0..30 { Peers.add("S{number}", "acme", "made") }
-  with_input(() => {
-    set_peer_behavior("acme", Behavior { response: :status(429), headers: [("retry-after", "60")] })
-    run = start()
-    wait(59s)
-    set_peer_behavior("acme", Behavior {})
-    expect run.wait_for_exit(1m) == 0
-    expect run.stdout().lines().last() == "30 shipments; agrees: 30"
-  })
-}
-
-test "a read is tried again after a gateway's own kind of error" {
-  Peers.add("S1", "acme", "made")
-  with_input(() => {
-    set_peer("acme", :status(522))
-    since = checkpoint()
-    expect catch_up().exit_code == 3 and since.outgoing_calls("GET").size == 4
   })
 }
 
@@ -980,10 +849,6 @@ test "a run of records that the system won't show doesn't stop the rest" {
 
 // ## Systems that limit their calls
 
-fn set_pace(name: Str, calls_per_second: Int) {
-  change_settings(name, settings => settings.calls_per_second = calls_per_second)
-}
-
 test "a system that wants a gap between calls is repaired" {
   add_example()
   Peers.limits["acme"] = Limit { calls: 1, per: 100ms }
@@ -1117,19 +982,6 @@ test "however many customers wait for turns, they don't keep another waiting" {
     run = start()
     wait(500ms)
     expect Peers.records.keys() == ["S69"] and run.wait_for_exit(2s) == 0
-  })
-}
-
-test "calls_per_second is a whole number of at least 1" {
-  with_input(() => {
-    set_pace("acme", each(1, 5, Int.max_value()))
-    expect catch_up() == CommandResult { stdout: "0 shipments\n" }
-
-    for value in ["0", "-1", "2.5", `"5"`, "null"] {
-      customer = plain_customer.replace(`"url"`, `"calls_per_second": ` + value + `, "url"`)
-      write_file("customers.json", "[{customer}]")
-      for options in ["", "--dry-run"] { expect refusal(options).contains("calls_per_second") }
-    }
   })
 }
 
@@ -2180,23 +2032,6 @@ test "a mistake in any file for --by-hand stops the run, and none of them is kep
   })
 }
 
-test "no run starts with two state folders, or two missed lists" {
-  add_example()
-  with_input(() => {
-    expect refusal("--state desk --state {each("desk", "other")}").contains("--state")
-    expect refusal("--missed two.json").contains("--missed")  // `refusal` gives the first.
-    expect read_file("two.json") is none
-  })
-}
-
-test "a flag may be given twice" {
-  add_example()
-  with_input(() => {
-    options = "--dry-run --try-all --dry-run --try-all"
-    expect_run(options, says: "behind: would send e1, e3, e4, e5, e6", exit_code: 1)
-  })
-}
-
 // ## Events that a customer has twice
 
 test "a settled charge that the record lists is doubled, though the record agrees" {
@@ -2693,86 +2528,4 @@ test "a damaged file is named, and no run starts" {
     reason = "catch-up: can't start: the file `{name}` in the state folder {problem}"
     expect refusal(each("", "--dry-run")).contains(reason)
   })
-}
-
-// ## Mistakes in the input
-
-const no_rules = `"rules": {"first": [], "changes": {}, "essential": []}`
-const plain_customer = `{"name": "acme", "url": "https://acme.example", ` + no_rules + "}"
-
-test "a mistake in the customers' file is reported" {
-  with_input(() => {
-    write_file("customers.json", "[{plain_customer}, {plain_customer}]")
-    expect refusal() == "catch-up: can't use the customers: customer acme is listed twice\n"
-
-    (right, wrong, reason) = each(
-      ("https", "ftp", "isn't an http or https address"),
-      (`, "essential": []`, "", "essential"),
-      (`"url"`, `"max_parallel": 0, "url"`, "max_parallel"),
-      (`"url"`, `"settle": 90, "url"`, "settle"),
-      (`"url"`, `"settle_seconds": -1, "url"`, "settle_seconds"),
-    )
-    write_file("customers.json", "[{plain_customer.replace(right, wrong)}]")
-    expect refusal().contains(reason)
-  })
-}
-
-test "a token is never sent unencrypted to another machine" {
-  with_input(Settings { token: "placeholder" }, () => {
-    write_customers([Entry { ..listed_customers()[0], url: "http://acme.example" }])
-    message = refusal()
-    expect message.contains("needs an https url") and not message.contains("placeholder")
-  })
-}
-
-test "a mistake in the histories is reported" {
-  with_input(() => {
-    write_file("histories.json", `[{"id": "S1", "events": []}]`)
-    expect refusal().contains("customer")
-
-    write_file("histories.json", `[{"id": "S1", "customer": "acne", "events": []}]`)
-    expect refusal() == "catch-up: shipment S1 is for acne, who isn't a customer\n"
-
-    write_file("histories.json", list_of("S1", "{e3},{e3}"))
-    expect refusal().contains("two events with the id e3")
-  })
-}
-
-test "a shipment's id can't be used twice, even by two customers, or have a slash" {
-  add_example()
-  (id, customer, reason) = each(
-    ("S1", "globex", "shipment S1 is listed twice"),
-    ("a/b", "acme", "the shipment id a/b can't be part of an address"),
-  )
-  with_input(() => {
-    first = copy Peers.shipments["S1"]
-    write_file("histories.json", json.encode([first, Shipment { ..first, id, customer }]))
-    expect refusal().contains(reason)
-  })
-}
-
-test "a kind that differs from an essential one only by its capitals stops the run" {
-  add_example()
-  (essential, kind) = each(("Charge", "charge"), ("charge", "CHARGE"))
-  Peers.rules["acme"].essential = Set.of([essential])
-  Peers.shipments["S1"].events[2].kind = kind
-  with_input(() => {
-    stderr = "catch-up: shipment S1 has an event of the kind {kind}, but acme's essential kind is spelled {essential}\n"
-    expect catch_up(each("", "--dry-run")) == CommandResult { exit_code: 2, stderr }
-    expect Peers.calls.is_empty()
-  })
-}
-
-test "a kind is only compared with its own customer's essential kinds, in any shipment" {
-  for id in ["S1", "S2"] { Peers.add(id, "acme", "made customs") }
-  Peers.add("S3", "globex", "made customs")
-  Peers.rules["globex"].essential.add("Customs")
-  with_input(() => { expect refusal().contains("globex") })
-}
-
-test "a spelling that's essential too, that's another customer's, or that no event has, is fine" {
-  add_example()
-  (customer, kind) = each(("acme", "Charge"), ("globex", "Charge"), ("acme", "Customs"))
-  Peers.rules[customer].essential.add(kind)
-  with_input(short_settle, () => expect_run(says: "agrees; {all_five}", exit_code: 0, waits: false))
 }

@@ -45,3 +45,7 @@ pub fn change_settings(name: Str, change: fn(edit Settings)) {
   change(edit entry.settings.value)
   write_customers(entries)
 }
+
+pub fn set_pace(name: Str, calls_per_second: Int) {
+  change_settings(name, settings => settings.calls_per_second = calls_per_second)
+}
