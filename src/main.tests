@@ -1,13 +1,11 @@
 // These tests run the real main on a simulated machine.
-import format { Flat }
 import json
-import sim
 import tasks
 import server/scenarios {
-  Behavior, Checkpoint, CommandResult, Peers, checkpoint, move_clock, read_file, remove_file,
-  set_disk_fault, set_peer, set_peer_behavior, wait, write_file,
+  Behavior, CommandResult, Peers, checkpoint, move_clock, read_file, remove_file, set_disk_fault,
+  set_peer, set_peer_behavior, wait, write_file,
 }
-import ./fake_customers { FakeRecord, Lag, Limit, Mishap, for_good }
+import ./fake_customers { FakeRecord, Lag, for_good }
 import ./history { Event, Shipment }
 import ./samples { rules_of }
 import ./scenes/helpers/desk {
@@ -16,15 +14,13 @@ import ./scenes/helpers/desk {
   with_unseen_charge, write_histories,
 }
 import ./scenes/helpers/generated {
-  Delays, Errand, Hitches, LeftOut, Parallel, Seconds, Step, add_wandering, carry_out,
-  rules_without, set_hitches, set_lags,
+  Delays, Errand, Hitches, LeftOut, Seconds, Step, add_wandering, carry_out, rules_without,
+  set_hitches, set_lags,
 }
-import ./scenes/helpers/input_files {
-  Entry, Settings, change_settings, listed_customers, set_pace, write_customers, write_input,
-}
+import ./scenes/helpers/input_files { Settings, change_settings, write_input }
 import ./scenes/helpers/shipments {
   add_charged, add_example, all_five, c1, c2, c3, e3, e3_not_shown, fail_reads, lacks,
-  mark_internal, moment, no_route, set_in_transit, two_systems, whole_trip,
+  mark_internal, moment, no_route, set_in_transit, two_systems,
 }
 
 with scenarios
@@ -32,357 +28,6 @@ with Peers = two_systems()
 
 // Only this file can name `main`. The tests that run it are in scenes/, by topic.
 pub fn with_program(story: fn()) { scenarios.run(main, autostart: false, story) }
-
-// ## Several shipments at once
-
-test "a customer's shipments go in parallel, as many at a time as it allows" {
-  for number in 0..12 { Peers.add("S{number}", "acme", "made") }
-  (settings, batches) =
-    each((Settings {}, 3), (Settings { max_parallel: 1 }, 12), (Settings { max_parallel: 12 }, 1))
-  with_input(settings, () => {
-    set_peer("acme", :slow(1s))
-    began = Clock.now()
-    expect catch_up().exit_code == 0
-
-    // Each shipment takes three calls.
-    expect 3s * batches <= Clock.now() - began < 3s * batches + 1s
-  })
-}
-
-test "a slow customer doesn't hold up another, and the report keeps the file's order" {
-  for number in 0..10 {
-    Peers.add("S{number}", if number == 8 { "globex" } else { "acme" }, "made")
-  }
-
-  with_input(() => {
-    set_peer("acme", :slow(5s))
-    lines = catch_up().stdout.lines()
-    expect Peers.calls[..3] == ["read S8", "send S8 e0", "read S8"]
-    for number in 0..10 {
-      expect lines[number] == "S{number} ({Peers.shipments["S{number}"].customer}): agrees; sent e0"
-    }
-  })
-}
-
-test "in any order of tasks, each shipment is repaired once, and its line is its own" (
-  is_acme: [Bool; 6],
-) {
-  // No two shipments need the same events.
-  var stdout = ""
-  for number, own in is_acme {
-    customer = if own { "acme" } else { "globex" }
-    Peers.add("S{number}", customer, "made " + "moving ".repeat(number) + "$", has: [0])
-    ids = if number == 0 { "e1" } else { "e{number}, e{number + 1}" }
-    stdout.add("S{number} ({customer}): agrees; sent {ids}\n")
-  }
-
-  with_input(() => {
-    expect simulate(only: [], () => catch_up())
-      == CommandResult { stdout: stdout + "6 shipments; agrees: 6\n" }
-    expect Peers.calls.count(call => call.starts_with("read")) == 12
-  })
-}
-
-test "many shipments get through two unreliable systems" {
-  for number in 0..12 {
-    Peers.add("S{number}", if number % 2 == 0 { "acme" } else { "globex" }, whole_trip)
-  }
-
-  with_input(() => {
-    for name in ["acme", "globex"] { set_peer(name, :flaky(30)) }
-    first = simulate(only: [], () => catch_up())
-    for line in first.stdout.lines().filter(line => line.contains("): agrees")) {
-      expect Peers.records[line.cut(' ').0].status == "delivered"
-    }
-
-    for name in ["acme", "globex"] { set_peer(name, :ok) }
-    expect catch_up().exit_code == 0
-    wait(1m)
-    expect Peers.records.count(
-      (_, record) => record.status == "delivered" and record.events.has("e2")
-    ) == 12
-  })
-}
-
-test "a system that's down is given up on, and the others are still repaired" {
-  for number in 0..25 { Peers.add("A{number}", "acme", "made") }
-  Peers.add("G", "globex", "made")
-  with_input(Settings { max_parallel: 1 }, () => {
-    set_peer_behavior(
-      "acme",
-      each(
-        Behavior { response: :down },
-        Behavior { response: :stall },
-        Behavior { response: :status(503) },
-      ),
-    )
-    lines = catch_up().stdout.lines()
-    expect lines[19].starts_with("A19 (acme): unfinished: can't read the record: ")
-    expect lines[20] == "A20 (acme): unfinished: not tried, since the system seems to be down"
-    expect lines[25..] == ["G (globex): agrees; sent e0", "26 shipments; agrees: 1; unfinished: 25"]
-  })
-}
-
-test "a system that's down is given up on, whichever of its shipments fails last" (
-  max_parallel: Parallel,
-) {
-  // Another customer's shipments don't break the row.
-  for number in 0..200 {
-    Peers.add("A{number}", "acme", "made")
-    if number % 10 == 0 { Peers.add("G{number}", "globex", "made") }
-  }
-
-  with_input(Settings { max_parallel }, () => {
-    set_peer("acme", :status(503))
-    lines = catch_up().stdout.lines()
-    expect lines.last() == "220 shipments; agrees: 20; unfinished: 200"
-    expect lines.count(line => line.contains("can't read")) >= 20
-    expect lines[219] == "A199 (acme): unfinished: not tried, since the system seems to be down"
-  })
-}
-
-test "a system isn't given up on if its failures don't come in a row" {
-  for number in 0..40 { Peers.add("S{number}", "acme", "made") }
-  Peers.mishaps = List.filled_by(39, at => if at == 19 { none } else { some(Mishap.busy(86_400)) })
-  with_input(Settings { max_parallel: 1 }, () => {
-    expect catch_up().stdout.lines()[39..]
-      == ["S39 (acme): agrees; sent e0", "40 shipments; agrees: 2; unfinished: 38"]
-  })
-}
-
-test "bad shipments that only end together don't stop the good ones" {
-  for number in 0..150 {
-    Peers.add("S{number}", "acme", "made")
-    if number % 2 == 0 { Peers.jammed.add("S{number}") }
-  }
-
-  with_input(Settings { max_parallel: 40 }, () => {
-    set_peer("acme", :slow(1s))
-    expect catch_up().stdout.lines().last() == "150 shipments; agrees: 75; unfinished: 75"
-  })
-}
-
-// How many bad shipments come before a good one. Twenty would mean that the system is down.
-type BadRun = Int where 0 <= it <= 19
-
-test "however its shipments overlap, a system that's up has all of its good ones repaired" (
-  bad_runs: [BadRun; 4],
-  max_parallel: Parallel,
-) {
-  // The last 25 are good, so that some have yet to start when the bad ones end.
-  var is_bad = List<Bool>()
-  for size in bad_runs { is_bad += List.filled(size, true) + [false] }
-  is_bad.grow_by(25, false)
-  for number, bad in is_bad {
-    Peers.add("S{number}", "acme", "made")
-    if bad { Peers.jammed.add("S{number}") }
-  }
-
-  with_input(Settings { ..short_settle, max_parallel }, () => {
-    set_peer("acme", :slow(100ms))
-    lines = catch_up().stdout.lines()
-    for number, bad in is_bad {
-      says = if bad { "unfinished: can't deliver e0: HTTP status 500" } else { "agrees; sent e0" }
-      expect lines[number] == "S{number} (acme): {says}"
-    }
-  })
-}
-
-test "with --try-all, a row of bad shipments doesn't stop the good ones" {
-  for number in 1..=100 {
-    add_example("S{number}")
-    if number <= 24 { Peers.jammed.add("S{number}") }
-  }
-
-  with_input(Settings { settle_seconds: 1 }, () => {
-    expect catch_up().stdout.lines().last() == "100 shipments; unfinished: 100"
-
-    run = catch_up("--try-all")
-    expect run.exit_code == 3
-    expect run.stdout.lines()[0] == "S1 (acme): unfinished: can't deliver e1: HTTP status 500"
-    expect run.stdout.lines().last() == "100 shipments; agrees: 76; unfinished: 24"
-  })
-}
-
-type BadRow = Int where 0 <= it <= 45
-
-test "with --try-all, every shipment is tried, whatever came before it" (
-  good_before: BadRun,
-  bad: BadRow,
-  max_parallel: Parallel,
-  is_dry_run: Bool,
-) {
-  size = good_before + bad + 25
-  for number in 0..size { Peers.add("S{number}", "acme", "made") }
-  with_input(Settings { ..short_settle, max_parallel }, () => {
-    for number in good_before..good_before + bad { Peers.unreadable.add("S{number}") }
-    lines = catch_up(if is_dry_run { "--try-all --dry-run" } else { "--try-all" }).stdout.lines()
-    for number in 0..size {
-      says = if good_before <= number < good_before + bad {
-        "unfinished: can't read the record: HTTP status 500"
-      } else if is_dry_run {
-        "behind: would send e0"
-      } else {
-        "agrees; sent e0"
-      }
-
-      expect lines.get(number) == "S{number} (acme): {says}"
-    }
-  })
-}
-
-test "a run of records that the system won't show doesn't stop the rest" {
-  for number in 0..25 {
-    Peers.add("old{number}", "acme", "made")
-    Peers.archived.add("old{number}")
-  }
-
-  Peers.add("S1", "acme", "made")
-  with_input(() => {
-    expect catch_up().stdout.lines()[24..26] == [
-      "old24 (acme): unfinished: can't read the record: HTTP status 410",
-      "S1 (acme): agrees; sent e0",
-    ]
-  })
-}
-
-// ## Systems that limit their calls
-
-test "a system that wants a gap between calls is repaired" {
-  add_example()
-  Peers.limits["acme"] = Limit { calls: 1, per: 100ms }
-  with_input(() => {
-    set_pace("acme", 5)
-    expect_run(says: "agrees; {all_five}", exit_code: 0)
-    expect Peers.over_limit == 0
-  })
-}
-
-test "waiting for a turn uses up no try or time limit, and doesn't slow another customer" {
-  for number in 1..=20 { add_example("A{number}") }
-  Peers.add("G", "globex", whole_trip)
-  Peers.limits["acme"] = Limit { calls: 10, per: 1s }
-  with_input(Settings { max_parallel: 20, timeout_seconds: 1 }, () => {
-    set_pace("acme", 8)
-    run = start()
-    wait(1s)
-    expect Peers.calls.count(call => call.contains(" G")) == 5
-
-    // Each of acme's shipments takes seven calls, so they need 17.5 seconds and a small margin.
-    expect run.wait_for_exit(18s) == 0 and Peers.over_limit == 0
-    expect run.stdout().lines().last() == "21 shipments; agrees: 21"
-  })
-}
-
-type Rate = Int where 1 <= it <= 20
-
-test "whatever a run does, no customer is called faster than its pace" (
-  rates: (Rate, Rate),
-  max_parallel: Parallel,
-  delays: Delays,
-  hitches: Hitches,
-  read_errors: [Bool; 3],
-  is_dry_run: Bool,
-) {
-  for number in 0..3 {
-    add_example("A{number}")
-    Peers.add("G{number}", "globex", whole_trip)
-  }
-
-  set_lags(delays, unit: 1s)
-  set_hitches(hitches)
-  Peers.read_errors = read_errors.map(is_error => is_error)
-  with_input(Settings { ..short_settle, max_parallel }, () => {
-    paces = [("acme", rates.0), ("globex", rates.1)]
-    for (name, rate) in paces { set_pace(name, rate) }
-    since = checkpoint()
-    run = start(if is_dry_run { "--dry-run" } else { "" })
-    expect run.wait_for_exit(10m) == if is_dry_run { 1 } else { 0 }
-    for (name, rate) in paces { expect_pace(since, name, rate) }
-  })
-}
-
-fn expect_pace(since: Checkpoint, customer: Str, calls_per_second: Int) {
-  calls = since.outgoing_calls("GET") + since.outgoing_calls("POST")
-  times = calls.filter(call => call.peer == customer).map(call => call.at).sorted()
-  expect times.size > 1
-  for at in 1..times.size { expect times[at] - times[at - 1] >= 1000 / calls_per_second }
-}
-
-test "a read whose connection closes isn't sent again without a turn" {
-  Peers.add("S1", "acme", "made")
-  with_input(() => {
-    set_pace("acme", 1)
-    since = checkpoint()
-    run = start()
-    wait(1500ms)
-    set_peer("acme", :drop)
-    wait(1s)
-    set_peer("acme", :ok)
-    expect run.wait_for_exit(1m) == 0
-    expect_pace(since, "acme", 1)
-  })
-}
-
-test "in any order of tasks, shipments that wait for turns keep to the pace" {
-  for number in 0..6 { Peers.add("S{number}", "acme", "made $") }
-  with_input(() => {
-    set_pace("acme", 4)
-    since = checkpoint()
-    run = simulate(only: [], () => {
-      sim.set_max_delay(1ms)  // A call that's held up on its way arrives closer to the next.
-      catch_up()
-    })
-
-    expect run.exit_code == 0
-    expect_pace(since, "acme", 4)
-  })
-}
-
-test "Ctrl-C ends the wait for a turn, and the call isn't made" {
-  add_example()
-  (after, ending) = each((500ms, ""), (5500ms, "; {all_five}"))
-  with_input(() => {
-    set_pace("acme", 1)
-    run = start()
-    wait(after)
-    calls = Peers.calls.size
-    run.signal(:int)
-    expect run.wait_for_exit(200ms) == 130 and Peers.calls.size == calls
-    expect run.stdout().lines()[0] == "S1 (acme): unfinished: the run was interrupted{ending}"
-  })
-}
-
-test "a Retry-After only holds up its own shipment, with a pace too" {
-  for id in ["S1", "S2"] { Peers.add(id, "acme", "made") }
-  Peers.mishaps = [:busy(60)]
-  with_input(() => {
-    set_pace("acme", 10)
-    run = start()
-    wait(1s)
-    expect Peers.records.has("S2") and run.wait_for_exit(1m) == 0
-  })
-}
-
-test "however many customers wait for turns, they don't keep another waiting" {
-  for number in 0..70 { Peers.add("S{number}", "acme", "made") }
-  with_input(() => {
-    // The fake takes them all for acme, whose address they share. Only the last has no pace.
-    acme = copy listed_customers()[0]
-    var customers = List<Entry>(), shipments = Peers.shipments.values()
-    for number, edit shipment in shipments {
-      shipment.customer = "C{number}"
-      settings = Settings { calls_per_second: if number < 69 { 1 } else { none } }
-      customers.push(Entry { ..acme, name: "C{number}", settings: Flat(settings) })
-    }
-
-    write_customers(customers)
-    write_file("histories.json", json.encode(shipments))
-    run = start()
-    wait(500ms)
-    expect Peers.records.keys() == ["S69"] and run.wait_for_exit(2s) == 0
-  })
-}
 
 // ## One run after another
 
