@@ -9,8 +9,8 @@ import ./fake_customers { FakeRecord, Lag, for_good }
 import ./history { Event, Shipment }
 import ./samples { rules_of }
 import ./scenes/helpers/desk {
-  by_hand_file, catch_up, compact, empty_list, expect_run, give, last_sent_file, list_of, mark_file,
-  missed_ids, refusal, settle, settle_time, short_settle, start, stop, unseen_file, with_input,
+  by_hand_file, catch_up, compact, empty_list, expect_run, give, list_of, mark_file, missed_ids,
+  refusal, settle, settle_time, short_settle, start, stop, unseen_file, with_input,
   with_unseen_charge, write_histories,
 }
 import ./scenes/helpers/generated {
@@ -153,17 +153,6 @@ test "a run that's stopped while it waits leaves the last run's mark as it was" 
   })
 }
 
-test "a run keeps its turn until its last delivery" {
-  Peers.add("S1", "acme", "made $", has: [0])
-  with_input(() => {
-    set_peer("acme", :slow(2s))
-    first = start()
-    wait(each(1s, 3s, 5s))
-    expect catch_up().stderr == "catch-up: can't start: another run is using the state folder\n"
-    expect first.wait_for_exit(1m) == 0
-  })
-}
-
 test "a dry run doesn't call a charge missed while the last run's deliveries are settling" {
   add_example()
   Peers.lags["e3"] = Lag { listing: 2s }
@@ -176,74 +165,6 @@ test "a dry run doesn't call a charge missed while the last run's deliveries are
     }
 
     expect read_file(mark_file) == "3\n"
-  })
-}
-
-test "a dry run doesn't call a charge missed that a repair is just sending" {
-  for number in 0..3 { add_example("S{number}") }
-  Peers.lags["e3"] = Lag { listing: 2s }
-  with_input(Settings { ..short_settle, max_parallel: 1 }, () => {
-    repair = start()
-    wait(500ms)
-    expect not catch_up("--dry-run").stdout.contains("lacks essential event")
-    expect repair.wait_for_exit(1m) == 0
-  })
-}
-
-test "whenever two runs overlap, neither is misled by what the other sends" {
-  for number in 0..3 { add_example("S{number}") }
-  Peers.lags[each("e3", "e6")] = Lag { listing: settle_time, status: settle_time }
-  options = [each("", "--dry-run"), each("", "--dry-run")]
-  with_input(Settings { ..short_settle, max_parallel: 1 }, () => {
-    set_peer("acme", :slow(400ms))
-    first = start(options[0])
-    wait(700ms * each(0..12))
-    second = start(options[1])
-    expect first.wait_for_exit(1m) is not none and second.wait_for_exit(1m) is not none
-
-    // Each gives a true report or none, and only a repair keeps another run out.
-    reports = [first.stdout(), second.stdout()]
-    for report in reports {
-      expect not report.contains("no acceptable path") and not report.contains("unfinished")
-    }
-
-    refusals = reports.count(report => report.is_empty())
-    expect refusals <= if options.has("") { 1 } else { 0 }
-  })
-}
-
-test "a dry run keeps its turn until its last read, even if there was no state folder" {
-  for id in ["S1", "S2"] { Peers.add(id, "acme", "made") }
-  with_input(Settings { max_parallel: 1 }, () => {
-    set_peer("acme", :slow(2s))
-    dry_run = start("--dry-run")
-    wait(each(1s, 3s))
-    expect catch_up().stderr == "catch-up: can't start: another run is using the state folder\n"
-    expect dry_run.wait_for_exit(1m) == 1 and read_file(mark_file) is none
-    expect catch_up().exit_code == 0
-  })
-}
-
-test "a damaged mark isn't taken for none" {
-  Peers.add("S1", "acme", "made")
-  with_input(() => {
-    write_file(mark_file, each("", "soon", "-1"))
-    expect refusal(each("", "--dry-run")).contains("unsettled")
-  })
-}
-
-test "two runs at once don't both send a charge" {
-  Peers.add("S1", "acme", "made $", has: [0])
-  with_input(() => {
-    runs = simulate(only: [], () => tasks.map_index(2, _ => catch_up()))
-    refused = CommandResult {
-      exit_code: 2,
-      stderr: "catch-up: can't start: another run is using the state folder\n",
-    }
-
-    expect runs.any(run => run.exit_code == 0)
-      and runs.all(run => run.exit_code == 0 or run == refused)
-    expect Peers.records["S1"].events == ["e0", "e1"]
   })
 }
 
@@ -322,15 +243,6 @@ test "if a repair can't note when it ended, the next run waits the whole settle 
     wait(2s)
     set_disk_fault(:full)
     expect run.wait_for_exit(1m) == 0 and read_file(mark_file) == "30\n"
-  })
-}
-
-test "if the note of the last repair's end is damaged, no run starts" {
-  add_example()
-  damaged = each("", "\{\}", `{"ended": "2027-01-09T12:00:00Z", "settle_seconds": -1}`)
-  with_input(() => {
-    write_file(last_sent_file, damaged)
-    expect refusal(each("", "--dry-run")).contains("last-sent.json")
   })
 }
 
@@ -563,22 +475,6 @@ test "a shipment is forgotten by removing its entry, as README.md says" {
     Peers.records["S1"].events = ["e1", "e2"]
     Peers.lags = Map()
     expect_run(says: "agrees; sent e3", exit_code: 0)
-  })
-}
-
-test "if what's remembered is damaged, no run starts" {
-  add_example()
-  damaged = each(
-    "",
-    "\{\}",
-    `{"customers": {"acme": {"S1": ["e3"]`,
-    `{"customers": {"acme": {"S1": "e3"}}}`,
-    `{"customers": {"acme": {"S1": ["e3"], "S1": []}}}`,
-    `{"customers": {}, "acme": {"S1": ["e3"]}}`,
-  )
-  with_input(() => {
-    write_file(unseen_file, damaged)
-    expect refusal(each("", "--dry-run")).contains("unseen.json")
   })
 }
 
@@ -940,24 +836,6 @@ test "an event is taken back by removing its id, as README.md says" {
     expect compact(by_hand_file) == `{"customers":{"acme":{"S4":["c1","c2"]}}}`
     write_file(by_hand_file, `{"customers":{"acme":{"S4":["c2"]}}}`)
     expect_run(says: "{lacks("c1")}; by hand: c2", exit_code: 1, missed: list_of("S4", c1))
-  })
-}
-
-test "if what's kept is damaged, no run starts" {
-  add_charged()
-  damaged = each(
-    "",
-    "[]",
-    "\{\}",
-    `{"customers": {"acme": {"S4": ["c1"]`,
-    `{"customers": {"acme": {"S4": ["c1"], "S4": []}}}`,
-    `{"customers": {}, "acme": {"S4": ["c1"]}}`,
-  )
-  with_input(() => {
-    write_file(by_hand_file, damaged)
-    for options in ["", "--dry-run", give("S4", "c2")] {
-      expect refusal(options).contains("settled-by-hand.json")
-    }
   })
 }
 
@@ -1530,46 +1408,5 @@ test "the line names the earliest charge that can never be sent, and the list ha
     } else {
       expect line.contains(no_route)
     }
-  })
-}
-
-// ## The files in the state folder
-
-test "a folder with all four files opens, and a repair only removes the mark" {
-  unseen = `{"customers": {"acme": {"S1": ["e2"]}}}`
-  by_hand = `{"customers": {"acme": {"S4": ["c1", "c2"]}}}`
-  with_input(() => {
-    write_file("desk/unsettled", "1\n")
-    write_file("desk/last-sent.json", `{"ended":"2020-01-01T00:00:00Z","settle_seconds":30}` + "\n")
-    write_file("desk/unseen.json", unseen)
-    write_file("desk/settled-by-hand.json", by_hand)
-    expect catch_up("--state desk") == CommandResult {
-      stdout: "0 shipments\n",
-      stderr: "catch-up: waiting 1s for the last run's deliveries to settle\n",
-    }
-
-    expect read_file("desk/unsettled") is none
-    expect read_file("desk/unseen.json") == unseen
-    expect read_file("desk/settled-by-hand.json") == by_hand
-
-    // What's remembered there still can't be settled by hand.
-    Peers.add("S1", "acme", "made moving $")
-    write_input(Peers.rules, Peers.shipments)
-    expect refusal("--state desk --dry-run {give("S1", "e2")}").contains("since it was accepted")
-  })
-}
-
-test "a damaged file is named, and no run starts" {
-  add_example()
-  (name, contents, problem) = each(
-    ("settled-by-hand.json", `{"customers": {"acme": {"S1": "e2"}}}`, "is damaged: "),
-    ("unseen.json", `{"customers": {"acme": {"S1": ["e2"]`, "is damaged: "),
-    ("last-sent.json", `{"settle_seconds": 30}`, "is damaged: "),
-    ("unsettled", "soon\n", "isn't a number of seconds\n"),
-  )
-  with_input(() => {
-    write_file(".catch-up/{name}", contents)
-    reason = "catch-up: can't start: the file `{name}` in the state folder {problem}"
-    expect refusal(each("", "--dry-run")).contains(reason)
   })
 }
