@@ -7,14 +7,13 @@ import server/scenarios {
 }
 import ./fake_customers { FakeRecord, Lag, for_good }
 import ./history { Event, Shipment }
-import ./samples { rules_of }
 import ./scenes/helpers/desk {
   by_hand_file, catch_up, compact, empty_list, expect_run, give, list_of, mark_file, missed_ids,
-  refusal, settle, settle_time, short_settle, start, stop, unseen_file, with_input,
-  with_unseen_charge, write_histories,
+  refusal, settle, settle_time, short_settle, start, stop, with_input, with_unseen_charge,
+  write_histories,
 }
 import ./scenes/helpers/generated {
-  Delays, Errand, Hitches, LeftOut, Seconds, Step, carry_out, rules_without, set_hitches, set_lags,
+  Errand, Hitches, Seconds, Step, carry_out, rules_without, set_hitches,
 }
 import ./scenes/helpers/input_files { Settings, write_input }
 import ./scenes/helpers/shipments {
@@ -27,159 +26,6 @@ with Peers = two_systems()
 
 // Only this file can name `main`. The tests that run it are in scenes/, by topic.
 pub fn with_program(story: fn()) { scenarios.run(main, autostart: false, story) }
-
-// ## Accepted events that a later run can't see yet
-
-test "an accepted charge isn't sent again by a later run, and is forgotten once it shows" {
-  add_example()
-  Peers.lags["e3"] = Lag { listing: for_good }
-  with_input(() => {
-    write_histories(3)
-    expect_run(says: "{e3_not_shown}; sent e1, e2, e3", exit_code: 3)
-
-    write_file("histories.json", "[]")
-    expect catch_up().exit_code == 0
-
-    write_histories(3)
-    for options in ["", "--dry-run"] { expect_run(options, says: e3_not_shown, exit_code: 3) }
-    expect Peers.deliveries().size == 3
-
-    Peers.lags = Map()
-    write_histories(6)
-    expect_run(says: "agrees; sent e5, e6", exit_code: 0)
-
-    Peers.lose_records()
-    expect_run(says: "agrees; {all_five}", exit_code: 0)
-  })
-}
-
-test "an accepted charge isn't called missed by a later run" {
-  add_example()
-  Peers.lags["e3"] = Lag { listing: for_good }
-  with_input(short_settle, () => {
-    expect_run(says: "{e3_not_shown}; {all_five}", exit_code: 3)
-    expect_run(each("", "--dry-run"), says: e3_not_shown, exit_code: 3)
-    expect Peers.deliveries().size == 5
-  })
-}
-
-test "a dry run that sees the charge changes no file" {
-  with_unseen_charge(() => {
-    saved = read_file(unseen_file)
-    Peers.lags = Map()
-    expect_run("--dry-run", says: "agrees", exit_code: 0)
-    expect saved is not none and read_file(unseen_file) == saved
-  })
-}
-
-test "another shipment, or the same id at another customer, isn't held up by the charge" {
-  with_unseen_charge(() => {
-    (id, customer) = each(("S2", "acme"), ("S1", "globex"))
-    Peers.rules[customer] = rules_of(">made")
-    Peers.shipments = Map()
-    Peers.lose_records()
-    Peers.lags = Map()
-    Peers.add(id, customer, "made $ $ $")
-    write_histories(4)
-    expect catch_up().stdout.lines()[0] == "{id} ({customer}): agrees; sent e0, e1, e2, e3"
-    expect read_file(unseen_file)?.contains("e3") == true
-  })
-}
-
-test "a history that lacks the charge doesn't make a run forget it, or send what may be older" {
-  with_unseen_charge(() => {
-    write_histories(2)
-    expect_run(says: "agrees", exit_code: 0)
-
-    var shipments = copy Peers.shipments
-    _ = shipments["S1"].events.remove(2)
-    write_input(Peers.rules, shipments, short_settle)
-    expect_run(says: e3_not_shown, exit_code: 3)
-  })
-}
-
-test "a run that doesn't get as far as the shipment still remembers its charge" {
-  with_unseen_charge(() => {
-    for number in 0..20 { Peers.add("A{number}", "acme", "made") }
-    var shipments = Peers.shipments.filter((id, _) => id != "S1")
-    shipments["S1"] = Peers.shipments["S1"]
-    write_input(Peers.rules, shipments, Settings { ..short_settle, max_parallel: 1 })
-    set_peer("acme", :down)
-    run = start()
-    if each(true, false) {
-      stop(run, each(:int, :kill), after: 5s)
-    } else {
-      expect run.wait_for_exit(10m) == 3 and run.stdout().contains("not tried")
-    }
-
-    set_peer("acme", :ok)
-    write_histories(3)
-    expect_run(says: e3_not_shown, exit_code: 3)
-  })
-}
-
-test "a run that's stopped by Ctrl-C remembers what was accepted" {
-  add_example()
-  Peers.lags["e3"] = Lag { listing: for_good }
-  with_input(() => {
-    write_histories(3)
-    stop(start(), each(:int, :term), after: 1s)
-    expect_run(says: e3_not_shown, exit_code: 3)
-  })
-}
-
-test "a shipment is forgotten by removing its entry, as README.md says" {
-  with_unseen_charge(() => {
-    saved = read_file(unseen_file) else panic("the charge is remembered")
-    expect saved.words().list().join("") == `{"customers":{"acme":{"S1":["e3"]}}}`
-
-    write_file(unseen_file, `{"customers":{"acme":{}}}`)
-    Peers.records["S1"].events = ["e1", "e2"]
-    Peers.lags = Map()
-    expect_run(says: "agrees; sent e3", exit_code: 0)
-  })
-}
-
-test "if what's unseen can't be saved, the run says so, and the next one waits" {
-  add_example()
-  Peers.lags["e4"] = Lag { listing: for_good }
-  with_input(() => {
-    set_peer("acme", :slow(1s))
-    run = start()
-    wait(2s)
-    set_disk_fault(:full)
-    expect run.wait_for_exit(1m) == 3 and run.stderr().starts_with("catch-up: can't save ")
-    expect run.stdout() == "S1 (acme): agrees; {all_five}\n1 shipment; agrees: 1\n"
-    expect read_file(mark_file) == "30\n"
-  })
-}
-
-// The fake checks at each call that nothing arrives twice, or out of order.
-test "whatever runs follow, an accepted event isn't sent again or called missed" (
-  delays: Delays,
-  errands: [(Errand, LeftOut); 4],
-) {
-  add_example()
-  Peers.add("S2", "acme", "")
-  set_lags(delays, unit: 10s)
-  with_input(() => {
-    for (errand, left_out) in errands {
-      write_histories(6 - left_out)
-      remove_file("missed.json")
-      report = carry_out(errand, "--missed missed.json")
-      expect not report.contains("lacks essential event")
-
-      arrived = Peers.arrived("S1")
-      expect report.is_empty() or not missed_ids().any(id => arrived.has(id))
-    }
-
-    // Once the record has caught up, what's remembered doesn't stand in the way.
-    Peers.lags = Map()
-    write_histories(6)
-    expect carry_out(:repair).starts_with("S1 (acme): agrees")
-    expect Peers.records["S1"].events.count(id => id == "e3") == 1
-  })
-}
 
 // ## The list of missed events
 
@@ -765,222 +611,6 @@ test "if every list is handed back, each charge ends up in the record or settled
     for id in ["c1", "c2", "c3"] {
       expect Peers.records["S4"].events.has(id) != Peers.by_hand.has(("S4", id))
     }
-  })
-}
-
-// ## Internal events
-
-test "an internal event is neither offered by a dry run nor sent" {
-  add_example()
-  mark_internal("e4")
-  with_input(() => {
-    expect_run(
-      "--dry-run",
-      says: "behind: would send e1, e2, e3, e5, e6",
-      exit_code: 1,
-      missed: empty_list,
-    )
-    expect_run(says: "agrees; sent e1, e2, e3, e5, e6", exit_code: 0, missed: empty_list)
-  })
-}
-
-test "if every route needs an internal event, there's no acceptable path" {
-  add_example()
-  mark_internal("e2 e4")
-  with_input(() => {
-    options = each("", "--dry-run")
-    expect_run(options, says: no_route, exit_code: 1, missed: list_of("S1", e3))
-    expect Peers.deliveries().is_empty()
-  })
-}
-
-test "internal events that the route doesn't need change nothing" {
-  add_example()
-  mark_internal("e2 e4 e5")
-  Peers.shipments["S1"].customer = "globex"
-  Peers.rules["globex"] =
-    rules_of(">created created>in_transit created>delivered in_transit>delivered")
-  with_input(() => expect_run(says: "agrees; sent e1, e3, e6", exit_code: 0, missed: empty_list))
-}
-
-test "an internal event that the record lists isn't unknown, or doubled" {
-  add_example()
-  mark_internal("e4")
-  set_in_transit(has: "e1 e2 e3 e4")
-  with_input(() => {
-    stdout = "S1 (acme): agrees; sent e5, e6\n1 shipment; agrees: 1\n"
-    expect catch_up() == CommandResult { stdout }
-  })
-}
-
-test "a record can agree without the internal event that ends the history" {
-  add_example()
-  mark_internal("e4")
-  Peers.shipments["S1"].events.truncate(4)
-  with_input(short_settle, () => {
-    expect_run(says: "agrees; sent e1, e2, e3", exit_code: 0, waits: false)
-  })
-}
-
-test "an internal event still gives the true status" {
-  add_example()
-  mark_internal("e5")
-  Peers.shipments["S1"].events.truncate(5)
-  set_in_transit(has: "e1 e2 e3")
-  with_input(() => {
-    expect_run(says: no_route, exit_code: 1, missed: empty_list)
-    expect Peers.deliveries().is_empty()
-  })
-}
-
-test "a plan does without both an internal event and one that was settled by hand" {
-  add_example()
-  mark_internal("e4")
-  with_input(() => {
-    says = "agrees; sent e1, e2, e5, e6; by hand: e3"
-    expect_run(settle("S1", "e3"), says: says, exit_code: 0, missed: empty_list)
-  })
-}
-
-test "an event that says it isn't internal is listed and delivered without the field" {
-  add_example()
-  events: List<Text> = [
-    `{"id":"e1","kind":"label","status":"created"}`,
-    `{"id":"e2","kind":"scan","status":"in_transit","details":{"depot":"Leeds"}}`,
-    `{"id":"e3","kind":"charge","details":{"cents":1250}}`,
-    `{"id":"e4","kind":"scan","status":"in_transit","details":{"depot":"York"}}`,
-    `{"id":"e5","kind":"scan","status":"out_for_delivery"}`,
-    `{"id":"e6","kind":"signature","status":"delivered"}`,
-  ]
-
-  decoded = events.map(event => json.decode<Event>(event))
-  Peers.shipments["S1"].events = decoded
-  set_in_transit(has: "e1 e4")
-  with_input(() => {
-    histories = list_of("S1", events.join(",")).replace(`"kind"`, `"internal":false,"kind"`)
-    write_file("histories.json", histories)
-    expect_run(says: lacks("e3"), exit_code: 1, missed: list_of("S1", events[2]))
-
-    Peers.lose_records()
-    expect_run(says: "agrees; {all_five}", exit_code: 0, missed: empty_list)
-    expect Peers.bodies == events[..1] + events[2..]
-  })
-}
-
-test "an internal charge blocks its shipment until its missed list is handed back" {
-  add_example()
-  mark_internal("e3")
-  with_input(() => {
-    missed = list_of("S1", `{"id":"e3","kind":"charge","internal":true}`)
-    for options in ["--dry-run", ""] {
-      expect_run(options, says: lacks("e3", "which is internal"), exit_code: 1, missed: missed)
-    }
-
-    expect Peers.deliveries().is_empty()
-
-    _ = settle("S1", "e3")
-    write_file("billed.json", missed)
-    says = "agrees; sent e1, e4, e5, e6; by hand: e3"
-    expect_run("--by-hand billed.json", says: says, exit_code: 0, missed: empty_list)
-
-    Peers.records["S1"].events.push("e3")
-    expect_run(says: "agrees; by hand: e3; doubled: e3", exit_code: 1, missed: empty_list)
-  })
-}
-
-test "the field has no effect in the file for --by-hand" {
-  add_example()
-  with_input(() => {
-    options = settle("S1", "e3")
-    event = `{"id":"e3","kind":"charge","internal":` + each("true", "false") + "}"
-    write_file("hand.json", list_of("S1", event))
-    expect_run(
-      options,
-      says: "agrees; sent e1, e4, e5, e6; by hand: e3",
-      exit_code: 0,
-      missed: empty_list,
-    )
-  })
-}
-
-test "each run goes by its own histories" {
-  add_example()
-  mark_internal("e3 e4")
-  with_input(() => {
-    expect_run(says: lacks("e3", "which is internal"), exit_code: 1)
-    expect read_file(unseen_file) is none and read_file(by_hand_file) is none
-
-    mark_internal("")
-    write_histories(6)
-    expect_run(says: "agrees; {all_five}", exit_code: 0)
-  })
-}
-
-test "a charge that's marked as internal once it was accepted isn't called missed" {
-  with_unseen_charge(() => {
-    mark_internal("e3")
-    write_histories(6)
-    expect_run(each("", "--dry-run"), says: e3_not_shown, exit_code: 3, missed: empty_list)
-
-    Peers.lags = Map()
-    expect_run(says: "agrees; sent e5, e6", exit_code: 0, missed: empty_list)
-  })
-}
-
-test "a new plan does without an internal event too, whatever went wrong" (
-  delays: Delays,
-  hitches: Hitches,
-) {
-  add_example()
-  mark_internal("e4")
-  set_lags(delays, 1s)
-  set_hitches(hitches)
-  with_input(short_settle, () => {
-    expect_run(says: "agrees; sent e1, e2, e3, e5, e6", exit_code: 0)
-  })
-}
-
-// Returns a history of four events, whose second has this id, and this value for "internal".
-fn history_with(id: Str, value: Str) -> Text {
-  events: List<Text> = [
-    `{"id":"e1","kind":"label","status":"created"}`,
-    `{"id":"` + id + `","kind":"scan","status":"in_transit","internal":` + value + "}",
-    `{"id":"e3","kind":"charge","details":{"cents":1250}}`,
-    `{"id":"e4","kind":"scan","status":"delivered"}`,
-  ]
-
-  list_of("S1", events.join(","))
-}
-
-test "any other value for internal stops the run, in either file" {
-  add_example()
-  value = each(`"yes"`, "1", "null")
-  with_input(() => {
-    write_file("hand.json", list_of("S1", `{"id":"e3","kind":"charge","internal":` + value + "}"))
-    expect refusal("--by-hand hand.json").contains("internal")
-
-    write_file("histories.json", history_with("e2", value))
-    for options in ["", "--dry-run"] { expect refusal(options).contains("internal") }
-  })
-}
-
-test "input that has the field is checked like any other" {
-  with_input(() => {
-    write_file("histories.json", history_with("e2", "true").replace("acme", "initech"))
-    expect refusal().contains("initech, who isn't a customer")
-
-    write_file("histories.json", history_with("e4", "true"))
-    expect refusal().contains("two events with the id e4")
-
-    write_file("histories.json", history_with("e2", "true"))
-    scan = `{"id":"e2","kind":"scan","status":"in_transit","internal":true}`
-    write_file("hand.json", list_of("S1", scan))
-    expect refusal("--by-hand hand.json").contains("shipment S1 has no essential event e2")
-
-    write_file("histories.json", history_with("e2", "false"))
-    write_file("taken.json", "[]")
-    run = catch_up("--missed taken.json")
-    expect run.exit_code == 2 and run.stdout == "" and run.stderr.contains("taken.json")
   })
 }
 
