@@ -1,21 +1,10 @@
 #!/usr/bin/env python3
 # Runs the built program, $PROGRAM, with a pace, over real sockets. Unlike the simulated ones, these
 # are kept open between calls.
-import json
-import os
-import pathlib
-import subprocess
-import sys
 import time
 
-example = pathlib.Path(__file__).resolve().parent.parent / "example"
-sys.dont_write_bytecode = True
-sys.path.insert(0, str(example))
-import systems
+from desk import run, server, systems, trip, write_input
 
-port = os.environ["PORT"]
-acme = json.loads((example / "customers.json").read_text().replace("8750", port))[0]
-trip = json.loads((example / "histories.json").read_text())[0]["events"]
 arrivals = []
 dropped_reads = set()  # the shipments whose record, once there is one, first closes the connection
 
@@ -34,19 +23,15 @@ class Handler(systems.Handler):
             super().do_GET()
 
 
-server = systems.start(int(port), [acme])
 server.RequestHandlerClass = Handler
 
 
 def repair(shipments, rate, **settings):
     """Checks that every record agrees, and that no call came before its turn. Returns their number."""
-    pathlib.Path("customers.json").write_text(json.dumps([{**acme, "calls_per_second": rate, **settings}]))
-    pathlib.Path("histories.json").write_text(json.dumps(shipments))
-    command = [os.environ["PROGRAM"], "--state", shipments[0]["id"], "customers.json", "histories.json"]
+    write_input(shipments, calls_per_second=rate, **settings)
     arrivals.clear()
     began = time.monotonic()
-    run = subprocess.run(command, capture_output=True, text=True, timeout=120)
-    assert (run.returncode, run.stderr) == (0, ""), (run.returncode, run.stderr)
+    run(0)
 
     # A busy machine can bring two arrivals closer together, but can't make one early.
     for turn, arrived in enumerate(sorted(arrivals)):

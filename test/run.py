@@ -1,35 +1,10 @@
 #!/usr/bin/env python3
 # Runs the built program, $PROGRAM, over real sockets: on README.md's example, and at a large size.
 import json
-import os
 import pathlib
-import subprocess
-import sys
 import time
 
-example = pathlib.Path(__file__).resolve().parent.parent / "example"
-sys.dont_write_bytecode = True
-sys.path.insert(0, str(example))
-import systems
-
-port = os.environ["PORT"]
-customers = json.loads((example / "customers.json").read_text().replace("8750", port))
-histories = json.loads((example / "histories.json").read_text())
-trip = histories[0]["events"]
-server = systems.start(int(port), customers)
-
-
-def catch_up(shipments, exit_code, *options, stderr="", **settings):
-    """Returns the lines of the report. It runs as if any earlier repair had ended long ago."""
-    for note in pathlib.Path().glob("*/last-sent.json"):
-        note.write_text(json.dumps({**json.loads(note.read_text()), "ended": "2020-01-01T00:00:00Z"}))
-    pathlib.Path("customers.json").write_text(json.dumps([{**c, **settings} for c in customers]))
-    pathlib.Path("histories.json").write_text(json.dumps(shipments))
-    command = [os.environ["PROGRAM"], *options, "customers.json", "histories.json"]
-    run = subprocess.run(command, capture_output=True, text=True, timeout=120)
-    assert (run.returncode, run.stderr) == (exit_code, stderr), (run.returncode, run.stderr)
-    return run.stdout.splitlines()
-
+from desk import catch_up, histories, server, trip
 
 # A dry run, before there's a state folder.
 assert catch_up(histories, 1, "--dry-run")[0] == "S1 (acme): behind: would send e1, e3, e4, e5, e6"
