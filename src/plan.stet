@@ -9,14 +9,14 @@ import ./rules { Rules, Status, true_status }
 // What a system believes about one shipment. `events` has the id of each event that it accepted.
 pub data Record { status: Status = none, events: Set<Text> = Set() }
 
-// Why a record has no acceptable path. Each Text is an event's id.
+// Why a record has no acceptable path. Each Text is an event's id, and the middle three name an
+// essential event that the record lacks.
 pub type Obstacle =
   | unknown_event(Text)       // the record has an event that the history doesn't
-  | missed_essential(Text)    // the record lacks an essential event, and already has a later one
-  | internal_essential(Text)  // it lacks one that's internal
-  // there's no record, and one comes before any event that could make one
-  | before_any_status(Text)
-  | no_route
+  | missed_essential(Text)    // the record already has a later one
+  | internal_essential(Text)  // it's internal
+  | before_any_status(Text)   // there's no record, and it comes before any event that makes one
+  | no_route                  // the allowed changes don't lead to the true status
 
 // `send` holds positions in the history, and is never empty.
 pub type Plan = agrees | send(List<Size>) | blocked(Obstacle)
@@ -50,10 +50,8 @@ pub fn choose(rules: Rules, by_hand: Set<Text>, events: [Event], record: Record)
   if unknown_event(events, record.events) is some(id) { return :blocked(:unknown_event(id)) }
 
   start = progress(events, record)
-  for event in events[..start] {
-    if rules.is_required(by_hand, event) and not record.events.has(event.id) {
-      return :blocked(:missed_essential(event.id))
-    }
+  if lacking(rules, by_hand, events, record, end: start).first() is some(at) {
+    return :blocked(:missed_essential(events[at].id))
   }
 
   positions = route.shortest(rules, by_hand, events, start, record.status, true_status(events))
@@ -77,32 +75,6 @@ fn why_no_route(rules: Rules, by_hand: Set<Text>, events: [Event], record: Recor
   if events[at].is_internal { :internal_essential(id) } else { :before_any_status(id) }
 }
 
-// Returns the positions of the essential events that the record lacks, and could never be sent.
-fn unsendable(rules: Rules, by_hand: Set<Text>, events: [Event], record: Record) -> List<Size> {
-  claim every at in result { is_unsendable(rules, by_hand, events, record, at) }
-  claim every at in 0..events.size {
-    if is_unsendable(rules, by_hand, events, record, at) { result.has(at) and result[0] <= at }
-  }
-
-  var positions = List<Size>(), can_have_record = record.status is not none
-  for at, event in events {
-    invariant can_have_record
-      == (record.status is not none or any earlier in 0..at { events[earlier].status is not none })
-    invariant every found in positions {
-      found < at and is_unsendable(rules, by_hand, events, record, found)
-    }
-
-    if event.status is not none { can_have_record = true }
-    if rules.is_required(by_hand, event)
-        and not record.events.has(event.id)
-        and (event.is_internal or not can_have_record) {
-      positions.push(at)
-    }
-  }
-
-  positions
-}
-
 // Returns the positions of the essential events that this obstacle keeps from the record.
 pub fn missed(
   rules: Rules,
@@ -116,13 +88,28 @@ pub fn missed(
     if is_missed(rules, by_hand, events, record, obstacle, at) { result.has(at) }
   }
 
-  end = match obstacle {
-    :unknown_event(_) => 0  // The history may be out of date.
-    :missed_essential(_) => progress(events, record)
-    :internal_essential(_) | :before_any_status(_) =>
-      return unsendable(rules, by_hand, events, record)
-    :no_route => events.size
+  match obstacle {
+    :unknown_event(_) => []  // The history may be out of date.
+    :missed_essential(_) => lacking(rules, by_hand, events, record, end: progress(events, record))
+    :internal_essential(_) | :before_any_status(_) => unsendable(rules, by_hand, events, record)
+    :no_route => lacking(rules, by_hand, events, record, end: events.size)
   }
+}
+
+// Returns the positions before `end` of the events that the record lacks, and can't agree without.
+fn lacking(
+  rules: Rules,
+  by_hand: Set<Text>,
+  events: [Event],
+  record: Record,
+  end: Size,
+) -> List<Size> {
+  claim every at in result { at < end and is_lacking(rules, by_hand, events, record, at) }
+  claim every at in 0..end {
+    if is_lacking(rules, by_hand, events, record, at) { result.has(at) }
+  }
+
+  claim result.is_sorted()
 
   var positions = List<Size>()
   for at, event in events[..end] {
@@ -130,6 +117,18 @@ pub fn missed(
   }
 
   positions
+}
+
+// Returns those that could never be sent: they're internal, or no record could exist to take them.
+fn unsendable(rules: Rules, by_hand: Set<Text>, events: [Event], record: Record) -> List<Size> {
+  claim every at in result { is_unsendable(rules, by_hand, events, record, at) }
+  claim every at in 0..events.size {
+    if is_unsendable(rules, by_hand, events, record, at) { result.has(at) and result[0] <= at }
+  }
+
+  first_status = events.find_where(event => event.status is not none) else events.size
+  lacking(rules, by_hand, events, record, end: events.size)
+    .filter(at => events[at].is_internal or (record.status is none and at < first_status))
 }
 
 // Returns the position after the latest event that the record has. Nothing before that position can
@@ -148,19 +147,19 @@ pub fn overdue(rules: Rules, events: [Event], record: Record, accepted: Set<Text
   claim if result is some(id) { accepted.has(id) and not record.events.has(id) }
   claim (result is none) == accounts_for(rules, events, record, accepted)
 
-  lacking = accepted.difference(record.events)
-  if lacking.is_empty() { return none }
+  unseen = accepted.difference(record.events)
+  if unseen.is_empty() { return none }
 
   for event in events {
-    if lacking.has(event.id) and rules.is_essential(event) { return event.id }
+    if unseen.has(event.id) and rules.is_essential(event) { return event.id }
   }
 
-  if events[progress(events, record)..].last_where(event => lacking.has(event.id)) is some(latest) {
+  if events[progress(events, record)..].last_where(event => unseen.has(event.id)) is some(latest) {
     return latest.id
   }
 
   // An event that the history doesn't have could be later than any that it has.
-  unknown_event(events, lacking)
+  unknown_event(events, unseen)
 }
 
 fn unknown_event(events: [Event], ids: Set<Text>) -> Text? {

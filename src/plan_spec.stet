@@ -60,9 +60,8 @@ pub spec fn is_shortest_path(
   }
 }
 
-// Whether the record lacks the essential event at this position, and could never be sent it,
-// whatever changes were allowed.
-spec fn is_unsendable(
+// Whether the event at this position is essential, and neither in the record nor settled by hand.
+spec fn is_lacking(
   rules: Rules,
   by_hand: Set<Text>,
   events: [Event],
@@ -73,6 +72,18 @@ spec fn is_unsendable(
     and rules.essential.has(events[at].kind)
     and not record.events.has(events[at].id)
     and not by_hand.has(events[at].id)
+}
+
+// Whether the record lacks the essential event at this position, and could never be sent it,
+// whatever changes were allowed.
+spec fn is_unsendable(
+  rules: Rules,
+  by_hand: Set<Text>,
+  events: [Event],
+  record: Record,
+  at: Int,
+) -> Bool {
+  is_lacking(rules, by_hand, events, record, at)
     and (events[at].is_internal
       or (record.status is none and every earlier in 0..=at { events[earlier].status is none }))
 }
@@ -115,19 +126,13 @@ pub spec fn is_missed(
   obstacle: Obstacle,
   at: Int,
 ) -> Bool {
-  0 <= at < events.size
-    and rules.essential.has(events[at].kind)
-    and not record.events.has(events[at].id)
-    and not by_hand.has(events[at].id)
-    and match obstacle {
-      :unknown_event(_) => false
-      :missed_essential(_) => any later in at + 1..events.size {
-        record.events.has(events[later].id)
-      }
-      :internal_essential(_) | :before_any_status(_) =>
-        is_unsendable(rules, by_hand, events, record, at)
-      :no_route => true
-    }
+  is_lacking(rules, by_hand, events, record, at) and match obstacle {
+    :unknown_event(_) => false
+    :missed_essential(_) => any later in at + 1..events.size { record.events.has(events[later].id) }
+    :internal_essential(_) | :before_any_status(_) =>
+      is_unsendable(rules, by_hand, events, record, at)
+    :no_route => true
+  }
 }
 
 // Whether these accepted events are all in the record, apart from ones that it has got past and can
