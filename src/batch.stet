@@ -4,7 +4,7 @@ import ./api
 import ./by_hand { ByHand }
 import ./customers { Customer }
 import ./history { Shipment }
-import ./repair { Outcome }
+import ./repair { Job, Outcome }
 import ./unseen { Unseen }
 
 // This keeps the open connections within a process's usual limit.
@@ -97,7 +97,14 @@ fn run_share(
     tasks.map_index(share.indexes.size, max_tasks: customer.max_parallel, place => {
       index = share.indexes[place]
       shipment = shipments[index]
-      (index, run_one(customer, shipment, by_hand.of(shipment), earlier.of(shipment), mode, place))
+      job = Job {
+        customer,
+        shipment,
+        by_hand: by_hand.of(shipment),
+        remembered: earlier.of(shipment),
+      }
+
+      (index, run_one(job, mode, place))
     })
   }
 }
@@ -136,35 +143,15 @@ fn shares(shipments: [Shipment]) -> List<Share> {
 }
 
 // `place` is the shipment's position among its customer's.
-fn run_one(
-  customer: Customer,
-  shipment: Shipment,
-  by_hand: Set<Text>,
-  remembered: Set<Text>,
-  mode: Mode,
-  place: Size,
-) -> Outcome {
-  claim before repair.run(its_customer, repaired, its_by_hand, its_remembered) {
-    identical(its_customer, customer)
-      and identical(repaired, shipment)
-      and identical(its_by_hand, by_hand)
-      and identical(its_remembered, remembered)
-      and repair.run never called
-  }
-
-  claim before repair.preview(its_customer, previewed, its_by_hand, its_remembered) {
-    identical(its_customer, customer)
-      and identical(previewed, shipment)
-      and identical(its_by_hand, by_hand)
-      and identical(its_remembered, remembered)
-  }
-
+fn run_one(job: Job, mode: Mode, place: Size) -> Outcome {
+  claim before repair.run(own) { identical(own, job) and repair.run never called }
+  claim before repair.preview(own) { identical(own, job) }
   claim if mode.tries_all { result.ending is not :unfinished(:not_tried) }
 
-  claim repair.names_by_hand(shipment, by_hand, result.by_hand)
+  claim repair.names_by_hand(job, result.by_hand)
 
   // Only a repair can forget an event.
-  claim repair.run called or result.unseen == remembered
+  claim repair.run called or result.unseen == job.remembered
 
   claim if Health.is_down returned true {
     result.ending is :unfinished(:not_tried)
@@ -176,20 +163,9 @@ fn run_one(
     repair.run returned result
   }
 
-  if not mode.tries_all and Health.is_down() {
-    return Outcome {
-      ending: :unfinished(:not_tried),
-      unseen: remembered,
-      by_hand: shipment.positions_of(by_hand),
-    }
-  }
+  if not mode.tries_all and Health.is_down() { return repair.skip(job) }
 
-  outcome = if mode.is_dry_run {
-    repair.preview(customer, shipment, by_hand, remembered)
-  } else {
-    repair.run(customer, shipment, by_hand, remembered)
-  }
-
+  outcome = if mode.is_dry_run { repair.preview(job) } else { repair.run(job) }
   if not mode.tries_all
       and outcome.ending is :unfinished(:unreadable(:unavailable(_)) | :undelivered(_, _)) {
     Health.note_unavailable(place)
@@ -259,14 +235,13 @@ spec fn is_outcome_of(
   index: Size,
   outcome: Outcome,
 ) -> Bool {
-  index < shipments.size
-    and any run_one(customer, shipment, its_by_hand, remembered, its_mode, _) returned own {
-      identical(shipment, shipments[index])
-        and customers.has(shipment.customer)
-        and identical(customer, customers[shipment.customer])
-        and its_by_hand == by_hand.of(shipment)
-        and remembered == earlier.of(shipment)
-        and its_mode == mode
-        and own == outcome
-    }
+  index < shipments.size and any run_one(job, its_mode, _) returned own {
+    identical(job.shipment, shipments[index])
+      and customers.has(job.shipment.customer)
+      and identical(job.customer, customers[job.shipment.customer])
+      and job.by_hand == by_hand.of(job.shipment)
+      and job.remembered == earlier.of(job.shipment)
+      and its_mode == mode
+      and own == outcome
+  }
 }

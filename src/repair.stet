@@ -10,6 +10,14 @@ import ./plan { Obstacle, Plan, Record }
 import ./route
 import ./rules { Status, true_status }
 
+// All that one shipment's repair goes by. Both sets have the ids of events.
+pub data Job {
+  customer: read Customer,
+  shipment: read Shipment,
+  by_hand: Set<Text>,     // the desk has settled these
+  remembered: Set<Text>,  // earlier runs had these accepted, and left them unseen
+}
+
 // Why a repair stopped before its end.
 pub type Trouble =
   | unreadable(ReadFailure)
@@ -53,27 +61,22 @@ fn Listed.note(edit self, record: Record) {
 }
 
 // Works out what a repair would begin with, and sends nothing.
-pub fn preview(
-  customer: Customer,
-  shipment: Shipment,
-  by_hand: Set<Text>,
-  remembered: Set<Text>,
-) -> Outcome {
+pub fn preview(job: Job) -> Outcome {
   claim before api.read_record(system, id) {
-    identical(system, customer.system) and id == shipment.id
+    identical(system, job.customer.system) and id == job.shipment.id
   }
 
   claim result.ending is not :unfinished(:not_tried)
-  claim result.delivered.is_empty() and result.unseen == remembered
+  claim result.delivered.is_empty() and result.unseen == job.remembered
 
   // If the record can be read, the verdict is true of it.
   claim if result.ending is :unfinished(trouble) {
     match trouble {
       :not_shown(id) => last api.read_record returned record
-        and remembered.has(id)
+        and job.remembered.has(id)
         and not record.events.has(id)
-        and plan.choose(customer.rules, by_hand, shipment.events, record) is not :agrees
-        and not plan.accounts_for(customer.rules, shipment.events, record, remembered)
+        and plan.choose(job.customer.rules, job.by_hand, job.shipment.events, record) is not :agrees
+        and not plan.accounts_for(job.customer.rules, job.shipment.events, record, job.remembered)
       else => api.read_record failed _
     }
   }
@@ -81,57 +84,49 @@ pub fn preview(
   claim if result.ending is not :unfinished(_) {
     last api.read_record returned record and match result.ending {
       :would_send(positions) => plan.is_shortest_path(
-        customer.rules, by_hand, shipment.events, record, positions,
-      ) and not plan.agrees(customer.rules, by_hand, shipment.events, record)
+        job.customer.rules, job.by_hand, job.shipment.events, record, positions,
+      ) and not plan.agrees(job.customer.rules, job.by_hand, job.shipment.events, record)
       :no_path(obstacle) =>
-        plan.is_obstacle(customer.rules, by_hand, shipment.events, record, obstacle)
-      else => plan.agrees(customer.rules, by_hand, shipment.events, record)
+        plan.is_obstacle(job.customer.rules, job.by_hand, job.shipment.events, record, obstacle)
+      else => plan.agrees(job.customer.rules, job.by_hand, job.shipment.events, record)
     }
   }
 
   // It names the very events that a repair would send.
   claim if result.ending is :would_send(positions) {
     last api.read_record returned record
-      and plan.choose(customer.rules, by_hand, shipment.events, record) == :send(positions)
+      and plan.choose(job.customer.rules, job.by_hand, job.shipment.events, record)
+        == :send(positions)
   }
 
   // It doesn't offer to send what an earlier run had accepted, or call that missed.
   claim if result.ending is :would_send(positions) {
-    every at in positions { not remembered.has(shipment.events[at].id) }
+    every at in positions { not job.remembered.has(job.shipment.events[at].id) }
   }
 
   claim if result.ending
       is :no_path(:missed_essential(id) | :internal_essential(id) | :before_any_status(id)) {
-    not remembered.has(id)
+    not job.remembered.has(id)
   }
 
   // Nor does it offer to send what was settled by hand, or what's internal.
   claim if result.ending is :would_send(positions) {
-    every at in positions { not by_hand.has(shipment.events[at].id) }
+    every at in positions { not job.by_hand.has(job.shipment.events[at].id) }
   }
 
   claim if result.ending is :would_send(positions) {
-    every at in positions { not shipment.events[at].is_internal }
+    every at in positions { not job.shipment.events[at].is_internal }
   }
 
-  claim lists_what_is_missed(customer, shipment, by_hand, result)
-  claim lists_nothing_paid(shipment, by_hand, remembered, result.missed)
-  claim names_by_hand(shipment, by_hand, result.by_hand)
+  claim lists_what_is_missed(job, result)
+  claim lists_nothing_paid(job, result.missed)
+  claim names_by_hand(job, result.by_hand)
   claim api.read_record failed _
-    or last api.read_record returned record
-      and names_doubled(shipment, by_hand, record, result.doubled)
+    or last api.read_record returned record and names_doubled(job, record, result.doubled)
 
-  record = read_record(customer, shipment) catch trouble {
-    return Outcome {
-      ending: :unfinished(trouble),
-      unseen: remembered,
-      by_hand: shipment.positions_of(by_hand),
-    }
-  }
-
-  next = plan.choose(customer.rules, by_hand, shipment.events, record)
-  ending: Ending = if next is not :agrees
-      and plan.overdue(customer.rules, shipment.events, record, remembered) is some(id) {
+  record = read_record(job) catch trouble { return job.outcome(:unfinished(trouble)) }
+  next = job.plan_for(record)
+  ending: Ending = if job.overdue(record, next) is some(id) {
     :unfinished(:not_shown(id))
   } else {
     match next {
@@ -141,142 +136,133 @@ pub fn preview(
     }
   }
 
-  Outcome {
-    ending,
-    unseen: remembered,
-    missed: missed_by(customer, shipment, by_hand, Listed { latest: record }, ending),
-    by_hand: shipment.positions_of(by_hand),
-    doubled: shipment.positions_of(by_hand.intersection(record.events)),
-  }
+  job.outcome(ending, Listed { latest: record })
 }
 
-// `by_hand` has the ids of the events that the desk has settled, and `remembered` of those that
-// earlier runs left unseen.
-pub fn run(
-  customer: Customer,
-  shipment: Shipment,
-  by_hand: Set<Text>,
-  remembered: Set<Text>,
-) -> Outcome {
-  claim before catch_up(its_customer, repaired, its_by_hand, its_remembered, _, _, _) {
-    identical(its_customer, customer)
-      and identical(repaired, shipment)
-      and identical(its_by_hand, by_hand)
-      and identical(its_remembered, remembered)
-      and catch_up never called
-  }
-
+pub fn run(job: Job) -> Outcome {
+  claim before catch_up(own, _, _, _) { identical(own, job) and catch_up never called }
   claim result.ending is not :unfinished(:not_tried)
-  claim last catch_up(_, _, _, _, delivered, uncertain, _) returned ending
+  claim last catch_up(_, delivered, uncertain, _) returned ending
     and result.ending == ending
     and result.delivered == delivered
     and result.uncertain == uncertain
 
   // No accepted event is forgotten until a record has shown it.
-  claim every id in remembered { result.unseen.has(id) or was_listed(id) }
+  claim every id in job.remembered { result.unseen.has(id) or was_listed(id) }
   claim every at in result.delivered {
-    result.unseen.has(shipment.events[at].id) or was_listed(shipment.events[at].id)
+    result.unseen.has(job.shipment.events[at].id) or was_listed(job.shipment.events[at].id)
   }
 
-  claim lists_what_is_missed(customer, shipment, by_hand, result)
-  claim lists_nothing_paid(shipment, by_hand, remembered, result.missed)
-  claim every send(_, _, at) returned delivery {
+  claim lists_what_is_missed(job, result)
+  claim lists_nothing_paid(job, result.missed)
+  claim every send(_, at) returned delivery {
     delivery is not :accepted or not result.missed.has(at)
   }
 
-  claim names_by_hand(shipment, by_hand, result.by_hand)
+  claim names_by_hand(job, result.by_hand)
   claim if result.ending is :agrees(_) | :no_path(_) {
     if has_ended_early() {
-      last wait_for_record returned some(record)
-        and names_doubled(shipment, by_hand, record, result.doubled)
+      last wait_for_record returned some(record) and names_doubled(job, record, result.doubled)
     } else {
-      last api.read_record returned record
-        and names_doubled(shipment, by_hand, record, result.doubled)
+      last api.read_record returned record and names_doubled(job, record, result.doubled)
     }
   }
 
   var delivered = List<Size>(), uncertain: Size? = none, listed = Listed {}
-  ending =
-    catch_up(customer, shipment, by_hand, remembered, edit delivered, edit uncertain, edit listed)
-  var unseen = remembered.difference(listed.latest.events)
+  ending = catch_up(job, edit delivered, edit uncertain, edit listed)
+  var unseen = job.remembered.difference(listed.latest.events)
   for at in delivered {
-    id = shipment.events[at].id
+    id = job.shipment.events[at].id
     if not listed.latest.events.has(id) { unseen.add(id) }
   }
 
+  Outcome { ..job.outcome(ending, listed), delivered, uncertain, unseen }
+}
+
+// Returns the outcome for a shipment that's left alone, since its system seems to be down.
+pub fn skip(job: Job) -> Outcome { job.outcome(:unfinished(:not_tried)) }
+
+// Returns the outcome of a run that has read this much, and has sent and forgotten nothing.
+fn Job.outcome(self, ending: Ending, listed: Listed = Listed {}) -> Outcome {
   Outcome {
     ending,
-    delivered,
-    uncertain,
-    unseen,
-    missed: missed_by(customer, shipment, by_hand, listed, ending),
-    by_hand: shipment.positions_of(by_hand),
-    doubled: shipment.positions_of(by_hand.intersection(listed.latest.events)),
+    unseen: @remembered,
+    missed: @missed(ending, listed),
+    by_hand: @shipment.positions_of(@by_hand),
+    doubled: @shipment.positions_of(@by_hand.intersection(listed.latest.events)),
   }
 }
 
 // The system has accepted whatever any read listed, so the desk mustn't settle that as well.
-fn missed_by(
-  customer: Customer,
-  shipment: Shipment,
-  by_hand: Set<Text>,
-  listed: Listed,
-  ending: Ending,
-) -> List<Size> {
+fn Job.missed(self, ending: Ending, listed: Listed) -> List<Size> {
   :no_path(obstacle) = ending else return []
-  plan.missed(customer.rules, by_hand, shipment.events, listed.latest, obstacle)
-    .filter(at => not listed.earlier.has(shipment.events[at].id))
+  plan.missed(@customer.rules, @by_hand, @shipment.events, listed.latest, obstacle)
+    .filter(at => not listed.earlier.has(@shipment.events[at].id))
+}
+
+fn Job.plan_for(self, record: Record) -> Plan {
+  plan.choose(@customer.rules, @by_hand, @shipment.events, record)
+}
+
+// Returns a remembered event that has to show in the record before this plan can be trusted.
+fn Job.overdue(self, record: Record, next: Plan) -> Text? {
+  if next is :agrees { return none }
+  plan.overdue(@customer.rules, @shipment.events, record, @remembered)
 }
 
 // Each round reads the record and sends what it lacks, until a delivery isn't accepted. A repair
 // only gives up after a read, so an uncertain delivery that did arrive is found.
 fn catch_up(
-  customer: Customer,
-  shipment: Shipment,
-  by_hand: Set<Text>,
-  remembered: Set<Text>,
+  job: Job,
   edit delivered: List<Size>,
   edit uncertain: Size?,
   edit listed: Listed,
 ) -> Ending {
   // Only this shipment's real events are sent, and only to its customer.
   claim before api.deliver(system, id, event) {
-    identical(system, customer.system) and id == shipment.id and shipment.events.has(event)
+    identical(system, job.customer.system)
+      and id == job.shipment.id
+      and job.shipment.events.has(event)
   }
 
   claim before api.read_record(system, id) {
-    identical(system, customer.system) and id == shipment.id
+    identical(system, job.customer.system) and id == job.shipment.id
   }
 
-  claim before api.glance(system, id) { identical(system, customer.system) and id == shipment.id }
+  claim before api.glance(system, id) {
+    identical(system, job.customer.system) and id == job.shipment.id
+  }
+
   claim never uses api.deliver except [send]
 
   // No customer gets an internal event.
   claim before api.deliver(_, _, event) { not event.is_internal }
 
   // An event is later than all that were accepted, and all that the record had when it was read.
-  claim before send(_, _, at) {
-    every send(_, _, earlier) returned delivery { delivery is not :accepted or earlier < at }
+  claim before send(_, at) {
+    every send(_, earlier) returned delivery { delivery is not :accepted or earlier < at }
   }
 
-  claim before send(_, _, at) {
-    last api.read_record returned record and plan.progress(shipment.events, record) <= at
+  claim before send(_, at) {
+    last api.read_record returned record and plan.progress(job.shipment.events, record) <= at
   }
 
   // What an earlier run had accepted isn't sent again or called missed, and nothing is sent that
   // happened before it.
-  claim before send(_, _, at) {
-    every later in at..shipment.events.size { not remembered.has(shipment.events[later].id) }
+  claim before send(_, at) {
+    every later in at..job.shipment.events.size {
+      not job.remembered.has(job.shipment.events[later].id)
+    }
   }
 
   claim if result
       is :no_path(:missed_essential(id) | :internal_essential(id) | :before_any_status(id)) {
-    not remembered.has(id)
+    not job.remembered.has(id)
   }
 
   claim if result is :no_path(_) {
     last api.read_record returned record
-      and plan.accounts_for(customer.rules, shipment.events, record, remembered)
+      and plan.accounts_for(job.customer.rules, job.shipment.events, record, job.remembered)
   }
 
   // `listed` has all that the reads listed, and its latest is the record that a verdict is about.
@@ -290,29 +276,30 @@ fn catch_up(
   }
 
   // Only the plan for the record as it was last read is sent, and each event in its turn.
-  claim before send(_, _, at) {
+  claim before send(_, at) {
     last api.read_record returned record
-      and plan.choose(customer.rules, by_hand, shipment.events, record) is :send(chosen)
+      and plan.choose(job.customer.rules, job.by_hand, job.shipment.events, record) is :send(chosen)
       and chosen.has(at)
       and every earlier in chosen { earlier >= at or send(at: earlier) returned :accepted }
   }
 
   // A plan is carried out to its end, unless a delivery fails.
-  claim before assess(_, _, _, _, _, _, _) {
+  claim before assess(_, _, _, _, _) {
     api.read_record never called
       or last send returned :failed(_)
       or (last api.read_record returned record
-        and plan.choose(customer.rules, by_hand, shipment.events, record) is :send(chosen)
+        and plan.choose(job.customer.rules, job.by_hand, job.shipment.events, record)
+          is :send(chosen)
         and every at in chosen { send(at: at) returned :accepted })
   }
 
   // An event that was settled by hand is never sent, and no other essential event is skipped.
-  claim before api.deliver(_, _, event) { not by_hand.has(event.id) }
-  claim before send(_, _, at) {
+  claim before api.deliver(_, _, event) { not job.by_hand.has(event.id) }
+  claim before send(_, at) {
     last api.read_record returned record and every earlier in 0..at {
-      if customer.rules.essential.has(shipment.events[earlier].kind) {
-        record.events.has(shipment.events[earlier].id)
-          or by_hand.has(shipment.events[earlier].id)
+      if job.customer.rules.essential.has(job.shipment.events[earlier].kind) {
+        record.events.has(job.shipment.events[earlier].id)
+          or job.by_hand.has(job.shipment.events[earlier].id)
           or send(at: earlier) returned :accepted
       }
     }
@@ -324,8 +311,8 @@ fn catch_up(
     after api.deliver returned :failed(_) { api.read_record returned _ }
   }
 
-  claim before api.read_record(_, _) { has_paused_after_uncertain(customer) }
-  claim before wait_for_record(_, _, _, _, _, _) { has_paused_after_uncertain(customer) }
+  claim before api.read_record(_, _) { has_paused_after_uncertain(job) }
+  claim before wait_for_record(_, _, _, _) { has_paused_after_uncertain(job) }
   claim never uses api.glance except [wait_for_record]
 
   // An early read only ever ends a repair as "agrees". That record was read after the last
@@ -334,10 +321,10 @@ fn catch_up(
     or (result is :agrees(_)
       and after api.deliver returned _ { has_ended_early() }
       and last wait_for_record returned some(record)
-      and plan.agrees(customer.rules, by_hand, shipment.events, record)
-      and shows_accepted_status(shipment.events, record)
-      and every send(_, _, at) returned delivery {
-        delivery is not :accepted or record.events.has(shipment.events[at].id)
+      and plan.agrees(job.customer.rules, job.by_hand, job.shipment.events, record)
+      and shows_accepted_status(job.shipment.events, record)
+      and every send(_, at) returned delivery {
+        delivery is not :accepted or record.events.has(job.shipment.events[at].id)
       })
 
   // Any other verdict is about the record as it was read after the last delivery.
@@ -348,22 +335,23 @@ fn catch_up(
   claim if result is :agrees(_) {
     has_ended_early()
       or last api.read_record returned record
-        and plan.agrees(customer.rules, by_hand, shipment.events, record)
+        and plan.agrees(job.customer.rules, job.by_hand, job.shipment.events, record)
   }
 
   claim if result is :no_path(obstacle) {
     last api.read_record returned record
-      and plan.choose(customer.rules, by_hand, shipment.events, record) == :blocked(obstacle)
-      and plan.is_obstacle(customer.rules, by_hand, shipment.events, record, obstacle)
+      and plan.choose(job.customer.rules, job.by_hand, job.shipment.events, record)
+        == :blocked(obstacle)
+      and plan.is_obstacle(job.customer.rules, job.by_hand, job.shipment.events, record, obstacle)
   }
 
   // "No acceptable path" comes from a read that's at least the settle time after the last event
   // that was accepted, and that shows every essential one.
-  claim if result is :no_path(_) { was_read_after_settling(customer) }
+  claim if result is :no_path(_) { was_read_after_settling(job) }
   claim if result is :no_path(_) {
-    last api.read_record returned record and every send(_, _, at) returned delivery {
-      if delivery is :accepted and customer.rules.essential.has(shipment.events[at].kind) {
-        record.events.has(shipment.events[at].id)
+    last api.read_record returned record and every send(_, at) returned delivery {
+      if delivery is :accepted and job.customer.rules.essential.has(job.shipment.events[at].kind) {
+        record.events.has(job.shipment.events[at].id)
       }
     }
   }
@@ -371,42 +359,42 @@ fn catch_up(
   // Neither "agrees" nor a new plan rests on a status that lags, unless it has had the settle time.
   claim if result is :agrees(_) {
     has_ended_early()
-      or was_read_after_settling(customer)
-      or last api.read_record returned record and shows_accepted_status(shipment.events, record)
+      or was_read_after_settling(job)
+      or last api.read_record returned record and shows_accepted_status(job.shipment.events, record)
   }
 
-  claim before send(_, _, _) {
+  claim before send(_, _) {
     is_partway_through_plan()
-      or was_read_after_settling(customer)
-      or last api.read_record returned record and shows_accepted_status(shipment.events, record)
+      or was_read_after_settling(job)
+      or last api.read_record returned record and shows_accepted_status(job.shipment.events, record)
   }
 
   // A repair only counts as settled if the record has got past every event that was accepted.
   claim if result.is_settled() {
     has_ended_early()
-      or last api.read_record returned record and every send(_, _, at) returned delivery {
-        delivery is not :accepted or at < plan.progress(shipment.events, record)
+      or last api.read_record returned record and every send(_, at) returned delivery {
+        delivery is not :accepted or at < plan.progress(job.shipment.events, record)
       }
   }
 
   // Nor while any delivery may yet change it: each has had the settle time, or shows in a status
   // that can't be left over from before.
-  claim if result.is_settled() { has_paused_after_uncertain(customer) }
+  claim if result.is_settled() { has_paused_after_uncertain(job) }
   claim if result.is_settled() {
-    was_read_after_settling(customer)
+    was_read_after_settling(job)
       or ((has_ended_early()
           or last api.read_record returned record
-            and shows_accepted_status(shipment.events, record))
-        and not may_have_left_true_status(shipment.events))
+            and shows_accepted_status(job.shipment.events, record))
+        and not may_have_left_true_status(job.shipment.events))
   }
 
   // "Sent" has every event that was accepted, and no other unless it was uncertain and then showed.
-  claim every send(_, _, at) returned delivery { delivery is not :accepted or delivered.has(at) }
-  claim every at in delivered { has_arrived(shipment.events, at) }
-  claim is_in_order(delivered) and every at in delivered { at < shipment.events.size }
+  claim every send(_, at) returned delivery { delivery is not :accepted or delivered.has(at) }
+  claim every at in delivered { has_arrived(job.shipment.events, at) }
+  claim is_in_order(delivered) and every at in delivered { at < job.shipment.events.size }
 
   // An uncertain delivery is named, unless a later read lacked it. Nothing else "may have arrived".
-  claim names_uncertain(shipment.events, delivered, uncertain)
+  claim names_uncertain(job.shipment.events, delivered, uncertain)
   claim if uncertain is some(at) {
     result is :unfinished(_) and send(at: at) returned :failed(:uncertain(_))
   }
@@ -420,8 +408,8 @@ fn catch_up(
       :refused(at, _) | :undelivered(at, _) => send(at: at) returned :failed(_)
       :not_shown(id) => last api.read_record returned record
         and not record.events.has(id)
-        and (remembered.has(id)
-          or (was_read_after_settling(customer) and plan.is_in_history(shipment.events, id)))
+        and (job.remembered.has(id)
+          or (was_read_after_settling(job) and plan.is_in_history(job.shipment.events, id)))
       :not_tried => false
     }
   }
@@ -437,84 +425,74 @@ fn catch_up(
   var setback: Setback? = none
   var status_before: Status = none  // the record's, before any event of this run had arrived
 
-  goal = true_status(shipment.events)
+  goal = true_status(job.shipment.events)
 
   // The record may have had the true status before it was sent any event from this position on.
   var true_since =
-    shipment.events.find_where(event => event.status == goal) else shipment.events.size
+    job.shipment.events.find_where(event => event.status == goal) else job.shipment.events.size
   loop {
-    invariant every send(_, _, earlier) returned delivery {
+    invariant every send(_, earlier) returned delivery {
       delivery is not :accepted or (earlier < reached and delivered.has(earlier))
     }
 
     invariant delivered.size > 0 or api.deliver never returned :accepted
-    invariant has_paused_after_uncertain(customer)
+    invariant has_paused_after_uncertain(job)
     invariant every at in delivered { at < reached }
-    invariant every at in delivered { has_arrived(shipment.events, at) }
-    invariant is_in_order(delivered) and reached <= shipment.events.size
+    invariant every at in delivered { has_arrived(job.shipment.events, at) }
+    invariant is_in_order(delivered) and reached <= job.shipment.events.size
     invariant every at in 0..true_since {
-      at >= shipment.events.size or shipment.events[at].status != goal
+      at >= job.shipment.events.size or job.shipment.events[at].status != goal
     }
 
     invariant every assess returned found {
-      found.0.status != goal or true_since <= plan.progress(shipment.events, found.0)
+      found.0.status != goal or true_since <= plan.progress(job.shipment.events, found.0)
     }
 
     invariant if setback is some(latest) { send(at: latest.at) returned :failed(_) }
-    invariant if uncertain is some(at) { reached <= at < shipment.events.size }
+    invariant if uncertain is some(at) { reached <= at < job.shipment.events.size }
     invariant if uncertain is some(at) { send(at: at) returned :failed(:uncertain(_)) }
 
-    invariant names_uncertain(shipment.events, delivered, uncertain)
+    invariant names_uncertain(job.shipment.events, delivered, uncertain)
     invariant is_what_was_read(listed)
     invariant not has_ended_early()
 
-    (record, next) = assess(
-      customer,
-      shipment,
-      by_hand,
-      delivered,
-      reached,
-      status_before,
-      edit listed,
-    ) catch trouble {
-      confirm(shipment.events, listed.latest.events, edit uncertain, edit delivered)
+    (record, next) = assess(job, delivered, reached, status_before, edit listed) catch trouble {
+      confirm(job.shipment.events, listed.latest.events, edit uncertain, edit delivered)
       return :unfinished(trouble)
     }
 
     prove identical(listed.latest, record)
     prove is_what_was_read(listed)
-    prove every at in delivered { has_arrived(shipment.events, at) }
-    prove every at in 0..shipment.events.size {
+    prove every at in delivered { has_arrived(job.shipment.events, at) }
+    prove every at in 0..job.shipment.events.size {
       not send(at: at) returned :accepted or delivered.has(at)
     }
 
-    prove if follows_status(shipment.events, record, delivered) {
-      shows_accepted_status(shipment.events, record)
+    prove if follows_status(job.shipment.events, record, delivered) {
+      shows_accepted_status(job.shipment.events, record)
     }
 
-    prove was_read_after_settling(customer) or follows_status(shipment.events, record, delivered)
-    prove was_read_after_settling(customer) or shows_accepted_status(shipment.events, record)
-    prove not has_ended_early() or follows_status(shipment.events, record, delivered)
-    prove not has_ended_early() or shows_accepted_status(shipment.events, record)
+    prove was_read_after_settling(job) or follows_status(job.shipment.events, record, delivered)
+    prove was_read_after_settling(job) or shows_accepted_status(job.shipment.events, record)
+    prove not has_ended_early() or follows_status(job.shipment.events, record, delivered)
+    prove not has_ended_early() or shows_accepted_status(job.shipment.events, record)
     prove not has_ended_early()
-      or every at in delivered { record.events.has(shipment.events[at].id) }
+      or every at in delivered { record.events.has(job.shipment.events[at].id) }
 
-    confirm(shipment.events, listed.latest.events, edit uncertain, edit delivered)
+    confirm(job.shipment.events, listed.latest.events, edit uncertain, edit delivered)
     uncertain = none  // The record has had its time, so what it doesn't list didn't arrive.
-    prove names_uncertain(shipment.events, delivered, uncertain)
+    prove names_uncertain(job.shipment.events, delivered, uncertain)
 
-    progress = plan.progress(shipment.events, record)
+    progress = plan.progress(job.shipment.events, record)
     if progress > reached { setback = none }
 
-    if next is not :agrees
-        and plan.overdue(customer.rules, shipment.events, record, remembered) is some(id) {
-      return :unfinished(:not_shown(id))
-    }
+    if job.overdue(record, next) is some(id) { return :unfinished(:not_shown(id)) }
 
     positions = match next {
       :agrees => {
         // A record that has yet to leave the true status looks just like one that's back at it.
-        has_left = delivered.any(at => at >= true_since and leads_away(shipment.events[at], goal))
+        has_left =
+          delivered.any(at => at >= true_since and leads_away(job.shipment.events[at], goal))
         return :agrees(is_settled: progress >= reached and not has_left)
       }
       :blocked(obstacle) => return :no_path(obstacle)
@@ -527,40 +505,41 @@ fn catch_up(
     if record.status == goal { true_since = min(true_since, progress) }
     if setback is some(latest) and latest.is_final() { return :unfinished(latest.trouble()) }
 
-    prove plan.is_path(customer.rules, by_hand, shipment.events, record, positions)
+    prove plan.is_path(job.customer.rules, job.by_hand, job.shipment.events, record, positions)
     proof route.keeps_history(
-      customer.rules, by_hand, shipment.events, progress, record.status, goal, positions,
+      job.customer.rules, job.by_hand, job.shipment.events, progress, record.status, goal,
+      positions,
     )
 
     for index, at in positions {
       invariant reached == if index == 0 { progress } else { positions[index - 1] + 1 }
-      invariant every send(_, _, earlier) returned delivery {
+      invariant every send(_, earlier) returned delivery {
         delivery is not :accepted or (earlier < reached and delivered.has(earlier))
       }
 
       invariant delivered.size > 0 or api.deliver never returned :accepted
-      invariant has_paused_after_uncertain(customer)
+      invariant has_paused_after_uncertain(job)
       invariant every sent in delivered { sent < reached }
-      invariant every sent in delivered { has_arrived(shipment.events, sent) }
-      invariant is_in_order(delivered) and reached <= shipment.events.size
+      invariant every sent in delivered { has_arrived(job.shipment.events, sent) }
+      invariant is_in_order(delivered) and reached <= job.shipment.events.size
       invariant uncertain is none
       invariant is_what_was_read(listed)
-      invariant names_uncertain(shipment.events, delivered, uncertain)
+      invariant names_uncertain(job.shipment.events, delivered, uncertain)
       invariant index == 0 or is_partway_through_plan()
       invariant index > 0
-        or was_read_after_settling(customer)
-        or shows_accepted_status(shipment.events, record)
+        or was_read_after_settling(job)
+        or shows_accepted_status(job.shipment.events, record)
       invariant every done in 0..index { send(at: positions[done]) returned :accepted }
 
       invariant every earlier in 0..reached {
-        if customer.rules.essential.has(shipment.events[earlier].kind) {
-          record.events.has(shipment.events[earlier].id)
-            or by_hand.has(shipment.events[earlier].id)
+        if job.customer.rules.essential.has(job.shipment.events[earlier].kind) {
+          record.events.has(job.shipment.events[earlier].id)
+            or job.by_hand.has(job.shipment.events[earlier].id)
             or send(at: earlier) returned :accepted
         }
       }
 
-      match send(customer, shipment, at) {
+      match send(job, at) {
         :accepted => {
           delivered.push(at)
           reached = at + 1
@@ -571,7 +550,7 @@ fn catch_up(
           prove delivered.size > 0 or api.deliver never returned :accepted
           if failure is :uncertain(_) { uncertain = at }
           latest = Setback { at, failure, count: (setback?.count else 0) + 1 }
-          pause(latest.wait(customer.settle_time)) catch trouble { return :unfinished(trouble) }
+          pause(latest.wait(job.customer.settle_time)) catch trouble { return :unfinished(trouble) }
           setback = latest
           break
         }
@@ -591,9 +570,7 @@ fn confirm(events: [Event], listed: Set<Text>, edit uncertain: Size?, edit deliv
 // Reads the record, and decides what it needs. If that may only be because the record is slow, it's
 // given up to the settle time and read again.
 fn assess(
-  customer: Customer,
-  shipment: Shipment,
-  by_hand: Set<Text>,
+  job: Job,
   delivered: [Size],
   reached: Size,
   status_before: Status,
@@ -606,28 +583,28 @@ fn assess(
 
   claim if succeeds { identical(listed.latest, result.0) }
   claim never fails Trouble.not_tried
-  claim if fails Trouble.not_shown(id) { plan.is_in_history(shipment.events, id) }
+  claim if fails Trouble.not_shown(id) { plan.is_in_history(job.shipment.events, id) }
   claim if succeeds and is_in_order(delivered) {
-    follows_status(shipment.events, result.0, delivered)
-      or (not has_ended_early() and has_waited(customer))
+    follows_status(job.shipment.events, result.0, delivered)
+      or (not has_ended_early() and has_waited(job))
   }
 
   claim if succeeds and result.1 is :send(chosen) {
-    plan.is_path(customer.rules, by_hand, shipment.events, result.0, chosen)
+    plan.is_path(job.customer.rules, job.by_hand, job.shipment.events, result.0, chosen)
   }
 
   claim if succeeds and result.1 is :blocked(_) {
-    every at, event in shipment.events {
-      if delivered.has(at) and customer.rules.essential.has(event.kind) {
+    every at, event in job.shipment.events {
+      if delivered.has(at) and job.customer.rules.essential.has(event.kind) {
         result.0.events.has(event.id)
       }
     }
   }
 
-  events = shipment.events
-  record = read_record(customer, shipment)
+  events = job.shipment.events
+  record = read_record(job)
   listed.note(record)
-  next = plan.choose(customer.rules, by_hand, events, record)
+  next = job.plan_for(record)
   is_up_to_date = match next {
     :agrees => has_latest_status(events, record, delivered)
     :send(_) =>
@@ -643,21 +620,21 @@ fn assess(
   }
 
   ahead = statuses_from(record.status, statuses)
-  if wait_for_record(customer, shipment, by_hand, delivered, reached, ahead) is some(early) {
+  if wait_for_record(job, delivered, reached, ahead) is some(early) {
     listed.note(early)
     return (early, :agrees)
   }
 
-  settled = read_record(customer, shipment)
+  settled = read_record(job)
   listed.note(settled)
   for at in delivered {
-    if customer.rules.is_essential(events[at]) and not settled.events.has(events[at].id) {
+    if job.customer.rules.is_essential(events[at]) and not settled.events.has(events[at].id) {
       fail Trouble.not_shown(events[at].id)
     }
   }
 
   // A plan from a record that still lags behind would send its events again.
-  revised = plan.choose(customer.rules, by_hand, events, settled)
+  revised = job.plan_for(settled)
   if revised is not :agrees and plan.progress(events, settled) < reached {
     fail Trouble.not_shown(events[reached - 1].id)
   }
@@ -680,17 +657,17 @@ fn leads_away(event: Event, goal: Status) -> Bool {
   event.status is not none and event.status != goal
 }
 
-fn send(customer: Customer, shipment: Shipment, at: Size) -> Delivery {
-  claim before api.deliver(_, _, event) { identical(event, shipment.events[at]) }
+fn send(job: Job, at: Size) -> Delivery {
+  claim before api.deliver(_, _, event) { identical(event, job.shipment.events[at]) }
   claim api.deliver.calls.size == 1 and api.deliver returned result
 
-  api.deliver(customer.system, shipment.id, shipment.events[at])
+  api.deliver(job.customer.system, job.shipment.id, job.shipment.events[at])
 }
 
-fn read_record(customer: Customer, shipment: Shipment) -> Record {
+fn read_record(job: Job) -> Record {
   claim succeeds or fails Trouble.interrupted or fails Trouble.unreadable(_)
 
-  api.read_record(customer.system, shipment.id) catch e {
+  api.read_record(job.customer.system, job.shipment.id) catch e {
     fail if tasks.is_canceled() { Trouble.interrupted } else { Trouble.unreadable(e) }
   }
 }

@@ -2,25 +2,25 @@
 part of repair
 
 // Whether a pause of the settle time has followed each uncertain delivery so far.
-spec fn has_paused_after_uncertain(customer: Customer) -> Bool {
+spec fn has_paused_after_uncertain(job: Job) -> Bool {
   after api.deliver returned :failed(:uncertain(_)) {
-    any pause(time) returned _ { time >= customer.settle_time }
+    any pause(time) returned _ { time >= job.customer.settle_time }
   }
 }
 
 // Whether the last read came after a pause of the settle time, and that after all that was
 // accepted.
-spec fn was_read_after_settling(customer: Customer) -> Bool {
+spec fn was_read_after_settling(job: Job) -> Bool {
   has_paused = after api.deliver returned :accepted {
-    any pause(time) returned _ { time >= customer.settle_time }
+    any pause(time) returned _ { time >= job.customer.settle_time }
   }
 
   has_paused and after pause returned _ { api.read_record returned _ }
 }
 
 // Whether there has been a pause of the settle time, and a read since every pause.
-spec fn has_waited(customer: Customer) -> Bool {
-  any pause(time) returned _ { time >= customer.settle_time }
+spec fn has_waited(job: Job) -> Bool {
+  any pause(time) returned _ { time >= job.customer.settle_time }
     and after pause returned _ { api.read_record returned _ }
 }
 
@@ -43,19 +43,16 @@ spec fn is_what_was_read(listed: Listed) -> Bool {
 
 // Whether the outcome lists what its obstacle keeps from the record as it was last read, apart from
 // what another read has shown. With no obstacle, it lists nothing.
-spec fn lists_what_is_missed(
-  customer: Customer,
-  shipment: Shipment,
-  by_hand: Set<Text>,
-  outcome: Outcome,
-) -> Bool {
+spec fn lists_what_is_missed(job: Job, outcome: Outcome) -> Bool {
   if outcome.ending is :no_path(obstacle) {
     last api.read_record returned record
       and (every at in outcome.missed {
-        plan.is_missed(customer.rules, by_hand, shipment.events, record, obstacle, at)
+        plan.is_missed(job.customer.rules, job.by_hand, job.shipment.events, record, obstacle, at)
       })
-      and every at, event in shipment.events {
-        not plan.is_missed(customer.rules, by_hand, shipment.events, record, obstacle, at)
+      and every at, event in job.shipment.events {
+        not plan.is_missed(
+          job.customer.rules, job.by_hand, job.shipment.events, record, obstacle, at,
+        )
           or outcome.missed.has(at)
           or was_listed(event.id)
       }
@@ -66,32 +63,24 @@ spec fn lists_what_is_missed(
 
 // Whether the desk could bill each of these events, and not repeat one that the customer is known
 // to have.
-spec fn lists_nothing_paid(
-  shipment: Shipment,
-  by_hand: Set<Text>,
-  remembered: Set<Text>,
-  missed: [Size],
-) -> Bool {
+spec fn lists_nothing_paid(job: Job, missed: [Size]) -> Bool {
   every at in missed {
-    at < shipment.events.size
-      and not by_hand.has(shipment.events[at].id)
-      and not remembered.has(shipment.events[at].id)
-      and every api.read_record returned record { not record.events.has(shipment.events[at].id) }
+    at < job.shipment.events.size
+      and not job.by_hand.has(job.shipment.events[at].id)
+      and not job.remembered.has(job.shipment.events[at].id)
+      and every api.read_record returned record {
+        not record.events.has(job.shipment.events[at].id)
+      }
   }
 }
 
-pub spec fn names_by_hand(shipment: Shipment, by_hand: Set<Text>, positions: [Size]) -> Bool {
-  every at, event in shipment.events { positions.has(at) == by_hand.has(event.id) }
+pub spec fn names_by_hand(job: Job, positions: [Size]) -> Bool {
+  every at, event in job.shipment.events { positions.has(at) == job.by_hand.has(event.id) }
 }
 
-spec fn names_doubled(
-  shipment: Shipment,
-  by_hand: Set<Text>,
-  record: Record,
-  positions: [Size],
-) -> Bool {
-  every at, event in shipment.events {
-    positions.has(at) == (by_hand.has(event.id) and record.events.has(event.id))
+spec fn names_doubled(job: Job, record: Record, positions: [Size]) -> Bool {
+  every at, event in job.shipment.events {
+    positions.has(at) == (job.by_hand.has(event.id) and record.events.has(event.id))
   }
 }
 
@@ -113,7 +102,7 @@ spec fn has_arrived(events: [Event], at: Size) -> Bool {
 // Whether each uncertain delivery so far is named, or was missing from a later record that was
 // fit to be judged.
 spec fn names_uncertain(events: [Event], delivered: [Size], uncertain: Size?) -> Bool {
-  after send(_, _, at) returned :failed(:uncertain(_)) {
+  after send(_, at) returned :failed(:uncertain(_)) {
     uncertain == at
       or delivered.has(at)
       or any assess returned found { at < events.size and not found.0.events.has(events[at].id) }

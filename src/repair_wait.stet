@@ -5,31 +5,24 @@ const first_gap = 250ms
 
 // Waits for the settle time, unless an early read finds that the record agrees and has caught up,
 // and then returns that record. `statuses` has those that it may have or take on, in their order.
-fn wait_for_record(
-  customer: Customer,
-  shipment: Shipment,
-  by_hand: Set<Text>,
-  delivered: [Size],
-  reached: Size,
-  statuses: [Status],
-) -> Record? {
+fn wait_for_record(job: Job, delivered: [Size], reached: Size, statuses: [Status]) -> Record? {
   claim succeeds or fails Trouble.interrupted
   claim api.deliver never called
   claim if succeeds and result is none {
-    any pause(time) returned _ { time >= customer.settle_time }
+    any pause(time) returned _ { time >= job.customer.settle_time }
   }
 
   claim if succeeds and result is some(record) {
-    was_glimpsed(record) and has_caught_up(customer, shipment, by_hand, record, delivered, reached)
+    was_glimpsed(record) and has_caught_up(job, record, delivered, reached)
   }
 
   // The reads go on beside the pause, so a slow one can't make it any longer.
   (is_over, early) = tasks.race(
     () => {
-      pause(customer.settle_time) catch _ { return false }
+      pause(job.customer.settle_time) catch _ { return false }
       true
     },
-    () => read_early(customer, shipment, by_hand, delivered, reached, statuses),
+    () => read_early(job, delivered, reached, statuses),
   )
 
   match early {
@@ -48,22 +41,15 @@ fn wait_for_record(
 type EarlyReads = caught_up(Record) | stopped(quiet_until: MonotonicTime)
 
 // Reads the record at doubling gaps, until it has caught up or this task is canceled.
-fn read_early(
-  customer: Customer,
-  shipment: Shipment,
-  by_hand: Set<Text>,
-  delivered: [Size],
-  reached: Size,
-  statuses: [Status],
-) -> EarlyReads {
+fn read_early(job: Job, delivered: [Size], reached: Size, statuses: [Status]) -> EarlyReads {
   var gap = first_gap, requested = 0s, quiet_until = Clock.monotonic(), ahead = copy statuses
   while tasks.sleep(max(gap, requested)) is :woke {
     gap = gap * 2
     requested = 0s
-    match api.glance(customer.system, shipment.id) {
+    match api.glance(job.customer.system, job.shipment.id) {
       :shows(record) => {
         ahead = statuses_from(record.status, ahead)
-        if has_caught_up(customer, shipment, by_hand, record, delivered, reached)
+        if has_caught_up(job, record, delivered, reached)
             and not may_yet_leave(record.status, ahead) {
           return :caught_up(record)
         }
@@ -80,19 +66,12 @@ fn read_early(
   :stopped(quiet_until)
 }
 
-fn has_caught_up(
-  customer: Customer,
-  shipment: Shipment,
-  by_hand: Set<Text>,
-  record: Record,
-  delivered: [Size],
-  reached: Size,
-) -> Bool {
-  events = shipment.events
+fn has_caught_up(job: Job, record: Record, delivered: [Size], reached: Size) -> Bool {
+  events = job.shipment.events
   delivered.all(at => record.events.has(events[at].id))
     and plan.progress(events, record) >= reached
     and has_latest_status(events, record, delivered)
-    and plan.choose(customer.rules, by_hand, events, record) is :agrees
+    and job.plan_for(record) is :agrees
 }
 
 // Leaves out the statuses that a record must have passed through, if it now has this one.
