@@ -1,5 +1,5 @@
 // Brings one shipment's record up to date. Events are named by their positions in its history.
-part repair_spec, repair_wait
+part repair_ledger, repair_spec, repair_wait
 
 import tasks
 import ./api { Delivery, Failure, ReadFailure }
@@ -44,20 +44,6 @@ pub data Outcome {
   missed: List<Size> = [],  // the essential events that are left for the desk to settle
   by_hand: List<Size>,  // those that it has settled
   doubled: List<Size> = [],  // those of them that the record had too, when it was last read
-}
-
-// A record as it was last read, and the ids of the events that it had at any read before that.
-type Listed { latest: Record = Record {}, earlier: Set<Text> = Set() }
-
-spec fn Listed.has(self, id: Str) -> Bool { @latest.events.has(id) or @earlier.has(id) }
-
-spec fn Listed.has_all(self, ids: Set<Text>) -> Bool {
-  every id in ids { @has(id) }
-}
-
-fn Listed.note(edit self, record: Record) {
-  @earlier.add_all(@latest.events)
-  @latest = record
 }
 
 // Works out what a repair would begin with, and sends nothing.
@@ -140,12 +126,12 @@ pub fn preview(job: Job) -> Outcome {
 }
 
 pub fn run(job: Job) -> Outcome {
-  claim before catch_up(own, _, _, _) { identical(own, job) and catch_up never called }
+  claim before catch_up(own, _) { identical(own, job) and catch_up never called }
   claim result.ending is not :unfinished(:not_tried)
-  claim last catch_up(_, delivered, uncertain, _) returned ending
+  claim last catch_up(_, ledger) returned ending
     and result.ending == ending
-    and result.delivered == delivered
-    and result.uncertain == uncertain
+    and result.delivered == ledger.delivered
+    and result.uncertain == ledger.uncertain
 
   // No accepted event is forgotten until a record has shown it.
   claim every id in job.remembered { result.unseen.has(id) or was_listed(id) }
@@ -168,15 +154,14 @@ pub fn run(job: Job) -> Outcome {
     }
   }
 
-  var delivered = List<Size>(), uncertain: Size? = none, listed = Listed {}
-  ending = catch_up(job, edit delivered, edit uncertain, edit listed)
-  var unseen = job.remembered.difference(listed.latest.events)
-  for at in delivered {
-    id = job.shipment.events[at].id
-    if not listed.latest.events.has(id) { unseen.add(id) }
+  var ledger = Ledger {}
+  ending = catch_up(job, edit ledger)
+  Outcome {
+    ..job.outcome(ending, ledger.listed),
+    delivered: ledger.delivered,
+    uncertain: ledger.uncertain,
+    unseen: ledger.unseen(job),
   }
-
-  Outcome { ..job.outcome(ending, listed), delivered, uncertain, unseen }
 }
 
 // Returns the outcome for a shipment that's left alone, since its system seems to be down.
@@ -212,12 +197,7 @@ fn Job.overdue(self, record: Record, next: Plan) -> Text? {
 
 // Each round reads the record and sends what it lacks, until a delivery isn't accepted. A repair
 // only gives up after a read, so an uncertain delivery that did arrive is found.
-fn catch_up(
-  job: Job,
-  edit delivered: List<Size>,
-  edit uncertain: Size?,
-  edit listed: Listed,
-) -> Ending {
+fn catch_up(job: Job, edit ledger: Ledger) -> Ending {
   // Only this shipment's real events are sent, and only to its customer.
   claim before api.deliver(system, id, event) {
     identical(system, job.customer.system)
@@ -266,12 +246,12 @@ fn catch_up(
   }
 
   // `listed` has all that the reads listed, and its latest is the record that a verdict is about.
-  claim is_what_was_read(listed)
+  claim is_what_was_read(ledger.listed)
   claim if result is :agrees(_) | :no_path(_) {
     if has_ended_early() {
-      last wait_for_record returned some(record) and identical(listed.latest, record)
+      last wait_for_record returned some(record) and identical(ledger.listed.latest, record)
     } else {
-      last api.read_record returned record and identical(listed.latest, record)
+      last api.read_record returned record and identical(ledger.listed.latest, record)
     }
   }
 
@@ -284,7 +264,7 @@ fn catch_up(
   }
 
   // A plan is carried out to its end, unless a delivery fails.
-  claim before assess(_, _, _, _, _) {
+  claim before assess(_, _) {
     api.read_record never called
       or last send returned :failed(_)
       or (last api.read_record returned record
@@ -312,7 +292,7 @@ fn catch_up(
   }
 
   claim before api.read_record(_, _) { has_paused_after_uncertain(job) }
-  claim before wait_for_record(_, _, _, _) { has_paused_after_uncertain(job) }
+  claim before wait_for_record(_, _, _) { has_paused_after_uncertain(job) }
   claim never uses api.glance except [wait_for_record]
 
   // An early read only ever ends a repair as "agrees". That record was read after the last
@@ -389,13 +369,17 @@ fn catch_up(
   }
 
   // "Sent" has every event that was accepted, and no other unless it was uncertain and then showed.
-  claim every send(_, at) returned delivery { delivery is not :accepted or delivered.has(at) }
-  claim every at in delivered { has_arrived(job.shipment.events, at) }
-  claim is_in_order(delivered) and every at in delivered { at < job.shipment.events.size }
+  claim every send(_, at) returned delivery {
+    delivery is not :accepted or ledger.delivered.has(at)
+  }
+
+  claim every at in ledger.delivered { has_arrived(job.shipment.events, at) }
+  claim is_in_order(ledger.delivered)
+    and every at in ledger.delivered { at < job.shipment.events.size }
 
   // An uncertain delivery is named, unless a later read lacked it. Nothing else "may have arrived".
-  claim names_uncertain(job.shipment.events, delivered, uncertain)
-  claim if uncertain is some(at) {
+  claim names_uncertain(job.shipment.events, ledger.delivered, ledger.uncertain)
+  claim if ledger.uncertain is some(at) {
     result is :unfinished(_) and send(at: at) returned :failed(:uncertain(_))
   }
 
@@ -416,122 +400,108 @@ fn catch_up(
 
   claim result is not :unfinished(:not_tried)
 
-  proved require delivered.is_empty()
-    and uncertain is none
-    and listed.latest.events.is_empty()
-    and listed.earlier.is_empty()
+  proved require ledger.delivered.is_empty()
+    and ledger.uncertain is none
+    and ledger.listed.latest.events.is_empty()
+    and ledger.listed.earlier.is_empty()
 
-  var reached: Size = 0  // The system is known to have the event just before this position.
-  var setback: Setback? = none
-  var status_before: Status = none  // the record's, before any event of this run had arrived
-
-  goal = true_status(job.shipment.events)
-
-  // The record may have had the true status before it was sent any event from this position on.
-  var true_since =
-    job.shipment.events.find_where(event => event.status == goal) else job.shipment.events.size
+  events = job.shipment.events
   loop {
     invariant every send(_, earlier) returned delivery {
-      delivery is not :accepted or (earlier < reached and delivered.has(earlier))
+      delivery is not :accepted or (earlier < ledger.reached and ledger.delivered.has(earlier))
     }
 
-    invariant delivered.size > 0 or api.deliver never returned :accepted
+    invariant ledger.delivered.size > 0 or api.deliver never returned :accepted
     invariant has_paused_after_uncertain(job)
-    invariant every at in delivered { at < reached }
-    invariant every at in delivered { has_arrived(job.shipment.events, at) }
-    invariant is_in_order(delivered) and reached <= job.shipment.events.size
-    invariant every at in 0..true_since {
-      at >= job.shipment.events.size or job.shipment.events[at].status != goal
-    }
-
+    invariant every at in ledger.delivered { at < ledger.reached }
+    invariant every at in ledger.delivered { has_arrived(job.shipment.events, at) }
+    invariant is_in_order(ledger.delivered) and ledger.reached <= job.shipment.events.size
     invariant every assess returned found {
-      found.0.status != goal or true_since <= plan.progress(job.shipment.events, found.0)
+      found.0.status != true_status(events)
+        or (ledger.found_true_at is some(at) and at <= plan.progress(events, found.0))
     }
 
-    invariant if setback is some(latest) { send(at: latest.at) returned :failed(_) }
-    invariant if uncertain is some(at) { reached <= at < job.shipment.events.size }
-    invariant if uncertain is some(at) { send(at: at) returned :failed(:uncertain(_)) }
+    invariant if ledger.setback is some(latest) { send(at: latest.at) returned :failed(_) }
+    invariant if ledger.uncertain is some(at) { ledger.reached <= at < job.shipment.events.size }
+    invariant if ledger.uncertain is some(at) { send(at: at) returned :failed(:uncertain(_)) }
 
-    invariant names_uncertain(job.shipment.events, delivered, uncertain)
-    invariant is_what_was_read(listed)
+    invariant names_uncertain(job.shipment.events, ledger.delivered, ledger.uncertain)
+    invariant is_what_was_read(ledger.listed)
     invariant not has_ended_early()
 
-    (record, next) = assess(job, delivered, reached, status_before, edit listed) catch trouble {
-      confirm(job.shipment.events, listed.latest.events, edit uncertain, edit delivered)
+    (record, next) = assess(job, edit ledger) catch trouble {
+      ledger.confirm(events)
       return :unfinished(trouble)
     }
 
-    prove identical(listed.latest, record)
-    prove is_what_was_read(listed)
-    prove every at in delivered { has_arrived(job.shipment.events, at) }
+    prove identical(ledger.listed.latest, record)
+    prove is_what_was_read(ledger.listed)
+    prove every at in ledger.delivered { has_arrived(job.shipment.events, at) }
     prove every at in 0..job.shipment.events.size {
-      not send(at: at) returned :accepted or delivered.has(at)
+      not send(at: at) returned :accepted or ledger.delivered.has(at)
     }
 
-    prove if follows_status(job.shipment.events, record, delivered) {
+    prove if follows_status(job.shipment.events, record, ledger.delivered) {
       shows_accepted_status(job.shipment.events, record)
     }
 
-    prove was_read_after_settling(job) or follows_status(job.shipment.events, record, delivered)
+    prove was_read_after_settling(job)
+      or follows_status(job.shipment.events, record, ledger.delivered)
     prove was_read_after_settling(job) or shows_accepted_status(job.shipment.events, record)
-    prove not has_ended_early() or follows_status(job.shipment.events, record, delivered)
+    prove not has_ended_early() or follows_status(job.shipment.events, record, ledger.delivered)
     prove not has_ended_early() or shows_accepted_status(job.shipment.events, record)
     prove not has_ended_early()
-      or every at in delivered { record.events.has(job.shipment.events[at].id) }
+      or every at in ledger.delivered { record.events.has(job.shipment.events[at].id) }
 
-    confirm(job.shipment.events, listed.latest.events, edit uncertain, edit delivered)
-    uncertain = none  // The record has had its time, so what it doesn't list didn't arrive.
-    prove names_uncertain(job.shipment.events, delivered, uncertain)
-
-    progress = plan.progress(job.shipment.events, record)
-    if progress > reached { setback = none }
+    progress = plan.progress(events, record)
+    ledger.note_judged(events, progress)
+    prove names_uncertain(events, ledger.delivered, ledger.uncertain)
 
     if job.overdue(record, next) is some(id) { return :unfinished(:not_shown(id)) }
 
     positions = match next {
-      :agrees => {
-        // A record that has yet to leave the true status looks just like one that's back at it.
-        has_left =
-          delivered.any(at => at >= true_since and leads_away(job.shipment.events[at], goal))
-        return :agrees(is_settled: progress >= reached and not has_left)
-      }
+      :agrees =>
+        return :agrees(is_settled: progress >= ledger.reached and not may_have_left(events, ledger))
       :blocked(obstacle) => return :no_path(obstacle)
       :send(chosen) => chosen
     }
 
-    prove reached <= progress  // So no event that was accepted can be planned again.
-    reached = progress
-    if delivered.is_empty() { status_before = record.status }
-    if record.status == goal { true_since = min(true_since, progress) }
-    if setback is some(latest) and latest.is_final() { return :unfinished(latest.trouble()) }
+    prove ledger.reached <= progress  // So no event that was accepted can be planned again.
+    ledger.note_plan(events, record.status, progress)
+    if ledger.setback is some(latest) and latest.is_final() { return :unfinished(latest.trouble()) }
 
     prove plan.is_path(job.customer.rules, job.by_hand, job.shipment.events, record, positions)
     proof route.keeps_history(
-      job.customer.rules, job.by_hand, job.shipment.events, progress, record.status, goal,
+      job.customer.rules,
+      job.by_hand,
+      job.shipment.events,
+      progress,
+      record.status,
+      true_status(events),
       positions,
     )
 
     for index, at in positions {
-      invariant reached == if index == 0 { progress } else { positions[index - 1] + 1 }
+      invariant ledger.reached == if index == 0 { progress } else { positions[index - 1] + 1 }
       invariant every send(_, earlier) returned delivery {
-        delivery is not :accepted or (earlier < reached and delivered.has(earlier))
+        delivery is not :accepted or (earlier < ledger.reached and ledger.delivered.has(earlier))
       }
 
-      invariant delivered.size > 0 or api.deliver never returned :accepted
+      invariant ledger.delivered.size > 0 or api.deliver never returned :accepted
       invariant has_paused_after_uncertain(job)
-      invariant every sent in delivered { sent < reached }
-      invariant every sent in delivered { has_arrived(job.shipment.events, sent) }
-      invariant is_in_order(delivered) and reached <= job.shipment.events.size
-      invariant uncertain is none
-      invariant is_what_was_read(listed)
-      invariant names_uncertain(job.shipment.events, delivered, uncertain)
+      invariant every sent in ledger.delivered { sent < ledger.reached }
+      invariant every sent in ledger.delivered { has_arrived(job.shipment.events, sent) }
+      invariant is_in_order(ledger.delivered) and ledger.reached <= job.shipment.events.size
+      invariant ledger.uncertain is none
+      invariant is_what_was_read(ledger.listed)
+      invariant names_uncertain(job.shipment.events, ledger.delivered, ledger.uncertain)
       invariant index == 0 or is_partway_through_plan()
       invariant index > 0
         or was_read_after_settling(job)
         or shows_accepted_status(job.shipment.events, record)
       invariant every done in 0..index { send(at: positions[done]) returned :accepted }
 
-      invariant every earlier in 0..reached {
+      invariant every earlier in 0..ledger.reached {
         if job.customer.rules.essential.has(job.shipment.events[earlier].kind) {
           record.events.has(job.shipment.events[earlier].id)
             or job.by_hand.has(job.shipment.events[earlier].id)
@@ -540,18 +510,15 @@ fn catch_up(
       }
 
       match send(job, at) {
-        :accepted => {
-          delivered.push(at)
-          reached = at + 1
-          setback = none
-        }
+        :accepted => ledger.note_accepted(at)
         :failed(failure) => {
           // Without this step, the outer loop's invariant takes a long search.
-          prove delivered.size > 0 or api.deliver never returned :accepted
-          if failure is :uncertain(_) { uncertain = at }
-          latest = Setback { at, failure, count: (setback?.count else 0) + 1 }
-          pause(latest.wait(job.customer.settle_time)) catch trouble { return :unfinished(trouble) }
-          setback = latest
+          prove ledger.delivered.size > 0 or api.deliver never returned :accepted
+          setback = ledger.note_failed(at, failure)
+          pause(setback.wait(job.customer.settle_time)) catch trouble {
+            return :unfinished(trouble)
+          }
+
           break
         }
       }
@@ -559,33 +526,20 @@ fn catch_up(
   }
 }
 
-// Counts the uncertain event as delivered, if the record has listed it.
-fn confirm(events: [Event], listed: Set<Text>, edit uncertain: Size?, edit delivered: List<Size>) {
-  if uncertain is some(at) and listed.has(events[at].id) {
-    delivered.push(at)
-    uncertain = none
-  }
-}
-
 // Reads the record, and decides what it needs. If that may only be because the record is slow, it's
 // given up to the settle time and read again.
-fn assess(
-  job: Job,
-  delivered: [Size],
-  reached: Size,
-  status_before: Status,
-  edit listed: Listed,
-) -> (Record, Plan) {
-  claim every id in listed.latest.events { (old listed).has(id) or was_listed(id) }
-  claim every id in listed.earlier { (old listed).has(id) or was_listed(id) }
-  claim listed.has_all(old listed.latest.events) and listed.has_all(old listed.earlier)
-  claim every api.read_record returned record { listed.has_all(record.events) }
+fn assess(job: Job, edit ledger: Ledger) -> (Record, Plan) {
+  claim every id in ledger.listed.latest.events { (old ledger.listed).has(id) or was_listed(id) }
+  claim every id in ledger.listed.earlier { (old ledger.listed).has(id) or was_listed(id) }
+  claim ledger.listed.has_all(old ledger.listed.latest.events)
+    and ledger.listed.has_all(old ledger.listed.earlier)
+  claim every api.read_record returned record { ledger.listed.has_all(record.events) }
 
-  claim if succeeds { identical(listed.latest, result.0) }
+  claim if succeeds { identical(ledger.listed.latest, result.0) }
   claim never fails Trouble.not_tried
   claim if fails Trouble.not_shown(id) { plan.is_in_history(job.shipment.events, id) }
-  claim if succeeds and is_in_order(delivered) {
-    follows_status(job.shipment.events, result.0, delivered)
+  claim if succeeds and is_in_order(ledger.delivered) {
+    follows_status(job.shipment.events, result.0, ledger.delivered)
       or (not has_ended_early() and has_waited(job))
   }
 
@@ -595,7 +549,7 @@ fn assess(
 
   claim if succeeds and result.1 is :blocked(_) {
     every at, event in job.shipment.events {
-      if delivered.has(at) and job.customer.rules.essential.has(event.kind) {
+      if ledger.delivered.has(at) and job.customer.rules.essential.has(event.kind) {
         result.0.events.has(event.id)
       }
     }
@@ -603,31 +557,31 @@ fn assess(
 
   events = job.shipment.events
   record = read_record(job)
-  listed.note(record)
+  ledger.listed.note(record)
   next = job.plan_for(record)
   is_up_to_date = match next {
-    :agrees => has_latest_status(events, record, delivered)
-    :send(_) =>
-      plan.progress(events, record) >= reached and has_latest_status(events, record, delivered)
-    :blocked(_) => plan.progress(events, record) >= reached and delivered.is_empty()
+    :agrees => has_latest_status(events, record, ledger.delivered)
+    :send(_) => plan.progress(events, record) >= ledger.reached
+      and has_latest_status(events, record, ledger.delivered)
+    :blocked(_) => plan.progress(events, record) >= ledger.reached and ledger.delivered.is_empty()
   }
 
   if is_up_to_date { return (record, next) }
 
-  var statuses: List<Status> = [status_before]
-  for at in delivered {
+  var statuses: List<Status> = [ledger.status_before]
+  for at in ledger.delivered {
     if events[at].status is some(status) { statuses.push(status) }
   }
 
   ahead = statuses_from(record.status, statuses)
-  if wait_for_record(job, delivered, reached, ahead) is some(early) {
-    listed.note(early)
+  if wait_for_record(job, ledger, ahead) is some(early) {
+    ledger.listed.note(early)
     return (early, :agrees)
   }
 
   settled = read_record(job)
-  listed.note(settled)
-  for at in delivered {
+  ledger.listed.note(settled)
+  for at in ledger.delivered {
     if job.customer.rules.is_essential(events[at]) and not settled.events.has(events[at].id) {
       fail Trouble.not_shown(events[at].id)
     }
@@ -635,8 +589,8 @@ fn assess(
 
   // A plan from a record that still lags behind would send its events again.
   revised = job.plan_for(settled)
-  if revised is not :agrees and plan.progress(events, settled) < reached {
-    fail Trouble.not_shown(events[reached - 1].id)
+  if revised is not :agrees and plan.progress(events, settled) < ledger.reached {
+    fail Trouble.not_shown(events[ledger.reached - 1].id)
   }
 
   (settled, revised)
@@ -651,6 +605,14 @@ fn has_latest_status(events: [Event], record: Record, delivered: [Size]) -> Bool
   at = delivered.last_where(position => events[position].status is not none) else return true
   later = events[at + 1..].filter(event => record.events.has(event.id))
   record.status == (true_status(later) else events[at].status)
+}
+
+// A record that has yet to leave the true status looks just like one that's back at it.
+fn may_have_left(events: [Event], ledger: Ledger) -> Bool {
+  goal = true_status(events)
+  in_history = events.find_where(event => event.status == goal) else events.size
+  true_since = min(in_history, ledger.found_true_at else events.size)
+  ledger.delivered.any(at => at >= true_since and leads_away(events[at], goal))
 }
 
 fn leads_away(event: Event, goal: Status) -> Bool {
@@ -676,34 +638,4 @@ fn pause(time: Duration) {
   claim succeeds or fails Trouble.interrupted
 
   if tasks.sleep(time) is not :woke { fail Trouble.interrupted }
-}
-
-// ## When to try again
-
-// The latest of `count` failed deliveries, between which the record made no progress.
-type Setback { at: Size, failure: Failure, count: Int }
-
-const max_refusals = 2  // The first may only mean that the record changed after it was read.
-
-fn Setback.asks_too_much(self) -> Bool {
-  @failure.excuse().requested_wait > patience.longest_requested_wait
-}
-
-fn Setback.is_final(self) -> Bool {
-  max_count = if @failure is :refused(_) { max_refusals } else { patience.max_attempts }
-  @count >= max_count or @asks_too_much()
-}
-
-// Returns how long to wait before the record is read again.
-fn Setback.wait(self, settle_time: Duration) -> Duration {
-  delay = if @asks_too_much() { 0s } else { max(@failure.excuse().requested_wait, 1s * @count) }
-
-  // An earlier read could miss an event that's still on its way, which would then arrive twice.
-  if @failure is :uncertain(_) { return max(settle_time, delay) }
-  if @is_final() { 0s } else { delay }
-}
-
-fn Setback.trouble(self) -> Trouble {
-  reason = @failure.excuse().reason
-  if @failure is :refused(_) { :refused(@at, reason) } else { :undelivered(@at, reason) }
 }

@@ -5,7 +5,7 @@ const first_gap = 250ms
 
 // Waits for the settle time, unless an early read finds that the record agrees and has caught up,
 // and then returns that record. `statuses` has those that it may have or take on, in their order.
-fn wait_for_record(job: Job, delivered: [Size], reached: Size, statuses: [Status]) -> Record? {
+fn wait_for_record(job: Job, ledger: Ledger, statuses: [Status]) -> Record? {
   claim succeeds or fails Trouble.interrupted
   claim api.deliver never called
   claim if succeeds and result is none {
@@ -13,7 +13,7 @@ fn wait_for_record(job: Job, delivered: [Size], reached: Size, statuses: [Status
   }
 
   claim if succeeds and result is some(record) {
-    was_glimpsed(record) and has_caught_up(job, record, delivered, reached)
+    was_glimpsed(record) and has_caught_up(job, ledger, record)
   }
 
   // The reads go on beside the pause, so a slow one can't make it any longer.
@@ -22,7 +22,7 @@ fn wait_for_record(job: Job, delivered: [Size], reached: Size, statuses: [Status
       pause(job.customer.settle_time) catch _ { return false }
       true
     },
-    () => read_early(job, delivered, reached, statuses),
+    () => read_early(job, ledger, statuses),
   )
 
   match early {
@@ -41,7 +41,7 @@ fn wait_for_record(job: Job, delivered: [Size], reached: Size, statuses: [Status
 type EarlyReads = caught_up(Record) | stopped(quiet_until: MonotonicTime)
 
 // Reads the record at doubling gaps, until it has caught up or this task is canceled.
-fn read_early(job: Job, delivered: [Size], reached: Size, statuses: [Status]) -> EarlyReads {
+fn read_early(job: Job, ledger: Ledger, statuses: [Status]) -> EarlyReads {
   var gap = first_gap, requested = 0s, quiet_until = Clock.monotonic(), ahead = copy statuses
   while tasks.sleep(max(gap, requested)) is :woke {
     gap = gap * 2
@@ -49,8 +49,7 @@ fn read_early(job: Job, delivered: [Size], reached: Size, statuses: [Status]) ->
     match api.glance(job.customer.system, job.shipment.id) {
       :shows(record) => {
         ahead = statuses_from(record.status, ahead)
-        if has_caught_up(job, record, delivered, reached)
-            and not may_yet_leave(record.status, ahead) {
+        if has_caught_up(job, ledger, record) and not may_yet_leave(record.status, ahead) {
           return :caught_up(record)
         }
       }
@@ -66,11 +65,11 @@ fn read_early(job: Job, delivered: [Size], reached: Size, statuses: [Status]) ->
   :stopped(quiet_until)
 }
 
-fn has_caught_up(job: Job, record: Record, delivered: [Size], reached: Size) -> Bool {
+fn has_caught_up(job: Job, ledger: Ledger, record: Record) -> Bool {
   events = job.shipment.events
-  delivered.all(at => record.events.has(events[at].id))
-    and plan.progress(events, record) >= reached
-    and has_latest_status(events, record, delivered)
+  ledger.delivered.all(at => record.events.has(events[at].id))
+    and plan.progress(events, record) >= ledger.reached
+    and has_latest_status(events, record, ledger.delivered)
     and job.plan_for(record) is :agrees
 }
 
