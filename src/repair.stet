@@ -1,5 +1,5 @@
 // Brings one shipment's record up to date. Events are named by their positions in its history.
-part repair_ledger, repair_spec, repair_wait
+part repair_ledger, repair_spec, repair_status, repair_wait
 
 import tasks
 import ./api { Delivery, Failure, ReadFailure }
@@ -460,8 +460,9 @@ fn catch_up(job: Job, edit ledger: Ledger) -> Ending {
     if job.overdue(record, next) is some(id) { return :unfinished(:not_shown(id)) }
 
     positions = match next {
-      :agrees =>
-        return :agrees(is_settled: progress >= ledger.reached and not may_have_left(events, ledger))
+      :agrees => return :agrees(
+        is_settled: progress >= ledger.reached and not may_mislead_next_run(events, ledger)
+      )
       :blocked(obstacle) => return :no_path(obstacle)
       :send(chosen) => chosen
     }
@@ -524,99 +525,6 @@ fn catch_up(job: Job, edit ledger: Ledger) -> Ending {
       }
     }
   }
-}
-
-// Reads the record, and decides what it needs. If that may only be because the record is slow, it's
-// given up to the settle time and read again.
-fn assess(job: Job, edit ledger: Ledger) -> (Record, Plan) {
-  claim every id in ledger.listed.latest.events { (old ledger.listed).has(id) or was_listed(id) }
-  claim every id in ledger.listed.earlier { (old ledger.listed).has(id) or was_listed(id) }
-  claim ledger.listed.has_all(old ledger.listed.latest.events)
-    and ledger.listed.has_all(old ledger.listed.earlier)
-  claim every api.read_record returned record { ledger.listed.has_all(record.events) }
-
-  claim if succeeds { identical(ledger.listed.latest, result.0) }
-  claim never fails Trouble.not_tried
-  claim if fails Trouble.not_shown(id) { plan.is_in_history(job.shipment.events, id) }
-  claim if succeeds and is_in_order(ledger.delivered) {
-    follows_status(job.shipment.events, result.0, ledger.delivered)
-      or (not has_ended_early() and has_waited(job))
-  }
-
-  claim if succeeds and result.1 is :send(chosen) {
-    plan.is_path(job.customer.rules, job.by_hand, job.shipment.events, result.0, chosen)
-  }
-
-  claim if succeeds and result.1 is :blocked(_) {
-    every at, event in job.shipment.events {
-      if ledger.delivered.has(at) and job.customer.rules.essential.has(event.kind) {
-        result.0.events.has(event.id)
-      }
-    }
-  }
-
-  events = job.shipment.events
-  record = read_record(job)
-  ledger.listed.note(record)
-  next = job.plan_for(record)
-  is_up_to_date = match next {
-    :agrees => has_latest_status(events, record, ledger.delivered)
-    :send(_) => plan.progress(events, record) >= ledger.reached
-      and has_latest_status(events, record, ledger.delivered)
-    :blocked(_) => plan.progress(events, record) >= ledger.reached and ledger.delivered.is_empty()
-  }
-
-  if is_up_to_date { return (record, next) }
-
-  var statuses: List<Status> = [ledger.status_before]
-  for at in ledger.delivered {
-    if events[at].status is some(status) { statuses.push(status) }
-  }
-
-  ahead = statuses_from(record.status, statuses)
-  if wait_for_record(job, ledger, ahead) is some(early) {
-    ledger.listed.note(early)
-    return (early, :agrees)
-  }
-
-  settled = read_record(job)
-  ledger.listed.note(settled)
-  for at in ledger.delivered {
-    if job.customer.rules.is_essential(events[at]) and not settled.events.has(events[at].id) {
-      fail Trouble.not_shown(events[at].id)
-    }
-  }
-
-  // A plan from a record that still lags behind would send its events again.
-  revised = job.plan_for(settled)
-  if revised is not :agrees and plan.progress(events, settled) < ledger.reached {
-    fail Trouble.not_shown(events[ledger.reached - 1].id)
-  }
-
-  (settled, revised)
-}
-
-// A record may list an event before it takes on that event's status. So this compares its status
-// with the last one that was delivered, or with a later one that it lists, as from a live
-// notification.
-fn has_latest_status(events: [Event], record: Record, delivered: [Size]) -> Bool {
-  claim if result and is_in_order(delivered) { follows_status(events, record, delivered) }
-
-  at = delivered.last_where(position => events[position].status is not none) else return true
-  later = events[at + 1..].filter(event => record.events.has(event.id))
-  record.status == (true_status(later) else events[at].status)
-}
-
-// A record that has yet to leave the true status looks just like one that's back at it.
-fn may_have_left(events: [Event], ledger: Ledger) -> Bool {
-  goal = true_status(events)
-  in_history = events.find_where(event => event.status == goal) else events.size
-  true_since = min(in_history, ledger.found_true_at else events.size)
-  ledger.delivered.any(at => at >= true_since and leads_away(events[at], goal))
-}
-
-fn leads_away(event: Event, goal: Status) -> Bool {
-  event.status is not none and event.status != goal
 }
 
 fn send(job: Job, at: Size) -> Delivery {

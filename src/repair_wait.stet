@@ -1,7 +1,73 @@
-// The wait for a record to show what was accepted, which ends early if the record comes to agree.
+// Reading a record that may be slow to show what was accepted. The wait for it ends early if the
+// record comes to agree.
 part of repair
 
 const first_gap = 250ms
+
+// Reads the record, and decides what it needs. If that may only be because the record is slow, it's
+// given up to the settle time and read again.
+fn assess(job: Job, edit ledger: Ledger) -> (Record, Plan) {
+  claim every id in ledger.listed.latest.events { (old ledger.listed).has(id) or was_listed(id) }
+  claim every id in ledger.listed.earlier { (old ledger.listed).has(id) or was_listed(id) }
+  claim ledger.listed.has_all(old ledger.listed.latest.events)
+    and ledger.listed.has_all(old ledger.listed.earlier)
+  claim every api.read_record returned record { ledger.listed.has_all(record.events) }
+
+  claim if succeeds { identical(ledger.listed.latest, result.0) }
+  claim never fails Trouble.not_tried
+  claim if fails Trouble.not_shown(id) { plan.is_in_history(job.shipment.events, id) }
+  claim if succeeds and is_in_order(ledger.delivered) {
+    follows_status(job.shipment.events, result.0, ledger.delivered)
+      or (not has_ended_early() and has_waited(job))
+  }
+
+  claim if succeeds and result.1 is :send(chosen) {
+    plan.is_path(job.customer.rules, job.by_hand, job.shipment.events, result.0, chosen)
+  }
+
+  claim if succeeds and result.1 is :blocked(_) {
+    every at, event in job.shipment.events {
+      if ledger.delivered.has(at) and job.customer.rules.essential.has(event.kind) {
+        result.0.events.has(event.id)
+      }
+    }
+  }
+
+  events = job.shipment.events
+  record = read_record(job)
+  ledger.listed.note(record)
+  next = job.plan_for(record)
+  is_up_to_date = match next {
+    :agrees => has_latest_status(events, record, ledger.delivered)
+    :send(_) => plan.progress(events, record) >= ledger.reached
+      and has_latest_status(events, record, ledger.delivered)
+    :blocked(_) => plan.progress(events, record) >= ledger.reached and ledger.delivered.is_empty()
+  }
+
+  if is_up_to_date { return (record, next) }
+
+  ahead = statuses_from(record.status, statuses_given(events, ledger))
+  if wait_for_record(job, ledger, ahead) is some(early) {
+    ledger.listed.note(early)
+    return (early, :agrees)
+  }
+
+  settled = read_record(job)
+  ledger.listed.note(settled)
+  for at in ledger.delivered {
+    if job.customer.rules.is_essential(events[at]) and not settled.events.has(events[at].id) {
+      fail Trouble.not_shown(events[at].id)
+    }
+  }
+
+  // A plan from a record that still lags behind would send its events again.
+  revised = job.plan_for(settled)
+  if revised is not :agrees and plan.progress(events, settled) < ledger.reached {
+    fail Trouble.not_shown(events[ledger.reached - 1].id)
+  }
+
+  (settled, revised)
+}
 
 // Waits for the settle time, unless an early read finds that the record agrees and has caught up,
 // and then returns that record. `statuses` has those that it may have or take on, in their order.
@@ -71,15 +137,4 @@ fn has_caught_up(job: Job, ledger: Ledger, record: Record) -> Bool {
     and plan.progress(events, record) >= ledger.reached
     and has_latest_status(events, record, ledger.delivered)
     and job.plan_for(record) is :agrees
-}
-
-// Leaves out the statuses that a record must have passed through, if it now has this one.
-fn statuses_from(status: Status, statuses: [Status]) -> List<Status> {
-  statuses[(statuses.find(status) else 0)..]
-}
-
-// A record that has yet to leave its status looks just like one that's back at it.
-fn may_yet_leave(status: Status, statuses: [Status]) -> Bool {
-  first = statuses.find(status) else return false
-  statuses[first..].any(later => later != status)
 }
