@@ -1,5 +1,5 @@
 // Brings one shipment's record up to date. Events are named by their positions in its history.
-part repair_ledger, repair_spec, repair_status, repair_wait
+part repair_ledger, repair_rules, repair_spec, repair_status, repair_wait
 
 import tasks
 import ./api { Delivery, Failure, ReadFailure }
@@ -48,10 +48,7 @@ pub data Outcome {
 
 // Works out what a repair would begin with, and sends nothing.
 pub fn preview(job: Job) -> Outcome {
-  claim before api.read_record(system, id) {
-    identical(system, job.customer.system) and id == job.shipment.id
-  }
-
+  claim before api.read_record(system, id) { is_own_call(job, system, id) }
   claim result.ending is not :unfinished(:not_tried)
   claim result.delivered.is_empty() and result.unseen == job.remembered
 
@@ -198,207 +195,55 @@ fn Job.overdue(self, record: Record, next: Plan) -> Text? {
 // Each round reads the record and sends what it lacks, until a delivery isn't accepted. A repair
 // only gives up after a read, so an uncertain delivery that did arrive is found.
 fn catch_up(job: Job, edit ledger: Ledger) -> Ending {
-  // Only this shipment's real events are sent, and only to its customer.
-  claim before api.deliver(system, id, event) {
-    identical(system, job.customer.system)
-      and id == job.shipment.id
-      and job.shipment.events.has(event)
-  }
-
-  claim before api.read_record(system, id) {
-    identical(system, job.customer.system) and id == job.shipment.id
-  }
-
-  claim before api.glance(system, id) {
-    identical(system, job.customer.system) and id == job.shipment.id
-  }
-
+  // Every call is about this shipment, and goes to its customer.
+  claim before api.deliver(system, id, _) { is_own_call(job, system, id) }
+  claim before api.read_record(system, id) { is_own_call(job, system, id) }
+  claim before api.glance(system, id) { is_own_call(job, system, id) }
   claim never uses api.deliver except [send]
+  claim never uses api.glance except [wait_for_record]
 
-  // No customer gets an internal event.
-  claim before api.deliver(_, _, event) { not event.is_internal }
-
-  // An event is later than all that were accepted, and all that the record had when it was read.
-  claim before send(_, at) {
-    every send(_, earlier) returned delivery { delivery is not :accepted or earlier < at }
-  }
-
-  claim before send(_, at) {
-    last api.read_record returned record and plan.progress(job.shipment.events, record) <= at
-  }
-
-  // What an earlier run had accepted isn't sent again or called missed, and nothing is sent that
-  // happened before it.
-  claim before send(_, at) {
-    every later in at..job.shipment.events.size {
-      not job.remembered.has(job.shipment.events[later].id)
-    }
-  }
-
-  claim if result
-      is :no_path(:missed_essential(id) | :internal_essential(id) | :before_any_status(id)) {
-    not job.remembered.has(id)
-  }
-
-  claim if result is :no_path(_) {
-    last api.read_record returned record
-      and plan.accounts_for(job.customer.rules, job.shipment.events, record, job.remembered)
-  }
-
-  // `listed` has all that the reads listed, and its latest is the record that a verdict is about.
-  claim is_what_was_read(ledger.listed)
-  claim if result is :agrees(_) | :no_path(_) {
-    if has_ended_early() {
-      last wait_for_record returned some(record) and identical(ledger.listed.latest, record)
-    } else {
-      last api.read_record returned record and identical(ledger.listed.latest, record)
-    }
-  }
-
-  // Only the plan for the record as it was last read is sent, and each event in its turn.
-  claim before send(_, at) {
-    last api.read_record returned record
-      and plan.choose(job.customer.rules, job.by_hand, job.shipment.events, record) is :send(chosen)
-      and chosen.has(at)
-      and every earlier in chosen { earlier >= at or send(at: earlier) returned :accepted }
-  }
-
-  // A plan is carried out to its end, unless a delivery fails.
-  claim before assess(_, _) {
-    api.read_record never called
-      or last send returned :failed(_)
-      or (last api.read_record returned record
-        and plan.choose(job.customer.rules, job.by_hand, job.shipment.events, record)
-          is :send(chosen)
-        and every at in chosen { send(at: at) returned :accepted })
-  }
-
-  // An event that was settled by hand is never sent, and no other essential event is skipped.
-  claim before api.deliver(_, _, event) { not job.by_hand.has(event.id) }
-  claim before send(_, at) {
-    last api.read_record returned record and every earlier in 0..at {
-      if job.customer.rules.essential.has(job.shipment.events[earlier].kind) {
-        record.events.has(job.shipment.events[earlier].id)
-          or job.by_hand.has(job.shipment.events[earlier].id)
-          or send(at: earlier) returned :accepted
-      }
-    }
-  }
+  // What's sent is real, in order and planned, and nothing is sent twice or wrongly skipped.
+  claim before api.deliver(_, _, event) { may_be_sent(job, event) }
+  claim before send(_, at) { is_after_all_accepted(at) }
+  claim before send(_, at) { is_after_all_listed(job, at) }
+  claim before send(_, at) { is_after_all_remembered(job, at) }
+  claim before send(_, at) { is_next_in_plan(job, at) }
+  claim before send(_, at) { has_essentials_before(job, at) }
+  claim before send(_, _) { is_partway_through_plan() or has_allowed_for_lag(job) }
+  claim before assess(_, _) { is_plan_over(job) }
 
   // After a delivery fails, the record is read before the next. If it was uncertain, that read
   // waits until it has had time to settle.
-  claim before api.deliver(_, _, _) {
-    after api.deliver returned :failed(_) { api.read_record returned _ }
-  }
-
+  claim before api.deliver(_, _, _) { has_read_after_failure() }
   claim before api.read_record(_, _) { has_paused_after_uncertain(job) }
   claim before wait_for_record(_, _, _) { has_paused_after_uncertain(job) }
-  claim never uses api.glance except [wait_for_record]
 
-  // An early read only ever ends a repair as "agrees". That record was read after the last
-  // delivery, lists every event that was accepted, and has taken on their status.
-  claim not has_ended_early()
-    or (result is :agrees(_)
-      and after api.deliver returned _ { has_ended_early() }
-      and last wait_for_record returned some(record)
-      and plan.agrees(job.customer.rules, job.by_hand, job.shipment.events, record)
-      and shows_accepted_status(job.shipment.events, record)
-      and every send(_, at) returned delivery {
-        delivery is not :accepted or record.events.has(job.shipment.events[at].id)
-      })
-
-  // Any other verdict is about the record as it was read after the last delivery.
-  claim if result is :agrees(_) | :no_path(_) {
-    has_ended_early() or after api.deliver returned _ { api.read_record returned _ }
-  }
-
-  claim if result is :agrees(_) {
-    has_ended_early()
-      or last api.read_record returned record
-        and plan.agrees(job.customer.rules, job.by_hand, job.shipment.events, record)
-  }
-
-  claim if result is :no_path(obstacle) {
-    last api.read_record returned record
-      and plan.choose(job.customer.rules, job.by_hand, job.shipment.events, record)
-        == :blocked(obstacle)
-      and plan.is_obstacle(job.customer.rules, job.by_hand, job.shipment.events, record, obstacle)
-  }
-
-  // "No acceptable path" comes from a read that's at least the settle time after the last event
-  // that was accepted, and that shows every essential one.
+  // Each verdict is true.
+  claim not has_ended_early() or (result is :agrees(_) and has_caught_up_early(job))
+  claim if result is :agrees(_) | :no_path(_) { has_ended_early() or has_read_after_sending() }
+  claim if result is :agrees(_) { has_ended_early() or last_read_agrees(job) }
+  claim if result is :agrees(_) { has_ended_early() or has_allowed_for_lag(job) }
+  claim if result is :no_path(obstacle) { last_read_is_blocked_by(job, obstacle) }
+  claim if result is :no_path(obstacle) { names_nothing_remembered(job, obstacle) }
+  claim if result is :no_path(_) { last_read_accounts_for_remembered(job) }
+  claim if result is :no_path(_) { last_read_has_accepted_essentials(job) }
   claim if result is :no_path(_) { was_read_after_settling(job) }
-  claim if result is :no_path(_) {
-    last api.read_record returned record and every send(_, at) returned delivery {
-      if delivery is :accepted and job.customer.rules.essential.has(job.shipment.events[at].kind) {
-        record.events.has(job.shipment.events[at].id)
-      }
-    }
-  }
+  claim if result is :unfinished(trouble) { has_really_met(job, trouble) }
+  claim result is not :unfinished(:not_tried)
 
-  // Neither "agrees" nor a new plan rests on a status that lags, unless it has had the settle time.
-  claim if result is :agrees(_) {
-    has_ended_early()
-      or was_read_after_settling(job)
-      or last api.read_record returned record and shows_accepted_status(job.shipment.events, record)
-  }
-
-  claim before send(_, _) {
-    is_partway_through_plan()
-      or was_read_after_settling(job)
-      or last api.read_record returned record and shows_accepted_status(job.shipment.events, record)
-  }
-
-  // A repair only counts as settled if the record has got past every event that was accepted.
-  claim if result.is_settled() {
-    has_ended_early()
-      or last api.read_record returned record and every send(_, at) returned delivery {
-        delivery is not :accepted or at < plan.progress(job.shipment.events, record)
-      }
-  }
-
-  // Nor while any delivery may yet change it: each has had the settle time, or shows in a status
-  // that can't be left over from before.
+  // It only counts as settled if no delivery may yet change the record.
   claim if result.is_settled() { has_paused_after_uncertain(job) }
-  claim if result.is_settled() {
-    was_read_after_settling(job)
-      or ((has_ended_early()
-          or last api.read_record returned record
-            and shows_accepted_status(job.shipment.events, record))
-        and not may_have_left_true_status(job.shipment.events))
-  }
+  claim if result.is_settled() { has_ended_early() or last_read_is_past_all_accepted(job) }
+  claim if result.is_settled() { was_read_after_settling(job) or has_final_status(job) }
 
-  // "Sent" has every event that was accepted, and no other unless it was uncertain and then showed.
-  claim every send(_, at) returned delivery {
-    delivery is not :accepted or ledger.delivered.has(at)
-  }
-
-  claim every at in ledger.delivered { has_arrived(job.shipment.events, at) }
-  claim is_in_order(ledger.delivered)
-    and every at in ledger.delivered { at < job.shipment.events.size }
-
-  // An uncertain delivery is named, unless a later read lacked it. Nothing else "may have arrived".
+  // The ledger has what was read and what arrived. Only an unfinished repair leaves any doubt.
+  claim is_what_was_read(ledger.listed)
+  claim if result is :agrees(_) | :no_path(_) { is_judged_record(ledger.listed.latest) }
+  claim is_what_arrived(job.shipment.events, ledger.delivered)
   claim names_uncertain(job.shipment.events, ledger.delivered, ledger.uncertain)
   claim if ledger.uncertain is some(at) {
     result is :unfinished(_) and send(at: at) returned :failed(:uncertain(_))
   }
-
-  // A repair is only left unfinished if a call or a pause failed, or a record still lagged after
-  // one.
-  claim if result is :unfinished(trouble) {
-    match trouble {
-      :unreadable(_) => api.read_record failed _
-      :interrupted => api.read_record failed _ or pause failed _
-      :refused(at, _) | :undelivered(at, _) => send(at: at) returned :failed(_)
-      :not_shown(id) => last api.read_record returned record
-        and not record.events.has(id)
-        and (job.remembered.has(id)
-          or (was_read_after_settling(job) and plan.is_in_history(job.shipment.events, id)))
-      :not_tried => false
-    }
-  }
-
-  claim result is not :unfinished(:not_tried)
 
   proved require ledger.delivered.is_empty()
     and ledger.uncertain is none
