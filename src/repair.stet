@@ -1,5 +1,5 @@
 // Brings one shipment's record up to date. Events are named by their positions in its history.
-part repair_ledger, repair_rules, repair_spec, repair_status, repair_wait
+part repair_invariants, repair_ledger, repair_rules, repair_spec, repair_status, repair_wait
 
 import tasks
 import ./api { Delivery, Failure, ReadFailure }
@@ -245,121 +245,55 @@ fn catch_up(job: Job, edit ledger: Ledger) -> Ending {
     result is :unfinished(_) and send(at: at) returned :failed(:uncertain(_))
   }
 
-  proved require ledger.delivered.is_empty()
-    and ledger.uncertain is none
-    and ledger.listed.latest.events.is_empty()
-    and ledger.listed.earlier.is_empty()
+  proved require ledger.is_blank()
 
   events = job.shipment.events
   loop {
-    invariant every send(_, earlier) returned delivery {
-      delivery is not :accepted or (earlier < ledger.reached and ledger.delivered.has(earlier))
-    }
-
-    invariant ledger.delivered.size > 0 or api.deliver never returned :accepted
-    invariant has_paused_after_uncertain(job)
-    invariant every at in ledger.delivered { at < ledger.reached }
-    invariant every at in ledger.delivered { has_arrived(job.shipment.events, at) }
-    invariant is_in_order(ledger.delivered) and ledger.reached <= job.shipment.events.size
-    invariant every assess returned found {
-      found.0.status != true_status(events)
-        or (ledger.found_true_at is some(at) and at <= plan.progress(events, found.0))
-    }
-
-    invariant if ledger.setback is some(latest) { send(at: latest.at) returned :failed(_) }
-    invariant if ledger.uncertain is some(at) { ledger.reached <= at < job.shipment.events.size }
-    invariant if ledger.uncertain is some(at) { send(at: at) returned :failed(:uncertain(_)) }
-
-    invariant names_uncertain(job.shipment.events, ledger.delivered, ledger.uncertain)
-    invariant is_what_was_read(ledger.listed)
-    invariant not has_ended_early()
+    invariant is_accurate(job, ledger)
+    invariant is_between_rounds(job, ledger)
 
     (record, next) = assess(job, edit ledger) catch trouble {
       ledger.confirm(events)
       return :unfinished(trouble)
     }
 
-    prove identical(ledger.listed.latest, record)
-    prove is_what_was_read(ledger.listed)
-    prove every at in ledger.delivered { has_arrived(job.shipment.events, at) }
-    prove every at in 0..job.shipment.events.size {
-      not send(at: at) returned :accepted or ledger.delivered.has(at)
-    }
-
-    prove if follows_status(job.shipment.events, record, ledger.delivered) {
-      shows_accepted_status(job.shipment.events, record)
-    }
-
-    prove was_read_after_settling(job)
-      or follows_status(job.shipment.events, record, ledger.delivered)
-    prove was_read_after_settling(job) or shows_accepted_status(job.shipment.events, record)
-    prove not has_ended_early() or follows_status(job.shipment.events, record, ledger.delivered)
-    prove not has_ended_early() or shows_accepted_status(job.shipment.events, record)
-    prove not has_ended_early()
-      or every at in ledger.delivered { record.events.has(job.shipment.events[at].id) }
-
+    prove is_fit_to_judge(job, ledger, record)
     progress = plan.progress(events, record)
     ledger.note_judged(events, progress)
     prove names_uncertain(events, ledger.delivered, ledger.uncertain)
 
     if job.overdue(record, next) is some(id) { return :unfinished(:not_shown(id)) }
-
     positions = match next {
-      :agrees => return :agrees(
-        is_settled: progress >= ledger.reached and not may_mislead_next_run(events, ledger)
-      )
+      :agrees => {
+        is_settled = progress >= ledger.reached and not may_mislead_next_run(events, ledger)
+        return :agrees(is_settled)
+      }
       :blocked(obstacle) => return :no_path(obstacle)
       :send(chosen) => chosen
     }
 
-    prove ledger.reached <= progress  // So no event that was accepted can be planned again.
-    ledger.note_plan(events, record.status, progress)
     if ledger.setback is some(latest) and latest.is_final() { return :unfinished(latest.trouble()) }
 
-    prove plan.is_path(job.customer.rules, job.by_hand, job.shipment.events, record, positions)
+    prove ledger.reached <= progress  // So no event that was accepted can be planned again.
     proof route.keeps_history(
       job.customer.rules,
       job.by_hand,
-      job.shipment.events,
+      events,
       progress,
       record.status,
       true_status(events),
       positions,
     )
 
+    ledger.note_plan(events, record.status, progress)
     for index, at in positions {
       invariant ledger.reached == if index == 0 { progress } else { positions[index - 1] + 1 }
-      invariant every send(_, earlier) returned delivery {
-        delivery is not :accepted or (earlier < ledger.reached and ledger.delivered.has(earlier))
-      }
-
-      invariant ledger.delivered.size > 0 or api.deliver never returned :accepted
-      invariant has_paused_after_uncertain(job)
-      invariant every sent in ledger.delivered { sent < ledger.reached }
-      invariant every sent in ledger.delivered { has_arrived(job.shipment.events, sent) }
-      invariant is_in_order(ledger.delivered) and ledger.reached <= job.shipment.events.size
-      invariant ledger.uncertain is none
-      invariant is_what_was_read(ledger.listed)
-      invariant names_uncertain(job.shipment.events, ledger.delivered, ledger.uncertain)
-      invariant index == 0 or is_partway_through_plan()
-      invariant index > 0
-        or was_read_after_settling(job)
-        or shows_accepted_status(job.shipment.events, record)
-      invariant every done in 0..index { send(at: positions[done]) returned :accepted }
-
-      invariant every earlier in 0..ledger.reached {
-        if job.customer.rules.essential.has(job.shipment.events[earlier].kind) {
-          record.events.has(job.shipment.events[earlier].id)
-            or job.by_hand.has(job.shipment.events[earlier].id)
-            or send(at: earlier) returned :accepted
-        }
-      }
+      invariant is_accurate(job, ledger)
+      invariant has_sent_first(job, ledger, positions, index)
 
       match send(job, at) {
         :accepted => ledger.note_accepted(at)
         :failed(failure) => {
-          // Without this step, the outer loop's invariant takes a long search.
-          prove ledger.delivered.size > 0 or api.deliver never returned :accepted
           setback = ledger.note_failed(at, failure)
           pause(setback.wait(job.customer.settle_time)) catch trouble {
             return :unfinished(trouble)
