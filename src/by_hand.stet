@@ -1,65 +1,11 @@
 // The essential events that the desk has settled with customers directly, and that are never sent.
-import json { Json }
 import ./customers { Customer }
+import ./event_table { EventTable, is_same }
 import ./history { Shipment }
-import ./plan { is_in_history }
 import ./unseen { Unseen }
 
-// The events' ids, by customer and then by shipment. People edit this as it's saved, to take one
-// back.
-pub data ByHand { customers: Map<Text, Map<Text, Set<Text>>> }
-
-pub ByHand is Json { is_saved = true }
-
-pub fn ByHand.saved_form(self) -> Text { json.pretty(json.encode(self)) + "\n" }
-
-pub fn ByHand.of(self, shipment: Shipment) -> Set<Text> {
-  by_shipment = @customers.get(shipment.customer) else return Set()
-  by_shipment.get(shipment.id) else Set()
-}
-
-pub fn ByHand.plus(self, given: [Shipment]) -> ByHand {
-  // Nothing is lost, all that's given is added, and nothing else is.
-  claim every shipment: Shipment {
-    every id: Text {
-      result.of(shipment).has(id) == (@of(shipment).has(id) or is_given(given, shipment, id))
-    }
-  }
-
-  var settled = self
-  for index, entry in given {
-    invariant every shipment: Shipment {
-      every id: Text {
-        settled.of(shipment).has(id)
-          == (@of(shipment).has(id) or is_given(given[..index], shipment, id))
-      }
-    }
-
-    settled.add(entry)
-  }
-
-  settled
-}
-
-spec fn is_given(given: [Shipment], shipment: Shipment, id: Str) -> Bool {
-  any entry in given { is_same(entry, shipment) and is_in_history(entry.events, id) }
-}
-
-spec fn is_same(a: Shipment, b: Shipment) -> Bool { a.id == b.id and a.customer == b.customer }
-
-fn ByHand.add(edit self, entry: Shipment) {
-  claim every shipment: Shipment {
-    every id: Text {
-      @of(shipment).has(id)
-        == ((old self).of(shipment).has(id)
-          or (is_same(entry, shipment) and is_in_history(entry.events, id)))
-    }
-  }
-
-  if entry.events.is_empty() { return }
-  edit ids = @customers.get_or_insert(entry.customer, Map()).get_or_insert(entry.id, Set())
-  for event in entry.events { ids.add(event.id) }
-}
+pub data Settled {}
+pub type ByHand = EventTable<Settled>
 
 // ## What the desk gives
 

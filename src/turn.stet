@@ -232,7 +232,7 @@ pub fn Turn.remember(self, unseen: Unseen) {
     any io.save(path, _, is_durable) returned _ { path == unseen_in(@folder) and is_durable }
   }
 
-  as_cleanup(() => io.save(unseen_in(@folder), json.pretty(json.encode(unseen)) + "\n"))
+  as_cleanup(() => io.save(unseen_in(@folder), unseen.saved_form()))
 }
 
 fn read_unseen(folder: Path) -> Unseen {
