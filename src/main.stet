@@ -15,7 +15,7 @@ import ./customers { Customer }
 import ./history { Shipment }
 import ./repair { Outcome }
 import ./report
-import ./turn
+import ./state_folder
 import ./unseen { Unseen }
 
 // The claims about what's sent are on `repair.catch_up`, so nothing else may send.
@@ -25,16 +25,16 @@ claim never uses api.deliver except [repair.catch_up]
 claim never uses network except [api.System.send]
 
 // Nothing else may send without a turn, or touch the state folder.
-claim before api.deliver(_, _, _) { turn.begin returned _ }
-claim never uses turn.Turn.mark_settled except [repair_all]
-claim never uses turn.Turn.remember except [repair_all]
+claim before api.deliver(_, _, _) { state_folder.begin returned _ }
+claim never uses state_folder.Turn.mark_settled except [repair_all]
+claim never uses state_folder.Turn.remember except [repair_all]
 
 claim never uses files except [
   files.read,
-  turn.begin,
-  turn.begin_dry_run,
-  turn.Turn.mark_settled,
-  turn.Turn.remember,
+  state_folder.begin,
+  state_folder.begin_dry_run,
+  state_folder.Turn.mark_settled,
+  state_folder.Turn.remember,
   save_missed,
 ]
 
@@ -165,11 +165,11 @@ fn repair_all(
 ) -> (List<Outcome>, Bool) {
   // Nothing is read or sent until this run has its turn, and a mark that covers every customer.
   claim never uses network except [batch.run]
-  claim before api.deliver(_, _, _) { turn.begin returned _ }
+  claim before api.deliver(_, _, _) { state_folder.begin returned _ }
   claim before api.read_record(_, _) { io.lock returned _ }
   claim before api.glance(_, _) { io.lock returned _ }
   claim before batch.run(_, _, _, _, _) {
-    any turn.begin(folder, marked, _) returned _ {
+    any state_folder.begin(folder, marked, _) returned _ {
       folder == state
         and every shipment in shipments { by_name[shipment.customer].settle_time <= marked }
     }
@@ -177,42 +177,47 @@ fn repair_all(
 
   // The mark is only removed once the work is over, and if every repair is settled.
   claim before batch.run(_, _, _, _, _) {
-    turn.Turn.mark_settled never called and batch.run never called
+    state_folder.Turn.mark_settled never called and batch.run never called
   }
 
-  claim before turn.Turn.mark_settled(_, _) {
+  claim before state_folder.Turn.mark_settled(_, _) {
     last batch.run returned outcomes and every outcome in outcomes { outcome.ending.is_settled() }
   }
 
-  claim before turn.Turn.mark_settled(_, _) { turn.Turn.remember never failed }
-  claim before turn.Turn.mark_settled(_, has_sent) {
+  claim before state_folder.Turn.mark_settled(_, _) { state_folder.Turn.remember never failed }
+  claim before state_folder.Turn.mark_settled(_, has_sent) {
     last batch.run returned outcomes
       and has_sent == any outcome in outcomes { not outcome.delivered.is_empty() }
   }
 
   // The work starts from what earlier runs left unseen, and what it leaves is saved in its place.
   claim before batch.run(_, _, _, earlier, _) {
-    any turn.begin returned begun { identical(earlier, begun.1) }
+    any state_folder.begin returned begun { identical(earlier, begun.1) }
   }
 
   // It goes by all that's kept as settled by hand, once what it was given has joined that.
   claim before batch.run(_, _, settled, _, _) {
-    any turn.begin(_, _, its_given) returned begun {
+    any state_folder.begin(_, _, its_given) returned begun {
       identical(its_given, given) and identical(settled, begun.2)
     }
   }
 
-  claim before turn.Turn.remember(_, saved) {
+  claim before state_folder.Turn.remember(_, saved) {
     last batch.run(_, _, _, earlier, _) returned outcomes
       and identical(saved, unseen_after(earlier, shipments, outcomes))
   }
 
   claim if succeeds and result.1 {
     last batch.run(_, _, _, earlier, _) returned outcomes
-      and (unseen_after(earlier, shipments, outcomes) == earlier or turn.Turn.remember returned _)
+      and (unseen_after(earlier, shipments, outcomes) == earlier
+        or state_folder.Turn.remember returned _)
   }
 
-  (held, earlier, settled) = turn.begin(state, settle_time_of(by_name, shipments), given) catch e {
+  (held, earlier, settled) = state_folder.begin(
+    state,
+    settle_time_of(by_name, shipments),
+    given,
+  ) catch e {
     fail CannotStart { reason: "can't start: {e}" }
   }
 
@@ -275,7 +280,7 @@ fn preview_all(
   claim before api.read_record(_, _) { io.lock returned _ }
   claim before api.glance(_, _) { io.lock returned _ }
   claim before batch.run(_, _, settled, earlier, _) {
-    any turn.begin_dry_run(folder, own, its_given) returned begun {
+    any state_folder.begin_dry_run(folder, own, its_given) returned begun {
       folder == state
         and (every shipment in shipments { by_name[shipment.customer].settle_time <= own })
         and identical(its_given, given)
@@ -284,7 +289,7 @@ fn preview_all(
     }
   }
 
-  (_lock, earlier, settled) = turn.begin_dry_run(
+  (_lock, earlier, settled) = state_folder.begin_dry_run(
     state,
     settle_time_of(by_name, shipments),
     given,
@@ -319,9 +324,9 @@ fn save_missed(path: Path, missed: List<Shipment>) -> Bool {
 
 // Returns the exit code.
 fn run(options: Options) -> u8 {
-  claim if options.dry_run { api.deliver never called and turn.begin never called }
+  claim if options.dry_run { api.deliver never called and state_folder.begin never called }
   claim if options.dry_run {
-    turn.Turn.mark_settled never called and turn.Turn.remember never called
+    state_folder.Turn.mark_settled never called and state_folder.Turn.remember never called
   }
 
   // The work is done once, on the input as it was read.
@@ -343,8 +348,8 @@ fn run(options: Options) -> u8 {
   }
 
   // Its turn begins with the events that --by-hand gives, once they've been checked.
-  claim before turn.begin(_, _, given) { is_what_was_given(options, given) }
-  claim before turn.begin_dry_run(_, _, given) { is_what_was_given(options, given) }
+  claim before state_folder.begin(_, _, given) { is_what_was_given(options, given) }
+  claim before state_folder.begin_dry_run(_, _, given) { is_what_was_given(options, given) }
 
   // The missed list, the report and the exit code are about that work.
   claim before save_missed(_, missed) {
@@ -362,7 +367,7 @@ fn run(options: Options) -> u8 {
     io.write_stdout called
       and last batch.run returned outcomes
       and result
-        == if turn.Turn.remember failed _ or io.save_new failed _ {
+        == if state_folder.Turn.remember failed _ or io.save_new failed _ {
           3
         } else {
           report.exit_code(outcomes)
