@@ -1,47 +1,31 @@
 // Keeps one run from sending an event that another is sending, or has left on its way.
 //
-// Runs take turns by locking the state folder. Before a run sends anything, it saves a mark there,
-// which says how long its deliveries may take to settle. It removes the mark once it has confirmed
-// them all. So a run that finds a mark, as after a crash, waits that long before it reads a record.
-// Another read may lag behind the one that confirmed them, so a repair that sent anything first
-// notes when it ended, and the next run waits for what's left of the settle time since then.
-// Either wait goes by the waiting run's own settle time, if that's the longer one.
-// A record may be slower still, so the folder also keeps the accepted events that have yet to show.
-// And it keeps the events that were settled by hand, which no run may send.
-// Dry runs send nothing, so they may share a turn, and they leave all four files as they are.
+// A run holds the state folder by locking it. Before a repair sends anything, it saves a mark
+// there, which it removes once it has confirmed every delivery. A record may be slower than any
+// wait, so the folder also keeps the accepted events that have yet to show. And it keeps those that
+// were settled by hand, which no run may send. Dry runs may share the folder, and change nothing in
+// it.
 import io
-import tasks
 import ./by_hand { ByHand }
 import ./history { Shipment }
-import ./state_files {
-  File, LastSent, read_by_hand, read_last_sent, read_unseen, save_last_sent, seconds_in, was_saved,
-}
+import ./last_run
+import ./state_files { File, read_by_hand, read_unseen, save_last_sent, seconds_in, was_saved }
 import ./unseen { Unseen }
 
-pub type Refusal = taken | interrupted
+pub type InUse {}
 
-Refusal is Shown {
-  fn text(self) -> LogLine {
-    match self {
-      :taken => "another run is using the state folder"
-      :interrupted => "the wait for an earlier run's deliveries was interrupted"
-    }
-  }
+InUse is Shown {
+  fn text(self) -> LogLine { "another run is using the state folder" }
 }
 
 // Dropping a Turn releases the lock, and leaves the mark.
 pub type Turn { folder: Path, lock: io.Lock, settle_time: Duration }
 
-// If the clock has been put back to before the end, there's no telling how much time has passed.
-fn time_left(sent: LastSent, settle_time: Duration, now: Moment) -> Duration {
-  max(Duration.from_seconds(sent.settle_seconds), settle_time) - max(now - sent.ended, 0s)
-}
-
 // `given` has the events that this run is told were settled by hand. Returns the turn, what earlier
 // runs have left unseen, and all that's settled by hand.
 pub fn begin(folder: Path, settle_time: Duration, given: [Shipment]) -> (Turn, Unseen, ByHand) {
   // The last run's mark is read under the lock, and isn't replaced until its wait is over.
-  claim before wait_for_last_run(waited_in, own) {
+  claim before last_run.wait(waited_in, own) {
     waited_in == folder
       and own == settle_time
       and any io.lock(path, _, is_shared) returned _ { path == lock_in(folder) and not is_shared }
@@ -49,13 +33,13 @@ pub fn begin(folder: Path, settle_time: Duration, given: [Shipment]) -> (Turn, U
 
   claim before io.save(path, _, _) {
     path == File.by_hand.path_in(folder)
-      or (wait_for_last_run returned _ and every io.save(saved, _, _) returned _ {
+      or (last_run.wait returned _ and every io.save(saved, _, _) returned _ {
         saved == File.by_hand.path_in(folder) or saved == File.last_sent.path_in(folder)
       })
   }
 
   claim if succeeds {
-    after wait_for_last_run returned some(_) { was_saved(folder, :last_sent) }
+    after last_run.wait returned some(_) { was_saved(folder, :last_sent) }
   }
 
   claim never uses files except [files.read, io.make_folders, io.lock, io.save]
@@ -103,9 +87,7 @@ pub fn begin(folder: Path, settle_time: Duration, given: [Shipment]) -> (Turn, U
 
   // This run's mark replaces the last one's, and a later run may have a longer settle time still.
   began = Clock.now()
-  if wait_for_last_run(folder, settle_time) is some(marked) {
-    save_last_sent(folder, began, marked)
-  }
+  if last_run.wait(folder, settle_time) is some(marked) { save_last_sent(folder, began, marked) }
 
   state_files.save_mark(folder, settle_time)
   (Turn { folder, lock, settle_time }, earlier, settled)
@@ -117,13 +99,13 @@ pub fn begin_dry_run(
   settle_time: Duration,
   given: [Shipment],
 ) -> (io.Lock, Unseen, ByHand) {
-  claim before wait_for_last_run(waited_in, own) {
+  claim before last_run.wait(waited_in, own) {
     waited_in == folder
       and own == settle_time
       and any io.lock(path, _, _) returned _ { path == lock_in(folder) }
   }
 
-  claim if succeeds { wait_for_last_run returned _ }
+  claim if succeeds { last_run.wait returned _ }
   claim never uses files except [files.read, io.make_folders, io.lock]
 
   claim if succeeds { io.lock returned _ }
@@ -143,59 +125,15 @@ pub fn begin_dry_run(
   earlier = read_unseen(folder)
   by_hand.check_none_unseen(given, earlier)
   settled = read_by_hand(folder).plus(given)
-  _ = wait_for_last_run(folder, settle_time)
+  _ = last_run.wait(folder, settle_time)
   (lock, earlier, settled)
 }
 
 fn lock_folder(folder: Path, is_shared: Bool) -> io.Lock {
   io.make_folders(folder)
   io.lock(lock_in(folder), 0s, shared: is_shared) catch io.Error { reason: :busy, .. } {
-    fail Refusal.taken
+    fail InUse {}
   }
-}
-
-// Returns the settle time in the last run's mark, if it left one.
-fn wait_for_last_run(folder: Path, settle_time: Duration) -> Duration? {
-  claim before io.read_text(path, _) { path == File.mark.path_in(folder) }
-
-  // Either there's no mark, or it has slept for as long as the mark says, and for this run's own
-  // settle time.
-  claim if succeeds {
-    io.read_text failed io.Error { reason: :missing, .. }
-      or (last io.read_text returned text
-        and seconds_in(text) is some(seconds)
-        and any pause(time) returned _ {
-          time >= Duration.from_seconds(seconds) and time >= settle_time
-        })
-  }
-
-  // Both runs' settle times have passed since the last repair that sent anything ended.
-  claim before read_last_sent(read_in) { read_in == folder }
-  claim if succeeds {
-    last read_last_sent returned noted and match noted {
-      none => true
-      some(sent) => has_passed(settle_time, sent.ended)
-        and has_passed(Duration.from_seconds(sent.settle_seconds), sent.ended)
-    }
-  }
-
-  marked = state_files.read_mark(folder)
-  left = if read_last_sent(folder) is some(sent) {
-    time_left(sent, settle_time, Clock.now())
-  } else {
-    0s
-  }
-
-  if marked is none and left <= 0s { return none }
-
-  wait = if marked is some(time) { max(max(time, settle_time), left) } else { left }
-  Log.line("catch-up: waiting {wait.round_up(1s)} for the last run's deliveries to settle")
-  pause(wait)
-  marked
-}
-
-fn pause(time: Duration) {
-  if tasks.sleep(time) is not :woke { fail Refusal.interrupted }
 }
 
 // Call this only if this run's reads have shown that none of its deliveries can still change a
@@ -220,14 +158,6 @@ spec fn has_checked(given: [Shipment]) -> Bool {
   last read_unseen returned earlier and every entry in given {
     every event in entry.events { not earlier.of(entry).has(event.id) }
   }
-}
-
-// Whether this long has passed since `start`, by the clock and any pause after it was read.
-spec fn has_passed(time: Duration, start: Moment) -> Bool {
-  time <= 0s
-    or last Clock.now returned now
-      and (now - start >= time
-        or any pause(paused) returned _ { paused >= time or paused >= time - (now - start) })
 }
 
 fn lock_in(folder: Path) -> Path { "{folder}/" }
