@@ -24,17 +24,16 @@ claim never uses api.deliver except [repair.catch_up]
 // No call gets round its customer's pace.
 claim never uses network except [api.System.send]
 
-// Nothing else may send without a turn, or touch the state folder.
-claim before api.deliver(_, _, _) { state_folder.begin returned _ }
-claim never uses state_folder.Turn.mark_settled except [repair_all]
-claim never uses state_folder.Turn.remember except [repair_all]
+// Nothing may send unless a repair holds the state folder, and nothing else may touch that.
+claim before api.deliver(_, _, _) { state_folder.begin(is_dry_run: false) returned _ }
+claim never uses state_folder.Hold.mark_settled except [work_through]
+claim never uses state_folder.Hold.remember except [work_through]
 
 claim never uses files except [
   files.read,
   state_folder.begin,
-  state_folder.begin_dry_run,
-  state_folder.Turn.mark_settled,
-  state_folder.Turn.remember,
+  state_folder.Hold.mark_settled,
+  state_folder.Hold.remember,
   save_missed,
 ]
 
@@ -156,77 +155,76 @@ fn read_entries(file: cli.File) -> List<Shipment> {
 }
 
 // Returns each shipment's outcome, and false if what's unseen couldn't be saved.
-fn repair_all(
+fn work_through(
   state: Path,
   by_name: Map<Text, Customer>,
   shipments: [Shipment],
   given: [Shipment],
-  tries_all: Bool,
+  mode: batch.Mode,
 ) -> (List<Outcome>, Bool) {
-  // Nothing is read or sent until this run has its turn, and a mark that covers every customer.
+  // Nothing is read or sent until this run holds the folder, for a time that covers every customer.
   claim never uses network except [batch.run]
-  claim before api.deliver(_, _, _) { state_folder.begin returned _ }
+  claim if mode.is_dry_run { api.deliver never called }
+  claim before api.deliver(_, _, _) { state_folder.begin(is_dry_run: false) returned _ }
   claim before api.read_record(_, _) { io.lock returned _ }
   claim before api.glance(_, _) { io.lock returned _ }
   claim before batch.run(_, _, _, _, _) {
-    any state_folder.begin(folder, marked, _) returned _ {
+    any state_folder.begin(folder, marked, _, is_dry_run) returned _ {
       folder == state
+        and is_dry_run == mode.is_dry_run
         and every shipment in shipments { by_name[shipment.customer].settle_time <= marked }
     }
   }
 
   // The mark is only removed once the work is over, and if every repair is settled.
   claim before batch.run(_, _, _, _, _) {
-    state_folder.Turn.mark_settled never called and batch.run never called
+    state_folder.Hold.mark_settled never called and batch.run never called
   }
 
-  claim before state_folder.Turn.mark_settled(_, _) {
+  claim before state_folder.Hold.mark_settled(_, _) {
     last batch.run returned outcomes and every outcome in outcomes { outcome.ending.is_settled() }
   }
 
-  claim before state_folder.Turn.mark_settled(_, _) { state_folder.Turn.remember never failed }
-  claim before state_folder.Turn.mark_settled(_, has_sent) {
+  claim before state_folder.Hold.mark_settled(_, _) { state_folder.Hold.remember never failed }
+  claim before state_folder.Hold.mark_settled(_, has_sent) {
     last batch.run returned outcomes
       and has_sent == any outcome in outcomes { not outcome.delivered.is_empty() }
   }
 
   // The work starts from what earlier runs left unseen, and what it leaves is saved in its place.
   claim before batch.run(_, _, _, earlier, _) {
-    any state_folder.begin returned begun { identical(earlier, begun.1) }
+    any state_folder.begin returned hold { identical(earlier, hold.unseen) }
   }
 
   // It goes by all that's kept as settled by hand, once what it was given has joined that.
   claim before batch.run(_, _, settled, _, _) {
-    any state_folder.begin(_, _, its_given) returned begun {
-      identical(its_given, given) and identical(settled, begun.2)
+    any state_folder.begin(_, _, its_given, _) returned hold {
+      identical(its_given, given) and identical(settled, hold.by_hand)
     }
   }
 
-  claim before state_folder.Turn.remember(_, saved) {
+  claim before state_folder.Hold.remember(_, saved) {
     last batch.run(_, _, _, earlier, _) returned outcomes
       and identical(saved, unseen_after(earlier, shipments, outcomes))
   }
 
-  claim if succeeds and result.1 {
+  claim if succeeds and result.1 and not mode.is_dry_run {
     last batch.run(_, _, _, earlier, _) returned outcomes
       and (unseen_after(earlier, shipments, outcomes) == earlier
-        or state_folder.Turn.remember returned _)
+        or state_folder.Hold.remember returned _)
   }
 
-  (held, earlier, settled) = state_folder.begin(
-    state,
-    settle_time_of(by_name, shipments),
-    given,
-  ) catch e {
+  settle_time = settle_time_of(by_name, shipments)
+  hold = state_folder.begin(state, settle_time, given, mode.is_dry_run) catch e {
     fail CannotStart { reason: "can't start: {e}" }
   }
 
-  outcomes =
-    batch.run(by_name, shipments, settled, earlier, batch.Mode { is_dry_run: false, tries_all })
+  outcomes = batch.run(by_name, shipments, hold.by_hand, hold.unseen, mode)
+  if mode.is_dry_run { return (outcomes, true) }
 
-  unseen = unseen_after(earlier, shipments, outcomes)
-  if unseen != earlier {
-    held.remember(unseen) catch e {
+  unseen = unseen_after(hold.unseen, shipments, outcomes)
+  if unseen != hold.unseen {
+    hold.remember(unseen) catch e {
       Log.line(
         "catch-up: can't save which accepted events have yet to show, so another run may repeat them: {e}"
       )
@@ -236,7 +234,7 @@ fn repair_all(
 
   if outcomes.all(outcome => outcome.ending.is_settled()) {
     has_sent = outcomes.any(outcome => not outcome.delivered.is_empty())
-    held.mark_settled(has_sent) catch e {
+    hold.mark_settled(has_sent) catch e {
       Log.line("catch-up: the next run will wait needlessly: {e}")
     }
   }
@@ -269,37 +267,6 @@ fn unseen_after(earlier: Unseen, shipments: [Shipment], outcomes: [Outcome]) -> 
   unseen
 }
 
-fn preview_all(
-  state: Path,
-  by_name: Map<Text, Customer>,
-  shipments: [Shipment],
-  given: [Shipment],
-  tries_all: Bool,
-) -> List<Outcome> {
-  claim api.deliver never called
-  claim before api.read_record(_, _) { io.lock returned _ }
-  claim before api.glance(_, _) { io.lock returned _ }
-  claim before batch.run(_, _, settled, earlier, _) {
-    any state_folder.begin_dry_run(folder, own, its_given) returned begun {
-      folder == state
-        and (every shipment in shipments { by_name[shipment.customer].settle_time <= own })
-        and identical(its_given, given)
-        and identical(earlier, begun.1)
-        and identical(settled, begun.2)
-    }
-  }
-
-  (_lock, earlier, settled) = state_folder.begin_dry_run(
-    state,
-    settle_time_of(by_name, shipments),
-    given,
-  ) catch e {
-    fail CannotStart { reason: "can't start: {e}" }
-  }
-
-  batch.run(by_name, shipments, settled, earlier, batch.Mode { is_dry_run: true, tries_all })
-}
-
 // An earlier list may be the desk's only note of what it has billed.
 fn check_is_free(path: Path) {
   // If there's no telling, the save still replaces nothing, and says what's wrong.
@@ -324,9 +291,9 @@ fn save_missed(path: Path, missed: List<Shipment>) -> Bool {
 
 // Returns the exit code.
 fn run(options: Options) -> u8 {
-  claim if options.dry_run { api.deliver never called and state_folder.begin never called }
+  claim if options.dry_run { api.deliver never called and io.save never called }
   claim if options.dry_run {
-    state_folder.Turn.mark_settled never called and state_folder.Turn.remember never called
+    state_folder.Hold.mark_settled never called and state_folder.Hold.remember never called
   }
 
   // The work is done once, on the input as it was read.
@@ -347,9 +314,8 @@ fn run(options: Options) -> u8 {
     }
   }
 
-  // Its turn begins with the events that --by-hand gives, once they've been checked.
-  claim before state_folder.begin(_, _, given) { is_what_was_given(options, given) }
-  claim before state_folder.begin_dry_run(_, _, given) { is_what_was_given(options, given) }
+  // It begins with the events that --by-hand gives, once they've been checked.
+  claim before state_folder.begin(_, _, given, _) { is_what_was_given(options, given) }
 
   // The missed list, the report and the exit code are about that work.
   claim before save_missed(_, missed) {
@@ -367,7 +333,7 @@ fn run(options: Options) -> u8 {
     io.write_stdout called
       and last batch.run returned outcomes
       and result
-        == if state_folder.Turn.remember failed _ or io.save_new failed _ {
+        == if state_folder.Hold.remember failed _ or io.save_new failed _ {
           3
         } else {
           report.exit_code(outcomes)
@@ -383,12 +349,8 @@ fn run(options: Options) -> u8 {
   // A signal stops the work, and the report still says how far it got.
   ((outcomes, is_saved), received) = sockets.until_signal([:int, :term, :hup], 5s, () => {
     state: Path = options.state?.path() else ".catch-up"
-    (ended, is_remembered) = if options.dry_run {
-      (preview_all(state, by_name, shipments, given, options.try_all), true)
-    } else {
-      repair_all(state, by_name, shipments, given, options.try_all)
-    }
-
+    mode = batch.Mode { is_dry_run: options.dry_run, tries_all: options.try_all }
+    (ended, is_remembered) = work_through(state, by_name, shipments, given, mode)
     file = options.missed else return (ended, is_remembered)
     is_written = save_missed(file.path(), report.missed_list(shipments, ended))
     (ended, is_remembered and is_written)

@@ -18,19 +18,49 @@ InUse is Shown {
   fn text(self) -> LogLine { "another run is using the state folder" }
 }
 
-// Dropping a Turn releases the lock, and leaves the mark.
-pub type Turn { folder: Path, lock: io.Lock, settle_time: Duration }
+// One run's hold on the folder. Dropping it releases the lock, and leaves the mark.
+pub type Hold {
+  folder: Path,
+  lock: io.Lock,
+  settle_time: Duration,
+  pub readonly unseen: Unseen,   // what earlier runs have left unseen
+  pub readonly by_hand: ByHand,  // what's kept as settled by hand, and what this run was given
+}
 
-// `given` has the events that this run is told were settled by hand. Returns the turn, what earlier
-// runs have left unseen, and all that's settled by hand.
-pub fn begin(folder: Path, settle_time: Duration, given: [Shipment]) -> (Turn, Unseen, ByHand) {
-  // The last run's mark is read under the lock, and isn't replaced until its wait is over.
+// Returns once the run may read records. `given` has the events that it's told were settled by
+// hand.
+pub fn begin(folder: Path, settle_time: Duration, given: [Shipment], is_dry_run: Bool) -> Hold {
+  claim never uses files except [files.read, io.make_folders, io.lock, io.save]
+  claim before io.save(_, _, _) { not is_dry_run }
+
+  // Everything is read under the lock, which only a dry run shares.
+  claim before read_unseen(read_in) { read_in == folder and is_locked(folder, is_dry_run) }
+  claim before read_by_hand(read_in) { read_in == folder and is_locked(folder, is_dry_run) }
   claim before last_run.wait(waited_in, own) {
-    waited_in == folder
-      and own == settle_time
-      and any io.lock(path, _, is_shared) returned _ { path == lock_in(folder) and not is_shared }
+    waited_in == folder and own == settle_time and is_locked(folder, is_dry_run)
   }
 
+  claim if succeeds { io.lock returned _ and last_run.wait returned _ }
+  claim if succeeds {
+    result.folder == folder and result.settle_time == settle_time
+  }
+
+  claim if succeeds {
+    last read_unseen returned earlier and identical(earlier, result.unseen)
+  }
+
+  // If anything that's given by hand is remembered as accepted, it saves nothing and fails.
+  claim before io.save(_, _, _) { has_checked(given) }
+  claim if succeeds { has_checked(given) }
+
+  // What's given joins what's kept, and a repair has that on the disk before it goes on.
+  claim if succeeds {
+    last read_by_hand returned kept
+      and identical(result.by_hand, kept.plus(given))
+      and (is_dry_run or result.by_hand == kept or has_saved_by_hand(folder, result.by_hand))
+  }
+
+  // The last run's mark isn't replaced until its wait is over, and its end has been noted.
   claim before io.save(path, _, _) {
     path == File.by_hand.path_in(folder)
       or (last_run.wait returned _ and every io.save(saved, _, _) returned _ {
@@ -38,95 +68,30 @@ pub fn begin(folder: Path, settle_time: Duration, given: [Shipment]) -> (Turn, U
       })
   }
 
-  claim if succeeds {
+  claim if succeeds and not is_dry_run {
     after last_run.wait returned some(_) { was_saved(folder, :last_sent) }
   }
 
-  claim never uses files except [files.read, io.make_folders, io.lock, io.save]
+  claim if succeeds and not is_dry_run and settle_time >= 0s { has_marked(folder, settle_time) }
 
-  // A turn only begins once a mark is on the disk that the next run will read as this settle time.
-  claim if succeeds and settle_time >= 0s {
-    result.0.folder == folder
-      and result.0.settle_time == settle_time
-      and any io.save(path, contents, is_durable) returned _ {
-        path == File.mark.path_in(folder)
-          and is_durable
-          and seconds_in(contents) == settle_time.seconds()
-      }
-  }
-
-  claim if succeeds { io.lock returned _ }
-  claim before read_unseen(read_in) { read_in == folder and io.lock returned _ }
-  claim if succeeds {
-    last read_unseen returned earlier and identical(earlier, result.1)
-  }
-
-  // What's given by hand joins what's kept, and is on the disk before the turn begins.
-  claim before read_by_hand(read_in) { read_in == folder and io.lock returned _ }
-  claim if succeeds {
-    last read_by_hand returned kept
-      and identical(result.2, kept.plus(given))
-      and (result.2 == kept or any io.save(path, contents, is_durable) returned _ {
-        path == File.by_hand.path_in(folder)
-          and is_durable
-          and contents == result.2.saved_form().bytes
-      })
-  }
-
-  // Nothing is saved if any of it is remembered as accepted.
-  claim before io.save(_, _, _) { has_checked(given) }
-
-  lock = lock_folder(folder, is_shared: false)
+  lock = lock_folder(folder, is_shared: is_dry_run)
   earlier = read_unseen(folder)
   by_hand.check_none_unseen(given, earlier)
 
   // The desk has settled these whether or not this run gets past its wait.
   kept = read_by_hand(folder)
   settled = kept.plus(given)
-  if settled != kept { state_files.save_by_hand(folder, settled) }
+  if not is_dry_run and settled != kept { state_files.save_by_hand(folder, settled) }
 
-  // This run's mark replaces the last one's, and a later run may have a longer settle time still.
   began = Clock.now()
-  if last_run.wait(folder, settle_time) is some(marked) { save_last_sent(folder, began, marked) }
-
-  state_files.save_mark(folder, settle_time)
-  (Turn { folder, lock, settle_time }, earlier, settled)
-}
-
-// No repair can begin until the lock is dropped.
-pub fn begin_dry_run(
-  folder: Path,
-  settle_time: Duration,
-  given: [Shipment],
-) -> (io.Lock, Unseen, ByHand) {
-  claim before last_run.wait(waited_in, own) {
-    waited_in == folder
-      and own == settle_time
-      and any io.lock(path, _, _) returned _ { path == lock_in(folder) }
+  marked = last_run.wait(folder, settle_time)
+  if not is_dry_run {
+    // This run's mark replaces the last one's, and a later run may have a longer settle time still.
+    if marked is some(time) { save_last_sent(folder, began, time) }
+    state_files.save_mark(folder, settle_time)
   }
 
-  claim if succeeds { last_run.wait returned _ }
-  claim never uses files except [files.read, io.make_folders, io.lock]
-
-  claim if succeeds { io.lock returned _ }
-  claim before read_unseen(read_in) { read_in == folder and io.lock returned _ }
-  claim if succeeds {
-    last read_unseen returned earlier and identical(earlier, result.1)
-  }
-
-  claim before read_by_hand(read_in) { read_in == folder and io.lock returned _ }
-  claim if succeeds {
-    last read_by_hand returned kept and identical(result.2, kept.plus(given))
-  }
-
-  claim if succeeds { has_checked(given) }
-
-  lock = lock_folder(folder, is_shared: true)
-  earlier = read_unseen(folder)
-  by_hand.check_none_unseen(given, earlier)
-  settled = read_by_hand(folder).plus(given)
-  _ = last_run.wait(folder, settle_time)
-  (lock, earlier, settled)
+  Hold { folder, lock, settle_time, unseen: earlier, by_hand: settled }
 }
 
 fn lock_folder(folder: Path, is_shared: Bool) -> io.Lock {
@@ -136,9 +101,11 @@ fn lock_folder(folder: Path, is_shared: Bool) -> io.Lock {
   }
 }
 
+fn lock_in(folder: Path) -> Path { "{folder}/" }
+
 // Call this only if this run's reads have shown that none of its deliveries can still change a
 // record.
-pub fn Turn.mark_settled(self, has_sent: Bool) {
+pub fn Hold.mark_settled(self, has_sent: Bool) {
   claim before io.remove(_, _) { not has_sent or was_saved(@folder, :last_sent) }
   claim before save_last_sent(_, ended, time) { Clock.now returned ended and time == @settle_time }
 
@@ -147,10 +114,33 @@ pub fn Turn.mark_settled(self, has_sent: Bool) {
 }
 
 // Replaces what earlier runs left unseen, even after Ctrl-C.
-pub fn Turn.remember(self, unseen: Unseen) {
+pub fn Hold.remember(self, unseen: Unseen) {
   claim if succeeds { was_saved(@folder, :unseen) }
 
   as_cleanup(() => state_files.save_unseen(@folder, unseen))
+}
+
+// ## Terms for the claims
+
+spec fn is_locked(folder: Path, may_share: Bool) -> Bool {
+  any io.lock(path, _, is_shared) returned _ {
+    path == lock_in(folder) and (may_share or not is_shared)
+  }
+}
+
+// Whether a mark is on the disk that the next run will read as this settle time.
+spec fn has_marked(folder: Path, settle_time: Duration) -> Bool {
+  any io.save(path, contents, is_durable) returned _ {
+    path == File.mark.path_in(folder)
+      and is_durable
+      and seconds_in(contents) == settle_time.seconds()
+  }
+}
+
+spec fn has_saved_by_hand(folder: Path, settled: ByHand) -> Bool {
+  any io.save(path, contents, is_durable) returned _ {
+    path == File.by_hand.path_in(folder) and is_durable and contents == settled.saved_form().bytes
+  }
 }
 
 // Whether none of these events was found among those that are remembered.
@@ -159,5 +149,3 @@ spec fn has_checked(given: [Shipment]) -> Bool {
     every event in entry.events { not earlier.of(entry).has(event.id) }
   }
 }
-
-fn lock_in(folder: Path) -> Path { "{folder}/" }

@@ -260,7 +260,7 @@ test "of two runs at once, each that starts has its events kept" {
     for at, charge in charges { write_file("{at}.json", list_of("S4", charge)) }
     Peers.by_hand = Set.of([("S4", "c1"), ("S4", "c2")])
     runs = simulate(only: [], () => tasks.map_index(2, at => catch_up("--by-hand {at}.json")))
-    kept = read_file(by_hand_file) else panic("one of them has its turn")
+    kept = read_file(by_hand_file) else panic("one of them gets the lock")
     for at, run in runs { expect kept.contains("c{at + 1}") == (run.exit_code != 2) }
   })
 }
