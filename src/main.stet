@@ -14,8 +14,7 @@ import ./input { Input, Unusable, read_input }
 import ./options { Options }
 import ./repair { Outcome }
 import ./report
-import ./state_folder
-import ./unseen { Unseen }
+import ./state_folder { Hold }
 import ./customers
 
 // The claims about what's sent are on `repair.catch_up`, so nothing else may send.
@@ -26,14 +25,15 @@ claim never uses network except [api.System.send]
 
 // Nothing may send unless a repair holds the state folder, and nothing else may touch that.
 claim before api.deliver(_, _, _) { state_folder.begin(is_dry_run: false) returned _ }
-claim never uses state_folder.Hold.mark_settled except [work_through]
-claim never uses state_folder.Hold.remember except [work_through]
+claim never uses Hold.finish except [work_through]
+claim never uses Hold.mark_settled except [Hold.finish]
+claim never uses Hold.remember except [Hold.finish]
 
 claim never uses files except [
   files.read,
   state_folder.begin,
-  state_folder.Hold.mark_settled,
-  state_folder.Hold.remember,
+  Hold.mark_settled,
+  Hold.remember,
   save_missed,
 ]
 
@@ -58,86 +58,40 @@ fn work_through(state: Path, input: Input, mode: batch.Mode) -> (List<Outcome>, 
     }
   }
 
-  // The mark is only removed once the work is over, and if every repair is settled.
-  claim before batch.run(_, _, _, _, _) {
-    state_folder.Hold.mark_settled never called and batch.run never called
-  }
-
-  claim before state_folder.Hold.mark_settled(_, _) {
-    last batch.run returned outcomes and every outcome in outcomes { outcome.ending.is_settled() }
-  }
-
-  claim before state_folder.Hold.mark_settled(_, _) { state_folder.Hold.remember never failed }
-  claim before state_folder.Hold.mark_settled(_, has_sent) {
-    last batch.run returned outcomes
-      and has_sent == any outcome in outcomes { not outcome.delivered.is_empty() }
-  }
-
-  // The work starts from what earlier runs left unseen, and what it leaves is saved in its place.
-  claim before batch.run(_, _, _, earlier, _) {
-    any state_folder.begin returned hold { identical(earlier, hold.unseen) }
-  }
-
-  // It goes by all that's kept as settled by hand, once what it was given has joined that.
-  claim before batch.run(_, _, settled, _, _) {
-    any state_folder.begin(_, _, its_given, _) returned hold {
-      identical(its_given, input.given) and identical(settled, hold.by_hand)
+  // The work goes by what the folder holds, once what was given by hand has joined that.
+  claim before batch.run(_, _, settled, earlier, _) {
+    any state_folder.begin(_, _, given, _) returned hold {
+      identical(given, input.given)
+        and identical(settled, hold.by_hand)
+        and identical(earlier, hold.unseen)
     }
   }
 
-  claim before state_folder.Hold.remember(_, saved) {
-    last batch.run(_, _, _, earlier, _) returned outcomes
-      and identical(saved, unseen_after(earlier, input.shipments, outcomes))
+  // A repair brings the folder up to date just once, when the work is over, with what came of it.
+  claim before batch.run(_, _, _, _, _) { Hold.finish never called and batch.run never called }
+  claim before Hold.finish(hold, shipments, ended) {
+    not mode.is_dry_run
+      and Hold.finish never called
+      and identical(shipments, input.shipments)
+      and last batch.run(_, _, _, earlier, _) returned outcomes
+      and identical(earlier, hold.unseen)
+      and identical(ended, outcomes)
   }
 
-  claim if succeeds and result.1 and not mode.is_dry_run {
-    last batch.run(_, _, _, earlier, _) returned outcomes
-      and (unseen_after(earlier, input.shipments, outcomes) == earlier
-        or state_folder.Hold.remember returned _)
-  }
+  claim if succeeds and result.1 and not mode.is_dry_run { Hold.finish returned _ }
 
   hold = state_folder.begin(state, input.settle_time(), input.given, mode.is_dry_run)
   outcomes = batch.run(input.customers, input.shipments, hold.by_hand, hold.unseen, mode)
   if mode.is_dry_run { return (outcomes, true) }
 
-  unseen = unseen_after(hold.unseen, input.shipments, outcomes)
-  if unseen != hold.unseen {
-    hold.remember(unseen) catch e {
-      Log.line(
-        "catch-up: can't save which accepted events have yet to show, so another run may repeat them: {e}"
-      )
-      return (outcomes, false)
-    }
-  }
-
-  if outcomes.all(outcome => outcome.ending.is_settled()) {
-    has_sent = outcomes.any(outcome => not outcome.delivered.is_empty())
-    hold.mark_settled(has_sent) catch e {
-      Log.line("catch-up: the next run will wait needlessly: {e}")
-    }
+  hold.finish(input.shipments, outcomes) catch e {
+    Log.line(
+      "catch-up: can't save which accepted events have yet to show, so another run may repeat them: {e}"
+    )
+    return (outcomes, false)
   }
 
   (outcomes, true)
-}
-
-fn unseen_after(earlier: Unseen, shipments: [Shipment], outcomes: [Outcome]) -> Unseen {
-  require shipments.size == outcomes.size
-
-  // Each of this run's shipments has what its repair left, and the others are as they were.
-  claim every index, shipment in shipments {
-    result.of(shipment) == outcomes[index].unseen
-      or any later in index + 1..shipments.size { shipments[later].id == shipment.id }
-  }
-
-  claim every other: Shipment {
-    result.of(other) == earlier.of(other) or any shipment in shipments {
-      shipment.id == other.id and shipment.customer == other.customer
-    }
-  }
-
-  var unseen = earlier
-  for index, shipment in shipments { unseen.set(shipment, outcomes[index].unseen) }
-  unseen
 }
 
 // An earlier list may be the desk's only note of what it has billed.
@@ -164,7 +118,7 @@ fn save_missed(path: Path, missed: List<Shipment>) -> Bool {
 fn run(options: Options) -> u8 {
   claim if options.dry_run { api.deliver never called and io.save never called }
   claim if options.dry_run {
-    state_folder.Hold.mark_settled never called and state_folder.Hold.remember never called
+    Hold.mark_settled never called and Hold.remember never called
   }
 
   // The work is done once, on the input as it was read.
@@ -204,7 +158,7 @@ fn run(options: Options) -> u8 {
     io.write_stdout called
       and last batch.run returned outcomes
       and result
-        == if state_folder.Hold.remember failed _ or io.save_new failed _ {
+        == if Hold.remember failed _ or io.save_new failed _ {
           3
         } else {
           report.exit_code(outcomes)

@@ -9,8 +9,9 @@ import io
 import ./by_hand { ByHand }
 import ./history { Shipment }
 import ./last_run
+import ./repair { Outcome }
 import ./state_files { File, read_by_hand, read_unseen, save_last_sent, seconds_in, was_saved }
-import ./unseen { Unseen }
+import ./unseen { Unseen, unseen_after }
 
 pub type InUse {}
 
@@ -103,9 +104,38 @@ fn lock_folder(folder: Path, is_shared: Bool) -> io.Lock {
 
 fn lock_in(folder: Path) -> Path { "{folder}/" }
 
-// Call this only if this run's reads have shown that none of its deliveries can still change a
-// record.
-pub fn Hold.mark_settled(self, has_sent: Bool) {
+// Leaves the next run what it needs to know of this repair. It only fails if what's unseen can't be
+// saved, since a mark that stays does no harm.
+pub fn Hold.finish(self, shipments: [Shipment], outcomes: [Outcome]) {
+  // What the repair leaves unseen takes the place of what it started from.
+  claim before Hold.remember(_, saved) {
+    identical(saved, unseen_after(@unseen, shipments, outcomes))
+  }
+
+  claim if succeeds {
+    unseen_after(@unseen, shipments, outcomes) == @unseen or Hold.remember returned _
+  }
+
+  claim fails == (Hold.remember failed _)
+
+  // The mark is only removed if that was saved, and every repair is settled.
+  claim before Hold.mark_settled(_, has_sent) {
+    Hold.remember never failed
+      and (every outcome in outcomes { outcome.ending.is_settled() })
+      and has_sent == any outcome in outcomes { not outcome.delivered.is_empty() }
+  }
+
+  still_unseen = unseen_after(@unseen, shipments, outcomes)
+  if still_unseen != @unseen { @remember(still_unseen) }
+
+  if outcomes.all(outcome => outcome.ending.is_settled()) {
+    @mark_settled(has_sent: outcomes.any(outcome => not outcome.delivered.is_empty())) catch e {
+      Log.line("catch-up: the next run will wait needlessly: {e}")
+    }
+  }
+}
+
+fn Hold.mark_settled(self, has_sent: Bool) {
   claim before io.remove(_, _) { not has_sent or was_saved(@folder, :last_sent) }
   claim before save_last_sent(_, ended, time) { Clock.now returned ended and time == @settle_time }
 
@@ -114,7 +144,7 @@ pub fn Hold.mark_settled(self, has_sent: Bool) {
 }
 
 // Replaces what earlier runs left unseen, even after Ctrl-C.
-pub fn Hold.remember(self, unseen: Unseen) {
+fn Hold.remember(self, unseen: Unseen) {
   claim if succeeds { was_saved(@folder, :unseen) }
 
   as_cleanup(() => state_files.save_unseen(@folder, unseen))
