@@ -5,12 +5,12 @@
 import cli
 import client
 import io
-import json
 import sockets
 import ./api
 import ./batch
 import ./history { Shipment }
 import ./input { Input, Unusable, read_input }
+import ./missed_list
 import ./options { Options }
 import ./repair { Outcome }
 import ./report
@@ -34,7 +34,7 @@ claim never uses files except [
   state_folder.begin,
   Hold.mark_settled,
   Hold.remember,
-  save_missed,
+  missed_list.save,
 ]
 
 // A record that another run is changing could seem to have missed a charge, so none is read without
@@ -42,8 +42,29 @@ claim never uses files except [
 claim before api.read_record(_, _) { io.lock returned _ }
 claim before api.glance(_, _) { io.lock returned _ }
 
-// Returns each shipment's outcome, and false if what's unseen couldn't be saved.
-fn work_through(state: Path, input: Input, mode: batch.Mode) -> (List<Outcome>, Bool) {
+// What a run has done. It reports its outcomes even if it couldn't save all that it should have.
+type Work { outcomes: List<Outcome>, failed_saves: List<FailedSave> = [] }
+
+type FailedSave = unseen(io.Error) | missed_list(io.Error)
+
+FailedSave is Shown {
+  fn text(self) -> LogLine {
+    match self {
+      :unseen(e) =>
+        "can't save which accepted events have yet to show, so another run may repeat them: {e}"
+      :missed_list(e) => "can't write the missed events: {e}"
+    }
+  }
+}
+
+// Says so at once, since a run that's stopping may not get as far as its report.
+fn Work.note(edit self, failure: FailedSave) {
+  Log.line("catch-up: {failure}")
+  @failed_saves.push(failure)
+}
+
+// Repairs the shipments, or previews them, while it holds the state folder.
+fn work_through(state: Path, input: Input, mode: batch.Mode) -> Work {
   // Nothing is read or sent until this run holds the folder, for a time that covers every customer.
   claim never uses network except [batch.run]
   claim if mode.is_dry_run { api.deliver never called }
@@ -78,40 +99,18 @@ fn work_through(state: Path, input: Input, mode: batch.Mode) -> (List<Outcome>, 
       and identical(ended, outcomes)
   }
 
-  claim if succeeds and result.1 and not mode.is_dry_run { Hold.finish returned _ }
+  claim if succeeds and result.failed_saves.is_empty() and not mode.is_dry_run {
+    Hold.finish returned _
+  }
 
   hold = state_folder.begin(state, input.settle_time(), input.given, mode.is_dry_run)
   outcomes = batch.run(input.customers, input.shipments, hold.by_hand, hold.unseen, mode)
-  if mode.is_dry_run { return (outcomes, true) }
-
-  hold.finish(input.shipments, outcomes) catch e {
-    Log.line(
-      "catch-up: can't save which accepted events have yet to show, so another run may repeat them: {e}"
-    )
-    return (outcomes, false)
+  var work = Work { outcomes }
+  if not mode.is_dry_run {
+    hold.finish(input.shipments, work.outcomes) catch e { work.note(:unseen(e)) }
   }
 
-  (outcomes, true)
-}
-
-// An earlier list may be the desk's only note of what it has billed.
-fn check_is_free(path: Path) {
-  // If there's no telling, the save still replaces nothing, and says what's wrong.
-  is_taken = io.exists(path) catch _ { return }
-  if is_taken { fail io.error(path, :exists) }
-}
-
-// Writes the list even after Ctrl-C. Returns false if it couldn't.
-fn save_missed(path: Path, missed: List<Shipment>) -> Bool {
-  claim never uses files except [io.save_new]
-  claim before io.save_new(saved, _, _) { saved == path }
-
-  as_cleanup(() => io.save_new(path, json.pretty(json.encode(missed)) + "\n")) catch e {
-    Log.line("catch-up: can't write the missed events: {e}")
-    return false
-  }
-
-  true
+  work
 }
 
 // Returns the exit code. It only fails if the run doesn't start, and so has sent nothing.
@@ -143,9 +142,9 @@ fn run(options: Options) -> u8 {
   claim before state_folder.begin(_, _, given, _) { is_what_was_given(options, given) }
 
   // The missed list, the report and the exit code are about that work.
-  claim before save_missed(_, missed) {
+  claim before missed_list.save(_, saved) {
     last batch.run(_, shipments, _, _, _) returned outcomes
-      and identical(missed, report.missed_list(shipments, outcomes))
+      and identical(saved, missed_list.of(shipments, outcomes))
   }
 
   claim if succeeds { (options.missed is not none) == (io.save_new called) }
@@ -168,26 +167,28 @@ fn run(options: Options) -> u8 {
   claim if fails { batch.run never called }
 
   input = read_input(options)
-  shipments = input.shipments
-  if options.missed is some(file) { check_is_free(file.path()) }
+  if options.missed is some(file) { missed_list.check_is_free(file.path()) }
 
   // A signal stops the work, and the report still says how far it got.
-  ((outcomes, is_saved), received) = sockets.until_signal([:int, :term, :hup], 5s, () => {
+  (work, received) = sockets.until_signal([:int, :term, :hup], 5s, () => {
     state: Path = options.state?.path() else ".catch-up"
     mode = batch.Mode { is_dry_run: options.dry_run, tries_all: options.try_all }
-    (ended, is_remembered) = work_through(state, input, mode)
-    file = options.missed else return (ended, is_remembered)
-    is_written = save_missed(file.path(), report.missed_list(shipments, ended))
-    (ended, is_remembered and is_written)
+    var done = work_through(state, input, mode)
+    if options.missed is some(file) {
+      missed = missed_list.of(input.shipments, done.outcomes)
+      missed_list.save(file.path(), missed) catch e { done.note(:missed_list(e)) }
+    }
+
+    done
   })
 
-  io.write_stdout(report.text(shipments, outcomes)) catch e {
+  io.write_stdout(report.text(input.shipments, work.outcomes)) catch e {
     return io.report(3, "catch-up: the report was lost: {e}")
   }
 
-  if not is_saved { return 3 }
+  if not work.failed_saves.is_empty() { return 3 }
   if received is some(signal) { Signals.exit_with_signal(signal) }
-  report.exit_code(outcomes)
+  report.exit_code(work.outcomes)
 }
 
 spec fn is_what_was_given(options: Options, given: [Shipment]) -> Bool {

@@ -62,41 +62,6 @@ pub fn text(shipments: [Shipment], outcomes: [Outcome]) -> Text {
   report
 }
 
-// Returns what the desk has to settle by hand, in the form of the histories.
-pub fn missed_list(shipments: [Shipment], outcomes: [Outcome]) -> List<Shipment> {
-  require shipments.size == outcomes.size
-
-  // It has each shipment that missed anything, with just those events.
-  claim every entry in result {
-    not entry.events.is_empty()
-      and any index, shipment in shipments { is_entry_for(shipment, outcomes[index], entry) }
-  }
-
-  claim every index, shipment in shipments {
-    outcomes[index].missed.is_empty()
-      or any entry in result { is_entry_for(shipment, outcomes[index], entry) }
-  }
-
-  var missed = List<Shipment>()
-  for index, shipment in shipments {
-    events = outcomes[index].missed.map(at => shipment.events[at])
-    if not events.is_empty() {
-      missed.push(Shipment { id: shipment.id, customer: shipment.customer, events })
-    }
-  }
-
-  missed
-}
-
-spec fn is_entry_for(shipment: Shipment, outcome: Outcome, entry: Shipment) -> Bool {
-  entry.id == shipment.id
-    and entry.customer == shipment.customer
-    and entry.events.size == outcome.missed.size
-    and every i, at in outcome.missed {
-      at < shipment.events.size and entry.events[i] == shipment.events[at]
-    }
-}
-
 spec fn is_whole_lines(report: [u8]) -> Bool { report.size == 0 or report[report.size - 1] == '\n' }
 
 spec fn lines_of(report: [u8]) -> [[u8]] {
