@@ -183,6 +183,8 @@ fn Job.missed(self, ending: Ending, listed: Listed) -> List<Size> {
 }
 
 fn Job.plan_for(self, record: Record) -> Plan {
+  claim is_plan_for(self, record, result)
+
   plan.choose(@customer.rules, @by_hand, @shipment.events, record)
 }
 

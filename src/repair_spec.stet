@@ -84,6 +84,17 @@ spec fn names_doubled(job: Job, record: Record, positions: [Size]) -> Bool {
   }
 }
 
+// Whether this is the plan that's chosen for the record, and is true of it.
+spec fn is_plan_for(job: Job, record: Record, next: Plan) -> Bool {
+  rules = job.customer.rules
+  events = job.shipment.events
+  next == plan.choose(rules, job.by_hand, events, record) and match next {
+    :agrees => plan.agrees(rules, job.by_hand, events, record)
+    :send(chosen) => plan.is_path(rules, job.by_hand, events, record, chosen)
+    :blocked(obstacle) => plan.is_obstacle(rules, job.by_hand, events, record, obstacle)
+  }
+}
+
 // Whether an early read gave this record.
 spec fn was_glimpsed(record: Record) -> Bool {
   any api.glance returned :shows(shown) { identical(shown, record) }

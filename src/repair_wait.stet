@@ -7,22 +7,44 @@ const first_gap = 250ms
 // Reads the record, and decides what it needs. If that may only be because the record is slow, it's
 // given up to the settle time and read again.
 fn assess(job: Job, edit ledger: Ledger) -> (Record, Plan) {
-  claim every id in ledger.listed.latest.events { (old ledger.listed).has(id) or was_listed(id) }
-  claim every id in ledger.listed.earlier { (old ledger.listed).has(id) or was_listed(id) }
+  // The ledger gains what the reads listed, and nothing else.
+  claim every id: Text {
+    not ledger.listed.has(id) or (old ledger.listed).has(id) or was_listed(id)
+  }
+
   claim ledger.listed.has_all(old ledger.listed.latest.events)
     and ledger.listed.has_all(old ledger.listed.earlier)
   claim every api.read_record returned record { ledger.listed.has_all(record.events) }
 
-  claim if succeeds { identical(ledger.listed.latest, result.0) }
-  claim never fails Trouble.not_tried
-  claim if fails Trouble.not_shown(id) { plan.is_in_history(job.shipment.events, id) }
+  // It fails only for a reason that it met.
+  claim succeeds or not has_ended_early()
+  claim succeeds
+    or fails Trouble.interrupted
+    or fails Trouble.unreadable(_)
+    or fails Trouble.not_shown(_)
+  claim if fails Trouble.unreadable(_) { api.read_record failed _ }
+  claim if fails Trouble.interrupted { api.read_record failed _ or pause failed _ }
+  claim if fails Trouble.not_shown(id) {
+    plan.is_in_history(job.shipment.events, id)
+      and has_waited(job)
+      and last api.read_record returned record
+      and not record.events.has(id)
+  }
+
+  // The plan is for the last record that was read, and that has had its time or doesn't need it.
+  claim if succeeds {
+    identical(ledger.listed.latest, result.0) and is_judged_record(result.0)
+  }
+
+  claim if succeeds { is_plan_for(job, result.0, result.1) }
+  claim if succeeds and has_ended_early() {
+    result.1 is :agrees
+      and every at in ledger.delivered { result.0.events.has(job.shipment.events[at].id) }
+  }
+
   claim if succeeds and is_in_order(ledger.delivered) {
     follows_status(job.shipment.events, result.0, ledger.delivered)
       or (not has_ended_early() and has_waited(job))
-  }
-
-  claim if succeeds and result.1 is :send(chosen) {
-    plan.is_path(job.customer.rules, job.by_hand, job.shipment.events, result.0, chosen)
   }
 
   claim if succeeds and result.1 is :blocked(_) {
@@ -73,6 +95,7 @@ fn assess(job: Job, edit ledger: Ledger) -> (Record, Plan) {
 // and then returns that record. `statuses` has those that it may have or take on, in their order.
 fn wait_for_record(job: Job, ledger: Ledger, statuses: [Status]) -> Record? {
   claim succeeds or fails Trouble.interrupted
+  claim succeeds or pause failed _
   claim api.deliver never called
   claim if succeeds and result is none {
     any pause(time) returned _ { time >= job.customer.settle_time }
