@@ -8,6 +8,7 @@ import io
 import sockets
 import ./api
 import ./batch
+import ./customers
 import ./history { Shipment }
 import ./input { Input, Unusable, read_input }
 import ./missed_list
@@ -15,7 +16,6 @@ import ./options { Options }
 import ./repair { Outcome }
 import ./report
 import ./state_folder { Hold }
-import ./customers
 
 // The claims about what's sent are on `repair.catch_up`, so nothing else may send.
 claim never uses api.deliver except [repair.catch_up]
@@ -103,11 +103,35 @@ fn work_through(state: Path, input: Input, mode: batch.Mode) -> Work {
     Hold.finish returned _
   }
 
+  claim if succeeds {
+    result.failed_saves.is_empty() == (Hold.remember never failed)
+      and last batch.run returned ended
+      and identical(ended, result.outcomes)
+  }
+
   hold = state_folder.begin(state, input.settle_time(), input.given, mode.is_dry_run)
   outcomes = batch.run(input.customers, input.shipments, hold.by_hand, hold.unseen, mode)
   var work = Work { outcomes }
   if not mode.is_dry_run {
     hold.finish(input.shipments, work.outcomes) catch e { work.note(:unseen(e)) }
+  }
+
+  work
+}
+
+// Does the work, and then writes the missed list if one was asked for.
+fn carry_out(options: Options, input: Input) -> Work {
+  claim if succeeds { (options.missed is not none) == (io.save_new called) }
+  claim if succeeds {
+    result.failed_saves.is_empty() == (Hold.remember never failed and io.save_new never failed)
+  }
+
+  state: Path = options.state?.path() else ".catch-up"
+  mode = batch.Mode { is_dry_run: options.dry_run, tries_all: options.try_all }
+  var work = work_through(state, input, mode)
+  if options.missed is some(file) {
+    missed = missed_list.of(input.shipments, work.outcomes)
+    missed_list.save(file.path(), missed) catch e { work.note(:missed_list(e)) }
   }
 
   work
@@ -170,18 +194,7 @@ fn run(options: Options) -> u8 {
   if options.missed is some(file) { missed_list.check_is_free(file.path()) }
 
   // A signal stops the work, and the report still says how far it got.
-  (work, received) = sockets.until_signal([:int, :term, :hup], 5s, () => {
-    state: Path = options.state?.path() else ".catch-up"
-    mode = batch.Mode { is_dry_run: options.dry_run, tries_all: options.try_all }
-    var done = work_through(state, input, mode)
-    if options.missed is some(file) {
-      missed = missed_list.of(input.shipments, done.outcomes)
-      missed_list.save(file.path(), missed) catch e { done.note(:missed_list(e)) }
-    }
-
-    done
-  })
-
+  (work, received) = sockets.until_signal([:int, :term, :hup], 5s, () => carry_out(options, input))
   io.write_stdout(report.text(input.shipments, work.outcomes)) catch e {
     return io.report(3, "catch-up: the report was lost: {e}")
   }

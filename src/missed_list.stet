@@ -41,6 +41,7 @@ pub fn check_is_free(path: Path) {
 pub fn save(path: Path, missed: List<Shipment>) {
   claim never uses files except [io.save_new]
   claim before io.save_new(saved, _, _) { saved == path }
+  claim io.save_new called and fails == (io.save_new failed _)
 
   as_cleanup(() => io.save_new(path, json.pretty(json.encode(missed)) + "\n"))
 }
