@@ -1,5 +1,5 @@
-# Stands in for the customers' systems, with every record empty at first. Run by itself, it serves
-# the customers in customers.json for a minute.
+# Stands in for the customers' systems. At first their only record is of S4, which has missed two
+# charges. Run by itself, it serves the customers in customers.json for ten minutes.
 import http.server
 import json
 import pathlib
@@ -59,7 +59,7 @@ class Server(http.server.ThreadingHTTPServer):
 def start(port, customers):
     server = Server(("127.0.0.1", port), Handler)
     server.rules = {customer["name"]: customer["rules"] for customer in customers}
-    server.records = {}
+    server.records = {("acme", "S4"): {"status": "in_transit", "events": ["e1", "e2", "e3"]}}
     server.lost_replies = set()
     server.listing_delays = {}  # seconds, by event id
     threading.Thread(target=server.serve_forever, daemon=True).start()
@@ -68,4 +68,4 @@ def start(port, customers):
 
 if __name__ == "__main__":
     start(8750, json.loads(pathlib.Path(__file__).with_name("customers.json").read_text()))
-    time.sleep(60)
+    time.sleep(600)

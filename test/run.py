@@ -1,5 +1,6 @@
 #!/usr/bin/env python3
 # Runs the built program, $PROGRAM, over real sockets: on README.md's example, and at a large size.
+import copy
 import json
 import pathlib
 import time
@@ -7,8 +8,9 @@ import time
 from desk import catch_up, histories, server, trip
 
 # A dry run, before there's a state folder.
+at_first = copy.deepcopy(server.records)
 assert catch_up(histories, 1, "--dry-run")[0] == "S1 (acme): behind: would send e1, e3, e4, e5, e6"
-assert server.records == {} and not list(pathlib.Path().glob(".catch-up/*"))
+assert server.records == at_first and not list(pathlib.Path().glob(".catch-up/*"))
 
 # The example.
 report = catch_up(histories, 1)
@@ -17,8 +19,18 @@ assert report == [
     "S2 (globex): agrees; sent e1, e3, e6",
     "S3 (acme): no acceptable path: "
     "the allowed changes don't lead from the record's status to the true one",
-    "3 shipments; agrees: 2; no acceptable path: 1",
+    "S4 (acme): no acceptable path: the record lacks essential event c1, and already has a later one",
+    "4 shipments; agrees: 2; no acceptable path: 2",
 ], report
+
+# Its round of settling by hand.
+assert catch_up(histories, 1, "--missed", "missed.json")[3] == report[3]
+assert json.loads(pathlib.Path("missed.json").read_text()) == [{"id": "S4", "customer": "acme", "events": [
+    {"id": "c1", "kind": "charge", "details": {"cents": 500}},
+    {"id": "c2", "kind": "charge", "details": {"cents": 250}},
+]}]
+report = catch_up(histories, 1, "--by-hand", "missed.json")
+assert report[3] == "S4 (acme): agrees; sent c3, e4, e5; by hand: c1, c2", report
 
 # An id that has to be escaped in an address.
 catch_up([{"id": "é 1?a=b#c%41", "customer": "globex", "events": trip}], 0)
