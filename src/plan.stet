@@ -9,6 +9,11 @@ import ./rules { Rules, Status, true_status }
 // What a system believes about one shipment. `events` has the id of each event that it accepted.
 pub data Record { status: Status = none, events: Set<Text> = Set() }
 
+// Whether the record lacks the event, and can't agree without it.
+fn Record.needs(self, rules: Rules, by_hand: Set<Text>, event: Event) -> Bool {
+  rules.is_required(by_hand, event) and not @events.has(event.id)
+}
+
 // Why a record has no acceptable path. Each Text is an event's id, and the middle three name an
 // essential event that the record lacks.
 pub type Obstacle =
@@ -50,8 +55,8 @@ pub fn choose(rules: Rules, by_hand: Set<Text>, events: [Event], record: Record)
   if unknown_event(events, record.events) is some(id) { return :blocked(:unknown_event(id)) }
 
   start = progress(events, record)
-  if lacking(rules, by_hand, events, record, end: start).first() is some(at) {
-    return :blocked(:missed_essential(events[at].id))
+  for event in events[..start] {
+    if record.needs(rules, by_hand, event) { return :blocked(:missed_essential(event.id)) }
   }
 
   positions = route.shortest(rules, by_hand, events, start, record.status, true_status(events))
@@ -96,7 +101,7 @@ pub fn missed(
   }
 }
 
-// Returns the positions before `end` of the events that the record lacks, and can't agree without.
+// Returns the positions before `end` of the events that the record needs.
 fn lacking(
   rules: Rules,
   by_hand: Set<Text>,
@@ -113,7 +118,7 @@ fn lacking(
 
   var positions = List<Size>()
   for at, event in events[..end] {
-    if rules.is_required(by_hand, event) and not record.events.has(event.id) { positions.push(at) }
+    if record.needs(rules, by_hand, event) { positions.push(at) }
   }
 
   positions
