@@ -32,6 +32,7 @@ pub fn choose(rules: Rules, by_hand: Set<Text>, events: [Event], record: Record)
     chosen.size > 0 and is_path(rules, by_hand, events, record, chosen)
   }
 
+  claim if result is :send(chosen) { are_sendable(by_hand, events, record, chosen) }
   claim if result is :blocked(obstacle) { is_obstacle(rules, by_hand, events, record, obstacle) }
 
   // A record that agrees is sent nothing, and nor is one that knows more than the history.

@@ -48,6 +48,20 @@ pub spec fn is_path(
     )
 }
 
+// Whether these are all events after the record's latest, and none is settled by hand or internal.
+pub spec fn are_sendable(
+  by_hand: Set<Text>,
+  events: [Event],
+  record: Record,
+  positions: [Size],
+) -> Bool {
+  every at in positions {
+    progress(events, record) <= at < events.size
+      and not by_hand.has(events[at].id)
+      and not events[at].is_internal
+  }
+}
+
 pub spec fn is_shortest_path(
   rules: Rules,
   by_hand: Set<Text>,

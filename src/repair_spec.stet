@@ -91,6 +91,7 @@ spec fn is_plan_for(job: Job, record: Record, next: Plan) -> Bool {
   next == plan.choose(rules, job.by_hand, events, record) and match next {
     :agrees => plan.agrees(rules, job.by_hand, events, record)
     :send(chosen) => plan.is_path(rules, job.by_hand, events, record, chosen)
+      and plan.are_sendable(job.by_hand, events, record, chosen)
     :blocked(obstacle) => plan.is_obstacle(rules, job.by_hand, events, record, obstacle)
   }
 }
