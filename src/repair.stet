@@ -296,13 +296,12 @@ fn catch_up(job: Job, edit ledger: Ledger) -> Ending {
       match send(job, at) {
         :accepted => ledger.note_accepted(at)
         :failed(failure) => {
-          // Without this step, the outer loop's invariant takes a long search.
-          prove ledger.delivered.size > 0 or api.deliver never returned :accepted
           setback = ledger.note_failed(at, failure)
           pause(setback.wait(job.customer.settle_time)) catch trouble {
             return :unfinished(trouble)
           }
 
+          prove is_accurate(job, ledger)  // Without this, the outer loop's proof is much slower.
           break
         }
       }

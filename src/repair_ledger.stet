@@ -48,6 +48,12 @@ fn Ledger.note_failed(edit self, at: Size, failure: Failure) -> Setback {
 
 // Returns the ids of this run's and earlier runs' accepted events that the last read lacked.
 fn Ledger.unseen(self, job: Job) -> Set<Text> {
+  claim every id in job.remembered { result.has(id) or @listed.latest.events.has(id) }
+  claim every at in @delivered {
+    id = job.shipment.events[at].id
+    result.has(id) or @listed.latest.events.has(id)
+  }
+
   var unseen = job.remembered.difference(@listed.latest.events)
   for at in @delivered {
     id = job.shipment.events[at].id
