@@ -171,6 +171,17 @@ test "however slow a record is, an accepted event isn't sent again or called mis
   })
 }
 
+// Repairs S1 from no record, with its system busy for one delivery. Every event but the first has
+// this lag. Returns what the command said, and what the system really has.
+fn repair_afresh(lag: Lag, busy_at: Size) -> (CommandResult, FakeRecord?) {
+  for path in [mark_file, last_sent_file, unseen_file] { remove_file(path) }
+  Peers.lose_records()
+  Peers.lags = Map.of(Peers.shipments["S1"].events[1..], event => ("{event.id}", lag))
+  set_hitches(List.filled_by(6, at => if at == busy_at { Hitch.busy } else { Hitch.smooth }))
+  run = catch_up()
+  (run, Peers.records.get("S1"))
+}
+
 test "a slow record ends up with the same events and report as a prompt one" (
   steps: [Step; 5],
   forbidden: [(Step, Step); 2],
@@ -184,17 +195,6 @@ test "a slow record ends up with the same events and report as a prompt one" (
       expect repair_afresh(slow, busy_at) == repair_afresh(Lag {}, busy_at)
     }
   })
-}
-
-// Repairs S1 from no record, with its system busy for one delivery. Every event but the first has
-// this lag. Returns what the command said, and what the system really has.
-fn repair_afresh(lag: Lag, busy_at: Size) -> (CommandResult, FakeRecord?) {
-  for path in [mark_file, last_sent_file, unseen_file] { remove_file(path) }
-  Peers.lose_records()
-  Peers.lags = Map.of(Peers.shipments["S1"].events[1..], event => ("{event.id}", lag))
-  set_hitches(List.filled_by(6, at => if at == busy_at { Hitch.busy } else { Hitch.smooth }))
-  run = catch_up()
-  (run, Peers.records.get("S1"))
 }
 
 // ## Reading early
